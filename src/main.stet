@@ -1,0 +1,44 @@
+// stutter --agents HOST:PORT [--data DIR]
+//
+// Collects frame timings from players' games, and explains their stutter to support agents.
+// README.md describes the protocols.
+
+import cli
+import net
+import system
+import tasks
+import server/config
+import server/listener
+import server/saved_state
+import server/saved_state_disk
+import ./state { database }
+import ./talk
+
+data Options is cli.Cli {
+  agents: net.Address,  // where support agents connect, over TCP
+  data: cli.File?,      // the folder that holds the sessions (data by default)
+}
+
+fn serve_agents(address: net.Address, tokens: config.Tokens) {
+  has_listened = listener.serve(
+    address.host,
+    address.port,
+    talk.options,
+    port => Console.line("listening for agents on {address.line_with_port(port)}"),
+    connection => talk.handle_connection(edit connection, tokens),
+    talk.send_goodbye,
+  )
+  if not has_listened { tasks.quit(1) }
+}
+
+// The exit code is 2 for a bad setting, 3 if the data is in use, 4 if it's damaged, and 1 for any
+// other failure.
+fn main() {
+  system.private_file_modes()  // so that this machine's other users can't read what it saves
+  options = cli.read<Options>("stutter")
+  tokens = config.tokens_from_env("AGENT_TOKENS")
+  data: Path = options.data?.path() else "data"
+  with saved_state.Store = saved_state_disk.open_in(database, data) {
+    database.upkeep().run(() => serve_agents(options.agents, tokens))
+  }
+}

@@ -1,0 +1,76 @@
+// These tests run the real main on a simulated network, disk and clock.
+import tasks
+import server/scenarios {
+  checkpoint, count_writes_containing, power_loss, send_sigterm, start, write_bytes,
+}
+
+with scenarios
+
+const token = "0123456789abcdef0123456789abcdef"
+
+// Starts the server, and signs in on the connection named "agent".
+fn with_server(scenario: fn()) {
+  scenarios.run(main, settings: ["--agents", "127.0.0.1:8090", "AGENT_TOKENS=ann:{token}"], () => {
+    sign_in("agent")
+    scenario()
+  })
+}
+
+// Sends a line on the named connection, which stays open, and returns the reply.
+fn ask(line: Str, connection: Str = "agent") -> Text {
+  write_bytes(connection, "{line}\n", 10s).bytes().utf8_lossy().trim_end()
+}
+
+fn sign_in(connection: Str) { expect ask("AUTH {token}", connection) == "OK" }
+
+test "a session outlasts a power failure" {
+  with_server(() => {
+    expect ask("OPEN ticket 4711").starts_with("OK 1 ")
+    power_loss()
+    start([])
+    sign_in("later")
+    listing = ask("LIST", "later")
+    expect listing.starts_with("OK 1\n1 ") and listing.ends_with(" ann ticket 4711")
+  })
+}
+
+test "a stranger is turned away, and their later lines aren't run" {
+  with_server(() => {
+    (line, answer) = each(
+      ("LIST", "ERR sign_in_first\n"),
+      ("AUTH ", "ERR bad_token\n"),
+      ("AUTH {token}0", "ERR bad_token\n"),
+    )
+    reply = write_bytes("stranger", "{line}\nOPEN mine\nLIST\n", 5s)
+    expect reply.bytes() == answer and reply.is_closed()
+    expect ask("LIST") == "OK 0"
+  })
+}
+
+test "an agent's mistakes are named" {
+  with_server(() => {
+    expect ask("HELLO") == "ERR bad_command"
+    for label in ["", "a".repeat(201), "\u{1b}[2J"] {
+      expect ask("OPEN {label}") == "ERR bad_label"
+    }
+
+    expect ask("a".repeat(2_000)) == "ERR too_long"
+  })
+}
+
+test "agents who open sessions at once get different numbers and keys" {
+  with_server(() => {
+    for i in 0..3 { sign_in("agent-{i}") }
+    replies = simulate(only: [], () => tasks.map_index(3, i => ask("OPEN a", "agent-{i}")))
+    expect replies.map(reply => reply.first_bytes(5)).sorted() == ["OK 1 ", "OK 2 ", "OK 3 "]
+    expect Set.of(replies.map(reply => reply.last_bytes(32))).size == 3
+  })
+}
+
+test "a shutdown doesn't wait for an idle agent" {
+  with_server(() => {
+    since = checkpoint()
+    send_sigterm()
+    expect since.exit_codes() == [0] and checkpoint().at - since.at < 1000
+  })
+}

@@ -1,0 +1,107 @@
+// Handles a support agent's connection: a sign-in, and then one command on each line.
+import codec
+import error
+import net
+import tasks
+import server/auth_throttle
+import server/config
+import server/listener
+import server/rules
+import ./state { database, key_size, Label, SessionKey }
+
+const max_line_size = 1_024
+
+pub const options: listener.Options = listener.Options {
+  idle_timeout: 30m,
+  request_read_timeout: 30s,
+  shutdown_timeout: 4s,
+}
+
+type Command = open(Label) | list
+type Refusal = bad_command | bad_label | full
+
+fn parse_command(line: [u8]) -> Command fails Refusal {
+  text = line.utf8() else fail :bad_command
+  match text.trim().cut(' ') {
+    ("OPEN", label) => :open(Label.of((label else "").trim()) else fail :bad_label)
+    ("LIST", none) => :list
+    else => fail :bad_command
+  }
+}
+
+pub fn handle_connection(edit connection: listener.Connection, tokens: config.Tokens) {
+  agent = sign_in(edit connection, tokens) else return
+  loop {
+    connection.mark_idle()  // A shutdown doesn't wait for a connection that is between requests.
+    line = connection.read_line(max_line_size)
+    reply = run_command(parse_command(line), agent) catch e {
+      match e {
+        Refusal(reason) => "ERR {reason.name}"
+        error.Error(failure) => {
+          Log.line("a command failed: {failure}")
+          "ERR unavailable"
+        }
+      }
+    }
+
+    connection.send("{reply}\n")
+  }
+}
+
+// Returns the agent's name, or none if the connection has to be closed.
+fn sign_in(edit connection: listener.Connection, tokens: config.Tokens) -> Text? {
+  connection.idle_timeout = 30s
+  connection.mark_idle()
+  line = connection.read_line(max_line_size).utf8_lossy()
+  token = line.strip_prefix("AUTH ") else {
+    connection.send("ERR sign_in_first\n")
+    return none
+  }
+
+  match auth_throttle.verify_token_text(connection.socket, token, tokens) {
+    :valid(agent) => {
+      connection.idle_timeout = options.idle_timeout
+      connection.send("OK\n")
+      return agent
+    }
+    :invalid => connection.send("ERR bad_token\n")
+    :try_later => connection.send("ERR try_later\n")
+  }
+
+  none
+}
+
+fn run_command(command: Command, agent: Str) -> Text {
+  match command {
+    :open(label) => open_session(label, agent)
+    :list => list_sessions()
+  }
+}
+
+fn open_session(label: Label, agent: Str) -> Text {
+  key: SessionKey = Random.bytes(key_size)
+  id = database.change(rules.no_caller(), (state, tx) => state.open(label, agent, key, tx.now))
+    else fail Refusal.full
+  "OK {id} {codec.hex(key)}"
+}
+
+fn list_sessions() -> Text {
+  listing(database.state()
+    .all_sessions()
+    .map(((id, session)) => { "{id} {session.opened} {session.agent} {session.label}" }))
+}
+
+fn listing(lines: [Text]) -> Text {
+  var reply = "OK {lines.size}"
+  for line in lines { reply.add("\n{line}") }
+  reply
+}
+
+// The listener calls this whenever a connection ends, unless handle_connection returned normally.
+pub fn send_goodbye(socket: net.Conn, reason: listener.EndReason) {
+  match reason {
+    :full => _ = Net.write(socket, "ERR try_later\n")
+    :too_long => _ = Net.write(socket, "ERR too_long\n")
+    :draining | :idle | :stopped(_) | :closed | :aborted => {}
+  }
+}
