@@ -1,4 +1,4 @@
-// stutter --agents HOST:PORT [--data DIR]
+// stutter --games HOST:PORT --agents HOST:PORT [--data DIR]
 //
 // Collects frame timings from players' games, and explains their stutter to support agents.
 // README.md describes the protocols.
@@ -11,22 +11,31 @@ import server/config
 import server/listener
 import server/saved_state
 import server/saved_state_disk
+import ./collector
 import ./state { database }
 import ./talk
 
 data Options is cli.Cli {
+  games: net.Address,   // where games send their datagrams, over UDP
   agents: net.Address,  // where support agents connect, over TCP
   data: cli.File?,      // the folder that holds the sessions (data by default)
 }
 
-fn serve_agents(address: net.Address, tokens: config.Tokens) {
+fn serve(options: Options, tokens: config.Tokens, games: net.Socket) {
   has_listened = listener.serve(
-    address.host,
-    address.port,
+    options.agents.host,
+    options.agents.port,
     talk.options,
-    port => Console.line("listening for agents on {address.line_with_port(port)}"),
+    port => Console.line("listening for agents on {options.agents.line_with_port(port)}"),
     connection => talk.handle_connection(edit connection, tokens),
     talk.send_goodbye,
+    background: () => {
+      collector.serve(games)
+      if not tasks.is_canceled() {
+        Log.line("the socket for games failed")
+        tasks.quit(1)
+      }
+    },
   )
   if not has_listened { tasks.quit(1) }
 }
@@ -39,6 +48,7 @@ fn main() {
   tokens = config.tokens_from_env("AGENT_TOKENS")
   data: Path = options.data?.path() else "data"
   with saved_state.Store = saved_state_disk.open_in(database, data) {
-    database.upkeep().run(() => serve_agents(options.agents, tokens))
+    games = net.listen_udp(options.games.host, options.games.port)
+    database.upkeep().run(() => serve(options, tokens, games))
   }
 }

@@ -1,7 +1,8 @@
 // These tests run the real main on a simulated network, disk and clock.
+import codec
 import tasks
 import server/scenarios {
-  checkpoint, count_writes_containing, power_loss, send_sigterm, start, write_bytes,
+  checkpoint, count_writes_containing, power_loss, send_sigterm, start, udp_connect_to, write_bytes,
 }
 
 with scenarios
@@ -10,7 +11,9 @@ const token = "0123456789abcdef0123456789abcdef"
 
 // Starts the server, and signs in on the connection named "agent".
 fn with_server(scenario: fn()) {
-  scenarios.run(main, settings: ["--agents", "127.0.0.1:8090", "AGENT_TOKENS=ann:{token}"], () => {
+  addresses = ["--games", "127.0.0.1:8091", "--agents", "127.0.0.1:8090"]
+  scenarios.run(main, settings: addresses + ["AGENT_TOKENS=ann:{token}"], () => {
+    udp_connect_to("game", 8091)
     sign_in("agent")
     scenario()
   })
@@ -22,6 +25,26 @@ fn ask(line: Str, connection: Str = "agent") -> Text {
 }
 
 fn sign_in(connection: Str) { expect ask("AUTH {token}", connection) == "OK" }
+
+// Returns the new session's key.
+fn open_session() -> List<u8> {
+  codec.from_hex(ask("OPEN test").last_bytes(32)) else panic("a key is in hex")
+}
+
+// These spell out README.md's numbers, so that they don't follow a change to wire.stet.
+const statuses: [Str] = ["saved", "try_later", "invalid", "unknown_key", "no_consent"]
+
+fn consent(key: [u8]) -> List<u8> { concat(["GSE1", [1], key]) }
+
+fn withdrawal(key: [u8]) -> List<u8> { concat(["GSE1", [2], key]) }
+
+// Sends a datagram, and returns the status in its answer.
+fn send(datagram: [u8], game: Str = "game") -> Text {
+  answer = write_bytes(game, datagram, 5s).bytes()
+  if answer.is_empty() { return "silence" }
+  expect answer.starts_with(concat(["GSE1", [datagram[4] + 128]])) and answer.size < datagram.size
+  statuses[answer[5]]
+}
 
 test "a session outlasts a power failure" {
   with_server(() => {
@@ -72,5 +95,37 @@ test "a shutdown doesn't wait for an idle agent" {
     since = checkpoint()
     send_sigterm()
     expect since.exit_codes() == [0] and checkpoint().at - since.at < 1000
+  })
+}
+
+test "a player consents, and a late copy of that doesn't undo a withdrawal" {
+  with_server(() => {
+    key = open_session()
+    expect ask("LIST").starts_with("OK 1\n1 awaited ")
+    for _ in 0..2 { expect send(consent(key)) == "saved" }
+    expect ask("LIST").starts_with("OK 1\n1 given ")
+    for _ in 0..2 { expect send(withdrawal(key)) == "saved" }
+    expect send(consent(key)) == "no_consent"
+    expect ask("LIST").starts_with("OK 1\n1 withdrawn ")
+  })
+}
+
+test "a key opens only its own session" {
+  with_server(() => {
+    _ = open_session()
+    key = open_session()
+    expect send(consent([7; 16])) == "unknown_key"
+    expect send(consent(key)) == "saved"
+    expect ask("LIST").contains("\n1 awaited ") and ask("LIST").contains("\n2 given ")
+  })
+}
+
+test "a datagram that isn't a request gets no answer" {
+  with_server(() => {
+    key = open_session()
+    expect send("hello") == "silence"
+    expect send(consent(key[..15])) == "silence"
+    expect send(concat(["GSE1", [129], key])) == "silence"
+    expect send(concat([consent(key), [0]])) == "invalid"
   })
 }

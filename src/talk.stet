@@ -7,7 +7,8 @@ import server/auth_throttle
 import server/config
 import server/listener
 import server/rules
-import ./state { database, key_size, Label, SessionKey }
+import ./state { database, Label }
+import ./wire { key_size, SessionKey }
 
 const max_line_size = 1_024
 
@@ -86,9 +87,9 @@ fn open_session(label: Label, agent: Str) -> Text {
 }
 
 fn list_sessions() -> Text {
-  listing(database.state()
-    .all_sessions()
-    .map(((id, session)) => { "{id} {session.opened} {session.agent} {session.label}" }))
+  listing(database.state().all_sessions().map(((id, session)) => {
+    "{id} {session.consent.name} {session.opened} {session.agent} {session.label}"
+  }))
 }
 
 fn listing(lines: [Text]) -> Text {

@@ -1,0 +1,47 @@
+// Receives the games' datagrams, and answers each one once its effect is on disk.
+import net
+import tasks
+import server/rules
+import ./state { database }
+import ./wire { Message, SessionKey, Status }
+
+// While this many are being saved, others wait in the socket's buffer or are lost.
+const max_datagrams_at_once = 512
+
+data Datagram { sender: net.Peer, bytes: List<u8> }
+
+// Runs until it's canceled or the socket fails.
+pub fn serve(socket: net.Socket) {
+  tasks.workers<Datagram>(
+    max_tasks: max_datagrams_at_once,
+    limits: tasks.request_limits,
+    () => next_datagram(socket),
+    datagram => handle_datagram(socket, datagram),
+  )
+}
+
+fn next_datagram(socket: net.Socket) -> tasks.Next<Datagram> {
+  var bytes = List<u8>()
+  match Udp.receive(socket, edit bytes, wire.max_datagram_size) {
+    :ok(_, sender) => :ok(Datagram { sender, bytes })
+    :refused | :timed_out => :not_yet
+    :closed | :canceled | :malformed => :done
+  }
+}
+
+fn handle_datagram(socket: net.Socket, datagram: Datagram) {
+  request = wire.parse(datagram.bytes) else return
+  status = if request.message is some(message) { save(request.key, message) } else { :invalid }
+
+  // A game that gets no answer sends its datagram again.
+  _ = Udp.reply(socket, datagram.sender, request.answer(status))
+}
+
+fn save(key: SessionKey, message: Message) -> Status {
+  // Looking the key up first keeps strangers out of the line of writers.
+  id = database.state().session_with_key(key) else return :unknown_key
+  database.change(rules.no_caller(), (state, _) => state.receive(id, message)) catch e {
+    Log.line("can't save a datagram of session {id}: {e}")
+    :try_later
+  }
+}

@@ -1,0 +1,53 @@
+// The datagrams that a game sends, and the server's answers. README.md has their layout.
+import cursor
+
+const magic = "GSE1"
+const answer_flag: u8 = 0x80
+
+// This fits in one packet on any usual network.
+pub const max_datagram_size = 1_200
+
+pub const key_size = 16
+
+// The secret that lets a game write to one session.
+pub type SessionKey = List<u8> where it.size == key_size
+
+pub table Kind | code: u8 {
+  consent      | 1
+  withdraw     | 2
+}
+
+pub table Status | code: u8 {
+  saved          | 0
+  try_later      | 1
+  invalid        | 2
+  unknown_key    | 3
+  no_consent     | 4
+}
+
+pub type Message = consent | withdraw
+
+// `message` is none if the header is right, but what follows it isn't.
+pub data Request { kind: Kind, key: SessionKey, message: Message? }
+
+// Returns none for anything that doesn't have a request's header. That gets no answer, or two
+// servers could answer each other forever.
+pub fn parse(datagram: [u8]) -> Request? {
+  var header = cursor.new(try datagram.strip_prefix(magic))
+  code = header.u8() catch _ { return none }
+  key = header.bytes(key_size) catch _ { return none }
+  kind = try Kind.all.first_where(each_kind => each_kind.code == code)
+  Request { kind, key, message: parse_message(kind, header.rest) }
+}
+
+fn parse_message(kind: Kind, body: [u8]) -> Message? {
+  match kind {
+    :consent => if body.is_empty() { :consent } else { none }
+    :withdraw => if body.is_empty() { :withdraw } else { none }
+  }
+}
+
+// An answer is shorter than any request, so a forged sender can't use it to multiply a flood.
+pub fn Request.answer(self, status: Status) -> List<u8> {
+  concat([magic, [@kind.code | answer_flag, status.code]])
+}
