@@ -32,11 +32,24 @@ fn open_session() -> List<u8> {
 }
 
 // These spell out README.md's numbers, so that they don't follow a change to wire.stet.
-const statuses: [Str] = ["saved", "try_later", "invalid", "unknown_key", "no_consent"]
+const statuses: [Str] = ["saved", "try_later", "invalid", "unknown_key", "no_consent", "conflict"]
 
 fn consent(key: [u8]) -> List<u8> { concat(["GSE1", [1], key]) }
 
 fn withdrawal(key: [u8]) -> List<u8> { concat(["GSE1", [2], key]) }
+
+// Encodes frames of 20 ms each.
+fn steady_frames(key: [u8], first: Int, count: Int) -> List<u8> {
+  var bytes = concat(["GSE1", [3], key])
+  bytes.put_be32(u32(first))
+  bytes.put_be64(u64(first * 20_000))
+  for _ in 0..count {
+    bytes.put_be32(20_000)
+    bytes.push(0)
+  }
+
+  bytes
+}
 
 // Sends a datagram, and returns the status in its answer.
 fn send(datagram: [u8], game: Str = "game") -> Text {
@@ -127,5 +140,57 @@ test "a datagram that isn't a request gets no answer" {
     expect send(consent(key[..15])) == "silence"
     expect send(concat(["GSE1", [129], key])) == "silence"
     expect send(concat([consent(key), [0]])) == "invalid"
+  })
+}
+
+test "frames are kept only between a consent and a withdrawal" {
+  with_server(() => {
+    key = open_session()
+    expect send(steady_frames(key, 0, 50)) == "no_consent"
+    expect send(consent(key)) == "saved"
+    expect send(steady_frames(key, 50, 233)) == "saved"
+    expect ask("LIST").starts_with("OK 1\n1 given 233 ")
+    expect send(withdrawal(key)) == "saved"
+    expect send(steady_frames(key, 0, 50)) == "no_consent"
+    expect ask("LIST").starts_with("OK 1\n1 withdrawn 0 ")
+  })
+}
+
+test "overlapping datagrams that arrive at once count each frame once" {
+  with_server(() => {
+    key = open_session()
+    expect send(consent(key)) == "saved"
+    for i in 0..3 { udp_connect_to("game-{i}", 8091) }
+    answers = simulate(only: [], () => {
+      tasks.map_index(3, i => send(steady_frames(key, 240 + 10 * i, 20), "game-{i}"))
+    })
+
+    expect answers == ["saved", "saved", "saved"]
+    expect ask("LIST").starts_with("OK 1\n1 given 40 ")
+  })
+}
+
+test "frames that race with a withdrawal aren't kept" {
+  with_server(() => {
+    key = open_session()
+    expect send(consent(key)) == "saved"
+    udp_connect_to("menu", 8091)
+    (_, answer) = simulate(only: [], () => {
+      tasks.all(() => send(steady_frames(key, 0, 20)), () => send(withdrawal(key), "menu"))
+    })
+
+    expect answer == "saved" and ask("LIST").starts_with("OK 1\n1 withdrawn 0 ")
+  })
+}
+
+test "whatever fails, a batch is kept whole or not at all, and a confirmed one is kept" {
+  with_server(() => {
+    key = open_session()
+    expect send(consent(key)) == "saved"
+    answer = simulate(() => send(steady_frames(key, 250, 20)))
+    sign_in("later")
+    listing = ask("LIST", "later")
+    was_dropped = listing.starts_with("OK 1\n1 given 0 ") and answer != "saved"
+    expect listing.starts_with("OK 1\n1 given 20 ") or was_dropped
   })
 }

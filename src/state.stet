@@ -2,9 +2,14 @@
 import sha256
 import server/saved_state
 import server/store
-import ./wire { Message, SessionKey, Status }
+import ./frames { Frame }
+import ./wire { Batch, Message, SessionKey, Status }
 
 const max_sessions = 10_000
+
+// Frames are stored in pages, by their numbers. So however small a game's batches are, a session
+// has few enough rows to erase in one change.
+const frames_per_page = 256
 
 pub type SessionId = Int
 
@@ -19,7 +24,10 @@ pub data Session {
   opened: Moment,
   key_hash: [u8; 32],
   consent: Consent = :awaited,
+  frame_count: Int = 0,
 }
+
+data Page { frames: Batch }
 
 data SessionIndexes { key_hash: store.Index<[u8; 32]> }
 
@@ -31,6 +39,7 @@ SessionIndexes is store.Indexes<SessionId, Session> {
 
 pub type State {
   sessions: store.Table<SessionId, Session, store.InMemory, SessionIndexes> = store.Table(),
+  pages: store.Table<(SessionId, Int), Page, store.OnDisk> = store.Table(),
   last_id: SessionId = 0,
 }
 
@@ -46,6 +55,16 @@ pub State is saved_state.Stored {
     })
 
     tx.guard_rule("a withdrawal is final", withdrawals_stand)
+
+    writes_have_consent = after.pages.all_changes(before.pages, ((id, _), _, page) => {
+      page is none or after.has_consent(id)
+    })
+
+    the_rest_are_empty = after.sessions.all_changes(before.sessions, (id, _, _) => {
+      after.has_consent(id) or after.pages.all().under(id).limit(1).keys().is_empty()
+    })
+
+    tx.guard_rule("no frames are kept without consent", writes_have_consent and the_rest_are_empty)
   }
 }
 
@@ -56,6 +75,10 @@ pub fn State.open(edit self, label: Label, agent: Str, key: SessionKey, now: Mom
   @sessions.insert(@last_id, Session { label, agent, opened: now, key_hash: sha256.sha256(key) })
   @last_id
 }
+
+pub fn State.session(self, id: SessionId) -> Session? { @sessions.get(id) }
+
+fn State.has_consent(self, id: SessionId) -> Bool { @session(id)?.consent == :given }
 
 pub fn State.all_sessions(self) -> List<(SessionId, Session)> { @sessions.all().to_list() }
 
@@ -72,8 +95,54 @@ pub fn State.receive(edit self, id: SessionId, message: Message) -> Status {
       if session.consent is :withdrawn { return :no_consent }
       @sessions.put(id, Session { ..session, consent: :given })
     }
-    :withdraw => @sessions.put(id, Session { ..session, consent: :withdrawn })
+    :withdraw => {
+      @erase_frames(id)
+      @sessions.put(id, Session { ..session, consent: :withdrawn, frame_count: 0 })
+    }
+    :frames(batch) => {
+      if session.consent is not :given { return :no_consent }
+      added = @add_frames(id, batch) else return :conflict
+      @sessions.put(id, Session { ..session, frame_count: session.frame_count + added })
+    }
   }
 
   :saved
+}
+
+// ## Frames
+
+// Returns them in order.
+pub fn State.frames_of(self, id: SessionId) -> List<Frame> {
+  var all = List<Frame>()
+  for page in @pages.all().under(id) { all.extend(page.value().frames) }
+  all
+}
+
+fn page_number(frame: Frame) -> Int { frame.number / frames_per_page }
+
+// Returns how many frames were new, or none if the batch contradicts the frames that are kept.
+fn State.add_frames(edit self, id: SessionId, batch: Batch) -> Int? {
+  first = (id, page_number(batch[0]))
+  last = (id, page_number(batch[batch.size - 1]))
+
+  // The batch also has to fit between the nearest frames on the pages that it doesn't touch.
+  var nearby = List<Frame>()
+  for page in @pages.all().under(id).before(first).reversed().limit(1).values() {
+    nearby.extend(page.frames.last_items(1))
+  }
+
+  for page in @pages.all().from(first).through(last).values() { nearby.extend(page.frames) }
+  for page in @pages.all().under(id).after(last).limit(1).values() { nearby.push(page.frames[0]) }
+
+  merged = try frames.merge(nearby, batch)
+  for page_frames in merged.chunks_by(frame => page_number(frame)) {
+    key = (id, page_number(page_frames[0]))
+    if first <= key <= last { @pages.put(key, Page { frames: page_frames }) }
+  }
+
+  merged.size - nearby.size
+}
+
+fn State.erase_frames(edit self, id: SessionId) {
+  for key in @pages.all().under(id).keys() { @pages.remove(key) }
 }

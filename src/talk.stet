@@ -88,7 +88,7 @@ fn open_session(label: Label, agent: Str) -> Text {
 
 fn list_sessions() -> Text {
   listing(database.state().all_sessions().map(((id, session)) => {
-    "{id} {session.consent.name} {session.opened} {session.agent} {session.label}"
+    "{id} {session.consent.name} {session.frame_count} {session.opened} {session.agent} {session.label}"
   }))
 }
 

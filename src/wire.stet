@@ -1,5 +1,8 @@
 // The datagrams that a game sends, and the server's answers. README.md has their layout.
+must not panic
+
 import cursor
+import ./frames { Frame, FrameNumber, Markers, Micros }
 
 const magic = "GSE1"
 const answer_flag: u8 = 0x80
@@ -15,6 +18,7 @@ pub type SessionKey = List<u8> where it.size == key_size
 pub table Kind | code: u8 {
   consent      | 1
   withdraw     | 2
+  frames       | 3
 }
 
 pub table Status | code: u8 {
@@ -23,9 +27,11 @@ pub table Status | code: u8 {
   invalid        | 2
   unknown_key    | 3
   no_consent     | 4
+  conflict       | 5
 }
 
-pub type Message = consent | withdraw
+pub type Batch = List<Frame> where it.size > 0
+pub type Message = consent | withdraw | frames(Batch)
 
 // `message` is none if the header is right, but what follows it isn't.
 pub data Request { kind: Kind, key: SessionKey, message: Message? }
@@ -44,10 +50,27 @@ fn parse_message(kind: Kind, body: [u8]) -> Message? {
   match kind {
     :consent => if body.is_empty() { :consent } else { none }
     :withdraw => if body.is_empty() { :withdraw } else { none }
+    :frames => :frames(try parse_batch(body))
   }
+}
+
+fn parse_batch(body: [u8]) -> Batch? {
+  first = try FrameNumber.of(Int(try body.be32(0)))
+  var start = try Micros.of(try Int.of(try body.be64(4)))
+  var batch = List<Frame>()
+  for entry in (try body.slice(12, body.size)).chunks(5) {
+    duration = try Micros.of(Int(try entry.be32(0)))
+    if duration == 0 { return none }
+    markers = try Markers.of(try entry.get(4))
+    batch.push(Frame { number: try FrameNumber.of(first + batch.size), start, duration, markers })
+    start = try Micros.of(start + duration)
+  }
+
+  Batch.of(batch)
 }
 
 // An answer is shorter than any request, so a forged sender can't use it to multiply a flood.
 pub fn Request.answer(self, status: Status) -> List<u8> {
-  concat([magic, [@kind.code | answer_flag, status.code]])
+  first_frame = if @message is some(:frames(batch)) { u32(batch[0].number) } else { u32(0) }
+  concat([magic, [@kind.code | answer_flag, status.code], first_frame.be_bytes()])
 }

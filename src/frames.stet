@@ -1,0 +1,55 @@
+// A frame, as the game reports it.
+
+// A session's quota. It's almost four hours at 144 frames a second.
+pub const max_frames = 2_000_000
+
+// Times are in microseconds, on the game's clock.
+pub const millisecond = 1_000
+pub const second = 1_000_000
+pub const max_time = 24 * 3_600 * second
+
+pub type FrameNumber = Int where 0 <= it < max_frames
+pub type Micros = Int where 0 <= it <= max_time
+
+// Every frame carries its own markers, and no marker is ever switched on or off by a message. So a
+// lost datagram can't make the server wrong about the frames that did arrive.
+pub type Markers = u8 where it < 16
+
+pub const loading_screen_bit: u8 = 8
+
+pub table Activity | bit: u8 | title: Str {
+  loading          | 1       | "loading"
+  saving           | 2       | "saving"
+  graphics         | 4       | "graphics preparation"
+}
+
+// A duration is only ever the game's own measurement. The server never works one out from the
+// distance between two frames, or from when they arrived.
+pub data Frame { number: FrameNumber, start: Micros, duration: Micros, markers: Markers = 0 }
+
+pub fn Frame.end(self) -> Int { @start + @duration }
+
+pub fn Frame.is_during(self, activity: Activity) -> Bool { (@markers & activity.bit) != 0 }
+
+pub fn Frame.is_loading_screen(self) -> Bool { (@markers & loading_screen_bit) != 0 }
+
+// Whether one run of a game could have drawn these frames, in this order.
+pub fn are_in_order(frames: [Frame]) -> Bool {
+  every i in 1..frames.size {
+    frames[i - 1].number < frames[i].number and frames[i - 1].end() <= frames[i].start
+  }
+}
+
+// Adds the frames that are new. Returns none if any of them contradicts the others.
+pub fn merge(kept: [Frame], arrived: [Frame]) -> List<Frame>? {
+  // No frame is lost or made up, and no number is used twice.
+  claim if result is some(merged) {
+    are_in_order(merged)
+      and every frame: Frame { merged.has(frame) == (kept.has(frame) or arrived.has(frame)) }
+  }
+
+  var merged = copy kept
+  merged.append(arrived.filter(frame => not kept.has(frame)))
+  merged.sort_by(frame => frame.number)
+  if are_in_order(merged) { merged } else { none }
+}

@@ -1,0 +1,59 @@
+import ./frames { Frame }
+
+fn consenting_state() -> State {
+  var state = State {}
+  for id in 1..=2 {
+    expect state.open("test", "ann", List.filled(16, u8(id)), Moment.epoch()) == id
+    expect state.receive(id, :consent) == :saved
+  }
+
+  state
+}
+
+fn frame(number: Int) -> Frame { Frame { number, start: number * 10, duration: 10 } }
+
+fn batch(first: Int, count: Int) -> Message {
+  :frames(List.filled_by(count, i => frame(first + i)))
+}
+
+type First = Int where 0 <= it <= 1_000
+type Count = Int where 1 <= it <= 233
+
+test "each frame is kept once, in whatever order and batches it arrives" (
+  sent: List<(First, Count)>,
+) {
+  var state = consenting_state(), numbers = Set<Int>()
+  for (first, count) in sent {
+    expect state.receive(1, batch(first, count)) == :saved
+    for number in first..first + count { numbers.add(number) }
+  }
+
+  expect state.frames_of(1) == numbers.keys().sorted().map(number => frame(number))
+  expect state.session(1)?.frame_count == numbers.size
+  expect state.frames_of(2).is_empty()
+}
+
+test "a batch that contradicts what's kept is refused whole" {
+  var state = consenting_state()
+  expect state.receive(1, batch(1_000, 1)) == :saved
+  expect state.receive(2, batch(5, 1)) == :saved
+  contradiction = each(
+    Frame { ..frame(1_000), duration: 9 },
+    Frame { ..frame(1_000), markers: 1 },
+    Frame { ..frame(999), duration: 11 },
+    Frame { ..frame(1), start: 20_000 },
+    Frame { ..frame(9_000), start: 10_009 },
+  )
+  expect state.receive(1, :frames([contradiction])) == :conflict
+  expect state.receive(1, :frames([frame(999), Frame { ..frame(1_000), duration: 9 }])) == :conflict
+  expect state.frames_of(1) == [frame(1_000)]
+}
+
+test "a withdrawal erases that player's frames, and nobody else's" {
+  var state = consenting_state()
+  for id in 1..=2 { expect state.receive(id, batch(200, 100)) == :saved }
+  expect state.receive(1, :withdraw) == :saved
+  expect state.receive(1, batch(0, 5)) == :no_consent
+  expect state.frames_of(1).is_empty() and state.session(1)?.frame_count == 0
+  expect state.frames_of(2).size == 100
+}
