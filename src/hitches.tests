@@ -1,0 +1,73 @@
+import random
+import ./games { steady, with_durations, with_losses }
+
+fn spans(received: [Frame]) -> List<(Int, Int)> {
+  play = Play(received)
+  find(play).map(hitch => (play.frames[hitch.first].number, play.frames[hitch.last].number))
+}
+
+fn spans_amid(usual: Int, middle: [Int]) -> List<(Int, Int)> {
+  spans(with_durations(steady(20, usual) + middle + steady(20, usual)))
+}
+
+test "a long frame is two and a half times its neighbors, and 10 ms longer" {
+  expect spans_amid(16, [40]) == [(20, 20)] and spans_amid(16, [39]).is_empty()
+  expect spans_amid(4, [14]) == [(20, 20)] and spans_amid(4, [13]).is_empty()
+  expect spans_amid(100, [250]) == [(20, 20)] and spans_amid(100, [249]).is_empty()
+}
+
+test "long frames within 100 ms of each other are one hitch" {
+  expect spans_amid(10, [50] + steady(10, 10) + [50]) == [(20, 31)]
+  expect spans_amid(10, [50] + steady(9, 10) + [11, 50]) == [(20, 20), (31, 31)]
+  expect spans_amid(10, steady(9, 50)) == [(20, 28)]
+}
+
+test "a hitch knows its worst frame, and the markers of all its frames" {
+  var drawn = with_durations(steady(20, 10) + [50, 10, 90, 60] + steady(20, 10))
+  drawn[19].markers = 4
+  drawn[20].markers = 1
+  drawn[21].markers = 2
+  drawn[24].markers = 4
+  expect find(Play(drawn)) == [
+    Hitch {
+      first: 20,
+      last: 23,
+      worst: 22,
+      long_frames: 3,
+      start: 200_000,
+      end: 410_000,
+      markers: 3,
+    },
+  ]
+}
+
+test "a change of frame rate isn't a hitch, even next to a gap" {
+  drawn = with_durations(steady(40, 10) + steady(40, 60) + steady(40, 10))
+  lost = each(0..80)
+  expect spans(drawn[..lost] + drawn[lost + 36..]).is_empty()
+}
+
+test "a loading screen has no hitches, and isn't compared with the play around it" {
+  var drawn = with_durations(steady(20, 1) + [900] + steady(20, 1) + steady(3, 30) + steady(20, 1))
+  for edit frame in drawn {
+    if frame.duration != 30_000 { frame.markers = frames.loading_screen_bit }
+  }
+
+  expect spans(drawn).is_empty()
+}
+
+fn long_numbers(received: [Frame]) -> Set<Int> {
+  play = Play(received)
+  Set.of(long_frames(play).map(at => Int(play.frames[at].number)))
+}
+
+test "losing datagrams makes no frame long" (seed: u32) {
+  var rng = random.new(seed), durations = List<Int>()
+  for _ in 0..60 {
+    durations.append(steady(rng.between(1, 20), [5, 16, 45, 200][rng.below(4)]))
+  }
+
+  sent = with_durations(durations)
+  arrived = with_losses(sent, rng.between(1, 30), 0.3, seed)
+  expect long_numbers(sent).has_all(long_numbers(arrived))
+}
