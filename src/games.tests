@@ -1,7 +1,6 @@
 // Made-up games, for the tests.
 import random
 import ./frames { Frame, Markers, second }
-import ./play { Play }
 
 // Returns frames that follow one another with no gap.
 pub fn with_durations(milliseconds: [Int]) -> List<Frame> {
