@@ -15,6 +15,22 @@ pub fn with_durations(milliseconds: [Int]) -> List<Frame> {
 
 pub fn steady(count: Int, milliseconds: Int) -> List<Int> { List.filled(count, milliseconds) }
 
+pub data Draw { ms: Int = 16, markers: Markers = 0 }
+
+// Plays for this long. `draw` is given each frame's start. Every frame takes up to half a
+// millisecond more than it says.
+pub fn simulated(length: Int, draw: fn(Int) -> Draw) -> List<Frame> {
+  var rng = random.new(length), drawn = List<Frame>(), start = 0
+  while start < length {
+    Draw { ms, markers } = draw(start)
+    duration = ms * 1_000 + rng.below(500)
+    drawn.push(Frame { number: drawn.size, start, duration, markers })
+    start += duration
+  }
+
+  drawn
+}
+
 // Loses datagrams at random.
 pub fn with_losses(sent: [Frame], batch_size: Int, chance: F64, seed: Int) -> List<Frame> {
   var rng = random.new(seed), arrived = List<Frame>()

@@ -1,5 +1,5 @@
 // Finds the frames that are much longer than their neighbors, and groups them into hitches.
-import ./frames { Frame, Markers, Micros, millisecond }
+import ./frames { Activity, Frame, Markers, Micros, millisecond }
 import ./play { numbers_rise, Play }
 
 // A frame's neighbors are the frames whose numbers are this close to its own.
@@ -24,6 +24,8 @@ pub data Hitch {
   end: Int,
   markers: Markers,
 }
+
+pub fn Hitch.is_during(self, activity: Activity) -> Bool { (@markers & activity.bit) != 0 }
 
 // One missed screen refresh doubles a frame, and that isn't enough.
 fn dwarfs(frame: Frame, neighbor: Frame) -> Bool {
@@ -122,6 +124,18 @@ fn Hitch.extend_to(edit self, play: Play, at: Size) {
   @last = at
   @end = play.frames[at].end()
   @long_frames += 1
+}
+
+// Returns the frames that are outside all of the Play's hitches.
+pub fn smooth_frames(play: Play, found: [Hitch]) -> List<Frame> {
+  var smooth = List<Frame>(), next = 0
+  for hitch in found {
+    smooth.extend(play.frames[next..hitch.first])
+    next = hitch.last + 1
+  }
+
+  smooth.extend(play.frames[next..])
+  smooth
 }
 
 // ## Proofs

@@ -71,3 +71,9 @@ test "losing datagrams makes no frame long" (seed: u32) {
   arrived = with_losses(sent, rng.between(1, 30), 0.3, seed)
   expect long_numbers(sent).has_all(long_numbers(arrived))
 }
+
+test "smooth play is everything outside the hitches" {
+  play = Play(with_durations(steady(20, 10) + [50, 11, 50] + steady(20, 12) + [90] + steady(9, 13)))
+  durations = smooth_frames(play, find(play)).map(frame => frame.duration / 1_000)
+  expect durations == steady(20, 10) + steady(20, 12) + steady(9, 13)
+}

@@ -1,0 +1,73 @@
+import random
+import ./frames { millisecond, second }
+import ./games { Draw, simulated }
+import ./play { Play }
+
+fn causes_in(received: [Frame]) -> List<Activity> {
+  play = Play(received)
+  found = hitches.find(play)
+  smooth = hitches.smooth_frames(play, found)
+  Activity.all.filter(activity => compare(activity, found, smooth).is_cause)
+}
+
+test "the activity that comes with the hitches is named, and a busy bystander isn't" {
+  var rng = random.new(each(0..5))
+  game = simulated(120 * second, at => {
+    loading = if at % (10 * second) < 6 * second { Activity.loading.bit } else { 0 }
+    if rng.below(200) == 0 {
+      Draw { ms: 120, markers: loading | Activity.graphics.bit }
+    } else {
+      Draw { markers: loading }
+    }
+  })
+
+  expect causes_in(game) == [:graphics]
+  expect causes_in(games.with_losses(game, 60, 0.3, 1)) == [:graphics]
+}
+
+test "an activity that has nothing to do with the hitches isn't named, however common it is" {
+  var rng = random.new(each(0..5))
+  percent = each(1, 10, 50, 90, 100)
+  game = simulated(60 * second, _ => {
+    Draw {
+      ms: if rng.below(50) == 0 { 90 } else { 16 },
+      markers: if rng.below(100) < percent { 1 } else { 0 },
+    }
+  })
+
+  expect causes_in(game).is_empty()
+}
+
+test "an activity on a fast timer isn't named because every long frame spans a tick" {
+  tick = 150 * millisecond
+  var rng = random.new(1)
+  game = simulated(120 * second, at => {
+    ms = if rng.below(100) == 0 { 200 } else { 16 }
+    Draw { ms, markers: if (at + ms * millisecond) / tick > at / tick { 1 } else { 0 } }
+  })
+
+  expect causes_in(game).is_empty()
+}
+
+test "a rare cause is named among many other hitches, but one coincidence isn't" {
+  saves = each(1, 4)
+  var rng = random.new(1), saved = 0
+  game = simulated(300 * second, at => {
+    if saved < saves and at > (saved + 1) * 60 * second {
+      saved += 1
+      return Draw { ms: 200, markers: Activity.saving.bit }
+    }
+
+    Draw { ms: if rng.below(200) == 0 { 60 } else { 16 } }
+  })
+
+  expect causes_in(game).has(:saving) == (saves == 4)
+}
+
+test "two hitches during an activity that fills a fifth of the play could be luck" {
+  var durations = games.steady(500, 16)
+  for at in [30, 70] { durations[at] = 50 }
+  var drawn = games.with_durations(durations)
+  for at in 0..100 { drawn[at].markers = 1 }
+  expect causes_in(drawn).is_empty()
+}

@@ -1,0 +1,37 @@
+// Tests of whether something happens more often than chance would explain.
+
+pub data Share { part: Int, whole: Int } where 0 <= part <= whole
+
+// Twice as common, or more common by a quarter of all cases. Nothing beats an empty comparison.
+pub fn Share.is_well_above(self, usual: Share) -> Bool {
+  claim if result { @part > 0 and usual.whole > 0 }
+  claim if result { 3 * @part * usual.whole >= 4 * usual.part * @whole }
+
+  // Both shares are scaled to the same whole.
+  mine = @part * usual.whole
+  theirs = usual.part * @whole
+  mine > 0 and (mine >= 2 * theirs or 4 * (mine - theirs) >= @whole * usual.whole)
+}
+
+// If each case succeeded independently, with the `usual` chance on average, then a share this high
+// would be seen with a probability of at most e^-surprise. This is Chernoff's bound.
+pub fn Share.surprise(self, usual: Share) -> F64 {
+  require @whole > 0, usual.part > 0
+
+  seen = F64(@part) / F64(@whole)
+  expected = F64(usual.part) / F64(usual.whole)
+  if seen <= expected { return 0.0 }
+  from_successes = F64(@part) * (seen / expected).ln()
+  if @part == @whole { return from_successes }
+  from_successes + F64(@whole - @part) * ((1.0 - seen) / (1.0 - expected)).ln()
+}
+
+expect Share { part: 2, whole: 10 }.is_well_above(Share { part: 10, whole: 100 })
+expect not Share { part: 2, whole: 10 }.is_well_above(Share { part: 11, whole: 100 })
+expect Share { part: 9, whole: 10 }.is_well_above(Share { part: 65, whole: 100 })
+expect not Share { part: 9, whole: 10 }.is_well_above(Share { part: 66, whole: 100 })
+
+// Ten heads in a row are 1 in 1,024, which is e^-6.93.
+expect Share { part: 10, whole: 10 }.surprise(Share { part: 1, whole: 2 }).to_fixed(2) == "6.93"
+expect Share { part: 9, whole: 10 }.surprise(Share { part: 1, whole: 2 }).to_fixed(2) == "3.68"
+expect Share { part: 1, whole: 10 }.surprise(Share { part: 1, whole: 2 }) == 0.0
