@@ -34,12 +34,8 @@ pub fn compare(activity: Activity, found: [Hitch], smooth: [Frame]) -> Overlap {
 
   is_cause = in_hitches.part >= min_hitches
     and in_hitches.is_well_above(in_smooth_play)
-    and beats_chance(in_hitches, chance_of_overlap(activity, found, smooth))
+    and in_hitches.beats_chance(chance_of_overlap(activity, found, smooth), min_surprise)
   Overlap { activity, in_hitches, in_smooth_play, is_cause }
-}
-
-fn beats_chance(seen: Share, by_chance: Share) -> Bool {
-  seen.is_well_above(by_chance) and seen.surprise(by_chance) >= min_surprise
 }
 
 // A hitch lasts longer than a smooth frame, so a brief and frequent activity lands in more of them

@@ -26,6 +26,12 @@ pub fn Share.surprise(self, usual: Share) -> F64 {
   from_successes + F64(@whole - @part) * ((1.0 - seen) / (1.0 - expected)).ln()
 }
 
+// The difference has to be both large and unlikely, since a long session makes any small one
+// unlikely.
+pub fn Share.beats_chance(self, by_chance: Share, min_surprise: F64) -> Bool {
+  @is_well_above(by_chance) and @surprise(by_chance) >= min_surprise
+}
+
 expect Share { part: 2, whole: 10 }.is_well_above(Share { part: 10, whole: 100 })
 expect not Share { part: 2, whole: 10 }.is_well_above(Share { part: 11, whole: 100 })
 expect Share { part: 9, whole: 10 }.is_well_above(Share { part: 65, whole: 100 })

@@ -1,4 +1,5 @@
 // Finds the frames that are much longer than their neighbors, and groups them into hitches.
+import ./coverage { Coverage }
 import ./frames { Activity, Frame, Markers, Micros, millisecond }
 import ./play { numbers_rise, Play }
 
@@ -136,6 +137,19 @@ pub fn smooth_frames(play: Play, found: [Hitch]) -> List<Frame> {
 
   smooth.extend(play.frames[next..])
   smooth
+}
+
+// Returns the time spent in frames that have enough neighbors to be judged.
+pub fn judged_time(play: Play) -> Coverage {
+  var judged = Coverage()
+  for at in quorum..play.frames.size - quorum {
+    frame = play.frames[at]
+    has_neighbors = frame.number - play.frames[at - quorum].number <= reach
+      and play.frames[at + quorum].number - frame.number <= reach
+    if has_neighbors { judged.add(frame.start, frame.end()) }
+  }
+
+  judged
 }
 
 // ## Proofs

@@ -77,3 +77,11 @@ test "smooth play is everything outside the hitches" {
   durations = smooth_frames(play, find(play)).map(frame => frame.duration / 1_000)
   expect durations == steady(20, 10) + steady(20, 12) + steady(9, 13)
 }
+
+test "the eight frames on each side of a wide gap can't be judged" {
+  drawn = with_durations(steady(100, 10))
+  expect judged_time(Play(drawn)).total() == 840_000
+  expect judged_time(Play(drawn[..40] + drawn[60..])).total() == 480_000
+  expect judged_time(Play(drawn[..40] + drawn[48..])).total() == 760_000
+  expect judged_time(Play(drawn[..5])).total() == 0
+}

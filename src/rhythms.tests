@@ -1,0 +1,111 @@
+import random
+
+// Each hitch starts up to a frame late. Those that would be one hitch are left out.
+fn at_times(milliseconds: [Int]) -> List<Hitch> {
+  var rng = random.new(milliseconds.size), found = List<Hitch>()
+  for time in milliseconds.sorted() {
+    start = time * millisecond + rng.below(16 * millisecond)
+    if found.last() is some(latest) and start <= latest.end + 100 * millisecond { continue }
+    at = found.size
+    end = start + 50 * millisecond
+    found.push(Hitch { first: at, last: at, worst: at, long_frames: 1, start, end, markers: 0 })
+  }
+
+  found
+}
+
+fn each_period(period: Int, count: Int) -> List<Int> {
+  List.filled_by(count, i => 777 + i * period)
+}
+
+fn at_random(count: Int, length: Int, seed: Int) -> List<Int> {
+  var rng = random.new(seed)
+  List.filled_by(count, _ => rng.below(length))
+}
+
+fn all_the_time() -> Coverage {
+  var judged = Coverage()
+  judged.add(0, frames.max_time)
+  judged
+}
+
+// Whether the rhythms have just these periods, to within 1%.
+fn has_periods(times: [Int], expected: [Int], judged: Coverage = all_the_time()) -> Bool {
+  (rhythms, _) = find(at_times(times), judged)
+  periods = rhythms.map(rhythm => rhythm.period).sorted()
+  periods.size == expected.size
+    and every i, period in periods { (period - expected[i] * millisecond).abs() <= period / 100 }
+}
+
+test "a regular period is found, and not one of its multiples" {
+  period = each(250, 333, 500, 1_000, 2_000, 7_300, 30_000, 300_000, 1_190_000)
+  expect has_periods(each_period(period, 40), [period])
+}
+
+test "four evenly spaced hitches can be a rhythm, and three aren't" {
+  expect has_periods(each_period(30_000, 4), [30_000])
+  expect has_periods(each_period(30_000, each(0..4)), [])
+}
+
+test "a rhythm is found when a third of its beats are lost" {
+  var rng = random.new(each(0..20))
+  expect has_periods(each_period(2_000, 150).filter(_ => rng.below(3) > 0), [2_000])
+}
+
+test "a rhythm is found among twice as many other hitches" {
+  expect has_periods(each_period(5_000, 60) + at_random(120, 300_000, each(0..20)), [5_000])
+}
+
+test "two rhythms are told apart" {
+  (fast, slow) = each((2_000, 30_000), (3_000, 5_000), (1_000, 7_500), (2_663, 24_879))
+  times = each_period(fast, 300_000 / fast) + each_period(slow, 300_000 / slow).map(t => t + 400)
+  expect has_periods(times, [fast, slow])
+}
+
+test "a period that varies by a few percent is still a rhythm" {
+  var rng = random.new(each(0..10)), times: List<Int> = [0]
+  for i in 0..100 { times.push(times[i] + rng.between(3_700, 4_300)) }
+  expect has_periods(times, [4_000])
+}
+
+test "hitches in pairs have the period of the pairs" {
+  firsts = each_period(30_000, 30)
+  expect has_periods(firsts + firsts.map(time => time + 300), [30_000])
+}
+
+test "random hitches have no rhythm" {
+  expect has_periods(at_random(each(6, 20, 100, 1_000), 300_000, each(0..25)), [])
+}
+
+test "random bursts have no rhythm" {
+  seed = each(0..25)
+  times =
+    at_random(12, 600_000, seed).flat_map(time => at_random(15, 4_000, time).map(t => time + t))
+  expect has_periods(times, [])
+}
+
+test "bursts that come regularly are a rhythm" {
+  seed = each(0..20)
+  times =
+    each_period(60_000, 20).flat_map(time => at_random(8, 2_000, time + seed).map(t => time + t))
+  expect has_periods(times, [60_000])
+}
+
+test "a connection that drops out regularly doesn't give random hitches a rhythm" {
+  times = at_random(600, 600_000, each(0..10))
+  arriving_ms = each(500, 1_000, 1_600)
+  var judged = Coverage()
+  for ms in 0..600_000 by 2_000 {
+    judged.add(ms * millisecond, (ms + arriving_ms + 16) * millisecond)
+  }
+
+  expect has_periods(times.filter(time => time % 2_000 < arriving_ms), [], judged)
+}
+
+test "each hitch is in one rhythm or in the rest" (periods: [u8; 3], noise: u8) {
+  times = periods.flat_map(period => each_period(200 + 20 * Int(period), 12))
+  found = at_times(times + at_random(noise % 32, 60_000, noise))
+  (rhythms, rest) = find(found, all_the_time())
+  expect (rhythms.flat_map(rhythm => rhythm.hitches) + rest).sorted_by(hitch => hitch.start)
+    == found
+}
