@@ -1,0 +1,38 @@
+import ./games { Draw, simulated, steady, with_durations }
+
+test "a game is slow below 30 frames a second, but not when it's locked to 30" {
+  expect slow_spells(simulated(10 * second, _ => Draw { ms: 33 })).is_empty()
+  drawn = with_durations(steady(200, 35))
+  expect slow_spells(drawn) == [Spell { first: drawn[0], frame_count: 200, time: 7 * second }]
+}
+
+test "a game that misses every other refresh at 30 frames a second is slow" {
+  drawn = with_durations(List.filled_by(200, i => if i % 2 == 0 { 33 } else { 50 }))
+  expect slow_spells(drawn).map(spell => spell.frame_count) == [200]
+}
+
+test "each slow spell is found, and a stray long frame isn't one" {
+  drawn = with_durations(steady(40, 50) + [900] + steady(59, 16) + steady(20, 100) + steady(30, 16))
+  expect slow_spells(drawn) == [
+    Spell { first: drawn[0], frame_count: 40, time: 2 * second },
+    Spell { first: drawn[100], frame_count: 20, time: 2 * second },
+  ]
+}
+
+test "frames that keep getting longer are a slowdown, once there's a minute of them" {
+  seconds = each(59, 61, 300)
+  drawn = simulated(seconds * second, at => Draw { ms: 16 + 12 * at / (seconds * second) })
+  expect slowdown(drawn)?.size == if seconds > 60 { 8 } else { none }
+}
+
+test "missing more and more refreshes is a slowdown" {
+  drawn = with_durations(List.filled_by(8_000, i => if i % 100 < i / 180 { 33 } else { 16 }))
+  expect slowdown(drawn) is not none
+}
+
+test "a steady rate, a sudden change and a recovery aren't slowdowns" {
+  change_at = each(0..=16) * 5 * second
+  expect slowdown(simulated(80 * second, at => Draw { ms: if at < change_at { 16 } else { 30 } }))
+    is none
+  expect slowdown(simulated(80 * second, at => Draw { ms: 40 - at / (4 * second) })) is none
+}
