@@ -1,0 +1,62 @@
+// Runs every test on a session's play.
+import ./causes { Overlap }
+import ./frames { Activity, Frame }
+import ./hitches { Hitch }
+import ./pace { Part, Spell }
+import ./play { Play }
+import ./rhythms { Rhythm }
+
+// `unexplained` has the hitches that have neither a cause nor a rhythm.
+pub data Diagnosis {
+  judged_time: Int,
+  hitches: List<Hitch>,
+  overlaps: List<Overlap>,
+  rhythms: List<Rhythm>,
+  unexplained: List<Hitch>,
+  slow_spells: List<Spell>,
+  slowdown: List<Part>?,
+}
+
+pub fn diagnose(play: Play) -> Diagnosis {
+  claim result.hitches == hitches.find(play)
+
+  // **A steady low frame rate** is slowness with no hitches.
+  spec is_slow = play.frames.size >= 20 and every frame in play.frames { frame.duration > 34_000 }
+  claim if is_slow and hitches.is_steady(play.frames) {
+    result.hitches.is_empty() and not result.slow_spells.is_empty()
+  }
+
+  // **A bystander** is never named: an activity that's at least as common in smooth play.
+  spec smooth_play = hitches.smooth_frames(play, hitches.find(play))
+  claim every overlap in result.overlaps {
+    if overlap.is_cause {
+      result.hitches.count(hitch => hitch.is_during(overlap.activity)) * smooth_play.size
+        > smooth_play.count(frame => frame.is_during(overlap.activity)) * result.hitches.size
+    }
+  }
+
+  found = hitches.find(play)
+  smooth = hitches.smooth_frames(play, found)
+  judged = hitches.judged_time(play)
+  overlaps = Activity.all.map(activity => causes.compare(activity, found, smooth))
+
+  // A cause's rhythm may be drowned out among all the hitches, so its own are searched again.
+  (general, off_beat) = rhythms.find(found, judged)
+  var all_rhythms = general, unexplained = off_beat
+  for overlap in overlaps {
+    if not overlap.is_cause { continue }
+    (own, _) = rhythms.find(unexplained.filter(hitch => hitch.is_during(overlap.activity)), judged)
+    all_rhythms.append(own)
+    unexplained.retain(hitch => not hitch.is_during(overlap.activity))
+  }
+
+  Diagnosis {
+    judged_time: judged.total(),
+    hitches: found,
+    overlaps,
+    rhythms: all_rhythms,
+    unexplained,
+    slow_spells: pace.slow_spells(smooth),
+    slowdown: pace.slowdown(smooth),
+  }
+}
