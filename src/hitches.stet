@@ -127,6 +127,12 @@ fn Hitch.extend_to(edit self, play: Play, at: Size) {
   @long_frames += 1
 }
 
+// The median of the frames just before and after the hitch.
+pub fn Hitch.usual_duration(self, play: Play) -> Int {
+  around = play.frames[@first - quorum..@first] + play.frames[@last + 1..@last + 1 + quorum]
+  around.map(frame => Int(frame.duration)).sorted()[quorum - 1]
+}
+
 // Returns the frames that are outside all of the Play's hitches.
 pub fn smooth_frames(play: Play, found: [Hitch]) -> List<Frame> {
   var smooth = List<Frame>(), next = 0

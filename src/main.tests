@@ -194,3 +194,28 @@ test "whatever fails, a batch is kept whole or not at all, and a confirmed one i
     expect listing.starts_with("OK 1\n1 given 20 ") or was_dropped
   })
 }
+
+test "a report follows the player's consent, and lost datagrams aren't hitches in it" {
+  with_server(() => {
+    expect ask("REPORT 1") == "ERR no_such_session" and ask("REPORT x") == "ERR bad_command"
+    key = open_session()
+    expect ask("REPORT 1") == "OK 2\nSession 1: test\nThe player hasn't consented yet."
+    expect send(consent(key)) == "saved"
+    for first in [800, 0, 200, 800, 1_400] {
+      expect send(steady_frames(key, first, 200)) == "saved"
+    }
+
+    power_loss()
+    start([])
+    sign_in("later")
+    expect ask("REPORT 1", "later") == """
+      OK 4
+      Session 1: test
+      Verdict: smooth.
+      Play: 0:16.0 at 50.0 fps on average, 94.0% of it checked for hitches.
+      Left out: 800 frames missing, 0 frames on loading screens.
+      """
+    expect send(withdrawal(key)) == "saved"
+    expect ask("REPORT 1", "later").ends_with("withdrew consent, and the frames were erased.")
+  })
+}

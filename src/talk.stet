@@ -1,5 +1,6 @@
 // Handles a support agent's connection: a sign-in, and then one command on each line.
 import codec
+import cores
 import error
 import net
 import tasks
@@ -7,10 +8,17 @@ import server/auth_throttle
 import server/config
 import server/listener
 import server/rules
-import ./state { database, Label }
+import server/slots
+import server/store
+import ./report
+import ./state { database, Label, SessionId }
 import ./wire { key_size, SessionKey }
 
 const max_line_size = 1_024
+
+// A report holds all of its session's frames in memory.
+const max_reports_at_once = 2
+const max_wait_for_report = 60s
 
 pub const options: listener.Options = listener.Options {
   idle_timeout: 30m,
@@ -18,14 +26,15 @@ pub const options: listener.Options = listener.Options {
   shutdown_timeout: 4s,
 }
 
-type Command = open(Label) | list
-type Refusal = bad_command | bad_label | full
+type Command = open(Label) | list | report(SessionId)
+type Refusal = bad_command | bad_label | full | no_such_session | try_later
 
 fn parse_command(line: [u8]) -> Command fails Refusal {
   text = line.utf8() else fail :bad_command
   match text.trim().cut(' ') {
     ("OPEN", label) => :open(Label.of((label else "").trim()) else fail :bad_label)
     ("LIST", none) => :list
+    ("REPORT", some(id)) => :report(id.to_int() else fail :bad_command)
     else => fail :bad_command
   }
 }
@@ -76,6 +85,14 @@ fn run_command(command: Command, agent: Str) -> Text {
   match command {
     :open(label) => open_session(label, agent)
     :list => list_sessions()
+    :report(id) => {
+      slots.run_when_free(
+        "reports",
+        () => max_reports_at_once,
+        max_wait_for_report,
+        () => report_on(id),
+      ) else fail Refusal.try_later
+    }
   }
 }
 
@@ -90,6 +107,19 @@ fn list_sessions() -> Text {
   listing(database.state().all_sessions().map(((id, session)) => {
     "{id} {session.consent.name} {session.frame_count} {session.opened} {session.agent} {session.label}"
   }))
+}
+
+fn report_on(id: SessionId) -> Text {
+  (found, received) =
+    store.read_state(database.state(), state => (state.session(id), state.frames_of(id)))
+  session = found else fail Refusal.no_such_session
+  lines = match session.consent {
+    :awaited => ["The player hasn't consented yet."]
+    :withdrawn => ["The player withdrew consent, and the frames were erased."]
+    :given => cores.compute(() => report.explain(received)) else fail Refusal.try_later
+  }
+
+  listing(["Session {id}: {session.label}"] + lines)
 }
 
 fn listing(lines: [Text]) -> Text {

@@ -1,0 +1,90 @@
+import ./games { steady, with_durations }
+
+fn text_of(received: [Frame]) -> Text { explain(received).join("\n") }
+
+test "a report names the cause, the rhythm and the moments" {
+  var durations = steady(3_000, 20)
+  for i in 1..=6 { durations[i * 400] = 100 + i }
+  durations[2_750] = 60
+  durations[2_752] = 70
+  var drawn = with_durations(durations)
+  for edit frame in drawn {
+    if frame.number < 100 { frame.markers |= frames.loading_screen_bit }
+    if frame.number % 800 == 0 or frame.number % 4 == 1 { frame.markers |= Activity.loading.bit }
+    if frame.duration > 100_000 { frame.markers |= Activity.saving.bit }
+  }
+
+  expect text_of(drawn[..2_900] + drawn[2_950..]) == """
+    Verdict: 7 hitches.
+    Play: 0:57.5 at 49.5 fps on average, 98.9% of it checked for hitches.
+    Left out: 50 frames missing, 100 frames on loading screens.
+    Likely cause: saving, in 6 of 7 hitches (85.7%) and 0.0% of smooth frames.
+      at 0:48.4 (frame 2400): 106.0 ms among frames of 20.0 ms, during loading and saving
+      at 0:40.3 (frame 2000): 105.0 ms among frames of 20.0 ms, during saving
+      at 0:32.2 (frame 1600): 104.0 ms among frames of 20.0 ms, during loading and saving
+    Rhythm: 6 hitches, about every 8.08 s, 6 of them during saving.
+      at 0:08.0 (frame 400): 101.0 ms among frames of 20.0 ms, during saving
+      at 0:16.0 (frame 800): 102.0 ms among frames of 20.0 ms, during loading and saving
+      at 0:24.1 (frame 1200): 103.0 ms among frames of 20.0 ms, during saving
+    Unexplained: 1 hitch with no cause or rhythm.
+      at 0:55.5 (frame 2752): 70.0 ms among frames of 20.0 ms, the worst of 2 in 0.15 s
+    Could be coincidence: loading, in 3 of 7 hitches (42.9%) and 25.1% of smooth frames.
+    """
+}
+
+test "a steady low frame rate is slowness with no hitches" {
+  expect text_of(with_durations(steady(1_000, 50))) == """
+    Verdict: slowness, no hitches.
+    Play: 0:50.0 at 20.0 fps on average, 98.4% of it checked for hitches.
+    Left out: 0 frames missing, 0 frames on loading screens.
+    Slowness: 0:50.0 of play was under 30 fps, at 20.0 fps on average.
+      at 0:00.0 (frame 0): 20.0 fps for 50.00 s
+    """
+}
+
+test "a slowdown is shown at its start, its middle and its end" {
+  lines = explain(with_durations(List.filled_by(8_000, i => 10 + i / 1_000)))
+  expect lines[0] == "Verdict: gradual slowdown, no hitches."
+  expect lines[3..].join("\n") == """
+    Gradual slowdown: from 100.0 fps to 58.8 fps.
+      at 0:00.0 (frame 0): frames take 10.0 ms
+      at 0:46.0 (frame 4000): frames take 14.0 ms
+      at 1:31.0 (frame 7000): frames take 17.0 ms
+    """
+}
+
+test "a game is only called smooth if enough of it could be checked" {
+  drawn = with_durations(steady(5_000, 16))
+  expect explain(drawn)[0] == "Verdict: smooth."
+  too_little = "Verdict: too little play to judge."
+  expect explain([])[0] == too_little and explain(drawn[..600])[0] == too_little
+  expect explain(drawn.filter(frame => frame.number % 30 < 10))[0] == too_little
+}
+
+test "a session that's all loading screen has nothing to judge" {
+  drawn = with_durations(steady(50, 900)).map(frame => Frame { ..frame, markers: 8 })
+  expect explain(drawn) == [
+    "Verdict: too little play to judge.",
+    "Left out: 0 frames missing, 50 frames on loading screens.",
+  ]
+}
+
+data Run { count: u8, duration: u32, markers: frames.Markers, frames_lost: u8, pause: u32 }
+
+test "any session gets a report" (runs: List<Run>) {
+  var received = List<Frame>(), number = 0, start = 0
+  for run in runs {
+    number += run.frames_lost
+    start += run.pause
+    for _ in 0..run.count {
+      // The server refuses an empty frame, and one that ends too late.
+      if run.duration == 0 or start + run.duration > frames.max_time { break }
+      received.push(Frame { number, start, duration: run.duration, markers: run.markers })
+      number += 1
+      start += run.duration
+    }
+  }
+
+  text = text_of(received)
+  expect text.starts_with("Verdict: ") and not text.lower_ascii().contains("nan")
+}
