@@ -40,7 +40,10 @@ fn handle_datagram(socket: net.Socket, datagram: Datagram) {
 fn save(key: SessionKey, message: Message) -> Status {
   // Looking the key up first keeps strangers out of the line of writers.
   id = database.state().session_with_key(key) else return :unknown_key
-  database.change(rules.no_caller(), (state, _) => state.receive(id, message)) catch e {
+  database.change(rules.no_caller(), (state, tx) => {
+    if message is :withdraw { tx.allow_when_full() }
+    state.receive(id, message)
+  }) catch e {
     Log.line("can't save a datagram of session {id}: {e}")
     :try_later
   }

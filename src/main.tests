@@ -2,7 +2,8 @@
 import codec
 import tasks
 import server/scenarios {
-  checkpoint, count_writes_containing, power_loss, send_sigterm, start, udp_connect_to, write_bytes,
+  becomes_true, checkpoint, count_writes_containing, power_loss, send_sigterm, set_disk_fault,
+  start, udp_connect_to, write_bytes,
 }
 
 with scenarios
@@ -217,5 +218,27 @@ test "a report follows the player's consent, and lost datagrams aren't hitches i
       """
     expect send(withdrawal(key)) == "saved"
     expect ask("REPORT 1", "later").ends_with("withdrew consent, and the frames were erased.")
+  })
+}
+
+test "a deleted session is gone, and its key stops working" {
+  with_server(() => {
+    key = open_session()
+    expect send(consent(key)) == "saved" and send(steady_frames(key, 0, 50)) == "saved"
+    expect ask("DELETE 1") == "OK" and ask("DELETE 1") == "ERR no_such_session"
+    expect send(steady_frames(key, 50, 50)) == "unknown_key"
+    expect ask("REPORT 1") == "ERR no_such_session" and ask("LIST") == "OK 0"
+  })
+}
+
+test "while the disk is full, games and agents are told that nothing was saved" {
+  with_server(() => {
+    key = open_session()
+    expect send(consent(key)) == "saved"
+    set_disk_fault(:full)
+    expect send(steady_frames(key, 0, 50)) == "try_later" and ask("OPEN a") == "ERR unavailable"
+    set_disk_fault(:ok)
+    expect becomes_true(60s, () => send(steady_frames(key, 0, 50)) == "saved")
+    expect ask("LIST").starts_with("OK 1\n1 given 50 ")
   })
 }

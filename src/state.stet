@@ -76,6 +76,14 @@ pub fn State.open(edit self, label: Label, agent: Str, key: SessionKey, now: Mom
   @last_id
 }
 
+// Returns false if there's no such session. Its number is never used again.
+pub fn State.delete(edit self, id: SessionId) -> Bool {
+  if not @sessions.has(id) { return false }
+  @erase_frames(id)
+  @sessions.remove(id)
+  true
+}
+
 pub fn State.session(self, id: SessionId) -> Session? { @sessions.get(id) }
 
 fn State.has_consent(self, id: SessionId) -> Bool { @session(id)?.consent == :given }

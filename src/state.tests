@@ -57,3 +57,17 @@ test "a withdrawal erases that player's frames, and nobody else's" {
   expect state.frames_of(1).is_empty() and state.session(1)?.frame_count == 0
   expect state.frames_of(2).size == 100
 }
+
+test "deleting a session erases its frames, and makes room for another" {
+  var state = consenting_state()
+  expect state.receive(1, batch(200, 100)) == :saved
+  key = List.filled(16, u8(3))
+  for id in 3..=max_sessions {
+    expect state.open("test", "ann", concat([u64(id).be_bytes(), [0; 8]]), Moment.epoch()) == id
+  }
+
+  expect state.open("test", "ann", key, Moment.epoch()) is none
+  expect state.delete(1) and not state.delete(1)
+  expect state.frames_of(1).is_empty() and state.receive(1, :consent) == :unknown_key
+  expect state.open("test", "ann", key, Moment.epoch()) == max_sessions + 1
+}

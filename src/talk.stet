@@ -26,7 +26,7 @@ pub const options: listener.Options = listener.Options {
   shutdown_timeout: 4s,
 }
 
-type Command = open(Label) | list | report(SessionId)
+type Command = open(Label) | list | report(SessionId) | delete(SessionId)
 type Refusal = bad_command | bad_label | full | no_such_session | try_later
 
 fn parse_command(line: [u8]) -> Command fails Refusal {
@@ -35,6 +35,7 @@ fn parse_command(line: [u8]) -> Command fails Refusal {
     ("OPEN", label) => :open(Label.of((label else "").trim()) else fail :bad_label)
     ("LIST", none) => :list
     ("REPORT", some(id)) => :report(id.to_int() else fail :bad_command)
+    ("DELETE", some(id)) => :delete(id.to_int() else fail :bad_command)
     else => fail :bad_command
   }
 }
@@ -85,6 +86,14 @@ fn run_command(command: Command, agent: Str) -> Text {
   match command {
     :open(label) => open_session(label, agent)
     :list => list_sessions()
+    :delete(id) => {
+      was_there = database.change(rules.no_caller(), (state, tx) => {
+        tx.allow_when_full()
+        state.delete(id)
+      })
+
+      if was_there { "OK" } else { fail Refusal.no_such_session }
+    }
     :report(id) => {
       slots.run_when_free(
         "reports",
