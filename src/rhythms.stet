@@ -200,14 +200,21 @@ fn follow_chain(found: [Hitch], beat: Beat, first: Int, edit is_taken: [Bool]) -
 
 // Hitches that come every 2 seconds also come every 4 and every 6.
 fn fundamental(found: [Hitch], judged: Coverage, take rhythm: Rhythm) -> Rhythm {
+  var fastest = rhythm
+  loop {
+    fastest = faster_rhythm(found, judged, fastest) else return fastest
+  }
+}
+
+fn faster_rhythm(found: [Hitch], judged: Coverage, rhythm: Rhythm) -> Rhythm? {
   for multiple in reverse 2..=min(max_multiple, rhythm.period / min_period) {
     period = rhythm.period / multiple
     precisions = Precision.all.filter(precision => precision.min_period <= period)
     candidates =
       precisions.filter_map(precision => weigh(found, judged, Beat { period, precision }))
     best = candidates.max_by(evidence => evidence.surprise()) else continue
-    if confirm(found, best) is some(faster) { return fundamental(found, judged, faster) }
+    if confirm(found, best) is some(faster) { return faster }
   }
 
-  rhythm
+  none
 }
