@@ -1,0 +1,117 @@
+#!/usr/bin/env python3
+"""Tries the built server on real sockets: the demo's games at once, a kill, and a full session.
+
+The test runner sets PROGRAM and PORT.
+"""
+import os
+import random
+import socket
+import subprocess
+import sys
+import time
+from concurrent.futures import ThreadPoolExecutor
+
+sys.dont_write_bytecode = True
+sys.path.insert(0, os.path.join(os.path.dirname(os.path.abspath(__file__)), "..", "demo"))
+import game
+
+ADDRESS = ("127.0.0.1", int(os.environ["PORT"]))
+TOKEN = os.urandom(16).hex()
+
+
+def start_server():
+    address = "%s:%d" % ADDRESS
+    server = subprocess.Popen(
+        [os.environ["PROGRAM"], "--games", address, "--agents", address],
+        env={**os.environ, "AGENT_TOKENS": f"ann:{TOKEN}"},
+        stdout=subprocess.PIPE,
+    )
+    assert server.stdout.readline().startswith(b"listening"), "the server didn't start"
+    return server
+
+
+def ask(command):
+    """Returns the reply's first line, or the lines of a listing."""
+    with socket.create_connection(ADDRESS, timeout=120) as connection:
+        connection.sendall(f"AUTH {TOKEN}\n{command}\n".encode())
+        replies = connection.makefile()
+        assert replies.readline() == "OK\n"
+        first = replies.readline().strip()
+        assert first.startswith("OK"), first
+        if not command.startswith(("LIST", "REPORT")):
+            return first
+        return [replies.readline().rstrip() for _ in range(int(first.split()[1]))]
+
+
+def play_demo(trouble):
+    _, session, key = ask(f"OPEN {trouble}").split()
+    game.main("%s:%d" % ADDRESS, key, trouble)
+    return session
+
+
+def expect_findings(session, *beginnings):
+    report = ask(f"REPORT {session}")
+    kinds = ("Verdict", "Likely", "Rhythm", "Slowness", "Gradual")
+    findings = [line for line in report if line.startswith(kinds)]
+    assert len(findings) == len(beginnings), "\n".join(report)
+    assert all(map(str.startswith, findings, beginnings)), "\n".join(report)
+
+
+def check_demos(sessions):
+    expect_findings(sessions["none"], "Verdict: smooth.")
+    expect_findings(sessions["slow"], "Verdict: slowness, no hitches.", "Slowness")
+    expect_findings(sessions["slowdown"], "Verdict: gradual slowdown, no hitches.", "Gradual")
+    expect_findings(
+        sessions["hitches"],
+        "Verdict: ",
+        "Likely cause: graphics preparation",
+        "Likely cause: saving",
+        "Rhythm: 9 hitches, about every 30.00 s, 9 of them during saving.",
+    )
+
+
+def check_full_session():
+    """Two million frames, with a save in every 5,000 and about 10,000 other hitches."""
+    rng = random.Random(1)
+    frames = [
+        (90_000, game.SAVING) if i % 5_000 == 99 else (40_000 if rng.random() < 0.005 else 7_000, 0)
+        for i in range(2_000_000)
+    ]
+    _, session, key = ask("OPEN full").split()
+    assert game.Client(ADDRESS, key).send(game.CONSENT) == "saved"
+    bodies = list(game.batches(frames, 233))
+
+    def send_share(lane):
+        client = game.Client(ADDRESS, key)
+        assert all(client.send(game.FRAMES, body) == "saved" for body in bodies[lane::32])
+
+    began = time.monotonic()
+    with ThreadPoolExecutor(32) as pool:
+        list(pool.map(send_share, range(32)))
+    sent = time.monotonic()
+    assert ask("LIST")[-1].startswith(f"{session} given 2000000 ")
+    expect_findings(session, "Verdict: ", "Likely cause: saving", "Rhythm: ")
+    print(f"a full session: sent in {sent - began:.1f} s, read in {time.monotonic() - sent:.1f} s")
+
+    assert game.Client(ADDRESS, key).send(game.WITHDRAW) == "saved"
+    assert ask("LIST")[-1].startswith(f"{session} withdrawn 0 ")
+
+
+def main():
+    server = start_server()
+    try:
+        with ThreadPoolExecutor() as pool:
+            sessions = dict(zip(game.TROUBLES, pool.map(play_demo, game.TROUBLES)))
+        server.kill()
+        server.wait()
+        server = start_server()
+        check_demos(sessions)
+        check_full_session()
+        server.terminate()
+        assert server.wait(20) == 0, "the server didn't stop cleanly"
+    finally:
+        server.kill()
+
+
+if __name__ == "__main__":
+    main()
