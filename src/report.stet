@@ -50,7 +50,9 @@ fn verdict(found: Diagnosis) -> Text {
   if not found.slow_spells.is_empty() { troubles.push("slowness") }
   if found.slowdown is not none { troubles.push("gradual slowdown") }
   if not found.hitches.is_empty() {
-    return ([count_hitches(found.hitches)] + troubles).join(", ")
+    // The count alone would make light of constant judder, which is one very long hitch.
+    time = found.hitches.sum(hitch => hitch.end - hitch.start)
+    return (["{count_hitches(found.hitches)} ({seconds(time)} in all)"] + troubles).join(", ")
   }
 
   if not troubles.is_empty() { return "{troubles.join(", ")}, no hitches" }

@@ -15,7 +15,7 @@ test "a report names the cause, the rhythm and the moments" {
   }
 
   expect text_of(drawn[..2_900] + drawn[2_950..]) == """
-    Verdict: 7 hitches.
+    Verdict: 7 hitches (0.77 s in all).
     Play: 0:57.5 at 49.5 fps on average, 98.9% of it checked for hitches.
     Left out: 50 frames missing, 100 frames on loading screens.
     Likely cause: saving, in 6 of 7 hitches (85.7%) and 0.0% of smooth frames.
@@ -40,6 +40,11 @@ test "a steady low frame rate is slowness with no hitches" {
     Slowness: 0:50.0 of play was under 30 fps, at 20.0 fps on average.
       at 0:00.0 (frame 0): 20.0 fps for 50.00 s
     """
+}
+
+test "constant judder is reported with its length" {
+  drawn = with_durations(List.filled_by(2_000, i => if i % 2 == 0 { 8 } else { 42 }))
+  expect explain(drawn)[0] == "Verdict: 1 hitch (49.24 s in all)."
 }
 
 test "a slowdown is shown at its start, its middle and its end" {
