@@ -17,3 +17,43 @@
 5. Nothing of my play is kept before I consent, or after I withdraw.
 6. A frame counts once, however often and in whatever order it arrives.
 7. Only a support agent can read about my session.
+
+## Other rules
+**Hitches**
+- A frame is long if it's at least 2.5 times as long as, and 10 ms longer than, 8 of the 16 frames
+  before it and 8 of the 16 after it. Missing frames and loading screens count as neither.
+- So the 8 frames on each side of a wide gap or a loading screen, and at each end of a session,
+  aren't checked. The report says how much of the play was.
+- Long frames within 100 ms of each other are one hitch, however long it goes on. Smooth frames are
+  all the frames of play outside hitches.
+- With no findings and under 10 s of checked play, the verdict is "too little play to judge".
+
+**Causes**
+- An activity is named if it's in two or more hitches, is twice as common or 25 points more common
+  there than in smooth play, and would be so by luck less than once in 1,000 times. That's compared
+  both with smooth frames and with stretches of smooth play as long as the hitches. Hitches are
+  taken to be independent, so one long activity that covers a busy scene can be named.
+
+**Rhythms**
+- A rhythm has a period of 0.2 s to 20 minutes and at least four hitches, or more if the period is
+  short or uneven or there are many other hitches. It may miss six beats in a row.
+- Up to six are found among all the hitches, and six more among each cause's. Periods within 2% of
+  each other are reported as one.
+
+**Slowness and slowdown**
+- Slowness is any block of 20 smooth frames that averages over 34 ms, without its longest two.
+- A gradual slowdown needs a minute of smooth play. Over eight equal parts, frames have to get a
+  fifth longer, never recover by more than a fifth of the rise, and make a quarter of the rise
+  outside the two largest steps.
+
+**Sessions**
+- Every agent can read and delete every session. An agent who's silent for 30 minutes is
+  disconnected, and so is a caller who doesn't sign in within 30 seconds.
+- A session is one run of a game. After a restart its frames would contradict the earlier ones, so
+  open a new session.
+- The server holds 10,000 sessions. Each takes frame numbers below 2,000,000, and times up to 24
+  hours. A frame can't take no time. A label has 1 to 200 bytes, and no control characters.
+- Frames that were lost after the last one to arrive aren't counted as missing.
+- Erased frames can't be read from that moment, and leave the server's files within a day.
+- Two reports are made at once, and another waits for up to a minute. A full session takes a few
+  seconds, or half a minute if it has over 100,000 irregular hitches.
