@@ -198,10 +198,12 @@ proof fn neighbors_are_near(list: [Frame], at: Int) {
   claim list.count(other => dwarfs_later(frame, other))
     == list[at + 1..high].count(other => dwarfs_later(frame, other))
 
+  // Numbers rise by at least one at each place, so frames further off are out of reach.
   prove every i in 0..low { frame.number - list[i].number > reach } by {
     numbers_spread(list, i, at)
   }
 
+  // The same goes for the later side.
   prove every i in high..list.size { list[i].number - frame.number > reach } by {
     numbers_spread(list, at, i)
   }
