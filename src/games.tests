@@ -17,6 +17,22 @@ pub fn steady(count: Int, milliseconds: Int) -> List<Int> { List.filled(count, m
 
 pub data Draw { ms: Int = 16, markers: Markers = 0 }
 
+pub fn stretch(count: Int, ms: Int, markers: Markers = 0) -> List<Draw> {
+  List.filled(count, Draw { ms, markers })
+}
+
+pub fn repeated(times: Int, draws: [Draw]) -> List<Draw> {
+  var all = List<Draw>()
+  for _ in 0..times { all.extend(draws) }
+  all
+}
+
+pub fn with_draws(draws: [Draw]) -> List<Frame> {
+  var drawn = with_durations(draws.map(draw => draw.ms))
+  for at, draw in draws { drawn[at].markers = draw.markers }
+  drawn
+}
+
 // Plays for this long. `draw` is given each frame's start. Every frame takes up to half a
 // millisecond more than it says.
 pub fn simulated(length: Int, draw: fn(Int) -> Draw) -> List<Frame> {

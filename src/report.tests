@@ -1,4 +1,4 @@
-import ./games { steady, with_durations }
+import ./games { Draw, repeated, steady, stretch, with_draws, with_durations }
 
 fn text_of(received: [Frame]) -> Text { explain(received).join("\n") }
 
@@ -30,6 +30,33 @@ test "a report names the cause, the rhythm and the moments" {
       at 0:55.5 (frame 2752): 70.0 ms among frames of 20.0 ms, the worst of 2 in 0.15 s
     Could be coincidence: loading, in 3 of 7 hitches (42.9%) and 25.1% of smooth frames.
     """
+}
+
+// The lines that state findings, without their moments.
+fn findings(lines: [Text]) -> List<Text> {
+  lines.filter(line => not ["  ", "Play:", "Left out:"].any(start => line.starts_with(start)))
+}
+
+// It loads for a fifth of its smooth play, at a lower frame rate, and hitches every 2.5 s
+// meanwhile.
+fn loading_game(otherwise: [Draw]) -> List<Frame> {
+  bit = Activity.loading.bit
+  loading = stretch(60, 20, bit) + stretch(1, 100, bit) + stretch(60, 20, bit)
+  with_draws(repeated(12, repeated(4, loading) + repeated(16, otherwise)))
+}
+
+test "loading isn't named if it has the same share of the hitches as of the time" {
+  lines = explain(loading_game(stretch(150, 8) + stretch(1, 100) + stretch(150, 8)))
+  expect findings(lines) == [
+    "Verdict: 240 hitches (24.00 s in all).",
+    "Rhythm: 240 hitches, about every 2.50 s.",
+    "Could be coincidence: loading, in 48 of 240 hitches (20.0%) and 20.0% of smooth play.",
+  ]
+}
+
+test "loading is named if the game only hitches then, with its share of the time" {
+  lines = explain(loading_game(stretch(300, 8)))
+  expect lines[3] == "Likely cause: loading, in 48 of 48 hitches (100.0%) and 20.0% of smooth play."
 }
 
 test "a steady low frame rate is slowness with no hitches" {
