@@ -49,6 +49,33 @@ test "an activity on a fast timer isn't named because every long frame spans a t
   expect causes_in(game).is_empty()
 }
 
+type FrameMs = Int where 4 <= it <= 30
+
+// Hitches come by the clock. The activity fills one scene, or ticks in it on a fast timer.
+test "a bystander isn't named, whatever the frame rate in its scene" (
+  scene_ms: FrameMs,
+  other_ms: FrameMs,
+  is_on_timer: Bool,
+  seed: u32,
+) {
+  var rng = random.new(seed), next_hitch = second / 2
+  scene_length = rng.between(1, 6) * second
+  tick = if is_on_timer { 150 * millisecond } else { millisecond }
+  game = simulated(200 * second, at => {
+    is_in_scene = at % (10 * second) < scene_length
+    var ms: Int = if is_in_scene { scene_ms } else { other_ms }
+    if at >= next_hitch {
+      next_hitch += second
+      ms = 200
+    }
+
+    has_tick = (at + ms * millisecond) / tick > at / tick
+    Draw { ms, markers: if is_in_scene and has_tick { Activity.loading.bit } else { 0 } }
+  })
+
+  expect causes_in(game).is_empty()
+}
+
 test "a rare cause is named among many other hitches, but one coincidence isn't" {
   saves = each(1, 4)
   var rng = random.new(1), saved = 0

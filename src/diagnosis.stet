@@ -26,12 +26,25 @@ pub fn diagnose(play: Play) -> Diagnosis {
     result.hitches.is_empty() and not result.slow_spells.is_empty()
   }
 
-  // **A bystander** is never named: an activity that's at least as common in smooth play.
+  // **A bystander** is never named: an activity that's at least as common in smooth play, by frames
+  // or by the clock.
   spec smooth_play = hitches.smooth_frames(play, hitches.find(play))
   claim every overlap in result.overlaps {
     if overlap.is_cause {
       result.hitches.count(hitch => hitch.is_during(overlap.activity)) * smooth_play.size
         > smooth_play.count(frame => frame.is_during(overlap.activity)) * result.hitches.size
+    }
+  }
+
+  claim every overlap in result.overlaps {
+    if overlap.is_cause {
+      result.hitches.count(hitch => hitch.is_during(overlap.activity))
+          * smooth_play.sum(frame => frame.duration)
+        > smooth_play.sum(frame => if frame.is_during(overlap.activity) {
+          frame.duration
+        } else {
+          0
+        }) * result.hitches.size
     }
   }
 
