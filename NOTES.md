@@ -13,7 +13,8 @@
 1. A bad connection is never blamed on my game: losing datagrams never makes a frame count as long.
 2. Nothing that happens on a loading screen counts against the game.
 3. If my game is steadily slow, I'm told that it's slow, and not that it hitches.
-4. An activity that's just as common during smooth play is never named as a cause.
+4. An activity that's just as common in my smooth play, by the clock or by frames, is never named as
+   a cause.
 5. Nothing of my play is kept before I consent, or after I withdraw.
 6. A frame counts once, however often and in whatever order it arrives.
 7. Only a support agent can read about my session.
@@ -31,8 +32,10 @@
 **Causes**
 - An activity is named if it's in two or more hitches, is twice as common or 25 points more common
   there than in smooth play, and would be so by luck less than once in 1,000 times. That's compared
-  both with smooth frames and with stretches of smooth play as long as the hitches. Hitches are
+  both with smooth play as a whole and with stretches of it as long as the hitches. Hitches are
   taken to be independent, so one long activity that covers a busy scene can be named.
+- All of that has to hold twice: with smooth play counted in frames, and measured by how long it
+  lasts. The report gives the share of the time.
 
 **Rhythms**
 - A rhythm has a period of 0.2 s to 20 minutes and at least four hitches, or more if the period is

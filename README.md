@@ -21,10 +21,10 @@ Once it says that it's listening, open a session, play a pretend game, and read 
 
 Part of what it prints:
 
-    Likely cause: saving, in 9 of 34 hitches (26.5%) and 0.0% of smooth frames.
+    Likely cause: saving, in 9 of 34 hitches (26.5%) and 0.0% of smooth play.
       at 4:00.0 (frame 13714): 158.7 ms among frames of 16.6 ms, during loading and saving
     Rhythm: 9 hitches, about every 30.00 s, 9 of them during saving.
-    Could be coincidence: loading, in 17 of 34 hitches (50.0%) and 42.8% of smooth frames.
+    Could be coincidence: loading, in 17 of 34 hitches (50.0%) and 42.8% of smooth play.
 
 Neither protocol is encrypted. Keep the agents' port on a private network. Someone who can see a
 game's datagrams can read them, and can write to that one session or withdraw it.
@@ -71,8 +71,8 @@ withdrawal until it's answered. Repeating frames is optional. demo/game.py is a 
 - If no frame of play takes over twice as long as another, there are no hitches. If there are also
   20 or more, and all take over 34 ms, slowness is found.
 - An activity is a cause only if it's in two or more hitches, and its share of the hitches is at
-  least a third higher than its share of the smooth frames. Picking out the smooth frames and
-  gathering a hitch's markers are only tested.
+  least a third higher than its share of smooth play, both by frames and by the clock. Picking out
+  the smooth frames and gathering a hitch's markers are only tested.
 - Merging a batch with nearby frames loses none and makes none up. That it accepts a valid batch,
   and storing the result, are only tested.
 - No datagram can crash the parser.

@@ -9,57 +9,94 @@ const min_hitches = 2
 // A coincidence passes this less than once in 1,000 sessions.
 const min_surprise = 7.0
 
+// `in_smooth_play` is a share of its time.
 pub data Overlap { activity: Activity, in_hitches: Share, in_smooth_play: Share, is_cause: Bool }
+
+// A share of smooth play, measured both ways. They differ if the frame rate changes with the
+// activity, and hitches may come either with the frames or with the time.
+data SmoothShare { by_frames: Share, by_clock: Share }
 
 pub fn compare(activity: Activity, found: [Hitch], smooth: [Frame]) -> Overlap {
   spec hitches_during = found.count(hitch => hitch.is_during(activity))
-  spec smooth_during = smooth.count(frame => frame.is_during(activity))
+  spec frames_during = smooth.count(frame => frame.is_during(activity))
+  spec time_during = smooth.sum(frame => if frame.is_during(activity) { frame.duration } else { 0 })
+  spec time = smooth.sum(frame => frame.duration)
 
   claim result.activity == activity
   claim result.in_hitches.part == hitches_during and result.in_hitches.whole == found.size
-  claim result.in_smooth_play.part == smooth_during and result.in_smooth_play.whole == smooth.size
+  claim result.in_smooth_play.part == time_during and result.in_smooth_play.whole == time
 
-  // **Causes.** A cause is at least a third more common in hitches than in smooth play.
+  // **Causes.** A cause is at least a third more common in hitches than in smooth play, both by
+  // frames and by the clock.
   claim if result.is_cause {
     hitches_during >= 2
       and smooth.size > 0
-      and 3 * hitches_during * smooth.size >= 4 * smooth_during * found.size
+      and 3 * hitches_during * smooth.size >= 4 * frames_during * found.size
+  }
+
+  claim if result.is_cause {
+    time > 0 and 3 * hitches_during * time >= 4 * time_during * found.size
   }
 
   in_hitches = Share { part: found.count(hitch => hitch.is_during(activity)), whole: found.size }
-  in_smooth_play = Share {
-    part: smooth.count(frame => frame.is_during(activity)),
-    whole: smooth.size,
-  }
-
+  usual = share_during(activity, smooth)
   is_cause = in_hitches.part >= min_hitches
-    and in_hitches.is_well_above(in_smooth_play)
-    and in_hitches.beats_chance(chance_of_overlap(activity, found, smooth), min_surprise)
-  Overlap { activity, in_hitches, in_smooth_play, is_cause }
+    and in_hitches.is_well_above(usual.by_frames)
+    and in_hitches.is_well_above(usual.by_clock)
+    and is_beyond_luck(in_hitches, chance_of_overlap(activity, found, smooth))
+  Overlap { activity, in_hitches, in_smooth_play: usual.by_clock, is_cause }
+}
+
+fn share_during(activity: Activity, smooth: [Frame]) -> SmoothShare {
+  SmoothShare {
+    by_frames: Share { part: smooth.count(frame => frame.is_during(activity)), whole: smooth.size },
+    by_clock: Share {
+      part: smooth.sum(frame => if frame.is_during(activity) { frame.duration } else { 0 }),
+      whole: smooth.sum(frame => frame.duration),
+    },
+  }
+}
+
+fn is_beyond_luck(in_hitches: Share, luck: SmoothShare) -> Bool {
+  in_hitches.beats_chance(luck.by_frames, min_surprise)
+    and in_hitches.beats_chance(luck.by_clock, min_surprise)
 }
 
 // A hitch lasts longer than a smooth frame, so a brief and frequent activity lands in more of them
 // without causing any. This is how often it lands in stretches of smooth play that are as long.
-fn chance_of_overlap(activity: Activity, found: [Hitch], smooth: [Frame]) -> Share {
-  require found.size > 0
+// A stretch starts at each frame, and by the clock it counts for as long as that frame lasts.
+fn chance_of_overlap(activity: Activity, found: [Hitch], smooth: [Frame]) -> SmoothShare {
+  require found.size > 0, smooth.size > 0
 
   waits = waits_for(activity, smooth)
-  overlaps = found.sum(hitch => waits.partition_point(wait => wait < hitch.end - hitch.start))
+  var time_in_first: List<Int> = [0]
+  for at, wait in waits { time_in_first.push(time_in_first[at] + wait.frame_duration) }
+  overlaps = found.map(hitch => waits.partition_point(wait => wait.time < hitch.end - hitch.start))
 
-  // Add one, since something that wasn't seen in smooth play still could have been.
-  Share { part: overlaps.ceil_div(found.size) + 1, whole: smooth.size + 1 }
+  // Add an average frame, since something that wasn't seen in smooth play still could have been.
+  time = smooth.sum(frame => frame.duration)
+  one_frame = time.ceil_div(smooth.size)
+  SmoothShare {
+    by_frames: Share { part: overlaps.sum().ceil_div(found.size) + 1, whole: smooth.size + 1 },
+    by_clock: Share {
+      part: overlaps.sum(count => time_in_first[count]).ceil_div(found.size) + one_frame,
+      whole: time + one_frame,
+    },
+  }
 }
 
-// For each frame, the time from its start until the activity is next under way, from least to most.
-// Frames after its last appearance are left out.
-fn waits_for(activity: Activity, smooth: [Frame]) -> List<Int> {
+// The time from a frame's start until the activity is next under way.
+data Wait { time: Int, frame_duration: Int }
+
+// Returns each frame's wait, from least to most. Frames after its last appearance are left out.
+fn waits_for(activity: Activity, smooth: [Frame]) -> List<Wait> {
   last = smooth.find_last_where(frame => frame.is_during(activity)) else return []
-  var waits = List<Int>(), wait = 0
+  var waits = List<Wait>(), time = 0
   for frame in reverse smooth[..last + 1] {
-    wait = if frame.is_during(activity) { 0 } else { wait + frame.duration }
-    waits.push(wait)
+    time = if frame.is_during(activity) { 0 } else { time + frame.duration }
+    waits.push(Wait { time, frame_duration: frame.duration })
   }
 
-  waits.sort_by_int(each_wait => each_wait)
+  waits.sort_by_int(wait => wait.time)
   waits
 }

@@ -1,6 +1,6 @@
 import random
 import ./frames { millisecond, second }
-import ./games { Draw, simulated }
+import ./games { Draw, repeated, simulated, stretch, with_draws }
 import ./play { Play }
 
 fn causes_in(received: [Frame]) -> List<Activity> {
@@ -74,6 +74,13 @@ test "a bystander isn't named, whatever the frame rate in its scene" (
   })
 
   expect causes_in(game).is_empty()
+}
+
+test "an activity isn't named if it's just as common by frames, however little time it takes" {
+  bit = Activity.loading.bit
+  loading = stretch(100, 4, bit) + stretch(1, 100, bit) + stretch(100, 4, bit)
+  other = stretch(100, 30) + stretch(1, 100) + stretch(100, 30)
+  expect causes_in(with_draws(repeated(40, loading + repeated(4, other)))).is_empty()
 }
 
 test "a rare cause is named among many other hitches, but one coincidence isn't" {

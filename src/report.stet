@@ -80,7 +80,7 @@ fn describe_data(received: [Frame], play: Play, found: Diagnosis) -> List<Text> 
 fn describe_overlap(overlap: Overlap) -> Text {
   Share { part: during, whole } = overlap.in_hitches
   in_hitches = "{during.with_commas()} of {whole.with_noun("hitch", "hitches")} ({percent(overlap.in_hitches)})"
-  "{overlap.activity.title}, in {in_hitches} and {percent(overlap.in_smooth_play)} of smooth frames"
+  "{overlap.activity.title}, in {in_hitches} and {percent(overlap.in_smooth_play)} of smooth play"
 }
 
 // Its first hitches show the beat better than its worst would.

@@ -18,7 +18,7 @@ test "a report names the cause, the rhythm and the moments" {
     Verdict: 7 hitches (0.77 s in all).
     Play: 0:57.5 at 49.5 fps on average, 98.9% of it checked for hitches.
     Left out: 50 frames missing, 100 frames on loading screens.
-    Likely cause: saving, in 6 of 7 hitches (85.7%) and 0.0% of smooth frames.
+    Likely cause: saving, in 6 of 7 hitches (85.7%) and 0.0% of smooth play.
       at 0:48.4 (frame 2400): 106.0 ms among frames of 20.0 ms, during loading and saving
       at 0:40.3 (frame 2000): 105.0 ms among frames of 20.0 ms, during saving
       at 0:32.2 (frame 1600): 104.0 ms among frames of 20.0 ms, during loading and saving
@@ -28,7 +28,7 @@ test "a report names the cause, the rhythm and the moments" {
       at 0:24.1 (frame 1200): 103.0 ms among frames of 20.0 ms, during saving
     Unexplained: 1 hitch with no cause or rhythm.
       at 0:55.5 (frame 2752): 70.0 ms among frames of 20.0 ms, the worst of 2 in 0.15 s
-    Could be coincidence: loading, in 3 of 7 hitches (42.9%) and 25.1% of smooth frames.
+    Could be coincidence: loading, in 3 of 7 hitches (42.9%) and 25.1% of smooth play.
     """
 }
 
