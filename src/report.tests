@@ -59,6 +59,46 @@ test "loading is named if the game only hitches then, with its share of the time
   expect lines[3] == "Likely cause: loading, in 48 of 48 hitches (100.0%) and 20.0% of smooth play."
 }
 
+fn saving_game(saves: Int, between: [Draw], save: [Draw]) -> List<Frame> {
+  with_draws(repeated(saves, between + save) + between)
+}
+
+test "a drop to 33 frames a second at every save is a hitch each time" {
+  lines = explain(saving_game(30, stretch(1_400, 7), stretch(20, 30, Activity.saving.bit)))
+  expect findings(lines) == [
+    "Verdict: 30 hitches (18.00 s in all).",
+    "Likely cause: saving, in 30 of 30 hitches (100.0%) and 0.0% of smooth play.",
+    "Rhythm: 30 hitches, about every 10.40 s, 30 of them during saving.",
+  ]
+}
+
+test "a save is reported at its whole length, and compared with the play around it" {
+  (count, total) = each((12, "8.64"), (16, "11.52"), (30, "21.60"))
+  lines = explain(saving_game(9, stretch(1_800, 16), stretch(count, 80, Activity.saving.bit)))
+  expect lines[0] == "Verdict: 9 hitches ({total} s in all)."
+  expect lines[3] == "Likely cause: saving, in 9 of 9 hitches (100.0%) and 0.0% of smooth play."
+  moments = lines.filter(line => line.starts_with("  at "))
+  expect moments.size == 6
+  expect moments.all(line => line.contains(": 80.0 ms among frames of 16.0 ms"))
+}
+
+fn drop_of(count: Int, ms: Int) -> List<Frame> {
+  with_durations(steady(1_000, 16) + steady(count, ms) + steady(1_000, 16))
+}
+
+test "a stall of 3 s, or of 20 frames, is one hitch" {
+  expect explain(drop_of(60, 50))[0] == "Verdict: 1 hitch (3.00 s in all)."
+  expect explain(drop_of(20, 400))[0] == "Verdict: 1 hitch (8.00 s in all)."
+}
+
+test "a drop of 10 s is slowness, and no hitch even if most of it is lost or a loading screen" {
+  var drawn = drop_of(200, 50)
+  expect explain(drawn)[0] == "Verdict: slowness, no hitches."
+  expect explain(drawn[..1_020] + drawn[1_180..])[0] == "Verdict: slowness, no hitches."
+  for edit frame in drawn[1_020..1_180] { frame.markers = frames.loading_screen_bit }
+  expect explain(drawn)[0] == "Verdict: slowness, no hitches."
+}
+
 test "a steady low frame rate is slowness with no hitches" {
   expect text_of(with_durations(steady(1_000, 50))) == """
     Verdict: slowness, no hitches.
