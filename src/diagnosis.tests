@@ -1,6 +1,6 @@
 import random
-import ./frames { second }
-import ./games { Draw, simulated, with_losses }
+import ./frames { millisecond, second }
+import ./games { Draw, simulated, steady, with_durations, with_losses }
 
 fn named(diagnosis: Diagnosis) -> List<Activity> {
   diagnosis.overlaps.filter(overlap => overlap.is_cause).map(overlap => overlap.activity)
@@ -40,4 +40,53 @@ test "a slow game can have hitches too" {
   diagnosis = diagnose(Play(drawn))
   expect diagnosis.hitches.size == 1 and diagnosis.unexplained == diagnosis.hitches
   expect diagnosis.slow_spells.map(spell => spell.time) == [10 * second]
+}
+
+// The frame times that a game can keep up without being slow.
+type PlayMs = Int where 1 <= it <= 33
+
+// Returns frames that are each much longer than both kinds of play, by a little or by a lot.
+fn uneven_drop(edit rng: random.Rng, before: PlayMs, after: PlayMs, count: Int) -> List<Int> {
+  slower = max(before, after)
+  shortest = max((5 * slower).ceil_div(2), slower + 10) * [1, 1, 2, 20][rng.below(4)]
+  spread = [0, 3, 2 * shortest][rng.below(3)]
+  List.filled_by(count, _ => shortest + rng.below(spread + 1))
+}
+
+test "any stall of up to 3 s or 20 frames is one whole hitch, and isn't smooth play" (
+  before: PlayMs,
+  after: PlayMs,
+  seed: u32,
+) {
+  var rng = random.new(seed)
+  for _ in 0..10 {
+    var stall = uneven_drop(edit rng, before, after, rng.between(1, [20, 300][rng.below(2)]))
+    while stall.size > 20 and stall.sum() > 3_000 { stall.truncate(stall.size - 1) }
+    lead = rng.between(8, 60)
+    play = Play(with_durations(steady(lead, before) + stall + steady(rng.between(8, 60), after)))
+    diagnosis = diagnose(play)
+    expect diagnosis.hitches.map(hitch => (hitch.first, hitch.last))
+      == [(lead, lead + stall.size - 1)]
+    expect diagnosis.hitches[0].usual_duration(play) == min(before, after) * millisecond
+    expect diagnosis.slow_spells.is_empty()
+  }
+}
+
+test "any drop of 10 s and 100 frames is no hitch, whichever of its frames are lost" (
+  before: PlayMs,
+  after: PlayMs,
+  seed: u32,
+) {
+  var rng = random.new(seed)
+  shortest = uneven_drop(edit rng, before, after, 1)[0]
+  count = max(10_000.ceil_div(shortest), 100)
+  drop = List.filled_by(count, _ => shortest + rng.below(shortest / 5))
+  sent = with_durations(steady(30, before) + drop + steady(30, after))
+  expect diagnose(Play(sent)).hitches.is_empty()
+  for _ in 0..10 {
+    from = rng.below(sent.size)
+    to = rng.between(from, sent.size)
+    expect diagnose(Play(sent[..from] + sent[to..])).hitches.is_empty()
+    expect diagnose(Play(with_losses(sent, rng.between(1, 30), 0.3, from))).hitches.is_empty()
+  }
 }
