@@ -1,16 +1,11 @@
 # Notes
 
 ## Open questions about the spec
-- **What is a low frame rate?** The spec gives no number, and games aim at different rates. Here
-  it's under 30 frames a second, so a game that's locked to 30 isn't called slow.
-- **Is loading a cause, or is it excluded?** The spec says both. So there are two markers: loading
-  during play can be a cause, and a loading screen is excluded.
-- **How does a player consent?** Here an agent gives the player a key, and the game sends it in a
-  consent message once the player agrees. The server has to trust the game to have asked.
-- **How long may timings be kept?** Here, until the player withdraws or an agent deletes the session.
+None.
 
 ## Rules that must always hold
-1. A bad connection is never blamed on my game: losing datagrams never makes a frame count as long.
+1. A bad connection is never blamed on my game: lost datagrams and loading screens can hide a stall,
+   but never make a frame count as long.
 2. Nothing that happens on a loading screen counts against the game.
 3. If my game is steadily slow, I'm told that it's slow, and not that it hitches.
 4. An activity that's just as common in my smooth play, by the clock or by frames, is never named as
@@ -21,15 +16,20 @@
 
 ## Other rules
 **Hitches**
-- A frame is long if it's at least 2.5 times as long as, and 10 ms longer than, 8 of the 16 frames
-  before it and 8 of the 16 after it. Missing frames and loading screens count as neither.
+- A stall is a run of one or more consecutive frames that are each at least 2.5 times as long as,
+  and 10 ms longer than, 8 of the 16 frames before the run and 8 of the 16 after it. Missing frames
+  and loading screens count as neither. A frame is long if it's in a stall.
 - So the 8 frames on each side of a wide gap or a loading screen, and at each end of a session,
-  aren't checked. The report says how much of the play was.
-- Long frames within 100 ms of each other are one hitch, however long it goes on. Smooth frames are
-  all the frames of play outside hitches.
+  aren't checked. The report says how much of the play was. A stall that one of those cuts into may
+  be missed, or only partly found.
+- README.md gives a stall's limit. It's measured between the nearest of those shorter frames on each
+  side, so missing frames and pauses count toward it.
+- A stall is one hitch. So are long frames within 100 ms of each other, however long that goes on.
+  Smooth frames are all the frames of play outside hitches.
 - With no findings and under 10 s of checked play, the verdict is "too little play to judge".
 
 **Causes**
+- Loading during play can be a cause. A loading screen is a separate marker, and is excluded.
 - An activity is named if it's in two or more hitches, is twice as common or 25 points more common
   there than in smooth play, and would be so by luck less than once in 1,000 times. That's compared
   both with smooth play as a whole and with stretches of it as long as the hitches. Hitches are
@@ -44,12 +44,15 @@
   each other are reported as one.
 
 **Slowness and slowdown**
-- Slowness is any block of 20 smooth frames that averages over 34 ms, without its longest two.
+- Slow means under 30 frames a second, so a game that's locked to 30 isn't slow. Slowness is any
+  block of 20 smooth frames that averages over 34 ms, without its longest two.
 - A gradual slowdown needs a minute of smooth play. Over eight equal parts, frames have to get a
   fifth longer, never recover by more than a fifth of the rise, and make a quarter of the rise
   outside the two largest steps.
 
 **Sessions**
+- The server trusts the game to have asked the player for consent.
+- Frames are kept until the player withdraws or an agent deletes the session.
 - Every agent can read and delete every session. An agent who's silent for 30 minutes is
   disconnected, and so is a caller who doesn't sign in within 30 seconds.
 - A session is one run of a game. After a restart its frames would contradict the earlier ones, so

@@ -4,6 +4,10 @@ A server that collects frame timings from a player's game over UDP, finds the hi
 support agent what probably causes them: an activity such as saving, a regular rhythm, or a gradual
 slowdown. A game that's just slow is reported as slow.
 
+A hitch is one or more stalls: runs of frames that are each much longer than the play before the run
+and the play after it. **A stall lasts for up to 8 s, or for up to 80 frames however long they take.**
+A drop that's over both limits is a change of frame rate, and no hitch.
+
 ## Try it
 Build it with `stet build`, and start it in bash:
 
@@ -64,8 +68,10 @@ unknown key, 4 for no consent, and 5 if the frames contradict earlier ones. Repe
 withdrawal until it's answered. Repeating frames is optional. demo/game.py is a whole client.
 
 ## What's proved
-- Whichever frames are lost, each hitch's worst frame is one that the game sent, and would also be
-  long if everything had arrived. If any frame is long, at least one hitch is found.
+- Whichever frames are lost, each hitch's worst frame is one that the game sent, and it's in a stall
+  among all the frames that the game sent.
+- Every frame that's much longer than its own neighbors is in a hitch. That a longer stall is found,
+  and found whole, is only tested.
 - The play that's searched for findings is exactly the received frames that aren't marked as a
   loading screen.
 - If no frame of play takes over twice as long as another, there are no hitches. If there are also

@@ -51,7 +51,8 @@ test "an activity on a fast timer isn't named because every long frame spans a t
 
 type FrameMs = Int where 4 <= it <= 30
 
-// Hitches come by the clock. The activity fills one scene, or ticks in it on a fast timer.
+// Hitches come by the clock. The activity fills one scene, or ticks in it on a fast timer. Scenes
+// are too long to be stalls, which the activity really would cause.
 test "a bystander isn't named, whatever the frame rate in its scene" (
   scene_ms: FrameMs,
   other_ms: FrameMs,
@@ -59,10 +60,10 @@ test "a bystander isn't named, whatever the frame rate in its scene" (
   seed: u32,
 ) {
   var rng = random.new(seed), next_hitch = second / 2
-  scene_length = rng.between(1, 6) * second
+  scene_length = rng.between(10, 30) * second
   tick = if is_on_timer { 150 * millisecond } else { millisecond }
   game = simulated(200 * second, at => {
-    is_in_scene = at % (10 * second) < scene_length
+    is_in_scene = at % (50 * second) < scene_length
     var ms: Int = if is_in_scene { scene_ms } else { other_ms }
     if at >= next_hitch {
       next_hitch += second

@@ -5,6 +5,7 @@ import ./hitches { Hitch }
 import ./pace { Part, Spell }
 import ./play { Play }
 import ./rhythms { Rhythm }
+import ./stalls
 
 // `unexplained` has the hitches that have neither a cause nor a rhythm.
 pub data Diagnosis {
@@ -22,7 +23,7 @@ pub fn diagnose(play: Play) -> Diagnosis {
 
   // **A steady low frame rate** is slowness with no hitches.
   spec is_slow = play.frames.size >= 20 and every frame in play.frames { frame.duration > 34_000 }
-  claim if is_slow and hitches.is_steady(play.frames) {
+  claim if is_slow and stalls.is_steady(play.frames) {
     result.hitches.is_empty() and not result.slow_spells.is_empty()
   }
 

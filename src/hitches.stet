@@ -1,15 +1,8 @@
-// Finds the frames that are much longer than their neighbors, and groups them into hitches.
+// Groups the long frames, which are those in stalls, into hitches.
 import ./coverage { Coverage }
 import ./frames { Activity, Frame, Markers, Micros, millisecond }
-import ./play { numbers_rise, Play }
-
-// A frame's neighbors are the frames whose numbers are this close to its own.
-const reach = 16
-
-// A long frame has to dwarf this many neighbors on each side. Asking it of both sides keeps a
-// change of frame rate from counting. A neighbor that's missing isn't dwarfed, and no other frame
-// takes its place, so a loss can hide a long frame but never make one.
-const quorum = 8
+import ./play { Play }
+import ./stalls { is_long_among, is_spike_among, is_steady, long_frames, quorum, reach }
 
 // Long frames that are this close together feel like one hitch.
 const max_pause_in_hitch = 100 * millisecond
@@ -28,80 +21,33 @@ pub data Hitch {
 
 pub fn Hitch.is_during(self, activity: Activity) -> Bool { (@markers & activity.bit) != 0 }
 
-// One missed screen refresh doubles a frame, and that isn't enough.
-fn dwarfs(frame: Frame, neighbor: Frame) -> Bool {
-  2 * frame.duration >= 5 * neighbor.duration
-    and frame.duration >= neighbor.duration + 10 * millisecond
-}
-
-fn dwarfs_earlier(frame: Frame, other: Frame) -> Bool {
-  1 <= frame.number - other.number <= reach and dwarfs(frame, other)
-}
-
-fn dwarfs_later(frame: Frame, other: Frame) -> Bool {
-  1 <= other.number - frame.number <= reach and dwarfs(frame, other)
-}
-
-// The rule for a long frame, which doesn't depend on where frames are in the list.
-pub spec fn is_long_among(list: [Frame], frame: Frame) -> Bool {
-  list.count(other => dwarfs_earlier(frame, other)) >= quorum
-    and list.count(other => dwarfs_later(frame, other)) >= quorum
-}
-
-fn is_long(play: Play, at: Size) -> Bool {
-  require at < play.frames.size
-  claim result == is_long_among(play.frames, play.frames[at])
-
-  proof neighbors_are_near(play.frames, at)
-  frame = play.frames[at]
-  before = play.frames[max(at - reach, 0)..at]
-  after = play.frames[at + 1..min(at + 1 + reach, play.frames.size)]
-  before.count(other => dwarfs_earlier(frame, other)) >= quorum
-    and after.count(other => dwarfs_later(frame, other)) >= quorum
-}
-
-// Returns their positions, in order.
-fn long_frames(play: Play) -> List<Size> {
-  claim every at in result {
-    at < play.frames.size and is_long_among(play.frames, play.frames[at])
-  }
-
-  claim every at in 0..play.frames.size {
-    if is_long_among(play.frames, play.frames[at]) { result.has(at) }
-  }
-
-  var positions = List<Size>()
-  for at in 0..play.frames.size {
-    if is_long(play, at) { positions.push(at) }
-  }
-
-  positions
-}
-
-pub spec fn is_steady(list: [Frame]) -> Bool {
-  every a in list {
-    every b in list { a.duration <= 2 * b.duration }
-  }
-}
-
 // Returns them in order.
 pub fn find(play: Play) -> List<Hitch> {
   claim every hitch in result {
     hitch.worst < play.frames.size and is_long_among(play.frames, play.frames[hitch.worst])
   }
 
-  // If any frame is long, that's reported.
-  claim if result.is_empty() {
-    every frame in play.frames { not is_long_among(play.frames, frame) }
+  // Every frame that's much longer than its own neighbors is in a hitch.
+  claim every at in 0..play.frames.size {
+    if is_spike_among(play.frames, play.frames[at]) {
+      any hitch in result { hitch.first <= at <= hitch.last }
+    }
   }
 
   // **Steady play.** Where no frame takes twice as long as any other, there are no hitches.
   claim if is_steady(play.frames) { result.is_empty() }
 
+  proof stalls.steady_is_never_long(play.frames)
   var found = List<Hitch>()
-  for at in long_frames(play) {
+  positions = long_frames(play)
+  for index, at in positions {
+    invariant every hitch in found { hitch.first <= hitch.last }
+    invariant every done in positions[..index] {
+      any hitch in found { hitch.first <= done <= hitch.last }
+    }
+
     frame = play.frames[at]
-    if edit found.last() is some(hitch) and frame.start - hitch.end <= max_pause_in_hitch {
+    if edit found.last() is some(hitch) and hitch.goes_on_to(play, frame) {
       hitch.extend_to(play, at)
     } else {
       found.push(Hitch {
@@ -119,7 +65,15 @@ pub fn find(play: Play) -> List<Hitch> {
   found
 }
 
+// A stall is one hitch, even if the game paused between two of its frames.
+fn Hitch.goes_on_to(self, play: Play, frame: Frame) -> Bool {
+  frame.number == play.frames[@last].number + 1 or frame.start - @end <= max_pause_in_hitch
+}
+
 fn Hitch.extend_to(edit self, play: Play, at: Size) {
+  require @last < at
+  claim @first == old @first and @last == at and (@worst == old @worst or @worst == at)
+
   for frame in play.frames[@last + 1..at + 1] { @markers |= frame.markers }
   if play.frames[at].duration > play.frames[@worst].duration { @worst = at }
   @last = at
@@ -169,45 +123,6 @@ pub proof fn losses_make_no_hitch(sent: [Frame], lost: Set<Int>, arrived: Play, 
   }
 
   if hitch.worst < arrived.frames.size {
-    long_before_losses(sent, lost, arrived.frames[hitch.worst])
+    stalls.long_before_losses(sent, lost, arrived.frames[hitch.worst])
   }
-}
-
-proof fn long_before_losses(sent: [Frame], lost: Set<Int>, frame: Frame) {
-  claim if is_long_among(sent.filter(other => not lost.has(other.number)), frame) {
-    is_long_among(sent, frame)
-  }
-}
-
-proof fn numbers_spread(list: [Frame], earlier: Int, later: Int) {
-  require numbers_rise(list), 0 <= earlier <= later < list.size
-  claim list[later].number - list[earlier].number >= later - earlier
-
-  if earlier < later { numbers_spread(list, earlier, later - 1) }
-}
-
-// A frame's neighbors are all within `reach` places of it.
-proof fn neighbors_are_near(list: [Frame], at: Int) {
-  require numbers_rise(list), 0 <= at < list.size
-
-  spec frame = list[at]
-  spec low = max(at - reach, 0)
-  spec high = min(at + 1 + reach, list.size)
-  claim list.count(other => dwarfs_earlier(frame, other))
-    == list[low..at].count(other => dwarfs_earlier(frame, other))
-  claim list.count(other => dwarfs_later(frame, other))
-    == list[at + 1..high].count(other => dwarfs_later(frame, other))
-
-  // Numbers rise by at least one at each place, so frames further off are out of reach.
-  prove every i in 0..low { frame.number - list[i].number > reach } by {
-    numbers_spread(list, i, at)
-  }
-
-  // The same goes for the later side.
-  prove every i in high..list.size { list[i].number - frame.number > reach } by {
-    numbers_spread(list, at, i)
-  }
-
-  prove list == list[..low] + list[low..at] + list[at..]
-  prove list == list[..at + 1] + list[at + 1..high] + list[high..]
 }

@@ -42,9 +42,43 @@ test "a hitch knows its worst frame, and the markers of all its frames" {
 }
 
 test "a change of frame rate isn't a hitch, even next to a gap" {
-  drawn = with_durations(steady(40, 10) + steady(40, 60) + steady(40, 10))
-  lost = each(0..80)
+  drawn = with_durations(steady(40, 10) + steady(170, 60) + steady(40, 10))
+  lost = each(0..210)
   expect spans(drawn[..lost] + drawn[lost + 36..]).is_empty()
+}
+
+test "a stall lasts for up to 8 s or 80 frames, and no part of a longer drop is one" {
+  expect spans_amid(16, steady(160, 50)) == [(20, 179)]
+  expect spans_amid(16, steady(80, 400)) == [(20, 99)]
+  over = each(1..20)
+  expect spans_amid(16, steady(160 + over, 50)).is_empty()
+  expect spans_amid(16, steady(80 + over, 400)).is_empty()
+}
+
+test "a stall's every frame has to be much longer than the play on both sides" {
+  expect spans_amid(16, steady(30, 40)) == [(20, 49)] and spans_amid(16, steady(30, 39)).is_empty()
+  expect spans_amid(4, steady(30, 14)) == [(20, 49)] and spans_amid(4, steady(30, 13)).is_empty()
+  expect spans_amid(16, [25, 35] + steady(30, 80) + [35, 25]) == [(22, 51)]
+  expect spans_amid(16, steady(15, 30) + [45] + steady(15, 30)).is_empty()
+  (before, after) = each((16, 33), (33, 16))
+  expect spans(with_durations(steady(20, before) + steady(30, 80) + steady(20, after))).is_empty()
+}
+
+test "a stall joins a hitch within 100 ms, and is found inside a longer drop" {
+  expect spans_amid(10, [50] + steady(10, 10) + steady(30, 80)) == [(20, 60)]
+  expect spans_amid(10, [50] + steady(11, 10) + steady(30, 80)) == [(20, 20), (32, 61)]
+  expect spans_amid(16, steady(100, 50) + steady(30, 125) + steady(100, 50)) == [(120, 149)]
+}
+
+test "a stall is one hitch, even if the game pauses in it" {
+  var drawn = with_durations(steady(20, 16) + steady(30, 80) + steady(20, 16))
+  for edit frame in drawn[35..] { frame.start += 500 * millisecond }
+  expect spans(drawn) == [(20, 49)]
+}
+
+test "a stall is found when a few frames next to it are lost" {
+  drawn = with_durations(steady(20, 16) + steady(30, 80) + steady(20, 16))
+  expect spans(drawn[..10] + drawn[18..50] + drawn[58..]) == [(20, 49)]
 }
 
 test "a loading screen has no hitches, and isn't compared with the play around it" {

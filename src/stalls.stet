@@ -1,0 +1,287 @@
+// Finds stalls: runs of consecutive frames that are each much longer than the play before the run
+// and the play after it. One frame can be a stall by itself, and a frame in a stall is "long".
+import ./frames { Frame, millisecond, second }
+import ./play { numbers_rise, Play }
+
+// A run's neighbors are the frames whose numbers are this close to its ends.
+pub const reach = 16
+
+// A stall has to dwarf this many neighbors on each side. Asking it of both sides keeps a lasting
+// change of frame rate from counting. A neighbor that's missing isn't dwarfed, and no other frame
+// takes its place, so a loss can hide a stall but never make one.
+pub const quorum = 8
+
+// A drop that's over both of these is a change of frame rate.
+const max_stall_time = 8 * second
+const max_stall_frames = 80
+
+type Side = before | after
+
+// How many frames `other` is from `edge`, toward this side.
+fn Side.distance(self, edge: Frame, other: Frame) -> Int {
+  match self {
+    :before => edge.number - other.number
+    :after => other.number - edge.number
+  }
+}
+
+// One missed screen refresh doubles a frame, and that isn't enough.
+pub fn dwarfs(frame: Frame, neighbor: Frame) -> Bool {
+  2 * frame.duration >= 5 * neighbor.duration
+    and frame.duration >= neighbor.duration + 10 * millisecond
+}
+
+// One end of a run, and the run's shortest frame, which has to dwarf the play beyond that end.
+data Edge { side: Side, frame: Frame, shortest: Frame }
+
+fn Edge.dwarfs_neighbor(self, other: Frame) -> Bool {
+  1 <= @side.distance(@frame, other) <= reach and dwarfs(@shortest, other)
+}
+
+// A drop is measured between the frames of play on each side, and not along its own. So missing
+// frames can't shorten it, and nor can picking just a part of it.
+fn is_brief(play_before: Frame, play_after: Frame) -> Bool {
+  play_after.number - play_before.number - 1 <= max_stall_frames
+    or play_after.start - play_before.end() <= max_stall_time
+}
+
+// ## The rule, which doesn't depend on where frames are in the list
+
+spec fn has_quorum(list: [Frame], edge: Edge) -> Bool {
+  list.count(other => edge.dwarfs_neighbor(other)) >= quorum
+}
+
+// Whether there's enough play beyond the edge, and `nearest` is some of it.
+spec fn has_play_beyond(list: [Frame], edge: Edge, nearest: Frame) -> Bool {
+  list.has(nearest) and edge.dwarfs_neighbor(nearest) and has_quorum(list, edge)
+}
+
+// Whether every frame from `first` to `last` is there, and is at least as long as `shortest`.
+spec fn is_run(list: [Frame], first: Frame, last: Frame, shortest: Frame) -> Bool {
+  list.has(shortest)
+    and list.count(
+      other => first.number <= other.number <= last.number and other.duration >= shortest.duration
+    ) > last.number - first.number
+}
+
+spec data Stall {
+  first: Frame,
+  last: Frame,
+  shortest: Frame,
+  play_before: Frame,
+  play_after: Frame,
+}
+
+spec fn is_stall_among(list: [Frame], stall: Stall) -> Bool {
+  is_run(list, stall.first, stall.last, stall.shortest)
+    and has_play_beyond(
+      list,
+      Edge { side: :before, frame: stall.first, shortest: stall.shortest },
+      stall.play_before,
+    )
+    and has_play_beyond(
+      list,
+      Edge { side: :after, frame: stall.last, shortest: stall.shortest },
+      stall.play_after,
+    )
+    and is_brief(stall.play_before, stall.play_after)
+}
+
+pub spec fn is_long_among(list: [Frame], frame: Frame) -> Bool {
+  any stall: Stall {
+    is_stall_among(list, stall) and stall.first.number <= frame.number <= stall.last.number
+  }
+}
+
+// Whether the frame dwarfs enough of its own neighbors, which makes it a stall by itself.
+pub spec fn is_spike_among(list: [Frame], frame: Frame) -> Bool {
+  has_quorum(list, Edge { side: :before, frame, shortest: frame })
+    and has_quorum(list, Edge { side: :after, frame, shortest: frame })
+}
+
+pub spec fn is_steady(list: [Frame]) -> Bool {
+  every a in list {
+    every b in list { a.duration <= 2 * b.duration }
+  }
+}
+
+// ## The search
+
+// Returns the nearest frame that's dwarfed, if there's enough such play beyond the edge at `at`.
+fn play_beyond(play: Play, at: Size, side: Side, shortest: Frame) -> Frame? {
+  require at < play.frames.size
+
+  spec this_edge = Edge { side, frame: play.frames[at], shortest }
+  claim if result is some(nearest) { has_play_beyond(play.frames, this_edge, nearest) }
+  claim if has_quorum(play.frames, this_edge) {
+    result is some(nearest) and this_edge.dwarfs_neighbor(nearest)
+  }
+
+  edge = Edge { side, frame: play.frames[at], shortest }
+  proof neighbors_are_near(play.frames, at, edge)
+  near = match side {
+    :before => play.frames[max(at - reach, 0)..at]
+    :after => play.frames[at + 1..min(at + 1 + reach, play.frames.size)]
+  }
+
+  if near.count(other => edge.dwarfs_neighbor(other)) < quorum { return none }
+  match side {
+    :before => near.last_where(other => edge.dwarfs_neighbor(other))
+    :after => near.first_where(other => edge.dwarfs_neighbor(other))
+  }
+}
+
+// Returns the position at which the longest stall that starts at `first` ends.
+fn longest_from(play: Play, first: Size) -> Size? {
+  require first < play.frames.size
+  claim if result is some(last) {
+    first <= last < play.frames.size
+      and every at in first..last + 1 { is_long_among(play.frames, play.frames[at]) }
+  }
+
+  claim if is_spike_among(play.frames, play.frames[first]) { result is not none }
+
+  var shortest = play.frames[first], found: Size? = none
+  var play_before = try play_beyond(play, first, :before, shortest)
+  for last in first..play.frames.size {
+    invariant play.frames.has(shortest)
+    invariant every at in first..last { play.frames[at].duration >= shortest.duration }
+    invariant has_play_beyond(
+      play.frames,
+      Edge { side: :before, frame: play.frames[first], shortest },
+      play_before,
+    )
+    invariant if found is some(end) {
+      first <= end < last
+        and every at in first..end + 1 { is_long_among(play.frames, play.frames[at]) }
+    }
+
+    invariant if last == first {
+      shortest == play.frames[first] and play.frames[first].number - play_before.number <= reach
+    }
+
+    invariant if last > first and is_spike_among(play.frames, play.frames[first]) {
+      found is not none
+    }
+
+    frame = play.frames[last]
+    is_consecutive = frame.number - play.frames[first].number == last - first
+    if not is_consecutive or not is_brief(play_before, frame) { break }
+    if frame.duration < shortest.duration {
+      shortest = frame
+      play_before = play_beyond(play, first, :before, shortest) else break
+    }
+
+    play_after = play_beyond(play, last, :after, shortest) else continue
+    if is_brief(play_before, play_after) {
+      proof stall_is_long(play.frames, first, last, Stall {
+        first: play.frames[first],
+        last: frame,
+        shortest,
+        play_before,
+        play_after,
+      })
+
+      found = last
+    }
+  }
+
+  found
+}
+
+// Returns their positions, in order.
+pub fn long_frames(play: Play) -> List<Size> {
+  claim every at in result {
+    at < play.frames.size and is_long_among(play.frames, play.frames[at])
+  }
+
+  claim every at in 0..play.frames.size {
+    if is_spike_among(play.frames, play.frames[at]) { result.has(at) }
+  }
+
+  var positions = List<Size>(), stalled_until = 0
+  for at in 0..play.frames.size {
+    invariant stalled_until <= play.frames.size
+      and every next in at..stalled_until { is_long_among(play.frames, play.frames[next]) }
+
+    if longest_from(play, at) is some(last) { stalled_until = max(stalled_until, last + 1) }
+    if at < stalled_until { positions.push(at) }
+  }
+
+  positions
+}
+
+// ## Proofs
+
+pub proof fn long_before_losses(sent: [Frame], lost: Set<Int>, frame: Frame) {
+  spec arrived = sent.filter(other => not lost.has(other.number))
+  claim if is_long_among(arrived, frame) { is_long_among(sent, frame) }
+
+  prove every stall: Stall {
+    if is_stall_among(arrived, stall) { is_stall_among(sent, stall) }
+  } by {
+    stall_before_losses(sent, lost, stall)
+  }
+}
+
+proof fn stall_before_losses(sent: [Frame], lost: Set<Int>, stall: Stall) {
+  claim if is_stall_among(sent.filter(other => not lost.has(other.number)), stall) {
+    is_stall_among(sent, stall)
+  }
+}
+
+pub proof fn steady_is_never_long(list: [Frame]) {
+  claim if is_steady(list) {
+    every frame in list { not is_long_among(list, frame) }
+  }
+}
+
+proof fn stall_is_long(list: [Frame], first: Int, last: Int, stall: Stall) {
+  require numbers_rise(list), 0 <= first <= last < list.size
+  require stall.first == list[first], stall.last == list[last], list.has(stall.shortest)
+  require stall.last.number - stall.first.number == last - first
+  require every at in first..last + 1 { list[at].duration >= stall.shortest.duration }
+  require has_play_beyond(
+    list,
+    Edge { side: :before, frame: stall.first, shortest: stall.shortest },
+    stall.play_before,
+  )
+  require has_play_beyond(
+    list,
+    Edge { side: :after, frame: stall.last, shortest: stall.shortest },
+    stall.play_after,
+  )
+  require is_brief(stall.play_before, stall.play_after)
+  claim every at in first..last + 1 { is_long_among(list, list[at]) }
+
+  prove list == list[..first] + list[first..last + 1] + list[last + 1..]
+  prove is_run(list, stall.first, stall.last, stall.shortest)
+  prove is_stall_among(list, stall)
+}
+
+proof fn numbers_spread(list: [Frame], earlier: Int, later: Int) {
+  require numbers_rise(list), 0 <= earlier <= later < list.size
+  claim list[later].number - list[earlier].number >= later - earlier
+
+  if earlier < later { numbers_spread(list, earlier, later - 1) }
+}
+
+// An edge's neighbors are all within `reach` places of it.
+proof fn neighbors_are_near(list: [Frame], at: Int, edge: Edge) {
+  require numbers_rise(list), 0 <= at < list.size, edge.frame == list[at]
+
+  spec low = if edge.side is :before { max(at - reach, 0) } else { at + 1 }
+  spec high = if edge.side is :before { at } else { min(at + 1 + reach, list.size) }
+  claim list.count(other => edge.dwarfs_neighbor(other))
+    == list[low..high].count(other => edge.dwarfs_neighbor(other))
+
+  // Numbers rise by at least one at each place, so frames further off are out of reach.
+  prove every i in 0..low { not edge.dwarfs_neighbor(list[i]) } by { numbers_spread(list, i, at) }
+
+  // The same goes for the later side.
+  prove every i in high..list.size { not edge.dwarfs_neighbor(list[i]) } by {
+    numbers_spread(list, at, i)
+  }
+
+  prove list == list[..low] + list[low..high] + list[high..]
+}
