@@ -72,6 +72,27 @@ test "any stall of up to 3 s or 20 frames is one whole hitch, and isn't smooth p
   }
 }
 
+test "stalls that come close together are each found whole" (usual: PlayMs, seed: u32) {
+  var rng = random.new(seed)
+  for _ in 0..10 {
+    var durations = steady(8, usual), stalled = List<Int>()
+    for _ in 0..rng.between(2, 3) {
+      for duration in uneven_drop(edit rng, usual, usual, rng.between(1, 20)) {
+        stalled.push(durations.size)
+        durations.push(duration)
+      }
+
+      durations.append(steady(rng.between(1, 10), usual))
+    }
+
+    play = Play(with_durations(durations + steady(7, usual)))
+    found = diagnose(play).hitches
+    expect stalled.all(at => found.any(hitch => hitch.first <= at <= hitch.last))
+    expect found.sum(hitch => hitch.long_frames) == stalled.size
+    expect found.all(hitch => hitch.usual_duration(play) == usual * millisecond)
+  }
+}
+
 test "any drop of 10 s and 100 frames is no hitch, whichever of its frames are lost" (
   before: PlayMs,
   after: PlayMs,

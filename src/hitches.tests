@@ -70,6 +70,24 @@ test "a stall joins a hitch within 100 ms, and is found inside a longer drop" {
   expect spans_amid(16, steady(100, 50) + steady(30, 125) + steady(100, 50)) == [(120, 149)]
 }
 
+test "a stall doesn't hide a long frame or another stall that's just beside it" {
+  between = steady(each(1..=6), 16)
+  (earlier, later) = each(
+    (steady(1, 50), steady(30, 80)),
+    (steady(30, 80), steady(1, 50)),
+    (steady(60, 50), steady(30, 80)),
+    (steady(20, 400), steady(20, 400)),
+  )
+  all = earlier + between + later
+  expect spans_amid(16, all) == [(20, 19 + all.size)]
+}
+
+test "a few quick frames don't turn slow play into stalls" {
+  quick = steady(each(1..=7), 16)
+  slow = List.filled(10, steady(30, 50) + quick).flat_map(part => copy part)
+  expect spans_amid(50, slow).is_empty() and spans_amid(16, slow).is_empty()
+}
+
 test "a stall is one hitch, even if the game pauses in it" {
   var drawn = with_durations(steady(20, 16) + steady(30, 80) + steady(20, 16))
   for edit frame in drawn[35..] { frame.start += 500 * millisecond }
