@@ -19,11 +19,13 @@ None.
 - A stall is a run of one or more consecutive frames that are each at least 2.5 times as long as,
   and 10 ms longer than, 8 of the 16 frames before the run and 8 of the 16 after it. Missing frames
   and loading screens count as neither. A frame is long if it's in a stall.
-- So the 8 frames on each side of a wide gap or a loading screen, and at each end of a session,
+- The 8 frames on each side of a wide gap or a loading screen, and at each end of a session,
   aren't checked. The report says how much of the play was. A stall that one of those cuts into may
   be missed, or only partly found.
+- Stalls that are close together don't hide each other. If the frame next to a run is that much
+  shorter, then 8 such frames in a row further off will do for that side, with none missing between.
 - README.md gives a stall's limit. It's measured between the nearest of those shorter frames on each
-  side, so missing frames and pauses count toward it.
+  side, so missing frames, pauses and any stall that's in the way count toward it.
 - A stall is one hitch. So are long frames within 100 ms of each other, however long that goes on.
   Smooth frames are all the frames of play outside hitches.
 - With no findings and under 10 s of checked play, the verdict is "too little play to judge".

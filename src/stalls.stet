@@ -25,6 +25,13 @@ fn Side.distance(self, edge: Frame, other: Frame) -> Int {
   }
 }
 
+fn Side.moved(self, at: Int, steps: Int) -> Int {
+  match self {
+    :before => at - steps
+    :after => at + steps
+  }
+}
+
 // One missed screen refresh doubles a frame, and that isn't enough.
 pub fn dwarfs(frame: Frame, neighbor: Frame) -> Bool {
   2 * frame.duration >= 5 * neighbor.duration
@@ -45,15 +52,35 @@ fn is_brief(play_before: Frame, play_after: Frame) -> Bool {
     or play_after.start - play_before.end() <= max_stall_time
 }
 
+fn Edge.is_brief_to(self, other: Frame) -> Bool {
+  match @side {
+    :before => is_brief(other, @frame)
+    :after => is_brief(@frame, other)
+  }
+}
+
 // ## The rule, which doesn't depend on where frames are in the list
 
 spec fn has_quorum(list: [Frame], edge: Edge) -> Bool {
   list.count(other => edge.dwarfs_neighbor(other)) >= quorum
 }
 
+// Whether the frame next to the edge is dwarfed, and so are `quorum` in a row from `steps` away,
+// with none missing on the way there.
+spec fn has_streak(list: [Frame], edge: Edge, steps: Int) -> Bool {
+  steps >= 1 and every step in 1..steps + quorum {
+    any other in list {
+      edge.side.distance(edge.frame, other) == step
+        and (1 < step < steps or dwarfs(edge.shortest, other))
+    }
+  }
+}
+
 // Whether there's enough play beyond the edge, and `nearest` is some of it.
 spec fn has_play_beyond(list: [Frame], edge: Edge, nearest: Frame) -> Bool {
-  list.has(nearest) and edge.dwarfs_neighbor(nearest) and has_quorum(list, edge)
+  is_close = edge.dwarfs_neighbor(nearest) and has_quorum(list, edge)
+  is_further = has_streak(list, edge, edge.side.distance(edge.frame, nearest))
+  list.has(nearest) and dwarfs(edge.shortest, nearest) and (is_close or is_further)
 }
 
 // Whether every frame from `first` to `last` is there, and is at least as long as `shortest`.
@@ -124,11 +151,46 @@ fn play_beyond(play: Play, at: Size, side: Side, shortest: Frame) -> Frame? {
     :after => play.frames[at + 1..min(at + 1 + reach, play.frames.size)]
   }
 
-  if near.count(other => edge.dwarfs_neighbor(other)) < quorum { return none }
+  if near.count(other => edge.dwarfs_neighbor(other)) < quorum {
+    return play_past_stalls(play, at, edge)
+  }
+
   match side {
     :before => near.last_where(other => edge.dwarfs_neighbor(other))
     :after => near.first_where(other => edge.dwarfs_neighbor(other))
   }
+}
+
+// Other stalls can crowd the play out of a run's neighbors. So if the run ends sharply, the play
+// may be further off. It has to be `quorum` frames in a row there, and the first of them is
+// returned, since a slow game's stray quick frames would add up over such a distance.
+fn play_past_stalls(play: Play, at: Size, edge: Edge) -> Frame? {
+  require at < play.frames.size
+  claim if result is some(nearest) { has_play_beyond(play.frames, edge, nearest) }
+
+  var steps = 0, streak = 0
+  while streak < quorum {
+    invariant 0 <= streak <= steps and streak <= quorum
+    invariant every step in 1..steps + 1 {
+      0 <= edge.side.moved(at, step) < play.frames.size
+        and edge.side.distance(edge.frame, play.frames[edge.side.moved(at, step)]) == step
+        and (1 < step <= steps - streak
+          or dwarfs(edge.shortest, play.frames[edge.side.moved(at, step)]))
+    }
+
+    steps += 1
+    other = try play.frames.get(edge.side.moved(at, steps))
+    if edge.side.distance(edge.frame, other) != steps { return none }
+    if dwarfs(edge.shortest, other) {
+      streak += 1
+    } else if steps == 1 or not edge.is_brief_to(other) {
+      return none
+    } else {
+      streak = 0
+    }
+  }
+
+  play.frames[edge.side.moved(at, steps - quorum + 1)]
 }
 
 // Returns the position at which the longest stall that starts at `first` ends.
@@ -156,12 +218,10 @@ fn longest_from(play: Play, first: Size) -> Size? {
         and every at in first..end + 1 { is_long_among(play.frames, play.frames[at]) }
     }
 
-    invariant if last == first {
-      shortest == play.frames[first] and play.frames[first].number - play_before.number <= reach
-    }
-
-    invariant if last > first and is_spike_among(play.frames, play.frames[first]) {
-      found is not none
+    invariant if is_spike_among(play.frames, play.frames[first]) and found is none {
+      last == first
+        and shortest == play.frames[first]
+        and shortest.number - play_before.number <= reach
     }
 
     frame = play.frames[last]
