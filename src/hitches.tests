@@ -124,6 +124,22 @@ test "losing datagrams makes no frame long" (seed: u32) {
   expect long_numbers(sent).has_all(long_numbers(arrived))
 }
 
+test "whatever is lost, a hitch starts in judged time and is compared with much shorter frames" (
+  seed: u32,
+) {
+  var rng = random.new(seed), durations = List<Int>()
+  for _ in 0..60 {
+    durations.append(steady(rng.between(1, 20), [5, 16, 45, 200][rng.below(4)]))
+  }
+
+  play = Play(with_losses(with_durations(durations), rng.between(1, 5), 0.1, seed))
+  judged = judged_time(play)
+  for hitch in find(play) {
+    expect judged.between(hitch.start, hitch.start + 1) == 1
+    expect 2 * play.frames[hitch.worst].duration >= 5 * hitch.usual_duration(play)
+  }
+}
+
 test "smooth play is everything outside the hitches" {
   play = Play(with_durations(steady(20, 10) + [50, 11, 50] + steady(20, 12) + [90] + steady(9, 13)))
   durations = smooth_frames(play, find(play)).map(frame => frame.duration / 1_000)
