@@ -28,6 +28,8 @@ None.
   side, so missing frames, pauses and any stall that's in the way count toward it.
 - A stall is one hitch. So are long frames within 100 ms of each other, however long that goes on.
   Smooth frames are all the frames of play outside hitches.
+- A moment compares its hitch with the median of the 8 frames on each side. If those aren't much
+  shorter, it uses the nearest 8 on each side that are.
 - With no findings and under 10 s of checked play, the verdict is "too little play to judge".
 
 **Causes**

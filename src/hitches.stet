@@ -2,7 +2,7 @@
 import ./coverage { Coverage }
 import ./frames { Activity, Frame, Markers, Micros, millisecond }
 import ./play { Play }
-import ./stalls { is_long_among, is_spike_among, is_steady, long_frames, quorum, reach }
+import ./stalls { dwarfs, is_long_among, is_spike_among, is_steady, long_frames, quorum, reach }
 
 // Long frames that are this close together feel like one hitch.
 const max_pause_in_hitch = 100 * millisecond
@@ -81,10 +81,24 @@ fn Hitch.extend_to(edit self, play: Play, at: Size) {
   @long_frames += 1
 }
 
-// The median of the frames just before and after the hitch.
+// The median of the frames just before and after the hitch. Those can be stalled too, as when
+// losses hide the rest of its stall, and then it's the median of the nearest ones that its ends
+// dwarf.
 pub fn Hitch.usual_duration(self, play: Play) -> Int {
-  around = play.frames[@first - quorum..@first] + play.frames[@last + 1..@last + 1 + quorum]
-  around.map(frame => Int(frame.duration)).sorted()[quorum - 1]
+  (first, last) = (play.frames[@first], play.frames[@last])
+  (before, after) = (play.frames[..@first], play.frames[@last + 1..])
+  usual = median(before, after)
+  if dwarfs(first, usual) and dwarfs(last, usual) { return usual.duration }
+  median(
+    before.filter(frame => dwarfs(first, frame)),
+    after.filter(frame => dwarfs(last, frame)),
+  ).duration
+}
+
+// Of the last few frames before, and the first few after.
+fn median(before: [Frame], after: [Frame]) -> Frame {
+  around = before[before.size - quorum..] + after[..quorum]
+  around.sorted_by(frame => frame.duration)[quorum - 1]
 }
 
 // Returns the frames that are outside all of the Play's hitches.

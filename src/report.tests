@@ -102,7 +102,7 @@ test "a drop of 10 s is slowness, and no hitch even if most of it is lost or a l
 test "what's found of a stall that lost frames is compared with the play around it" {
   drawn = with_durations(steady(20, 16) + steady(16, 80) + steady(20, 16))
   lines = explain(drawn.filter(frame => frame.number != 26 and frame.number != 29))
-  expect lines.last()
+  expect lines[4]
     == "  at 0:00.8 (frame 27): 80.0 ms among frames of 16.0 ms, the worst of 2 in 0.16 s"
 }
 
