@@ -71,10 +71,12 @@ def check_demos(sessions):
 
 
 def check_full_session():
-    """Two million frames, with a save in every 5,000 and about 10,000 other hitches."""
+    """Two million frames, with a save of 60 in every 5,000 and about 10,000 other hitches."""
     rng = random.Random(1)
     frames = [
-        (90_000, game.SAVING) if i % 5_000 == 99 else (40_000 if rng.random() < 0.005 else 7_000, 0)
+        (45_000, game.SAVING)
+        if 100 <= i % 5_000 < 160
+        else (40_000 if rng.random() < 0.005 else 7_000, 0)
         for i in range(2_000_000)
     ]
     _, session, key = ask("OPEN full").split()
