@@ -52,6 +52,7 @@ fn is_brief(play_before: Frame, play_after: Frame) -> Bool {
     or play_after.start - play_before.end() <= max_stall_time
 }
 
+// Whether a stall could reach from the edge as far as `other`.
 fn Edge.is_brief_to(self, other: Frame) -> Bool {
   match @side {
     :before => is_brief(other, @frame)
@@ -170,7 +171,6 @@ fn play_past_stalls(play: Play, at: Size, edge: Edge) -> Frame? {
 
   var steps = 0, streak = 0
   while streak < quorum {
-    invariant 0 <= streak <= steps and streak <= quorum
     invariant every step in 1..steps + 1 {
       0 <= edge.side.moved(at, step) < play.frames.size
         and edge.side.distance(edge.frame, play.frames[edge.side.moved(at, step)]) == step
@@ -206,18 +206,7 @@ fn longest_from(play: Play, first: Size) -> Size? {
   var shortest = play.frames[first], found: Size? = none
   var play_before = try play_beyond(play, first, :before, shortest)
   for last in first..play.frames.size {
-    invariant play.frames.has(shortest)
     invariant every at in first..last { play.frames[at].duration >= shortest.duration }
-    invariant has_play_beyond(
-      play.frames,
-      Edge { side: :before, frame: play.frames[first], shortest },
-      play_before,
-    )
-    invariant if found is some(end) {
-      first <= end < last
-        and every at in first..end + 1 { is_long_among(play.frames, play.frames[at]) }
-    }
-
     invariant if is_spike_among(play.frames, play.frames[first]) and found is none {
       last == first
         and shortest == play.frames[first]
@@ -314,16 +303,8 @@ proof fn stall_is_long(list: [Frame], first: Int, last: Int, stall: Stall) {
   require is_brief(stall.play_before, stall.play_after)
   claim every at in first..last + 1 { is_long_among(list, list[at]) }
 
-  prove list == list[..first] + list[first..last + 1] + list[last + 1..]
   prove is_run(list, stall.first, stall.last, stall.shortest)
   prove is_stall_among(list, stall)
-}
-
-proof fn numbers_spread(list: [Frame], earlier: Int, later: Int) {
-  require numbers_rise(list), 0 <= earlier <= later < list.size
-  claim list[later].number - list[earlier].number >= later - earlier
-
-  if earlier < later { numbers_spread(list, earlier, later - 1) }
 }
 
 // An edge's neighbors are all within `reach` places of it.
@@ -336,12 +317,8 @@ proof fn neighbors_are_near(list: [Frame], at: Int, edge: Edge) {
     == list[low..high].count(other => edge.dwarfs_neighbor(other))
 
   // Numbers rise by at least one at each place, so frames further off are out of reach.
-  prove every i in 0..low { not edge.dwarfs_neighbor(list[i]) } by { numbers_spread(list, i, at) }
+  prove every i in 0..low { not edge.dwarfs_neighbor(list[i]) }
 
   // The same goes for the later side.
-  prove every i in high..list.size { not edge.dwarfs_neighbor(list[i]) } by {
-    numbers_spread(list, at, i)
-  }
-
-  prove list == list[..low] + list[low..high] + list[high..]
+  prove every i in high..list.size { not edge.dwarfs_neighbor(list[i]) }
 }
