@@ -86,6 +86,6 @@ withdrawal until it's answered. Repeating frames is optional. demo/game.py is a 
 **Checked at run time:** on every change, that no frames are kept without consent, and that a
 withdrawal is final; on every merge, that no frame number is used twice.
 
-**Only tested:** the thresholds in NOTES.md, the grouping of hitches, that a real cause is named and
-a coincidence isn't, rhythms, gradual slowdown, the report's wording, reading datagrams correctly,
-signing in, and that confirmed frames survive a crash.
+**Only tested:** the thresholds in NOTES.md, a stall's limit, the grouping of hitches, that a real
+cause is named and a coincidence isn't, rhythms, gradual slowdown, the report's wording, reading
+datagrams correctly, signing in, and that confirmed frames survive a crash.
