@@ -29,7 +29,7 @@ pub fn diagnose(play: Play) -> Diagnosis {
 
   // **A bystander** is never named: an activity that's at least as common in smooth play, by frames
   // or by the clock.
-  spec smooth_play = hitches.smooth_frames(play, hitches.find(play))
+  spec smooth_play = hitches.frames_outside(play.frames, hitches.find(play))
   claim every overlap in result.overlaps {
     if overlap.is_cause {
       result.hitches.count(hitch => hitch.is_during(overlap.activity)) * smooth_play.size

@@ -29,9 +29,22 @@ pub data Frame { number: FrameNumber, start: Micros, duration: Micros, markers: 
 
 pub fn Frame.end(self) -> Int { @start + @duration }
 
-pub fn Frame.is_during(self, activity: Activity) -> Bool { (@markers & activity.bit) != 0 }
+// Many claims call these two, so their own spell out README.md's numbers.
+pub fn Frame.is_during(self, activity: Activity) -> Bool {
+  claim result == match activity {
+    :loading => @markers % 2 == 1
+    :saving => @markers / 2 % 2 == 1
+    :graphics => @markers / 4 % 2 == 1
+  }
 
-pub fn Frame.is_loading_screen(self) -> Bool { (@markers & loading_screen_bit) != 0 }
+  (@markers & activity.bit) != 0
+}
+
+pub fn Frame.is_loading_screen(self) -> Bool {
+  claim result == (@markers >= 8)
+
+  (@markers & loading_screen_bit) != 0
+}
 
 // Whether one run of a game could have drawn these frames, in this order.
 pub fn are_in_order(frames: [Frame]) -> Bool {

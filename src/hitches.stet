@@ -21,17 +21,47 @@ pub data Hitch {
 
 pub fn Hitch.is_during(self, activity: Activity) -> Bool { (@markers & activity.bit) != 0 }
 
-// Returns them in order.
+// Whether the hitch has the times and the markers of its own frames in the list.
+pub spec fn Hitch.describes(self, list: [Frame]) -> Bool {
+  @first <= @worst <= @last < list.size
+    and @start == list[@first].start
+    and @end == list[@last].end()
+    and every activity: Activity {
+      @is_during(activity) == any at in @first..@last + 1 { list[at].is_during(activity) }
+    }
+}
+
+pub spec fn are_in_order(found: [Hitch]) -> Bool {
+  every later in 0..found.size {
+    every earlier in 0..later { found[earlier].last < found[later].first }
+  }
+}
+
+pub spec fn is_in_hitch(found: [Hitch], at: Int) -> Bool {
+  any hitch in found { hitch.first <= at <= hitch.last }
+}
+
+pub spec fn frames_outside(list: [Frame], found: [Hitch]) -> [Frame] {
+  outside_before(list, found, list.size)
+}
+
+// The same, of the frames before position `end`.
+spec fn outside_before(list: [Frame], found: [Hitch], end: Int) -> [Frame] {
+  if end <= 0 or end > list.size { return [] }
+  outside_before(list, found, end - 1)
+    + if is_in_hitch(found, end - 1) { [] } else { [list[end - 1]] }
+}
+
 pub fn find(play: Play) -> List<Hitch> {
+  claim are_in_order(result)
+  claim every hitch in result { hitch.describes(play.frames) }
   claim every hitch in result {
     hitch.worst < play.frames.size and is_long_among(play.frames, play.frames[hitch.worst])
   }
 
   // Every frame that's much longer than its own neighbors is in a hitch.
   claim every at in 0..play.frames.size {
-    if is_spike_among(play.frames, play.frames[at]) {
-      any hitch in result { hitch.first <= at <= hitch.last }
-    }
+    if is_spike_among(play.frames, play.frames[at]) { is_in_hitch(result, at) }
   }
 
   // **Steady play.** Where no frame takes twice as long as any other, there are no hitches.
@@ -41,10 +71,10 @@ pub fn find(play: Play) -> List<Hitch> {
   var found = List<Hitch>()
   positions = long_frames(play)
   for index, at in positions {
-    invariant every hitch in found { hitch.first <= hitch.last }
-    invariant every done in positions[..index] {
-      any hitch in found { hitch.first <= done <= hitch.last }
-    }
+    invariant are_in_order(found)
+    invariant every hitch in found { hitch.describes(play.frames) }
+    invariant every hitch in found { index > 0 and hitch.last <= positions[index - 1] }
+    invariant every done in positions[..index] { is_in_hitch(found, done) }
 
     frame = play.frames[at]
     if edit found.last() is some(hitch) and hitch.goes_on_to(play, frame) {
@@ -72,9 +102,19 @@ fn Hitch.goes_on_to(self, play: Play, frame: Frame) -> Bool {
 
 fn Hitch.extend_to(edit self, play: Play, at: Size) {
   require @last < at
+  claim if (old self).describes(play.frames) { @describes(play.frames) }
   claim @first == old @first and @last == at and (@worst == old @worst or @worst == at)
 
-  for frame in play.frames[@last + 1..at + 1] { @markers |= frame.markers }
+  for next in @last + 1..at + 1 {
+    invariant every activity: Activity {
+      @is_during(activity)
+        == ((old self).is_during(activity)
+          or any done in @last + 1..next { play.frames[done].is_during(activity) })
+    }
+
+    @markers |= play.frames[next].markers
+  }
+
   if play.frames[at].duration > play.frames[@worst].duration { @worst = at }
   @last = at
   @end = play.frames[at].end()
@@ -101,14 +141,23 @@ fn median(before: [Frame], after: [Frame]) -> Frame {
   around.sorted_by(frame => frame.duration)[quorum - 1]
 }
 
-// Returns the frames that are outside all of the Play's hitches.
 pub fn smooth_frames(play: Play, found: [Hitch]) -> List<Frame> {
+  proved require are_in_order(found), every hitch in found { hitch.describes(play.frames) }
+  claim result == frames_outside(play.frames, found)
+  claim if found.is_empty() { result == play.frames }
+
   var smooth = List<Frame>(), next = 0
-  for hitch in found {
+  for index, hitch in found {
+    invariant next == if index == 0 { 0 } else { found[index - 1].last + 1 }
+    invariant next <= play.frames.size and smooth == outside_before(play.frames, found, next)
+
+    proof all_outside(play.frames, found, next, hitch.first)
+    proof all_inside(play.frames, found, hitch.first, hitch.last + 1)
     smooth.extend(play.frames[next..hitch.first])
     next = hitch.last + 1
   }
 
+  proof all_outside(play.frames, found, next, play.frames.size)
   smooth.extend(play.frames[next..])
   smooth
 }
@@ -139,4 +188,14 @@ pub proof fn losses_make_no_hitch(sent: [Frame], lost: Set<Int>, arrived: Play, 
   if hitch.worst < arrived.frames.size {
     stalls.long_before_losses(sent, lost, arrived.frames[hitch.worst])
   }
+}
+
+proof fn all_outside(list: [Frame], found: [Hitch], from: Int, to: Int) {
+  require 0 <= from <= to <= list.size, every at in from..to { not is_in_hitch(found, at) }
+  claim outside_before(list, found, to) == outside_before(list, found, from) + list[from..to]
+}
+
+proof fn all_inside(list: [Frame], found: [Hitch], from: Int, to: Int) {
+  require 0 <= from <= to <= list.size, every at in from..to { is_in_hitch(found, at) }
+  claim outside_before(list, found, to) == outside_before(list, found, from)
 }

@@ -240,6 +240,7 @@ fn longest_from(play: Play, first: Size) -> Size? {
 
 // Returns their positions, in order.
 pub fn long_frames(play: Play) -> List<Size> {
+  claim every i in 1..result.size { result[i - 1] < result[i] }
   claim every at in result {
     at < play.frames.size and is_long_among(play.frames, play.frames[at])
   }
