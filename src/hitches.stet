@@ -52,11 +52,48 @@ spec fn outside_before(list: [Frame], found: [Hitch], end: Int) -> [Frame] {
     + if is_in_hitch(found, end - 1) { [] } else { [list[end - 1]] }
 }
 
+// Long frames are in one hitch if they're consecutive, or within 100 ms of each other.
+spec fn are_close(earlier: Frame, later: Frame) -> Bool {
+  later.number == earlier.number + 1 or later.start - earlier.end() <= 100_000
+}
+
+// Whether the step from this frame number to the next is between two long frames that are close.
+spec fn is_bridged(list: [Frame], number: Int) -> Bool {
+  any earlier in list {
+    any later in list {
+      earlier.number <= number < later.number
+        and are_close(earlier, later)
+        and is_long_among(list, earlier)
+        and is_long_among(list, later)
+    }
+  }
+}
+
+// Whether the play hitches all the way from `first` to `last`.
+pub spec fn hitches_throughout(list: [Frame], first: Frame, last: Frame) -> Bool {
+  is_long_among(list, first)
+    and is_long_among(list, last)
+    and every number in first.number..last.number { is_bridged(list, number) }
+}
+
 pub fn find(play: Play) -> List<Hitch> {
   claim are_in_order(result)
   claim every hitch in result { hitch.describes(play.frames) }
+  claim every hitch in result { is_long_among(play.frames, play.frames[hitch.worst]) }
+
+  // **Grouping.** The hitches cover every long frame. None goes on past a pause, and none stops
+  // short of a long frame that's close.
+  claim every at in long_frames(play) { is_in_hitch(result, at) }
   claim every hitch in result {
-    hitch.worst < play.frames.size and is_long_among(play.frames, play.frames[hitch.worst])
+    hitches_throughout(play.frames, play.frames[hitch.first], play.frames[hitch.last])
+  }
+
+  claim every i in 1..result.size {
+    not are_close(play.frames[result[i - 1].last], play.frames[result[i].first])
+  }
+
+  claim every hitch in result {
+    hitch.long_frames == long_frames(play).count(at => hitch.first <= at <= hitch.last)
   }
 
   // Every frame that's much longer than its own neighbors is in a hitch.
@@ -74,6 +111,18 @@ pub fn find(play: Play) -> List<Hitch> {
     invariant are_in_order(found)
     invariant every hitch in found { hitch.describes(play.frames) }
     invariant every hitch in found { index > 0 and hitch.last <= positions[index - 1] }
+    invariant every hitch in found {
+      hitches_throughout(play.frames, play.frames[hitch.first], play.frames[hitch.last])
+    }
+
+    invariant every i in 1..found.size {
+      not are_close(play.frames[found[i - 1].last], play.frames[found[i].first])
+    }
+
+    invariant every hitch in found {
+      hitch.long_frames == positions[..index].count(done => hitch.first <= done <= hitch.last)
+    }
+
     invariant every done in positions[..index] { is_in_hitch(found, done) }
 
     frame = play.frames[at]
@@ -104,6 +153,7 @@ fn Hitch.extend_to(edit self, play: Play, at: Size) {
   require @last < at
   claim if (old self).describes(play.frames) { @describes(play.frames) }
   claim @first == old @first and @last == at and (@worst == old @worst or @worst == at)
+  claim @long_frames == old @long_frames + 1
 
   for next in @last + 1..at + 1 {
     invariant every activity: Activity {
@@ -177,16 +227,49 @@ pub fn judged_time(play: Play) -> Coverage {
 
 // ## Proofs
 
-// **Losses.** Whichever frames are lost, the worst frame of each hitch is one that the game sent,
+// **Losses.** Whichever frames are lost, each frame that counts as long is one that the game sent,
 // and it's long among all the frames of play that the game sent.
+pub proof fn losses_make_no_frame_long(sent: [Frame], lost: Set<Int>, arrived: Play, at: Size) {
+  require arrived.frames == sent.filter(frame => not lost.has(frame.number))
+  claim if long_frames(arrived).has(at) {
+    sent.has(arrived.frames[at]) and is_long_among(sent, arrived.frames[at])
+  }
+
+  if at < arrived.frames.size { stalls.long_before_losses(sent, lost, arrived.frames[at]) }
+}
+
+// So is each hitch's worst frame. Nor do losses stretch a hitch, or join two: it runs from the
+// start of one frame to the end of another, and the game hitched all the way between them.
 pub proof fn losses_make_no_hitch(sent: [Frame], lost: Set<Int>, arrived: Play, hitch: Hitch) {
   require arrived.frames == sent.filter(frame => not lost.has(frame.number))
   claim if find(arrived).has(hitch) {
     sent.has(arrived.frames[hitch.worst]) and is_long_among(sent, arrived.frames[hitch.worst])
   }
 
-  if hitch.worst < arrived.frames.size {
+  claim if find(arrived).has(hitch) {
+    any first in sent {
+      any last in sent {
+        hitch.start == first.start
+          and hitch.end == last.end()
+          and hitches_throughout(sent, first, last)
+      }
+    }
+  }
+
+  if hitch.describes(arrived.frames) {
     stalls.long_before_losses(sent, lost, arrived.frames[hitch.worst])
+    hitches_before_losses(sent, lost, arrived.frames[hitch.first], arrived.frames[hitch.last])
+  }
+}
+
+proof fn hitches_before_losses(sent: [Frame], lost: Set<Int>, first: Frame, last: Frame) {
+  spec arrived = sent.filter(frame => not lost.has(frame.number))
+  claim if hitches_throughout(arrived, first, last) { hitches_throughout(sent, first, last) }
+
+  prove every frame: Frame {
+    if is_long_among(arrived, frame) { is_long_among(sent, frame) }
+  } by {
+    stalls.long_before_losses(sent, lost, frame)
   }
 }
 

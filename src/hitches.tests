@@ -124,6 +124,19 @@ test "losing datagrams makes no frame long" (seed: u32) {
   expect long_numbers(sent).has_all(long_numbers(arrived))
 }
 
+test "whatever is lost, each hitch is a part of one that's found when nothing is" (seed: u32) {
+  var rng = random.new(seed), durations = List<Int>()
+  for _ in 0..60 {
+    durations.append(steady(rng.between(1, 20), [5, 5, 16, 45, 200][rng.below(5)]))
+  }
+
+  sent = with_durations(durations)
+  whole = find(Play(sent))
+  parts = find(Play(with_losses(sent, rng.between(1, 5), 0.1, seed)))
+  expect parts.all(part => whole.any(hitch => hitch.start <= part.start and part.end <= hitch.end))
+  expect parts.sum(part => part.long_frames) <= whole.sum(hitch => hitch.long_frames)
+}
+
 test "whatever is lost, a hitch starts in judged time and is compared with much shorter frames" (
   seed: u32,
 ) {
