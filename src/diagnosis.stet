@@ -18,6 +18,19 @@ pub data Diagnosis {
   slowdown: List<Part>?,
 }
 
+spec fn time_during(activity: Activity, list: [Frame]) -> Int {
+  list.sum(frame => if frame.is_during(activity) { frame.duration } else { 0 })
+}
+
+// Whether the activity is at least as common in smooth play as in hitches, by frames or by the
+// clock.
+pub spec fn is_bystander(activity: Activity, found: [Hitch], smooth: [Frame]) -> Bool {
+  in_hitches = found.count(hitch => hitch.is_during(activity))
+  in_hitches * smooth.size <= smooth.count(frame => frame.is_during(activity)) * found.size
+    or in_hitches * smooth.sum(frame => frame.duration)
+      <= time_during(activity, smooth) * found.size
+}
+
 pub fn diagnose(play: Play) -> Diagnosis {
   claim result.hitches == hitches.find(play)
 
@@ -27,25 +40,26 @@ pub fn diagnose(play: Play) -> Diagnosis {
     result.hitches.is_empty() and not result.slow_spells.is_empty()
   }
 
-  // **A bystander** is never named: an activity that's at least as common in smooth play, by frames
-  // or by the clock.
+  // Only smooth play can be slow.
   spec smooth_play = hitches.frames_outside(play.frames, hitches.find(play))
-  claim every overlap in result.overlaps {
-    if overlap.is_cause {
-      result.hitches.count(hitch => hitch.is_during(overlap.activity)) * smooth_play.size
-        > smooth_play.count(frame => frame.is_during(overlap.activity)) * result.hitches.size
-    }
+  claim if every frame in smooth_play { frame.duration <= 34_000 } { result.slow_spells.is_empty() }
+
+  // Every activity is measured, against these hitches and this smooth play.
+  claim every activity: Activity {
+    any overlap in result.overlaps { overlap.activity == activity }
   }
 
   claim every overlap in result.overlaps {
+    overlap.in_hitches.part == result.hitches.count(hitch => hitch.is_during(overlap.activity))
+      and overlap.in_hitches.whole == result.hitches.size
+      and overlap.in_smooth_play.part == time_during(overlap.activity, smooth_play)
+      and overlap.in_smooth_play.whole == smooth_play.sum(frame => frame.duration)
+  }
+
+  // **A bystander** is never named.
+  claim every overlap in result.overlaps {
     if overlap.is_cause {
-      result.hitches.count(hitch => hitch.is_during(overlap.activity))
-          * smooth_play.sum(frame => frame.duration)
-        > smooth_play.sum(frame => if frame.is_during(overlap.activity) {
-          frame.duration
-        } else {
-          0
-        }) * result.hitches.size
+      not is_bystander(overlap.activity, result.hitches, smooth_play)
     }
   }
 

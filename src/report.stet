@@ -7,6 +7,7 @@ import ./hitches { Hitch }
 import ./pace { Part, Spell }
 import ./play { Play }
 import ./rhythms { Rhythm }
+import ./stalls
 
 const moments_per_finding = 3
 
@@ -15,19 +16,84 @@ const min_time_for_all_clear = 10 * second
 
 // Returns the report's lines. `received` has to be in order.
 pub fn explain(received: [Frame]) -> List<Text> {
-  play = Play(received)
-  found = diagnose(play)
-  var lines: List<Text> = ["Verdict: {verdict(found)}."]
-  lines.append(describe_data(received, play, found))
+  require frames.are_in_order(received)
 
-  causes = found.overlaps.filter(overlap => overlap.is_cause)
-  for cause in causes.sorted_by(overlap => -overlap.in_hitches.part) {
-    lines.push("Likely cause: {describe_overlap(cause)}.")
-    lines.append(
-      worst_moments(play, found.hitches.filter(hitch => hitch.is_during(cause.activity)))
-    )
+  spec diagnosed = diagnose(Play(received))
+  claim result.size > 0 and result[0] == "Verdict: {verdict(diagnosed)}."
+
+  // Each cause has its line, and no other line names one.
+  claim every overlap in diagnosed.overlaps {
+    if overlap.is_cause { result.has(cause_line(overlap)) }
   }
 
+  claim every line in result {
+    if names_cause(line) {
+      any overlap in diagnosed.overlaps { overlap.is_cause and line == cause_line(overlap) }
+    }
+  }
+
+  // **A bystander.** No line that the agent reads names it as a likely cause.
+  spec played = Play(received).frames
+  spec smooth = hitches.frames_outside(played, diagnosed.hitches)
+  claim every activity: Activity {
+    if diagnosis.is_bystander(activity, diagnosed.hitches, smooth) {
+      every line in result { not blames(line, activity) }
+    }
+  }
+
+  // **A steady low frame rate.** The agent reads that it's slowness with no hitches.
+  spec is_slow = played.size >= 20 and every frame in played { frame.duration > 34_000 }
+  claim if is_slow and stalls.is_steady(played) {
+    result[0] == "Verdict: slowness, no hitches."
+      or result[0] == "Verdict: slowness, gradual slowdown, no hitches."
+  }
+
+  play = Play(received)
+  found = diagnose(play)
+  causes = found.overlaps.filter(overlap => overlap.is_cause)
+  ["Verdict: {verdict(found)}."]
+    + describe_data(received, play, found)
+    + describe_causes(play, found.hitches, causes)
+    + describe_the_rest(play, found, causes)
+}
+
+fn describe_causes(play: Play, found: [Hitch], causes: [Overlap]) -> List<Text> {
+  claim every cause in causes { result.has(cause_line(cause)) }
+  claim every line in result {
+    if names_cause(line) {
+      any cause in causes { line == cause_line(cause) }
+    }
+  }
+
+  claim every line in result {
+    every activity: Activity {
+      if blames(line, activity) {
+        any cause in causes { cause.activity == activity }
+      }
+    }
+  }
+
+  var lines = List<Text>()
+  commonest_first = causes.sorted_by(overlap => -overlap.in_hitches.part)
+  for index, cause in commonest_first {
+    invariant every done in commonest_first[..index] { lines.has(cause_line(done)) }
+    invariant every line in lines {
+      if names_cause(line) {
+        any named in causes { line == cause_line(named) }
+      }
+    }
+
+    lines.push(cause_line(cause))
+    lines.append(worst_moments(play, found.filter(hitch => hitch.is_during(cause.activity))))
+  }
+
+  lines
+}
+
+fn describe_the_rest(play: Play, found: Diagnosis, causes: [Overlap]) -> List<Text> {
+  claim name_no_cause(result)
+
+  var lines = List<Text>()
   for rhythm in found.rhythms { lines.append(describe_rhythm(play, rhythm, causes)) }
   if not found.unexplained.is_empty() {
     lines.push("Unexplained: {count_hitches(found.unexplained)} with no cause or rhythm.")
@@ -45,7 +111,42 @@ pub fn explain(received: [Frame]) -> List<Text> {
   lines
 }
 
+spec fn names_cause(line: Str) -> Bool { line.starts_with("Likely cause") }
+
+spec fn blames(line: Str, activity: Activity) -> Bool {
+  names_cause(line) and line.starts_with("Likely cause: " + activity.title)
+}
+
+spec fn name_no_cause(lines: [Text]) -> Bool {
+  every line in lines { not names_cause(line) }
+}
+
 fn verdict(found: Diagnosis) -> Text {
+  spec is_slow = not found.slow_spells.is_empty()
+  spec is_slowing = found.slowdown is not none
+  claim if found.hitches.is_empty() {
+    result == match (is_slow, is_slowing) {
+      (true, true) => "slowness, gradual slowdown, no hitches"
+      (true, false) => "slowness, no hitches"
+      (false, true) => "gradual slowdown, no hitches"
+      (false, false) => if found.judged_time >= 10_000_000 {
+        "smooth"
+      } else {
+        "too little play to judge"
+      }
+    }
+  }
+
+  claim if not found.hitches.is_empty() {
+    result
+      == hitches_text(found.hitches.size)
+        + " ("
+        + seconds(found.hitches.sum(hitch => hitch.end - hitch.start))
+        + " in all)"
+        + (if is_slow { ", slowness" } else { "" })
+        + (if is_slowing { ", gradual slowdown" } else { "" })
+  }
+
   var troubles = List<Text>()
   if not found.slow_spells.is_empty() { troubles.push("slowness") }
   if found.slowdown is not none { troubles.push("gradual slowdown") }
@@ -60,6 +161,8 @@ fn verdict(found: Diagnosis) -> Text {
 }
 
 fn describe_data(received: [Frame], play: Play, found: Diagnosis) -> List<Text> {
+  claim name_no_cause(result)
+
   latest = received.last() else return ["No frames have arrived."]
   var lines = List<Text>()
   if not play.frames.is_empty() {
@@ -77,6 +180,37 @@ fn describe_data(received: [Frame], play: Play, found: Diagnosis) -> List<Text> 
   lines
 }
 
+fn cause_line(cause: Overlap) -> Text {
+  spec title = match cause.activity {
+    :loading => "loading"
+    :saving => "saving"
+    :graphics => "graphics preparation"
+  }
+
+  claim result
+    == "Likely cause: "
+      + title
+      + ", in "
+      + decimal_with_commas(cause.in_hitches.part)
+      + " of "
+      + hitches_text(cause.in_hitches.whole)
+      + " ("
+      + percent(cause.in_hitches)
+      + ") and "
+      + percent(cause.in_smooth_play)
+      + " of smooth play."
+
+  claim every activity: Activity {
+    if blames(result, activity) { activity == cause.activity }
+  }
+
+  "Likely cause: {describe_overlap(cause)}."
+}
+
+spec fn hitches_text(count: Int) -> [u8] {
+  decimal_with_commas(count) + if count == 1 { " hitch" } else { " hitches" }
+}
+
 fn describe_overlap(overlap: Overlap) -> Text {
   Share { part: during, whole } = overlap.in_hitches
   in_hitches = "{during.with_commas()} of {whole.with_noun("hitch", "hitches")} ({percent(overlap.in_hitches)})"
@@ -85,6 +219,8 @@ fn describe_overlap(overlap: Overlap) -> Text {
 
 // Its first hitches show the beat better than its worst would.
 fn describe_rhythm(play: Play, rhythm: Rhythm, causes: [Overlap]) -> List<Text> {
+  claim name_no_cause(result)
+
   var line = "Rhythm: {count_hitches(rhythm.hitches)}, about every {seconds(rhythm.period)}"
   for cause in causes {
     during = rhythm.hitches.count(hitch => hitch.is_during(cause.activity))
@@ -97,6 +233,8 @@ fn describe_rhythm(play: Play, rhythm: Rhythm, causes: [Overlap]) -> List<Text> 
 }
 
 fn describe_slowness(spells: [Spell]) -> List<Text> {
+  claim name_no_cause(result)
+
   time = spells.sum(spell => spell.time)
   average = rate(spells.sum(spell => spell.frame_count), time)
   longest = spells.sorted_by(spell => -spell.time)
@@ -107,6 +245,8 @@ fn describe_slowness(spells: [Spell]) -> List<Text> {
 }
 
 fn describe_slowdown(parts: [Part]) -> List<Text> {
+  claim name_no_cause(result)
+
   (first, middle, last) = (parts[0], parts[parts.size / 2], parts[parts.size - 1])
   ["Gradual slowdown: from {rate(1, first.typical_duration)} to {rate(1, last.typical_duration)}."]
     + [first, middle, last].map(each_part => {
@@ -117,11 +257,15 @@ fn describe_slowdown(parts: [Part]) -> List<Text> {
 // ## Moments
 
 fn worst_moments(play: Play, found: [Hitch]) -> List<Text> {
+  claim name_no_cause(result)
+
   worst_first = found.sorted_by(hitch => -play.frames[hitch.worst].duration)
   worst_first.first_items(moments_per_finding).map(hitch => moment(play, hitch))
 }
 
 fn moment(play: Play, hitch: Hitch) -> Text {
+  claim result.starts_with("  ")
+
   worst = play.frames[hitch.worst]
   usual = milliseconds(hitch.usual_duration(play))
   var line = "  {place(worst)}: {milliseconds(worst.duration)} among frames of {usual}"
