@@ -48,13 +48,27 @@ pub fn explain(received: [Frame]) -> List<Text> {
       or result[0] == "Verdict: slowness, gradual slowdown, no hitches."
   }
 
+  // **Loading screens.** All but one line follow from the Play alone, which has none of their
+  // frames.
+  spec of_play = describe(Play(received))
+  claim result.size > of_play.summary.size
+    and is_about_gaps(result[of_play.summary.size])
+    and result.without(of_play.summary.size) == of_play.summary + of_play.details
+
   play = Play(received)
+  Description { summary, details } = describe(play)
+  summary + [describe_gaps(received, play)] + details
+}
+
+data Description { summary: List<Text>, details: List<Text> }
+
+inline fn describe(play: Play) -> Description {
   found = diagnose(play)
   causes = found.overlaps.filter(overlap => overlap.is_cause)
-  ["Verdict: {verdict(found)}."]
-    + describe_data(received, play, found)
-    + describe_causes(play, found.hitches, causes)
-    + describe_the_rest(play, found, causes)
+  Description {
+    summary: ["Verdict: {verdict(found)}."] + describe_play(play, found),
+    details: describe_causes(play, found.hitches, causes) + describe_the_rest(play, found, causes),
+  }
 }
 
 fn describe_causes(play: Play, found: [Hitch], causes: [Overlap]) -> List<Text> {
@@ -160,24 +174,28 @@ fn verdict(found: Diagnosis) -> Text {
   if found.judged_time < min_time_for_all_clear { "too little play to judge" } else { "smooth" }
 }
 
-fn describe_data(received: [Frame], play: Play, found: Diagnosis) -> List<Text> {
+fn describe_play(play: Play, found: Diagnosis) -> List<Text> {
   claim name_no_cause(result)
 
-  latest = received.last() else return ["No frames have arrived."]
-  var lines = List<Text>()
-  if not play.frames.is_empty() {
-    time = play.frames.sum(frame => frame.duration)
-    judged = percent(Share { part: found.judged_time, whole: time })
-    average = rate(play.frames.size, time)
-    lines.push("Play: {clock(time)} at {average} on average, {judged} of it checked for hitches.")
-  }
+  if play.frames.is_empty() { return [] }
+  time = play.frames.sum(frame => frame.duration)
+  judged = percent(Share { part: found.judged_time, whole: time })
+  average = rate(play.frames.size, time)
+  ["Play: {clock(time)} at {average} on average, {judged} of it checked for hitches."]
+}
 
+// This is the only line that looks beyond the Play.
+fn describe_gaps(received: [Frame], play: Play) -> Text {
+  claim is_about_gaps(result)
+
+  latest = received.last() else return "No frames have arrived."
   lost = latest.number + 1 - received.size
   on_loading_screens = received.size - play.frames.size
-  lines.push(
-    "Left out: {count_frames(lost)} missing, {count_frames(on_loading_screens)} on loading screens."
-  )
-  lines
+  "Left out: {count_frames(lost)} missing, {count_frames(on_loading_screens)} on loading screens."
+}
+
+spec fn is_about_gaps(line: Str) -> Bool {
+  line.starts_with("Left out: ") or line == "No frames have arrived."
 }
 
 fn cause_line(cause: Overlap) -> Text {
