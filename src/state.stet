@@ -54,22 +54,45 @@ pub State is saved_state.Stored {
       was?.consent != :withdrawn or now is none or now?.consent == :withdrawn
     })
 
-    tx.guard_rule("a withdrawal is final", withdrawals_stand)
+    kept_withdrawals = tx.keeps_rule("a withdrawal is final", withdrawals_stand)
+    proved require kept_withdrawals
 
     writes_have_consent = after.pages.all_changes(before.pages, ((id, _), _, page) => {
       page is none or after.has_consent(id)
     })
 
     the_rest_are_empty = after.sessions.all_changes(before.sessions, (id, _, _) => {
-      after.has_consent(id) or after.pages.all().under(id).limit(1).keys().is_empty()
+      after.has_consent(id) or after.pages.count_under(id) == 0
     })
 
     tx.guard_rule("no frames are kept without consent", writes_have_consent and the_rest_are_empty)
+
+    // Every change keeps the rule true of the whole state, so the guard above never refuses one.
+    if not tx.skips_proof {
+      proved require if before.respects_consent() { after.respects_consent() }
+      proved require if after.respects_consent() { writes_have_consent and the_rest_are_empty }
+    }
   }
 }
 
+// Whether frames are kept, or even counted, only while their player's consent stands.
+spec fn State.respects_consent(self) -> Bool {
+  pages_have_consent = every key: (SessionId, Int) {
+    @pages.row(key) is none or @sessions.row(key.0)?.consent == :given
+  }
+
+  pages_have_consent and every id: SessionId {
+    if @sessions.row(id) is some(session) { session.consent is :given or session.frame_count == 0 }
+  }
+}
+
+pub proof fn new_state_respects_consent() { claim State {}.respects_consent() }
+
 // Returns none if there's no room for another session.
 pub fn State.open(edit self, label: Label, agent: Str, key: SessionKey, now: Moment) -> SessionId? {
+  claim if (old self).respects_consent() { @respects_consent() }
+  claim if result is some(id) { @sessions.row(id)?.consent == :awaited }
+
   if @sessions.size() >= max_sessions { return none }
   @last_id += 1
   @sessions.insert(@last_id, Session { label, agent, opened: now, key_hash: sha256.sha256(key) })
@@ -78,6 +101,9 @@ pub fn State.open(edit self, label: Label, agent: Str, key: SessionKey, now: Mom
 
 // Returns false if there's no such session. Its number is never used again.
 pub fn State.delete(edit self, id: SessionId) -> Bool {
+  claim if (old self).respects_consent() { @respects_consent() }
+  claim @sessions.row(id) is none
+
   if not @sessions.has(id) { return false }
   @erase_frames(id)
   @sessions.remove(id)
@@ -97,6 +123,20 @@ pub fn State.session_with_key(self, key: SessionKey) -> SessionId? {
 
 // Carries out a game's message. Any message may arrive twice, or after a later one.
 pub fn State.receive(edit self, id: SessionId, message: Message) -> Status {
+  claim if (old self).respects_consent() { @respects_consent() }
+
+  // Only the player's own messages give or withdraw consent, and only for that session.
+  spec was = (old @sessions).row(id)?.consent
+  claim @sessions.row(id)?.consent == match (was, message) {
+    (some(:awaited), :consent) => some(Consent.given)
+    (some(_), :withdraw) => some(Consent.withdrawn)
+    else => was
+  }
+
+  claim every other: SessionId {
+    other == id or @sessions.row(other) == (old @sessions).row(other)
+  }
+
   session = @sessions.get(id) else return :unknown_key
   match message {
     :consent => {
@@ -130,6 +170,9 @@ fn page_number(frame: Frame) -> Int { frame.number / frames_per_page }
 
 // Returns how many frames were new, or none if the batch contradicts the frames that are kept.
 fn State.add_frames(edit self, id: SessionId, batch: Batch) -> Int? {
+  claim identical(@sessions, old @sessions)
+  claim every key: (SessionId, Int) { key.0 == id or @pages.row(key) == (old @pages).row(key) }
+
   first = (id, page_number(batch[0]))
   last = (id, page_number(batch[batch.size - 1]))
 
@@ -152,5 +195,17 @@ fn State.add_frames(edit self, id: SessionId, batch: Batch) -> Int? {
 }
 
 fn State.erase_frames(edit self, id: SessionId) {
-  for key in @pages.all().under(id).keys() { @pages.remove(key) }
+  claim identical(@sessions, old @sessions)
+  claim every key: (SessionId, Int) {
+    @pages.row(key) == if key.0 == id { none } else { (old @pages).row(key) }
+  }
+
+  keys = @pages.keys_in(:under(id))
+  for done, erased in keys {
+    invariant every key: (SessionId, Int) {
+      @pages.row(key) == if keys[..done].has(key) { none } else { (old @pages).row(key) }
+    }
+
+    @pages.remove(erased)
+  }
 }

@@ -71,3 +71,38 @@ test "deleting a session erases its frames, and makes room for another" {
   expect state.frames_of(1).is_empty() and state.receive(1, :consent) == :unknown_key
   expect state.open("test", "ann", key, Moment.epoch()) == max_sessions + 1
 }
+
+// Returns the rule that this edit breaks. Session 1 has frames, 2 is withdrawn and 3 is new.
+fn rule_broken_by(make_edit: fn(edit State)) -> Text? {
+  var before = consenting_state()
+  expect before.receive(1, batch(0, 5)) == :saved and before.receive(2, :withdraw) == :saved
+  expect before.open("test", "ann", List.filled(16, u8(3)), Moment.epoch()) == 3
+  var after = copy before, tx = saved_state.fake_tx("", Moment.epoch())
+  make_edit(edit after)
+  saved_state.run_rules(before, after, edit tx)
+  tx.broken_rule.map(failure => "{failure.text()}")
+}
+
+fn State.set_consent(edit self, id: SessionId, consent: Consent) {
+  expect @sessions.update(id, session => { session.consent = consent })
+}
+
+// No message can do these things, so nothing else would notice if a rule were weakened.
+test "the rules refuse a change that undoes a withdrawal" {
+  consent = each(Consent.awaited, :given)
+  expect rule_broken_by(state => state.set_consent(2, consent)) == "a withdrawal is final"
+  expect rule_broken_by(state => state.set_consent(3, consent)) is none
+}
+
+test "the rules refuse a change that keeps frames without consent" {
+  rule = "no frames are kept without consent"
+  page = Page { frames: [frame(300)] }
+  for id in 2..=4 {
+    expect rule_broken_by(state => state.pages.put((id, 1), page)) == rule
+  }
+
+  expect rule_broken_by(state => state.set_consent(1, :withdrawn)) == rule
+  expect rule_broken_by(state => state.set_consent(1, :awaited)) == rule
+  expect rule_broken_by(state => state.sessions.remove(1)) == rule
+  expect rule_broken_by(state => state.pages.put((1, 1), page)) is none
+}
