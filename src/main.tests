@@ -2,8 +2,8 @@
 import codec
 import tasks
 import server/scenarios {
-  becomes_true, checkpoint, count_writes_containing, power_loss, send_sigterm, set_disk_fault,
-  start, udp_connect_to, write_bytes,
+  becomes_true, checkpoint, count_files_containing, count_writes_containing, day, power_loss,
+  send_sigterm, set_disk_fault, start, udp_connect_to, wait, write_bytes,
 }
 
 with scenarios
@@ -240,5 +240,51 @@ test "while the disk is full, games and agents are told that nothing was saved" 
     set_disk_fault(:ok)
     expect becomes_true(60s, () => send(steady_frames(key, 0, 50)) == "saved")
     expect ask("LIST").starts_with("OK 1\n1 given 50 ")
+  })
+}
+
+// Encodes one frame whose duration is these four letters, so that it can be found in the files.
+// They have to read the same in both byte orders.
+fn telltale_frame(key: [u8], letters: Str) -> List<u8> {
+  concat(["GSE1", [3], key, [0; 12], letters, [0]])
+}
+
+test "a frame that comes before a consent or after a withdrawal never reaches the disk" {
+  with_server(() => {
+    key = open_session()
+    expect send(telltale_frame(key, "QXXQ")) == "no_consent"
+    expect send(consent(key)) == "saved" and send(telltale_frame(key, "QYYQ")) == "saved"
+    expect send(withdrawal(key)) == "saved" and send(telltale_frame(key, "QZZQ")) == "no_consent"
+    expect count_writes_containing("QYYQ") > 0
+    expect count_writes_containing("QXXQ") == 0 and count_writes_containing("QZZQ") == 0
+  })
+}
+
+test "erased frames leave the files within a day, however often the server restarts" {
+  with_server(() => {
+    (erased, kept) = (open_session(), open_session())
+    for (key, letters) in [(erased, "QXXQ"), (kept, "QYYQ")] {
+      expect send(consent(key)) == "saved" and send(telltale_frame(key, letters)) == "saved"
+    }
+
+    // Within hours, the store rewrites the frames into other files.
+    wait(each(1s, 9h, day), jumps: 10)
+    expect count_files_containing("QXXQ") > 0
+    sign_in("later")
+    if each(true, false) {
+      expect send(withdrawal(erased)) == "saved"
+    } else {
+      expect ask("DELETE 1", "later") == "OK"
+    }
+
+    restarts = each(0, 1, 4, 24)
+    for _ in 0..restarts {
+      power_loss()
+      start([])
+      wait(day / restarts, jumps: 10)
+    }
+
+    if restarts == 0 { wait(day, jumps: 10) }
+    expect count_files_containing("QXXQ") == 0 and count_files_containing("QYYQ") > 0
   })
 }
