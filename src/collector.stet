@@ -2,6 +2,7 @@
 import net
 import tasks
 import server/rules
+import server/saved_state
 import ./state { database }
 import ./wire { Message, SessionKey, Status }
 
@@ -30,6 +31,14 @@ fn next_datagram(socket: net.Socket) -> tasks.Next<Datagram> {
 }
 
 fn handle_datagram(socket: net.Socket, datagram: Datagram) {
+  // **Only agents.** A game is sent nothing but a status, and parts of its own request.
+  claim before Udp.reply(_, _, bytes) {
+    wire.parse(datagram.bytes) is some(asked)
+      and any status: Status { bytes == asked.answer(status) }
+  }
+
+  claim never uses saved_state.Store except [save]
+
   request = wire.parse(datagram.bytes) else return
   status = if request.message is some(message) { save(request.key, message) } else { :invalid }
 
@@ -38,6 +47,11 @@ fn handle_datagram(socket: net.Socket, datagram: Datagram) {
 }
 
 fn save(key: SessionKey, message: Message) -> Status {
+  // Without a session's key, the status is the same whatever sessions there are.
+  claim result is :unknown_key or any state.State.session_with_key(_, given) returned found {
+    given == key and found is not none
+  }
+
   // Looking the key up first keeps strangers out of the line of writers.
   id = database.state().session_with_key(key) else return :unknown_key
   database.change(rules.no_caller(), (state, tx) => {

@@ -22,6 +22,9 @@ data Options is cli.Cli {
 }
 
 fn serve(options: Options, tokens: config.Tokens, games: net.Socket) {
+  // These are the only two ways from the network to the sessions, and each has its own claims.
+  claim never uses saved_state.Store except [talk.handle_connection, collector.handle_datagram]
+
   has_listened = listener.serve(
     options.agents.host,
     options.agents.port,

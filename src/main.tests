@@ -2,7 +2,7 @@
 import codec
 import tasks
 import server/scenarios {
-  becomes_true, checkpoint, count_files_containing, count_writes_containing, day, power_loss,
+  becomes_true, checkpoint, close, count_files_containing, count_writes_containing, day, power_loss,
   send_sigterm, set_disk_fault, start, udp_connect_to, wait, write_bytes,
 }
 
@@ -286,5 +286,139 @@ test "erased frames leave the files within a day, however often the server resta
 
     if restarts == 0 { wait(day, jumps: 10) }
     expect count_files_containing("QXXQ") == 0 and count_files_containing("QYYQ") > 0
+  })
+}
+
+// Something that a person who has neither a token nor a key can send.
+type Attempt =
+  | command(Command, u8)
+  | wrong_token(Guess, Command)
+  | junk(List<u8>)
+  | datagram(Kind, Guess, u8)
+  | broken_datagram(Kind, Guess)
+
+type Attempts = List<Attempt> where it.size <= 12
+type Command = list | report | delete | open
+type Kind = consent | withdraw | frames
+
+// A guess is as near to the secret as it can be.
+type Guess = changed_at(u8) | reversed | repeated_start
+
+fn Guess.of(self, secret: [u8]) -> List<u8> {
+  var guess = copy secret
+  match self {
+    :changed_at(at) => guess[at % secret.size] ^= 1
+    :reversed => guess.reverse()
+    :repeated_start => guess = List.filled(secret.size, secret[0])
+  }
+
+  guess
+}
+
+fn Command.line(self, id: Int) -> Text {
+  match self {
+    :list => "LIST"
+    :report => "REPORT {id}"
+    :delete => "DELETE {id}"
+    :open => "OPEN mine"
+  }
+}
+
+fn Kind.datagram(self, key: [u8], first: Int) -> List<u8> {
+  match self {
+    :consent => consent(key)
+    :withdraw => withdrawal(key)
+    :frames => steady_frames(key, first, 3)
+  }
+}
+
+fn expect_turned_away(connection: Str, sent: [u8], refusal: Str) {
+  reply = write_bytes(connection, sent, 5s)
+  expect reply.bytes() == refusal and reply.is_closed()
+}
+
+// Each reply is given exactly, and from what was sent alone, so it can't depend on the session.
+fn expect_nothing_learned(attempt: Attempt, connection: Str, key: [u8]) {
+  match attempt {
+    :command(command, id) => {
+      expect_turned_away(connection, "{command.line(id % 3)}\n", "ERR sign_in_first\n")
+    }
+    :wrong_token(guess, command) => {
+      lines = concat(["AUTH ", guess.of(token), "\n{command.line(1)}\n"])
+      expect_turned_away(connection, lines, "ERR bad_token\n")
+    }
+    // The "?" keeps it from beginning like HTTP or TLS, which the listener closes with no reply.
+    :junk(bytes) => {
+      lines = concat(["?", bytes.first_items(1_000), "\nAUTH {token}\nREPORT 1\n"])
+      expect_turned_away(connection, lines, "ERR sign_in_first\n")
+    }
+    :datagram(kind, guess, first) => {
+      answer = write_bytes("game", kind.datagram(guess.of(key), first), 5s).bytes()
+      echo = if kind is :frames { first } else { 0 }
+      expect answer == concat(["GSE1", [u8(129 + Int(kind)), 3, 0, 0, 0, echo]])
+    }
+    :broken_datagram(kind, guess) => {
+      answer = write_bytes("game", concat([kind.datagram(guess.of(key), 0), [0]]), 5s).bytes()
+      expect answer == concat(["GSE1", [u8(129 + Int(kind)), 2, 0, 0, 0, 0]])
+    }
+  }
+}
+
+type Stage = awaited | playing | withdrawn | deleted
+
+test "whatever strangers send, they learn nothing of a session and change nothing" (
+  stage: Stage,
+  attempts: Attempts,
+) {
+  with_server(() => {
+    key = open_session()
+    if stage is not :awaited {
+      expect send(consent(key)) == "saved" and send(steady_frames(key, 0, 100)) == "saved"
+    }
+
+    if stage is :withdrawn { expect send(withdrawal(key)) == "saved" }
+    if stage is :deleted { expect ask("DELETE 1") == "OK" }
+    before = (ask("LIST"), ask("REPORT 1"))
+    for at, attempt in attempts { expect_nothing_learned(attempt, "stranger-{at}", key) }
+    expect (ask("LIST"), ask("REPORT 1")) == before
+  })
+}
+
+test "one connection's sign-in doesn't let in another, even at the same moment" {
+  with_server(() => {
+    _ = open_session()
+    simulate(only: [], () => {
+      _ = tasks.all(
+        () => sign_in("second"),
+        () => expect_turned_away("stranger", "REPORT 1\n", "ERR sign_in_first\n"),
+        () => expect_turned_away("guesser", "AUTH 0\nREPORT 1\n", "ERR bad_token\n"),
+      )
+    })
+
+    close("agent")
+    expect_turned_away("agent", "LIST\n", "ERR sign_in_first\n")
+  })
+}
+
+test "a session's key isn't a token" {
+  with_server(() => {
+    key = codec.hex(open_session())
+    expect_turned_away("player", "AUTH {key}\nREPORT 1\n", "ERR bad_token\n")
+  })
+}
+
+test "labels, keys and tokens stay out of the log, even when the disk fails" {
+  with_server(() => {
+    since = checkpoint()
+    hex_key = ask("OPEN Pat's laptop").last_bytes(32)
+    key = codec.from_hex(hex_key) else panic("a key is in hex")
+    expect send(consent(key)) == "saved" and ask("REPORT 1").contains("Pat's laptop")
+    expect ask("AUTH {token}0", "typo") == "ERR bad_token"
+    set_disk_fault(:full)
+    expect send(steady_frames(key, 0, 50)) == "try_later"
+    expect ask("OPEN Pat's laptop") == "ERR unavailable"
+    expect since.was_logged("can't save a datagram") and since.was_logged("a command failed")
+    expect ["Pat", hex_key, token].all(secret => since.places_reached(secret).is_empty())
+    expect count_writes_containing(hex_key) == 0 and count_writes_containing(token) == 0
   })
 }

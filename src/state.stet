@@ -117,6 +117,8 @@ fn State.has_consent(self, id: SessionId) -> Bool { @session(id)?.consent == :gi
 pub fn State.all_sessions(self) -> List<(SessionId, Session)> { @sessions.all().to_list() }
 
 pub fn State.session_with_key(self, key: SessionKey) -> SessionId? {
+  claim if result is some(id) { @sessions.row(id)?.key_hash == sha256.sha256(key) }
+
   (id, _) = try @sessions.find(it => it.key_hash, sha256.sha256(key))
   id
 }

@@ -8,6 +8,7 @@ import server/auth_throttle
 import server/config
 import server/listener
 import server/rules
+import server/saved_state
 import server/slots
 import server/store
 import ./report
@@ -41,6 +42,16 @@ fn parse_command(line: [u8]) -> Command fails Refusal {
 }
 
 pub fn handle_connection(edit connection: listener.Connection, tokens: config.Tokens) {
+  // **Only agents.** No command runs until this connection has given a valid token, and nothing but
+  // a command reaches the sessions.
+  claim before run_command(_, name) {
+    any auth_throttle.verify_token_text(_, _, known) returned outcome {
+      identical(known, tokens) and outcome is :valid(owner) and owner == name
+    }
+  }
+
+  claim never uses saved_state.Store except [run_command]
+
   agent = sign_in(edit connection, tokens) else return
   loop {
     connection.mark_idle()  // A shutdown doesn't wait for a connection that is between requests.

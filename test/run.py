@@ -99,6 +99,15 @@ def check_full_session():
     assert ask("LIST")[-1].startswith(f"{session} withdrawn 0 ")
 
 
+def check_files_are_private():
+    """This machine's other users aren't support agents."""
+    paths = [
+        os.path.join(folder, name) for folder, _, names in os.walk("data") for name in [""] + names
+    ]
+    assert len(paths) > 1, "nothing was saved"
+    assert not [path for path in paths if os.stat(path).st_mode & 0o077], "others can read the data"
+
+
 def main():
     server = start_server()
     try:
@@ -111,6 +120,7 @@ def main():
         check_full_session()
         server.terminate()
         assert server.wait(20) == 0, "the server didn't stop cleanly"
+        check_files_are_private()
     finally:
         server.kill()
 
