@@ -48,8 +48,26 @@ pub fn Frame.is_loading_screen(self) -> Bool {
 
 // Whether one run of a game could have drawn these frames, in this order.
 pub fn are_in_order(frames: [Frame]) -> Bool {
+  claim result == is_timeline(frames)
+
   every i in 1..frames.size {
     frames[i - 1].number < frames[i].number and frames[i - 1].end() <= frames[i].start
+  }
+}
+
+pub spec fn Frame.precedes(self, later: Frame) -> Bool {
+  @number < later.number and @start + @duration <= later.start
+}
+
+// Whether one run of a game could have sent both.
+pub spec fn Frame.agrees_with(self, other: Frame) -> Bool {
+  self == other or @precedes(other) or other.precedes(self)
+}
+
+// The same as `are_in_order`, of every two frames.
+pub spec fn is_timeline(list: [Frame]) -> Bool {
+  every later in 0..list.size {
+    every earlier in 0..later { list[earlier].precedes(list[later]) }
   }
 }
 
@@ -59,6 +77,13 @@ pub fn merge(kept: [Frame], arrived: [Frame]) -> List<Frame>? {
   claim if result is some(merged) {
     are_in_order(merged)
       and every frame: Frame { merged.has(frame) == (kept.has(frame) or arrived.has(frame)) }
+  }
+
+  // Frames are refused only if two of them contradict each other.
+  claim if is_timeline(kept) and is_timeline(arrived) {
+    (result is not none) == every known in kept {
+      every frame in arrived { known.agrees_with(frame) }
+    }
   }
 
   var merged = copy kept

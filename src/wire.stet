@@ -39,6 +39,8 @@ pub data Request { kind: Kind, key: SessionKey, message: Message? }
 // Returns none for anything that doesn't have a request's header. That gets no answer, or two
 // servers could answer each other forever.
 pub fn parse(datagram: [u8]) -> Request? {
+  claim if result?.message is some(:frames(batch)) { frames.is_timeline(batch) }
+
   var header = cursor.new(try datagram.strip_prefix(magic))
   code = header.u8() catch _ { return none }
   key = header.bytes(key_size) catch _ { return none }
@@ -55,10 +57,15 @@ fn parse_message(kind: Kind, body: [u8]) -> Message? {
 }
 
 fn parse_batch(body: [u8]) -> Batch? {
+  claim if result is some(parsed) { frames.is_timeline(parsed) }
+
   first = try FrameNumber.of(Int(try body.be32(0)))
   var start = try Micros.of(try Int.of(try body.be64(4)))
   var batch = List<Frame>()
   for entry in (try body.slice(12, body.size)).chunks(5) {
+    invariant frames.is_timeline(batch)
+    invariant every frame in batch { frame.number < first + batch.size and frame.end() <= start }
+
     duration = try Micros.of(Int(try entry.be32(0)))
     if duration == 0 { return none }
     markers = try Markers.of(try entry.get(4))
