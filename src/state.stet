@@ -1,4 +1,6 @@
 // The stored sessions, and the rules that every change to them has to follow.
+part pages
+
 import sha256
 import server/saved_state
 import server/store
@@ -6,10 +8,6 @@ import ./frames { Frame }
 import ./wire { Batch, Message, SessionKey, Status }
 
 const max_sessions = 10_000
-
-// Frames are stored in pages, by their numbers. So however small a game's batches are, a session
-// has few enough rows to erase in one change.
-const frames_per_page = 256
 
 pub type SessionId = Int
 
@@ -157,57 +155,4 @@ pub fn State.receive(edit self, id: SessionId, message: Message) -> Status {
   }
 
   :saved
-}
-
-// ## Frames
-
-// Returns them in order.
-pub fn State.frames_of(self, id: SessionId) -> List<Frame> {
-  var all = List<Frame>()
-  for page in @pages.all().under(id) { all.extend(page.value().frames) }
-  all
-}
-
-fn page_number(frame: Frame) -> Int { frame.number / frames_per_page }
-
-// Returns how many frames were new, or none if the batch contradicts the frames that are kept.
-fn State.add_frames(edit self, id: SessionId, batch: Batch) -> Int? {
-  claim identical(@sessions, old @sessions)
-  claim every key: (SessionId, Int) { key.0 == id or @pages.row(key) == (old @pages).row(key) }
-
-  first = (id, page_number(batch[0]))
-  last = (id, page_number(batch[batch.size - 1]))
-
-  // The batch also has to fit between the nearest frames on the pages that it doesn't touch.
-  var nearby = List<Frame>()
-  for page in @pages.all().under(id).before(first).reversed().limit(1).values() {
-    nearby.extend(page.frames.last_items(1))
-  }
-
-  for page in @pages.all().from(first).through(last).values() { nearby.extend(page.frames) }
-  for page in @pages.all().under(id).after(last).limit(1).values() { nearby.push(page.frames[0]) }
-
-  merged = try frames.merge(nearby, batch)
-  for page_frames in merged.chunks_by(frame => page_number(frame)) {
-    key = (id, page_number(page_frames[0]))
-    if first <= key <= last { @pages.put(key, Page { frames: page_frames }) }
-  }
-
-  merged.size - nearby.size
-}
-
-fn State.erase_frames(edit self, id: SessionId) {
-  claim identical(@sessions, old @sessions)
-  claim every key: (SessionId, Int) {
-    @pages.row(key) == if key.0 == id { none } else { (old @pages).row(key) }
-  }
-
-  keys = @pages.keys_in(:under(id))
-  for done, erased in keys {
-    invariant every key: (SessionId, Int) {
-      @pages.row(key) == if keys[..done].has(key) { none } else { (old @pages).row(key) }
-    }
-
-    @pages.remove(erased)
-  }
 }
