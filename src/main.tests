@@ -171,6 +171,41 @@ test "overlapping datagrams that arrive at once count each frame once" {
   })
 }
 
+type First = Int where 0 <= it <= 600
+type Count = Int where 1 <= it <= 233
+type Delivery = batch(First, Count) | repeat_all | restart
+type Deliveries = List<Delivery> where it.size <= 8
+
+test "the list and the report count each frame once, however its datagrams arrive" (
+  deliveries: Deliveries,
+) {
+  with_server(() => {
+    key = open_session()
+    expect send(consent(key)) == "saved" and send(steady_frames(key, 832, 1)) == "saved"
+    var sent = List<List<u8>>(), numbers = Set.of([832])
+    for delivery in deliveries {
+      match delivery {
+        :batch(first, count) => {
+          sent.push(steady_frames(key, first, count))
+          expect send(sent[sent.size - 1]) == "saved"
+          for number in first..first + count { numbers.add(number) }
+        }
+        :repeat_all => for datagram in reverse sent { expect send(datagram) == "saved" }
+        :restart => {
+          power_loss()
+          start([])
+          close("agent")
+          sign_in("agent")
+        }
+      }
+
+      expect ask("LIST").starts_with("OK 1\n1 given {numbers.size} ")
+      missing = (833 - numbers.size).with_noun("frame", "frames")
+      expect ask("REPORT 1").contains("\nLeft out: {missing} missing, ")
+    }
+  })
+}
+
 test "frames that race with a withdrawal aren't kept" {
   with_server(() => {
     key = open_session()

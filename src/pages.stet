@@ -41,10 +41,46 @@ spec fn State.is_filed(self, id: SessionId) -> Bool {
   }
 }
 
+// Whether every session's frames are filed, and its count is how many there are.
+spec fn State.counts_frames_once(self) -> Bool {
+  every id: SessionId {
+    @is_filed(id) and (@sessions.row(id)?.frame_count else 0) == @stored(id).size
+  }
+}
+
 // Returns them in order.
 pub fn State.frames_of(self, id: SessionId) -> List<Frame> {
+  claim if @is_filed(id) { result == @stored(id) }
+
+  // A report gets each stored frame once, and as many as LIST counts.
+  claim if @counts_frames_once() {
+    frames.is_timeline(result)
+      and result.size == (@sessions.row(id)?.frame_count else 0)
+      and every frame: Frame { result.has(frame) == @holds(id, frame) }
+  }
+
+  proof pages_make_timeline(self, id, 0, max_pages)
   var all = List<Frame>()
-  for page in @pages.all().under(id) { all.extend(page.value().frames) }
+  spec var next = 0
+  for page in @pages.all().under(id) {
+    invariant if @is_filed(id) {
+      0 <= next <= max_pages and all == @pages_between(id, 0, next) and every number: Int {
+        (_rest.rows_left().get((id, number)) is not none)
+          == (number >= next and @pages.row((id, number)) is not none)
+      }
+    }
+
+    spec number = page.key().1
+    prove if @is_filed(id) { next <= number < max_pages } by {
+      prove @page(id, number).has(@page(id, number)[0])
+    }
+
+    proof if @is_filed(id) { empty_pages(self, id, next, number) }
+    all.extend(page.value().frames)
+    spec next = number + 1
+  }
+
+  proof if @is_filed(id) { empty_pages(self, id, next, max_pages) }
   all
 }
 
@@ -311,4 +347,56 @@ proof fn rest_unchanged(before: State, after: State, id: SessionId, from: Int, t
     == before.pages_between(id, 0, end).size - before.pages_between(id, from, min(to, end)).size
 
   if end > 0 { rest_unchanged(before, after, id, from, to, end - 1) }
+}
+
+proof fn empty_pages(state: State, id: SessionId, from: Int, to: Int) {
+  require 0 <= from <= to <= max_pages,
+    every number in from..to { state.page(id, number).size == 0 }
+  decreases to - from
+  claim state.pages_between(id, 0, to) == state.pages_between(id, 0, from)
+
+  if from < to { empty_pages(state, id, from, to - 1) }
+}
+
+proof fn no_pages(state: State, id: SessionId) {
+  require every number: Int { state.pages.row((id, number)) is none }
+  claim state.is_filed(id) and state.stored(id).size == 0
+
+  empty_pages(state, id, 0, max_pages)
+}
+
+proof fn same_pages(before: State, after: State, id: SessionId) {
+  require every number: Int {
+    after.pages.row((id, number)) == before.pages.row((id, number))
+  }
+
+  claim if before.is_filed(id) { after.is_filed(id) }
+  claim after.stored(id).size == before.stored(id).size
+
+  rest_unchanged(before, after, id, 0, 0, max_pages)
+}
+
+// A change to one session only has to get that one's count right.
+proof fn counts_carry_over(before: State, after: State, id: SessionId) {
+  require every other: SessionId {
+    other == id or after.sessions.row(other) == before.sessions.row(other)
+  }
+
+  require every key: (SessionId, Int) {
+    key.0 == id or after.pages.row(key) == before.pages.row(key)
+  }
+
+  claim if before.counts_frames_once()
+      and after.is_filed(id)
+      and (after.sessions.row(id)?.frame_count else 0) == after.stored(id).size {
+    after.counts_frames_once()
+  }
+
+  prove every other: SessionId {
+    if other != id and before.is_filed(other) {
+      after.is_filed(other) and after.stored(other).size == before.stored(other).size
+    }
+  } by {
+    if other != id { same_pages(before, after, other) }
+  }
 }

@@ -69,6 +69,9 @@ pub State is saved_state.Stored {
     if not tx.skips_proof {
       proved require if before.respects_consent() { after.respects_consent() }
       proved require if after.respects_consent() { writes_have_consent and the_rest_are_empty }
+
+      // No guard could check this one without reading all of a session's frames.
+      proved require if before.counts_frames_once() { after.counts_frames_once() }
     }
   }
 }
@@ -84,27 +87,40 @@ spec fn State.respects_consent(self) -> Bool {
   }
 }
 
-pub proof fn new_state_respects_consent() { claim State {}.respects_consent() }
+pub proof fn new_state_keeps_the_rules() {
+  claim State {}.respects_consent()
+  claim State {}.counts_frames_once()
+
+  prove every id: SessionId { State {}.is_filed(id) and State {}.stored(id).size == 0 } by {
+    no_pages(State {}, id)
+  }
+}
 
 // Returns none if there's no room for another session.
 pub fn State.open(edit self, label: Label, agent: Str, key: SessionKey, now: Moment) -> SessionId? {
   claim if (old self).respects_consent() { @respects_consent() }
+  claim if (old self).counts_frames_once() { @counts_frames_once() }
   claim if result is some(id) { @sessions.row(id)?.consent == :awaited }
 
   if @sessions.size() >= max_sessions { return none }
   @last_id += 1
   @sessions.insert(@last_id, Session { label, agent, opened: now, key_hash: sha256.sha256(key) })
+  proof counts_carry_over(old self, self, @last_id)
+  proof same_pages(old self, self, @last_id)
   @last_id
 }
 
 // Returns false if there's no such session. Its number is never used again.
 pub fn State.delete(edit self, id: SessionId) -> Bool {
   claim if (old self).respects_consent() { @respects_consent() }
+  claim if (old self).counts_frames_once() { @counts_frames_once() }
   claim @sessions.row(id) is none
 
   if not @sessions.has(id) { return false }
   @erase_frames(id)
   @sessions.remove(id)
+  proof counts_carry_over(old self, self, id)
+  proof no_pages(self, id)
   true
 }
 
@@ -124,6 +140,7 @@ pub fn State.session_with_key(self, key: SessionKey) -> SessionId? {
 // Carries out a game's message. Any message may arrive twice, or after a later one.
 pub fn State.receive(edit self, id: SessionId, message: Message) -> Status {
   claim if (old self).respects_consent() { @respects_consent() }
+  claim if (old self).counts_frames_once() { @counts_frames_once() }
 
   // Only the player's own messages give or withdraw consent, and only for that session.
   spec was = (old @sessions).row(id)?.consent
@@ -137,22 +154,41 @@ pub fn State.receive(edit self, id: SessionId, message: Message) -> Status {
     other == id or @sessions.row(other) == (old @sessions).row(other)
   }
 
+  claim every key: (SessionId, Int) { key.0 == id or @pages.row(key) == (old @pages).row(key) }
+  claim if message is :consent { identical(@pages, old @pages) }
+
+  // **Frames.** With consent, a batch is saved unless it contradicts what's stored. So what's
+  // stored is just the frames of the batches that were saved, in whatever order and however often
+  // they came.
+  claim if (old self).counts_frames_once() and message is :frames(batch) {
+    (result is :saved) == (was == :given and (old self).agrees_with(id, batch))
+      and every frame: Frame {
+        @holds(id, frame)
+          == ((old self).holds(id, frame) or (result is :saved and batch.has(frame)))
+      }
+  }
+
   session = @sessions.get(id) else return :unknown_key
   match message {
     :consent => {
       if session.consent is :withdrawn { return :no_consent }
       @sessions.put(id, Session { ..session, consent: :given })
+      proof same_pages(old self, self, id)
     }
     :withdraw => {
       @erase_frames(id)
       @sessions.put(id, Session { ..session, consent: :withdrawn, frame_count: 0 })
+      proof no_pages(self, id)
     }
     :frames(batch) => {
       if session.consent is not :given { return :no_consent }
       added = @add_frames(id, batch) else return :conflict
+      spec with_frames = self
       @sessions.put(id, Session { ..session, frame_count: session.frame_count + added })
+      proof same_pages(with_frames, self, id)
     }
   }
 
+  proof counts_carry_over(old self, self, id)
   :saved
 }
