@@ -46,6 +46,8 @@ None.
   short or uneven or there are many other hitches. It may miss six beats in a row.
 - Up to six are found among all the hitches, and six more among each cause's. Periods within 2% of
   each other are reported as one.
+- Missing frames or a loading screen can cut one hitch into pieces. So a hitch that follows another
+  across such a gap is in no rhythm, unless over 200 ms of calm play in between has arrived.
 
 **Slowness and slowdown**
 - Slow means under 30 frames a second, so a game that's locked to 30 isn't slow. Slowness is any

@@ -68,14 +68,27 @@ pub fn diagnose(play: Play) -> Diagnosis {
   judged = hitches.judged_time(play)
   overlaps = Activity.all.map(activity => causes.compare(activity, found, smooth))
 
+  // A hitch that may be the rest of another has no start of its own, so it's in no rhythm.
+  var with_start = List<Hitch>(), continued = List<Hitch>()
+  for at, hitch in found {
+    edit group = if at > 0 and hitch.may_continue(play, found[at - 1]) {
+      continued
+    } else {
+      with_start
+    }
+
+    group.push(hitch)
+  }
+
   // A cause's rhythm may be drowned out among all the hitches, so its own are searched again.
-  (general, off_beat) = rhythms.find(found, judged)
+  (general, off_beat) = rhythms.find(with_start, judged)
   var all_rhythms = general, unexplained = off_beat
   for overlap in overlaps {
     if not overlap.is_cause { continue }
     (own, _) = rhythms.find(unexplained.filter(hitch => hitch.is_during(overlap.activity)), judged)
     all_rhythms.append(own)
     unexplained.retain(hitch => not hitch.is_during(overlap.activity))
+    continued.retain(hitch => not hitch.is_during(overlap.activity))
   }
 
   Diagnosis {
@@ -83,7 +96,7 @@ pub fn diagnose(play: Play) -> Diagnosis {
     hitches: found,
     overlaps,
     rhythms: all_rhythms,
-    unexplained,
+    unexplained: (unexplained + continued).sorted_by(hitch => hitch.first),
     slow_spells: pace.slow_spells(smooth),
     slowdown: pace.slowdown(smooth),
   }

@@ -42,6 +42,15 @@ test "a slow game can have hitches too" {
   expect diagnosis.slow_spells.map(spell => spell.time) == [10 * second]
 }
 
+test "the pieces of judder that losses cut up are unexplained, unless they have a cause" {
+  markers = each(0, Activity.saving.bit)
+  judder = games.repeated(600, games.stretch(1, 8, markers) + games.stretch(1, 42, markers))
+  sent = games.with_draws(games.stretch(6_000, 16) + judder)
+  diagnosis = diagnose(Play(sent.filter(frame => frame.number % 120 >= 20)))
+  expect diagnosis.hitches.size == 10 and diagnosis.rhythms.is_empty()
+  expect diagnosis.unexplained == if markers == 0 { diagnosis.hitches } else { [] }
+}
+
 // The frame times that a game can keep up without being slow.
 type PlayMs = Int where 1 <= it <= 33
 

@@ -122,6 +122,45 @@ test "constant judder is reported with its length" {
   expect explain(drawn)[0] == "Verdict: 1 hitch (49.24 s in all)."
 }
 
+fn has_rhythm(received: [Frame]) -> Bool {
+  explain(received).any(line => line.starts_with("Rhythm: "))
+}
+
+test "a connection that drops out regularly doesn't give constant judder a rhythm" {
+  drawn = with_durations(List.filled_by(4_000, i => if i % 2 == 0 { 8 } else { 42 }))
+  (period, lost) = each((60, 20), (120, 60), (120, 5), (240, 1), (600, 10))
+  expect not has_rhythm(drawn.filter(frame => frame.number % period >= lost))
+}
+
+test "nor do regular losses or loading screens of any size, whatever the judder" (seed: u32) {
+  var rng = random.new(seed)
+  (quick, spacing) = (rng.between(4, 16), rng.between(2, 6))
+  (period, spread) = (rng.between(40, 300), [1, 100][rng.below(2)])
+  left_out = rng.between(1, period - 20)
+  var drawn = with_durations(List.filled_by(3_000, i => if i % spacing == 0 {
+    3 * quick + 10 + rng.below(spread)
+  } else {
+    quick
+  }))
+
+  expect not has_rhythm(drawn)
+  expect not has_rhythm(drawn.filter(frame => frame.number % period >= left_out))
+  for edit frame in drawn {
+    if frame.number % period < left_out { frame.markers = frames.loading_screen_bit }
+  }
+
+  expect not has_rhythm(drawn)
+}
+
+test "a real rhythm is still found when frames are lost between all of its beats" {
+  drawn = with_draws(repeated(40, stretch(60, 16) + stretch(1, 100) + stretch(59, 16)))
+  arrived = each(
+    drawn.filter(frame => frame.number % 120 >= 50),
+    drawn.filter(frame => frame.number % 5 != 1),
+  )
+  expect findings(explain(arrived))[1] == "Rhythm: 40 hitches, about every 2.00 s."
+}
+
 test "a slowdown is shown at its start, its middle and its end" {
   lines = explain(with_durations(List.filled_by(8_000, i => 10 + i / 1_000)))
   expect lines[0] == "Verdict: gradual slowdown, no hitches."
