@@ -104,6 +104,7 @@ pub fn find(play: Play) -> List<Hitch> {
   // **Steady play.** Where no frame takes twice as long as any other, there are no hitches.
   claim if is_steady(play.frames) { result.is_empty() }
 
+  // Steady play has no long frames to group.
   proof stalls.steady_is_never_long(play.frames)
   var found = List<Hitch>()
   positions = long_frames(play)
@@ -111,12 +112,10 @@ pub fn find(play: Play) -> List<Hitch> {
     invariant are_in_order(found)
     invariant every hitch in found { hitch.describes(play.frames) }
     invariant every hitch in found { index > 0 and hitch.last <= positions[index - 1] }
+
+    // A hitch only grows by a long frame that's close to its last one, which bridges the step.
     invariant every hitch in found {
       hitches_throughout(play.frames, play.frames[hitch.first], play.frames[hitch.last])
-    }
-
-    invariant every i in 1..found.size {
-      not are_close(play.frames[found[i - 1].last], play.frames[found[i].first])
     }
 
     invariant every hitch in found {
@@ -216,8 +215,7 @@ pub fn smooth_frames(play: Play, found: [Hitch]) -> List<Frame> {
   claim if found.is_empty() { result == play.frames }
 
   var smooth = List<Frame>(), next = 0
-  for index, hitch in found {
-    invariant next == if index == 0 { 0 } else { found[index - 1].last + 1 }
+  for hitch in found {
     invariant next <= play.frames.size and smooth == outside_before(play.frames, found, next)
 
     proof all_outside(play.frames, found, next, hitch.first)

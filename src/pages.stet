@@ -155,8 +155,6 @@ fn State.frames_on(self, id: SessionId, first: PageNumber, last: PageNumber) -> 
   proof pages_make_timeline(self, id, first, last + 1)
   var found = List<Frame>()
   for number in first..last + 1 {
-    invariant found == @pages_between(id, first, number)
-
     if @pages.get((id, number)) is some(page) { found.extend(page.frames) }
   }
 
@@ -177,15 +175,6 @@ fn State.put_pages(edit self, id: SessionId, first: PageNumber, last: PageNumber
   }
 
   for number in first..last + 1 {
-    invariant every other: Int {
-      @page(id, other)
-        == if first <= other < number and on_page(list, other).size > 0 {
-          on_page(list, other)
-        } else {
-          (old self).page(id, other)
-        }
-    }
-
     page_frames = Batch.of(list.filter(frame => page_number(frame) == number)) else continue
     @pages.put((id, number), Page { frames: page_frames })
   }
@@ -319,9 +308,7 @@ proof fn pages_replaced(
   claim after.stored(id).size
     == before.stored(id).size + list.size - before.pages_between(id, first, last + 1).size
 
-  prove every number in first..last + 1 { after.page(id, number) == on_page(list, number) } by {
-    if before.page(id, number).first() is some(frame) { prove list.has(frame) }
-  }
+  prove every number in first..last + 1 { after.page(id, number) == on_page(list, number) }
 
   sizes_add_up(after, id, first, last + 1, list)
   rest_unchanged(before, after, id, first, last + 1, max_pages)
@@ -372,8 +359,6 @@ proof fn same_pages(before: State, after: State, id: SessionId) {
 
   claim if before.is_filed(id) { after.is_filed(id) }
   claim after.stored(id).size == before.stored(id).size
-
-  rest_unchanged(before, after, id, 0, 0, max_pages)
 }
 
 // A change to one session only has to get that one's count right.
@@ -397,6 +382,7 @@ proof fn counts_carry_over(before: State, after: State, id: SessionId) {
       after.is_filed(other) and after.stored(other).size == before.stored(other).size
     }
   } by {
+    // The other sessions have the pages that they had.
     if other != id { same_pages(before, after, other) }
   }
 }

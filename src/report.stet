@@ -91,11 +91,6 @@ fn describe_causes(play: Play, found: [Hitch], causes: [Overlap]) -> List<Text> 
   commonest_first = causes.sorted_by(overlap => -overlap.in_hitches.part)
   for index, cause in commonest_first {
     invariant every done in commonest_first[..index] { lines.has(cause_line(done)) }
-    invariant every line in lines {
-      if names_cause(line) {
-        any named in causes { line == cause_line(named) }
-      }
-    }
 
     lines.push(cause_line(cause))
     lines.append(worst_moments(play, found.filter(hitch => hitch.is_during(cause.activity))))

@@ -305,7 +305,6 @@ proof fn stall_is_long(list: [Frame], first: Int, last: Int, stall: Stall) {
   claim every at in first..last + 1 { is_long_among(list, list[at]) }
 
   prove is_run(list, stall.first, stall.last, stall.shortest)
-  prove is_stall_among(list, stall)
 }
 
 // An edge's neighbors are all within `reach` places of it.

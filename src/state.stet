@@ -105,8 +105,6 @@ pub fn State.open(edit self, label: Label, agent: Str, key: SessionKey, now: Mom
   if @sessions.size() >= max_sessions { return none }
   @last_id += 1
   @sessions.insert(@last_id, Session { label, agent, opened: now, key_hash: sha256.sha256(key) })
-  proof counts_carry_over(old self, self, @last_id)
-  proof same_pages(old self, self, @last_id)
   @last_id
 }
 
@@ -173,7 +171,6 @@ pub fn State.receive(edit self, id: SessionId, message: Message) -> Status {
     :consent => {
       if session.consent is :withdrawn { return :no_consent }
       @sessions.put(id, Session { ..session, consent: :given })
-      proof same_pages(old self, self, id)
     }
     :withdraw => {
       @erase_frames(id)

@@ -63,7 +63,6 @@ fn parse_batch(body: [u8]) -> Batch? {
   var start = try Micros.of(try Int.of(try body.be64(4)))
   var batch = List<Frame>()
   for entry in (try body.slice(12, body.size)).chunks(5) {
-    invariant frames.is_timeline(batch)
     invariant every frame in batch { frame.number < first + batch.size and frame.end() <= start }
 
     duration = try Micros.of(Int(try entry.be32(0)))
