@@ -37,6 +37,8 @@ fn handle_datagram(socket: net.Socket, datagram: Datagram) {
       and any status: Status { bytes == asked.answer(status) }
   }
 
+  // It's only that request's key that reaches the sessions.
+  claim before save(key, _) { wire.parse(datagram.bytes)?.key == key }
   claim never uses saved_state.Store except [save]
 
   request = wire.parse(datagram.bytes) else return

@@ -56,6 +56,17 @@ pub fn diagnose(play: Play) -> Diagnosis {
       and overlap.in_smooth_play.whole == smooth_play.sum(frame => frame.duration)
   }
 
+  // A cause is in two or more hitches, and is a third more common there by both measures.
+  claim every overlap in result.overlaps {
+    if overlap.is_cause {
+      overlap.in_hitches.part >= 2
+        and 3 * overlap.in_hitches.part * smooth_play.size
+          >= 4 * smooth_play.count(frame => frame.is_during(overlap.activity)) * result.hitches.size
+        and 3 * overlap.in_hitches.part * overlap.in_smooth_play.whole
+          >= 4 * overlap.in_smooth_play.part * result.hitches.size
+    }
+  }
+
   // **A bystander** is never named.
   claim every overlap in result.overlaps {
     if overlap.is_cause {
