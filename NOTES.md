@@ -1,7 +1,11 @@
 # Notes
 
 ## Open questions about the spec
-None.
+1. Should the pieces of a hitch that losses cut up count as several hitches? Today they do, in the
+   verdict and in the test for a cause, so a bad connection can raise the count. It can't raise
+   their total length. Counting them as one would hide hitches that really were separate.
+2. Should a loading screen of 100 ms or less between two long frames count in their hitch's length?
+   Today it does, as any other pause would. What happens on it makes no difference.
 
 ## Rules that must always hold
 1. A bad connection is never blamed on my game: lost datagrams and loading screens can hide a stall,
