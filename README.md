@@ -72,8 +72,8 @@ withdrawal until it's answered. Repeating frames is optional. demo/game.py is a 
 **Hitches**
 - Whichever frames are lost, each frame that counts as long is one that the game sent, and it's in a
   stall among all the frames that the game sent. Nor do losses stretch a hitch or join two: from its
-  start to its end, the game sent long frames that were consecutive or at most 100 ms apart. They can
-  split one, though (NOTES.md).
+  start to its end, the game sent long frames that were consecutive or at most 100 ms apart. They
+  can split one, though (NOTES.md).
 - Every frame that's much longer than its own neighbors is in a hitch. That a longer stall is found,
   and found whole, is only tested. So are the numbers that define a stall, which the claims share
   with the code.
@@ -86,23 +86,25 @@ withdrawal until it's answered. Repeating frames is optional. demo/game.py is a 
 - The play is exactly the received frames that aren't marked as a loading screen. Every line of a
   report follows from the play alone, except the one that counts what was left out.
 - The verdict gives the number of hitches that were found and their total length, and says slowness
-  or gradual slowdown just if that was found. It's "smooth" just if nothing was found in 10 s or more
-  of checked play. Measuring the checked play is only tested.
+  or gradual slowdown just if that was found. It's "smooth" just if nothing was found in 10 s or
+  more of checked play. Measuring the checked play is only tested.
 - If no frame of play takes over twice as long as another, there are no hitches. If there are also
   20 or more, and all take over 34 ms, the verdict is slowness with no hitches. If no smooth frame
   takes over 34 ms, there's no slowness.
 - Each cause that was found has a "Likely cause" line with its own name and figures, and there are
   no other such lines. Writing seconds and percentages as decimals is only tested.
 - No such line names an activity unless it's in two or more hitches, and its share of the hitches is
-  at least a third higher than its share of smooth play, both by frames and by the clock. That a real
-  cause is found is only tested.
+  at least a third higher than its share of smooth play, both by frames and by the clock. That a
+  real cause is found is only tested.
 
 **Sessions.** The first three hold after every change to a store that began empty. They take the
 store's library at its word, and data that an earlier build saved isn't checked again.
 - Frames are stored and counted only while consent stands, and a withdrawal is final. A session
-  begins without consent, and a message changes only the consent of the session that it's applied to.
+  begins without consent, and a message changes only the consent of the session that it's applied
+  to.
 - With consent, a batch is accepted unless it contradicts a stored frame. Until it's erased, what's
-  stored is exactly the frames of the accepted batches, however often and in whatever order they came.
+  stored is exactly the frames of the accepted batches, however often and in whatever order they
+  came.
 - A session's count is the number of its stored frames, and reading them gives each once, in order.
   That LIST and REPORT pass these on is only tested.
 - No command runs until its connection has given a token that the library accepts, and nothing else
@@ -112,9 +114,11 @@ store's library at its word, and data that an earlier build saved isn't checked 
 - No datagram can crash the parser.
 
 **Also checked at run time:** on every change, that no frames are kept without consent, and that a
-withdrawal is final; before each batch is stored and each report is made, that its frames are in order.
+withdrawal is final; before each batch is stored and each report is made, that its frames are in
+order.
 
 **Only tested:** the thresholds in NOTES.md, a stall's limit, that a coincidence isn't named,
 rhythms, gradual slowdown, the report's other lines, reading datagrams correctly, that a key writes
 to its own session, checking a token, that secrets stay out of the log and the files are private,
-that confirmed frames survive a crash, and that erased ones leave a running server's files within a day.
+that confirmed frames survive a crash, and that erased ones leave a running server's files within a
+day.
