@@ -152,6 +152,18 @@ test "nor do regular losses or loading screens of any size, whatever the judder"
   expect not has_rhythm(drawn)
 }
 
+test "a connection that drops out regularly doesn't give random spells of judder a rhythm" {
+  var rng = random.new(each(0..5)), draws = List<Draw>()
+  for _ in 0..200 {
+    draws.append(stretch(rng.between(30, 250), 16))
+    draws.append(repeated(rng.between(5, 50), stretch(1, 16) + stretch(1, 50)))
+  }
+
+  drawn = with_draws(draws)
+  expect not has_rhythm(drawn)
+  expect not has_rhythm(drawn.filter(frame => frame.start % (3 * second) >= second))
+}
+
 test "a real rhythm is still found when frames are lost between all of its beats" {
   drawn = with_draws(repeated(40, stretch(60, 16) + stretch(1, 100) + stretch(59, 16)))
   arrived = each(
