@@ -51,6 +51,31 @@ test "the pieces of judder that losses cut up are unexplained, unless they have 
   expect diagnosis.unexplained == if markers == 0 { diagnosis.hitches } else { [] }
 }
 
+// It has spells of judder, either at random or on a timer of about 3 s.
+fn juddering_game(edit rng: random.Rng) -> List<Frame> {
+  (quick, spacing, is_on_timer) = (rng.between(5, 16), rng.between(1, 5), rng.chance(0.5))
+  var durations = List<Int>()
+  for _ in 0..60 {
+    spell = List.filled(rng.between(2, 15), steady(spacing, quick) + [50]).flat_map(run => copy run)
+    calm_ms = if is_on_timer { 3_000 - spell.sum() } else { rng.between(300, 3_000) }
+    durations.append(steady(calm_ms / quick, quick) + spell)
+  }
+
+  with_durations(durations + steady(8, quick))
+}
+
+test "whatever dropouts hide, a rhythm's hitches start when the game's did" (seed: u32) {
+  var rng = random.new(seed)
+  sent = juddering_game(edit rng)
+  starts = Set.of(diagnose(Play(sent)).hitches.map(hitch => hitch.start))
+  for _ in 0..4 {
+    period = rng.between(1_000, 5_000) * millisecond
+    dropout = rng.between(200 * millisecond, period * 2 / 3)
+    diagnosis = diagnose(Play(sent.filter(frame => frame.start % period >= dropout)))
+    expect diagnosis.rhythms.all(rhythm => rhythm.hitches.all(hitch => starts.has(hitch.start)))
+  }
+}
+
 // The frame times that a game can keep up without being slow.
 type PlayMs = Int where 1 <= it <= 33
 
