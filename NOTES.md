@@ -32,6 +32,9 @@
   side, so missing frames, pauses and any stall that's in the way count toward it.
 - A stall is one hitch. So are long frames within 100 ms of each other, however long that goes on.
   Smooth frames are all the frames of play outside hitches.
+- Missing frames or a loading screen can hide a hitch's start, or cut it into pieces. After such a
+  gap, a start counts as seen only if over 100 ms of calm play arrived just before it, or over
+  200 ms with no gap in it longer than 100 ms.
 - A moment compares its hitch with the median of the 8 frames on each side. If those aren't much
   shorter, it uses the nearest 8 on each side that are.
 - With no findings and under 10 s of checked play, the verdict is "too little play to judge".
@@ -50,8 +53,7 @@
   short or uneven or there are many other hitches. It may miss six beats in a row.
 - Up to six are found among all the hitches, and six more among each cause's. Periods within 2% of
   each other are reported as one.
-- Missing frames or a loading screen can cut one hitch into pieces. So a hitch that follows another
-  across such a gap is in no rhythm, unless over 200 ms of calm play in between has arrived.
+- A hitch is in no rhythm unless its start was seen.
 
 **Slowness and slowdown**
 - Slow means under 30 frames a second, so a game that's locked to 30 isn't slow. Slowness is any

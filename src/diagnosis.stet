@@ -79,15 +79,10 @@ pub fn diagnose(play: Play) -> Diagnosis {
   judged = hitches.judged_time(play)
   overlaps = Activity.all.map(activity => causes.compare(activity, found, smooth))
 
-  // A hitch that may be the rest of another has no start of its own, so it's in no rhythm.
+  // A hitch whose start wasn't seen is in no rhythm.
   var with_start = List<Hitch>(), continued = List<Hitch>()
   for at, hitch in found {
-    edit group = if at > 0 and hitch.may_continue(play, found[at - 1]) {
-      continued
-    } else {
-      with_start
-    }
-
+    edit group = if hitch.has_start(play, found.get(at - 1)) { with_start } else { continued }
     group.push(hitch)
   }
 

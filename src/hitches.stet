@@ -170,23 +170,33 @@ fn Hitch.extend_to(edit self, play: Play, at: Size) {
   @long_frames += 1
 }
 
-// Whether the hitch may be only the rest of the one before, cut off from it by missing frames. Its
-// start then shows when frames came again, and not when the game began to hitch.
-pub fn Hitch.may_continue(self, play: Play, previous: Hitch) -> Bool {
+// Whether the hitch's start was seen. After missing frames it may be only the rest of a hitch, and
+// then its start shows when frames came again, and not when the game began to hitch.
+pub fn Hitch.has_start(self, play: Play, previous: Hitch?) -> Bool {
   // A missing frame can hide long ones that are as far off as its neighbors.
-  around = play.frames[max(previous.last - reach, 0)..min(@first + reach + 1, play.frames.size)]
-  if around[around.size - 1].number - around[0].number == around.size - 1 { return false }
-
-  // It's a new hitch if the game was calm in between for longer than two pauses in a hitch, since
-  // there may be one on each side of the gap.
-  usual = play.frames[..@first].last_items(reach).sorted_by(frame => frame.duration)[quorum - 1]
-  var calm_time = 0
-  for frame in play.frames[previous.last + 1..@first] {
-    calm_time = if dwarfs(frame, usual) { 0 } else { calm_time + frame.duration }
-    if calm_time > 2 * max_pause_in_hitch { return false }
+  from = (previous?.last else 0) - reach
+  to = min(@first + reach, play.frames.size - 1)
+  if play.missing_before(to) == (if from < 0 { 0 } else { play.missing_before(from) }) {
+    return true
   }
 
-  true
+  // The game has to be calm just before it, for longer than a pause in a hitch. A short gap in that
+  // calm could hide a long frame with a pause on each side, and a longer gap could hide anything.
+  usual = play.frames[..@first].last_items(reach).sorted_by(frame => frame.duration)[quorum - 1]
+  var calm_time = 0, needed = max_pause_in_hitch
+  for at in reverse 0..@first {
+    (frame, next) = (play.frames[at], play.frames[at + 1])
+    if dwarfs(frame, usual) { return false }
+    if next.number > frame.number + 1 {
+      if next.start - frame.end() > max_pause_in_hitch { return false }
+      needed = 2 * max_pause_in_hitch
+    }
+
+    calm_time += frame.duration
+    if calm_time > needed { return true }
+  }
+
+  false
 }
 
 // The median of the frames just before and after the hitch. Those can be stalled too, as when

@@ -18,3 +18,6 @@ pub fn Play.new(received: [Frame]) -> Play {
 
   Play { frames: received.filter(frame => not frame.is_loading_screen()) }
 }
+
+// How many frames are left out before the one at this position.
+pub fn Play.missing_before(self, at: Int) -> Int { @frames[at].number - at }
