@@ -60,6 +60,31 @@ test "loading is named if the game only hitches then, with its share of the time
   expect lines[3] == "Likely cause: loading, in 48 of 48 hitches (100.0%) and 20.0% of smooth play."
 }
 
+// It hitches in the same way all along, and loads during the first of its scenes.
+fn game_of_like_scenes(scenes: Int, scene: [Draw]) -> List<Frame> {
+  loading = scene.map(draw => Draw { ..draw, markers: Activity.loading.bit })
+  with_draws(loading + repeated(scenes - 1, scene))
+}
+
+fn has_cause(received: [Frame]) -> Bool {
+  explain(received).any(line => line.starts_with("Likely cause: "))
+}
+
+test "loading isn't blamed because losses cut its one spell of judder into pieces" {
+  judder = repeated(600, stretch(1, 16) + stretch(1, 50))
+  sent = game_of_like_scenes(5, stretch(1_000, 16) + judder + stretch(1_000, 16))
+  expect not has_cause(sent)
+  expect not has_cause(sent.filter(frame => frame.number > 3_200 or frame.number % 60 >= 10))
+}
+
+test "loading isn't blamed because losses hide the hitches of the other play" {
+  stall = each(stretch(1, 100), stretch(30, 80))
+  sent = game_of_like_scenes(2, repeated(60, stretch(100, 16) + stall + stretch(100, 16)))
+  (period, kept) = if stall.size == 1 { (20, 10) } else { (30, 29) }
+  expect not has_cause(sent)
+  expect not has_cause(sent.filter(frame => frame.markers != 0 or frame.number % period < kept))
+}
+
 fn saving_game(saves: Int, between: [Draw], save: [Draw]) -> List<Frame> {
   with_draws(repeated(saves, between + save) + between)
 }
