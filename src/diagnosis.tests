@@ -76,6 +76,38 @@ test "whatever dropouts hide, a rhythm's hitches start when the game's did" (see
   }
 }
 
+// Returns a long frame, a stall or a spell of judder.
+fn any_hitch(edit rng: random.Rng, usual: Int) -> List<Draw> {
+  match rng.below(3) {
+    0 => games.stretch(1, 100)
+    1 => games.stretch(rng.between(2, 60), 60)
+    else => games.repeated(rng.between(2, 200), games.stretch(1, 60) + games.stretch(1, usual))
+  }
+}
+
+// The game hitches in the same way all along. It loads in one scene, where the connection is better
+// or worse than elsewhere.
+test "a bystander isn't named, whatever the connection is like in its scene" (seed: u32) {
+  var rng = random.new(seed)
+  for _ in 0..6 {
+    usual = rng.between(5, 20)
+    hitch = any_hitch(edit rng, usual)
+    var draws = List<Draw>()
+    for _ in 0..[6, 100][rng.below(2)] {
+      draws.append(games.stretch(rng.between(100, 200), usual) + hitch)
+    }
+
+    scene_size = draws.size * rng.between(10, 60) / 100
+    for edit draw in draws[..scene_size] { draw.markers = Activity.loading.bit }
+    sent = games.with_draws(draws + games.stretch(100, usual))
+    (batch_size, loss) = (rng.between(1, [4, 40][rng.below(2)]), F64(rng.between(2, 60)) / 100.0)
+    (scene_loss, other_loss) = [(loss, 0.0), (0.0, loss), (loss / 4.0, loss)][rng.below(3)]
+    arrived = with_losses(sent[..scene_size], batch_size, scene_loss, rng.below(1_000))
+      + with_losses(sent[scene_size..], batch_size, other_loss, rng.below(1_000))
+    expect named(diagnose(Play(arrived))).is_empty()
+  }
+}
+
 // The frame times that a game can keep up without being slow.
 type PlayMs = Int where 1 <= it <= 33
 
