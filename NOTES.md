@@ -1,9 +1,9 @@
 # Notes
 
 ## Open questions about the spec
-1. Should the pieces of a hitch that losses cut up count as several hitches? Today they do, in the
-   verdict and in the test for a cause, so a bad connection can raise the count. It can't raise
-   their total length. Counting them as one would hide hitches that really were separate.
+1. Should the pieces of a hitch that losses cut up count as several hitches? Today they do in the
+   report's figures, so a bad connection can raise the count, though not the total length. They
+   count once as evidence of a cause. Counting them as one would hide hitches that were separate.
 2. Should a loading screen of 100 ms or less between two long frames count in their hitch's length?
    Today it does, as any other pause would. What happens on it makes no difference.
 
@@ -45,6 +45,8 @@
   there than in smooth play, and would be so by luck less than once in 1,000 times. That's compared
   both with smooth play as a whole and with stretches of it as long as the hitches. Hitches are
   taken to be independent, so one long activity that covers a busy scene can be named.
+- The test for luck counts only hitches whose start was seen. It's repeated with just the smooth
+  play that arrived as completely as the play around the activity's hitches did.
 - All of that has to hold twice: with smooth play counted in frames, and measured by how long it
   lasts. The report gives the share of the time.
 

@@ -2,6 +2,8 @@
 import ./chance { Share }
 import ./frames { Activity, Frame }
 import ./hitches { Hitch }
+import ./onsets
+import ./play { Play }
 
 // One overlap is an anecdote.
 const min_hitches = 2
@@ -16,7 +18,7 @@ pub data Overlap { activity: Activity, in_hitches: Share, in_smooth_play: Share,
 // activity, and hitches may come either with the frames or with the time.
 data SmoothShare { by_frames: Share, by_clock: Share }
 
-pub fn compare(activity: Activity, found: [Hitch], smooth: [Frame]) -> Overlap {
+pub fn compare(activity: Activity, play: Play, found: [Hitch], smooth: [Frame]) -> Overlap {
   spec hitches_during = found.count(hitch => hitch.is_during(activity))
   spec frames_during = smooth.count(frame => frame.is_during(activity))
   spec time_during = smooth.sum(frame => if frame.is_during(activity) { frame.duration } else { 0 })
@@ -43,7 +45,7 @@ pub fn compare(activity: Activity, found: [Hitch], smooth: [Frame]) -> Overlap {
   is_cause = in_hitches.part >= min_hitches
     and in_hitches.is_well_above(usual.by_frames)
     and in_hitches.is_well_above(usual.by_clock)
-    and is_beyond_luck(in_hitches, chance_of_overlap(activity, found, smooth))
+    and is_beyond_luck(activity, play, found, smooth)
   Overlap { activity, in_hitches, in_smooth_play: usual.by_clock, is_cause }
 }
 
@@ -57,7 +59,20 @@ fn share_during(activity: Activity, smooth: [Frame]) -> SmoothShare {
   }
 }
 
-fn is_beyond_luck(in_hitches: Share, luck: SmoothShare) -> Bool {
+// The connection may be better or worse during the activity. So the pieces of a hitch count once,
+// and play in which losses would have hidden a hitch doesn't show that there was none.
+fn is_beyond_luck(activity: Activity, play: Play, found: [Hitch], smooth: [Frame]) -> Bool {
+  (seen, _) = onsets.split(play, found)
+  during = seen.filter(hitch => hitch.is_during(activity))
+  during.size >= min_hitches
+    and stands_out(activity, seen, smooth)
+    and stands_out(activity, seen, onsets.watched_frames(play, found, during))
+}
+
+fn stands_out(activity: Activity, found: [Hitch], smooth: [Frame]) -> Bool {
+  if smooth.is_empty() { return false }
+  in_hitches = Share { part: found.count(hitch => hitch.is_during(activity)), whole: found.size }
+  luck = chance_of_overlap(activity, found, smooth)
   in_hitches.beats_chance(luck.by_frames, min_surprise)
     and in_hitches.beats_chance(luck.by_clock, min_surprise)
 }

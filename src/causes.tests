@@ -1,13 +1,12 @@
 import random
 import ./frames { millisecond, second }
 import ./games { Draw, repeated, simulated, stretch, with_draws }
-import ./play { Play }
 
 fn causes_in(received: [Frame]) -> List<Activity> {
   play = Play(received)
   found = hitches.find(play)
   smooth = hitches.smooth_frames(play, found)
-  Activity.all.filter(activity => compare(activity, found, smooth).is_cause)
+  Activity.all.filter(activity => compare(activity, play, found, smooth).is_cause)
 }
 
 test "the activity that comes with the hitches is named, and a busy bystander isn't" {

@@ -2,6 +2,7 @@
 import ./causes { Overlap }
 import ./frames { Activity, Frame }
 import ./hitches { Hitch }
+import ./onsets
 import ./pace { Part, Spell }
 import ./play { Play }
 import ./rhythms { Rhythm }
@@ -77,18 +78,14 @@ pub fn diagnose(play: Play) -> Diagnosis {
   found = hitches.find(play)
   smooth = hitches.smooth_frames(play, found)
   judged = hitches.judged_time(play)
-  overlaps = Activity.all.map(activity => causes.compare(activity, found, smooth))
+  overlaps = Activity.all.map(activity => causes.compare(activity, play, found, smooth))
 
   // A hitch whose start wasn't seen is in no rhythm.
-  var with_start = List<Hitch>(), continued = List<Hitch>()
-  for at, hitch in found {
-    edit group = if hitch.has_start(play, found.get(at - 1)) { with_start } else { continued }
-    group.push(hitch)
-  }
+  (with_start, without_start) = onsets.split(play, found)
 
   // A cause's rhythm may be drowned out among all the hitches, so its own are searched again.
   (general, off_beat) = rhythms.find(with_start, judged)
-  var all_rhythms = general, unexplained = off_beat
+  var all_rhythms = general, unexplained = off_beat, continued = without_start
   for overlap in overlaps {
     if not overlap.is_cause { continue }
     (own, _) = rhythms.find(unexplained.filter(hitch => hitch.is_during(overlap.activity)), judged)

@@ -45,10 +45,15 @@ test "a slow game can have hitches too" {
 test "the pieces of judder that losses cut up are unexplained, unless they have a cause" {
   markers = each(0, Activity.saving.bit)
   judder = games.repeated(600, games.stretch(1, 8, markers) + games.stretch(1, 42, markers))
-  sent = games.with_draws(games.stretch(6_000, 16) + judder)
+  spells = each(1, 3)
+  sent = games.with_draws(
+    games.repeated(spells, games.stretch(12_060, 16) + judder + games.stretch(60, 16))
+  )
   diagnosis = diagnose(Play(sent.filter(frame => frame.number % 120 >= 20)))
-  expect diagnosis.hitches.size == 10 and diagnosis.rhythms.is_empty()
-  expect diagnosis.unexplained == if markers == 0 { diagnosis.hitches } else { [] }
+  expect diagnosis.hitches.size == 11 * spells and diagnosis.rhythms.is_empty()
+
+  // One spell is an anecdote, in however many pieces.
+  expect diagnosis.unexplained == if markers == 0 or spells == 1 { diagnosis.hitches } else { [] }
 }
 
 // It has spells of judder, either at random or on a timer of about 3 s.
@@ -106,6 +111,21 @@ test "a bystander isn't named, whatever the connection is like in its scene" (se
       + with_losses(sent[scene_size..], batch_size, other_loss, rng.below(1_000))
     expect named(diagnose(Play(arrived))).is_empty()
   }
+}
+
+test "a real cause is named, though a tenth of the datagrams are lost" (seed: u32) {
+  var rng = random.new(seed), draws = List<Draw>()
+  usual = rng.between(5, 20)
+  save = any_hitch(edit rng, usual).map(draw => Draw { ..draw, markers: Activity.saving.bit })
+
+  // Most stretches of smooth play that are as long as a save have no saving in them.
+  calm_size = 200 + 4 * save.sum(draw => draw.ms) / usual
+  for _ in 0..30 {
+    draws.append(games.stretch(calm_size + rng.below(200), usual) + save)
+  }
+
+  arrived = with_losses(games.with_draws(draws), rng.between(20, 100), 0.1, seed)
+  expect named(diagnose(Play(arrived))) == [:saving]
 }
 
 // The frame times that a game can keep up without being slow.

@@ -5,7 +5,7 @@ import ./play { Play }
 import ./stalls { dwarfs, is_long_among, is_spike_among, is_steady, long_frames, quorum, reach }
 
 // Long frames that are this close together feel like one hitch.
-const max_pause_in_hitch = 100 * millisecond
+pub const max_pause_in_hitch = 100 * millisecond
 
 // `first`, `last` and `worst` are the positions of long frames in the Play. `markers` has those of
 // every frame from the first to the last.
@@ -170,35 +170,6 @@ fn Hitch.extend_to(edit self, play: Play, at: Size) {
   @long_frames += 1
 }
 
-// Whether the hitch's start was seen. After missing frames it may be only the rest of a hitch, and
-// then its start shows when frames came again, and not when the game began to hitch.
-pub fn Hitch.has_start(self, play: Play, previous: Hitch?) -> Bool {
-  // A missing frame can hide long ones that are as far off as its neighbors.
-  from = (previous?.last else 0) - reach
-  to = min(@first + reach, play.frames.size - 1)
-  if play.missing_before(to) == (if from < 0 { 0 } else { play.missing_before(from) }) {
-    return true
-  }
-
-  // The game has to be calm just before it, for longer than a pause in a hitch. A short gap in that
-  // calm could hide a long frame with a pause on each side, and a longer gap could hide anything.
-  usual = play.frames[..@first].last_items(reach).sorted_by(frame => frame.duration)[quorum - 1]
-  var calm_time = 0, needed = max_pause_in_hitch
-  for at in reverse 0..@first {
-    (frame, next) = (play.frames[at], play.frames[at + 1])
-    if dwarfs(frame, usual) { return false }
-    if next.number > frame.number + 1 {
-      if next.start - frame.end() > max_pause_in_hitch { return false }
-      needed = 2 * max_pause_in_hitch
-    }
-
-    calm_time += frame.duration
-    if calm_time > needed { return true }
-  }
-
-  false
-}
-
 // The median of the frames just before and after the hitch. Those can be stalled too, as when
 // losses hide the rest of its stall, and then it's the median of the nearest ones that its ends
 // dwarf.
@@ -242,14 +213,21 @@ pub fn smooth_frames(play: Play, found: [Hitch]) -> List<Frame> {
 // Returns the time spent in frames that have enough neighbors to be judged.
 pub fn judged_time(play: Play) -> Coverage {
   var judged = Coverage()
-  for at in quorum..play.frames.size - quorum {
-    frame = play.frames[at]
-    has_neighbors = frame.number - play.frames[at - quorum].number <= reach
-      and play.frames[at + quorum].number - frame.number <= reach
-    if has_neighbors { judged.add(frame.start, frame.end()) }
+  for at, frame in play.frames {
+    if has_room_for_stall(play, at, 1) { judged.add(frame.start, frame.end()) }
   }
 
   judged
+}
+
+// Whether `size` consecutive frames arrived from this position on, with enough neighbors.
+pub fn has_room_for_stall(play: Play, first: Int, size: Int) -> Bool {
+  last = first + size - 1
+  quorum <= first
+    and last + quorum < play.frames.size
+    and play.missing_before(last) == play.missing_before(first)
+    and play.frames[first].number - play.frames[first - quorum].number <= reach
+    and play.frames[last + quorum].number - play.frames[last].number <= reach
 }
 
 // ## Proofs

@@ -153,20 +153,6 @@ test "whatever is lost, a hitch starts in judged time and is compared with much 
   }
 }
 
-// Whether the start of a hitch at frame 100 is seen, among frames of 10 ms.
-fn has_start_without(from: Int, to: Int) -> Bool {
-  drawn = with_durations(steady(100, 10) + [50] + steady(20, 10))
-  play = Play(drawn[..from] + drawn[to..])
-  find(play)[0].has_start(play, none)
-}
-
-test "a start needs over 100 ms of calm before it, or over 200 ms with only short gaps" {
-  expect has_start_without(20, 89) and not has_start_without(20, 90)
-  expect has_start_without(0, 89) and not has_start_without(0, 90)
-  expect has_start_without(80, 90) and not has_start_without(79, 90)
-  expect has_start_without(11, 11) and not has_start_without(10, 92)
-}
-
 test "smooth play is everything outside the hitches" {
   play = Play(with_durations(steady(20, 10) + [50, 11, 50] + steady(20, 12) + [90] + steady(9, 13)))
   durations = smooth_frames(play, find(play)).map(frame => frame.duration / 1_000)
