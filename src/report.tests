@@ -142,6 +142,20 @@ test "a steady low frame rate is slowness with no hitches" {
     """
 }
 
+test "an hour's pause between two long frames isn't an hour of hitching" {
+  var drawn = drop_of(2, 80)
+  for edit frame in drawn[1_001..] { frame.start += 3_600 * second }
+  lines = explain(drawn)
+  expect lines[0] == "Verdict: 1 hitch (0.16 s in all)."
+  expect lines[4].ends_with(", the worst of 2 in 0.16 s")
+}
+
+test "a loading screen between two long frames isn't part of their hitch's length" {
+  screen = stretch(1, 100, frames.loading_screen_bit)
+  drawn = with_draws(stretch(99, 16) + stretch(1, 50) + screen + stretch(1, 50) + stretch(99, 16))
+  expect explain(drawn)[0] == "Verdict: 1 hitch (0.10 s in all)."
+}
+
 test "constant judder is reported with its length" {
   drawn = with_durations(List.filled_by(2_000, i => if i % 2 == 0 { 8 } else { 42 }))
   expect explain(drawn)[0] == "Verdict: 1 hitch (49.24 s in all)."
