@@ -86,7 +86,7 @@ fn chance_of_overlap(activity: Activity, found: [Hitch], smooth: [Frame]) -> Smo
   waits = waits_for(activity, smooth)
   var time_in_first: List<Int> = [0]
   for at, wait in waits { time_in_first.push(time_in_first[at] + wait.frame_duration) }
-  overlaps = found.map(hitch => waits.partition_point(wait => wait.time < hitch.end - hitch.start))
+  overlaps = found.map(hitch => waits.partition_point(wait => wait.time < hitch.length))
 
   // Add an average frame, since something that wasn't seen in smooth play still could have been.
   time = smooth.sum(frame => frame.duration)

@@ -8,7 +8,8 @@ import ./stalls { dwarfs, is_long_among, is_spike_among, is_steady, long_frames,
 pub const max_pause_in_hitch = 100 * millisecond
 
 // `first`, `last` and `worst` are the positions of long frames in the Play. `markers` has those of
-// every frame from the first to the last.
+// every frame from the first to the last, and `length` is the total of their durations. So a pause,
+// a loading screen or a missing frame in between adds nothing to it.
 pub data Hitch {
   first: Size,
   last: Size,
@@ -16,6 +17,7 @@ pub data Hitch {
   long_frames: Int,
   start: Micros,
   end: Int,
+  length: Int,
   markers: Markers,
 }
 
@@ -26,6 +28,7 @@ pub spec fn Hitch.describes(self, list: [Frame]) -> Bool {
   @first <= @worst <= @last < list.size
     and @start == list[@first].start
     and @end == list[@last].end()
+    and @length == list[@first..@last + 1].sum(frame => frame.duration)
     and every activity: Activity {
       @is_during(activity) == any at in @first..@last + 1 { list[at].is_during(activity) }
     }
@@ -135,6 +138,7 @@ pub fn find(play: Play) -> List<Hitch> {
         long_frames: 1,
         start: frame.start,
         end: frame.end(),
+        length: frame.duration,
         markers: frame.markers,
       })
     }
@@ -167,6 +171,7 @@ fn Hitch.extend_to(edit self, play: Play, at: Size) {
   if play.frames[at].duration > play.frames[@worst].duration { @worst = at }
   @last = at
   @end = play.frames[at].end()
+  @length = @end - @start
   @long_frames += 1
 }
 

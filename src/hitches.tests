@@ -36,6 +36,7 @@ test "a hitch knows its worst frame, and the markers of all its frames" {
       long_frames: 3,
       start: 200_000,
       end: 410_000,
+      length: 210_000,
       markers: 3,
     },
   ]

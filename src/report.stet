@@ -150,7 +150,7 @@ fn verdict(found: Diagnosis) -> Text {
     result
       == hitches_text(found.hitches.size)
         + " ("
-        + seconds(found.hitches.sum(hitch => hitch.end - hitch.start))
+        + seconds(found.hitches.sum(hitch => hitch.length))
         + " in all)"
         + (if is_slow { ", slowness" } else { "" })
         + (if is_slowing { ", gradual slowdown" } else { "" })
@@ -161,7 +161,7 @@ fn verdict(found: Diagnosis) -> Text {
   if found.slowdown is not none { troubles.push("gradual slowdown") }
   if not found.hitches.is_empty() {
     // The count alone would make light of constant judder, which is one very long hitch.
-    time = found.hitches.sum(hitch => hitch.end - hitch.start)
+    time = found.hitches.sum(hitch => hitch.length)
     return (["{count_hitches(found.hitches)} ({seconds(time)} in all)"] + troubles).join(", ")
   }
 
@@ -283,7 +283,7 @@ fn moment(play: Play, hitch: Hitch) -> Text {
   usual = milliseconds(hitch.usual_duration(play))
   var line = "  {place(worst)}: {milliseconds(worst.duration)} among frames of {usual}"
   if hitch.long_frames > 1 {
-    line.add(", the worst of {hitch.long_frames} in {seconds(hitch.end - hitch.start)}")
+    line.add(", the worst of {hitch.long_frames} in {seconds(hitch.length)}")
   }
 
   activities = Activity.all.filter(activity => hitch.is_during(activity))

@@ -7,8 +7,17 @@ fn at_times(milliseconds: [Int]) -> List<Hitch> {
     start = time * millisecond + rng.below(16 * millisecond)
     if found.last() is some(latest) and start <= latest.end + 100 * millisecond { continue }
     at = found.size
-    end = start + 50 * millisecond
-    found.push(Hitch { first: at, last: at, worst: at, long_frames: 1, start, end, markers: 0 })
+    length = 50 * millisecond
+    found.push(Hitch {
+      first: at,
+      last: at,
+      worst: at,
+      long_frames: 1,
+      start,
+      end: start + length,
+      length,
+      markers: 0,
+    })
   }
 
   found
