@@ -4,8 +4,6 @@
 1. Should the pieces of a hitch that losses cut up count as several hitches? Today they do in the
    report's figures, so a bad connection can raise the count, though not the total length. They
    count once as evidence of a cause. Counting them as one would hide hitches that were separate.
-2. Should a loading screen of 100 ms or less between two long frames count in their hitch's length?
-   Today it does, as any other pause would. What happens on it makes no difference.
 
 ## Rules that must always hold
 1. A bad connection is never blamed on my game: lost datagrams and loading screens can hide a stall,
@@ -32,6 +30,8 @@
   side, so missing frames, pauses and any stall that's in the way count toward it.
 - A stall is one hitch. So are long frames within 100 ms of each other, however long that goes on.
   Smooth frames are all the frames of play outside hitches.
+- A hitch's length is the total of its frames of play. Pauses, loading screens and missing frames
+  add nothing to it.
 - Missing frames or a loading screen can hide a hitch's start, or cut it into pieces. After such a
   gap, a start counts as seen only if over 100 ms of calm play arrived just before it, or over
   200 ms with no gap in it longer than 100 ms.

@@ -78,8 +78,8 @@ withdrawal until it's answered. Repeating frames is optional. demo/game.py is a 
   and found whole, is only tested. So are the numbers that define a stall, which the claims share
   with the code.
 - The long frames that are found are grouped by the 100 ms rule. A hitch has the start, the end, the
-  markers and the count of long frames of its own frames. That its worst frame is its longest is
-  only tested.
+  length, the markers and the count of long frames of its own frames. That its worst frame is its
+  longest is only tested.
 - The smooth frames are exactly the frames of play outside all hitches.
 
 **Reports**

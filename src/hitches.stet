@@ -153,7 +153,7 @@ fn Hitch.goes_on_to(self, play: Play, frame: Frame) -> Bool {
 }
 
 fn Hitch.extend_to(edit self, play: Play, at: Size) {
-  require @last < at
+  require @last < at < play.frames.size
   claim if (old self).describes(play.frames) { @describes(play.frames) }
   claim @first == old @first and @last == at and (@worst == old @worst or @worst == at)
   claim @long_frames == old @long_frames + 1
@@ -165,13 +165,15 @@ fn Hitch.extend_to(edit self, play: Play, at: Size) {
           or any done in @last + 1..next { play.frames[done].is_during(activity) })
     }
 
+    invariant @length == old @length + play.frames[@last + 1..next].sum(frame => frame.duration)
+
     @markers |= play.frames[next].markers
+    @length += play.frames[next].duration
   }
 
   if play.frames[at].duration > play.frames[@worst].duration { @worst = at }
   @last = at
   @end = play.frames[at].end()
-  @length = @end - @start
   @long_frames += 1
 }
 
