@@ -142,6 +142,15 @@ test "a steady low frame rate is slowness with no hitches" {
     """
 }
 
+test "a game that ends in a crawl isn't called smooth" {
+  drawn = with_durations(steady(4_000 + each(0..20), 16) + steady(19, 1_000))
+  expect explain(drawn)[0] == "Verdict: slowness, no hitches."
+}
+
+test "nor is one that's too slow to have drawn 20 frames" {
+  expect explain(with_durations(steady(19, 4_000)))[0] == "Verdict: slowness, no hitches."
+}
+
 test "an hour's pause between two long frames isn't an hour of hitching" {
   var drawn = drop_of(2, 80)
   for edit frame in drawn[1_001..] { frame.start += 3_600 * second }
