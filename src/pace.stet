@@ -36,8 +36,10 @@ fn typical_duration(some_frames: [Frame]) -> Int {
 
 // Returns them in order.
 pub fn slow_spells(smooth: [Frame]) -> List<Spell> {
-  // **Slowness.** Play that's slow throughout is reported, and play that's never slow isn't.
-  claim if smooth.size >= 20 and every frame in smooth { frame.duration > 34_000 } {
+  // **Slowness.** Play that's slow throughout or at its end is reported, if there are 20 frames or
+  // 10 s of it. Play that's never slow isn't.
+  spec is_enough = smooth.size >= 20 or smooth.sum(frame => frame.duration) >= 10_000_000
+  claim if is_enough and every frame in smooth.last_items(20) { frame.duration > 34_000 } {
     not result.is_empty()
   }
 
