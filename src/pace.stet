@@ -4,8 +4,9 @@ import ./frames { Frame, millisecond, second }
 // A game that's locked to 30 frames a second takes 33.3 ms, give or take.
 const max_fine_duration = 34 * millisecond
 
-// Slowness is judged this many frames at a time. Any that are left over at the end aren't judged.
+// Slowness is judged this many frames at a time. If there are fewer in all, they have to last long.
 const block_size = 20
+const min_time_for_short_block = 10 * second
 
 // A slowdown compares this many equal parts of the play.
 const part_count = 8
@@ -45,18 +46,25 @@ pub fn slow_spells(smooth: [Frame]) -> List<Spell> {
 
   claim if every frame in smooth { frame.duration <= 34_000 } { result.is_empty() }
 
+  if smooth.size < block_size and smooth.sum(frame => frame.duration) < min_time_for_short_block {
+    return []
+  }
+
   var spells = List<Spell>(), was_slow = false
-  for index in 0..smooth.size / block_size {
-    block = smooth[index * block_size..(index + 1) * block_size]
+  for index in 0..smooth.size.ceil_div(block_size) {
+    // The last block may overlap the one before it.
+    to = min((index + 1) * block_size, smooth.size)
+    block = smooth[..to].last_items(block_size)
     is_slow = typical_duration(block) > max_fine_duration
     if is_slow {
       if not was_slow {
         spells.push(Spell { first: block[0], frame_count: 0, time: 0 })
       }
 
+      added = if was_slow { smooth[index * block_size..to] } else { block }
       edit spell = spells[spells.size - 1]
-      spell.frame_count += block_size
-      spell.time += block.sum(frame => frame.duration)
+      spell.frame_count += added.size
+      spell.time += added.sum(frame => frame.duration)
     }
 
     was_slow = is_slow

@@ -19,6 +19,12 @@ test "each slow spell is found, and a stray long frame isn't one" {
   ]
 }
 
+test "the frames after the last whole block are counted once" {
+  drawn = with_durations(steady(each(20..=60), 50))
+  expect slow_spells(drawn)
+    == [Spell { first: drawn[0], frame_count: drawn.size, time: drawn.size * 50 * millisecond }]
+}
+
 test "frames that keep getting longer are a slowdown, once there's a minute of them" {
   seconds = each(59, 61, 300)
   drawn = simulated(seconds * second, at => Draw { ms: 16 + 12 * at / (seconds * second) })
