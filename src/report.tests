@@ -232,6 +232,12 @@ test "a slowdown is shown at its start, its middle and its end" {
     """
 }
 
+test "a game that sinks from 143 to 30 frames a second in its second half isn't called smooth" {
+  half = 600 * second
+  drawn = games.simulated(2 * half, at => Draw { ms: 7 + 26 * max(at - half, 0) / half })
+  expect explain(drawn)[0] == "Verdict: gradual slowdown, no hitches."
+}
+
 test "a game is only called smooth if enough of it could be checked" {
   drawn = with_durations(steady(5_000, 16))
   expect explain(drawn)[0] == "Verdict: smooth."
