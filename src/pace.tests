@@ -1,3 +1,4 @@
+import random
 import ./games { Draw, simulated, steady, with_durations }
 
 test "a game is slow below 30 frames a second, but not when it's locked to 30" {
@@ -29,6 +30,17 @@ test "frames that keep getting longer are a slowdown, once there's a minute of t
   seconds = each(59, 61, 300)
   drawn = simulated(seconds * second, at => Draw { ms: 16 + 12 * at / (seconds * second) })
   expect slowdown(drawn)?.size == if seconds > 60 { 8 } else { none }
+}
+
+test "a steady rise over half of the time or more is a slowdown, however steep" (seed: u32) {
+  var rng = random.new(seed)
+  length = rng.between(61, 200) * second
+  rise_time = rng.between(length / 2, length)
+  from = rng.between(0, length - rise_time)
+  (usual, rise) = (rng.between(3, 33), rng.between(20, [40, 300][rng.below(2)]))
+  drawn =
+    simulated(length, at => Draw { ms: usual + rise * (at - from).clamp(0, rise_time) / rise_time })
+  expect slowdown(drawn) is not none
 }
 
 test "missing more and more refreshes is a slowdown" {
