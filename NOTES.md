@@ -61,9 +61,9 @@
 - Slow means under 30 frames a second, so a game that's locked to 30 isn't slow. Smooth frames are
   judged in blocks of 20, and the last 20 are a block too. One is slow if it averages over 34 ms
   without its longest two. Fewer than 20 in all are judged only if they last 10 s.
-- A gradual slowdown needs a minute of smooth play. Over eight equal parts, frames have to get a
-  fifth longer, never recover by more than a fifth of the rise, and make a quarter of the rise
-  outside the two largest steps.
+- A gradual slowdown needs a minute of smooth play. Over eight parts, equal either in frames or in
+  time, frames have to get a fifth longer, never recover by more than a fifth of the rise, and make
+  a quarter of the rise outside the two largest steps. A part needs 20 frames.
 
 **Sessions**
 - The server trusts the game to have asked the player for consent.

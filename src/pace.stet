@@ -8,7 +8,7 @@ const max_fine_duration = 34 * millisecond
 const block_size = 20
 const min_time_for_short_block = 10 * second
 
-// A slowdown compares this many equal parts of the play.
+// A slowdown compares this many equal parts of the play, each of a block or more.
 const part_count = 8
 const min_time_for_slowdown = 60 * second
 
@@ -75,13 +75,26 @@ pub fn slow_spells(smooth: [Frame]) -> List<Spell> {
 
 // Returns the parts of the play in order, if it slowed down gradually.
 pub fn slowdown(smooth: [Frame]) -> List<Part>? {
-  if smooth.size < part_count * block_size { return none }
   if smooth.sum(frame => frame.duration) < min_time_for_slowdown { return none }
-  parts = List.filled_by(part_count, index => {
-    part_frames = smooth[index * smooth.size / part_count..(index + 1) * smooth.size / part_count]
-    Part { first: part_frames[0], typical_duration: typical_duration(part_frames) }
-  })
 
+  // Slow play has few frames for its time, so each way of dividing it shows what the other hides.
+  rising_parts(smooth, _ => 1) else rising_parts(smooth, frame => frame.duration)
+}
+
+// Divides the play into parts of equal weight, and returns them if they rise gradually.
+fn rising_parts(smooth: [Frame], weight: fn(Frame) -> Int) -> List<Part>? {
+  total = smooth.sum(frame => weight(frame))
+  var parts = List<Part>(), from = 0, so_far = 0
+  for at, frame in smooth {
+    so_far += weight(frame)
+    if so_far < (parts.size + 1) * total / part_count { continue }
+    part_frames = smooth[from..at + 1]
+    if part_frames.size < block_size { return none }
+    parts.push(Part { first: part_frames[0], typical_duration: typical_duration(part_frames) })
+    from = at + 1
+  }
+
+  if parts.size < part_count { return none }
   if rises_gradually(parts.map(each_part => each_part.typical_duration)) { parts } else { none }
 }
 
