@@ -47,6 +47,16 @@ pub fn simulated(length: Int, draw: fn(Int) -> Draw) -> List<Frame> {
   drawn
 }
 
+// It has this many long frames, each of which starts as soon as it can after a timer's tick.
+pub fn with_timer(period: Int, count: Int, usual_ms: Int) -> List<Frame> {
+  var ticks = 0
+  simulated(4 * second + count * period, at => {
+    if ticks == count or at < 2 * second + ticks * period { return Draw { ms: usual_ms } }
+    ticks += 1
+    Draw { ms: 3 * usual_ms + 10 }
+  })
+}
+
 // Loses datagrams at random.
 pub fn with_losses(sent: [Frame], batch_size: Int, chance: F64, seed: Int) -> List<Frame> {
   var rng = random.new(seed), arrived = List<Frame>()

@@ -221,6 +221,12 @@ test "a real rhythm is still found when frames are lost between all of its beats
   expect findings(explain(arrived))[1] == "Rhythm: 40 hitches, about every 2.00 s."
 }
 
+test "a timer's own period is reported, at a low frame rate or when it's very fast" {
+  (usual, period, shown) = each((33, 5_480, "5.48"), (33, 1_390, "1.39"), (7, 150, "0.15"))
+  lines = explain(games.with_timer(period * millisecond, 60, usual))
+  expect findings(lines)[1..] == ["Rhythm: 60 hitches, about every {shown} s."]
+}
+
 test "a slowdown is shown at its start, its middle and its end" {
   lines = explain(with_durations(List.filled_by(8_000, i => 10 + i / 1_000)))
   expect lines[0] == "Verdict: gradual slowdown, no hitches."
