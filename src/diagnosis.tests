@@ -28,6 +28,20 @@ test "an autosave and its rhythm are found, over a bad connection or among many 
   expect diagnosis.slow_spells.is_empty() and diagnosis.slowdown is none
 }
 
+test "an exact timer is one rhythm with its own period, at any frame rate" (seed: u32) {
+  var rng = random.new(seed)
+  for _ in 0..10 {
+    usual = [rng.between(4, 16), 33, rng.between(17, 70)][rng.below(3)]
+
+    // Any faster, and its long frames could be a single hitch.
+    shortest = 5 * usual + 115
+    period = (shortest + rng.below([100, 2_000, 10_000][rng.below(3)])) * millisecond
+    diagnosis = diagnose(Play(games.with_timer(period, 100, usual)))
+    expect diagnosis.rhythms.map(rhythm => rhythm.hitches.size) == [100]
+    expect (diagnosis.rhythms[0].period - period).abs() <= period / 100
+  }
+}
+
 test "a smooth game has no findings, however many datagrams are lost" {
   sent = simulated(90 * second, _ => Draw {})
   diagnosis = diagnose(Play(with_losses(sent, each(1, 10, 200), each(0.1, 0.5, 0.9, 1.0), 1)))
