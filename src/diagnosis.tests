@@ -42,6 +42,17 @@ test "an exact timer is one rhythm with its own period, at any frame rate" (seed
   }
 }
 
+test "random hitches have no rhythm, however close together they come and however slow the game" {
+  (usual, mean_pause) = (each(7, 16, 33, 60), each(200, 500))
+  (long, seed) = (each(3, 6) * usual + 10, each(0..4))
+  var rng = random.new(seed)
+  drawn = simulated(300 * second, _ => Draw {
+    ms: if rng.below(mean_pause) < usual { long } else { usual },
+  })
+
+  expect diagnose(Play(drawn)).rhythms.is_empty()
+}
+
 test "a smooth game has no findings, however many datagrams are lost" {
   sent = simulated(90 * second, _ => Draw {})
   diagnosis = diagnose(Play(with_losses(sent, each(1, 10, 200), each(0.1, 0.5, 0.9, 1.0), 1)))
