@@ -5,7 +5,7 @@
 import ./chance { Share }
 import ./coverage { Coverage }
 import ./frames { millisecond, second }
-import ./hitches { Hitch }
+import ./hitches { Hitch, max_pause_in_hitch }
 
 const min_period = 200 * millisecond
 const max_period = 1_200 * second
@@ -110,13 +110,17 @@ fn weigh(found: [Hitch], judged: Coverage, beat: Beat) -> Evidence? {
     // A burst gets one try, or a few bursts that lined up by luck would look like many echoes.
     if at > 0 and hitch.start - found[at - 1].start < min(max_pause_in_burst, half / 2) { continue }
     due = hitch.start + beat.period
+
+    // No other hitch can start before this, and random ones bunch up just after it.
+    earliest = hitch.end + max_pause_in_hitch
+    if due - 3 * tolerance < earliest { continue }
     near_from = skip_to(found, near_from, due - half)
     near_to = skip_to(found, near_to, due + half)
     if near_from == near_to { continue }
     tries += 1
 
     time_on_beat = judged.between(due - tolerance, due + tolerance + 1)
-    time_near = judged.between(due - half, due + half)
+    time_near = judged.between(max(due - half, earliest), due + half)
     chances += min((certain * time_on_beat).ceil_div(time_near) * (near_to - near_from), certain)
 
     on_beat = skip_to(found, on_beat, due - tolerance)
