@@ -51,8 +51,9 @@
   lasts. The report gives the share of the time.
 
 **Rhythms**
-- A rhythm has a period of 0.2 s to 20 minutes and at least four hitches, or more if the period is
+- A rhythm has a period of up to 20 minutes and at least four hitches, or more if the period is
   short or uneven or there are many other hitches. It may miss six beats in a row.
+- If losses or other hitches hide many of a timer's beats, a multiple of its period may be reported.
 - Up to six are found among all the hitches, and six more among each cause's. Periods within 2% of
   each other are reported as one.
 - A hitch is in no rhythm unless its start was seen.

@@ -5,7 +5,7 @@ import ./hitches { Hitch }
 import ./onsets
 import ./pace { Part, Spell }
 import ./play { Play }
-import ./rhythms { Rhythm }
+import ./rhythms { Rhythm, Timing }
 import ./stalls
 
 // `unexplained` has the hitches that have neither a cause nor a rhythm.
@@ -82,13 +82,14 @@ pub fn diagnose(play: Play) -> Diagnosis {
 
   // A hitch whose start wasn't seen is in no rhythm.
   (with_start, without_start) = onsets.split(play, found)
+  timing = Timing { judged, frame_time: onsets.frame_time(play, with_start) }
 
   // A cause's rhythm may be drowned out among all the hitches, so its own are searched again.
-  (general, off_beat) = rhythms.find(with_start, judged)
+  (general, off_beat) = rhythms.find(with_start, timing)
   var all_rhythms = general, unexplained = off_beat, continued = without_start
   for overlap in overlaps {
     if not overlap.is_cause { continue }
-    (own, _) = rhythms.find(unexplained.filter(hitch => hitch.is_during(overlap.activity)), judged)
+    (own, _) = rhythms.find(unexplained.filter(hitch => hitch.is_during(overlap.activity)), timing)
     all_rhythms.append(own)
     unexplained.retain(hitch => not hitch.is_during(overlap.activity))
     continued.retain(hitch => not hitch.is_during(overlap.activity))

@@ -55,6 +55,12 @@ fn usual_before(play: Play, hitch: Hitch) -> Frame {
   play.frames[..hitch.first].last_items(reach).sorted_by(frame => frame.duration)[quorum - 1]
 }
 
+// How long frames usually take just before these hitches, or 0 if there are none.
+pub fn frame_time(play: Play, found: [Hitch]) -> Int {
+  if found.is_empty() { return 0 }
+  median(found.map(hitch => Int(play.frames[hitch.first - 1].duration)))
+}
+
 // Returns the smooth frames at which a hitch like those in `examples` would have been seen to
 // start. How many losses a hitch can bear depends on its shape, so these have no more than the
 // examples did.

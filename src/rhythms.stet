@@ -7,6 +7,7 @@ import ./coverage { Coverage }
 import ./frames { millisecond, second }
 import ./hitches { Hitch, max_pause_in_hitch }
 
+// These are the periods that are searched. A faster rhythm is found through a multiple of its own.
 const min_period = 200 * millisecond
 const max_period = 1_200 * second
 const max_searches = 6
@@ -27,7 +28,6 @@ const max_missed_beats = 6
 const max_multiple = 30
 
 // How far an echo may be from its beat. A timer is exact, and a garbage collector is often rough.
-// Hitches start on frames, so a beat has to be at least about a frame wide.
 table Precision | per_mille: Int | min_period: Int {
   exact         | 4              | 5 * second
   close         | 20             | second
@@ -36,7 +36,14 @@ table Precision | per_mille: Int | min_period: Int {
 
 pub data Rhythm { period: Int, hitches: List<Hitch> }
 
-data Beat { period: Int, precision: Precision }
+// Hitches start on frames, so their times are only as exact as the `frame_time` before them.
+pub data Timing { judged: Coverage, frame_time: Int }
+
+data Beat { period: Int, precision: Precision, frame_time: Int }
+
+fn Timing.beat(self, period: Int, precision: Precision) -> Beat {
+  Beat { period, precision, frame_time: @frame_time }
+}
 
 // `echoes` is out of the hitches that had any chance of one.
 data Evidence { beat: Beat, echoes: Share, by_chance: Share }
@@ -44,14 +51,14 @@ data Evidence { beat: Beat, echoes: Share, by_chance: Share }
 fn Evidence.surprise(self) -> F64 { @echoes.surprise(@by_chance) }
 
 // Returns the rhythms, and the hitches that are in none. No hitch is in two. Every hitch has to
-// start in `judged` time.
-pub fn find(found: [Hitch], judged: Coverage) -> (List<Rhythm>, List<Hitch>) {
+// start in judged time.
+pub fn find(found: [Hitch], timing: Timing) -> (List<Rhythm>, List<Hitch>) {
   var rhythms = List<Rhythm>(), rest = copy found
   for _ in 0..max_searches {
-    rhythm = strongest(rest, judged) else break
+    rhythm = strongest(rest, timing) else break
     explained = Set.of(rhythm.hitches.map(hitch => hitch.first))
     rest.retain(hitch => not explained.has(hitch.first))
-    if edit rhythms.first_where(known => rhythm.is_part_of(known)) is some(whole) {
+    if edit rhythms.first_where(known => rhythm.is_part_of(known, timing)) is some(whole) {
       whole.hitches.append(rhythm.hitches)
       whole.hitches.sort_by(hitch => hitch.start)
     } else {
@@ -63,28 +70,28 @@ pub fn find(found: [Hitch], judged: Coverage) -> (List<Rhythm>, List<Hitch>) {
 }
 
 // When each beat is a burst, a search takes only some of its hitches, and a later one finds more.
-fn Rhythm.is_part_of(self, known: Rhythm) -> Bool {
-  beat = Beat { period: known.period, precision: :rough }
+fn Rhythm.is_part_of(self, known: Rhythm, timing: Timing) -> Bool {
+  beat = timing.beat(known.period, :rough)
   has_same_period = 50 * (@period - known.period).abs() <= known.period
   has_same_period
     or @hitches.all(hitch => hitch_on_beat(known.hitches, beat, hitch.start) is not none)
 }
 
-fn strongest(found: [Hitch], judged: Coverage) -> Rhythm? {
-  candidates = beats_to_try(found).filter_map(beat => weigh(found, judged, beat))
+fn strongest(found: [Hitch], timing: Timing) -> Rhythm? {
+  candidates = beats_to_try(found, timing).filter_map(beat => weigh(found, timing.judged, beat))
   for candidate in candidates.sorted_by(evidence => -evidence.surprise()) {
-    if confirm(found, candidate) is some(rhythm) { return fundamental(found, judged, rhythm) }
+    if confirm(found, candidate) is some(rhythm) { return fundamental(found, timing, rhythm) }
   }
 
   none
 }
 
-fn beats_to_try(found: [Hitch]) -> List<Beat> {
+fn beats_to_try(found: [Hitch], timing: Timing) -> List<Beat> {
   if found.size <= min_echoes_in_chain { return [] }
   span = found[found.size - 1].start - found[0].start
   var beats = List<Beat>()
   for precision in Precision.all {
-    var beat = Beat { period: precision.min_period, precision }
+    var beat = timing.beat(precision.min_period, precision)
 
     // Once a beat is wider than the average pause between hitches, nearly all have echoes anyway.
     while beat.period <= max_period and 2 * beat.tolerance() * (found.size - 1) <= span {
@@ -96,7 +103,10 @@ fn beats_to_try(found: [Hitch]) -> List<Beat> {
   beats
 }
 
-fn Beat.tolerance(self) -> Int { @period * @precision.per_mille / 1_000 }
+// Two delays of an exact timer can be a frame apart, and a little more since frames vary.
+fn Beat.tolerance(self) -> Int {
+  max(@period * @precision.per_mille / 1_000, @frame_time * 5 / 4)
+}
 
 // Returns none unless there are too many echoes for chance. Chance is judged for each hitch from
 // how many others are within half a period of its beat, and from how much of that time was judged.
@@ -203,22 +213,50 @@ fn follow_chain(found: [Hitch], beat: Beat, first: Int, edit is_taken: [Bool]) -
 }
 
 // Hitches that come every 2 seconds also come every 4 and every 6.
-fn fundamental(found: [Hitch], judged: Coverage, take rhythm: Rhythm) -> Rhythm {
+fn fundamental(found: [Hitch], timing: Timing, take rhythm: Rhythm) -> Rhythm {
   var fastest = rhythm
   loop {
-    fastest = faster_rhythm(found, judged, fastest) else return fastest
+    fastest = faster_rhythm(found, timing, fastest) else return with_own_period(fastest, timing)
   }
 }
 
-fn faster_rhythm(found: [Hitch], judged: Coverage, rhythm: Rhythm) -> Rhythm? {
+fn faster_rhythm(found: [Hitch], timing: Timing, rhythm: Rhythm) -> Rhythm? {
   for multiple in reverse 2..=min(max_multiple, rhythm.period / min_period) {
     period = rhythm.period / multiple
     precisions = Precision.all.filter(precision => precision.min_period <= period)
-    candidates =
-      precisions.filter_map(precision => weigh(found, judged, Beat { period, precision }))
+    candidates = precisions.filter_map(
+      precision => weigh(found, timing.judged, timing.beat(period, precision))
+    )
     best = candidates.max_by(evidence => evidence.surprise()) else continue
     if confirm(found, best) is some(faster) { return faster }
   }
 
   none
+}
+
+// A rhythm can be found at a multiple of its period, as several chains that take turns. If so, its
+// own hitches come at an even fraction of that for most of the time, apart from missed beats.
+fn with_own_period(take rhythm: Rhythm, timing: Timing) -> Rhythm {
+  longest = rhythm.period + timing.beat(rhythm.period, :rough).tolerance()
+  delays = List
+    .filled_by(rhythm.hitches.size - 1, i => rhythm.hitches[i + 1].start - rhythm.hitches[i].start)
+    .filter(delay => delay <= longest)
+  usual = median_by_time(delays)
+  multiple = (rhythm.period + usual / 2) / usual
+  if multiple < 2 { return rhythm }
+  beat = timing.beat(rhythm.period / multiple, :rough)
+  on_beat = delays.filter(delay => (delay - beat.period).abs() <= beat.tolerance())
+  if 2 * on_beat.sum() <= delays.sum() { return rhythm }
+  Rhythm { ..rhythm, period: on_beat.sum() / on_beat.size }
+}
+
+// Half of the time is spent in delays that are no longer than this one.
+fn median_by_time(delays: [Int]) -> Int {
+  var left = delays.sum() / 2
+  for delay in delays.sorted() {
+    if delay >= left { return delay }
+    left -= delay
+  }
+
+  panic("a rhythm has delays")
 }

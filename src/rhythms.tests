@@ -1,10 +1,12 @@
 import random
 
+const frame_time = 16 * millisecond
+
 // Each hitch starts up to a frame late. Those that would be one hitch are left out.
 fn at_times(milliseconds: [Int]) -> List<Hitch> {
   var rng = random.new(milliseconds.size), found = List<Hitch>()
   for time in milliseconds.sorted() {
-    start = time * millisecond + rng.below(16 * millisecond)
+    start = time * millisecond + rng.below(frame_time)
     if found.last() is some(latest) and start <= latest.end + 100 * millisecond { continue }
     at = found.size
     length = 50 * millisecond
@@ -40,7 +42,7 @@ fn all_the_time() -> Coverage {
 
 // Whether the rhythms have just these periods, to within 1%.
 fn has_periods(times: [Int], expected: [Int], judged: Coverage = all_the_time()) -> Bool {
-  (rhythms, _) = find(at_times(times), judged)
+  (rhythms, _) = find(at_times(times), Timing { judged, frame_time })
   periods = rhythms.map(rhythm => rhythm.period).sorted()
   periods.size == expected.size
     and every i, period in periods { (period - expected[i] * millisecond).abs() <= period / 100 }
@@ -114,7 +116,7 @@ test "a connection that drops out regularly doesn't give random hitches a rhythm
 test "each hitch is in one rhythm or in the rest" (periods: [u8; 3], noise: u8) {
   times = periods.flat_map(period => each_period(200 + 20 * Int(period), 12))
   found = at_times(times + at_random(noise % 32, 60_000, noise))
-  (rhythms, rest) = find(found, all_the_time())
+  (rhythms, rest) = find(found, Timing { judged: all_the_time(), frame_time })
   expect (rhythms.flat_map(rhythm => rhythm.hitches) + rest).sorted_by(hitch => hitch.start)
     == found
 }
