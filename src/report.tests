@@ -227,6 +227,26 @@ test "a timer's own period is reported, at a low frame rate or when it's very fa
   expect findings(lines)[1..] == ["Rhythm: 60 hitches, about every {shown} s."]
 }
 
+test "one uneven timer among other hitches is one rhythm" {
+  var rng = random.new(each(0..12)), next_save = second
+  drawn = games.simulated(300 * second, at => {
+    if at < next_save {
+      return Draw { ms: if rng.below(200) == 0 { 60 } else { 7 } }
+    }
+
+    next_save += rng.between(2_040, 2_160) * millisecond
+    Draw { ms: 100, markers: Activity.saving.bit }
+  })
+
+  expect explain(drawn).count(line => line.starts_with("Rhythm: ")) == 1
+}
+
+test "so is one whose beats are often lost" {
+  arrived = games.with_losses(games.with_timer(667 * millisecond, 450, 16), 10, 0.3, each(0..12))
+  rhythms = explain(arrived).filter(line => line.starts_with("Rhythm: "))
+  expect rhythms.size == 1 and rhythms[0].ends_with(" about every 0.67 s.")
+}
+
 test "a slowdown is shown at its start, its middle and its end" {
   lines = explain(with_durations(List.filled_by(8_000, i => 10 + i / 1_000)))
   expect lines[0] == "Verdict: gradual slowdown, no hitches."
