@@ -75,6 +75,9 @@ pub fn diagnose(play: Play) -> Diagnosis {
     }
   }
 
+  // No period is reported twice.
+  claim rhythms.are_distinct(result.rhythms)
+
   found = hitches.find(play)
   smooth = hitches.smooth_frames(play, found)
   judged = hitches.judged_time(play)

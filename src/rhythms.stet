@@ -36,6 +36,15 @@ table Precision | per_mille: Int | min_period: Int {
 
 pub data Rhythm { period: Int, hitches: List<Hitch> }
 
+// Whether no two have periods within 2% of each other.
+pub spec fn are_distinct(list: [Rhythm]) -> Bool {
+  every later in 0..list.size {
+    every earlier in 0..later {
+      50 * (list[later].period - list[earlier].period).abs() > list[earlier].period
+    }
+  }
+}
+
 // Hitches start on frames, so their times are only as exact as the `frame_time` before them.
 pub data Timing { judged: Coverage, frame_time: Int }
 
