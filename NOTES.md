@@ -55,7 +55,7 @@
   short or uneven or there are many other hitches. It may miss six beats in a row.
 - If losses or other hitches hide many of a timer's beats, a multiple of its period may be reported.
 - Up to six are found among all the hitches, and six more among each cause's. Periods within 2% of
-  each other are reported as one.
+  each other are reported as one, and so is a multiple that mostly fills in another's missed beats.
 - A hitch is in no rhythm unless its start was seen.
 
 **Slowness and slowdown**

@@ -22,6 +22,8 @@ pub fn Coverage.total(self) -> Int {
   span.earlier + span.end - span.start
 }
 
+pub fn Coverage.has(self, time: Int) -> Bool { @between(time, time + 1) == 1 }
+
 // How much is covered from `from` up to `to`.
 pub fn Coverage.between(self, from: Int, to: Int) -> Int { @before(to) - @before(from) }
 

@@ -88,12 +88,12 @@ pub fn diagnose(play: Play) -> Diagnosis {
   timing = Timing { judged, frame_time: onsets.frame_time(play, with_start) }
 
   // A cause's rhythm may be drowned out among all the hitches, so its own are searched again.
-  (general, off_beat) = rhythms.find(with_start, timing)
-  var all_rhythms = general, unexplained = off_beat, continued = without_start
+  var all_rhythms = List<Rhythm>(), continued = without_start
+  var unexplained = rhythms.find(with_start, timing, edit all_rhythms)
   for overlap in overlaps {
     if not overlap.is_cause { continue }
-    (own, _) = rhythms.find(unexplained.filter(hitch => hitch.is_during(overlap.activity)), timing)
-    all_rhythms.append(own)
+    own = unexplained.filter(hitch => hitch.is_during(overlap.activity))
+    _ = rhythms.find(own, timing, edit all_rhythms)
     unexplained.retain(hitch => not hitch.is_during(overlap.activity))
     continued.retain(hitch => not hitch.is_during(overlap.activity))
   }

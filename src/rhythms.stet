@@ -59,37 +59,82 @@ data Evidence { beat: Beat, echoes: Share, by_chance: Share }
 
 fn Evidence.surprise(self) -> F64 { @echoes.surprise(@by_chance) }
 
-// Returns the rhythms, and the hitches that are in none. No hitch is in two. Every hitch has to
-// start in judged time.
-pub fn find(found: [Hitch], timing: Timing) -> (List<Rhythm>, List<Hitch>) {
-  var rhythms = List<Rhythm>(), rest = copy found
+// Adds the rhythms of these hitches to those that are known, and returns the hitches that are in
+// none. No hitch is in two. Every hitch has to start in judged time.
+pub fn find(found: [Hitch], timing: Timing, edit known: List<Rhythm>) -> List<Hitch> {
+  claim if are_distinct(old known) { are_distinct(known) }
+
+  var rest = copy found
   for _ in 0..max_searches {
     rhythm = strongest(rest, timing) else break
     explained = Set.of(rhythm.hitches.map(hitch => hitch.first))
     rest.retain(hitch => not explained.has(hitch.first))
-    if edit rhythms.first_where(known => rhythm.is_part_of(known, timing)) is some(whole) {
-      whole.hitches.append(rhythm.hitches)
-      whole.hitches.sort_by(hitch => hitch.start)
-    } else {
-      rhythms.push(rhythm)
-    }
+    add(rhythm, timing, edit known)
   }
 
-  (rhythms, rest)
+  rest
 }
 
-// When each beat is a burst, a search takes only some of its hitches, and a later one finds more.
-fn Rhythm.is_part_of(self, known: Rhythm, timing: Timing) -> Bool {
-  beat = timing.beat(known.period, :rough)
-  has_same_period = 50 * (@period - known.period).abs() <= known.period
-  has_same_period
-    or @hitches.all(hitch => hitch_on_beat(known.hitches, beat, hitch.start) is not none)
+// A search may take only some of a rhythm's hitches, and a later one finds more.
+fn add(take rhythm: Rhythm, timing: Timing, edit known: List<Rhythm>) {
+  claim if are_distinct(old known) { are_distinct(known) }
+
+  var whole = rhythm
+  while known.find_where(other => shared_period(other, whole, timing) is not none) is some(at) {
+    other = known.remove(at)
+    period = shared_period(other, whole, timing) else panic("it was just found")
+    both = (other.hitches + whole.hitches).sorted_by(hitch => hitch.start)
+    whole = with_own_period(Rhythm { period, hitches: both }, timing)
+  }
+
+  known.push(whole)
 }
+
+// Returns the period of both, if they're parts of one rhythm.
+fn shared_period(known: Rhythm, later: Rhythm, timing: Timing) -> Int? {
+  claim if result is none { 50 * (later.period - known.period).abs() > known.period }
+
+  if 50 * (later.period - known.period).abs() <= known.period { return known.period }
+
+  // Each beat may be a burst.
+  beat = timing.beat(known.period, :rough)
+  if later.hitches.all(hitch => hitch_on_beat(known.hitches, beat, hitch.start) is not none) {
+    return known.period
+  }
+
+  if later.fills_in(known, timing) { return known.period }
+  if known.fills_in(later, timing) { later.period } else { none }
+}
+
+// Whether it has a multiple of the other's period, and mostly falls on beats that the other missed.
+fn Rhythm.fills_in(self, faster: Rhythm, timing: Timing) -> Bool {
+  multiple = nearest_multiple(@period, faster.period)
+  if 50 * (@period - multiple * faster.period).abs() > @period { return false }
+  tolerance = timing.beat(faster.period, :rough).tolerance()
+  on_missed_beats = @hitches.count(hitch => {
+    distance = distance_to_nearest(faster.hitches, hitch.start)
+    beats = nearest_multiple(distance, faster.period)
+    beats > 0 and (distance - beats * faster.period).abs() <= tolerance
+  })
+
+  2 * on_missed_beats > @hitches.size
+}
+
+fn distance_to_nearest(found: [Hitch], time: Int) -> Int {
+  next = found.partition_point(hitch => hitch.start < time)
+  around = found[max(next - 1, 0)..min(next + 1, found.size)]
+  around.map(hitch => (hitch.start - time).abs()).min() else panic("a rhythm has hitches")
+}
+
+// How many periods come nearest to this time.
+fn nearest_multiple(time: Int, period: Int) -> Int { (time + period / 2) / period }
 
 fn strongest(found: [Hitch], timing: Timing) -> Rhythm? {
   candidates = beats_to_try(found, timing).filter_map(beat => weigh(found, timing.judged, beat))
   for candidate in candidates.sorted_by(evidence => -evidence.surprise()) {
-    if confirm(found, candidate) is some(rhythm) { return fundamental(found, timing, rhythm) }
+    if confirm(found, timing.judged, candidate) is some(rhythm) {
+      return fundamental(found, timing, rhythm)
+    }
   }
 
   none
@@ -177,13 +222,13 @@ fn tuned(found: [Hitch], beat: Beat) -> Beat {
 
 // Hitches that come in pairs have echoes too. In a rhythm, chains account for most of the echoes
 // that chance doesn't.
-fn confirm(found: [Hitch], evidence: Evidence) -> Rhythm? {
+fn confirm(found: [Hitch], judged: Coverage, evidence: Evidence) -> Rhythm? {
   beat = tuned(found, evidence.beat)
   var is_taken = List.filled(found.size, false), members = List<Hitch>(), delays = List<Int>()
   for first in 0..found.size {
     if is_taken[first] { continue }
     chain = follow_chain(found, beat, first, edit is_taken)
-    if chain.keeps_beat() {
+    if chain.keeps_beat(beat, judged) {
       members.append(chain.hitches)
       delays.append(chain.delays)
     }
@@ -199,8 +244,11 @@ fn confirm(found: [Hitch], evidence: Evidence) -> Rhythm? {
 data Chain { hitches: List<Hitch> = [], delays: List<Int> = [] }
 
 // Two rhythms together can touch a third beat now and then, but few of their hitches echo on it.
-fn Chain.keeps_beat(self) -> Bool {
-  @delays.size >= min_echoes_in_chain and 3 * @delays.size >= @hitches.size
+// A hitch whose next beat was lost had no chance to.
+fn Chain.keeps_beat(self, beat: Beat, judged: Coverage) -> Bool {
+  if @delays.size < min_echoes_in_chain { return false }
+  tries = @hitches.count(hitch => judged.has(hitch.start + beat.period))
+  3 * @delays.size >= tries
 }
 
 fn follow_chain(found: [Hitch], beat: Beat, first: Int, edit is_taken: [Bool]) -> Chain {
@@ -237,7 +285,7 @@ fn faster_rhythm(found: [Hitch], timing: Timing, rhythm: Rhythm) -> Rhythm? {
       precision => weigh(found, timing.judged, timing.beat(period, precision))
     )
     best = candidates.max_by(evidence => evidence.surprise()) else continue
-    if confirm(found, best) is some(faster) { return faster }
+    if confirm(found, timing.judged, best) is some(faster) { return faster }
   }
 
   none
@@ -250,8 +298,7 @@ fn with_own_period(take rhythm: Rhythm, timing: Timing) -> Rhythm {
   delays = List
     .filled_by(rhythm.hitches.size - 1, i => rhythm.hitches[i + 1].start - rhythm.hitches[i].start)
     .filter(delay => delay <= longest)
-  usual = median_by_time(delays)
-  multiple = (rhythm.period + usual / 2) / usual
+  multiple = nearest_multiple(rhythm.period, median_by_time(delays))
   if multiple < 2 { return rhythm }
   beat = timing.beat(rhythm.period / multiple, :rough)
   on_beat = delays.filter(delay => (delay - beat.period).abs() <= beat.tolerance())

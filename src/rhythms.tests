@@ -42,7 +42,8 @@ fn all_the_time() -> Coverage {
 
 // Whether the rhythms have just these periods, to within 1%.
 fn has_periods(times: [Int], expected: [Int], judged: Coverage = all_the_time()) -> Bool {
-  (rhythms, _) = find(at_times(times), Timing { judged, frame_time })
+  var rhythms = List<Rhythm>()
+  _ = find(at_times(times), Timing { judged, frame_time }, edit rhythms)
   periods = rhythms.map(rhythm => rhythm.period).sorted()
   periods.size == expected.size
     and every i, period in periods { (period - expected[i] * millisecond).abs() <= period / 100 }
@@ -116,7 +117,8 @@ test "a connection that drops out regularly doesn't give random hitches a rhythm
 test "each hitch is in one rhythm or in the rest" (periods: [u8; 3], noise: u8) {
   times = periods.flat_map(period => each_period(200 + 20 * Int(period), 12))
   found = at_times(times + at_random(noise % 32, 60_000, noise))
-  (rhythms, rest) = find(found, Timing { judged: all_the_time(), frame_time })
+  var rhythms = List<Rhythm>()
+  rest = find(found, Timing { judged: all_the_time(), frame_time }, edit rhythms)
   expect (rhythms.flat_map(rhythm => rhythm.hitches) + rest).sorted_by(hitch => hitch.start)
     == found
 }
