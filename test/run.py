@@ -5,6 +5,7 @@ The test runner sets PROGRAM and PORT.
 """
 import os
 import random
+import select
 import socket
 import subprocess
 import sys
@@ -95,8 +96,24 @@ def check_full_session():
     expect_findings(session, "Verdict: ", "Likely cause: saving", "Rhythm: ")
     print(f"a full session: sent in {sent - began:.1f} s, read in {time.monotonic() - sent:.1f} s")
 
-    assert game.Client(ADDRESS, key).send(game.WITHDRAW) == "saved"
+    check_withdrawal_during_report(session, key)
     assert ask("LIST")[-1].startswith(f"{session} withdrawn 0 ")
+
+
+def check_withdrawal_during_report(session, key):
+    """Work takes no time in a scene, so only a real report is slow enough to be overtaken."""
+    with socket.create_connection(ADDRESS, timeout=120) as connection:
+        replies = connection.makefile()
+        connection.sendall(f"AUTH {TOKEN}\n".encode())
+        assert replies.readline() == "OK\n"
+        connection.sendall(f"REPORT {session}\n".encode())
+        time.sleep(0.1)
+        assert game.Client(ADDRESS, key).send(game.WITHDRAW) == "saved"
+        if select.select([connection], [], [], 0)[0]:
+            print("the report came before the withdrawal was confirmed")
+            return
+        report = [replies.readline() for _ in range(3)]
+        assert report[0] == "OK 2\n" and "withdrew consent" in report[2], report
 
 
 def check_files_are_private():
