@@ -12,7 +12,7 @@ import server/saved_state
 import server/slots
 import server/store
 import ./report
-import ./state { database, Label, SessionId }
+import ./state { database, Label, Session, SessionId }
 import ./wire { key_size, SessionKey }
 
 const max_line_size = 1_024
@@ -130,16 +130,32 @@ fn list_sessions() -> Text {
 }
 
 fn report_on(id: SessionId) -> Text {
-  (found, received) =
-    store.read_state(database.state(), state => (state.session(id), state.frames_of(id)))
-  session = found else fail Refusal.no_such_session
+  // The player may withdraw during the work. So consent is looked up after it, and without consent
+  // the reply is only a heading and a notice.
+  claim before listing(_) {
+    after explain_frames(_) returned _ { session_now(id) called }
+  }
+
+  claim before listing(lines) {
+    lines.size == 2 or last session_now(id) returned some(latest) and latest.consent is :given
+  }
+
+  session = session_now(id) else fail Refusal.no_such_session
+  explained = explain_frames(id)
   lines = match session.consent {
     :awaited => ["The player hasn't consented yet."]
     :withdrawn => ["The player withdrew consent, and the frames were erased."]
-    :given => cores.compute(() => report.explain(received)) else fail Refusal.try_later
+    :given => explained
   }
 
   listing(["Session {id}: {session.label}"] + lines)
+}
+
+fn session_now(id: SessionId) -> Session? { database.state().session(id) }
+
+fn explain_frames(id: SessionId) -> List<Text> {
+  received = store.read_state(database.state(), state => state.frames_of(id))
+  cores.compute(() => report.explain(received)) else fail Refusal.try_later
 }
 
 fn listing(lines: [Text]) -> Text {
