@@ -140,8 +140,8 @@ fn report_on(id: SessionId) -> Text {
     lines.size == 2 or last session_now(id) returned some(latest) and latest.consent is :given
   }
 
-  session = session_now(id) else fail Refusal.no_such_session
   explained = explain_frames(id)
+  session = session_now(id) else fail Refusal.no_such_session
   lines = match session.consent {
     :awaited => ["The player hasn't consented yet."]
     :withdrawn => ["The player withdrew consent, and the frames were erased."]
