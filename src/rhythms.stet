@@ -177,7 +177,7 @@ fn weigh(found: [Hitch], judged: Coverage, beat: Beat) -> Evidence? {
 
     // No other hitch can start before this, and random ones bunch up just after it.
     earliest = hitch.end + max_pause_in_hitch
-    if due - 3 * tolerance < earliest { continue }
+    if due - 2 * tolerance < earliest { continue }
     near_from = skip_to(found, near_from, due - half)
     near_to = skip_to(found, near_to, due + half)
     if near_from == near_to { continue }
