@@ -1,7 +1,22 @@
 # Notes
 
 ## Open questions about the spec
-1. Should the pieces of a hitch that losses cut up count as several hitches? Today they do in the
+1. Should a freeze that couldn't be checked keep the verdict from being "smooth"? Today a 5 s save
+   just before a loading screen, or a hitch in the first 8 frames after each one, gives "smooth".
+   The report could list such frames, but they may really belong to the loading screen.
+2. Should a stall that lost a frame still be found? Today one lost frame hides all of it, though the
+   report says that 100% was checked. The game is then called smooth, or slow if the stall was under
+   30 fps. Finding it would mean guessing at the missing frames.
+3. Should one long spell of judder be enough to name a cause? Today 300 long frames that are close
+   together, all during graphics preparation, are one hitch and "could be coincidence". So are many
+   spells that are longer than the calm between them, if the activity outlasts each by a frame.
+   Counting long frames would name these, and more bystanders too.
+4. Should one long activity be named when it covers a busy scene? Today it is, since hitches are
+   taken to be independent. Asking for two separate occasions would hide a cause that came once.
+5. Should a slowdown count if it takes a third of the session or less, or starts over at each
+   loading screen? Today it doesn't, so a game that sinks from 100 to 33 fps in its first four
+   minutes of twenty is "smooth". Looking at shorter parts would also report heavier scenes.
+6. Should the pieces of a hitch that losses cut up count as several hitches? Today they do in the
    report's figures, so a bad connection can raise the count, though not the total length. They
    count once as evidence of a cause. Counting them as one would hide hitches that were separate.
 
@@ -43,8 +58,7 @@
 - Loading during play can be a cause. A loading screen is a separate marker, and is excluded.
 - An activity is named if it's in two or more hitches, is twice as common or 25 points more common
   there than in smooth play, and would be so by luck less than once in 1,000 times. That's compared
-  both with smooth play as a whole and with stretches of it as long as the hitches. Hitches are
-  taken to be independent, so one long activity that covers a busy scene can be named.
+  both with smooth play as a whole and with stretches of it as long as the hitches.
 - The test for luck counts only hitches whose start was seen. It's repeated with just the smooth
   play that arrived as completely as the play around the activity's hitches did.
 - All of that has to hold twice: with smooth play counted in frames, and measured by how long it
@@ -53,7 +67,8 @@
 **Rhythms**
 - A rhythm has a period of up to 20 minutes and at least four hitches, or more if the period is
   short or uneven or there are many other hitches. It may miss six beats in a row.
-- If losses or other hitches hide many of a timer's beats, a multiple of its period may be reported.
+- One or more multiples of a timer's period may be reported if losses or other hitches hide many of
+  its beats, if it varies by over a tenth, or if each beat is a burst that fills much of the period.
 - Up to six are found among all the hitches, and six more among each cause's. Periods within 2% of
   each other are reported as one, and so is a multiple that mostly fills in another's missed beats.
 - A hitch is in no rhythm unless its start was seen.
@@ -70,12 +85,14 @@
 - The server trusts the game to have asked the player for consent.
 - Frames are kept until the player withdraws or an agent deletes the session.
 - Every agent can read and delete every session. An agent who's silent for 30 minutes is
-  disconnected, and so is a caller who doesn't sign in within 30 seconds.
+  disconnected. A caller has 30 seconds to begin signing in, and any line has 30 more to arrive.
+  A line of over 1,024 bytes closes the connection.
 - A session is one run of a game. After a restart its frames would contradict the earlier ones, so
   open a new session.
 - The server holds 10,000 sessions. Each takes frame numbers below 2,000,000, and times up to 24
   hours. A frame can't take no time. A label has 1 to 200 bytes, and no control characters.
 - Frames that were lost after the last one to arrive aren't counted as missing.
-- Erased frames can't be read from that moment, and leave the server's files within a day.
+- Erased frames can't be read from that moment, even by a report that's under way, and leave the
+  server's files within a day.
 - Two reports are made at once, and another waits for up to a minute. A full session takes a few
   seconds, or half a minute if it has over 100,000 irregular hitches.

@@ -74,7 +74,8 @@ withdrawal until it's answered. Repeating frames is optional. demo/game.py is a 
   stall among all the frames that the game sent. Nor do losses stretch a hitch or join two: from its
   start to its end, the game sent long frames that were consecutive or at most 100 ms apart. They
   can split one, though (NOTES.md).
-- Every frame that's much longer than its own neighbors is in a hitch. That a longer stall is found,
+- Every frame that's much longer than 8 of its neighbors on each side is in a hitch. That says
+  nothing of a frame beside a loading screen or a wide gap (NOTES.md). That a longer stall is found,
   and found whole, is only tested. So are the numbers that define a stall, which the claims share
   with the code.
 - The long frames that are found are grouped by the 100 ms rule. A hitch has the start, the end, the
@@ -94,8 +95,10 @@ withdrawal until it's answered. Repeating frames is optional. demo/game.py is a 
 - Each cause that was found has a "Likely cause" line with its own name and figures, and there are
   no other such lines. Writing seconds and percentages as decimals is only tested.
 - No such line names an activity unless it's in two or more hitches, and its share of the hitches is
-  at least a third higher than its share of smooth play, both by frames and by the clock. That a
-  real cause is found is only tested.
+  at least a third higher than its share of smooth play, both by frames and by the clock. That's of
+  the frames that arrived: that uneven losses don't get a bystander named is only tested. So is that
+  a real cause is found.
+- Of the rhythms that are found, no two have periods within 2% of each other.
 
 **Sessions.** The first three hold after every change to a store that began empty. They take the
 store's library at its word, and data that an earlier build saved isn't checked again.
@@ -107,6 +110,8 @@ store's library at its word, and data that an earlier build saved isn't checked 
   came.
 - A session's count is the number of its stored frames, and reading them gives each once, in order.
   That LIST and REPORT pass these on is only tested.
+- A report's session is looked up after the work on its frames. Unless consent still stands then,
+  the reply is just two lines.
 - No command runs until its connection has given a token that the library accepts, and nothing else
   on a connection reaches the sessions.
 - A game is sent only a status and parts of its own request. If no session has its key, that status
@@ -118,7 +123,7 @@ withdrawal is final; before each batch is stored and each report is made, that i
 order.
 
 **Only tested:** the thresholds in NOTES.md, a stall's limit, that a coincidence isn't named,
-rhythms, gradual slowdown, the report's other lines, reading datagrams correctly, that a key writes
-to its own session, checking a token, that secrets stay out of the log and the files are private,
-that confirmed frames survive a crash, and that erased ones leave a running server's files within a
-day.
+finding rhythms, gradual slowdown, the report's other lines, reading datagrams correctly, that a key
+writes to its own session, checking a token, that secrets stay out of the log and the files are
+private, that confirmed frames survive a crash, and that erased ones leave a running server's files
+within a day.
