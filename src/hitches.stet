@@ -127,6 +127,10 @@ pub fn find(play: Play) -> List<Hitch> {
 
     invariant every done in positions[..index] { is_in_hitch(found, done) }
 
+    // Every long frame so far is before this one, so a hitch that starts or grows here gains one.
+    prove every done in positions[..index] { done < at }
+    prove positions[..index + 1] == positions[..index] + [at]
+
     frame = play.frames[at]
     if edit found.last() is some(hitch) and hitch.goes_on_to(play, frame) {
       hitch.extend_to(play, at)
