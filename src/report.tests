@@ -132,6 +132,74 @@ test "what's found of a stall that lost frames is compared with the play around 
     == "  at 0:00.8 (frame 27): 80.0 ms among frames of 16.0 ms, the worst of 2 in 0.16 s"
 }
 
+fn loading_screen() -> List<Draw> { stretch(50, 100, frames.loading_screen_bit) }
+
+fn unconfirmed_line(figures: Str) -> Text {
+  "Unconfirmed: {figures} beside missing frames, a loading screen or an end of the session."
+}
+
+fn freezing_game(markers: frames.Markers) -> List<Frame> {
+  saving_game(5, stretch(2_000, 16), stretch(1, 5_000, markers) + loading_screen())
+}
+
+test "a freeze just before each loading screen is unconfirmed, and has no cause or rhythm" {
+  lines = explain(freezing_game(Activity.saving.bit))
+  expect lines[0] == "Verdict: no hitches, 5 unconfirmed stalls."
+  expect lines[3..] == [
+    unconfirmed_line("5 stalls (25.00 s in all)"),
+    "  at 0:32.0 (frame 2000): 5000.0 ms among frames of 16.0 ms, during saving",
+    "  at 1:14.0 (frame 4051): 5000.0 ms among frames of 16.0 ms, during saving",
+    "  at 1:56.0 (frame 6102): 5000.0 ms among frames of 16.0 ms, during saving",
+  ]
+}
+
+test "a freeze that's part of a loading screen is nothing" {
+  lines = explain(freezing_game(Activity.saving.bit | frames.loading_screen_bit))
+  expect findings(lines) == ["Verdict: smooth."]
+}
+
+test "a long frame after a loading screen is unconfirmed, until 8 frames lie between them" {
+  between = each(0, 3, 7, 8)
+  lead_in = loading_screen() + stretch(between, 16) + stretch(1, 400, Activity.graphics.bit)
+  lines = findings(explain(saving_game(1, stretch(2_000, 16), lead_in)))
+  if between < 8 {
+    expect lines
+      == ["Verdict: no hitches, 1 unconfirmed stall.", unconfirmed_line("1 stall (0.40 s in all)")]
+  } else {
+    expect lines[0] == "Verdict: 1 hitch (0.40 s in all)."
+    expect not lines.any(line => line.starts_with("Unconfirmed"))
+  }
+}
+
+test "a freeze at either end of a session is unconfirmed" {
+  drawn = with_durations(each(steady(2_000, 16) + [30_000], steady(1, 30_000) + steady(2_000, 16)))
+  expect findings(explain(drawn))
+    == ["Verdict: no hitches, 1 unconfirmed stall.", unconfirmed_line("1 stall (30.00 s in all)")]
+}
+
+test "a stall that lost a frame is two unconfirmed ones, until that frame arrives" {
+  drawn = saving_game(1, stretch(2_000, 7), stretch(100, 30, Activity.saving.bit))
+  lines = explain(drawn.filter(frame => frame.number != 2_050))
+  expect lines[0] == "Verdict: no hitches, 2 unconfirmed stalls."
+  expect lines[3..] == [
+    unconfirmed_line("2 stalls (2.97 s in all)"),
+    "  at 0:14.0 (frame 2000): 30.0 ms among frames of 7.0 ms, the worst of 50 in 1.50 s, during saving",
+    "  at 0:15.5 (frame 2051): 30.0 ms among frames of 7.0 ms, the worst of 49 in 1.47 s, during saving",
+  ]
+
+  expect explain(drawn)[0] == "Verdict: 1 hitch (3.00 s in all)."
+  expect not text_of(drawn).contains("Unconfirmed")
+}
+
+test "slow play is no stall, at the end of a session or beside missing frames" {
+  drawn = each(
+    with_durations(steady(1_000, 16) + steady(200, 50)),
+    with_durations(steady(2_000, 50)).filter(frame => not (500 <= frame.number <= 529)),
+  )
+  expect explain(drawn)[0] == "Verdict: slowness, no hitches."
+  expect not text_of(drawn).contains("Unconfirmed")
+}
+
 test "a steady low frame rate is slowness with no hitches" {
   expect text_of(with_durations(steady(1_000, 50))) == """
     Verdict: slowness, no hitches.
