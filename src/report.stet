@@ -48,6 +48,9 @@ pub fn explain(received: [Frame]) -> List<Text> {
       or result[0] == "Verdict: slowness, gradual slowdown, no hitches."
   }
 
+  // **A stall that could be seen from only one side.** The game isn't called smooth.
+  claim if stalls.has_cut_off_stall(played) { result[0] != "Verdict: smooth." }
+
   // **Loading screens.** All but one line follow from the Play alone, which has none of their
   // frames.
   spec of_play = describe(Play(received))

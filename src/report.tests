@@ -191,6 +191,26 @@ test "a stall that lost a frame is two unconfirmed ones, until that frame arrive
   expect not text_of(drawn).contains("Unconfirmed")
 }
 
+test "any stall that's cut off on one side is shown, and compared with the other" (seed: u32) {
+  var rng = random.new(seed)
+  for _ in 0..10 {
+    (usual, count) = (rng.between(4, 33), rng.between(1, [3, 80][rng.below(2)]))
+    long = 3 * usual + rng.between(10, [20, 5_000][rng.below(2)])
+    var draws = stretch(11_000 / usual, usual) + stretch(count, long) + stretch(rng.below(8), usual)
+    if rng.chance(0.7) {
+      draws.append(loading_screen() + stretch(100, rng.between(4, 33)))
+    }
+
+    if rng.chance(0.5) { draws.reverse() }
+    is_screen_lost = rng.chance(0.5)
+    lines =
+      explain(with_draws(draws).filter(frame => not (is_screen_lost and frame.is_loading_screen())))
+    expect lines[0] != "Verdict: smooth."
+    expect lines[3] == unconfirmed_line("1 stall ({seconds(count * long * millisecond)} in all)")
+    expect lines[4].contains(": {long}.0 ms among frames of {usual}.0 ms")
+  }
+}
+
 test "slow play is no stall, at the end of a session or beside missing frames" {
   drawn = each(
     with_durations(steady(1_000, 16) + steady(200, 50)),

@@ -15,7 +15,9 @@ pub const quorum = 8
 const max_stall_time = 8 * second
 const max_stall_frames = 80
 
-type Side = before | after
+pub type Side = before | after
+
+pub fn Side.opposite(self) -> Side { if self is :before { :after } else { :before } }
 
 // How many frames `other` is from `edge`, toward this side.
 fn Side.distance(self, edge: Frame, other: Frame) -> Int {
@@ -125,6 +127,37 @@ pub spec fn is_long_among(list: [Frame], frame: Frame) -> Bool {
 pub spec fn is_spike_among(list: [Frame], frame: Frame) -> Bool {
   has_quorum(list, Edge { side: :before, frame, shortest: frame })
     and has_quorum(list, Edge { side: :after, frame, shortest: frame })
+}
+
+// Whether fewer than 8 frames lie between this position and a gap or an end, on this side.
+pub spec fn has_gap_within_8(list: [Frame], at: Int, side: Side) -> Bool {
+  eighth = if side is :before { at - 8 } else { at + 8 }
+  0 <= at < list.size
+    and not (0 <= eighth < list.size and list[eighth].number - list[at].number == eighth - at)
+}
+
+// Whether these positions hold consecutive frames that each dwarf enough of the neighbors on one
+// side, with a gap close by on the other. With up to 64 of them, that's within a stall's limit.
+pub spec fn is_cut_off(list: [Frame], first: Int, last: Int, seen: Side) -> Bool {
+  0 <= first <= last < list.size
+    and last - first < 64
+    and list[last].number - list[first].number == last - first
+    and has_gap_within_8(list, if seen is :before { last } else { first }, seen.opposite())
+    and every at in first..last + 1 {
+      has_quorum(list, Edge {
+        side: seen,
+        frame: list[if seen is :before { first } else { last }],
+        shortest: list[at],
+      })
+    }
+}
+
+pub spec fn has_cut_off_stall(list: [Frame]) -> Bool {
+  any first in 0..list.size {
+    any last in first..list.size {
+      is_cut_off(list, first, last, :before) or is_cut_off(list, first, last, :after)
+    }
+  }
 }
 
 pub spec fn is_steady(list: [Frame]) -> Bool {
