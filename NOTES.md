@@ -1,35 +1,21 @@
 # Notes
 
 ## Open questions about the spec
-1. Should a freeze that couldn't be checked keep the verdict from being "smooth"? Today a 5 s save
-   just before a loading screen, or a hitch in the first 8 frames after each one, gives "smooth".
-   The report could list such frames, but they may really belong to the loading screen.
-2. Should a stall that lost a frame still be found? Today one lost frame hides all of it, though the
-   report says that 100% was checked. The game is then called smooth, or slow if the stall was under
-   30 fps. Finding it would mean guessing at the missing frames.
-3. Should one long spell of judder be enough to name a cause? Today 300 long frames that are close
-   together, all during graphics preparation, are one hitch and "could be coincidence". So are many
-   spells that are longer than the calm between them, if the activity outlasts each by a frame.
-   Counting long frames would name these, and more bystanders too.
-4. Should one long activity be named when it covers a busy scene? Today it is, since hitches are
-   taken to be independent. Asking for two separate occasions would hide a cause that came once.
-5. Should a slowdown count if it takes a third of the session or less, or starts over at each
+1. Should a slowdown count if it takes a third of the session or less, or starts over at each
    loading screen? Today it doesn't, so a game that sinks from 100 to 33 fps in its first four
    minutes of twenty is "smooth". Looking at shorter parts would also report heavier scenes.
-6. Should the pieces of a hitch that losses cut up count as several hitches? Today they do in the
-   report's figures, so a bad connection can raise the count, though not the total length. They
-   count once as evidence of a cause. Counting them as one would hide hitches that were separate.
 
 ## Rules that must always hold
 1. A bad connection is never blamed on my game: lost datagrams and loading screens can hide a stall,
    but never make a frame count as long.
 2. Nothing that happens on a loading screen counts against the game.
-3. If my game is steadily slow, I'm told that it's slow, and not that it hitches.
+3. If my game is steadily slow, I'm told that it's slow, and not that it hitches or stalls.
 4. An activity that's just as common in my smooth play, by the clock or by frames, is never named as
    a cause.
 5. Nothing of my play is kept before I consent, or after I withdraw.
 6. A frame counts once, however often and in whatever order it arrives.
 7. Only a support agent can read about my session.
+8. If a stall of mine could be seen from only one side, my game isn't called smooth.
 
 ## Other rules
 **Hitches**
@@ -38,7 +24,7 @@
   and loading screens count as neither. A frame is long if it's in a stall.
 - The 8 frames on each side of a wide gap or a loading screen, and at each end of a session,
   aren't checked. The report says how much of the play was. A stall that one of those cuts into may
-  be missed, or only partly found.
+  be unconfirmed, or only partly found. A part with such a gap on both sides may be missed.
 - Stalls that are close together don't hide each other. If the frame next to a run is that much
   shorter, then 8 such frames in a row further off will do for that side, with none missing between.
 - README.md gives a stall's limit. It's measured between the nearest of those shorter frames on each
@@ -50,9 +36,20 @@
 - Missing frames or a loading screen can hide a hitch's start, or cut it into pieces. After such a
   gap, a start counts as seen only if over 100 ms of calm play arrived just before it, or over
   200 ms with no gap in it longer than 100 ms.
+- Each of those pieces is a hitch in the report's figures, so a bad connection can raise their count,
+  though not their total length.
 - A moment compares its hitch with the median of the 8 frames on each side. If those aren't much
   shorter, it uses the nearest 8 on each side that are.
-- With no findings and under 10 s of checked play, the verdict is "too little play to judge".
+- With under 10 s of checked play, and no findings other than unconfirmed stalls, the verdict is
+  "too little play to judge".
+
+**Unconfirmed stalls**
+- Runs that overlap or touch are one, but two with a gap between them are two. Their frames still
+  count as smooth play, so a long one can be reported as slowness too.
+- The start or the end of a lasting drop is one, if a gap falls within a stall's limit of it.
+- The worst is the one with the longest frame. Its moment counts all of its frames, and compares it
+  with the median of the 8 frames on the side that passed, or else of the nearest 8 that are much
+  shorter. If it's made of several runs, that's the side of the one with the most frames.
 
 **Causes**
 - Loading during play can be a cause. A loading screen is a separate marker, and is excluded.
@@ -63,6 +60,9 @@
   play that arrived as completely as the play around the activity's hitches did.
 - All of that has to hold twice: with smooth play counted in frames, and measured by how long it
   lasts. The report gives the share of the time.
+- One long spell of judder is one hitch, so it names no cause. Nor do many spells that are longer
+  than the calm between them, if the activity outlasts each by a frame.
+- Hitches are taken to be independent, so one long activity that covers a busy scene is named.
 
 **Rhythms**
 - A rhythm has a period of up to 20 minutes and at least four hitches, or more if the period is

@@ -8,6 +8,11 @@ A hitch is one or more stalls: runs of frames that are each much longer than the
 and the play after it. **A stall lasts for up to 8 s, or for up to 80 frames however long they take.**
 A drop that's over both limits is a change of frame rate, and no hitch.
 
+An *unconfirmed stall* is a run outside all hitches that passes that test on one side. On the other,
+fewer than 8 frames lie between it and a missing frame, a loading screen or an end of the session,
+and the limit is measured to its own end. The report shows these, and doesn't call the game smooth.
+They aren't hitches, and are no evidence of a cause or a rhythm.
+
 ## Try it
 Build it with `stet build`, and start it in bash:
 
@@ -88,10 +93,14 @@ withdrawal until it's answered. Repeating frames is optional. demo/game.py is a 
   report follows from the play alone, except the one that counts what was left out.
 - The verdict gives the number of hitches that were found and their total length, and says slowness
   or gradual slowdown just if that was found. It's "smooth" just if nothing was found in 10 s or
-  more of checked play. Measuring the checked play is only tested.
-- If no frame of play takes over twice as long as another, there are no hitches. If there are also
-  20 or more, and all take over 34 ms, the verdict is slowness with no hitches. If no smooth frame
-  takes over 34 ms, there's no slowness.
+  more of checked play, and counts the unconfirmed stalls if only they were. Measuring the checked
+  play is only tested.
+- The verdict isn't "smooth" if up to 64 consecutive frames are each much longer than 8 of the 16
+  on one side of them, with a gap or an end within 8 frames on the other. The rest of the rule for
+  unconfirmed stalls is only tested, against a slow model.
+- If no frame of play takes over twice as long as another, there are no hitches and no unconfirmed
+  stalls. If there are also 20 or more, and all take over 34 ms, the verdict is slowness with no
+  hitches. If no smooth frame takes over 34 ms, there's no slowness.
 - Each cause that was found has a "Likely cause" line with its own name and figures, and there are
   no other such lines. Writing seconds and percentages as decimals is only tested.
 - No such line names an activity unless it's in two or more hitches, and its share of the hitches is

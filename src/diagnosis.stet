@@ -7,6 +7,7 @@ import ./pace { Part, Spell }
 import ./play { Play }
 import ./rhythms { Rhythm, Timing }
 import ./stalls
+import ./unconfirmed { UnconfirmedStall }
 
 // `unexplained` has the hitches that have neither a cause nor a rhythm.
 pub data Diagnosis {
@@ -15,6 +16,7 @@ pub data Diagnosis {
   overlaps: List<Overlap>,
   rhythms: List<Rhythm>,
   unexplained: List<Hitch>,
+  unconfirmed: List<UnconfirmedStall>,
   slow_spells: List<Spell>,
   slowdown: List<Part>?,
 }
@@ -39,6 +41,13 @@ pub fn diagnose(play: Play) -> Diagnosis {
   spec is_slow = play.frames.size >= 20 and every frame in play.frames { frame.duration > 34_000 }
   claim if is_slow and stalls.is_steady(play.frames) {
     result.hitches.is_empty() and not result.slow_spells.is_empty()
+  }
+
+  claim if stalls.is_steady(play.frames) { result.unconfirmed.is_empty() }
+
+  // **A stall that could be seen from only one side** isn't passed over.
+  claim if stalls.has_cut_off_stall(play.frames) {
+    not (result.hitches.is_empty() and result.unconfirmed.is_empty())
   }
 
   // Only smooth play can be slow.
@@ -104,6 +113,7 @@ pub fn diagnose(play: Play) -> Diagnosis {
     overlaps,
     rhythms: all_rhythms,
     unexplained: (unexplained + continued).sorted_by(hitch => hitch.first),
+    unconfirmed: unconfirmed.find(play, found),
     slow_spells: pace.slow_spells(smooth),
     slowdown: pace.slowdown(smooth),
   }

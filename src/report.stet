@@ -8,6 +8,7 @@ import ./pace { Part, Spell }
 import ./play { Play }
 import ./rhythms { Rhythm }
 import ./stalls
+import ./unconfirmed { UnconfirmedStall }
 
 const moments_per_finding = 3
 
@@ -112,6 +113,10 @@ fn describe_the_rest(play: Play, found: Diagnosis, causes: [Overlap]) -> List<Te
     lines.append(worst_moments(play, found.unexplained))
   }
 
+  if not found.unconfirmed.is_empty() {
+    lines.append(describe_unconfirmed(play, found.unconfirmed))
+  }
+
   if not found.slow_spells.is_empty() { lines.append(describe_slowness(found.slow_spells)) }
   if found.slowdown is some(parts) { lines.append(describe_slowdown(parts)) }
   for overlap in found.overlaps {
@@ -141,10 +146,14 @@ fn verdict(found: Diagnosis) -> Text {
       (true, true) => "slowness, gradual slowdown, no hitches"
       (true, false) => "slowness, no hitches"
       (false, true) => "gradual slowdown, no hitches"
-      (false, false) => if found.judged_time >= 10_000_000 {
+      (false, false) => if found.judged_time < 10_000_000 {
+        "too little play to judge"
+      } else if found.unconfirmed.is_empty() {
         "smooth"
       } else {
-        "too little play to judge"
+        "no hitches, "
+          + decimal_with_commas(found.unconfirmed.size)
+          + if found.unconfirmed.size == 1 { " unconfirmed stall" } else { " unconfirmed stalls" }
       }
     }
   }
@@ -169,7 +178,9 @@ fn verdict(found: Diagnosis) -> Text {
   }
 
   if not troubles.is_empty() { return "{troubles.join(", ")}, no hitches" }
-  if found.judged_time < min_time_for_all_clear { "too little play to judge" } else { "smooth" }
+  if found.judged_time < min_time_for_all_clear { return "too little play to judge" }
+  if found.unconfirmed.is_empty() { return "smooth" }
+  "no hitches, {found.unconfirmed.size.with_noun("unconfirmed stall", "unconfirmed stalls")}"
 }
 
 fn describe_play(play: Play, found: Diagnosis) -> List<Text> {
@@ -248,6 +259,16 @@ fn describe_rhythm(play: Play, rhythm: Rhythm, causes: [Overlap]) -> List<Text> 
   ["{line}."] + rhythm.hitches.first_items(moments_per_finding).map(hitch => moment(play, hitch))
 }
 
+fn describe_unconfirmed(play: Play, found: [UnconfirmedStall]) -> List<Text> {
+  claim name_no_cause(result)
+
+  time = found.sum(stall => stall.frames(play).sum(frame => frame.duration))
+  figures = "{found.size.with_noun("stall", "stalls")} ({seconds(time)} in all)"
+  worst_first = found.sorted_by(stall => -stall.worst(play).duration)
+  ["Unconfirmed: {figures} beside missing frames, a loading screen or an end of the session."]
+    + worst_first.first_items(moments_per_finding).map(stall => unconfirmed_moment(play, stall))
+}
+
 fn describe_slowness(spells: [Spell]) -> List<Text> {
   claim name_no_cause(result)
 
@@ -282,14 +303,32 @@ fn worst_moments(play: Play, found: [Hitch]) -> List<Text> {
 fn moment(play: Play, hitch: Hitch) -> Text {
   claim result.starts_with("  ")
 
-  worst = play.frames[hitch.worst]
-  usual = milliseconds(hitch.usual_duration(play))
+  moment_of(
+    play.frames[hitch.first..hitch.last + 1],
+    play.frames[hitch.worst],
+    hitch.long_frames,
+    hitch.usual_duration(play),
+  )
+}
+
+fn unconfirmed_moment(play: Play, stall: UnconfirmedStall) -> Text {
+  claim result.starts_with("  ")
+
+  own = stall.frames(play)
+  moment_of(own, stall.worst(play), own.size, stall.usual_duration(play))
+}
+
+// `worst` is the worst of `count` frames, which are among the moment's `own`.
+fn moment_of(own: [Frame], worst: Frame, count: Int, usual_duration: Int) -> Text {
+  claim result.starts_with("  ")
+
+  usual = milliseconds(usual_duration)
   var line = "  {place(worst)}: {milliseconds(worst.duration)} among frames of {usual}"
-  if hitch.long_frames > 1 {
-    line.add(", the worst of {hitch.long_frames} in {seconds(hitch.length)}")
+  if count > 1 {
+    line.add(", the worst of {count} in {seconds(own.sum(frame => frame.duration))}")
   }
 
-  activities = Activity.all.filter(activity => hitch.is_during(activity))
+  activities = Activity.all.filter(activity => own.any(frame => frame.is_during(activity)))
   if not activities.is_empty() {
     line.add(", during {activities.map(activity => activity.title).join(" and ")}")
   }

@@ -211,6 +211,21 @@ test "any stall that's cut off on one side is shown, and compared with the other
   }
 }
 
+test "unconfirmed stalls come after the unexplained hitches, worst first, and change no verdict" {
+  var draws = stretch(100, 16) + stretch(1, 60) + stretch(100, 16) + stretch(400, 35)
+  for ms in [200, 500, 300, 400] {
+    draws.append(stretch(99, 16) + stretch(1, ms) + loading_screen())
+  }
+
+  lines = explain(with_draws(draws))
+  expect lines[0] == "Verdict: 1 hitch (0.06 s in all), slowness."
+  expect lines[3].starts_with("Unexplained: 1 hitch ") and lines[9].starts_with("Slowness: ")
+  expect lines[5] == unconfirmed_line("4 stalls (1.40 s in all)")
+  for i, ms in [500, 400, 300] { expect lines[6 + i].contains(": {ms}.0 ms among") }
+  expect findings(explain(with_durations(steady(100, 16) + [400])))
+    == ["Verdict: too little play to judge.", unconfirmed_line("1 stall (0.40 s in all)")]
+}
+
 test "slow play is no stall, at the end of a session or beside missing frames" {
   drawn = each(
     with_durations(steady(1_000, 16) + steady(200, 50)),

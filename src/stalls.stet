@@ -17,7 +17,9 @@ const max_stall_frames = 80
 
 pub type Side = before | after
 
-pub fn Side.opposite(self) -> Side { if self is :before { :after } else { :before } }
+pub fn Side.opposite(self) -> Side {
+  if self is :before { :after } else { :before }
+}
 
 // How many frames `other` is from `edge`, toward this side.
 fn Side.distance(self, edge: Frame, other: Frame) -> Int {
@@ -27,7 +29,7 @@ fn Side.distance(self, edge: Frame, other: Frame) -> Int {
   }
 }
 
-fn Side.moved(self, at: Int, steps: Int) -> Int {
+pub fn Side.moved(self, at: Int, steps: Int) -> Int {
   match self {
     :before => at - steps
     :after => at + steps
@@ -52,6 +54,16 @@ fn Edge.dwarfs_neighbor(self, other: Frame) -> Bool {
 fn is_brief(play_before: Frame, play_after: Frame) -> Bool {
   play_after.number - play_before.number - 1 <= max_stall_frames
     or play_after.start - play_before.end() <= max_stall_time
+}
+
+// The same, for a run with play on this side alone. It's measured from there to the run's far end.
+pub fn Side.is_brief_from(self, nearest: Frame, far_end: Frame) -> Bool {
+  time = match self {
+    :before => far_end.end() - nearest.end()
+    :after => nearest.start - far_end.start
+  }
+
+  @distance(far_end, nearest) <= max_stall_frames or time <= max_stall_time
 }
 
 // Whether a stall could reach from the edge as far as `other`.
@@ -141,10 +153,9 @@ pub spec fn has_gap_within_8(list: [Frame], at: Int, side: Side) -> Bool {
 pub spec fn is_cut_off(list: [Frame], first: Int, last: Int, seen: Side) -> Bool {
   0 <= first <= last < list.size
     and last - first < 64
-    and list[last].number - list[first].number == last - first
     and has_gap_within_8(list, if seen is :before { last } else { first }, seen.opposite())
     and every at in first..last + 1 {
-      has_quorum(list, Edge {
+      list[at].number - list[first].number == at - first and has_quorum(list, Edge {
         side: seen,
         frame: list[if seen is :before { first } else { last }],
         shortest: list[at],
@@ -169,7 +180,7 @@ pub spec fn is_steady(list: [Frame]) -> Bool {
 // ## The search
 
 // Returns the nearest frame that's dwarfed, if there's enough such play beyond the edge at `at`.
-fn play_beyond(play: Play, at: Size, side: Side, shortest: Frame) -> Frame? {
+pub fn play_beyond(play: Play, at: Size, side: Side, shortest: Frame) -> Frame? {
   require at < play.frames.size
 
   spec this_edge = Edge { side, frame: play.frames[at], shortest }

@@ -1,12 +1,18 @@
 import random
 import ./games { steady, with_durations, with_losses }
+import ./hitches
+import ./unconfirmed
 
-// A slow model of the rule in NOTES.md. It tries every run, in a list that's indexed by number.
-fn model_long_numbers(received: [Frame], sent_count: Int) -> List<Int> {
-  timeline = List.filled_by(
+fn by_number(received: [Frame], sent_count: Int) -> List<Frame?> {
+  List.filled_by(
     sent_count,
     n => received.find_where(frame => frame.number == n).map(at => received[at]),
   )
+}
+
+// A slow model of the rule in NOTES.md. It tries every run, in a list that's indexed by number.
+fn model_long_numbers(received: [Frame], sent_count: Int) -> List<Int> {
+  timeline = by_number(received, sent_count)
   var is_long = List.filled(sent_count, false)
   for first in 0..sent_count {
     var shortest: Int = frames.max_time
@@ -40,15 +46,65 @@ fn model_play(outward: [Frame?], shortest: Int) -> Frame? {
   none
 }
 
-test "the search agrees with a slow model, with and without losses" (seed: u32) {
-  var rng = random.new(seed), durations = List<Int>()
+fn uneven_game(edit rng: random.Rng) -> List<Frame> {
+  var durations = List<Int>()
   while durations.size < 120 {
     count = rng.between(1, [3, 12, 50][rng.below(3)])
     durations.append(steady(count, [16, 16, 16, 30, 45, 130, 130, 400][rng.below(8)]))
   }
 
-  sent = with_durations(durations)
+  with_durations(durations)
+}
+
+test "the search agrees with a slow model, with and without losses" (seed: u32) {
+  var rng = random.new(seed)
+  sent = uneven_game(edit rng)
   play = Play(with_losses(sent, rng.between(1, 9), [0.0, 0.1][rng.below(2)], seed))
   expect long_frames(play).map(at => Int(play.frames[at].number))
     == model_long_numbers(play.frames, sent.size)
+}
+
+// A slow model of unconfirmed stalls. It returns the first and last number of each.
+fn model_unconfirmed(play: Play, sent_count: Int) -> List<(Int, Int)> {
+  timeline = by_number(play.frames, sent_count)
+  found = hitches.find(play)
+  var is_unconfirmed = List.filled(sent_count, false)
+  for first in 0..sent_count {
+    start = (timeline[first] else continue).start
+    var shortest: Int = frames.max_time
+    for last in first..sent_count {
+      frame = timeline[last] else break
+      if found.any(hitch => hitch.start <= frame.start < hitch.end) { break }
+      shortest = min(shortest, frame.duration)
+      (earlier, later) = (timeline[..first].reversed(), timeline[last + 1..])
+      passes_before = model_play(earlier, shortest) is some(before)
+        and (last - before.number <= 80 or frame.end() - before.end() <= 8_000_000)
+      passes_after = model_play(later, shortest) is some(after)
+        and (after.number - first <= 80 or after.start - start <= 8_000_000)
+      if (passes_before and model_is_cut_off(later))
+          or (passes_after and model_is_cut_off(earlier)) {
+        for number in first..=last { is_unconfirmed[number] = true }
+      }
+    }
+  }
+
+  numbers = List.filled_by(sent_count, number => number)
+  numbers.chunks_by(number => is_unconfirmed[number]).filter_map(run => {
+    if is_unconfirmed[run[0]] { (run[0], run[run.size - 1]) } else { none }
+  })
+}
+
+fn model_is_cut_off(outward: [Frame?]) -> Bool {
+  outward.first_items(8).count(slot => slot is not none) < 8
+}
+
+test "the search for unconfirmed stalls agrees with a slow model" (seed: u32) {
+  var rng = random.new(seed)
+  sent = uneven_game(edit rng)
+  play = Play(with_losses(sent, rng.between(1, 9), [0.0, 0.1, 0.3][rng.below(3)], seed))
+  found = unconfirmed.find(play, hitches.find(play))
+  expect found.map(
+    stall => (Int(play.frames[stall.first].number), Int(play.frames[stall.last].number))
+  ) == model_unconfirmed(play, sent.size)
+  expect found.all(stall => 2 * stall.worst(play).duration >= 5 * stall.usual_duration(play))
 }
