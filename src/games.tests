@@ -47,6 +47,34 @@ pub fn simulated(length: Int, draw: fn(Int) -> Draw) -> List<Frame> {
   drawn
 }
 
+// Plays on for this long. `duration` is given the time from here to each frame's start.
+pub fn play_on(edit drawn: List<Frame>, length: Int, duration: fn(Int) -> Int) {
+  origin = drawn.last()?.end() else 0
+  var at = 0
+  while at < length {
+    frame = Frame { number: drawn.size, start: origin + at, duration: duration(at) }
+    drawn.push(frame)
+    at += frame.duration
+  }
+}
+
+pub fn timed(length: Int, duration: fn(Int) -> Int) -> List<Frame> {
+  var drawn = List<Frame>()
+  play_on(edit drawn, length, duration)
+  drawn
+}
+
+pub fn add_loading_screen(edit drawn: List<Frame>) {
+  from = drawn.size
+  play_on(edit drawn, 5 * second, _ => 100_000)
+  for edit frame in drawn[from..] { frame.markers = frames.loading_screen_bit }
+}
+
+// Grows evenly from 0 to `height`, as `at` goes from `from` to `to`.
+pub fn ramp(at: Int, from: Int, to: Int, height: Int) -> Int {
+  height * (at.clamp(from, to) - from) / (to - from)
+}
+
 // It has this many long frames, each of which starts as soon as it can after a timer's tick.
 pub fn with_timer(period: Int, count: Int, usual_ms: Int) -> List<Frame> {
   var ticks = 0

@@ -1,5 +1,5 @@
 import random
-import ./games { Draw, repeated, steady, stretch, with_draws, with_durations }
+import ./games { Draw, ramp, repeated, steady, stretch, timed, with_draws, with_durations }
 
 fn text_of(received: [Frame]) -> Text { explain(received).join("\n") }
 
@@ -365,6 +365,38 @@ test "a game that sinks from 143 to 30 frames a second in its second half isn't 
   half = 600 * second
   drawn = games.simulated(2 * half, at => Draw { ms: 7 + 26 * max(at - half, 0) / half })
   expect explain(drawn)[0] == "Verdict: gradual slowdown, no hitches."
+}
+
+// Whether the only finding is a slowdown, from at least `from` frames a second to at most `to`.
+fn only_sinks(drawn: [Frame], from: F64, to: F64) -> Bool {
+  lines = explain(drawn)
+  if lines[0] != "Verdict: gradual slowdown, no hitches." { return false }
+  rates = lines[3].words().filter_map(word => word.to_float())
+  lines.size == 7 and rates[0] >= from and rates[1] <= to
+}
+
+test "a game that sinks within a few minutes has a slowdown, wherever they fall" {
+  (from, to) = each((0, 240), (500, 620), (1_080, 1_200))
+  drawn = timed(1_200 * second, at => 10_000 + ramp(at, from * second, to * second, 20_000))
+  expect only_sinks(drawn, 75.0, 40.0)
+}
+
+test "so has one that sinks over again in each level" {
+  var drawn = List<Frame>()
+  for level in 0..3 {
+    if level > 0 { games.add_loading_screen(edit drawn) }
+    games.play_on(edit drawn, 300 * second, at => 14_000 + ramp(at, 0, 300 * second, 16_000))
+  }
+
+  expect only_sinks(drawn, 60.0, 40.0)
+}
+
+test "a sudden step is no slowdown, and nor is a heavier scene that the game recovers from" {
+  stepped = timed(1_200 * second, at => if at < 240 * second { 10_000 } else { 30_000 })
+  expect explain(stepped)[0] == "Verdict: smooth."
+  peaked =
+    timed(1_200 * second, at => 30_000 - ramp((at - 600 * second).abs(), 0, 120 * second, 20_000))
+  expect explain(peaked)[0] == "Verdict: smooth."
 }
 
 test "a game is only called smooth if enough of it could be checked" {
