@@ -1,6 +1,6 @@
 import random
 import ./frames { millisecond, second }
-import ./games { Draw, simulated, steady, with_durations, with_losses }
+import ./games { Draw, play_on, ramp, simulated, steady, with_durations, with_losses }
 
 fn named(diagnosis: Diagnosis) -> List<Activity> {
   diagnosis.overlaps.filter(overlap => overlap.is_cause).map(overlap => overlap.activity)
@@ -221,4 +221,52 @@ test "any drop of 10 s and 100 frames is no hitch, whichever of its frames are l
     expect diagnose(Play(sent[..from] + sent[to..])).hitches.is_empty()
     expect diagnose(Play(with_losses(sent, rng.between(1, 30), 0.3, from))).hitches.is_empty()
   }
+}
+
+// Makes a frame up to a tenth longer or shorter, and now and then a hitch.
+fn roughly(edit rng: random.Rng, duration: Int) -> Int {
+  if rng.below(500) == 0 { 5 * duration } else { duration * rng.between(90, 110) / 100 }
+}
+
+test "a steady rise by half in two minutes or more is a slowdown, if it lasts out its level" (
+  seed: u32,
+) {
+  var rng = random.new(seed), drawn = List<Frame>()
+  usual = rng.between(20, 100) * millisecond
+  rise = usual / 2 + [0, rng.below(3 * usual)][rng.below(2)]
+  from = [0, rng.below(600 * second)][rng.below(2)]
+  to = from + 120 * second + [0, rng.below(600 * second)][rng.below(2)]
+  length = to + [0, rng.below(600 * second)][rng.below(2)]
+  own_level = rng.below(3)
+  for level in 0..3 {
+    if level > 0 { games.add_loading_screen(edit drawn) }
+    if level == own_level {
+      play_on(edit drawn, length, at => roughly(edit rng, usual + ramp(at, from, to, rise)))
+    } else {
+      other = rng.between(usual, 3 * usual)
+      play_on(edit drawn, rng.below(300 * second), _ => roughly(edit rng, other))
+    }
+  }
+
+  arrived = with_losses(drawn, 20, [0.0, 0.1][rng.below(2)], seed)
+  expect diagnose(Play(arrived)).slowdown is not none
+}
+
+test "a step and a heavier scene that passes are no slowdown, whatever is lost" (seed: u32) {
+  var rng = random.new(seed)
+  (usual, length) = (rng.between(30, 100) * millisecond, 1_800 * second)
+  (step_at, step) = (rng.below(length), [0, rng.between(usual, 3 * usual)][rng.below(2)])
+
+  // The scene is well clear of the step, and ends either at once or gradually.
+  from = rng.below(100 * second) + if step_at < length / 2 { 1_200 * second } else { 0 }
+  (peak, height) = (from + rng.between(1, 180) * second, rng.below(3 * usual))
+  easing = peak + rng.below(60 * second)
+  end = easing + [1, rng.between(1, 180 * second)][rng.below(2)]
+  drawn = games.timed(length, at => {
+    scene = ramp(at, from, peak, height) - ramp(at, easing, end, height)
+    roughly(edit rng, usual + scene + if at < step_at { 0 } else { step })
+  })
+
+  arrived = with_losses(drawn, 50, [0.0, 0.2][rng.below(2)], seed)
+  expect diagnose(Play(arrived)).slowdown is none
 }
