@@ -1,9 +1,9 @@
 # Notes
 
 ## Open questions about the spec
-1. Should a slowdown count if it takes a third of the session or less, or starts over at each
-   loading screen? Today it doesn't, so a game that sinks from 100 to 33 fps in its first four
-   minutes of twenty is "smooth". Looking at shorter parts would also report heavier scenes.
+1. Should a gap in the frames end a level, as a loading screen does? Today it doesn't, so if all of
+   a loading screen is lost, the quick play after it looks like a recovery and hides that level's
+   slowdown. Otherwise a lost datagram could turn a heavier scene into a slowdown.
 
 ## Rules that must always hold
 1. A bad connection is never blamed on my game: lost datagrams and loading screens can hide a stall,
@@ -77,9 +77,13 @@
 - Slow means under 30 frames a second, so a game that's locked to 30 isn't slow. Smooth frames are
   judged in blocks of 20, and the last 20 are a block too. One is slow if it averages over 34 ms
   without its longest two. Fewer than 20 in all are judged only if they last 10 s.
-- A gradual slowdown needs a minute of smooth play. Over eight parts, equal either in frames or in
-  time, frames have to get a fifth longer, never recover by more than a fifth of the rise, and make
-  a quarter of the rise outside the two largest steps. A part needs 20 frames.
+- A gradual slowdown of the whole session is looked for first, and needs a minute of smooth play.
+  Over eight parts, equal either in frames or in time, frames have to get a fifth longer, never
+  recover by more than a fifth of the rise, and make a quarter of the rise outside the two largest
+  steps. A part needs 20 frames.
+- Otherwise it's the stretch of a level that slowed by the greatest factor. README.md has its limit.
+  A level is measured in samples of 5 s and at least 20 frames, and what's left over is ignored. A
+  stretch needs eight samples, and a quarter of its rise outside its two largest steps.
 
 **Sessions**
 - The server trusts the game to have asked the player for consent.

@@ -13,6 +13,11 @@ fewer than 8 frames lie between it and a missing frame, a loading screen or an e
 and the limit is measured to its own end. The report shows these, and doesn't call the game smooth.
 They aren't hitches, and are no evidence of a cause or a rhythm.
 
+A gradual slowdown may span the session, or any stretch of 90 s or more between loading screens.
+**Each eighth of such a stretch has to be 1% slower than the one before, and frames have to end up a
+third longer and stay so** until the next loading screen or the session's end. So a rise that takes
+under about a minute is a step, and one that the game comes back from for 10 s is a heavier scene.
+
 ## Try it
 Build it with `stet build`, and start it in bash:
 
@@ -90,7 +95,8 @@ withdrawal until it's answered. Repeating frames is optional. demo/game.py is a 
 
 **Reports**
 - The play is exactly the received frames that aren't marked as a loading screen. Every line of a
-  report follows from the play alone, except the one that counts what was left out.
+  report follows from the play and from which frame numbers were loading screens, except the one
+  that counts what was left out.
 - The verdict gives the number of hitches that were found and their total length, and says slowness
   or gradual slowdown just if that was found. It's "smooth" just if nothing was found in 10 s or
   more of checked play, and counts the unconfirmed stalls if only they were. Measuring the checked

@@ -115,6 +115,6 @@ pub fn diagnose(play: Play) -> Diagnosis {
     unexplained: (unexplained + continued).sorted_by(hitch => hitch.first),
     unconfirmed: unconfirmed.find(play, found),
     slow_spells: pace.slow_spells(smooth),
-    slowdown: pace.slowdown(smooth),
+    slowdown: pace.slowdown(smooth) else pace.level_slowdown(play.by_level(smooth)),
   }
 }

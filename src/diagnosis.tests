@@ -248,7 +248,13 @@ test "a steady rise by half in two minutes or more is a slowdown, if it lasts ou
     }
   }
 
-  arrived = with_losses(drawn, 20, [0.0, 0.1][rng.below(2)], seed)
+  // A loading screen that's wholly lost looks just like a recovery, so each one's first frame
+  // arrives.
+  loss = [0.0, 0.1][rng.below(2)]
+  arrived = drawn
+    .chunks_by(frame => frame.is_loading_screen())
+    .flat_map(run => { run[..1] + with_losses(run[1..], 20, loss, seed) })
+
   expect diagnose(Play(arrived)).slowdown is not none
 }
 

@@ -12,6 +12,12 @@ const min_time_for_short_block = 10 * second
 const part_count = 8
 const min_time_for_slowdown = 60 * second
 
+// A level is measured in samples that last this long, and have a block of frames or more.
+const sample_time = 5 * second
+
+// This is short of two minutes, so that a rise of two minutes is found even if its ends were lost.
+const min_time_for_stretch = 90 * second
+
 // A run of slow blocks. `time` is the total of its frames' durations.
 pub data Spell { first: Frame, frame_count: Int, time: Int }
 
@@ -73,7 +79,7 @@ pub fn slow_spells(smooth: [Frame]) -> List<Spell> {
   spells
 }
 
-// Returns the parts of the play in order, if it slowed down gradually.
+// Returns the parts of the play in order, if it slowed down gradually as a whole.
 pub fn slowdown(smooth: [Frame]) -> List<Part>? {
   if smooth.sum(frame => frame.duration) < min_time_for_slowdown { return none }
 
@@ -115,3 +121,69 @@ expect rises_gradually([100, 110, 120, 110, 120, 130, 140, 150])
 expect not rises_gradually([100, 110, 120, 109, 120, 130, 140, 150])
 expect rises_gradually([100, 100, 100, 100, 100, 125, 160, 200])
 expect not rises_gradually([100, 100, 100, 100, 100, 124, 160, 200])
+
+// Returns the parts of a stretch of one level, if it slowed down steadily there and stayed slow. Of
+// several, it's the one that slowed down the most.
+pub fn level_slowdown(levels: [[Frame]]) -> List<Part>? {
+  levels.flat_map(level => lasting_rises(samples_of(level))).max_by(parts => {
+    F64(parts[part_count - 1].typical_duration) / F64(parts[0].typical_duration)
+  })
+}
+
+// The frames after the last whole sample are left out.
+fn samples_of(level: [Frame]) -> List<Part> {
+  var samples = List<Part>(), from = 0
+  for at, frame in level {
+    own = level[from..at + 1]
+    if own.size < block_size or frame.end() - own[0].start < sample_time { continue }
+    samples.push(Part { first: own[0], typical_duration: typical_duration(own) })
+    from = at + 1
+  }
+
+  samples
+}
+
+// Tries stretches of every length at every place, each to within a sixteenth of that length.
+fn lasting_rises(samples: [Part]) -> List<List<Part>> {
+  var quickest_from = samples.map(sample => sample.typical_duration)
+  for at in reverse 1..samples.size {
+    quickest_from[at - 1] = min(quickest_from[at - 1], quickest_from[at])
+  }
+
+  var rises = List<List<Part>>(), size = part_count
+  while size <= samples.size {
+    stride = max(size / 16, 1)
+    for from in 0..=samples.size - size by stride {
+      last = from + size - 1
+      if samples[last].first.start - samples[from].first.start < min_time_for_stretch { continue }
+      parts = equal_parts(samples[from..last + 1])
+      durations = parts.map(each_part => each_part.typical_duration)
+      stays_a_third_longer = 3 * quickest_from[last] >= 4 * durations[0]
+      if stays_a_third_longer and rises_steadily(durations) { rises.push(parts) }
+    }
+
+    size += stride
+  }
+
+  rises
+}
+
+fn equal_parts(samples: [Part]) -> List<Part> {
+  List.filled_by(part_count, index => {
+    own = samples[index * samples.size / part_count..(index + 1) * samples.size / part_count]
+    Part {
+      first: own[0].first,
+      typical_duration: own.sum(sample => sample.typical_duration) / own.size,
+    }
+  })
+}
+
+// So many stretches are tried that a few scenes in a row would often rise gradually by chance. So
+// each part also has to be 1% slower than the one before.
+fn rises_steadily(durations: [Int]) -> Bool {
+  rises_gradually(durations)
+    and every i in 1..durations.size { 100 * durations[i] >= 101 * durations[i - 1] }
+}
+
+expect rises_steadily([100, 101, 120, 140, 160, 180, 200, 202])
+expect not rises_steadily([100, 101, 120, 140, 160, 180, 200, 201])

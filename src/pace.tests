@@ -54,3 +54,31 @@ test "a steady rate, a sudden change and a recovery aren't slowdowns" {
     is none
   expect slowdown(simulated(80 * second, at => Draw { ms: 40 - at / (4 * second) })) is none
 }
+
+// A level of 10 minutes, in which frames of 30 ms grow from its second minute on.
+fn rising_level(seconds: Int, rise_ms: Int) -> List<Frame> {
+  games.timed(600 * second, at => {
+    30 * millisecond + games.ramp(at, 60 * second, (60 + seconds) * second, rise_ms * millisecond)
+  })
+}
+
+test "a rise in a level has to be by a third, and one of half a minute is a step" {
+  expect level_slowdown([rising_level(120, 10)]) is not none
+  expect level_slowdown([rising_level(120, 9)]) is none
+  expect level_slowdown([rising_level(30, each(15, 60, 200))]) is none
+}
+
+test "it doesn't count if the game gets back under that for 10 s before the level ends" {
+  (ms, is_lasting) = each((30, false), (39, false), (40, true))
+  var drawn = rising_level(120, 60)
+  games.play_on(edit drawn, 10 * second, _ => ms * millisecond)
+  games.play_on(edit drawn, each(0, 60) * second, _ => 90 * millisecond)
+  expect (level_slowdown([drawn]) is not none) == is_lasting
+}
+
+test "of several levels' slowdowns, the greatest is given, from before it began" {
+  levels = [rising_level(120, 20), rising_level(120, 60), rising_level(120, 40)]
+  parts = level_slowdown(levels.map(level => level[..])) else panic("there's none")
+  expect parts[0].typical_duration == 30_000 and parts[7].typical_duration == 90_000
+  expect parts[0].first.start >= 30 * second and parts[7].first.start <= 190 * second
+}

@@ -1,8 +1,9 @@
 // The frames that are judged. Everything that the server finds, it finds in a Play.
-import ./frames { Frame }
+import ./frames { Frame, FrameNumber }
 
-// Frames that never arrived and frames of loading screens leave the same gaps in the numbers.
-pub type Play { pub readonly frames: List<Frame> }
+// Frames that never arrived and frames of loading screens leave the same gaps in the numbers. Of a
+// loading screen only the frames' numbers are kept, to tell where a level ends.
+pub type Play { pub readonly frames: List<Frame>, pub readonly screen_numbers: List<FrameNumber> }
   claim every frame in @frames { not frame.is_loading_screen() }
   claim numbers_rise(@frames)
 
@@ -15,9 +16,19 @@ pub spec fn numbers_rise(list: [Frame]) -> Bool {
 pub fn Play.new(received: [Frame]) -> Play {
   require frames.are_in_order(received)
   claim result.frames == received.filter(frame => not frame.is_loading_screen())
+  claim result.screen_numbers
+    == received.filter(frame => frame.is_loading_screen()).map(frame => frame.number)
 
-  Play { frames: received.filter(frame => not frame.is_loading_screen()) }
+  Play {
+    frames: received.filter(frame => not frame.is_loading_screen()),
+    screen_numbers: received.filter(frame => frame.is_loading_screen()).map(frame => frame.number),
+  }
 }
 
 // How many frames are left out before the one at this position.
 pub fn Play.missing_before(self, at: Int) -> Int { @frames[at].number - at }
+
+// Splits some of its frames, which are in order, at each loading screen.
+pub fn Play.by_level(self, some_frames: [Frame]) -> List<[Frame]> {
+  some_frames.chunks_by(frame => @screen_numbers.partition_point(number => number < frame.number))
+}

@@ -52,8 +52,8 @@ pub fn explain(received: [Frame]) -> List<Text> {
   // **A stall that could be seen from only one side.** The game isn't called smooth.
   claim if stalls.has_cut_off_stall(played) { result[0] != "Verdict: smooth." }
 
-  // **Loading screens.** All but one line follow from the Play alone, which has none of their
-  // frames.
+  // **Loading screens.** All but one line follow from the Play alone, which has only the numbers
+  // of their frames.
   spec of_play = describe(Play(received))
   claim result.size > of_play.summary.size
     and is_about_gaps(result[of_play.summary.size])

@@ -391,6 +391,14 @@ test "so has one that sinks over again in each level" {
   expect only_sinks(drawn, 60.0, 40.0)
 }
 
+test "a recovery during missing frames is still a recovery, but a loading screen ends the level" {
+  var drawn = timed(200 * second, at => 14_000 + ramp(at, 0, 180 * second, 16_000))
+  games.add_loading_screen(edit drawn)
+  games.play_on(edit drawn, 200 * second, _ => 14_000)
+  expect only_sinks(drawn, 60.0, 40.0)
+  expect explain(drawn.filter(frame => not frame.is_loading_screen()))[0] == "Verdict: smooth."
+}
+
 test "a sudden step is no slowdown, and nor is a heavier scene that the game recovers from" {
   stepped = timed(1_200 * second, at => if at < 240 * second { 10_000 } else { 30_000 })
   expect explain(stepped)[0] == "Verdict: smooth."
