@@ -350,6 +350,51 @@ test "so is one whose beats are often lost" {
   expect rhythms.size == 1 and rhythms[0].ends_with(" about every 0.67 s.")
 }
 
+// One in 20 of the frames is long, in the first seconds of every 10.
+fn bursting_game(burst_seconds: Int, seed: Int) -> List<Frame> {
+  var x = seed
+  timed(600 * second, at => {
+    x = x * 48_271 % 2_147_483_647
+    if at % (10 * second) < burst_seconds * second and x % 20 == 0 { 60_000 } else { 16_000 }
+  })
+}
+
+// In seconds, as the Rhythm lines give them.
+fn periods(lines: [Text]) -> List<F64> {
+  lines.filter(line => line.starts_with("Rhythm: ")).map(line => {
+    line.words().get(5)?.to_float() else panic("a rhythm has a period")
+  })
+}
+
+test "bursts every 10 s are one rhythm, with that period" {
+  (burst_seconds, seed, count) = each((3, 1, 343), (3, 4, 348), (2, 4, 236))
+  lines = explain(bursting_game(burst_seconds, seed))
+  expect lines[0].starts_with("Verdict: {count} hitches ")
+  expect periods(lines) is [period] and 9.5 <= period <= 10.5
+}
+
+test "bursts that fill half of their period have no other" {
+  found = periods(explain(bursting_game(5, 1)))
+  expect found.size <= 1 and found.all(period => 9.5 <= period <= 10.5)
+}
+
+test "two timers are two rhythms, though one's period is a multiple of the other's" {
+  var next_tick = 2_500 * millisecond, next_save = 61 * second
+  drawn = timed(600 * second, at => {
+    if at >= next_tick {
+      next_tick += 2_500 * millisecond
+      return 60_000
+    }
+
+    if at < next_save { return 16_000 }
+    next_save += 60 * second
+    200_000
+  })
+
+  expect findings(explain(drawn))[1..]
+    == ["Rhythm: 239 hitches, about every 2.50 s.", "Rhythm: 9 hitches, about every 60.00 s."]
+}
+
 test "a slowdown is shown at its start, its middle and its end" {
   lines = explain(with_durations(List.filled_by(8_000, i => 10 + i / 1_000)))
   expect lines[0] == "Verdict: gradual slowdown, no hitches."
