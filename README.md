@@ -18,6 +18,12 @@ A gradual slowdown may span the session, or any stretch of 90 s or more between 
 third longer and stay so** until the next loading screen or the session's end. So a rise that takes
 under about a minute is a step, and one that the game comes back from for 10 s is a heavier scene.
 
+Hitches that keep to the same part of a cycle, cycle after cycle, are bursts on one timer, and are one
+rhythm. **That takes about ten bursts, 20 hitches and a period of a second or more.** With less, or
+with bursts that fill over half of the period, there may be no rhythm, or now and then a wrong one.
+Another timer is told apart if its hitches fall clear of the bursts by a tenth of their period or
+more. If it has bursts too, every second or third cycle, the two may be read as one.
+
 ## Try it
 Build it with `stet build`, and start it in bash:
 
@@ -138,7 +144,7 @@ withdrawal is final; before each batch is stored and each report is made, that i
 order.
 
 **Only tested:** the thresholds in NOTES.md, a stall's limit, that a coincidence isn't named,
-finding rhythms, gradual slowdown, the report's other lines, reading datagrams correctly, that a key
+finding rhythms and bursts, gradual slowdown, the report's other lines, reading datagrams correctly, that a key
 writes to its own session, checking a token, that secrets stay out of the log and the files are
 private, that confirmed frames survive a crash, and that erased ones leave a running server's files
 within a day.

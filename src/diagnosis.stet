@@ -94,15 +94,19 @@ pub fn diagnose(play: Play) -> Diagnosis {
 
   // A hitch whose start wasn't seen is in no rhythm.
   (with_start, without_start) = onsets.split(play, found)
-  timing = Timing { judged, frame_time: onsets.frame_time(play, with_start) }
+  var timing = Timing {
+    judged,
+    gaps: play.gap_times(),
+    frame_time: onsets.frame_time(play, with_start),
+  }
 
   // A cause's rhythm may be drowned out among all the hitches, so its own are searched again.
   var all_rhythms = List<Rhythm>(), continued = without_start
-  var unexplained = rhythms.find(with_start, timing, edit all_rhythms)
+  var unexplained = rhythms.find(with_start, edit timing, edit all_rhythms)
   for overlap in overlaps {
     if not overlap.is_cause { continue }
     own = unexplained.filter(hitch => hitch.is_during(overlap.activity))
-    _ = rhythms.find(own, timing, edit all_rhythms)
+    _ = rhythms.find(own, edit timing, edit all_rhythms)
     unexplained.retain(hitch => not hitch.is_during(overlap.activity))
     continued.retain(hitch => not hitch.is_during(overlap.activity))
   }

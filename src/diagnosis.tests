@@ -81,9 +81,7 @@ test "longer bursts are that rhythm or none" (seed: u32) {
   expect diagnosis.rhythms.is_empty() or has_periods(diagnosis, [game.period])
 }
 
-test "a timer between the bursts is a rhythm of its own, at any multiple of their period" (
-  seed: u32,
-) {
+fn tells_timer_from_bursts(seed: Int) -> Bool {
   var rng = random.new(seed)
   game = any_bursting(edit rng, 5, 33)
   other_period = rng.between(2, 6) * game.period
@@ -94,7 +92,17 @@ test "a timer between the bursts is a rhythm of its own, at any multiple of thei
     200_000
   })
 
-  expect has_periods(diagnose(Play(drawn)), [game.period, other_period])
+  has_periods(diagnose(Play(drawn)), [game.period, other_period])
+}
+
+test "a timer between the bursts is a rhythm of its own, at any multiple of their period" (
+  seed: u32,
+) {
+  expect tells_timer_from_bursts(seed)
+}
+
+test "where most bursts are one hitch, their other hitches make no rhythm" {
+  expect tells_timer_from_bursts(each(40, 957))
 }
 
 test "random hitches have no rhythm, however close together they come and however slow the game" {
@@ -168,6 +176,26 @@ fn any_hitch(edit rng: random.Rng, usual: Int) -> List<Draw> {
     1 => games.stretch(rng.between(2, 60), 60)
     else => games.repeated(rng.between(2, 200), games.stretch(1, 60) + games.stretch(1, usual))
   }
+}
+
+test "a connection that's regularly patchy doesn't gather random hitches into bursts" (seed: u32) {
+  set_time_limit(120s)
+  var rng = random.new(seed), draws = List<Draw>()
+  hitch = any_hitch(edit rng, 16)
+
+  // The calm is longer than the hitches, or their own length would space them evenly.
+  max_calm = 800 + hitch.sum(draw => draw.ms) / 2
+  for _ in 0..200 {
+    draws.append(games.stretch(20 + rng.below(rng.between(1, max_calm)), 16) + hitch)
+  }
+
+  sent = games.with_draws(draws)
+  (period, percent, spacing) =
+    (rng.between(20, 60) * second, rng.between(20, 70), rng.between(2, 30))
+  arrived = sent.filter(
+    frame => 100 * (frame.start % period) >= percent * period or frame.number % spacing > 0
+  )
+  expect not diagnose(Play(arrived)).rhythms.any(rhythm => rhythm.has_bursts)
 }
 
 // The game hitches in the same way all along. It loads in one scene, where the connection is better

@@ -32,3 +32,13 @@ pub fn Play.missing_before(self, at: Int) -> Int { @frames[at].number - at }
 pub fn Play.by_level(self, some_frames: [Frame]) -> List<[Frame]> {
   some_frames.chunks_by(frame => @screen_numbers.partition_point(number => number < frame.number))
 }
+
+// When each gap between two of its frames begins.
+pub fn Play.gap_times(self) -> List<Int> {
+  var times = List<Int>()
+  for at in 1..@frames.size {
+    if @missing_before(at) > @missing_before(at - 1) { times.push(@frames[at - 1].end()) }
+  }
+
+  times
+}

@@ -1,7 +1,9 @@
 // Finds hitches that come at a regular period, among other hitches and despite missing beats.
 //
 // A hitch has an "echo" if another comes one period after it. A period is a rhythm if far more
-// hitches have echoes than chance would explain, and those echoes join up in chains.
+// hitches have echoes than chance would explain, and those echoes join up in chains. Bursts of
+// hitches have a search of their own.
+import ./bursts { Bursts }
 import ./chance { Share }
 import ./coverage { Coverage }
 import ./frames { millisecond, second }
@@ -16,6 +18,7 @@ const max_searches = 6
 const min_surprise = 13.0
 
 const min_echoes_in_chain = 3
+const min_echoes_in_plain_rhythm = 7
 const max_pause_in_burst = second
 
 // Chances are counted in these parts.
@@ -34,7 +37,7 @@ table Precision | per_mille: Int | min_period: Int {
   rough         | 100            | min_period
 }
 
-pub data Rhythm { period: Int, hitches: List<Hitch> }
+pub data Rhythm { period: Int, hitches: List<Hitch>, has_bursts: Bool = false }
 
 // Whether no two have periods within 2% of each other.
 pub spec fn are_distinct(list: [Rhythm]) -> Bool {
@@ -46,7 +49,8 @@ pub spec fn are_distinct(list: [Rhythm]) -> Bool {
 }
 
 // Hitches start on frames, so their times are only as exact as the `frame_time` before them.
-pub data Timing { judged: Coverage, frame_time: Int }
+// `gaps` has the time at which each gap in the play begins.
+pub data Timing { judged: Coverage, gaps: List<Int>, frame_time: Int }
 
 data Beat { period: Int, precision: Precision, frame_time: Int }
 
@@ -60,19 +64,70 @@ data Evidence { beat: Beat, echoes: Share, by_chance: Share }
 fn Evidence.surprise(self) -> F64 { @echoes.surprise(@by_chance) }
 
 // Adds the rhythms of these hitches to those that are known, and returns the hitches that are in
-// none. No hitch is in two. Every hitch has to start in judged time.
-pub fn find(found: [Hitch], timing: Timing, edit known: List<Rhythm>) -> List<Hitch> {
+// none. No hitch is in two. Every hitch has to start in judged time, and those that are returned
+// still do, though the time of any bursts is taken out of it.
+pub fn find(found: [Hitch], edit timing: Timing, edit known: List<Rhythm>) -> List<Hitch> {
   claim if are_distinct(old known) { are_distinct(known) }
 
   var rest = copy found
   for _ in 0..max_searches {
-    rhythm = strongest(rest, timing) else break
+    rhythm = next_rhythm(rest, edit timing) else break
     explained = Set.of(rhythm.hitches.map(hitch => hitch.first))
     rest.retain(hitch => not explained.has(hitch.first))
     add(rhythm, timing, edit known)
   }
 
   rest
+}
+
+// Hitches in bursts echo each other near any multiple of their period. So bursts come first, unless
+// the echoes plainly show a timer of single hitches.
+fn next_rhythm(found: [Hitch], edit timing: Timing) -> Rhythm? {
+  by_echoes = strongest(found, timing)
+  starts = starts_of(found)
+  if by_echoes is some(rhythm) and rhythm.has_most_beats(timing) {
+    around =
+      bursts.around(starts_of(rhythm.hitches), rhythm.period, starts, timing.judged, timing.gaps)
+    has_company = around is some(whole) and whole.has_more_than(rhythm.hitches.size)
+    if rhythm.has_single_hitches(timing) and not has_company { return by_echoes }
+
+    // If it's only a small part of the bursts, it may be a chain that luck drew through them.
+    if around is some(whole) and whole.of_hitches.part < 2 * rhythm.hitches.size {
+      return take_bursts(found, whole, edit timing)
+    }
+  }
+
+  take_bursts(
+    found,
+    bursts.find(starts, timing.judged, timing.gaps) else return by_echoes,
+    edit timing,
+  )
+}
+
+// Later searches can't see what the bursts cover, and mustn't take it for a regular calm.
+fn take_bursts(found: [Hitch], taken: Bursts, edit timing: Timing) -> Rhythm {
+  timing.judged = timing.judged.without(taken.spans)
+  members = found.filter(hitch => taken.spans.has(hitch.start))
+  Rhythm { period: taken.period, hitches: members, has_bursts: true }
+}
+
+fn Rhythm.delays(self) -> List<Int> {
+  List.filled_by(@hitches.size - 1, i => @hitches[i + 1].start - @hitches[i].start)
+}
+
+fn starts_of(found: [Hitch]) -> List<Int> { found.map(hitch => Int(hitch.start)) }
+
+fn Rhythm.has_most_beats(self, timing: Timing) -> Bool {
+  time = timing.judged.between(@hitches[0].start, @hitches[@hitches.size - 1].start)
+  4 * @hitches.size >= 3 * (time / @period)
+}
+
+// Whether the next of its hitches usually comes a whole period later.
+fn Rhythm.has_single_hitches(self, timing: Timing) -> Bool {
+  tolerance = timing.beat(@period, :rough).tolerance()
+  echoes = @delays().count(delay => (delay - @period).abs() <= tolerance)
+  tries = @hitches.count(hitch => timing.judged.has(hitch.start + @period))
+  echoes >= min_echoes_in_plain_rhythm and 4 * echoes >= 3 * tries
 }
 
 // A search may take only some of a rhythm's hitches, and a later one finds more.
@@ -84,7 +139,10 @@ fn add(take rhythm: Rhythm, timing: Timing, edit known: List<Rhythm>) {
     other = known.remove(at)
     period = shared_period(other, whole, timing) else panic("it was just found")
     both = (other.hitches + whole.hitches).sorted_by(hitch => hitch.start)
-    whole = with_own_period(Rhythm { period, hitches: both }, timing)
+    whole = Rhythm { period, hitches: both, has_bursts: other.has_bursts or whole.has_bursts }
+
+    // The delays in and between bursts say nothing of their period.
+    if not whole.has_bursts { whole = with_own_period(whole, timing) }
   }
 
   known.push(whole)
@@ -295,9 +353,7 @@ fn faster_rhythm(found: [Hitch], timing: Timing, rhythm: Rhythm) -> Rhythm? {
 // own hitches come at an even fraction of that for most of the time, apart from missed beats.
 fn with_own_period(take rhythm: Rhythm, timing: Timing) -> Rhythm {
   longest = rhythm.period + timing.beat(rhythm.period, :rough).tolerance()
-  delays = List
-    .filled_by(rhythm.hitches.size - 1, i => rhythm.hitches[i + 1].start - rhythm.hitches[i].start)
-    .filter(delay => delay <= longest)
+  delays = rhythm.delays().filter(delay => delay <= longest)
   multiple = nearest_multiple(rhythm.period, median_by_time(delays))
   if multiple < 2 { return rhythm }
   beat = timing.beat(rhythm.period / multiple, :rough)

@@ -42,8 +42,8 @@ fn all_the_time() -> Coverage {
 
 // Whether the rhythms have just these periods, to within 1%.
 fn has_periods(times: [Int], expected: [Int], judged: Coverage = all_the_time()) -> Bool {
-  var rhythms = List<Rhythm>()
-  _ = find(at_times(times), Timing { judged, frame_time }, edit rhythms)
+  var rhythms = List<Rhythm>(), timing = Timing { judged, gaps: [], frame_time }
+  _ = find(at_times(times), edit timing, edit rhythms)
   periods = rhythms.map(rhythm => rhythm.period).sorted()
   periods.size == expected.size
     and every i, period in periods { (period - expected[i] * millisecond).abs() <= period / 100 }
@@ -103,6 +103,32 @@ test "bursts that come regularly are a rhythm" {
   expect has_periods(times, [60_000])
 }
 
+fn in_bursts(beats: [Int], size: Int, length: Int, seed: Int) -> List<Int> {
+  beats.flat_map(time => at_random(size, length, time + seed).map(t => time + t))
+}
+
+test "long bursts are one rhythm, among other hitches or when their timer starts again" {
+  (seed, beats) = (each(0..5), each_period(10_000, 60))
+  expect has_periods(in_bursts(beats, 8, 3_000, seed) + at_random(200, 600_000, seed), [10_000])
+  restarted = beats[..30] + beats[30..].map(time => time + 24_000)
+  expect has_periods(in_bursts(restarted, 8, 3_000, seed), [10_000])
+}
+
+test "the even spacing of a burst's hitches isn't a rhythm" {
+  spacing = each(300, 500, 1_000)
+  times = each_period(10_000, 60).flat_map(time => each_period(spacing, 4).map(t => time + t))
+  expect has_periods(times, [10_000])
+}
+
+test "bursts are told apart from a faster timer, and from another timer's bursts" {
+  seed = each(0..5)
+  times = in_bursts(each_period(10_000, 60), 6, 2_000, seed)
+  expect has_periods(times + each_period(2_500, 240), [2_500, 10_000])
+  slow = each(30_000, 37_000)
+  others = in_bursts(each_period(slow, 600_000 / slow).map(time => time + 5_000), 4, 1_500, seed)
+  expect has_periods(times + others, [10_000, slow])
+}
+
 test "a connection that drops out regularly doesn't give random hitches a rhythm" {
   times = at_random(600, 600_000, each(0..10))
   arriving_ms = each(500, 1_000, 1_600)
@@ -118,7 +144,8 @@ test "each hitch is in one rhythm or in the rest" (periods: [u8; 3], noise: u8) 
   times = periods.flat_map(period => each_period(200 + 20 * Int(period), 12))
   found = at_times(times + at_random(noise % 32, 60_000, noise))
   var rhythms = List<Rhythm>()
-  rest = find(found, Timing { judged: all_the_time(), frame_time }, edit rhythms)
+  var timing = Timing { judged: all_the_time(), gaps: [], frame_time }
+  rest = find(found, edit timing, edit rhythms)
   expect (rhythms.flat_map(rhythm => rhythm.hitches) + rest).sorted_by(hitch => hitch.start)
     == found
 }
