@@ -71,15 +71,7 @@ def check_demos(sessions):
     )
 
 
-def check_full_session():
-    """Two million frames, with a save of 60 in every 5,000 and about 10,000 other hitches."""
-    rng = random.Random(1)
-    frames = [
-        (45_000, game.SAVING)
-        if 100 <= i % 5_000 < 160
-        else (40_000 if rng.random() < 0.005 else 7_000, 0)
-        for i in range(2_000_000)
-    ]
+def check_full(frames, *beginnings):
     _, session, key = ask("OPEN full").split()
     assert game.Client(ADDRESS, key).send(game.CONSENT) == "saved"
     bodies = list(game.batches(frames, 233))
@@ -93,9 +85,36 @@ def check_full_session():
         list(pool.map(send_share, range(32)))
     sent = time.monotonic()
     assert ask("LIST")[-1].startswith(f"{session} given 2000000 ")
-    expect_findings(session, "Verdict: ", "Likely cause: saving", "Rhythm: ")
+    expect_findings(session, *beginnings)
     print(f"a full session: sent in {sent - began:.1f} s, read in {time.monotonic() - sent:.1f} s")
+    return session, key
 
+
+def check_full_session_of_bursts():
+    """It has bursts every 10 s, sinks for two minutes after its first hour, and ends in a freeze."""
+    rng, frames, now = random.Random(1), [], 0
+    while len(frames) < 1_999_999:
+        usual = 10_000 + min(max(now - 3_600_000_000, 0), 120_000_000) // 24_000
+        is_long = now % 10_000_000 < 3_000_000 and rng.random() < 0.05
+        frames.append((60_000 if is_long else usual, 0))
+        now += frames[-1][0]
+    frames.append((5_000_000, 0))
+    slowdown = "Gradual slowdown: from 100.0 fps to 66.7 fps."
+    session, _ = check_full(frames, "Verdict: ", "Rhythm: ", slowdown)
+    report = "\n".join(ask(f"REPORT {session}"))
+    assert "about every 10.00 s." in report and "5000.0 ms among frames of 15.0 ms" in report, report
+
+
+def check_full_session():
+    """Two million frames, with a save of 60 in every 5,000 and about 10,000 other hitches."""
+    rng = random.Random(1)
+    frames = [
+        (45_000, game.SAVING)
+        if 100 <= i % 5_000 < 160
+        else (40_000 if rng.random() < 0.005 else 7_000, 0)
+        for i in range(2_000_000)
+    ]
+    session, key = check_full(frames, "Verdict: ", "Likely cause: saving", "Rhythm: ")
     check_withdrawal_during_report(session, key)
     assert ask("LIST")[-1].startswith(f"{session} withdrawn 0 ")
 
@@ -135,6 +154,7 @@ def main():
         server = start_server()
         check_demos(sessions)
         check_full_session()
+        check_full_session_of_bursts()
         server.terminate()
         assert server.wait(20) == 0, "the server didn't stop cleanly"
         check_files_are_private()
