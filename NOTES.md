@@ -4,9 +4,10 @@
 1. Should a gap in the frames end a level, as a loading screen does? Today it doesn't, so if all of
    a loading screen is lost, the quick play after it looks like a recovery and hides that level's
    slowdown. Otherwise a lost datagram could turn a heavier scene into a slowdown.
-2. Should a rhythm of single hitches be dropped when the losses have it too? Today, if the connection
-   is regularly patchy, such as for 14 s in every 28, it can give random long stalls or spells of
-   judder a rhythm. Only bursts are dropped for that. Dropping the others would hide some real timers.
+2. Should a rhythm of single hitches be dropped when the losses have it too? Today, if the
+   connection is regularly patchy, such as for 14 s in every 28, it can give random long stalls or
+   spells of judder a rhythm. Only bursts are dropped for that. Dropping the others would hide some
+   real timers.
 
 ## Rules that must always hold
 1. A bad connection is never blamed on my game: lost datagrams and loading screens can hide a stall,
@@ -39,8 +40,8 @@
 - Missing frames or a loading screen can hide a hitch's start, or cut it into pieces. After such a
   gap, a start counts as seen only if over 100 ms of calm play arrived just before it, or over
   200 ms with no gap in it longer than 100 ms.
-- Each of those pieces is a hitch in the report's figures, so a bad connection can raise their count,
-  though not their total length.
+- Each of those pieces is a hitch in the report's figures, so a bad connection can raise their
+  count, though not their total length.
 - A moment compares its hitch with the median of the 8 frames on each side. If those aren't much
   shorter, it uses the nearest 8 on each side that are.
 - With under 10 s of checked play, and no findings other than unconfirmed stalls, the verdict is
@@ -72,9 +73,10 @@
   short or uneven or there are many other hitches. It may miss six beats in a row.
 - One or more multiples of a timer's period may be reported if losses or other hitches hide many of
   its beats, or if it varies by over a tenth.
-- A rhythm of bursts has every hitch in their part of the cycle, which is at least a tenth of it, and
-  counts hitches and not bursts. README.md gives its limit. Bursts are missed if other hitches far
-  outnumber them or fill most of the session, or if frames go missing in bursts with their period.
+- A rhythm of bursts has every hitch in their part of the cycle, which is at least a tenth of it,
+  and counts hitches and not bursts. README.md gives its limit. Bursts are missed if other hitches
+  far outnumber them or fill most of the session, or if frames go missing in bursts with their
+  period.
 - Up to six are found among all the hitches, and six more among each cause's. Periods within 2% of
   each other are reported as one, and so is a multiple that mostly fills in another's missed beats.
 - A hitch is in no rhythm unless its start was seen.

@@ -15,14 +15,15 @@ They aren't hitches, and are no evidence of a cause or a rhythm.
 
 A gradual slowdown may span the session, or any stretch of 90 s or more between loading screens.
 **Each eighth of such a stretch has to be 1% slower than the one before, and frames have to end up a
-third longer and stay so** until the next loading screen or the session's end. So a rise that takes
-under about a minute is a step, and one that the game comes back from for 10 s is a heavier scene.
+third longer and stay so** until the next loading screen or the session's end. There, a rise that
+takes under about a minute is a step, and one that the game comes back from for 10 s is a heavier
+scene.
 
-Hitches that keep to the same part of a cycle, cycle after cycle, are bursts on one timer, and are one
-rhythm. **That takes about ten bursts, 20 hitches and a period of a second or more.** With less, or
-with bursts that fill over half of the period, there may be no rhythm, or now and then a wrong one.
-Another timer is told apart if its hitches fall clear of the bursts by a tenth of their period or
-more. If it has bursts too, every second or third cycle, the two may be read as one.
+Hitches that keep to the same part of a cycle, cycle after cycle, are bursts on one timer, and are
+one rhythm. **That takes about ten bursts, 20 hitches and a period of a second or more.** With less,
+or with bursts that fill over half of the period, there may be no rhythm, or now and then a wrong
+one. Another timer is told apart if its hitches fall clear of the bursts by a tenth of their period
+or more. If it has bursts too, every second or third cycle, the two may be read as one.
 
 ## Try it
 Build it with `stet build`, and start it in bash:
@@ -105,11 +106,12 @@ withdrawal until it's answered. Repeating frames is optional. demo/game.py is a 
   that counts what was left out.
 - The verdict gives the number of hitches that were found and their total length, and says slowness
   or gradual slowdown just if that was found. It's "smooth" just if nothing was found in 10 s or
-  more of checked play, and counts the unconfirmed stalls if only they were. Measuring the checked
-  play is only tested.
-- The verdict isn't "smooth" if up to 64 consecutive frames are each much longer than 8 of the 16
-  on one side of them, with a gap or an end within 8 frames on the other. The rest of the rule for
-  unconfirmed stalls is only tested, against a slow model.
+  more of checked play, and gives the number of unconfirmed stalls if those are all that was.
+  Measuring the checked play is only tested.
+- The verdict isn't "smooth" if up to 64 consecutive frames are each much longer than 8 of the 16 on
+  one side of them, with fewer than 8 frames before a gap or an end on the other. The rest of the
+  rule for unconfirmed stalls is only tested, against a slow model, and so are their lines in the
+  report.
 - If no frame of play takes over twice as long as another, there are no hitches and no unconfirmed
   stalls. If there are also 20 or more, and all take over 34 ms, the verdict is slowness with no
   hitches. If no smooth frame takes over 34 ms, there's no slowness.
@@ -144,7 +146,7 @@ withdrawal is final; before each batch is stored and each report is made, that i
 order.
 
 **Only tested:** the thresholds in NOTES.md, a stall's limit, that a coincidence isn't named,
-finding rhythms and bursts, gradual slowdown, the report's other lines, reading datagrams correctly, that a key
-writes to its own session, checking a token, that secrets stay out of the log and the files are
-private, that confirmed frames survive a crash, and that erased ones leave a running server's files
-within a day.
+finding rhythms and bursts, gradual slowdown, the report's other lines, reading datagrams correctly,
+that a key writes to its own session, checking a token, that secrets stay out of the log and the
+files are private, that confirmed frames survive a crash, and that erased ones leave a running
+server's files within a day.

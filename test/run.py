@@ -91,7 +91,7 @@ def check_full(frames, *beginnings):
 
 
 def check_full_session_of_bursts():
-    """It has bursts every 10 s, sinks for two minutes after its first hour, and ends in a freeze."""
+    """It has bursts every 10 s, sinks for two minutes after an hour, and ends in a freeze."""
     rng, frames, now = random.Random(1), [], 0
     while len(frames) < 1_999_999:
         usual = 10_000 + min(max(now - 3_600_000_000, 0), 120_000_000) // 24_000
@@ -102,7 +102,8 @@ def check_full_session_of_bursts():
     slowdown = "Gradual slowdown: from 100.0 fps to 66.7 fps."
     session, _ = check_full(frames, "Verdict: ", "Rhythm: ", slowdown)
     report = "\n".join(ask(f"REPORT {session}"))
-    assert "about every 10.00 s." in report and "5000.0 ms among frames of 15.0 ms" in report, report
+    assert "about every 10.00 s." in report, report
+    assert "5000.0 ms among frames of 15.0 ms" in report, report
 
 
 def check_full_session():
