@@ -1,31 +1,41 @@
 # Notes
 
 ## Open questions about the spec
-1. Should a gap in the frames end a level, as a loading screen does? Today it doesn't, so if all of
-   a loading screen is lost, the quick play after it looks like a recovery and hides that level's
-   slowdown. Otherwise a lost datagram could turn a heavier scene into a slowdown.
-2. Should a rhythm of single hitches be dropped when the losses have it too? Today, if the
-   connection is regularly patchy, such as for 14 s in every 28, it can give random long stalls or
-   spells of judder a rhythm. Only bursts are dropped for that. Dropping the others would hide some
-   real timers.
+None.
 
 ## Rules that must always hold
 1. A bad connection is never blamed on my game: lost datagrams and loading screens can hide a stall,
    but never make a frame count as long.
 2. Nothing that happens on a loading screen counts against the game.
-3. If my game is steadily slow, I'm told that it's slow, and not that it hitches or stalls.
+3. If my game is steadily slow, I'm told that it's slow, and not that it hitches or stalls. Without
+   targets, steady means that no frame takes over twice as long as another. With them, it's 1.4
+   times.
 4. An activity that's just as common in my smooth play, by the clock or by frames, is never named as
    a cause.
 5. Nothing of my play is kept before I consent, or after I withdraw.
 6. A frame counts once, however often and in whatever order it arrives.
 7. Only a support agent can read about my session.
 8. If a stall of mine could be seen from only one side, my game isn't called smooth.
+9. A frame that keeps to my game's target never counts as long, and if a frame is late, my game
+   isn't called smooth.
 
 ## Other rules
+**Targets**
+- A frame that arrives with two different targets, or both with and without one, is a contradiction.
+- A Target line covers all of that target's frames of play, hitches included. There are five at
+  most. The one with the most time comes first, and on a tie the higher frame rate.
+- If any frame is late, a verdict that would be "smooth" gives their number instead. That counts the
+  late frames of every target, even one that has no line.
+
 **Hitches**
 - A stall is a run of one or more consecutive frames that are each at least 2.5 times as long as,
   and 10 ms longer than, 8 of the 16 frames before the run and 8 of the 16 after it. Missing frames
-  and loading screens count as neither. A frame is long if it's in a stall.
+  and loading screens count as neither. A frame that's on time is never part of a stall, confirmed
+  or not, but it's still a neighbor.
+- A lapse is what lies between two runs of 8 on-time frames, if that's a stall's limit or less. From
+  the first run's start to the second's end, there must be no missing frame and no loading screen,
+  and all frames must have the same target.
+- A frame is long if it's in a stall, or if it's late and in a lapse.
 - The 8 frames on each side of a wide gap or a loading screen, and at each end of a session,
   aren't checked. The report says how much of the play was. A stall that one of those cuts into may
   be unconfirmed, or only partly found. A part with such a gap on both sides may be missed.
@@ -43,7 +53,8 @@
 - Each of those pieces is a hitch in the report's figures, so a bad connection can raise their
   count, though not their total length.
 - A moment compares its hitch with the median of the 8 frames on each side. If those aren't much
-  shorter, it uses the nearest 8 on each side that are.
+  shorter, it uses the nearest 8 on each side that are. In any moment, on-time frames count as much
+  shorter than late ones.
 - With under 10 s of checked play, and no findings other than unconfirmed stalls, the verdict is
   "too little play to judge".
 
@@ -85,6 +96,10 @@
 - Slow means under 30 frames a second, so a game that's locked to 30 isn't slow. Smooth frames are
   judged in blocks of 20, and the last 20 are a block too. One is slow if it averages over 34 ms
   without its longest two. Fewer than 20 in all are judged only if they last 10 s.
+- One of those blocks is below target if three or more of its frames are late, or if half or more
+  have a target and aren't on time. Consecutive such blocks are a spell, which counts as slowness if
+  its frames take a second or more. Play under 30 frames a second is slow whatever its target, so
+  it may be reported both ways.
 - A gradual slowdown of the whole session is looked for first, and needs a minute of smooth play.
   Over eight parts, equal either in frames or in time, frames have to get a fifth longer, never
   recover by more than a fifth of the rise, and make a quarter of the rise outside the two largest

@@ -17,13 +17,17 @@ A gradual slowdown may span the session, or any stretch of 90 s or more between 
 **Each eighth of such a stretch has to be 1% slower than the one before, and frames have to end up a
 third longer and stay so** until the next loading screen or the session's end. There, a rise that
 takes under about a minute is a step, and one that the game comes back from for 10 s is a heavier
-scene.
+scene. Missing frames don't end a level. **So if all of a loading screen is lost, the quick play
+after it looks like a recovery, and hides that level's slowdown.**
 
 Hitches that keep to the same part of a cycle, cycle after cycle, are bursts on one timer, and are
 one rhythm. **That takes about ten bursts, 20 hitches and a period of a second or more.** With less,
 or with bursts that fill over half of the period, there may be no rhythm, or now and then a wrong
 one. Another timer is told apart if its hitches fall clear of the bursts by a tenth of their period
 or more. If it has bursts too, every second or third cycle, the two may be read as one.
+
+**A connection that's regularly patchy, such as for 14 s in every 28, can give random long stalls or
+spells of judder a rhythm.** Only a rhythm of bursts is dropped when the losses have it too.
 
 ## Try it
 Build it with `stet build`, and start it in bash:
