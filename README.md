@@ -79,10 +79,12 @@ all. Numbers are unsigned and big-endian, and times are in microseconds.
 | 1 | The player consents. | nothing |
 | 2 | The player withdraws, which erases the frames and is final. | nothing |
 | 3 | 1 to 233 consecutive frames | the first one's number (4 bytes) and start (8), and then for each frame its duration (4) and markers (1) |
+| 4 | 1 to 232 consecutive frames with a target | the same, with the target (4 bytes) after the start |
 
 Count frames and time from 0, when the streaming starts. The markers say what the game did at any
 point in that frame: 1 for loading during play, 2 for saving, 4 for graphics preparation, and 8 for
-a loading screen. Datagrams may be lost, repeated, reordered or overlapping.
+a loading screen. The target is the time allowed for each of the frames, from 1,000 to 1,000,000. A
+session may mix both kinds. Datagrams may be lost, repeated, reordered or overlapping.
 
 The answer is `GSE1`, the kind plus 128, a status, and the first frame's number (4 bytes, or 0 if
 there's no valid one). The status is 0 for saved to disk, 1 for try later, 2 for invalid, 3 for an

@@ -11,6 +11,9 @@ pub const max_time = 24 * 3_600 * second
 pub type FrameNumber = Int where 0 <= it < max_frames
 pub type Micros = Int where 0 <= it <= max_time
 
+// The time that the game allows for a frame. It's narrow, since a report holds millions of them.
+pub type Target = u32 where millisecond <= it <= second
+
 // Every frame carries its own markers, and no marker is ever switched on or off by a message. So a
 // lost datagram can't make the server wrong about the frames that did arrive.
 pub type Markers = u8 where it < 16
@@ -25,7 +28,13 @@ pub table Activity | bit: u8 | title: Str {
 
 // A duration is only ever the game's own measurement. The server never works one out from the
 // distance between two frames, or from when they arrived.
-pub data Frame { number: FrameNumber, start: Micros, duration: Micros, markers: Markers = 0 }
+pub data Frame {
+  number: FrameNumber,
+  start: Micros,
+  duration: Micros,
+  markers: Markers = 0,
+  target: Target? = none,
+}
 
 pub fn Frame.end(self) -> Int { @start + @duration }
 

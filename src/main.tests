@@ -52,6 +52,20 @@ fn steady_frames(key: [u8], first: Int, count: Int) -> List<u8> {
   bytes
 }
 
+// Encodes frames of 16 ms each, as kind 4 if they have a target.
+fn quick_frames(key: [u8], first: Int, count: Int, target: u32?) -> List<u8> {
+  var bytes = concat(["GSE1", [if target is none { 3 } else { 4 }], key])
+  bytes.put_be32(u32(first))
+  bytes.put_be64(u64(first * 16_000))
+  if target is some(allowed) { bytes.put_be32(allowed) }
+  for _ in 0..count {
+    bytes.put_be32(16_000)
+    bytes.push(0)
+  }
+
+  bytes
+}
+
 // Sends a datagram, and returns the status in its answer.
 fn send(datagram: [u8], game: Str = "game") -> Text {
   answer = write_bytes(game, datagram, 5s).bytes()
@@ -154,6 +168,58 @@ test "frames are kept only between a consent and a withdrawal" {
     expect send(withdrawal(key)) == "saved"
     expect send(steady_frames(key, 0, 50)) == "no_consent"
     expect ask("LIST").starts_with("OK 1\n1 withdrawn 0 ")
+  })
+}
+
+test "frames with a target are kept with it, and only between a consent and a withdrawal" {
+  with_server(() => {
+    key = open_session()
+    datagram = quick_frames(key, 0, 232, 16_667)
+    expect send(datagram) == "no_consent" and send(consent(key)) == "saved"
+    for _ in 0..2 {
+      expect send(datagram) == "saved" and send(datagram) == "saved"
+      expect send(quick_frames(key, 0, 232, 16_666)) == "conflict"
+      expect send(quick_frames(key, 0, 232, none)) == "conflict"
+      expect ask("LIST").starts_with("OK 1\n1 given 232 ")
+      power_loss()
+      start([])
+      close("agent")
+      sign_in("agent")
+    }
+
+    expect send(withdrawal(key)) == "saved" and send(datagram) == "no_consent"
+  })
+}
+
+test "a target is from 1 ms to 1 s, for up to 232 frames, and a session may mix both kinds" {
+  with_server(() => {
+    key = open_session()
+    expect send(consent(key)) == "saved"
+    for target in [0, 999, 1_000_001] {
+      expect send(quick_frames(key, 0, 1, u32(target))) == "invalid"
+    }
+
+    // Like any datagram of over 1,200 bytes, this is dropped.
+    expect send(quick_frames(key, 0, 233, 16_667)) == "silence"
+    expect send(quick_frames(key, 0, 1, 1_000)) == "saved"
+    expect send(quick_frames(key, 1, 1, 1_000_000)) == "saved"
+    expect send(quick_frames(key, 2, 1, none)) == "saved"
+    expect ask("LIST").starts_with("OK 1\n1 given 3 ")
+  })
+}
+
+test "of datagrams that arrive at once with different targets for a frame, just one is kept" {
+  with_server(() => {
+    key = open_session()
+    expect send(consent(key)) == "saved"
+    for i in 0..3 { udp_connect_to("game-{i}", 8091) }
+    targets: List<u32?> = [none, 16_666, 16_667]
+    answers = simulate(only: [], () => {
+      tasks.map_index(3, i => send(quick_frames(key, 240 + i, 20, targets[i]), "game-{i}"))
+    })
+
+    expect answers.sorted() == ["conflict", "conflict", "saved"]
+    expect ask("LIST").starts_with("OK 1\n1 given 20 ")
   })
 }
 
@@ -334,7 +400,7 @@ type Attempt =
 
 type Attempts = List<Attempt> where it.size <= 12
 type Command = list | report | delete | open
-type Kind = consent | withdraw | frames
+type Kind = consent | withdraw | frames | aimed_frames
 
 // A guess is as near to the secret as it can be.
 type Guess = changed_at(u8) | reversed | repeated_start
@@ -364,6 +430,7 @@ fn Kind.datagram(self, key: [u8], first: Int) -> List<u8> {
     :consent => consent(key)
     :withdraw => withdrawal(key)
     :frames => steady_frames(key, first, 3)
+    :aimed_frames => quick_frames(key, first, 3, 16_667)
   }
 }
 
@@ -389,7 +456,7 @@ fn expect_nothing_learned(attempt: Attempt, connection: Str, key: [u8]) {
     }
     :datagram(kind, guess, first) => {
       answer = write_bytes("game", kind.datagram(guess.of(key), first), 5s).bytes()
-      echo = if kind is :frames { first } else { 0 }
+      echo = if kind is :frames | :aimed_frames { first } else { 0 }
       expect answer == concat(["GSE1", [u8(129 + Int(kind)), 3, 0, 0, 0, echo]])
     }
     :broken_datagram(kind, guess) => {

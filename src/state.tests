@@ -40,6 +40,7 @@ test "a batch that contradicts what's kept is refused whole" {
   contradiction = each(
     Frame { ..frame(1_000), duration: 9 },
     Frame { ..frame(1_000), markers: 1 },
+    Frame { ..frame(1_000), target: 1_000 },
     Frame { ..frame(999), duration: 11 },
     Frame { ..frame(1), start: 20_000 },
     Frame { ..frame(9_000), start: 10_009 },

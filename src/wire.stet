@@ -2,7 +2,7 @@
 must not panic
 
 import cursor
-import ./frames { Frame, FrameNumber, Markers, Micros }
+import ./frames { Frame, FrameNumber, Markers, Micros, Target }
 
 const magic = "GSE1"
 const answer_flag: u8 = 0x80
@@ -19,6 +19,7 @@ pub table Kind | code: u8 {
   consent      | 1
   withdraw     | 2
   frames       | 3
+  aimed_frames | 4
 }
 
 pub table Status | code: u8 {
@@ -52,23 +53,29 @@ fn parse_message(kind: Kind, body: [u8]) -> Message? {
   match kind {
     :consent => if body.is_empty() { :consent } else { none }
     :withdraw => if body.is_empty() { :withdraw } else { none }
-    :frames => :frames(try parse_batch(body))
+    :frames => :frames(try parse_batch(body, none, try body.slice(12, body.size)))
+    :aimed_frames => {
+      target = try Target.of(try body.be32(12))
+      :frames(try parse_batch(body, target, try body.slice(16, body.size)))
+    }
   }
 }
 
-fn parse_batch(body: [u8]) -> Batch? {
+// `entries` is the end of the body, which has each frame's duration and markers.
+fn parse_batch(body: [u8], target: Target?, entries: [u8]) -> Batch? {
   claim if result is some(parsed) { frames.is_timeline(parsed) }
 
   first = try FrameNumber.of(Int(try body.be32(0)))
   var start = try Micros.of(try Int.of(try body.be64(4)))
   var batch = List<Frame>()
-  for entry in (try body.slice(12, body.size)).chunks(5) {
+  for entry in entries.chunks(5) {
     invariant every frame in batch { frame.number < first + batch.size and frame.end() <= start }
 
     duration = try Micros.of(Int(try entry.be32(0)))
     if duration == 0 { return none }
     markers = try Markers.of(try entry.get(4))
-    batch.push(Frame { number: try FrameNumber.of(first + batch.size), start, duration, markers })
+    number = try FrameNumber.of(first + batch.size)
+    batch.push(Frame { number, start, duration, markers, target })
     start = try Micros.of(start + duration)
   }
 

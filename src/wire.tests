@@ -32,6 +32,25 @@ test "frames are accepted up to the limits, and no further" {
   expect is_invalid(frames_datagram(0, 0, [1, 1])[..42])
 }
 
+fn with_target(datagram: [u8], target: u32) -> List<u8> {
+  concat(["GSE1", [4], datagram[5..33], target.be_bytes(), datagram[33..]])
+}
+
+test "a target comes after the start, and is each frame's" {
+  datagram = with_target(frames_datagram(258, 1_000, [16, 17], markers: 9), 16_667)
+  request = parse(datagram) else panic("it's a request")
+  expect request.message == :frames([
+    Frame { number: 258, start: 1_000, duration: 16, markers: 9, target: 16_667 },
+    Frame { number: 259, start: 1_016, duration: 17, markers: 9, target: 16_667 },
+  ])
+  expect request.answer(:conflict) == concat(["GSE1", [132, 5, 0, 0, 1, 2]])
+}
+
+test "a target needs whole frames after it" {
+  datagram = with_target(frames_datagram(0, 0, [1]), 16_667)
+  expect not is_invalid(datagram) and is_invalid(datagram[..each(21..42)])
+}
+
 test "whatever follows a header, the answer is shorter than the request" (
   kind: Kind,
   body: List<u8>,
