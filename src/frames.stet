@@ -55,6 +55,11 @@ pub fn Frame.is_loading_screen(self) -> Bool {
   (@markers & loading_screen_bit) != 0
 }
 
+// A frame without a target is neither on time nor late, and so is one that's only a little over it.
+pub fn Frame.is_on_time(self) -> Bool {
+  @target is some(target) and 5 * @duration <= 6 * Int(target)
+}
+
 // Whether one run of a game could have drawn these frames, in this order.
 pub fn are_in_order(frames: [Frame]) -> Bool {
   claim result == is_timeline(frames)

@@ -1,6 +1,6 @@
 // Made-up games, for the tests.
 import random
-import ./frames { Frame, Markers, second }
+import ./frames { Frame, Markers, second, Target }
 
 // Returns frames that follow one another with no gap.
 pub fn with_durations(milliseconds: [Int]) -> List<Frame> {
@@ -15,10 +15,14 @@ pub fn with_durations(milliseconds: [Int]) -> List<Frame> {
 
 pub fn steady(count: Int, milliseconds: Int) -> List<Int> { List.filled(count, milliseconds) }
 
-pub data Draw { ms: Int = 16, markers: Markers = 0 }
+pub data Draw { ms: Int = 16, markers: Markers = 0, target: Target? = none }
 
 pub fn stretch(count: Int, ms: Int, markers: Markers = 0) -> List<Draw> {
   List.filled(count, Draw { ms, markers })
+}
+
+pub fn aimed_at(target_ms: Int, draws: [Draw]) -> List<Draw> {
+  draws.map(draw => Draw { ..draw, target: u32(target_ms * 1_000) })
 }
 
 pub fn repeated(times: Int, draws: [Draw]) -> List<Draw> {
@@ -29,7 +33,11 @@ pub fn repeated(times: Int, draws: [Draw]) -> List<Draw> {
 
 pub fn with_draws(draws: [Draw]) -> List<Frame> {
   var drawn = with_durations(draws.map(draw => draw.ms))
-  for at, draw in draws { drawn[at].markers = draw.markers }
+  for at, draw in draws {
+    drawn[at].markers = draw.markers
+    drawn[at].target = draw.target
+  }
+
   drawn
 }
 
@@ -38,9 +46,9 @@ pub fn with_draws(draws: [Draw]) -> List<Frame> {
 pub fn simulated(length: Int, draw: fn(Int) -> Draw) -> List<Frame> {
   var rng = random.new(length), drawn = List<Frame>(), start = 0
   while start < length {
-    Draw { ms, markers } = draw(start)
+    Draw { ms, markers, target } = draw(start)
     duration = ms * 1_000 + rng.below(500)
-    drawn.push(Frame { number: drawn.size, start, duration, markers })
+    drawn.push(Frame { number: drawn.size, start, duration, markers, target })
     start += duration
   }
 

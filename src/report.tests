@@ -1,5 +1,7 @@
 import random
-import ./games { Draw, ramp, repeated, steady, stretch, timed, with_draws, with_durations }
+import ./games {
+  aimed_at, Draw, ramp, repeated, steady, stretch, timed, with_draws, with_durations,
+}
 
 fn text_of(received: [Frame]) -> Text { explain(received).join("\n") }
 
@@ -559,4 +561,19 @@ test "any session gets a report" (runs: List<Run>) {
 
   text = text_of(received)
   expect text.starts_with("Verdict: ") and not text.lower_ascii().contains("nan")
+}
+
+// ## Targets
+
+test "play that keeps to its target is no hitch between visits to an uncapped menu" {
+  (menu, played) = (stretch(600, 3), stretch(300, 16))
+  lines = explain(with_draws(repeated(20, menu + aimed_at(16, played)) + menu))
+  expect findings(lines) == ["Verdict: smooth."]
+  without_target = explain(with_draws(repeated(20, menu + played) + menu))
+  expect without_target[0] == "Verdict: 20 hitches (96.00 s in all)."
+}
+
+test "nor is it an unconfirmed stall, at either end of a session" {
+  played = aimed_at(16, stretch(300, 16))
+  expect findings(explain(with_draws(played + stretch(600, 3) + played))) == ["Verdict: smooth."]
 }

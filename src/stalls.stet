@@ -1,5 +1,6 @@
 // Finds stalls: runs of consecutive frames that are each much longer than the play before the run
 // and the play after it. One frame can be a stall by itself, and a frame in a stall is "long".
+// A frame that's on time is never in one, though it's still a neighbor.
 import ./frames { Frame, millisecond, second }
 import ./play { numbers_rise, Play }
 
@@ -98,12 +99,15 @@ spec fn has_play_beyond(list: [Frame], edge: Edge, nearest: Frame) -> Bool {
   list.has(nearest) and dwarfs(edge.shortest, nearest) and (is_close or is_further)
 }
 
-// Whether every frame from `first` to `last` is there, and is at least as long as `shortest`.
+// Whether every frame from `first` to `last` is there, is at least as long as `shortest`, and isn't
+// on time.
 spec fn is_run(list: [Frame], first: Frame, last: Frame, shortest: Frame) -> Bool {
   list.has(shortest)
-    and list.count(
-      other => first.number <= other.number <= last.number and other.duration >= shortest.duration
-    ) > last.number - first.number
+    and list.count(other => {
+      first.number <= other.number <= last.number
+        and other.duration >= shortest.duration
+        and not other.is_on_time()
+    }) > last.number - first.number
 }
 
 spec data Stall {
@@ -135,9 +139,10 @@ pub spec fn is_long_among(list: [Frame], frame: Frame) -> Bool {
   }
 }
 
-// Whether the frame dwarfs enough of its own neighbors, which makes it a stall by itself.
+// Whether the frame is a stall by itself: it isn't on time, and dwarfs enough of its own neighbors.
 pub spec fn is_spike_among(list: [Frame], frame: Frame) -> Bool {
-  has_quorum(list, Edge { side: :before, frame, shortest: frame })
+  not frame.is_on_time()
+    and has_quorum(list, Edge { side: :before, frame, shortest: frame })
     and has_quorum(list, Edge { side: :after, frame, shortest: frame })
 }
 
@@ -149,11 +154,13 @@ pub spec fn has_gap_within_8(list: [Frame], at: Int, side: Side) -> Bool {
 }
 
 // Whether these positions hold consecutive frames that each dwarf enough of the neighbors on one
-// side, with a gap close by on the other. With up to 64 of them, that's within a stall's limit.
+// side, with a gap close by on the other, and none is on time. With up to 64 of them, that's within
+// a stall's limit.
 pub spec fn is_cut_off(list: [Frame], first: Int, last: Int, seen: Side) -> Bool {
   0 <= first <= last < list.size
     and last - first < 64
     and has_gap_within_8(list, if seen is :before { last } else { first }, seen.opposite())
+    and every at in first..last + 1 { not list[at].is_on_time() }
     and every at in first..last + 1 {
       list[at].number - list[first].number == at - first and has_quorum(list, Edge {
         side: seen,
@@ -251,6 +258,7 @@ fn longest_from(play: Play, first: Size) -> Size? {
   var play_before = try play_beyond(play, first, :before, shortest)
   for last in first..play.frames.size {
     invariant every at in first..last { play.frames[at].duration >= shortest.duration }
+    invariant every at in first..last { not play.frames[at].is_on_time() }
     invariant if is_spike_among(play.frames, play.frames[first]) and found is none {
       last == first
         and shortest == play.frames[first]
@@ -259,7 +267,7 @@ fn longest_from(play: Play, first: Size) -> Size? {
 
     frame = play.frames[last]
     is_consecutive = frame.number - play.frames[first].number == last - first
-    if not is_consecutive or not is_brief(play_before, frame) { break }
+    if not is_consecutive or frame.is_on_time() or not is_brief(play_before, frame) { break }
     if frame.duration < shortest.duration {
       shortest = frame
       play_before = play_beyond(play, first, :before, shortest) else break
@@ -335,6 +343,7 @@ proof fn stall_is_long(list: [Frame], first: Int, last: Int, stall: Stall) {
   require stall.first == list[first], stall.last == list[last], list.has(stall.shortest)
   require stall.last.number - stall.first.number == last - first
   require every at in first..last + 1 { list[at].duration >= stall.shortest.duration }
+  require every at in first..last + 1 { not list[at].is_on_time() }
   require has_play_beyond(
     list,
     Edge { side: :before, frame: stall.first, shortest: stall.shortest },

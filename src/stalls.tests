@@ -1,5 +1,5 @@
 import random
-import ./games { steady, with_durations, with_losses }
+import ./games { aimed_at, Draw, steady, stretch, with_draws, with_durations, with_losses }
 import ./hitches
 import ./unconfirmed
 
@@ -17,7 +17,9 @@ fn model_long_numbers(received: [Frame], sent_count: Int) -> List<Int> {
   for first in 0..sent_count {
     var shortest: Int = frames.max_time
     for last in first..sent_count {
-      shortest = min(shortest, (timeline[last] else break).duration)
+      frame = timeline[last] else break
+      if model_is_on_time(frame) { break }
+      shortest = min(shortest, frame.duration)
       before = model_play(timeline[..first].reversed(), shortest) else continue
       after = model_play(timeline[last + 1..], shortest) else continue
       if after.number - before.number - 1 <= 80 or after.start - before.end() <= 8_000_000 {
@@ -27,6 +29,10 @@ fn model_long_numbers(received: [Frame], sent_count: Int) -> List<Int> {
   }
 
   List.filled_by(sent_count, number => number).filter(number => is_long[number])
+}
+
+fn model_is_on_time(frame: Frame) -> Bool {
+  frame.target is some(target) and 100 * frame.duration <= 120 * Int(target)
 }
 
 // `outward` starts next to the run, and leads away from it.
@@ -56,12 +62,26 @@ fn uneven_game(edit rng: random.Rng) -> List<Frame> {
   with_durations(durations)
 }
 
+// Now and then it changes its target, or has none.
+fn uneven_game_with_targets(edit rng: random.Rng) -> List<Frame> {
+  var draws = List<Draw>(), target_ms: Int? = 16
+  while draws.size < 160 {
+    if rng.chance(0.1) { target_ms = [16, 16, 17, 45, 130, 400].get(rng.below(7)) }
+    count = rng.between(1, [3, 12, 50][rng.below(3)])
+    next = stretch(count, [16, 16, 16, 16, 22, 30, 30, 45, 130, 400][rng.below(10)])
+    draws.append(if target_ms is some(ms) { aimed_at(ms, next) } else { next })
+  }
+
+  with_draws(draws)
+}
+
 test "the search agrees with a slow model, with and without losses" (seed: u32) {
   var rng = random.new(seed)
-  sent = uneven_game(edit rng)
-  play = Play(with_losses(sent, rng.between(1, 9), [0.0, 0.1][rng.below(2)], seed))
-  expect long_frames(play).map(at => Int(play.frames[at].number))
-    == model_long_numbers(play.frames, sent.size)
+  for sent in [uneven_game(edit rng), uneven_game_with_targets(edit rng)] {
+    play = Play(with_losses(sent, rng.between(1, 9), [0.0, 0.1][rng.below(2)], seed))
+    expect long_frames(play).map(at => Int(play.frames[at].number))
+      == model_long_numbers(play.frames, sent.size)
+  }
 }
 
 // A slow model of unconfirmed stalls. It returns the first and last number of each.
@@ -75,6 +95,7 @@ fn model_unconfirmed(play: Play, sent_count: Int) -> List<(Int, Int)> {
     for last in first..sent_count {
       frame = timeline[last] else break
       if found.any(hitch => hitch.start <= frame.start < hitch.end) { break }
+      if model_is_on_time(frame) { break }
       shortest = min(shortest, frame.duration)
       (earlier, later) = (timeline[..first].reversed(), timeline[last + 1..])
       passes_before = model_play(earlier, shortest) is some(before)
@@ -100,11 +121,12 @@ fn model_is_cut_off(outward: [Frame?]) -> Bool {
 
 test "the search for unconfirmed stalls agrees with a slow model" (seed: u32) {
   var rng = random.new(seed)
-  sent = uneven_game(edit rng)
-  play = Play(with_losses(sent, rng.between(1, 9), [0.0, 0.1, 0.3][rng.below(3)], seed))
-  found = unconfirmed.find(play, hitches.find(play))
-  expect found.map(
-    stall => (Int(play.frames[stall.first].number), Int(play.frames[stall.last].number))
-  ) == model_unconfirmed(play, sent.size)
-  expect found.all(stall => 2 * stall.worst(play).duration >= 5 * stall.usual_duration(play))
+  for sent in [uneven_game(edit rng), uneven_game_with_targets(edit rng)] {
+    play = Play(with_losses(sent, rng.between(1, 9), [0.0, 0.1, 0.3][rng.below(3)], seed))
+    found = unconfirmed.find(play, hitches.find(play))
+    expect found.map(
+      stall => (Int(play.frames[stall.first].number), Int(play.frames[stall.last].number))
+    ) == model_unconfirmed(play, sent.size)
+    expect found.all(stall => 2 * stall.worst(play).duration >= 5 * stall.usual_duration(play))
+  }
 }

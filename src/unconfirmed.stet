@@ -113,6 +113,7 @@ fn far_end(play: Play, found: [Hitch], edge: Size, seen: Side) -> Size? {
     at = seen.opposite().moved(edge, steps)
     if not is_unbroken(play, edge, at) or is_hitching(found, at) { break }
     frame = play.frames[at]
+    if frame.is_on_time() { break }
     if frame.duration < shortest.duration {
       shortest = frame
       nearest = play_beyond(play, edge, seen, shortest) else break
