@@ -60,6 +60,12 @@ pub fn Frame.is_on_time(self) -> Bool {
   @target is some(target) and 5 * @duration <= 6 * Int(target)
 }
 
+pub fn Frame.is_late(self) -> Bool {
+  @target is some(target)
+    and 4 * @duration >= 7 * Int(target)
+    and @duration >= Int(target) + 5 * millisecond
+}
+
 // Whether one run of a game could have drawn these frames, in this order.
 pub fn are_in_order(frames: [Frame]) -> Bool {
   claim result == is_timeline(frames)

@@ -1,8 +1,10 @@
-// Groups the long frames, which are those in stalls, into hitches.
+// Groups the long frames, which are those in stalls and the late ones in lapses, into hitches.
 import ./coverage { Coverage }
 import ./frames { Activity, Frame, Markers, Micros, millisecond }
 import ./play { Play }
-import ./stalls { dwarfs, is_long_among, is_spike_among, is_steady, long_frames, quorum, reach }
+import ./stalls {
+  is_long_among, is_spike_among, is_steady, long_frames, quorum, reach, stands_out_from,
+}
 
 // Long frames that are this close together feel like one hitch.
 pub const max_pause_in_hitch = 100 * millisecond
@@ -104,7 +106,7 @@ pub fn find(play: Play) -> List<Hitch> {
     if is_spike_among(play.frames, play.frames[at]) { is_in_hitch(result, at) }
   }
 
-  // **Steady play.** Where no frame takes twice as long as any other, there are no hitches.
+  // **Steady play.** Where no frame takes much longer than any other, there are no hitches.
   claim if is_steady(play.frames) { result.is_empty() }
 
   // Steady play has no long frames to group.
@@ -183,15 +185,15 @@ fn Hitch.extend_to(edit self, play: Play, at: Size) {
 
 // The median of the frames just before and after the hitch. Those can be stalled too, as when
 // losses hide the rest of its stall, and then it's the median of the nearest ones that its ends
-// dwarf.
+// stand out from.
 pub fn Hitch.usual_duration(self, play: Play) -> Int {
   (first, last) = (play.frames[@first], play.frames[@last])
   (before, after) = (play.frames[..@first], play.frames[@last + 1..])
   usual = median(before, after)
-  if dwarfs(first, usual) and dwarfs(last, usual) { return usual.duration }
+  if stands_out_from(first, usual) and stands_out_from(last, usual) { return usual.duration }
   median(
-    before.filter(frame => dwarfs(first, frame)),
-    after.filter(frame => dwarfs(last, frame)),
+    before.filter(frame => stands_out_from(first, frame)),
+    after.filter(frame => stands_out_from(last, frame)),
   ).duration
 }
 

@@ -1,4 +1,5 @@
 import random
+import ./frames { Target }
 import ./games {
   aimed_at, Draw, ramp, repeated, steady, stretch, timed, with_draws, with_durations,
 }
@@ -543,7 +544,14 @@ test "a smooth game is called smooth, however long its loading screens are" (see
   expect findings(explain(with_draws(draws))) == ["Verdict: smooth."]
 }
 
-data Run { count: u8, duration: u32, markers: frames.Markers, frames_lost: u8, pause: u32 }
+data Run {
+  count: u8,
+  duration: u32,
+  markers: frames.Markers,
+  frames_lost: u8,
+  pause: u32,
+  target: Target?,
+}
 
 test "any session gets a report" (runs: List<Run>) {
   var received = List<Frame>(), number = 0, start = 0
@@ -553,7 +561,14 @@ test "any session gets a report" (runs: List<Run>) {
     for _ in 0..run.count {
       // The server refuses an empty frame, and one that ends too late.
       if run.duration == 0 or start + run.duration > frames.max_time { break }
-      received.push(Frame { number, start, duration: run.duration, markers: run.markers })
+      received.push(Frame {
+        number,
+        start,
+        duration: run.duration,
+        markers: run.markers,
+        target: run.target,
+      })
+
       number += 1
       start += run.duration
     }
@@ -576,4 +591,83 @@ test "play that keeps to its target is no hitch between visits to an uncapped me
 test "nor is it an unconfirmed stall, at either end of a session" {
   played = aimed_at(16, stretch(300, 16))
   expect findings(explain(with_draws(played + stretch(600, 3) + played))) == ["Verdict: smooth."]
+}
+
+// It misses a screen refresh each second.
+fn missed_refreshes() -> List<Draw> {
+  repeated(300, stretch(48, 20) + stretch(1, 40, Activity.graphics.bit)) + stretch(50, 20)
+}
+
+test "a missed refresh is a hitch with a cause and a rhythm, if the game has a target" {
+  lines = explain(with_draws(aimed_at(20, missed_refreshes())))
+  expect findings(lines) == [
+    "Verdict: 300 hitches (12.00 s in all).",
+    "Likely cause: graphics preparation, in 300 of 300 hitches (100.0%) and 0.0% of smooth play.",
+    "Rhythm: 300 hitches, about every 1.00 s, 300 of them during graphics preparation.",
+  ]
+
+  moments = lines.filter(line => line.starts_with("  at "))
+  expect moments.size == 6
+  expect moments.all(line => line.contains(": 40.0 ms among frames of 20.0 ms"))
+  expect findings(explain(with_draws(missed_refreshes()))) == ["Verdict: smooth."]
+}
+
+// Each run is a count and a duration. Times are in microseconds.
+fn game_with_target(target: Target, runs: [(Int, Int)]) -> List<Frame> {
+  var drawn = List<Frame>()
+  for (count, duration) in runs { games.play_on(edit drawn, count * duration, _ => duration) }
+  drawn.map(frame => Frame { ..frame, target })
+}
+
+test "a late frame takes 1.75 times its target and 5 ms more, among frames of up to 1.2 times" {
+  (target, count, usual, odd, expected) = each(
+    (20_000, 1_000, 20_000, 35_000, "1 hitch "),
+    (20_000, 1_000, 20_000, 34_999, "smooth."),
+    (20_000, 1_000, 24_000, 40_000, "1 hitch (0.04 s in all)."),
+    (4_000, 3_000, 4_000, 9_000, "1 hitch (0.01 s in all)."),
+    (4_000, 3_000, 4_000, 8_999, "smooth."),
+  )
+  drawn = game_with_target(u32(target), [(count, usual), (1, odd), (count, usual)])
+  expect explain(drawn)[0].starts_with("Verdict: {expected}")
+}
+
+fn game_with_one_late_frame() -> List<Frame> {
+  game_with_target(20_000, [(1_000, 20_000), (1, 40_000), (1_000, 20_000)])
+}
+
+test "a late frame is a hitch if 8 frames lie between it and a gap" {
+  lost = each(991, 1_009)
+  arrived = game_with_one_late_frame().filter(frame => frame.number != lost)
+  expect explain(arrived)[0] == "Verdict: 1 hitch (0.04 s in all)."
+}
+
+fn game_at_half_rate_for(count: Int) -> List<Frame> {
+  game_with_target(10_000, [(1_000, 10_000), (count, 20_000), (1_000, 10_000)])
+}
+
+test "late frames that last for up to a stall's limit are one hitch" {
+  expect explain(game_at_half_rate_for(400))[0] == "Verdict: 1 hitch (8.00 s in all)."
+  (count, expected) = each((80, "1 hitch (32.00 s in all), slowness"), (81, "slowness, no hitches"))
+  drawn = game_with_target(200_000, [(20, 200_000), (count, 400_000), (20, 200_000)])
+  expect explain(drawn)[0] == "Verdict: {expected}."
+}
+
+test "an uneven save is one hitch, compared with the on-time frames around it" {
+  save = repeated(8, [40, 120, 30, 60].map(ms => Draw { ms, markers: Activity.saving.bit }))
+  lines = explain(saving_game(10, aimed_at(20, stretch(1_400, 20)), aimed_at(20, save)))
+  expect findings(lines) == [
+    "Verdict: 10 hitches (20.00 s in all).",
+    "Likely cause: saving, in 10 of 10 hitches (100.0%) and 0.0% of smooth play.",
+    "Rhythm: 10 hitches, about every 30.00 s, 10 of them during saving.",
+  ]
+
+  expect lines.count(line => line.contains("120.0 ms among frames of 20.0 ms, the worst of 24"))
+    == 6
+}
+
+test "so is a late frame amid others that are a little over their target" {
+  calm = (1_000, 20_000)
+  over = (10, 30_000)
+  drawn = game_with_target(20_000, [calm, over, (1, 40_000), over, calm])
+  expect text_of(drawn).contains("(frame 1010): 40.0 ms among frames of 20.0 ms")
 }

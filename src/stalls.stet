@@ -1,6 +1,8 @@
 // Finds stalls: runs of consecutive frames that are each much longer than the play before the run
 // and the play after it. One frame can be a stall by itself, and a frame in a stall is "long".
 // A frame that's on time is never in one, though it's still a neighbor.
+part lapses
+
 import ./frames { Frame, millisecond, second }
 import ./play { numbers_rise, Play }
 
@@ -41,6 +43,11 @@ pub fn Side.moved(self, at: Int, steps: Int) -> Int {
 pub fn dwarfs(frame: Frame, neighbor: Frame) -> Bool {
   2 * frame.duration >= 5 * neighbor.duration
     and frame.duration >= neighbor.duration + 10 * millisecond
+}
+
+// The same, but for comparing a frame that's already been judged. Here a missed refresh can count.
+pub fn stands_out_from(frame: Frame, other: Frame) -> Bool {
+  dwarfs(frame, other) or (frame.is_late() and other.is_on_time())
 }
 
 // One end of a run, and the run's shortest frame, which has to dwarf the play beyond that end.
@@ -134,6 +141,10 @@ spec fn is_stall_among(list: [Frame], stall: Stall) -> Bool {
 }
 
 pub spec fn is_long_among(list: [Frame], frame: Frame) -> Bool {
+  is_in_stall_among(list, frame) or (frame.is_late() and is_in_lapse_among(list, frame))
+}
+
+spec fn is_in_stall_among(list: [Frame], frame: Frame) -> Bool {
   any stall: Stall {
     is_stall_among(list, stall) and stall.first.number <= frame.number <= stall.last.number
   }
@@ -178,9 +189,13 @@ pub spec fn has_cut_off_stall(list: [Frame]) -> Bool {
   }
 }
 
+// Whether no frame takes over twice as long as another, or over 1.4 times if both have targets.
 pub spec fn is_steady(list: [Frame]) -> Bool {
   every a in list {
-    every b in list { a.duration <= 2 * b.duration }
+    every b in list {
+      a.duration <= 2 * b.duration
+        and (a.target is none or b.target is none or 10 * a.duration <= 14 * b.duration)
+    }
   }
 }
 
@@ -301,13 +316,16 @@ pub fn long_frames(play: Play) -> List<Size> {
     if is_spike_among(play.frames, play.frames[at]) { result.has(at) }
   }
 
-  var positions = List<Size>(), stalled_until = 0
+  var positions = List<Size>(), stalled_until = 0, lapsed_until = 0
   for at in 0..play.frames.size {
     invariant stalled_until <= play.frames.size
       and every next in at..stalled_until { is_long_among(play.frames, play.frames[next]) }
 
     if longest_from(play, at) is some(last) { stalled_until = max(stalled_until, last + 1) }
-    if at < stalled_until { positions.push(at) }
+    if lapse_from(play, at) is some(last) { lapsed_until = last + 1 }
+    if at < stalled_until or (at < lapsed_until and play.frames[at].is_late()) {
+      positions.push(at)
+    }
   }
 
   positions

@@ -28,7 +28,35 @@ fn model_long_numbers(received: [Frame], sent_count: Int) -> List<Int> {
     }
   }
 
+  for number in model_late_in_lapses(timeline) { is_long[number] = true }
   List.filled_by(sent_count, number => number).filter(number => is_long[number])
+}
+
+// It tries every two runs of on-time frames, so a number may be returned more than once.
+fn model_late_in_lapses(timeline: [Frame?]) -> List<Int> {
+  run_starts = List.filled_by(timeline.size - 7, number => number).filter(from => {
+    timeline[from..from + 8].all(slot => slot is some(frame) and model_is_on_time(frame))
+  })
+
+  var numbers = List<Int>()
+  for from in run_starts {
+    for to in run_starts.filter(number => number > from + 8) {
+      all = timeline[from..to + 8].filter_map(slot => slot)
+      if all.size < to + 8 - from or all.any(frame => frame.target != all[0].target) { continue }
+      between = all[8..all.size - 8]
+      if between.size <= 80 or all[all.size - 8].start - all[7].end() <= 8_000_000 {
+        numbers.append(between.filter(model_is_late).map(frame => Int(frame.number)))
+      }
+    }
+  }
+
+  numbers
+}
+
+fn model_is_late(frame: Frame) -> Bool {
+  frame.target is some(target)
+    and 100 * frame.duration >= 175 * Int(target)
+    and frame.duration - Int(target) >= 5_000
 }
 
 fn model_is_on_time(frame: Frame) -> Bool {

@@ -5,7 +5,7 @@ import ./frames { Frame }
 import ./hitches { Hitch }
 import ./play { Play }
 import ./stalls {
-  dwarfs, has_cut_off_stall, is_cut_off, is_steady, play_beyond, quorum, reach, Side,
+  has_cut_off_stall, is_cut_off, is_steady, play_beyond, quorum, reach, Side, stands_out_from,
 }
 
 // `first` and `last` are positions in the Play, and `seen` is the side that passed.
@@ -21,7 +21,7 @@ pub fn UnconfirmedStall.worst(self, play: Play) -> Frame {
 }
 
 // The median of the frames just beyond the side that passed. If those are stalled too, it's the
-// median of the nearest ones that are dwarfed.
+// median of the nearest ones that its end stands out from.
 pub fn UnconfirmedStall.usual_duration(self, play: Play) -> Int {
   Run { first, last, seen } = @longest
   (edge, beyond) = match seen {
@@ -30,8 +30,8 @@ pub fn UnconfirmedStall.usual_duration(self, play: Play) -> Int {
   }
 
   usual = median_of_nearest(beyond, seen)
-  if dwarfs(edge, usual) { return usual.duration }
-  median_of_nearest(beyond.filter(frame => dwarfs(edge, frame)), seen).duration
+  if stands_out_from(edge, usual) { return usual.duration }
+  median_of_nearest(beyond.filter(frame => stands_out_from(edge, frame)), seen).duration
 }
 
 fn median_of_nearest(beyond: [Frame], side: Side) -> Frame {
