@@ -49,7 +49,7 @@ None.
   add nothing to it.
 - Missing frames or a loading screen can hide a hitch's start, or cut it into pieces. After such a
   gap, a start counts as seen only if over 100 ms of calm play arrived just before it, or over
-  200 ms with no gap in it longer than 100 ms.
+  200 ms with no gap in it longer than 100 ms. A late frame among on-time ones isn't calm.
 - Each of those pieces is a hitch in the report's figures, so a bad connection can raise their
   count, though not their total length.
 - A moment compares its hitch with the median of the 8 frames on each side. If those aren't much
@@ -72,12 +72,15 @@ None.
   there than in smooth play, and would be so by luck less than once in 1,000 times. That's compared
   both with smooth play as a whole and with stretches of it as long as the hitches.
 - The test for luck counts only hitches whose start was seen. It's repeated with just the smooth
-  play that arrived as completely as the play around the activity's hitches did.
+  play that arrived as completely as the play around the activity's hitches did. If those begin in
+  lapses, that's the play in which such a lapse would have arrived whole, with both of its runs.
 - All of that has to hold twice: with smooth play counted in frames, and measured by how long it
   lasts. The report gives the share of the time.
 - One long spell of judder is one hitch, so it names no cause. Nor do many spells that are longer
   than the calm between them, if the activity outlasts each by a frame.
-- Hitches are taken to be independent, so one long activity that covers a busy scene is named.
+- Hitches are taken to be independent, so one long activity that covers a busy scene is named. But
+  if the play has a gap, and late frames outside its hitches, then the test for luck counts the
+  hitches of one lapse once, apart from those that begin with a stall.
 
 **Rhythms**
 - A rhythm has a period of up to 20 minutes and at least four hitches, or more if the period is

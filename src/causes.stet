@@ -62,7 +62,7 @@ fn share_during(activity: Activity, smooth: [Frame]) -> SmoothShare {
 // The connection may be better or worse during the activity. So the pieces of a hitch count once,
 // and play in which losses would have hidden a hitch doesn't show that there was none.
 fn is_beyond_luck(activity: Activity, play: Play, found: [Hitch], smooth: [Frame]) -> Bool {
-  (seen, _) = onsets.split(play, found)
+  seen = onsets.events(activity, play, found, smooth)
   during = seen.filter(hitch => hitch.is_during(activity))
   during.size >= min_hitches
     and stands_out(activity, seen, smooth)

@@ -51,6 +51,17 @@ fn lapse_from(play: Play, first: Size) -> Size? {
   none
 }
 
+// Returns the first and last positions of the lapse that a hitch's first frame is in, unless that
+// frame begins a stall, and so is long in any case.
+pub fn lapse_behind(play: Play, at: Size) -> (Int, Int)? {
+  if longest_from(play, at) is not none { return none }
+  for first in reverse 0..=at {
+    if lapse_from(play, first) is some(last) { return (first, last) }
+  }
+
+  panic("a long frame is in a stall or a lapse")
+}
+
 // Whether the frames at these positions have the same target, and no gap between them.
 fn keeps_target(play: Play, from: Int, to: Int) -> Bool {
   play.frames[to].target == play.frames[from].target

@@ -3,10 +3,10 @@
 // After missing frames, a hitch may be only the rest of one. It's then no new event, and its start
 // shows when frames came again. So only hitches whose start was seen are evidence of a cause or of
 // a rhythm.
-import ./frames { Frame }
+import ./frames { Activity, Frame }
 import ./hitches { Hitch, max_pause_in_hitch }
 import ./play { Play }
-import ./stalls { dwarfs, quorum, reach }
+import ./stalls { dwarfs, quorum, reach, stands_out_from }
 
 // How much calm play has arrived since the last gap, and since the last long gap.
 data LeadUp { unbroken: Int = 0, patchy: Int = 0 }
@@ -38,6 +38,17 @@ pub fn split(play: Play, found: [Hitch]) -> (List<Hitch>, List<Hitch>) {
   (seen, unseen)
 }
 
+// Returns the hitches that are separate evidence for or against the activity. Those of one lapse
+// are found or hidden together, so they count once if a gap may have hidden another lapse.
+pub fn events(activity: Activity, play: Play, found: [Hitch], smooth: [Frame]) -> List<Hitch> {
+  var seen = split(play, found).0
+  if smooth.any(frame => frame.is_late()) and not play.gap_times().is_empty() {
+    seen.dedup_by(hitch => (shape_of(play, hitch).first, hitch.is_during(activity)))
+  }
+
+  seen
+}
+
 // The play since the hitch before this one begins at `since`.
 fn is_seen(play: Play, since: Int, hitch: Hitch) -> Bool {
   if missing_near(play, since - 1, hitch.first) == 0 { return true }
@@ -45,7 +56,7 @@ fn is_seen(play: Play, since: Int, hitch: Hitch) -> Bool {
   var lead_up = LeadUp {}
   for at in since..hitch.first {
     lead_up.add(play.frames[at], play.frames[at + 1])
-    if dwarfs(play.frames[at], usual) { lead_up = LeadUp {} }
+    if stands_out_from(play.frames[at], usual) { lead_up = LeadUp {} }
   }
 
   lead_up.is_enough()
@@ -65,9 +76,10 @@ pub fn frame_time(play: Play, found: [Hitch]) -> Int {
 // start. How many losses a hitch can bear depends on its shape, so these have no more than the
 // examples did.
 pub fn watched_frames(play: Play, found: [Hitch], examples: [Hitch]) -> List<Frame> {
-  size = median(examples.map(hitch => first_stall_size(play, hitch)))
-  max_missing =
-    median(examples.map(hitch => missing_near(play, hitch.first, hitch.first + size - 1)))
+  shapes = examples.map(hitch => shape_of(play, hitch))
+  size = median(shapes.map(shape => shape.size))
+  margin = median(shapes.map(shape => shape.margin))
+  max_missing = median(shapes.map(shape => missing_near(play, shape.first, shape.first + size - 1)))
   var watched = List<Frame>(), lead_up = LeadUp {}, next_hitch = 0
   for at in 1..play.frames.size {
     lead_up.add(play.frames[at - 1], play.frames[at])
@@ -76,6 +88,7 @@ pub fn watched_frames(play: Play, found: [Hitch], examples: [Hitch]) -> List<Fra
       if at == hitch.last { next_hitch += 1 }
     } else if lead_up.is_enough()
         and hitches.has_room_for_stall(play, at, size)
+        and play.missing_before(at + size - 1 + margin) == play.missing_before(at - margin)
         and missing_near(play, at, at + size - 1) <= max_missing {
       watched.push(play.frames[at])
     }
@@ -85,6 +98,17 @@ pub fn watched_frames(play: Play, found: [Hitch], examples: [Hitch]) -> List<Fra
 }
 
 fn median(counts: [Int]) -> Int { counts.sorted()[counts.size / 2] }
+
+// The stall or the lapse that a hitch begins in. It's only found if all of its frames arrive, and
+// `margin` more on each side.
+data Shape { first: Int, size: Int, margin: Int }
+
+fn shape_of(play: Play, hitch: Hitch) -> Shape {
+  match stalls.lapse_behind(play, hitch.first) {
+    some((first, last)) => Shape { first, size: last - first + 1, margin: quorum }
+    none => Shape { first: hitch.first, size: first_stall_size(play, hitch), margin: 0 }
+  }
+}
 
 fn first_stall_size(play: Play, hitch: Hitch) -> Int {
   usual = usual_before(play, hitch)

@@ -671,3 +671,31 @@ test "so is a late frame amid others that are a little over their target" {
   drawn = game_with_target(20_000, [calm, over, (1, 40_000), over, calm])
   expect text_of(drawn).contains("(frame 1010): 40.0 ms among frames of 20.0 ms")
 }
+
+test "regular losses don't give constant missed refreshes a rhythm" (seed: u32) {
+  var rng = random.new(seed)
+  target = rng.between(5, 12)
+  judder = stretch(rng.between(8, 100 / target), target) + stretch(rng.between(1, 3), 2 * target)
+  sent = with_draws(aimed_at(target, repeated(400, judder)))
+  period = rng.between(40, 300)
+  left_out = rng.between(1, [3, period - 20][rng.below(2)])
+  expect not has_rhythm(sent)
+  expect not has_rhythm(sent.filter(frame => frame.number % period >= left_out))
+}
+
+test "loading isn't blamed because losses hide the lapses of the other play" {
+  lapse = each(stretch(101, 32), stretch(50, 24) + stretch(1, 32) + stretch(50, 24))
+  scene = aimed_at(16, repeated(60, stretch(100, 16) + lapse + stretch(100, 16)))
+  sent = game_of_like_scenes(2, scene)
+  expect not has_cause(sent)
+  expect not has_cause(sent.filter(frame => frame.markers != 0 or frame.number % 110 > 0))
+}
+
+test "nor if the other play loses as many frames, but closer to its late ones" {
+  scene = aimed_at(16, repeated(300, stretch(9, 16) + stretch(1, 32) + stretch(10, 16)))
+  arrived = game_of_like_scenes(2, scene).filter(frame => {
+    if frame.markers == 0 { frame.number % 10 > 0 } else { 1 <= frame.number % 20 <= 18 }
+  })
+
+  expect explain(arrived)[0].starts_with("Verdict: 300 hitches ") and not has_cause(arrived)
+}
