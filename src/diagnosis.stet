@@ -18,6 +18,7 @@ pub data Diagnosis {
   unexplained: List<Hitch>,
   unconfirmed: List<UnconfirmedStall>,
   slow_spells: List<Spell>,
+  spells_below_target: List<Spell>,
   slowdown: List<Part>?,
 }
 
@@ -119,6 +120,7 @@ pub fn diagnose(play: Play) -> Diagnosis {
     unexplained: (unexplained + continued).sorted_by(hitch => hitch.first),
     unconfirmed: unconfirmed.find(play, found),
     slow_spells: pace.slow_spells(smooth),
+    spells_below_target: pace.spells_below_target(smooth),
     slowdown: pace.slowdown(smooth) else pace.level_slowdown(play.by_level(smooth)),
   }
 }

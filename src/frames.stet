@@ -55,10 +55,12 @@ pub fn Frame.is_loading_screen(self) -> Bool {
   (@markers & loading_screen_bit) != 0
 }
 
-// A frame without a target is neither on time nor late, and so is one that's only a little over it.
+// A frame without a target is neither on time nor late. One with a target can be between the two.
 pub fn Frame.is_on_time(self) -> Bool {
   @target is some(target) and 5 * @duration <= 6 * Int(target)
 }
+
+pub fn Frame.is_over_target(self) -> Bool { @target is not none and not @is_on_time() }
 
 pub fn Frame.is_late(self) -> Bool {
   @target is some(target)

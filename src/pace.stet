@@ -1,4 +1,4 @@
-// Judges the frame rate outside hitches: whether it's low, and whether it's sinking.
+// Judges the frame rate outside hitches: whether it's low, below its target, or sinking.
 import ./frames { Frame, millisecond, second }
 
 // A game that's locked to 30 frames a second takes 33.3 ms, give or take.
@@ -7,6 +7,9 @@ const max_fine_duration = 34 * millisecond
 // Slowness is judged this many frames at a time. If there are fewer in all, they have to last long.
 const block_size = 20
 const min_time_for_short_block = 10 * second
+
+// A shorter spell below target doesn't count.
+const min_time_below_target = second
 
 // A slowdown compares this many equal parts of the play, each of a block or more.
 const part_count = 8
@@ -52,6 +55,20 @@ pub fn slow_spells(smooth: [Frame]) -> List<Spell> {
 
   claim if every frame in smooth { frame.duration <= 34_000 } { result.is_empty() }
 
+  spells_where(smooth, block => typical_duration(block) > max_fine_duration)
+}
+
+// Returns those that count, in order.
+pub fn spells_below_target(smooth: [Frame]) -> List<Spell> {
+  spells_where(smooth, is_below_target).filter(spell => spell.time >= min_time_below_target)
+}
+
+fn is_below_target(block: [Frame]) -> Bool {
+  block.count(frame => frame.is_late()) >= 3
+    or 2 * block.count(frame => frame.is_over_target()) >= block.size
+}
+
+fn spells_where(smooth: [Frame], is_slow_block: fn([Frame]) -> Bool) -> List<Spell> {
   if smooth.size < block_size and smooth.sum(frame => frame.duration) < min_time_for_short_block {
     return []
   }
@@ -61,7 +78,7 @@ pub fn slow_spells(smooth: [Frame]) -> List<Spell> {
     // The last block may overlap the one before it.
     to = min((index + 1) * block_size, smooth.size)
     block = smooth[..to].last_items(block_size)
-    is_slow = typical_duration(block) > max_fine_duration
+    is_slow = is_slow_block(block)
     if is_slow {
       if not was_slow {
         spells.push(Spell { first: block[0], frame_count: 0, time: 0 })

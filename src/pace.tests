@@ -1,5 +1,5 @@
 import random
-import ./games { Draw, simulated, steady, with_durations }
+import ./games { aimed_at, Draw, repeated, simulated, steady, stretch, with_draws, with_durations }
 
 test "a game is slow below 30 frames a second, but not when it's locked to 30" {
   expect slow_spells(simulated(10 * second, _ => Draw { ms: 33 })).is_empty()
@@ -24,6 +24,34 @@ test "the frames after the last whole block are counted once" {
   drawn = with_durations(steady(each(20..=60), 50))
   expect slow_spells(drawn)
     == [Spell { first: drawn[0], frame_count: drawn.size, time: drawn.size * 50 * millisecond }]
+}
+
+// The first frame and the size of each spell, for a target of 20 ms.
+fn below_target(draws: [Draw]) -> List<(Int, Int)> {
+  spells = spells_below_target(with_draws(aimed_at(20, draws)))
+  spells.map(spell => (Int(spell.first.number), spell.frame_count))
+}
+
+test "a block is below target with three late frames, or with half that aren't on time" {
+  (count, ms) = each((3, 35), (10, 25), (10, 34))
+  expect below_target(repeated(5, stretch(count, ms) + stretch(20 - count, 24))) == [(0, 100)]
+  expect below_target(repeated(5, stretch(count - 1, ms) + stretch(21 - count, 24))).is_empty()
+}
+
+test "a frame without a target isn't below it" {
+  aimed = each(9, 10)
+  drawn = with_draws(repeated(5, aimed_at(20, stretch(aimed, 30)) + stretch(20 - aimed, 90)))
+  expect spells_below_target(drawn).is_empty() == (aimed == 9)
+}
+
+test "each spell below target has to take a second" {
+  (brief, calm) = (stretch(39, 25) + stretch(1, 24), stretch(20, 20))
+  expect below_target(brief + calm + stretch(40, 25) + calm + brief) == [(60, 40)]
+}
+
+test "the last 20 frames are a block that can be below target" {
+  expect below_target(stretch(40, 20) + stretch(3, 400)) == [(23, 20)]
+  expect below_target(stretch(47, 30)) == [(0, 47)]
 }
 
 test "frames that keep getting longer are a slowdown, once there's a minute of them" {

@@ -117,7 +117,8 @@ fn describe_the_rest(play: Play, found: Diagnosis, causes: [Overlap]) -> List<Te
     lines.append(describe_unconfirmed(play, found.unconfirmed))
   }
 
-  if not found.slow_spells.is_empty() { lines.append(describe_slowness(found.slow_spells)) }
+  lines.append(describe_slowness(found.slow_spells, "under 30 fps"))
+  lines.append(describe_slowness(found.spells_below_target, "below its target"))
   if found.slowdown is some(parts) { lines.append(describe_slowdown(parts)) }
   for overlap in found.overlaps {
     if not overlap.is_cause and overlap.in_hitches.part > 0 {
@@ -139,7 +140,7 @@ spec fn name_no_cause(lines: [Text]) -> Bool {
 }
 
 fn verdict(found: Diagnosis) -> Text {
-  spec is_slow = not found.slow_spells.is_empty()
+  spec is_slow = not found.slow_spells.is_empty() or not found.spells_below_target.is_empty()
   spec is_slowing = found.slowdown is not none
   claim if found.hitches.is_empty() {
     result == match (is_slow, is_slowing) {
@@ -169,7 +170,10 @@ fn verdict(found: Diagnosis) -> Text {
   }
 
   var troubles = List<Text>()
-  if not found.slow_spells.is_empty() { troubles.push("slowness") }
+  if not found.slow_spells.is_empty() or not found.spells_below_target.is_empty() {
+    troubles.push("slowness")
+  }
+
   if found.slowdown is not none { troubles.push("gradual slowdown") }
   if not found.hitches.is_empty() {
     // The count alone would make light of constant judder, which is one very long hitch.
@@ -269,13 +273,14 @@ fn describe_unconfirmed(play: Play, found: [UnconfirmedStall]) -> List<Text> {
     + worst_first.first_items(moments_per_finding).map(stall => unconfirmed_moment(play, stall))
 }
 
-fn describe_slowness(spells: [Spell]) -> List<Text> {
+fn describe_slowness(spells: [Spell], how_slow: Str) -> List<Text> {
   claim name_no_cause(result)
 
+  if spells.is_empty() { return [] }
   time = spells.sum(spell => spell.time)
   average = rate(spells.sum(spell => spell.frame_count), time)
   longest = spells.sorted_by(spell => -spell.time)
-  ["Slowness: {clock(time)} of play was under 30 fps, at {average} on average."]
+  ["Slowness: {clock(time)} of play was {how_slow}, at {average} on average."]
     + longest.first_items(moments_per_finding).map(spell => {
       "  {place(spell.first)}: {rate(spell.frame_count, spell.time)} for {seconds(spell.time)}"
     })

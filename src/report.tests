@@ -699,3 +699,46 @@ test "nor if the other play loses as many frames, but closer to its late ones" {
 
   expect explain(arrived)[0].starts_with("Verdict: 300 hitches ") and not has_cause(arrived)
 }
+
+test "a late frame among frames that aren't on time is slowness, and no hitch" {
+  drawn = game_with_target(20_000, [(1_000, 24_001), (1, 40_000), (1_000, 24_001)])
+  expect findings(explain(drawn)) == [
+    "Verdict: slowness, no hitches.",
+    "Slowness: 0:48.0 of play was below its target, at 41.7 fps on average.",
+  ]
+}
+
+test "so are late frames that go on past a stall's limit" {
+  lines = explain(game_at_half_rate_for(401))
+  expect lines[0] == "Verdict: slowness, no hitches."
+  expect lines.last_items(2) == [
+    "Slowness: 0:08.0 of play was below its target, at 50.0 fps on average.",
+    "  at 0:10.0 (frame 1000): 50.0 fps for 8.00 s",
+  ]
+}
+
+fn game_that_falls() -> List<Frame> { game_with_target(7_000, [(20_000, 7_000), (5_000, 28_000)]) }
+
+test "a game that falls far below its target is slow, and so is one that misses every third frame" {
+  expect findings(explain(game_that_falls())) == [
+    "Verdict: slowness, no hitches.",
+    "Slowness: 2:20.0 of play was below its target, at 35.7 fps on average.",
+  ]
+
+  uneven = with_draws(aimed_at(10, repeated(3_000, stretch(2, 10) + stretch(1, 20))))
+  expect findings(explain(uneven)) == [
+    "Verdict: slowness, no hitches.",
+    "Slowness: 2:00.0 of play was below its target, at 75.0 fps on average.",
+  ]
+}
+
+test "play under 30 frames a second is slow whatever its target, and may be below that too" {
+  target = each(50, 20)
+  lines = explain(with_draws(aimed_at(target, stretch(2_000, 50))))
+  spell = "  at 0:00.0 (frame 0): 20.0 fps for 100.00 s"
+  under = "Slowness: 1:40.0 of play was under 30 fps, at 20.0 fps on average.\n{spell}"
+  below = "Slowness: 1:40.0 of play was below its target, at 20.0 fps on average.\n{spell}"
+  details = if target == 50 { under } else { "{under}\n{below}" }
+  expect lines[0] == "Verdict: slowness, no hitches."
+  expect lines.join("\n").ends_with(" on loading screens.\n{details}")
+}
