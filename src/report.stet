@@ -8,9 +8,11 @@ import ./pace { Part, Spell }
 import ./play { Play }
 import ./rhythms { Rhythm }
 import ./stalls
+import ./targets
 import ./unconfirmed { UnconfirmedStall }
 
 const moments_per_finding = 3
+const max_target_lines = 5
 
 // With less than this, finding nothing doesn't mean that the game is smooth.
 const min_time_for_all_clear = 10 * second
@@ -70,7 +72,7 @@ inline fn describe(play: Play) -> Description {
   found = diagnose(play)
   causes = found.overlaps.filter(overlap => overlap.is_cause)
   Description {
-    summary: ["Verdict: {verdict(found)}."] + describe_play(play, found),
+    summary: ["Verdict: {verdict(found)}."] + describe_play(play, found) + describe_targets(play),
     details: describe_causes(play, found.hitches, causes) + describe_the_rest(play, found, causes),
   }
 }
@@ -195,6 +197,16 @@ fn describe_play(play: Play, found: Diagnosis) -> List<Text> {
   judged = percent(Share { part: found.judged_time, whole: time })
   average = rate(play.frames.size, time)
   ["Play: {clock(time)} at {average} on average, {judged} of it checked for hitches."]
+}
+
+fn describe_targets(play: Play) -> List<Text> {
+  claim name_no_cause(result)
+
+  targets.tallies(play).first_items(max_target_lines).map(tally => {
+    aim = "{rate(1, tally.target)} for {clock(tally.time)} of play"
+    average = rate(tally.frame_count, tally.time)
+    "Target: {aim}, at {average} on average, with {count_late_frames(tally.late_frames)}."
+  })
 }
 
 // This is the only line that looks beyond the Play.
@@ -348,6 +360,8 @@ fn place(frame: Frame) -> Text { "at {clock(frame.start)} (frame {frame.number})
 fn count_hitches(found: [Hitch]) -> Text { found.size.with_noun("hitch", "hitches") }
 
 fn count_frames(count: Int) -> Text { count.with_noun("frame", "frames") }
+
+fn count_late_frames(count: Int) -> Text { count.with_noun("late frame", "late frames") }
 
 fn milliseconds(time: Int) -> Text { "{(F64(time) / F64(millisecond)).to_fixed(1)} ms" }
 

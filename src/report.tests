@@ -38,7 +38,9 @@ test "a report names the cause, the rhythm and the moments" {
 
 // The lines that state findings, without their moments.
 fn findings(lines: [Text]) -> List<Text> {
-  lines.filter(line => not ["  ", "Play:", "Left out:"].any(start => line.starts_with(start)))
+  lines.filter(
+    line => not ["  ", "Play:", "Target:", "Left out:"].any(start => line.starts_with(start))
+  )
 }
 
 // It loads for a fifth of its smooth play, at a lower frame rate, and hitches every 2.5 s
@@ -741,4 +743,34 @@ test "play under 30 frames a second is slow whatever its target, and may be belo
   details = if target == 50 { under } else { "{under}\n{below}" }
   expect lines[0] == "Verdict: slowness, no hitches."
   expect lines.join("\n").ends_with(" on loading screens.\n{details}")
+}
+
+fn target_lines(received: [Frame]) -> List<Text> {
+  explain(received).filter(line => line.starts_with("Target: "))
+}
+
+test "a target's line comes after the Play line, and covers its hitches too" {
+  lines = explain(with_draws(aimed_at(20, missed_refreshes())))
+  expect lines[1].starts_with("Play: ") and lines[3].starts_with("Left out: ")
+  expect lines[2]
+    == "Target: 50.0 fps for 5:01.0 of play, at 49.0 fps on average, with 300 late frames."
+  expect target_lines(game_that_falls())
+    == ["Target: 142.9 fps for 4:40.0 of play, at 89.3 fps on average, with 5,000 late frames."]
+  expect target_lines(game_with_one_late_frame())
+    == ["Target: 50.0 fps for 0:40.0 of play, at 50.0 fps on average, with 1 late frame."]
+}
+
+test "it leaves out frames without a target, and loading screens" {
+  expect target_lines(with_draws(missed_refreshes())).is_empty()
+  (menu, played) = (stretch(600, 3), aimed_at(16, stretch(300, 16)))
+  screen = each(List<Draw>(), aimed_at(16, loading_screen()), aimed_at(33, loading_screen()))
+  expect target_lines(with_draws(repeated(20, menu + played) + menu + screen))
+    == ["Target: 62.5 fps for 1:36.0 of play, at 62.5 fps on average, with 0 late frames."]
+}
+
+test "the five targets with the most time are given, and on a tie the higher frame rate first" {
+  runs = [(50, 30), (100, 10), (25, 20), (40, 25), (10, 5), (20, 20), (125, 10), (40, 25)]
+  drawn = with_draws(runs.flat_map(((target, count)) => aimed_at(target, stretch(count, 10))))
+  expect target_lines(drawn).map(line => line.first_bytes(12))
+    == ["Target: 25.0", "Target: 20.0", "Target: 50.0", "Target: 40.0", "Target: 10.0"]
 }
