@@ -12,6 +12,7 @@ import ./unconfirmed { UnconfirmedStall }
 // `unexplained` has the hitches that have neither a cause nor a rhythm.
 pub data Diagnosis {
   judged_time: Int,
+  late_frames: Size,
   hitches: List<Hitch>,
   overlaps: List<Overlap>,
   rhythms: List<Rhythm>,
@@ -114,6 +115,7 @@ pub fn diagnose(play: Play) -> Diagnosis {
 
   Diagnosis {
     judged_time: judged.total(),
+    late_frames: play.frames.count(frame => frame.is_late()),
     hitches: found,
     overlaps,
     rhythms: all_rhythms,

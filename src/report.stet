@@ -151,8 +151,12 @@ fn verdict(found: Diagnosis) -> Text {
       (false, true) => "gradual slowdown, no hitches"
       (false, false) => if found.judged_time < 10_000_000 {
         "too little play to judge"
-      } else if found.unconfirmed.is_empty() {
+      } else if found.unconfirmed.is_empty() and found.late_frames == 0 {
         "smooth"
+      } else if found.unconfirmed.is_empty() {
+        "no hitches, "
+          + decimal_with_commas(found.late_frames)
+          + if found.late_frames == 1 { " late frame" } else { " late frames" }
       } else {
         "no hitches, "
           + decimal_with_commas(found.unconfirmed.size)
@@ -185,7 +189,8 @@ fn verdict(found: Diagnosis) -> Text {
 
   if not troubles.is_empty() { return "{troubles.join(", ")}, no hitches" }
   if found.judged_time < min_time_for_all_clear { return "too little play to judge" }
-  if found.unconfirmed.is_empty() { return "smooth" }
+  if found.unconfirmed.is_empty() and found.late_frames == 0 { return "smooth" }
+  if found.unconfirmed.is_empty() { return "no hitches, {count_late_frames(found.late_frames)}" }
   "no hitches, {found.unconfirmed.size.with_noun("unconfirmed stall", "unconfirmed stalls")}"
 }
 

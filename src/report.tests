@@ -774,3 +774,51 @@ test "the five targets with the most time are given, and on a tie the higher fra
   expect target_lines(drawn).map(line => line.first_bytes(12))
     == ["Target: 25.0", "Target: 20.0", "Target: 50.0", "Target: 40.0", "Target: 10.0"]
 }
+
+test "a late frame near a gap or another target is no hitch, but the game isn't called smooth" {
+  var drawn = game_with_one_late_frame()
+  near = each(992, 1_008)
+  match each(0..4) {
+    0 => _ = drawn.remove(near)
+    1 => drawn[near].markers = frames.loading_screen_bit
+    2 => drawn[near].target = 21_000
+    else => drawn[near].target = none
+  }
+
+  expect findings(explain(drawn)) == ["Verdict: no hitches, 1 late frame."]
+}
+
+test "a frame isn't late if it's just under the limit, or on a loading screen" {
+  var with_screen = game_with_one_late_frame()
+  with_screen[1_000].markers = frames.loading_screen_bit
+  nearly_late = game_with_target(20_000, [(1_000, 20_000), (1, 34_999), (1_000, 20_000)])
+  lines = explain(each(with_screen, nearly_late))
+  expect lines[0] == "Verdict: smooth." and lines[2].ends_with(", with 0 late frames.")
+}
+
+fn game_that_aims_higher_for(count: Int) -> List<Frame> {
+  calm = aimed_at(20, stretch(1_000, 20))
+  with_draws(calm + aimed_at(10, stretch(count, 20)) + calm)
+}
+
+test "steady frames that miss a higher target are late, or slow if that lasts, and never a hitch" {
+  expect explain(game_that_aims_higher_for(40))[0] == "Verdict: no hitches, 40 late frames."
+  expect target_lines(game_that_aims_higher_for(40)) == [
+    "Target: 50.0 fps for 0:40.0 of play, at 50.0 fps on average, with 0 late frames.",
+    "Target: 100.0 fps for 0:00.8 of play, at 50.0 fps on average, with 40 late frames.",
+  ]
+
+  expect findings(explain(game_that_aims_higher_for(100))) == [
+    "Verdict: slowness, no hitches.",
+    "Slowness: 0:02.0 of play was below its target, at 50.0 fps on average.",
+  ]
+}
+
+test "late frames change no other verdict" {
+  (count, last, expected) = each(
+    (100, 40_000, "too little play to judge"),
+    (1_000, 90_000, "no hitches, 1 unconfirmed stall"),
+  )
+  drawn = game_with_target(20_000, [(count, 20_000), (1, last)])
+  expect explain(drawn)[0] == "Verdict: {expected}."
+}
