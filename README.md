@@ -40,7 +40,7 @@ Once it says that it's listening, open a session, play a pretend game, and read 
     exec 3<> /dev/tcp/127.0.0.1/9000
     printf 'AUTH %s\nOPEN ticket 4711\n' "$TOKEN" >&3
     read -r _ <&3; read -r _ id key <&3
-    demo/game.py 127.0.0.1:9001 "$key" hitches     # or slow, slowdown or none
+    demo/game.py 127.0.0.1:9001 "$key" hitches     # or slow, slowdown, missed_refreshes or none
     echo "REPORT $id" >&3
     read -r _ count <&3; head -n "$count" <&3
 
@@ -50,6 +50,8 @@ Part of what it prints:
       at 4:00.0 (frame 13714): 158.7 ms among frames of 16.6 ms, during loading and saving
     Rhythm: 9 hitches, about every 30.00 s, 9 of them during saving.
     Could be coincidence: loading, in 17 of 34 hitches (50.0%) and 42.8% of smooth play.
+
+Add a frame rate, as in `missed_refreshes 60` or `none 144`, and the game says that it aims for it.
 
 Neither protocol is encrypted. Keep the agents' port on a private network. Someone who can see a
 game's datagrams can read them, and can write to that one session or withdraw it. The statuses also

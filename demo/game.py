@@ -1,17 +1,18 @@
 #!/usr/bin/env python3
-"""A pretend game, and an example of a client: game.py HOST:PORT KEY TROUBLE
+"""A pretend game, and an example of a client: game.py HOST:PORT KEY TROUBLE [FPS]
 
 It consents for its player, and then sends five minutes of play as fast as the server takes it.
+With FPS, it tells the server that it aims for that frame rate.
 """
 import random
 import socket
 import struct
 import sys
 
-CONSENT, WITHDRAW, FRAMES = 1, 2, 3
+CONSENT, WITHDRAW, FRAMES, AIMED_FRAMES = 1, 2, 3, 4
 LOADING, SAVING, GRAPHICS, LOADING_SCREEN = 1, 2, 4, 8
 STATUSES = ["saved", "try_later", "invalid", "unknown_key", "no_consent", "conflict"]
-TROUBLES = ["none", "hitches", "slow", "slowdown"]
+TROUBLES = ["none", "hitches", "slow", "slowdown", "missed_refreshes"]
 
 
 class Client:
@@ -36,12 +37,14 @@ class Client:
         return "no answer"
 
 
-def batches(frames, size):
-    """Turns a list of (microseconds, markers) into the bodies of datagrams."""
+def batches(frames, size, target=None):
+    """Turns a list of (microseconds, markers) into the kinds and bodies of datagrams."""
+    kind, aim = (FRAMES, b"") if target is None else (AIMED_FRAMES, struct.pack(">I", target))
     start = 0
     for first in range(0, len(frames), size):
         batch = frames[first:first + size]
-        yield struct.pack(">IQ", first, start) + b"".join(struct.pack(">IB", *f) for f in batch)
+        entries = b"".join(struct.pack(">IB", *frame) for frame in batch)
+        yield kind, struct.pack(">IQ", first, start) + aim + entries
         start += sum(duration for duration, _ in batch)
 
 
@@ -58,24 +61,27 @@ def play(trouble, seconds=300):
             next_save += 30
         elif trouble == "hitches" and rng.random() < 0.001:
             ms, markers = rng.uniform(50, 300), markers | GRAPHICS
+        elif trouble == "missed_refreshes" and len(frames) % 59 == 0:
+            ms, markers = 2 * ms, markers | GRAPHICS
         duration = round(1000 * (ms + rng.uniform(-0.5, 0.5)))
         frames.append((duration, markers))
         now += duration / 1e6
     return frames
 
 
-def main(address, key, trouble):
+def main(address, key, trouble, fps=None):
     host, port = address.rsplit(":", 1)
     client = Client((host, int(port)), key)
     if (status := client.send(CONSENT)) != "saved":
         sys.exit(status)
-    for index, body in enumerate(batches(play(trouble), 60)):
+    target = None if fps is None else round(1e6 / float(fps))
+    for index, (kind, body) in enumerate(batches(play(trouble), 60, target)):
         is_lost = index % 23 == 11
-        if not is_lost and (status := client.send(FRAMES, body)) != "saved":
+        if not is_lost and (status := client.send(kind, body)) != "saved":
             sys.exit(status)
 
 
 if __name__ == "__main__":
-    if len(sys.argv) != 4 or sys.argv[3] not in TROUBLES:
-        sys.exit(f"usage: game.py HOST:PORT KEY {'|'.join(TROUBLES)}")
+    if len(sys.argv) not in (4, 5) or sys.argv[3] not in TROUBLES:
+        sys.exit(f"usage: game.py HOST:PORT KEY {'|'.join(TROUBLES)} [FPS]")
     main(*sys.argv[1:])

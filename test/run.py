@@ -44,9 +44,9 @@ def ask(command):
         return [replies.readline().rstrip() for _ in range(int(first.split()[1]))]
 
 
-def play_demo(trouble):
+def play_demo(trouble, fps=None):
     _, session, key = ask(f"OPEN {trouble}").split()
-    game.main("%s:%d" % ADDRESS, key, trouble)
+    game.main("%s:%d" % ADDRESS, key, trouble, fps)
     return session
 
 
@@ -60,6 +60,7 @@ def expect_findings(session, *beginnings):
 
 def check_demos(sessions):
     expect_findings(sessions["none"], "Verdict: smooth.")
+    expect_findings(sessions["missed_refreshes"], "Verdict: smooth.")
     expect_findings(sessions["slow"], "Verdict: slowness, no hitches.", "Slowness")
     expect_findings(sessions["slowdown"], "Verdict: gradual slowdown, no hitches.", "Gradual")
     expect_findings(
@@ -71,14 +72,25 @@ def check_demos(sessions):
     )
 
 
-def check_full(frames, *beginnings):
+def check_demos_with_targets():
+    expect_findings(play_demo("none", 60), "Verdict: smooth.")
+    expect_findings(play_demo("none", 144), "Verdict: slowness, no hitches.", "Slowness")
+    expect_findings(
+        play_demo("missed_refreshes", 60),
+        "Verdict: ",
+        "Likely cause: graphics preparation",
+        "Rhythm: ",
+    )
+
+
+def check_full(frames, *beginnings, target=None):
     _, session, key = ask("OPEN full").split()
     assert game.Client(ADDRESS, key).send(game.CONSENT) == "saved"
-    bodies = list(game.batches(frames, 233))
+    datagrams = list(game.batches(frames, 233 if target is None else 232, target))
 
     def send_share(lane):
         client = game.Client(ADDRESS, key)
-        assert all(client.send(game.FRAMES, body) == "saved" for body in bodies[lane::32])
+        assert all(client.send(*datagram) == "saved" for datagram in datagrams[lane::32])
 
     began = time.monotonic()
     with ThreadPoolExecutor(32) as pool:
@@ -104,6 +116,19 @@ def check_full_session_of_bursts():
     report = "\n".join(ask(f"REPORT {session}"))
     assert "about every 10.00 s." in report, report
     assert "5000.0 ms among frames of 15.0 ms" in report, report
+
+
+def check_full_session_with_target():
+    """It misses refreshes at each save and at random, and then runs at half its rate to the end."""
+    rng = random.Random(1)
+    frames = [
+        (14_000, game.SAVING)
+        if 100 <= i % 5_000 < 160
+        else (14_000 if rng.random() < 0.005 else 7_000, 0)
+        for i in range(1_900_000)
+    ] + [(14_000, 0)] * 100_000
+    slowness = "Slowness: 23:20.0 of play was below its target, at 71.4 fps on average."
+    check_full(frames, "Verdict: ", "Likely cause: saving", "Rhythm: ", slowness, target=7_000)
 
 
 def check_full_session():
@@ -154,7 +179,9 @@ def main():
         server.wait()
         server = start_server()
         check_demos(sessions)
+        check_demos_with_targets()
         check_full_session()
+        check_full_session_with_target()
         check_full_session_of_bursts()
         server.terminate()
         assert server.wait(20) == 0, "the server didn't stop cleanly"
