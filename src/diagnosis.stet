@@ -36,13 +36,25 @@ pub spec fn is_bystander(activity: Activity, found: [Hitch], smooth: [Frame]) ->
       <= time_during(activity, smooth) * found.size
 }
 
+// Whether there are 20 frames and a second of them, and each has a target and isn't on time.
+pub spec fn is_always_over_target(list: [Frame]) -> Bool {
+  list.size >= 20
+    and list.sum(frame => frame.duration) >= 1_000_000
+    and every frame in list { frame.target is not none and not frame.is_on_time() }
+}
+
 pub fn diagnose(play: Play) -> Diagnosis {
   claim result.hitches == hitches.find(play)
+  claim result.late_frames == play.frames.count(frame => frame.is_late())
 
   // **A steady low frame rate** is slowness with no hitches.
   spec is_slow = play.frames.size >= 20 and every frame in play.frames { frame.duration > 34_000 }
   claim if is_slow and stalls.is_steady(play.frames) {
     result.hitches.is_empty() and not result.slow_spells.is_empty()
+  }
+
+  claim if is_always_over_target(play.frames) and stalls.is_steady(play.frames) {
+    result.hitches.is_empty() and not result.spells_below_target.is_empty()
   }
 
   claim if stalls.is_steady(play.frames) { result.unconfirmed.is_empty() }
@@ -55,6 +67,9 @@ pub fn diagnose(play: Play) -> Diagnosis {
   // Only smooth play can be slow.
   spec smooth_play = hitches.frames_outside(play.frames, hitches.find(play))
   claim if every frame in smooth_play { frame.duration <= 34_000 } { result.slow_spells.is_empty() }
+  claim if every frame in smooth_play { frame.target is none or frame.is_on_time() } {
+    result.spells_below_target.is_empty()
+  }
 
   // Every activity is measured, against these hitches and this smooth play.
   claim every activity: Activity {

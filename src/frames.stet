@@ -56,13 +56,21 @@ pub fn Frame.is_loading_screen(self) -> Bool {
 }
 
 // A frame without a target is neither on time nor late. One with a target can be between the two.
+// Many claims call these as well.
 pub fn Frame.is_on_time(self) -> Bool {
+  claim result == (@target is some(allowed) and 100 * @duration <= 120 * Int(allowed))
+
   @target is some(target) and 5 * @duration <= 6 * Int(target)
 }
 
 pub fn Frame.is_over_target(self) -> Bool { @target is not none and not @is_on_time() }
 
 pub fn Frame.is_late(self) -> Bool {
+  claim result
+    == (@target is some(allowed)
+      and 100 * @duration >= 175 * Int(allowed)
+      and @duration - Int(allowed) >= 5_000)
+
   @target is some(target)
     and 4 * @duration >= 7 * Int(target)
     and @duration >= Int(target) + 5 * millisecond

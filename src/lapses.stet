@@ -32,19 +32,33 @@ spec fn is_in_lapse_among(list: [Frame], frame: Frame) -> Bool {
 // If a run of on-time frames is broken at `first`, returns the last position before the next run.
 fn lapse_from(play: Play, first: Size) -> Size? {
   require first < play.frames.size
+  claim if result is some(last) {
+    first <= last < play.frames.size
+      and every at in first..last + 1 { is_in_lapse_among(play.frames, play.frames[at]) }
+  }
 
   broken = play.frames[first]
   if broken.target is none or broken.is_on_time() or first < quorum { return none }
   for at in reverse first - quorum..first {
+    invariant every done in at..first {
+      play.frames[done].is_on_time() and keeps_target(play, first, done)
+    }
+
     if not play.frames[at].is_on_time() or not keeps_target(play, first, at) { return none }
   }
 
   var last = first
   for at in first + 1..play.frames.size {
+    invariant first <= last < at
+    invariant every done in first..at { keeps_target(play, first, done) }
+    invariant every done in last + 1..at { play.frames[done].is_on_time() }
+
     if not keeps_target(play, first, at) { return none }
     if not play.frames[at].is_on_time() { last = at }
     if at - last == quorum {
-      return if is_brief(play.frames[first - 1], play.frames[last + 1]) { last } else { none }
+      if not is_brief(play.frames[first - 1], play.frames[last + 1]) { return none }
+      proof all_in_lapse(play.frames, first, last)
+      return last
     }
   }
 
@@ -66,4 +80,30 @@ pub fn lapse_behind(play: Play, at: Size) -> (Int, Int)? {
 fn keeps_target(play: Play, from: Int, to: Int) -> Bool {
   play.frames[to].target == play.frames[from].target
     and play.missing_before(to) == play.missing_before(from)
+}
+
+// ## Proofs
+
+proof fn all_in_lapse(list: [Frame], first: Int, last: Int) {
+  require 8 <= first <= last, last + 8 < list.size, is_brief(list[first - 1], list[last + 1])
+  require every at in first - 8..last + 9 {
+    list[at].number - list[first].number == at - first
+      and list[at].target == list[first].target
+      and (first <= at <= last or list[at].is_on_time())
+  }
+
+  claim every at in first..last + 1 { is_in_lapse_among(list, list[at]) }
+
+  // No frame is missing, so each number tells where its frame is.
+  prove every number in list[first].number - 8..list[last].number + 9 {
+    list[first + number - list[first].number].number == number
+  }
+
+  prove is_lapse_among(list, list[first - 1], list[last + 1])
+}
+
+proof fn lapse_before_losses(sent: [Frame], lost: Set<Int>, frame: Frame) {
+  claim if is_in_lapse_among(sent.filter(other => not lost.has(other.number)), frame) {
+    is_in_lapse_among(sent, frame)
+  }
 }

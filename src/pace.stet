@@ -60,21 +60,49 @@ pub fn slow_spells(smooth: [Frame]) -> List<Spell> {
 
 // Returns those that count, in order.
 pub fn spells_below_target(smooth: [Frame]) -> List<Spell> {
+  // **Slowness.** Play that's never on time is reported, if there are 20 frames and a second of it.
+  // Play that never misses a target isn't.
+  spec is_enough = smooth.size >= 20 and smooth.sum(frame => frame.duration) >= 1_000_000
+  claim if is_enough and every frame in smooth { frame.is_over_target() } { not result.is_empty() }
+  claim if every frame in smooth { not frame.is_over_target() } { result.is_empty() }
+
   spells_where(smooth, is_below_target).filter(spell => spell.time >= min_time_below_target)
 }
 
 fn is_below_target(block: [Frame]) -> Bool {
+  claim if every frame in block { frame.is_over_target() } { result }
+  claim if result and block.size > 0 { block.any(frame => frame.is_over_target()) }
+
   block.count(frame => frame.is_late()) >= 3
     or 2 * block.count(frame => frame.is_over_target()) >= block.size
 }
 
 fn spells_where(smooth: [Frame], is_slow_block: fn([Frame]) -> Bool) -> List<Spell> {
+  spec are_all_slow = every end in 1..smooth.size + 1 {
+    is_slow_block(smooth[..end].last_items(20))
+  }
+
+  claim if smooth.size >= 20 and are_all_slow {
+    result.size == 1 and result[0].time == smooth.sum(frame => frame.duration)
+  }
+
+  claim if not result.is_empty() {
+    any end in 1..smooth.size + 1 { is_slow_block(smooth[..end].last_items(20)) }
+  }
+
   if smooth.size < block_size and smooth.sum(frame => frame.duration) < min_time_for_short_block {
     return []
   }
 
   var spells = List<Spell>(), was_slow = false
   for index in 0..smooth.size.ceil_div(block_size) {
+    invariant if index == 0 { spells.is_empty() and not was_slow }
+    invariant if index > 0 and are_all_slow {
+      was_slow
+        and spells.size == 1
+        and spells[0].time == smooth[..min(index * 20, smooth.size)].sum(frame => frame.duration)
+    }
+
     // The last block may overlap the one before it.
     to = min((index + 1) * block_size, smooth.size)
     block = smooth[..to].last_items(block_size)

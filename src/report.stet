@@ -46,13 +46,16 @@ pub fn explain(received: [Frame]) -> List<Text> {
 
   // **A steady low frame rate.** The agent reads that it's slowness with no hitches.
   spec is_slow = played.size >= 20 and every frame in played { frame.duration > 34_000 }
-  claim if is_slow and stalls.is_steady(played) {
+  claim if (is_slow or diagnosis.is_always_over_target(played)) and stalls.is_steady(played) {
     result[0] == "Verdict: slowness, no hitches."
       or result[0] == "Verdict: slowness, gradual slowdown, no hitches."
   }
 
   // **A stall that could be seen from only one side.** The game isn't called smooth.
   claim if stalls.has_cut_off_stall(played) { result[0] != "Verdict: smooth." }
+
+  // **A late frame.** Nor is it then.
+  claim if played.any(frame => frame.is_late()) { result[0] != "Verdict: smooth." }
 
   // **Loading screens.** All but one line follow from the Play alone, which has only the numbers
   // of their frames.

@@ -267,6 +267,10 @@ fn longest_from(play: Play, first: Size) -> Size? {
       and every at in first..last + 1 { is_long_among(play.frames, play.frames[at]) }
   }
 
+  claim if result is some(last) {
+    every at in first..last + 1 { not play.frames[at].is_on_time() }
+  }
+
   claim if is_spike_among(play.frames, play.frames[first]) { result is not none }
 
   var shortest = play.frames[first], found: Size? = none
@@ -316,10 +320,16 @@ pub fn long_frames(play: Play) -> List<Size> {
     if is_spike_among(play.frames, play.frames[at]) { result.has(at) }
   }
 
+  // **A frame that keeps to its target** never counts as long.
+  claim every at in result { not play.frames[at].is_on_time() }
+
   var positions = List<Size>(), stalled_until = 0, lapsed_until = 0
   for at in 0..play.frames.size {
     invariant stalled_until <= play.frames.size
       and every next in at..stalled_until { is_long_among(play.frames, play.frames[next]) }
+    invariant every next in at..stalled_until { not play.frames[next].is_on_time() }
+    invariant lapsed_until <= play.frames.size
+      and every next in at..lapsed_until { is_in_lapse_among(play.frames, play.frames[next]) }
 
     if longest_from(play, at) is some(last) { stalled_until = max(stalled_until, last + 1) }
     if lapse_from(play, at) is some(last) { lapsed_until = last + 1 }
@@ -342,11 +352,23 @@ pub proof fn long_before_losses(sent: [Frame], lost: Set<Int>, frame: Frame) {
   } by {
     stall_before_losses(sent, lost, stall)
   }
+
+  lapse_before_losses(sent, lost, frame)
 }
 
 proof fn stall_before_losses(sent: [Frame], lost: Set<Int>, stall: Stall) {
   claim if is_stall_among(sent.filter(other => not lost.has(other.number)), stall) {
     is_stall_among(sent, stall)
+  }
+
+  Stall { first, last, shortest, play_before, play_after } = stall
+  play_before_losses(sent, lost, Edge { side: :before, frame: first, shortest }, play_before)
+  play_before_losses(sent, lost, Edge { side: :after, frame: last, shortest }, play_after)
+}
+
+proof fn play_before_losses(sent: [Frame], lost: Set<Int>, edge: Edge, nearest: Frame) {
+  claim if has_play_beyond(sent.filter(other => not lost.has(other.number)), edge, nearest) {
+    has_play_beyond(sent, edge, nearest)
   }
 }
 
