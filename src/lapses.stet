@@ -49,7 +49,6 @@ fn lapse_from(play: Play, first: Size) -> Size? {
 
   var last = first
   for at in first + 1..play.frames.size {
-    invariant first <= last < at
     invariant every done in first..at { keeps_target(play, first, done) }
     invariant every done in last + 1..at { play.frames[done].is_on_time() }
 
@@ -98,8 +97,6 @@ proof fn all_in_lapse(list: [Frame], first: Int, last: Int) {
   prove every number in list[first].number - 8..list[last].number + 9 {
     list[first + number - list[first].number].number == number
   }
-
-  prove is_lapse_among(list, list[first - 1], list[last + 1])
 }
 
 proof fn lapse_before_losses(sent: [Frame], lost: Set<Int>, frame: Frame) {

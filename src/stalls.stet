@@ -277,7 +277,6 @@ fn longest_from(play: Play, first: Size) -> Size? {
   var play_before = try play_beyond(play, first, :before, shortest)
   for last in first..play.frames.size {
     invariant every at in first..last { play.frames[at].duration >= shortest.duration }
-    invariant every at in first..last { not play.frames[at].is_on_time() }
     invariant if is_spike_among(play.frames, play.frames[first]) and found is none {
       last == first
         and shortest == play.frames[first]
@@ -361,6 +360,7 @@ proof fn stall_before_losses(sent: [Frame], lost: Set<Int>, stall: Stall) {
     is_stall_among(sent, stall)
   }
 
+  // The play that arrived on each side of it was sent too.
   Stall { first, last, shortest, play_before, play_after } = stall
   play_before_losses(sent, lost, Edge { side: :before, frame: first, shortest }, play_before)
   play_before_losses(sent, lost, Edge { side: :after, frame: last, shortest }, play_after)
