@@ -13,6 +13,14 @@ fewer than 8 frames lie between it and a missing frame, a loading screen or an e
 and the limit is measured to its own end. The report shows these, and doesn't call the game smooth.
 They aren't hitches, and are no evidence of a cause or a rhythm.
 
+A game may give its frames a *target*, which is the time allowed for each. A frame of play is *on
+time* if it takes at most 1.2 times that, and is then never part of a stall. It's *late* if it takes
+at least 1.75 times that, and 5 ms more. Late frames make a hitch too, if they lie between two runs
+of 8 on-time frames that are no more than a stall's limit apart. **All of those frames have to
+arrive, with one target and no loading screen.** Play outside hitches that keeps missing its target
+for a second or more is slowness, and a game with any late frame isn't called smooth. The report has
+a line for each target, up to five.
+
 A gradual slowdown may span the session, or any stretch of 90 s or more between loading screens.
 **Each eighth of such a stretch has to be 1% slower than the one before, and frames have to end up a
 third longer and stay so** until the next loading screen or the session's end. There, a rise that
@@ -26,8 +34,9 @@ or with bursts that fill over half of the period, there may be no rhythm, or now
 one. Another timer is told apart if its hitches fall clear of the bursts by a tenth of their period
 or more. If it has bursts too, every second or third cycle, the two may be read as one.
 
-**A connection that's regularly patchy, such as for 14 s in every 28, can give random long stalls or
-spells of judder a rhythm.** Only a rhythm of bursts is dropped when the losses have it too.
+**A connection that's regularly patchy, such as for 14 s in every 28, can give random long stalls, late
+frames or spells of judder a rhythm.** Only a rhythm of bursts is dropped when the losses have it
+too.
 
 ## Try it
 Build it with `stet build`, and start it in bash:
@@ -96,13 +105,14 @@ withdrawal until it's answered. Repeating frames is optional. demo/game.py is a 
 ## What's proved
 **Hitches**
 - Whichever frames are lost, each frame that counts as long is one that the game sent, and it's in a
-  stall among all the frames that the game sent. Nor do losses stretch a hitch or join two: from its
-  start to its end, the game sent long frames that were consecutive or at most 100 ms apart. They
-  can split one, though (NOTES.md).
-- Every frame that's much longer than 8 of its neighbors on each side is in a hitch. That says
-  nothing of a frame beside a loading screen or a wide gap (NOTES.md). That a longer stall is found,
-  and found whole, is only tested. So are the numbers that define a stall, which the claims share
-  with the code.
+  stall, or late between two on-time runs, among all the frames that the game sent. Nor do losses
+  stretch a hitch or join two: from its start to its end, the game sent long frames that were
+  consecutive or at most 100 ms apart. They can split one, though (NOTES.md).
+- A frame that's on time never counts as long. That it's in no unconfirmed stall is only tested.
+- Every frame that isn't on time, and is much longer than 8 of its neighbors on each side, is in a
+  hitch. That says nothing of a frame beside a loading screen or a wide gap (NOTES.md). That a
+  longer stall is found, and found whole, is only tested, as is finding the late frames between
+  on-time runs. So are the numbers that define a stall, which the claims share with the code.
 - The long frames that are found are grouped by the 100 ms rule. A hitch has the start, the end, the
   length, the markers and the count of long frames of its own frames. That its worst frame is its
   longest is only tested.
@@ -114,15 +124,18 @@ withdrawal until it's answered. Repeating frames is optional. demo/game.py is a 
   that counts what was left out.
 - The verdict gives the number of hitches that were found and their total length, and says slowness
   or gradual slowdown just if that was found. It's "smooth" just if nothing was found in 10 s or
-  more of checked play, and gives the number of unconfirmed stalls if those are all that was.
-  Measuring the checked play is only tested.
+  more of checked play, and no frame of play is late. If only unconfirmed stalls or late frames were
+  found there, it gives the number of the stalls, or else of the late frames. Measuring the checked
+  play is only tested.
 - The verdict isn't "smooth" if up to 64 consecutive frames are each much longer than 8 of the 16 on
-  one side of them, with fewer than 8 frames before a gap or an end on the other. The rest of the
-  rule for unconfirmed stalls is only tested, against a slow model, and so are their lines in the
-  report.
-- If no frame of play takes over twice as long as another, there are no hitches and no unconfirmed
-  stalls. If there are also 20 or more, and all take over 34 ms, the verdict is slowness with no
-  hitches. If no smooth frame takes over 34 ms, there's no slowness.
+  one side of them, with fewer than 8 frames before a gap or an end on the other, and none of them
+  is on time. The rest of the rule for unconfirmed stalls is only tested, against a slow model, and
+  so are their lines in the report.
+- If no frame of play takes over twice as long as another, or over 1.4 times where both have
+  targets, there are no hitches and no unconfirmed stalls. If there are also 20 or more, the verdict
+  is slowness with no hitches when all take over 34 ms, or when all take over 1.2 times their
+  targets and a second together. If no smooth frame takes over 34 ms, or over 1.2 times a target
+  that it has, there's no slowness.
 - Each cause that was found has a "Likely cause" line with its own name and figures, and there are
   no other such lines. Writing seconds and percentages as decimals is only tested.
 - No such line names an activity unless it's in two or more hitches, and its share of the hitches is
