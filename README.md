@@ -34,9 +34,9 @@ or with bursts that fill over half of the period, there may be no rhythm, or now
 one. Another timer is told apart if its hitches fall clear of the bursts by a tenth of their period
 or more. If it has bursts too, every second or third cycle, the two may be read as one.
 
-**A connection that's regularly patchy, such as for 14 s in every 28, can give random long stalls, late
-frames or spells of judder a rhythm.** Only a rhythm of bursts is dropped when the losses have it
-too.
+**A connection that's regularly patchy, such as for 14 s in every 28, can give random long stalls,
+late frames or spells of judder a rhythm.** Only a rhythm of bursts is dropped when the losses have
+it too.
 
 ## Try it
 Build it with `stet build`, and start it in bash:

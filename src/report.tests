@@ -822,3 +822,9 @@ test "late frames change no other verdict" {
   drawn = game_with_target(20_000, [(count, 20_000), (1, last)])
   expect explain(drawn)[0] == "Verdict: {expected}."
 }
+
+test "on-time frames count as much shorter than late ones in an unconfirmed stall's moment too" {
+  draws = stretch(1_000, 16) + stretch(7, 24) + stretch(1, 45)
+  expect text_of(with_draws(draws)).ends_with(": 45.0 ms among frames of 16.0 ms")
+  expect text_of(with_draws(aimed_at(20, draws))).ends_with(": 45.0 ms among frames of 24.0 ms")
+}

@@ -155,6 +155,11 @@ test "the search for unconfirmed stalls agrees with a slow model" (seed: u32) {
     expect found.map(
       stall => (Int(play.frames[stall.first].number), Int(play.frames[stall.last].number))
     ) == model_unconfirmed(play, sent.size)
-    expect found.all(stall => 2 * stall.worst(play).duration >= 5 * stall.usual_duration(play))
+    for stall in found {
+      usual = stall.usual_duration(play)
+      is_late_among_on_time = stall.frames(play).any(model_is_late)
+        and play.frames.any(frame => model_is_on_time(frame) and frame.duration == usual)
+      expect 2 * stall.worst(play).duration >= 5 * usual or is_late_among_on_time
+    }
   }
 }
