@@ -18,6 +18,9 @@ None.
 8. If a stall of mine could be seen from only one side, my game isn't called smooth.
 9. A frame that keeps to my game's target never counts as long, and if a frame is late, my game
    isn't called smooth.
+10. A marker in smooth play up to three frames before my hitch counts for it, and one that's
+    earlier, or after it, never does.
+11. No activity's marker changes my verdict, or the times and the lengths of my hitches.
 
 ## Other rules
 **Targets**
@@ -68,16 +71,24 @@ None.
 
 **Causes**
 - Loading during play can be a cause. A loading screen is a separate marker, and is excluded.
+- A hitch's approach is those of the three frames numbered just before its first that are smooth
+  play. An activity is in a hitch if it's marked on the hitch's own frames or on its approach. A
+  loading screen among the three adds nothing, whatever else it's marked with, and doesn't hide the
+  others.
 - An activity is named if it's in two or more hitches, is twice as common or 25 points more common
   there than in smooth play, and would be so by luck less than once in 1,000 times. That's compared
   both with smooth play as a whole and with stretches of it as long as the hitches.
+- Each of those stretches gets an approach too, of three frames or of the hitches' average approach
+  time, whichever is longer. An activity is also named if it passes with no approaches at all, on
+  the hitches' own frames. Its line still counts the approaches.
 - The test for luck counts only hitches whose start was seen. It's repeated with just the smooth
   play that arrived as completely as the play around the activity's hitches did. If those begin in
   lapses, that's the play in which such a lapse would have arrived whole, with both of its runs.
+  With approaches, it has to pass on all the hitches as well.
 - All of that has to hold twice: with smooth play counted in frames, and measured by how long it
   lasts. The report gives the share of the time.
 - One long spell of judder is one hitch, so it names no cause. Nor do many spells that are longer
-  than the calm between them, if the activity outlasts each by a frame.
+  than the calm between them, if the activity is also on a frame just before or after each.
 - Hitches are taken to be independent, so one long activity that covers a busy scene is named. But
   if the play has a gap, and late frames outside its hitches, then the test for luck counts the
   hitches of one lapse once, apart from those that begin with a stall.
