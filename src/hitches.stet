@@ -9,6 +9,13 @@ import ./stalls {
 // Long frames that are this close together feel like one hitch.
 pub const max_pause_in_hitch = 100 * millisecond
 
+// A game may queue this many frames ahead, so a marker can come that long before its hitch.
+pub const max_approach = 3
+
+// The smooth play among the frames that are numbered just before a hitch. It's no part of the
+// hitch, but its markers count for it. `length` is the total of its durations.
+pub data Approach { length: Int = 0, markers: Markers = 0 }
+
 // `first`, `last` and `worst` are the positions of long frames in the Play. `markers` has those of
 // every frame from the first to the last, and `length` is the total of their durations. So a pause,
 // a loading screen or a missing frame in between adds nothing to it.
@@ -21,9 +28,17 @@ pub data Hitch {
   end: Int,
   length: Int,
   markers: Markers,
+  approach: Approach = Approach {},
 }
 
 pub fn Hitch.is_during(self, activity: Activity) -> Bool { (@markers & activity.bit) != 0 }
+
+pub fn Approach.is_during(self, activity: Activity) -> Bool { (@markers & activity.bit) != 0 }
+
+// Whether the activity counts as in the hitch.
+pub fn Hitch.involves(self, activity: Activity) -> Bool {
+  @is_during(activity) or @approach.is_during(activity)
+}
 
 // Whether the hitch has the times and the markers of its own frames in the list.
 pub spec fn Hitch.describes(self, list: [Frame]) -> Bool {
@@ -146,11 +161,29 @@ pub fn find(play: Play) -> List<Hitch> {
         end: frame.end(),
         length: frame.duration,
         markers: frame.markers,
+        approach: approach_to(play, found, at),
       })
     }
   }
 
   found
+}
+
+fn approach_to(play: Play, earlier: [Hitch], first: Size) -> Approach {
+  var approach = Approach {}
+  for at in max(first - max_approach, 0)..first {
+    frame = play.frames[at]
+    if play.frames[first].number - frame.number <= max_approach and not is_hitching(earlier, at) {
+      approach.length += frame.duration
+      approach.markers |= frame.markers
+    }
+  }
+
+  approach
+}
+
+pub fn is_hitching(found: [Hitch], at: Int) -> Bool {
+  found.get(found.partition_point(hitch => hitch.last < at)) is some(next) and next.first <= at
 }
 
 // A stall is one hitch, even if the game paused between two of its frames.

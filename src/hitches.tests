@@ -38,6 +38,7 @@ test "a hitch knows its worst frame, and the markers of all its frames" {
       end: 410_000,
       length: 210_000,
       markers: 3,
+      approach: Approach { length: 30_000, markers: 4 },
     },
   ]
 }
@@ -151,6 +152,40 @@ test "whatever is lost, a hitch starts in judged time and is compared with much 
   for hitch in find(play) {
     expect judged.between(hitch.start, hitch.start + 1) == 1
     expect 2 * play.frames[hitch.worst].duration >= 5 * hitch.usual_duration(play)
+  }
+}
+
+// A slow model, which looks each of the three frames up by its number.
+fn frames_just_before(received: [Frame], hitch_spans: [(Int, Int)], first: Int) -> List<Frame> {
+  received.filter(frame => {
+    [first - 3, first - 2, first - 1].has(frame.number)
+      and not frame.is_loading_screen()
+      and not hitch_spans.any(((from, to)) => from <= frame.number <= to)
+  })
+}
+
+test "a hitch involves what's marked on it, or on smooth play up to three frames before" (
+  seed: u32,
+) {
+  // Among the slower frames, two hitches can be just a frame or two apart.
+  var rng = random.new(seed)
+  usual = [16, 60, 120][rng.below(3)]
+  draws = List.filled_by(600, _ => games.Draw {
+    ms: if rng.chance(0.15) { 4 * usual } else { usual },
+    markers: if rng.chance(0.2) { u8(rng.below(12)) } else { 0 },
+  })
+
+  received = with_losses(games.with_draws(draws), 1, 0.05, seed)
+  hitch_spans = spans(received)
+  expect not hitch_spans.is_empty()
+  for i, hitch in find(Play(received)) {
+    (first, last) = hitch_spans[i]
+    before = frames_just_before(received, hitch_spans, first)
+    counted = before + received.filter(frame => first <= frame.number <= last and frame.markers < 8)
+    expect hitch.approach.length == before.sum(frame => frame.duration)
+    for activity in Activity.all {
+      expect hitch.involves(activity) == counted.any(frame => frame.is_during(activity))
+    }
   }
 }
 

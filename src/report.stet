@@ -328,12 +328,15 @@ fn worst_moments(play: Play, found: [Hitch]) -> List<Text> {
 fn moment(play: Play, hitch: Hitch) -> Text {
   claim result.starts_with("  ")
 
-  moment_of(
+  line = moment_of(
     play.frames[hitch.first..hitch.last + 1],
     play.frames[hitch.worst],
     hitch.long_frames,
     hitch.usual_duration(play),
   )
+  early =
+    Activity.all.filter(activity => hitch.involves(activity) and not hitch.is_during(activity))
+  if early.is_empty() { line } else { "{line}, just after {titles(early)}" }
 }
 
 fn unconfirmed_moment(play: Play, stall: UnconfirmedStall) -> Text {
@@ -354,11 +357,12 @@ fn moment_of(own: [Frame], worst: Frame, count: Int, usual_duration: Int) -> Tex
   }
 
   activities = Activity.all.filter(activity => own.any(frame => frame.is_during(activity)))
-  if not activities.is_empty() {
-    line.add(", during {activities.map(activity => activity.title).join(" and ")}")
-  }
-
+  if not activities.is_empty() { line.add(", during {titles(activities)}") }
   line
+}
+
+fn titles(activities: [Activity]) -> Text {
+  activities.map(activity => activity.title).join(" and ")
 }
 
 fn place(frame: Frame) -> Text { "at {clock(frame.start)} (frame {frame.number})" }

@@ -24,14 +24,14 @@ test "a report names the cause, the rhythm and the moments" {
     Left out: 50 frames missing, 100 frames on loading screens.
     Likely cause: saving, in 6 of 7 hitches (85.7%) and 0.0% of smooth play.
       at 0:48.4 (frame 2400): 106.0 ms among frames of 20.0 ms, during loading and saving
-      at 0:40.3 (frame 2000): 105.0 ms among frames of 20.0 ms, during saving
+      at 0:40.3 (frame 2000): 105.0 ms among frames of 20.0 ms, during saving, just after loading
       at 0:32.2 (frame 1600): 104.0 ms among frames of 20.0 ms, during loading and saving
     Rhythm: 6 hitches, about every 8.08 s, 6 of them during saving.
-      at 0:08.0 (frame 400): 101.0 ms among frames of 20.0 ms, during saving
+      at 0:08.0 (frame 400): 101.0 ms among frames of 20.0 ms, during saving, just after loading
       at 0:16.0 (frame 800): 102.0 ms among frames of 20.0 ms, during loading and saving
-      at 0:24.1 (frame 1200): 103.0 ms among frames of 20.0 ms, during saving
+      at 0:24.1 (frame 1200): 103.0 ms among frames of 20.0 ms, during saving, just after loading
     Unexplained: 1 hitch with no cause or rhythm.
-      at 0:55.5 (frame 2752): 70.0 ms among frames of 20.0 ms, the worst of 2 in 0.15 s
+      at 0:55.5 (frame 2752): 70.0 ms among frames of 20.0 ms, the worst of 2 in 0.15 s, just after loading
     Could be coincidence: loading, in 3 of 7 hitches (42.9%) and 25.1% of smooth play.
     """
 }
@@ -827,4 +827,62 @@ test "on-time frames count as much shorter than late ones in an unconfirmed stal
   draws = stretch(1_000, 16) + stretch(7, 24) + stretch(1, 45)
   expect text_of(with_draws(draws)).ends_with(": 45.0 ms among frames of 16.0 ms")
   expect text_of(with_draws(aimed_at(20, draws))).ends_with(": 45.0 ms among frames of 24.0 ms")
+}
+
+// ## Markers just before a hitch
+
+// It has 30 long frames, 10 s apart. Each mark is a distance from those, and the markers there.
+fn usual_game(marks: [(Int, u8)]) -> List<Frame> {
+  var drawn = with_draws(repeated(30, stretch(495, 20) + stretch(1, 100)) + stretch(500, 20))
+  for long in 495..30 * 496 by 496 {
+    for (distance, markers) in marks { drawn[long + distance].markers = markers }
+  }
+
+  drawn
+}
+
+const usual_moment = "  at 0:09.9 (frame 495): 100.0 ms among frames of 20.0 ms"
+
+test "a moment is during what's marked on its hitch, and just after what's up to 3 frames before" {
+  distance = each(-3..=0)
+  lines = explain(usual_game([(distance, Activity.graphics.bit)]))
+  ending = ", {if distance == 0 { "during" } else { "just after" }} graphics preparation"
+  moments = lines.filter(line => line.starts_with("  at "))
+  expect moments[0] == usual_moment + ending and moments.all(line => line.ends_with(ending))
+}
+
+test "a marker four frames before a hitch, or just after it, changes nothing" {
+  expect explain(usual_game([(each(-4, 1), Activity.graphics.bit)])) == explain(usual_game([]))
+}
+
+test "a frame that never arrived adds nothing, and no earlier one takes its place" {
+  (marked, lost) = each((-4, -1), (-2, -2))
+  sent = usual_game([(marked, Activity.graphics.bit)])
+  text = text_of(sent.filter(frame => frame.number % 496 != 495 + lost))
+  expect text.starts_with("Verdict: 30 hitches (3.00 s in all).") and not text.contains("graphics")
+}
+
+test "nor does a loading screen, whatever else it's marked with" {
+  screen = frames.loading_screen_bit | Activity.graphics.bit
+  text = text_of(usual_game([(-4, Activity.graphics.bit), (-3, Activity.saving.bit), (-1, screen)]))
+  expect text.contains("{usual_moment}, just after saving\n") and not text.contains("graphics")
+}
+
+test "nor does a frame of another hitch" {
+  pair = stretch(1, 300, Activity.saving.bit) + stretch(2, 60) + stretch(1, 300)
+  lines = explain(saving_game(1, stretch(200, 60), pair))
+  expect lines.has(
+    "Could be coincidence: saving, in 1 of 2 hitches (50.0%) and 0.0% of smooth play."
+  )
+  expect lines.has("  at 0:12.4 (frame 203): 300.0 ms among frames of 60.0 ms")
+}
+
+fn long_frame_after_save() -> List<Draw> {
+  stretch(999, 20) + stretch(1, 20, Activity.saving.bit) + stretch(1, 100)
+}
+
+test "a marker just before an unconfirmed stall isn't mentioned" {
+  text = text_of(with_draws(long_frame_after_save()))
+  expect text.starts_with("Verdict: no hitches, 1 unconfirmed stall.")
+  expect not text.contains("saving")
 }

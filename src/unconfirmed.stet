@@ -2,7 +2,7 @@
 // too close to a gap to be tested. A gap is a missing frame, a loading screen or an end of the
 // session. Such a run may really be slow play or part of the loading screen, so it's only shown.
 import ./frames { Frame }
-import ./hitches { Hitch }
+import ./hitches { Hitch, is_hitching }
 import ./play { Play }
 import ./stalls {
   has_cut_off_stall, is_cut_off, is_steady, play_beyond, quorum, reach, Side, stands_out_from,
@@ -129,8 +129,4 @@ fn far_end(play: Play, found: [Hitch], edge: Size, seen: Side) -> Size? {
 // Whether there's a frame at `to`, and no gap on the way there.
 fn is_unbroken(play: Play, from: Int, to: Int) -> Bool {
   0 <= to < play.frames.size and play.missing_before(to) == play.missing_before(from)
-}
-
-fn is_hitching(found: [Hitch], at: Int) -> Bool {
-  found.get(found.partition_point(hitch => hitch.last < at)) is some(next) and next.first <= at
 }
