@@ -1,7 +1,7 @@
 // Compares what the game was doing during hitches with what it was doing during smooth play.
 import ./chance { Share }
 import ./frames { Activity, Frame }
-import ./hitches { Hitch }
+import ./hitches { Hitch, max_approach }
 import ./onsets
 import ./play { Play }
 
@@ -19,7 +19,7 @@ pub data Overlap { activity: Activity, in_hitches: Share, in_smooth_play: Share,
 data SmoothShare { by_frames: Share, by_clock: Share }
 
 pub fn compare(activity: Activity, play: Play, found: [Hitch], smooth: [Frame]) -> Overlap {
-  spec hitches_during = found.count(hitch => hitch.is_during(activity))
+  spec hitches_during = found.count(hitch => hitch.involves(activity))
   spec frames_during = smooth.count(frame => frame.is_during(activity))
   spec time_during = smooth.sum(frame => if frame.is_during(activity) { frame.duration } else { 0 })
   spec time = smooth.sum(frame => frame.duration)
@@ -40,11 +40,12 @@ pub fn compare(activity: Activity, play: Play, found: [Hitch], smooth: [Frame]) 
     time > 0 and 3 * hitches_during * time >= 4 * time_during * found.size
   }
 
-  in_hitches = Share { part: found.count(hitch => hitch.is_during(activity)), whole: found.size }
+  in_hitches = Share { part: found.count(hitch => hitch.involves(activity)), whole: found.size }
   usual = share_during(activity, smooth)
   is_cause = in_hitches.part >= min_hitches
     and in_hitches.is_well_above(usual.by_frames)
     and in_hitches.is_well_above(usual.by_clock)
+    and stands_out(activity, found, smooth)
     and is_beyond_luck(activity, play, found, smooth)
   Overlap { activity, in_hitches, in_smooth_play: usual.by_clock, is_cause }
 }
@@ -63,7 +64,7 @@ fn share_during(activity: Activity, smooth: [Frame]) -> SmoothShare {
 // and play in which losses would have hidden a hitch doesn't show that there was none.
 fn is_beyond_luck(activity: Activity, play: Play, found: [Hitch], smooth: [Frame]) -> Bool {
   seen = onsets.events(activity, play, found, smooth)
-  during = seen.filter(hitch => hitch.is_during(activity))
+  during = seen.filter(hitch => hitch.involves(activity))
   during.size >= min_hitches
     and stands_out(activity, seen, smooth)
     and stands_out(activity, seen, onsets.watched_frames(play, found, during))
@@ -71,7 +72,7 @@ fn is_beyond_luck(activity: Activity, play: Play, found: [Hitch], smooth: [Frame
 
 fn stands_out(activity: Activity, found: [Hitch], smooth: [Frame]) -> Bool {
   if smooth.is_empty() { return false }
-  in_hitches = Share { part: found.count(hitch => hitch.is_during(activity)), whole: found.size }
+  in_hitches = Share { part: found.count(hitch => hitch.involves(activity)), whole: found.size }
   luck = chance_of_overlap(activity, found, smooth)
   in_hitches.beats_chance(luck.by_frames, min_surprise)
     and in_hitches.beats_chance(luck.by_clock, min_surprise)
@@ -80,10 +81,12 @@ fn stands_out(activity: Activity, found: [Hitch], smooth: [Frame]) -> Bool {
 // A hitch lasts longer than a smooth frame, so a brief and frequent activity lands in more of them
 // without causing any. This is how often it lands in stretches of smooth play that are as long.
 // A stretch starts at each frame, and by the clock it counts for as long as that frame lasts.
+// It begins with an approach, as the hitches do.
 fn chance_of_overlap(activity: Activity, found: [Hitch], smooth: [Frame]) -> SmoothShare {
   require found.size > 0, smooth.size > 0
 
-  waits = waits_for(activity, smooth)
+  approach_length = found.sum(hitch => hitch.approach.length).ceil_div(found.size)
+  waits = waits_for(activity, smooth, approach_length)
   var time_in_first: List<Int> = [0]
   for at, wait in waits { time_in_first.push(time_in_first[at] + wait.frame_duration) }
   overlaps = found.map(hitch => waits.partition_point(wait => wait.time < hitch.length))
@@ -100,16 +103,21 @@ fn chance_of_overlap(activity: Activity, found: [Hitch], smooth: [Frame]) -> Smo
   }
 }
 
-// The time from a frame's start until the activity is next under way.
+// The time from a frame's start until the activity is next under way, less the approach that begins
+// at that frame. So it's negative if the activity lands in the approach.
 data Wait { time: Int, frame_duration: Int }
 
 // Returns each frame's wait, from least to most. Frames after its last appearance are left out.
-fn waits_for(activity: Activity, smooth: [Frame]) -> List<Wait> {
+fn waits_for(activity: Activity, smooth: [Frame], approach_length: Int) -> List<Wait> {
   last = smooth.find_last_where(frame => frame.is_during(activity)) else return []
   var waits = List<Wait>(), time = 0
-  for frame in reverse smooth[..last + 1] {
+  for at, frame in reverse smooth[..last + 1] {
     time = if frame.is_during(activity) { 0 } else { time + frame.duration }
-    waits.push(Wait { time, frame_duration: frame.duration })
+
+    // The frame rate may differ here, and an activity may come either with frames or with time.
+    approach =
+      max(approach_length, smooth[at..].first_items(max_approach).sum(next => next.duration))
+    waits.push(Wait { time: time - approach, frame_duration: frame.duration })
   }
 
   waits.sort_by_int(wait => wait.time)

@@ -1,6 +1,6 @@
 import random
 import ./frames { millisecond, second }
-import ./games { Draw, repeated, simulated, stretch, with_draws }
+import ./games { aimed_at, Draw, repeated, simulated, stretch, with_draws }
 
 fn causes_in(received: [Frame]) -> List<Activity> {
   play = Play(received)
@@ -104,4 +104,62 @@ test "two hitches during an activity that fills a fifth of the play could be luc
   var drawn = games.with_durations(durations)
   for at in 0..100 { drawn[at].markers = 1 }
   expect causes_in(drawn).is_empty()
+}
+
+// ## A hitch's approach gives a bystander three more frames to land on
+
+fn with_loading(draws: [Draw], is_loading: fn(Frame) -> Bool) -> List<Frame> {
+  with_draws(draws).map(frame => Frame {
+    ..frame,
+    markers: if is_loading(frame) { Activity.loading.bit } else { 0 },
+  })
+}
+
+fn spans_tick(frame: Frame, tick: Int) -> Bool { frame.end() / tick > frame.start / tick }
+
+test "a brief and frequent bystander isn't named, however close together the hitches are" (
+  seed: u32,
+) {
+  var rng = random.new(seed)
+  for _ in 0..5 {
+    (usual, max_calm) = (rng.between(5, 33), [12, 60][rng.below(2)])
+    hitch = stretch([1, 1, 3][rng.below(3)], rng.between(2, 5) * usual)
+    var draws = List<Draw>()
+    for _ in 0..150 {
+      draws.append(stretch(rng.between(8, max_calm), usual) + hitch)
+    }
+
+    (kind, spacing) = (rng.below(3), rng.between(2, 30))
+    sent = with_loading(aimed_at(usual, draws), frame => match kind {
+      0 => rng.below(spacing) == 0
+      1 => frame.number % spacing == 0
+      else => spans_tick(frame, spacing * usual * millisecond + 123)
+    })
+
+    arrived = games.with_losses(sent, rng.between(1, 30), [0.0, 0.05][rng.below(2)], seed)
+    expect causes_in(arrived).is_empty()
+  }
+}
+
+// Only the first of its two scenes has hitches.
+fn uneven_scenes(first_ms: Int, second_ms: Int) -> List<Draw> {
+  calm = stretch(20, first_ms)
+  repeated(100, calm + stretch(1, 4 * first_ms) + calm) + stretch(60_000, second_ms)
+}
+
+test "nor is one on a timer, because the frames before the hitches are slower than most" {
+  game = with_loading(uneven_scenes(30, 8), frame => spans_tick(frame, 210 * millisecond))
+  expect causes_in(game).is_empty()
+}
+
+test "nor one on every fourth frame, because they're quicker than most" {
+  expect causes_in(with_loading(uneven_scenes(4, 30), frame => frame.number % 4 == 0)).is_empty()
+}
+
+test "nor one that comes and goes in long lapses, whose hitches count together after a gap" {
+  var rng = random.new(each(0..5))
+  lapse = repeated(30, stretch(1, 40) + stretch(6, 20))
+  draws = aimed_at(20, repeated(40, stretch(100, 20) + lapse))
+  sent = with_loading(draws, _ => rng.chance(0.03))
+  expect causes_in(sent.filter(frame => frame.number != 200)).is_empty()
 }

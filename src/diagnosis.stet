@@ -30,7 +30,7 @@ spec fn time_during(activity: Activity, list: [Frame]) -> Int {
 // Whether the activity is at least as common in smooth play as in hitches, by frames or by the
 // clock.
 pub spec fn is_bystander(activity: Activity, found: [Hitch], smooth: [Frame]) -> Bool {
-  in_hitches = found.count(hitch => hitch.is_during(activity))
+  in_hitches = found.count(hitch => hitch.involves(activity))
   in_hitches * smooth.size <= smooth.count(frame => frame.is_during(activity)) * found.size
     or in_hitches * smooth.sum(frame => frame.duration)
       <= time_during(activity, smooth) * found.size
@@ -77,7 +77,7 @@ pub fn diagnose(play: Play) -> Diagnosis {
   }
 
   claim every overlap in result.overlaps {
-    overlap.in_hitches.part == result.hitches.count(hitch => hitch.is_during(overlap.activity))
+    overlap.in_hitches.part == result.hitches.count(hitch => hitch.involves(overlap.activity))
       and overlap.in_hitches.whole == result.hitches.size
       and overlap.in_smooth_play.part == time_during(overlap.activity, smooth_play)
       and overlap.in_smooth_play.whole == smooth_play.sum(frame => frame.duration)
@@ -122,10 +122,10 @@ pub fn diagnose(play: Play) -> Diagnosis {
   var unexplained = rhythms.find(with_start, edit timing, edit all_rhythms)
   for overlap in overlaps {
     if not overlap.is_cause { continue }
-    own = unexplained.filter(hitch => hitch.is_during(overlap.activity))
+    own = unexplained.filter(hitch => hitch.involves(overlap.activity))
     _ = rhythms.find(own, edit timing, edit all_rhythms)
-    unexplained.retain(hitch => not hitch.is_during(overlap.activity))
-    continued.retain(hitch => not hitch.is_during(overlap.activity))
+    unexplained.retain(hitch => not hitch.involves(overlap.activity))
+    continued.retain(hitch => not hitch.involves(overlap.activity))
   }
 
   Diagnosis {

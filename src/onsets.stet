@@ -43,7 +43,7 @@ pub fn split(play: Play, found: [Hitch]) -> (List<Hitch>, List<Hitch>) {
 pub fn events(activity: Activity, play: Play, found: [Hitch], smooth: [Frame]) -> List<Hitch> {
   var seen = split(play, found).0
   if smooth.any(frame => frame.is_late()) and not play.gap_times().is_empty() {
-    seen.dedup_by(hitch => (shape_of(play, hitch).first, hitch.is_during(activity)))
+    seen.dedup_by(hitch => (shape_of(play, hitch).first, hitch.involves(activity)))
   }
 
   seen

@@ -102,7 +102,7 @@ fn describe_causes(play: Play, found: [Hitch], causes: [Overlap]) -> List<Text> 
     invariant every done in commonest_first[..index] { lines.has(cause_line(done)) }
 
     lines.push(cause_line(cause))
-    lines.append(worst_moments(play, found.filter(hitch => hitch.is_during(cause.activity))))
+    lines.append(worst_moments(play, found.filter(hitch => hitch.involves(cause.activity))))
   }
 
   lines
@@ -274,7 +274,7 @@ fn describe_rhythm(play: Play, rhythm: Rhythm, causes: [Overlap]) -> List<Text> 
 
   var line = "Rhythm: {count_hitches(rhythm.hitches)}, about every {seconds(rhythm.period)}"
   for cause in causes {
-    during = rhythm.hitches.count(hitch => hitch.is_during(cause.activity))
+    during = rhythm.hitches.count(hitch => hitch.involves(cause.activity))
     if 2 * during > rhythm.hitches.size {
       line.add(", {during.with_commas()} of them during {cause.activity.title}")
     }

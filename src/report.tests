@@ -32,7 +32,7 @@ test "a report names the cause, the rhythm and the moments" {
       at 0:24.1 (frame 1200): 103.0 ms among frames of 20.0 ms, during saving, just after loading
     Unexplained: 1 hitch with no cause or rhythm.
       at 0:55.5 (frame 2752): 70.0 ms among frames of 20.0 ms, the worst of 2 in 0.15 s, just after loading
-    Could be coincidence: loading, in 3 of 7 hitches (42.9%) and 25.1% of smooth play.
+    Could be coincidence: loading, in 7 of 7 hitches (100.0%) and 25.1% of smooth play.
     """
 }
 
@@ -885,4 +885,74 @@ test "a marker just before an unconfirmed stall isn't mentioned" {
   text = text_of(with_draws(long_frame_after_save()))
   expect text.starts_with("Verdict: no hitches, 1 unconfirmed stall.")
   expect not text.contains("saving")
+}
+
+test "one before a lone hitch could be coincidence" {
+  lines = explain(with_draws(long_frame_after_save() + stretch(1_500, 20)))
+  expect lines[3..] == [
+    "Unexplained: 1 hitch with no cause or rhythm.",
+    "  at 0:20.0 (frame 1000): 100.0 ms among frames of 20.0 ms, just after saving",
+    "Could be coincidence: saving, in 1 of 1 hitch (100.0%) and 0.0% of smooth play.",
+  ]
+}
+
+fn usual_cause(title: Str) -> Text {
+  "Likely cause: {title}, in 30 of 30 hitches (100.0%) and 0.2% of smooth play."
+}
+
+test "an activity that's marked up to three frames early is the cause, and counts in the rhythm" {
+  lines = explain(usual_game([(each(-3..=-1), Activity.graphics.bit)]))
+  expect findings(lines) == [
+    "Verdict: 30 hitches (3.00 s in all).",
+    usual_cause("graphics preparation"),
+    "Rhythm: 30 hitches, about every 10.00 s, 30 of them during graphics preparation.",
+  ]
+
+  expect lines[4] == "{usual_moment}, just after graphics preparation" and lines[8] == lines[4]
+  expect lines == explain(usual_game([(-1, Activity.graphics.bit)]))
+}
+
+test "it's still the cause if a frame between them never arrives" {
+  sent = usual_game([(-2, Activity.graphics.bit)])
+  lines = explain(sent.filter(frame => frame.number % 496 != 494))
+  expect lines[0] == "Verdict: 30 hitches (3.00 s in all)."
+  expect lines[3] == usual_cause("graphics preparation")
+}
+
+test "an activity counts once for a hitch, though it's marked both before it and on it" {
+  lines = explain(usual_game([(-1, 7), (0, Activity.saving.bit)]))
+  expect lines[0] == "Verdict: 30 hitches (3.00 s in all)."
+  for i, title in ["loading", "saving", "graphics preparation"] {
+    expect lines[3 + 4 * i] == usual_cause(title)
+    expect lines[4 + 4 * i]
+      == "{usual_moment}, during saving, just after loading and graphics preparation"
+  }
+}
+
+test "hitches with no rhythm are explained by what's marked just before them" {
+  ending = stretch(1, 20, Activity.loading.bit) + stretch(1, 20) + stretch(1, 100)
+  runs = [300, 470, 130, 810, 220, 590].flat_map(count => stretch(count - 2, 20) + ending)
+  expect findings(explain(with_draws(runs + stretch(500, 20)))) == [
+    "Verdict: 6 hitches (0.60 s in all).",
+    "Likely cause: loading, in 6 of 6 hitches (100.0%) and 0.2% of smooth play.",
+  ]
+}
+
+test "so are missed refreshes" {
+  ending = stretch(1, 20, Activity.graphics.bit) + stretch(1, 20) + stretch(1, 40)
+  draws = repeated(300, stretch(46, 20) + ending) + stretch(50, 20)
+  expect findings(explain(with_draws(aimed_at(20, draws)))) == [
+    "Verdict: 300 hitches (12.00 s in all).",
+    "Likely cause: graphics preparation, in 300 of 300 hitches (100.0%) and 2.1% of smooth play.",
+    "Rhythm: 300 hitches, about every 1.00 s, 300 of them during graphics preparation.",
+  ]
+}
+
+test "whatever activities are marked, the verdict and the hitches are the same" (seed: u32) {
+  var rng = random.new(seed)
+  plain = with_durations(List.filled_by(1_000, _ => if rng.chance(0.05) { 90 } else { 20 }))
+  marked = plain.map(frame => Frame { ..frame, markers: u8(rng.below(8) & rng.below(8)) })
+  expect explain(marked)[..3] == explain(plain)[..3]
+  expect hitches.find(Play(marked)).map(hitch => (hitch.start, hitch.end, hitch.length))
+    == hitches.find(Play(plain)).map(hitch => (hitch.start, hitch.end, hitch.length))
 }
