@@ -1,7 +1,7 @@
 // Compares what the game was doing during hitches with what it was doing during smooth play.
 import ./chance { Share }
 import ./frames { Activity, Frame }
-import ./hitches { Hitch, max_approach }
+import ./hitches { Approach, Hitch, max_approach }
 import ./onsets
 import ./play { Play }
 
@@ -40,14 +40,41 @@ pub fn compare(activity: Activity, play: Play, found: [Hitch], smooth: [Frame]) 
     time > 0 and 3 * hitches_during * time >= 4 * time_during * found.size
   }
 
-  in_hitches = Share { part: found.count(hitch => hitch.involves(activity)), whole: found.size }
+  in_hitches = share_of_hitches(activity, found)
   usual = share_during(activity, smooth)
-  is_cause = in_hitches.part >= min_hitches
+  is_cause = is_commoner(in_hitches, usual)
+    and (passes_on_own_frames(activity, play, found, smooth, usual)
+      or passes_with_approaches(activity, play, found, smooth))
+  Overlap { activity, in_hitches, in_smooth_play: usual.by_clock, is_cause }
+}
+
+fn is_commoner(in_hitches: Share, usual: SmoothShare) -> Bool {
+  in_hitches.part >= min_hitches
     and in_hitches.is_well_above(usual.by_frames)
     and in_hitches.is_well_above(usual.by_clock)
-    and stands_out(activity, found, smooth)
-    and is_beyond_luck(activity, play, found, smooth)
-  Overlap { activity, in_hitches, in_smooth_play: usual.by_clock, is_cause }
+}
+
+// Approaches leave more to luck, which mustn't hide a cause that's plain without them.
+fn passes_on_own_frames(
+  activity: Activity,
+  play: Play,
+  found: [Hitch],
+  smooth: [Frame],
+  usual: SmoothShare,
+) -> Bool {
+  bare = found.map(hitch => Hitch { ..hitch, approach: Approach {} })
+  is_commoner(share_of_hitches(activity, bare), usual)
+    and is_beyond_luck(activity, play, bare, smooth)
+}
+
+// Any brief activity is commoner in four frames than in one. So its share of all the hitches is
+// compared with stretches, before the test for luck leaves some of them out.
+fn passes_with_approaches(activity: Activity, play: Play, found: [Hitch], smooth: [Frame]) -> Bool {
+  stands_out(activity, found, smooth) and is_beyond_luck(activity, play, found, smooth)
+}
+
+fn share_of_hitches(activity: Activity, found: [Hitch]) -> Share {
+  Share { part: found.count(hitch => hitch.involves(activity)), whole: found.size }
 }
 
 fn share_during(activity: Activity, smooth: [Frame]) -> SmoothShare {
@@ -72,7 +99,7 @@ fn is_beyond_luck(activity: Activity, play: Play, found: [Hitch], smooth: [Frame
 
 fn stands_out(activity: Activity, found: [Hitch], smooth: [Frame]) -> Bool {
   if smooth.is_empty() { return false }
-  in_hitches = Share { part: found.count(hitch => hitch.involves(activity)), whole: found.size }
+  in_hitches = share_of_hitches(activity, found)
   luck = chance_of_overlap(activity, found, smooth)
   in_hitches.beats_chance(luck.by_frames, min_surprise)
     and in_hitches.beats_chance(luck.by_clock, min_surprise)
@@ -110,13 +137,14 @@ data Wait { time: Int, frame_duration: Int }
 // Returns each frame's wait, from least to most. Frames after its last appearance are left out.
 fn waits_for(activity: Activity, smooth: [Frame], approach_length: Int) -> List<Wait> {
   last = smooth.find_last_where(frame => frame.is_during(activity)) else return []
+  approach_size = if approach_length == 0 { 0 } else { max_approach }
   var waits = List<Wait>(), time = 0
   for at, frame in reverse smooth[..last + 1] {
     time = if frame.is_during(activity) { 0 } else { time + frame.duration }
 
     // The frame rate may differ here, and an activity may come either with frames or with time.
     approach =
-      max(approach_length, smooth[at..].first_items(max_approach).sum(next => next.duration))
+      max(approach_length, smooth[at..].first_items(approach_size).sum(next => next.duration))
     waits.push(Wait { time: time - approach, frame_duration: frame.duration })
   }
 

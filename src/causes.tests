@@ -163,3 +163,11 @@ test "nor one that comes and goes in long lapses, whose hitches count together a
   sent = with_loading(draws, _ => rng.chance(0.03))
   expect causes_in(sent.filter(frame => frame.number != 200)).is_empty()
 }
+
+test "but one that's on every long frame itself is named, though most stretches would have it" {
+  game = with_loading(repeated(30, stretch(100, 20) + stretch(1, 60) + stretch(100, 20)), frame => {
+    frame.duration > 20 * millisecond or frame.number % 6 == 0
+  })
+
+  expect causes_in(game) == [:loading]
+}
