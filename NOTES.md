@@ -79,8 +79,9 @@ None.
   there than in smooth play, and would be so by luck less than once in 1,000 times. That's compared
   both with smooth play as a whole and with stretches of it as long as the hitches.
 - Each of those stretches gets an approach too, of three frames or of the hitches' average approach
-  time, whichever is longer. An activity is also named if it passes with no approaches at all, on
-  the hitches' own frames. Its line still counts the approaches.
+  time, whichever is longer. The activity has to be that much more common in the hitches' approaches
+  than in those too. It's also named if it passes with no approaches at all, on the hitches' own
+  frames. Its line still counts the approaches.
 - The test for luck counts only hitches whose start was seen. It's repeated with just the smooth
   play that arrived as completely as the play around the activity's hitches did. If those begin in
   lapses, that's the play in which such a lapse would have arrived whole, with both of its runs.
@@ -89,9 +90,10 @@ None.
   lasts. The report gives the share of the time.
 - One long spell of judder is one hitch, so it names no cause. Nor do many spells that are longer
   than the calm between them, if the activity is also on a frame just before or after each.
-- Hitches are taken to be independent, so one long activity that covers a busy scene is named. But
-  if the play has a gap, and late frames outside its hitches, then the test for luck counts the
-  hitches of one lapse once, apart from those that begin with a stall.
+- Hitches are taken to be independent, so one long activity that covers a busy scene is named, and
+  so may be one on a timer that they happen to keep step with. But if the play has a gap, and late
+  frames outside its hitches, then the test for luck counts the hitches of one lapse once, apart
+  from those that begin with a stall.
 
 **Rhythms**
 - A rhythm has a period of up to 20 minutes and at least four hitches, or more if the period is

@@ -42,16 +42,15 @@ pub fn compare(activity: Activity, play: Play, found: [Hitch], smooth: [Frame]) 
 
   in_hitches = share_of_hitches(activity, found)
   usual = share_during(activity, smooth)
-  is_cause = is_commoner(in_hitches, usual)
+  is_cause = in_hitches.part >= min_hitches
+    and is_commoner(in_hitches, usual)
     and (passes_on_own_frames(activity, play, found, smooth, usual)
       or passes_with_approaches(activity, play, found, smooth))
   Overlap { activity, in_hitches, in_smooth_play: usual.by_clock, is_cause }
 }
 
 fn is_commoner(in_hitches: Share, usual: SmoothShare) -> Bool {
-  in_hitches.part >= min_hitches
-    and in_hitches.is_well_above(usual.by_frames)
-    and in_hitches.is_well_above(usual.by_clock)
+  in_hitches.is_well_above(usual.by_frames) and in_hitches.is_well_above(usual.by_clock)
 }
 
 // Approaches leave more to luck, which mustn't hide a cause that's plain without them.
@@ -70,7 +69,19 @@ fn passes_on_own_frames(
 // Any brief activity is commoner in four frames than in one. So its share of all the hitches is
 // compared with stretches, before the test for luck leaves some of them out.
 fn passes_with_approaches(activity: Activity, play: Play, found: [Hitch], smooth: [Frame]) -> Bool {
-  stands_out(activity, found, smooth) and is_beyond_luck(activity, play, found, smooth)
+  stands_out(activity, found, smooth)
+    and favors_approaches(activity, found, smooth)
+    and is_beyond_luck(activity, play, found, smooth)
+}
+
+// A long stretch may join the play on both sides of a hitch, and then underrates a timer. An
+// approach by itself is too short for that to matter.
+fn favors_approaches(activity: Activity, found: [Hitch], smooth: [Frame]) -> Bool {
+  approaches = found.map(hitch => Hitch { ..hitch, length: 0, markers: 0 })
+  is_commoner(
+    share_of_hitches(activity, approaches),
+    chance_of_overlap(activity, approaches, smooth),
+  )
 }
 
 fn share_of_hitches(activity: Activity, found: [Hitch]) -> Share {

@@ -117,12 +117,11 @@ fn with_loading(draws: [Draw], is_loading: fn(Frame) -> Bool) -> List<Frame> {
 
 fn spans_tick(frame: Frame, tick: Int) -> Bool { frame.end() / tick > frame.start / tick }
 
-test "a brief and frequent bystander isn't named, however close together the hitches are" (
-  seed: u32,
-) {
+// Each game has from 8 frames between its hitches up to one of `max_calms`.
+fn games_with_brief_bystander(seed: Int, max_calms: [Int]) -> List<List<Frame>> {
   var rng = random.new(seed)
-  for _ in 0..5 {
-    (usual, max_calm) = (rng.between(5, 33), [12, 60][rng.below(2)])
+  List.filled_by(5, _ => {
+    (usual, max_calm) = (rng.between(5, 33), max_calms[rng.below(max_calms.size)])
     hitch = stretch([1, 1, 3][rng.below(3)], rng.between(2, 5) * usual)
     var draws = List<Draw>()
     for _ in 0..150 {
@@ -136,8 +135,29 @@ test "a brief and frequent bystander isn't named, however close together the hit
       else => spans_tick(frame, spacing * usual * millisecond + 123)
     })
 
-    arrived = games.with_losses(sent, rng.between(1, 30), [0.0, 0.05][rng.below(2)], seed)
-    expect causes_in(arrived).is_empty()
+    games.with_losses(sent, rng.between(1, 30), [0.0, 0.05][rng.below(2)], seed)
+  })
+}
+
+test "a brief and frequent bystander isn't named" (seed: u32) {
+  for game in games_with_brief_bystander(seed, [60]) { expect causes_in(game).is_empty() }
+}
+
+test "nor because the stretches that span a hitch underrate its timer" {
+  for game in games_with_brief_bystander(each(1_585, 1_632, 2_044, 3_678), [12, 60]) {
+    expect causes_in(game).is_empty()
+  }
+}
+
+// Such hitches can keep step with a timer, which then really is commoner in them. Once in about
+// 15,000 games it's so in their approaches, so the seeds are fixed.
+test "where hitches are close and nearly regular, their approaches get no bystander named" {
+  for game in games_with_brief_bystander(each(0..50), [12]) {
+    play = Play(game)
+    found = hitches.find(play)
+    smooth = hitches.smooth_frames(play, found)
+    expect causes_in(game).has(:loading)
+      == passes_on_own_frames(:loading, play, found, smooth, share_during(:loading, smooth))
   }
 }
 
@@ -147,7 +167,7 @@ fn uneven_scenes(first_ms: Int, second_ms: Int) -> List<Draw> {
   repeated(100, calm + stretch(1, 4 * first_ms) + calm) + stretch(60_000, second_ms)
 }
 
-test "nor is one on a timer, because the frames before the hitches are slower than most" {
+test "one on a timer isn't named because the frames before the hitches are slower than most" {
   game = with_loading(uneven_scenes(30, 8), frame => spans_tick(frame, 210 * millisecond))
   expect causes_in(game).is_empty()
 }
