@@ -61,6 +61,21 @@ pub spec fn is_in_hitch(found: [Hitch], at: Int) -> Bool {
   any hitch in found { hitch.first <= at <= hitch.last }
 }
 
+// Whether the activity is marked outside all hitches, on one of the three frames that are numbered
+// just before the one at position `first`.
+pub spec fn is_marked_before(
+  list: [Frame],
+  found: [Hitch],
+  first: Int,
+  activity: Activity,
+) -> Bool {
+  0 <= first < list.size and any at in 0..list.size {
+    1 <= list[first].number - list[at].number <= 3
+      and not is_in_hitch(found, at)
+      and list[at].is_during(activity)
+  }
+}
+
 pub spec fn frames_outside(list: [Frame], found: [Hitch]) -> [Frame] {
   outside_before(list, found, list.size)
 }
@@ -101,6 +116,16 @@ pub fn find(play: Play) -> List<Hitch> {
   claim every hitch in result { hitch.describes(play.frames) }
   claim every hitch in result { is_long_among(play.frames, play.frames[hitch.worst]) }
 
+  // **Early markers.** One up to three frames before a hitch counts for it, and one that's earlier,
+  // or after it, never does.
+  claim every hitch in result {
+    every activity: Activity {
+      hitch.involves(activity)
+        == (is_marked_before(play.frames, result, hitch.first, activity)
+          or any at in hitch.first..hitch.last + 1 { play.frames[at].is_during(activity) })
+    }
+  }
+
   // **Grouping.** The hitches cover every long frame. None goes on past a pause, and none stops
   // short of a long frame that's close.
   claim every at in long_frames(play) { is_in_hitch(result, at) }
@@ -132,6 +157,13 @@ pub fn find(play: Play) -> List<Hitch> {
     invariant are_in_order(found)
     invariant every hitch in found { hitch.describes(play.frames) }
     invariant every hitch in found { index > 0 and hitch.last <= positions[index - 1] }
+
+    invariant every hitch in found {
+      every activity: Activity {
+        hitch.approach.is_during(activity)
+          == is_marked_before(play.frames, found, hitch.first, activity)
+      }
+    }
 
     // A hitch only grows by a long frame that's close to its last one, which bridges the step.
     invariant every hitch in found {
@@ -170,8 +202,22 @@ pub fn find(play: Play) -> List<Hitch> {
 }
 
 fn approach_to(play: Play, earlier: [Hitch], first: Size) -> Approach {
+  require first < play.frames.size
+  proved require are_in_order(earlier), every hitch in earlier { hitch.first <= hitch.last }
+  claim every activity: Activity {
+    result.is_during(activity) == is_marked_before(play.frames, earlier, first, activity)
+  }
+
   var approach = Approach {}
   for at in max(first - max_approach, 0)..first {
+    invariant every activity: Activity {
+      approach.is_during(activity) == any done in max(first - max_approach, 0)..at {
+        play.frames[first].number - play.frames[done].number <= max_approach
+          and not is_in_hitch(earlier, done)
+          and play.frames[done].is_during(activity)
+      }
+    }
+
     frame = play.frames[at]
     if play.frames[first].number - frame.number <= max_approach and not is_hitching(earlier, at) {
       approach.length += frame.duration
