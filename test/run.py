@@ -131,6 +131,16 @@ def check_full_session_with_target():
     check_full(frames, "Verdict: ", "Likely cause: saving", "Rhythm: ", slowness, target=7_000)
 
 
+def check_full_session_with_early_markers():
+    """Each shader is marked one to three frames early, and a tenth of all frames are loading."""
+    rng = random.Random(1)
+    frames = [[7_000, game.LOADING if rng.random() < 0.1 else 0] for _ in range(2_000_000)]
+    for long in rng.sample(range(3, len(frames)), 10_000):
+        frames[long][0] = 18_000
+        frames[long - rng.randint(1, 3)][1] |= game.GRAPHICS
+    check_full(frames, "Verdict: ", "Likely cause: graphics preparation")
+
+
 def check_full_session():
     """Two million frames, with a save of 60 in every 5,000 and about 10,000 other hitches."""
     rng = random.Random(1)
@@ -183,6 +193,7 @@ def main():
         check_full_session()
         check_full_session_with_target()
         check_full_session_of_bursts()
+        check_full_session_with_early_markers()
         server.terminate()
         assert server.wait(20) == 0, "the server didn't stop cleanly"
         check_files_are_private()
