@@ -79,9 +79,9 @@ None.
   there than in smooth play, and would be so by luck less than once in 1,000 times. That's compared
   both with smooth play as a whole and with stretches of it as long as the hitches.
 - Each of those stretches gets an approach too, of three frames or of the hitches' average approach
-  time, whichever is longer. The activity has to be that much more common in the hitches' approaches
-  than in those too. It's also named if it passes with no approaches at all, on the hitches' own
-  frames. Its line still counts the approaches.
+  time, whichever is longer. The activity has to be twice as common or 25 points more common in the
+  hitches' approaches than in the stretches'. Or else it's named if it passes with no approaches at
+  all, on the hitches' own frames. Its line still counts the approaches.
 - The test for luck counts only hitches whose start was seen. It's repeated with just the smooth
   play that arrived as completely as the play around the activity's hitches did. If those begin in
   lapses, that's the play in which such a lapse would have arrived whole, with both of its runs.

@@ -21,6 +21,11 @@ arrive, with one target and no loading screen.** Play outside hitches that keeps
 for a second or more is slowness, and a game with any late frame isn't called smooth. The report has
 a line for each target, up to five.
 
+An activity is in a hitch if it's marked on the hitch's own frames, or on any of the three just
+before. A moment says "during" for the first kind, and "just after" for the second. The three are
+still smooth play. So a brief and frequent activity is in a far greater share of the hitches than of
+smooth play by luck alone, and that doesn't make it a likely cause.
+
 A gradual slowdown may span the session, or any stretch of 90 s or more between loading screens.
 **Each eighth of such a stretch has to be 1% slower than the one before, and frames have to end up a
 third longer and stay so** until the next loading screen or the session's end. There, a rise that
@@ -97,6 +102,11 @@ point in that frame: 1 for loading during play, 2 for saving, 4 for graphics pre
 a loading screen. The target is the time allowed for each of the frames, from 1,000 to 1,000,000. A
 session may mix both kinds. Datagrams may be lost, repeated, reordered or overlapping.
 
+**A marker may come up to three frames before a hitch's first frame,** so a game that queues frames
+ahead can mark the one in which it asks for the work. That goes by the frames' numbers, whatever
+their times. A marker doesn't count for a hitch if it's any earlier or comes after it, or if its
+frame is lost, is a loading screen or is part of another hitch.
+
 The answer is `GSE1`, the kind plus 128, a status, and the first frame's number (4 bytes, or 0 if
 there's no valid one). The status is 0 for saved to disk, 1 for try later, 2 for invalid, 3 for an
 unknown key, 4 for no consent, and 5 if the frames contradict earlier ones. Repeat a consent or a
@@ -116,6 +126,8 @@ withdrawal until it's answered. Repeating frames is optional. demo/game.py is a 
 - The long frames that are found are grouped by the 100 ms rule. A hitch has the start, the end, the
   length, the markers and the count of long frames of its own frames. That its worst frame is its
   longest is only tested.
+- An activity counts for a hitch just if it's marked on one of the hitch's frames, or on a smooth
+  frame whose number is one to three less than the first one's.
 - The smooth frames are exactly the frames of play outside all hitches.
 
 **Reports**
@@ -141,7 +153,8 @@ withdrawal until it's answered. Repeating frames is optional. demo/game.py is a 
 - No such line names an activity unless it's in two or more hitches, and its share of the hitches is
   at least a third higher than its share of smooth play, both by frames and by the clock. That's of
   the frames that arrived: that uneven losses don't get a bystander named is only tested. So is that
-  a real cause is found.
+  a brief and frequent one isn't named for landing in the three frames before hitches, and that a
+  real cause is found.
 - Of the rhythms that are found, no two have periods within 2% of each other.
 
 **Sessions.** The first three hold after every change to a store that began empty. They take the
@@ -167,7 +180,7 @@ withdrawal is final; before each batch is stored and each report is made, that i
 order.
 
 **Only tested:** the thresholds in NOTES.md, a stall's limit, that a coincidence isn't named,
-finding rhythms and bursts, gradual slowdown, the report's other lines, reading datagrams correctly,
-that a key writes to its own session, checking a token, that secrets stay out of the log and the
-files are private, that confirmed frames survive a crash, and that erased ones leave a running
-server's files within a day.
+that activities change no verdict, finding rhythms and bursts, gradual slowdown, the report's other
+lines, reading datagrams correctly, that a key writes to its own session, checking a token, that
+secrets stay out of the log and the files are private, that confirmed frames survive a crash, and
+that erased ones leave a running server's files within a day.
