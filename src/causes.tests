@@ -139,8 +139,17 @@ fn games_with_brief_bystander(seed: Int, max_calms: [Int]) -> List<List<Frame>> 
   })
 }
 
-test "a brief and frequent bystander isn't named" (seed: u32) {
-  for game in games_with_brief_bystander(seed, [60]) { expect causes_in(game).is_empty() }
+fn is_named_without_approaches(received: [Frame]) -> Bool {
+  play = Play(received)
+  found = hitches.find(play)
+  smooth = hitches.smooth_frames(play, found)
+  passes_on_own_frames(:loading, play, found, smooth, share_during(:loading, smooth))
+}
+
+// NOTES.md lets luck name one in 1,000. It does with seed 2681376005, on the hitches' own frames.
+test "a brief and frequent bystander isn't named, short of rare luck" (seed: u32) {
+  named = games_with_brief_bystander(seed, [60]).filter(game => not causes_in(game).is_empty())
+  expect named.size <= 1 and named.all(game => is_named_without_approaches(game))
 }
 
 test "nor because the stretches that span a hitch underrate its timer" {
@@ -153,11 +162,7 @@ test "nor because the stretches that span a hitch underrate its timer" {
 // 15,000 games it's so in their approaches, so the seeds are fixed.
 test "where hitches are close and nearly regular, their approaches get no bystander named" {
   for game in games_with_brief_bystander(each(0..50), [12]) {
-    play = Play(game)
-    found = hitches.find(play)
-    smooth = hitches.smooth_frames(play, found)
-    expect causes_in(game).has(:loading)
-      == passes_on_own_frames(:loading, play, found, smooth, share_during(:loading, smooth))
+    expect causes_in(game).has(:loading) == is_named_without_approaches(game)
   }
 }
 
