@@ -113,6 +113,9 @@ unknown key, 4 for no consent, and 5 if the frames contradict earlier ones. Repe
 withdrawal until it's answered. Repeating frames is optional. demo/game.py is a whole client.
 
 ## What's proved
+It isn't proved that every session gets a report: REVIEWS.md has one whose report crashes. The rules
+about hitches and reports hold of every report that's finished.
+
 **Hitches**
 - Whichever frames are lost, each frame that counts as long is one that the game sent, and it's in a
   stall, or late between two on-time runs, among all the frames that the game sent. Nor do losses
@@ -127,7 +130,8 @@ withdrawal until it's answered. Repeating frames is optional. demo/game.py is a 
   length, the markers and the count of long frames of its own frames. That its worst frame is its
   longest is only tested.
 - An activity counts for a hitch just if it's marked on one of the hitch's frames, or on a smooth
-  frame whose number is one to three less than the first one's.
+  frame one to three numbers before the hitch. A "Likely cause" line counts that way. That moments,
+  rhythms, coincidences and unexplained hitches do too is only tested.
 - The smooth frames are exactly the frames of play outside all hitches.
 
 **Reports**
@@ -143,19 +147,21 @@ withdrawal until it's answered. Repeating frames is optional. demo/game.py is a 
   one side of them, with fewer than 8 frames before a gap or an end on the other, and none of them
   is on time. The rest of the rule for unconfirmed stalls is only tested, against a slow model, and
   so are their lines in the report.
-- If no frame of play takes over twice as long as another, or over 1.4 times where both have
-  targets, there are no hitches and no unconfirmed stalls. If there are also 20 or more, the verdict
-  is slowness with no hitches when all take over 34 ms, or when all take over 1.2 times their
-  targets and a second together. If no smooth frame takes over 34 ms, or over 1.2 times a target
-  that it has, there's no slowness.
+- Steady play has no hitches and no unconfirmed stalls. It's steady if no frame takes over twice as
+  long as another, and none with a target takes over 1.4 times as long as another with one.
+- Steady play of 20 frames or more is called slowness with no hitches if every frame takes over
+  34 ms. So it is if every frame takes over 1.2 times its target, and the play lasts a second or
+  more. There's no slowness if every smooth frame takes at most 34 ms, and is on time if it has a
+  target. Finding a slow spell among quicker play is only tested.
 - Each cause that was found has a "Likely cause" line with its own name and figures, and there are
   no other such lines. Writing seconds and percentages as decimals is only tested.
 - No such line names an activity unless it's in two or more hitches, and its share of the hitches is
-  at least a third higher than its share of smooth play, both by frames and by the clock. That's of
-  the frames that arrived: that uneven losses don't get a bystander named is only tested. So is that
-  a brief and frequent one isn't named for landing in the three frames before hitches, and that a
-  real cause is found.
-- Of the rhythms that are found, no two have periods within 2% of each other.
+  at least a third higher than its share of smooth play, both by frames and by the clock. That's a
+  low bar: a brief activity often clears it by luck, since a hitch and the three frames before it
+  last much longer than one smooth frame. That luck or uneven losses don't get an activity named is
+  only tested, and so is that a real cause is found.
+- Of the rhythms that are found, no two have periods within 2% of each other. That a rhythm is real,
+  and has the right period, is only tested.
 
 **Sessions.** The first three hold after every change to a store that began empty. They take the
 store's library at its word, and data that an earlier build saved isn't checked again.
@@ -167,8 +173,8 @@ store's library at its word, and data that an earlier build saved isn't checked 
   came.
 - A session's count is the number of its stored frames, and reading them gives each once, in order.
   That LIST and REPORT pass these on is only tested.
-- A report's session is looked up after the work on its frames. Unless consent still stands then,
-  the reply is just two lines.
+- Consent is checked once a report has been made, so a withdrawal during the work counts. Without
+  consent, the reply has at most two lines. That they tell nothing of the play is only tested.
 - No command runs until its connection has given a token that the library accepts, and nothing else
   on a connection reaches the sessions.
 - A game is sent only a status and parts of its own request. If no session has its key, that status
@@ -179,8 +185,8 @@ store's library at its word, and data that an earlier build saved isn't checked 
 withdrawal is final; before each batch is stored and each report is made, that its frames are in
 order.
 
-**Only tested:** the thresholds in NOTES.md, a stall's limit, that a coincidence isn't named,
-that activities change no verdict, finding rhythms and bursts, gradual slowdown, the report's other
-lines, reading datagrams correctly, that a key writes to its own session, checking a token, that
-secrets stay out of the log and the files are private, that confirmed frames survive a crash, and
-that erased ones leave a running server's files within a day.
+**Also only tested:** the thresholds in NOTES.md, a stall's limit, that activities change no
+verdict, finding rhythms and bursts, gradual slowdown, the report's other lines, reading datagrams
+correctly, that a key writes to its own session, checking a token, that secrets stay out of the log
+and the files are private, that confirmed frames survive a crash, and that erased ones leave a
+running server's files within a day.
