@@ -90,3 +90,103 @@ README.md or NOTES.md allows each of these, but each could mislead an agent.
   Three named one, all in games with long and frequent hitches, as in bug 3.
 - Seven sessions of 2,000,000 frames. The slowest report took 22 s, for 144,132 hitches, and the
   server used up to 324 MB.
+
+## 2027-01-08, of dbe1798
+The code is the same as above, so bugs 1 to 3 stand. I ran the built server, looked mainly at
+slowdowns, real timers and load, and found three more. They're numbered on from those, worst first.
+Games are written as above, with these helpers:
+
+    def rise(a, b, n): return [(a + (b - a) * i / n, 0) for i in range(n)]
+
+    def timers(seconds, *each):  # each has its times in seconds, and its marker
+        due = sorted((t, m) for times, m in each for t in times)
+        frames, now = [], 0
+        while now < 1000 * seconds:
+            hits = [m for t, m in due if 1000 * t <= now]
+            del due[:len(hits)]
+            frames.append((100, sum(hits)) if hits else (20, 0))
+            now += frames[-1][0]
+        return frames
+
+### Bug 4. One second of quick frames turns a gradual slowdown into "smooth"
+A game sinks from 14 to 21 ms in three minutes, and stays there for over ten. Halfway through those,
+the player opens a map for one second.
+
+    frames = rise(14, 21, 10000) + [(21, 0)] * 15000 + [(7, 0)] * 143 + [(21, 0)] * 15000
+
+- **Right:** "Verdict: gradual slowdown, no hitches.", as it is if that second is left out or lost.
+  README.md sets a rise aside as a heavier scene if the game comes back from it for 10 s.
+- **Seen:** "Verdict: smooth." It's the same with 50 quick frames (0.35 s), or 2 s of 14 ms frames.
+- Of 20 games with three levels that each sink from 14 to 21 ms, all had a slowdown. With one menu
+  of 2 s in the last minute or so of each level, one did.
+- A rise over the whole session is lost too, if the player quits through a menu of 3 s:
+  `rise(14, 30, 50000) + [(3, 0)] * 1000` is "smooth".
+
+### Bug 5. An exact timer is reported at a fraction of its period
+The game saves after every 60 s of a level, and nothing else hitches. There are 12 levels of two to
+five minutes.
+
+    rng, frames = random.Random(1), []
+    for _ in range(12):
+        frames += ([(20, 0)] * 2995 + [(100, 2)]) * rng.randint(2, 4)
+        frames += [(20, 0)] * rng.randint(100, 2900) + [(20, 8)] * 500
+
+- **Right:** about every 60 s, or at worst no rhythm. No two hitches are less than 60 s apart.
+  NOTES.md allows a multiple of a period if beats are hidden, but never a fraction.
+- **Seen:** a rhythm of 32 hitches, "about every 15.00 s". Of seeds 1 to 40, 29 get about 15, 20 or
+  30 s. Unlike in bug 2 there's a real timer here, and the agent isn't told its period.
+- Two timers that both begin with the game get one period that neither has. Loading every 50 s and
+  saving every 60 s give "Rhythm: 59 hitches, about every 10.00 s, 35 of them during loading." With
+  the saves 3 s later, both are right. Likewise 20 and 30 s give 10 s, and 120 and 180 s give 60 s.
+
+      frames = timers(1800, (range(50, 1800, 50), 1), (range(60, 1800, 60), 2))
+
+- A timer that has stopped takes over a later one. This has hitches every 5 s until 2:30, and then
+  only saves every 30 s. It gives "Rhythm: 84 hitches, about every 5.00 s, 54 of them during saving."
+
+      frames = timers(1800, (range(5, 151, 5), 0), (range(180, 1800, 30), 2))
+
+### Bug 6. A menu gives a slowdown a wrong start, and a frame rate that the game never had
+A game sinks steadily from 71 to 33 fps in 18 minutes, with 30 s in a menu along the way.
+
+    play = rise(14, 30, 50000)
+    frames = play[:25000] + [(3, 0)] * 10000 + play[25000:]
+
+- **Right:** figures and moments that the play had. Without the menu it's "from 67.1 fps to
+  34.6 fps", from 0:00.0. From about 45 fps, after the menu, would be true too.
+- **Seen:** "Gradual slowdown: from 88.5 fps to 36.4 fps.", and "at 7:00.8 (frame 23662): frames
+  take 11.3 ms". That frame takes 21.6 ms, and every frame within 29 s of it takes over 21 ms.
+
+### For the owner to decide
+README.md or NOTES.md allows each of these too. They're numbered on from the seven above.
+
+8. **Three steady levels can be a "gradual slowdown".** Send 20,000 frames each of 14, 17 and 20 ms,
+   with loading screens between. Nothing is gradual. Of 200 games with three steady levels at random
+   rates, 11 were called that. So is a game that meets targets of 120, 90 and then 60 fps.
+9. **The worst freeze isn't shown if it falls on a rhythm's beat.** Send 47 frames of 20 ms and one
+   of 60 ms, 201 times, and then 100 of 20 ms. Make the 101st long frame take 5,000 ms. The only
+   moments are three of 60 ms, and the freeze shows only in the verdict's total.
+10. **Many small hitches hide the cause of the big ones.** In half an hour, each of 20 saves is marked
+    for 6 s and freezes the game for 2 s of those. There are 1,400 random hitches of 60 ms. Saving
+    "Could be coincidence", and its freezes are the moments of "Unexplained".
+11. **A session that's past its 2,000,000 frames doesn't say so.** At 500 fps that's 67 minutes.
+    Twenty later freezes were refused as invalid, and the agent read "smooth" and "0 frames missing".
+12. **Slowness has no cause or rhythm.** A drop to 10 fps for 9 s at each of 20 saves, 59 s apart, is
+    "slowness, no hitches", and no line mentions saving.
+13. **Regular stutter just under the thresholds is "smooth".** One game has no target, and takes
+    33.3 ms but 66.7 ms for every tenth frame, so it averages 27.3 fps. Another aims for 60 fps, and
+    has 18 frames of 28 ms after every 120 that are on time.
+
+### Tried, with nothing wrong
+- One unbroken timer of 0.3 s to 20 minutes, at 30, 60 or 144 fps, never got a wrong period. Nor did
+  ones at 60 fps that vary by up to a tenth, lie among random hitches, or have long or paired hitches.
+- About 13,000 games of mixed rates, targets, pauses, losses and loading screens. None crashed.
+- 10,010 OPENs from 16 callers, a LIST of 10,000, and eight DELETEs of one session at once.
+- Twelve full reports at once while 300 games streamed. Every datagram was saved, and four reports
+  got `try_later` after a minute. A DELETE and a SIGTERM during a report.
+- Five kills while 12 senders were busy, with the data reached through a link. No confirmed frame
+  was lost.
+- Fourteen sessions of up to 2,000,000 frames that were shaped to be slow, two at a time. The slowest
+  report took 20 s, and the server used up to 650 MB.
+
+I didn't try that erased frames leave a real server's files within a day, either.
