@@ -956,3 +956,34 @@ test "whatever activities are marked, the verdict and the hitches are the same" 
   expect hitches.find(Play(marked)).map(hitch => (hitch.start, hitch.end, hitch.length))
     == hitches.find(Play(plain)).map(hitch => (hitch.start, hitch.end, hitch.length))
 }
+
+// ## Several causes
+
+// It has loading hitches in the first 2 s of every 10, and shader hitches at random.
+fn game_with_two_causes(seed: Int) -> List<Frame> {
+  var x = seed, draws = List<Draw>(), ms = 0
+  while ms < 1_800_000 {
+    x = x * 48_271 % 2_147_483_647
+    draw = if ms % 10_000 < 2_000 and x % 100 == 0 {
+      Draw { ms: 80, markers: Activity.loading.bit }
+    } else if x % 200 == 1 {
+      Draw { ms: 80, markers: Activity.graphics.bit }
+    } else {
+      Draw { ms: 20 }
+    }
+
+    draws.push(draw)
+    ms += draw.ms
+  }
+
+  with_draws(draws)
+}
+
+test "a cause in bursts and another at random are both reported, with the bursts' rhythm" {
+  (seed, count, shaders, loads) = each((1, 571, 424, 159), (2, 577, 425, 162), (3, 596, 438, 168))
+  lines = findings(explain(game_with_two_causes(seed)))
+  expect lines[0].starts_with("Verdict: {count} hitches ")
+  expect lines[1].starts_with("Likely cause: graphics preparation, in {shaders} of {count} ")
+  expect lines[2].starts_with("Likely cause: loading, in {loads} of {count} ")
+  expect periods(lines) is [period] and 9.5 <= period <= 10.5
+}
