@@ -1,6 +1,6 @@
 // Made-up games, for the tests.
 import random
-import ./frames { Frame, Markers, second, Target }
+import ./frames { Frame, Markers, millisecond, second, Target }
 
 // Returns frames that follow one another with no gap.
 pub fn with_durations(milliseconds: [Int]) -> List<Frame> {
@@ -101,4 +101,32 @@ pub fn with_losses(sent: [Frame], batch_size: Int, chance: F64, seed: Int) -> Li
   }
 
   arrived
+}
+
+// Something that makes a frame long.
+pub data Event { time: Int, markers: Markers = 0 }
+
+// The ticks of a timer, from `first` until just before `end`. These are in milliseconds.
+pub fn timer(first: Int, period: Int, end: Int, markers: Markers = 0) -> List<Event> {
+  List.filled_by((end - first).ceil_div(period), i => {
+    Event { time: (first + i * period) * millisecond, markers }
+  })
+}
+
+// The first frame to start at or after an event takes five times as long, and has its markers.
+pub fn with_events(length: Int, events: [Event], usual: Int = 20 * millisecond) -> List<Frame> {
+  var due = events.sorted_by(event => -event.time), drawn = List<Frame>(), start = 0
+  while start < length {
+    var frame = Frame { number: drawn.size, start, duration: usual }
+    while due.last() is some(event) and event.time <= start {
+      frame.duration = 5 * usual
+      frame.markers |= event.markers
+      _ = due.pop()
+    }
+
+    drawn.push(frame)
+    start = frame.end()
+  }
+
+  drawn
 }

@@ -1,7 +1,8 @@
 import random
 import ./frames { Target }
 import ./games {
-  aimed_at, Draw, ramp, repeated, steady, stretch, timed, with_draws, with_durations,
+  aimed_at, Draw, Event, ramp, repeated, steady, stretch, timed, timer, with_draws, with_durations,
+  with_events,
 }
 
 fn text_of(received: [Frame]) -> Text { explain(received).join("\n") }
@@ -986,4 +987,44 @@ test "a cause in bursts and another at random are both reported, with the bursts
   expect lines[1].starts_with("Likely cause: graphics preparation, in {shaders} of {count} ")
   expect lines[2].starts_with("Likely cause: loading, in {loads} of {count} ")
   expect periods(lines) is [period] and 9.5 <= period <= 10.5
+}
+
+// Four minutes of them, at random, in bursts or on a timer.
+fn any_events(edit rng: random.Rng, markers: frames.Markers) -> List<Event> {
+  period = rng.between(3_000, 8_000)
+  beats = timer(rng.below(period), period, 240_000, markers)
+  match rng.below(3) {
+    0 => List.filled_by(rng.between(30, 240), _ => Event { time: rng.below(240 * second), markers })
+    1 => beats.flat_map(beat => List.filled_by(rng.below(4), _ => {
+      Event { ..beat, time: beat.time + rng.below(period * millisecond / 5) }
+    }))
+    else => beats
+  }
+}
+
+test "any mix of causes gets a report that names them all, whatever their rhythms" (seed: u32) {
+  var rng = random.new(seed)
+  events = Activity.all.flat_map(activity => any_events(edit rng, activity.bit))
+  sent = with_events(240 * second, events, 25 * millisecond)
+  lines = explain(games.with_losses(sent, 60, [0.0, 0.05][rng.below(2)], seed))
+  expect lines.count(line => line.starts_with("Likely cause: ")) == 3
+}
+
+// The random hitches drown out both rhythms, so each is only found among its own cause's hitches.
+test "a cause's timer keeps its hitches, even if they fall in another cause's bursts" {
+  var rng = random.new(1)
+  bits: [u8; 3] = each([1, 2, 4], [4, 2, 1])
+  in_bursts = timer(0, 10_000, 600_000, bits[0]).flat_map(beat => {
+    List.filled_by(2, _ => Event { ..beat, time: beat.time + rng.below(2 * second) })
+  })
+
+  drowning = List.filled_by(900, _ => Event { time: rng.below(600 * second), markers: bits[1] })
+
+  // None is close enough to a tick to share its hitch.
+  others = (in_bursts + drowning).filter(event => {
+    (event.time % (30 * second) - second).abs() > 300 * millisecond
+  })
+
+  lines = explain(with_events(600 * second, others + timer(1_000, 30_000, 600_000, bits[2])))
+  expect lines.any(line => line.starts_with("Rhythm: 20 hitches, about every 30.00 s, 20 of them"))
 }
