@@ -21,6 +21,7 @@ None.
 10. A marker in smooth play up to three frames before my hitch counts for it, and one that's
     earlier, or after it, never does.
 11. No activity's marker changes my verdict, or the times and the lengths of my hitches.
+12. Whatever frames my game sent, an agent can read its report.
 
 ## Other rules
 **Targets**

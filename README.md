@@ -113,8 +113,8 @@ unknown key, 4 for no consent, and 5 if the frames contradict earlier ones. Repe
 withdrawal until it's answered. Repeating frames is optional. demo/game.py is a whole client.
 
 ## What's proved
-It isn't proved that every session gets a report: REVIEWS.md has one whose report crashes. The rules
-about hitches and reports hold of every report that's finished.
+That every session gets a report is only tested. The rules about hitches and reports hold of every
+report that's finished.
 
 **Hitches**
 - Whichever frames are lost, each frame that counts as long is one that the game sent, and it's in a

@@ -123,7 +123,11 @@ pub fn diagnose(play: Play) -> Diagnosis {
   for overlap in overlaps {
     if not overlap.is_cause { continue }
     own = unexplained.filter(hitch => hitch.involves(overlap.activity))
-    _ = rhythms.find(own, edit timing, edit all_rhythms)
+
+    // Bursts among one cause's hitches take none of another's, so their time is still judged for
+    // it.
+    var own_timing = copy timing
+    _ = rhythms.find(own, edit own_timing, edit all_rhythms)
     unexplained.retain(hitch => not hitch.involves(overlap.activity))
     continued.retain(hitch => not hitch.involves(overlap.activity))
   }
