@@ -1028,3 +1028,52 @@ test "a cause's timer keeps its hitches, even if they fall in another cause's bu
   lines = explain(with_events(600 * second, others + timer(1_000, 30_000, 600_000, bits[2])))
   expect lines.any(line => line.starts_with("Rhythm: 20 hitches, about every 30.00 s, 20 of them"))
 }
+
+// ## Exact timers
+
+fn rhythm_lines(received: [Frame]) -> List<Text> {
+  explain(received).filter(line => line.starts_with("Rhythm: "))
+}
+
+test "a timer that starts again with each level has its own period" {
+  var draws = List<Draw>()
+  for level in 1..=12 {
+    draws.append(repeated(3, stretch(2_995, 20) + stretch(1, 100, Activity.saving.bit)))
+    draws.append(stretch(200 * level, 20) + stretch(500, 20, frames.loading_screen_bit))
+  }
+
+  expect findings(explain(with_draws(draws))) == [
+    "Verdict: 36 hitches (3.60 s in all).",
+    "Likely cause: saving, in 36 of 36 hitches (100.0%) and 0.0% of smooth play.",
+    "Rhythm: 36 hitches, about every 60.00 s, 36 of them during saving.",
+  ]
+}
+
+test "two timers that begin together aren't one that's faster than both" {
+  events = timer(50_000, 50_000, 1_800_000, Activity.loading.bit)
+    + timer(60_000, 60_000, 1_800_000, Activity.saving.bit)
+  expect rhythm_lines(with_events(1_800 * second, events)) == [
+    "Rhythm: 35 hitches, about every 50.00 s, 35 of them during loading.",
+    "Rhythm: 24 hitches, about every 60.00 s, 24 of them during saving.",
+  ]
+}
+
+test "a timer that has stopped doesn't take over a later one" {
+  events = timer(5_000, 5_000, 151_000) + timer(180_000, 30_000, 1_800_000, Activity.saving.bit)
+  expect rhythm_lines(with_events(1_800 * second, events)) == [
+    "Rhythm: 30 hitches, about every 5.00 s.",
+    "Rhythm: 54 hitches, about every 30.00 s, 54 of them during saving.",
+  ]
+}
+
+test "a timer doesn't vanish into one with half its period" {
+  events = timer(10_000, 10_000, 600_000) + timer(each(16_800, 17_500), 20_000, 600_000)
+  expect rhythm_lines(with_events(600 * second, events))
+    == ["Rhythm: 59 hitches, about every 10.00 s.", "Rhythm: 30 hitches, about every 20.00 s."]
+}
+
+test "a timer that misses six beats in a row is still one rhythm" {
+  events = timer(10_000, 10_000, 200_000) + timer(260_000, 10_000, 600_000)
+  expect rhythm_lines(with_events(600 * second, events))
+    == ["Rhythm: 53 hitches, about every 10.00 s."]
+}
