@@ -104,6 +104,9 @@ pub fn diagnose(play: Play) -> Diagnosis {
   // No period is reported twice.
   claim rhythms.are_distinct(result.rhythms)
 
+  // **A false period.** None is far shorter than the time between its two closest hitches.
+  claim rhythms.are_no_fractions(result.rhythms)
+
   found = hitches.find(play)
   smooth = hitches.smooth_frames(play, found)
   judged = hitches.judged_time(play)

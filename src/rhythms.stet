@@ -48,6 +48,17 @@ pub spec fn are_distinct(list: [Rhythm]) -> Bool {
   }
 }
 
+// Whether each has two hitches that are at most a tenth further apart than its period.
+pub spec fn are_no_fractions(list: [Rhythm]) -> Bool {
+  every rhythm in list {
+    any earlier in rhythm.hitches {
+      any later in rhythm.hitches {
+        earlier.start < later.start and 100 * (later.start - earlier.start) <= 110 * rhythm.period
+      }
+    }
+  }
+}
+
 // Hitches start on frames, so their times are only as exact as the `frame_time` before them.
 // `gaps` has the time at which each gap in the play begins.
 pub data Timing { judged: Coverage, gaps: List<Int>, frame_time: Int }
@@ -68,6 +79,7 @@ fn Evidence.surprise(self) -> F64 { @echoes.surprise(@by_chance) }
 // still do, though the time of any bursts is taken out of it.
 pub fn find(found: [Hitch], edit timing: Timing, edit known: List<Rhythm>) -> List<Hitch> {
   claim if are_distinct(old known) { are_distinct(known) }
+  claim if are_no_fractions(old known) { are_no_fractions(known) }
 
   var rest = copy found
   for _ in 0..max_searches {
@@ -133,6 +145,7 @@ fn Rhythm.has_single_hitches(self, timing: Timing) -> Bool {
 // A search may take only some of a rhythm's hitches, and a later one finds more.
 fn add(take rhythm: Rhythm, timing: Timing, edit known: List<Rhythm>) {
   claim if are_distinct(old known) { are_distinct(known) }
+  claim if are_no_fractions(old known) { are_no_fractions(known) }
 
   var whole = rhythm
   while known.find_where(other => shared_period(other, whole, timing) is not none) is some(at) {
