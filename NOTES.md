@@ -22,6 +22,8 @@ None.
     earlier, or after it, never does.
 11. No activity's marker changes my verdict, or the times and the lengths of my hitches.
 12. Whatever frames my game sent, an agent can read its report.
+13. I'm never told of a rhythm whose period is far shorter than the time between its two closest
+    hitches.
 
 ## Other rules
 **Targets**
@@ -107,6 +109,11 @@ None.
   period.
 - Up to six are found among all the hitches, and six more among each cause's. Periods within 2% of
   each other are reported as one, and so is a multiple that mostly fills in another's missed beats.
+  A steady multiple that's mostly over six beats away from the other's hitches is its own rhythm.
+- A beat is exact to within two frames, or a thousandth of its period. One that's lost, or falls on
+  a loading screen or in another hitch, doesn't break a run.
+- A hitch that's on the beat of two timers counts for one. That's usually the faster, unless the
+  slower would then have no two on consecutive beats.
 - A hitch is in no rhythm unless its start was seen.
 
 **Slowness and slowdown**

@@ -37,7 +37,17 @@ Hitches that keep to the same part of a cycle, cycle after cycle, are bursts on 
 one rhythm. **That takes about ten bursts, 20 hitches and a period of a second or more.** With less,
 or with bursts that fill over half of the period, there may be no rhythm, or now and then a wrong
 one. Another timer is told apart if its hitches fall clear of the bursts by a tenth of their period
-or more. If it has bursts too, every second or third cycle, the two may be read as one.
+or more. If it has bursts too, every second or third cycle, the two may be read as one. So they may
+if it falls near halfway between the bursts, and then with half of their period.
+
+Timers of 20 and 30 s that begin together have just the times of one of 10 s that misses two beats
+in six. **Hitches are read as separate timers if nearly all lie in runs of exact beats with none
+missed, and each timer's runs average six hitches or more.** Otherwise they're one timer that misses
+beats. So one of 10 s that misses just every fourth is read as two, of 20 and 40 s. A timer that's
+exactly halfway between another's beats is given half of its period, if that other has a hitch on
+each beat that this adds, unless their markers differ. A timer that starts again with each level has
+its own period, though with under four hitches in most levels there may be no rhythm, or that of the
+levels. Pairs of hitches at random times may be given the delay within a pair as a rhythm.
 
 **A connection that's regularly patchy, such as for 14 s in every 28, can give random long stalls,
 late frames or spells of judder a rhythm.** Only a rhythm of bursts is dropped when the losses have
@@ -160,8 +170,9 @@ report that's finished.
   low bar: a brief activity often clears it by luck, since a hitch and the three frames before it
   last much longer than one smooth frame. That luck or uneven losses don't get an activity named is
   only tested, and so is that a real cause is found.
-- Of the rhythms that are found, no two have periods within 2% of each other. That a rhythm is real,
-  and has the right period, is only tested.
+- Of the rhythms that are found, no two have periods within 2% of each other. Each has two hitches
+  that are at most a period and a tenth apart, since that's checked of every rhythm, and one that
+  fails is dropped. That a rhythm is real, and has the right period, is only tested.
 
 **Sessions.** The first three hold after every change to a store that began empty. They take the
 store's library at its word, and data that an earlier build saved isn't checked again.

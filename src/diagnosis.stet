@@ -113,27 +113,31 @@ pub fn diagnose(play: Play) -> Diagnosis {
   overlaps = Activity.all.map(activity => causes.compare(activity, play, found, smooth))
 
   // A hitch whose start wasn't seen is in no rhythm.
-  (with_start, without_start) = onsets.split(play, found)
+  with_start = onsets.with_seen_start(play, found)
   var timing = Timing {
     judged,
     gaps: play.gap_times(),
     frame_time: onsets.frame_time(play, with_start),
+    hitches: with_start,
   }
 
   // A cause's rhythm may be drowned out among all the hitches, so its own are searched again.
-  var all_rhythms = List<Rhythm>(), continued = without_start
-  var unexplained = rhythms.find(with_start, edit timing, edit all_rhythms)
+  var all_rhythms = List<Rhythm>()
+  var rest = rhythms.find(with_start, edit timing, edit all_rhythms)
   for overlap in overlaps {
     if not overlap.is_cause { continue }
-    own = unexplained.filter(hitch => hitch.involves(overlap.activity))
+    own = rest.filter(hitch => hitch.involves(overlap.activity))
 
     // Bursts among one cause's hitches take none of another's, so their time is still judged for
     // it.
     var own_timing = copy timing
     _ = rhythms.find(own, edit own_timing, edit all_rhythms)
-    unexplained.retain(hitch => not hitch.involves(overlap.activity))
-    continued.retain(hitch => not hitch.involves(overlap.activity))
+    rest.retain(hitch => not hitch.involves(overlap.activity))
   }
+
+  without_cause = found.filter(hitch => {
+    not overlaps.any(overlap => overlap.is_cause and hitch.involves(overlap.activity))
+  })
 
   Diagnosis {
     judged_time: judged.total(),
@@ -141,7 +145,7 @@ pub fn diagnose(play: Play) -> Diagnosis {
     hitches: found,
     overlaps,
     rhythms: all_rhythms,
-    unexplained: (unexplained + continued).sorted_by(hitch => hitch.first),
+    unexplained: rhythms.outside(all_rhythms, without_cause),
     unconfirmed: unconfirmed.find(play, found),
     slow_spells: pace.slow_spells(smooth),
     spells_below_target: pace.spells_below_target(smooth),

@@ -26,22 +26,20 @@ fn LeadUp.is_enough(self) -> Bool {
   @unbroken > max_pause_in_hitch or @patchy > 2 * max_pause_in_hitch
 }
 
-// Returns the hitches whose start was seen, and the others.
-pub fn split(play: Play, found: [Hitch]) -> (List<Hitch>, List<Hitch>) {
-  var seen = List<Hitch>(), unseen = List<Hitch>(), since = 0
+pub fn with_seen_start(play: Play, found: [Hitch]) -> List<Hitch> {
+  var seen = List<Hitch>(), since = 0
   for hitch in found {
-    edit group = if is_seen(play, since, hitch) { seen } else { unseen }
-    group.push(hitch)
+    if is_seen(play, since, hitch) { seen.push(hitch) }
     since = hitch.last + 1
   }
 
-  (seen, unseen)
+  seen
 }
 
 // Returns the hitches that are separate evidence for or against the activity. Those of one lapse
 // are found or hidden together, so they count once if a gap may have hidden another lapse.
 pub fn events(activity: Activity, play: Play, found: [Hitch], smooth: [Frame]) -> List<Hitch> {
-  var seen = split(play, found).0
+  var seen = with_seen_start(play, found)
   if smooth.any(frame => frame.is_late()) and not play.gap_times().is_empty() {
     seen.dedup_by(hitch => (shape_of(play, hitch).first, hitch.involves(activity)))
   }

@@ -4,7 +4,7 @@ import ./games { steady, with_durations }
 fn has_start_without(from: Int, to: Int) -> Bool {
   drawn = with_durations(steady(100, 10) + [50] + steady(20, 10))
   play = Play(drawn[..from] + drawn[to..])
-  split(play, hitches.find(play)).0.size == 1
+  with_seen_start(play, hitches.find(play)).size == 1
 }
 
 test "a start needs over 100 ms of calm before it, or over 200 ms with only short gaps" {

@@ -1077,3 +1077,12 @@ test "a timer that misses six beats in a row is still one rhythm" {
   expect rhythm_lines(with_events(600 * second, events))
     == ["Rhythm: 53 hitches, about every 10.00 s."]
 }
+
+test "markers tell a timer that's halfway between another's beats from one of half its period" {
+  (period, shown) =
+    each((30_000, "59 hitches, about every 30.00 s"), (60_000, "30 hitches, about every 60.00 s"))
+  events = timer(20_000, 20_000, 1_800_000) + timer(30_000, period, 1_800_000, Activity.saving.bit)
+  expect rhythm_lines(with_events(1_800 * second, events)) is [fast, slow]
+    and fast.ends_with(" about every 20.00 s.")
+    and slow.starts_with("Rhythm: {shown}")
+}

@@ -3,10 +3,12 @@
 // A hitch has an "echo" if another comes one period after it. A period is a rhythm if far more
 // hitches have echoes than chance would explain, and those echoes join up in chains. Bursts of
 // hitches have a search of their own.
+part timers
+
 import ./bursts { Bursts }
 import ./chance { Share }
 import ./coverage { Coverage }
-import ./frames { millisecond, second }
+import ./frames { Activity, millisecond, second }
 import ./hitches { Hitch, max_pause_in_hitch }
 
 // These are the periods that are searched. A faster rhythm is found through a multiple of its own.
@@ -39,6 +41,15 @@ table Precision | per_mille: Int | min_period: Int {
 
 pub data Rhythm { period: Int, hitches: List<Hitch>, has_bursts: Bool = false }
 
+// Whether two of its hitches are at most a period and a tenth apart.
+fn Rhythm.shows_beat(self) -> Bool {
+  any i in 1..@hitches.size {
+    0 < 10 * (@hitches[i].start - @hitches[i - 1].start) <= 11 * @period
+  }
+}
+
+fn are_alike(period: Int, other: Int) -> Bool { 50 * (other - period).abs() <= period }
+
 // Whether no two have periods within 2% of each other.
 pub spec fn are_distinct(list: [Rhythm]) -> Bool {
   every later in 0..list.size {
@@ -60,8 +71,9 @@ pub spec fn are_no_fractions(list: [Rhythm]) -> Bool {
 }
 
 // Hitches start on frames, so their times are only as exact as the `frame_time` before them.
-// `gaps` has the time at which each gap in the play begins.
-pub data Timing { judged: Coverage, gaps: List<Int>, frame_time: Int }
+// `gaps` has the time at which each gap in the play begins. `hitches` has all whose start was seen,
+// in a rhythm or not.
+pub data Timing { judged: Coverage, gaps: List<Int>, frame_time: Int, hitches: List<Hitch> }
 
 data Beat { period: Int, precision: Precision, frame_time: Int }
 
@@ -81,46 +93,69 @@ pub fn find(found: [Hitch], edit timing: Timing, edit known: List<Rhythm>) -> Li
   claim if are_distinct(old known) { are_distinct(known) }
   claim if are_no_fractions(old known) { are_no_fractions(known) }
 
-  var rest = copy found
-  for _ in 0..max_searches {
-    rhythm = next_rhythm(rest, edit timing) else break
-    explained = Set.of(rhythm.hitches.map(hitch => hitch.first))
-    rest.retain(hitch => not explained.has(hitch.first))
-    add(rhythm, timing, edit known)
+  var rest = copy found, count = 0
+  while count < max_searches {
+    next = next_rhythms(rest, edit timing)
+    if next.is_empty() { break }
+    for rhythm in next.first_items(max_searches - count) {
+      rest = without(rest, rhythm.hitches)
+      add(rhythm, timing, edit known)
+      count += 1
+    }
   }
 
   rest
 }
 
+// Returns those of these hitches that are in none of the rhythms.
+pub fn outside(known: [Rhythm], found: [Hitch]) -> List<Hitch> {
+  found.filter(hitch => not known.any(rhythm => is_among(rhythm.hitches, hitch)))
+}
+
+// `found` has to be in order.
+fn is_among(found: [Hitch], hitch: Hitch) -> Bool {
+  found.get(found.partition_point(other => other.first < hitch.first))?.first == hitch.first
+}
+
+fn without(found: [Hitch], taken: [Hitch]) -> List<Hitch> {
+  found.filter(hitch => not is_among(taken, hitch))
+}
+
+// Returns the strongest rhythm, if there is one, or the timers that it's made of.
+fn next_rhythms(found: [Hitch], edit timing: Timing) -> List<Rhythm> {
+  by_echoes = strongest(found, timing)
+  if bursts_before(by_echoes, found, timing) is some(taken) {
+    members = found.filter(hitch => taken.spans.has(hitch.start))
+    rhythm = Rhythm { period: taken.period, hitches: members, has_bursts: true }
+    match timers_behind(rhythm, found, timing) {
+      some(timers) => if not timers.is_empty() { return timers }
+      none => if rhythm.shows_beat() {
+        // Later searches can't see what the bursts cover, and mustn't take it for a regular calm.
+        timing.judged = timing.judged.without(taken.spans)
+        return [rhythm]
+      }
+    }
+  }
+
+  rhythm = by_echoes else return []
+  timers_behind(rhythm, found, timing) else [rhythm]
+}
+
 // Hitches in bursts echo each other near any multiple of their period. So bursts come first, unless
 // the echoes plainly show a timer of single hitches.
-fn next_rhythm(found: [Hitch], edit timing: Timing) -> Rhythm? {
-  by_echoes = strongest(found, timing)
+fn bursts_before(by_echoes: Rhythm?, found: [Hitch], timing: Timing) -> Bursts? {
   starts = starts_of(found)
   if by_echoes is some(rhythm) and rhythm.has_most_beats(timing) {
     around =
       bursts.around(starts_of(rhythm.hitches), rhythm.period, starts, timing.judged, timing.gaps)
     has_company = around is some(whole) and whole.has_more_than(rhythm.hitches.size)
-    if rhythm.has_single_hitches(timing) and not has_company { return by_echoes }
+    if rhythm.has_single_hitches(timing) and not has_company { return none }
 
     // If it's only a small part of the bursts, it may be a chain that luck drew through them.
-    if around is some(whole) and whole.of_hitches.part < 2 * rhythm.hitches.size {
-      return take_bursts(found, whole, edit timing)
-    }
+    if around is some(whole) and whole.of_hitches.part < 2 * rhythm.hitches.size { return whole }
   }
 
-  take_bursts(
-    found,
-    bursts.find(starts, timing.judged, timing.gaps) else return by_echoes,
-    edit timing,
-  )
-}
-
-// Later searches can't see what the bursts cover, and mustn't take it for a regular calm.
-fn take_bursts(found: [Hitch], taken: Bursts, edit timing: Timing) -> Rhythm {
-  timing.judged = timing.judged.without(taken.spans)
-  members = found.filter(hitch => taken.spans.has(hitch.start))
-  Rhythm { period: taken.period, hitches: members, has_bursts: true }
+  bursts.find(starts, timing.judged, timing.gaps)
 }
 
 fn Rhythm.delays(self) -> List<Int> {
@@ -147,6 +182,10 @@ fn add(take rhythm: Rhythm, timing: Timing, edit known: List<Rhythm>) {
   claim if are_distinct(old known) { are_distinct(known) }
   claim if are_no_fractions(old known) { are_no_fractions(known) }
 
+  // A timer may have taken over the hitches that it shares with another.
+  for edit other in known { other.hitches = without(other.hitches, rhythm.hitches) }
+  known.retain(other => other.shows_beat())
+
   var whole = rhythm
   while known.find_where(other => shared_period(other, whole, timing) is not none) is some(at) {
     other = known.remove(at)
@@ -158,14 +197,14 @@ fn add(take rhythm: Rhythm, timing: Timing, edit known: List<Rhythm>) {
     if not whole.has_bursts { whole = with_own_period(whole, timing) }
   }
 
-  known.push(whole)
+  if whole.shows_beat() { known.push(whole) }
 }
 
 // Returns the period of both, if they're parts of one rhythm.
 fn shared_period(known: Rhythm, later: Rhythm, timing: Timing) -> Int? {
   claim if result is none { 50 * (later.period - known.period).abs() > known.period }
 
-  if 50 * (later.period - known.period).abs() <= known.period { return known.period }
+  if are_alike(known.period, later.period) { return known.period }
 
   // Each beat may be a burst.
   beat = timing.beat(known.period, :rough)
@@ -182,10 +221,17 @@ fn Rhythm.fills_in(self, faster: Rhythm, timing: Timing) -> Bool {
   multiple = nearest_multiple(@period, faster.period)
   if 50 * (@period - multiple * faster.period).abs() > @period { return false }
   tolerance = timing.beat(faster.period, :rough).tolerance()
+
+  // Far from the other's hitches, a steady beat is a timer of its own, unless losses hide the
+  // other.
+  delays = @delays()
+  is_steady = 4 * delays.count(delay => are_alike(@period, delay)) > 3 * delays.size
   on_missed_beats = @hitches.count(hitch => {
     distance = distance_to_nearest(faster.hitches, hitch.start)
     beats = nearest_multiple(distance, faster.period)
-    beats > 0 and (distance - beats * faster.period).abs() <= tolerance
+    is_in_reach =
+      beats <= max_missed_beats or not is_steady or timing.hides(hitch.start + faster.period)
+    beats > 0 and is_in_reach and (distance - beats * faster.period).abs() <= tolerance
   })
 
   2 * on_missed_beats > @hitches.size
@@ -277,8 +323,12 @@ fn skip_to(found: [Hitch], from: Int, time: Int) -> Int {
 
 // Returns the position of the hitch that's nearest to `due`, if that's on the beat.
 fn hitch_on_beat(found: [Hitch], beat: Beat, due: Int) -> Int? {
-  from = found.partition_point(hitch => hitch.start < due - beat.tolerance())
-  to = found.partition_point(hitch => hitch.start <= due + beat.tolerance())
+  hitch_near(found, due, beat.tolerance())
+}
+
+fn hitch_near(found: [Hitch], due: Int, tolerance: Int) -> Int? {
+  from = found.partition_point(hitch => hitch.start < due - tolerance)
+  to = found.partition_point(hitch => hitch.start <= due + tolerance)
   from + try found[from..to].find_min_by(hitch => (hitch.start - due).abs())
 }
 
@@ -367,6 +417,7 @@ fn faster_rhythm(found: [Hitch], timing: Timing, rhythm: Rhythm) -> Rhythm? {
 fn with_own_period(take rhythm: Rhythm, timing: Timing) -> Rhythm {
   longest = rhythm.period + timing.beat(rhythm.period, :rough).tolerance()
   delays = rhythm.delays().filter(delay => delay <= longest)
+  if delays.is_empty() { return rhythm }
   multiple = nearest_multiple(rhythm.period, median_by_time(delays))
   if multiple < 2 { return rhythm }
   beat = timing.beat(rhythm.period / multiple, :rough)

@@ -42,8 +42,9 @@ fn all_the_time() -> Coverage {
 
 // Whether the rhythms have just these periods, to within 1%.
 fn has_periods(times: [Int], expected: [Int], judged: Coverage = all_the_time()) -> Bool {
-  var rhythms = List<Rhythm>(), timing = Timing { judged, gaps: [], frame_time }
-  _ = find(at_times(times), edit timing, edit rhythms)
+  found = at_times(times)
+  var rhythms = List<Rhythm>(), timing = Timing { judged, gaps: [], frame_time, hitches: found }
+  _ = find(found, edit timing, edit rhythms)
   periods = rhythms.map(rhythm => rhythm.period).sorted()
   periods.size == expected.size
     and every i, period in periods { (period - expected[i] * millisecond).abs() <= period / 100 }
@@ -144,7 +145,7 @@ test "each hitch is in one rhythm or in the rest" (periods: [u8; 3], noise: u8) 
   times = periods.flat_map(period => each_period(200 + 20 * Int(period), 12))
   found = at_times(times + at_random(noise % 32, 60_000, noise))
   var rhythms = List<Rhythm>()
-  var timing = Timing { judged: all_the_time(), gaps: [], frame_time }
+  var timing = Timing { judged: all_the_time(), gaps: [], frame_time, hitches: found }
   rest = find(found, edit timing, edit rhythms)
   expect (rhythms.flat_map(rhythm => rhythm.hitches) + rest).sorted_by(hitch => hitch.start)
     == found

@@ -1,0 +1,197 @@
+// Finds the exact timers behind a rhythm that the game doesn't have.
+//
+// Timers of 50 and 60 s both keep to a beat of 10 s, and so may one of 60 s that starts again with
+// each level. But a real timer of 10 s would miss its beats at random. So a rhythm is taken apart
+// if its hitches lie in runs: chains of exact beats, which miss none that could have been seen.
+part of rhythms
+
+// Luck often draws a shorter run through the hitches of a timer that misses beats.
+const min_run = 6
+
+// Runs are looked for from up to this many of a rhythm's hitches, toward the next few of each.
+const max_origins = 500
+const max_hitches_in_period = 16
+const max_periods_tried = 12
+
+// Returns none if the rhythm is right as it is. `free` has the hitches that are in no rhythm yet,
+// which include this one's.
+fn timers_behind(rhythm: Rhythm, free: [Hitch], timing: Timing) -> List<Rhythm>? {
+  unbroken_timers(rhythm, free, timing) else restarting_timer(rhythm, free, timing)
+}
+
+// The fastest is taken first, since its hitches make runs at every multiple of its period too.
+fn unbroken_timers(rhythm: Rhythm, free: [Hitch], timing: Timing) -> List<Rhythm>? {
+  var timers = List<Rhythm>(), tried = List<Int>(), run_count = 0
+  var still_free = copy free, left = copy rhythm.hitches
+  for lead in leads(rhythm, timing) {
+    if tried.any(period => are_alike(period, lead.period)) { continue }
+    if not is_among(left, lead.first) { continue }
+
+    // A run that fits in one of the rhythm's cycles is a burst.
+    run = timing.run_from(lead.first, lead.period)
+    if not run.is_timer_of(left) or run.last_start() - lead.first.start <= rhythm.period {
+      continue
+    }
+
+    if tried.size == max_periods_tried { return none }
+    tried.push(lead.period)
+    runs = try runs_in_turn(still_free, lead.period, timing)
+    if runs.is_empty() or runs.sum(other => other.hitches.size) < min_run * runs.size { continue }
+    timer = timer_of(runs, still_free) else continue
+    if timers.any(faster => shared_period(faster, timer, timing) is not none) { return none }
+    still_free = without(still_free, timer.hitches)
+    left = without(left, timer.hitches)
+    run_count += runs.size
+    timers.push(timer)
+  }
+
+  if timers.all(timer => are_alike(rhythm.period, timer.period)) { return none }
+
+  // A blend of timers may have swept up some chance hitches, but those don't echo.
+  strays = left.count(hitch => {
+    timers.size == 1 or timers.any(timer => timing.echoes(rhythm.hitches, hitch, timer.period))
+  })
+
+  are_few_runs = min_run * (run_count + strays) <= timers.sum(timer => timer.hitches.size)
+  if are_few_runs and 2 * left.size < rhythm.hitches.size { timers } else { none }
+}
+
+// A hitch from which a long enough run goes on at this period.
+data Lead { first: Hitch, period: Int }
+
+// Returns them from the fastest on.
+fn leads(rhythm: Rhythm, timing: Timing) -> List<Lead> {
+  var found = List<Lead>()
+  for at in 0..rhythm.hitches.size by rhythm.hitches.size.ceil_div(max_origins) {
+    first = rhythm.hitches[at]
+
+    // A timer's next beat may be outside this rhythm, which may even have just every other one.
+    delays = delays_from(first, rhythm.hitches) + delays_from(first, timing.hitches)
+    for delay in delays + [rhythm.period / 2] {
+      run = timing.run_from(first, delay, min_run)
+      if run.hitches.size == min_run and run.delays.size >= min_echoes_in_chain {
+        found.push(Lead { first, period: run.delays.sum() / run.delays.size })
+      }
+    }
+  }
+
+  found.sorted_by(lead => lead.period)
+}
+
+fn delays_from(first: Hitch, found: [Hitch]) -> List<Int> {
+  later = found[found.partition_point(hitch => hitch.start <= first.start)..]
+  later.first_items(max_hitches_in_period).map(hitch => hitch.start - first.start)
+}
+
+// A timer that starts again with each level has short runs, but its delay is far commoner than any
+// other. If no run has three hitches, they only come in pairs, and there's no timer at all.
+fn restarting_timer(rhythm: Rhythm, free: [Hitch], timing: Timing) -> List<Rhythm>? {
+  delays = rhythm.delays().sorted()
+  usual = commonest(delays, timing)
+  if usual.size < min_echoes_in_plain_rhythm { return none }
+  others = delays.filter(delay => delay < usual[0] or delay > usual[usual.size - 1])
+  on_own_beat = delays.count(delay => are_alike(rhythm.period, delay))
+  if usual.size <= max(2 * commonest(others, timing).size, 5 * on_own_beat) { return none }
+
+  // A much shorter delay is the spacing of a burst's hitches.
+  period = usual.sum() / usual.size
+  if 4 * period < 3 * rhythm.period { return none }
+  runs = try runs_in_turn(free, period, timing)
+  if runs.all(run => run.hitches.size < 3) { return some([]) }
+  some([try timer_of(runs, free)])
+}
+
+// The most of these sorted delays that one exact timer could have.
+fn commonest(delays: [Int], timing: Timing) -> [Int] {
+  var best = delays[..0]
+  for at, delay in delays {
+    alike = delays[at..delays.partition_point(other => other <= delay + 2 * timing.slack(delay))]
+    if alike.size > best.size { best = alike }
+  }
+
+  best
+}
+
+// A hitch that's on two timers stays with the one that has it, unless the other would then have no
+// two on consecutive beats. Returns none if the markers show that it isn't on both.
+fn timer_of(runs: [Chain], free: [Hitch]) -> Rhythm? {
+  delays = runs.flat_map(run => run.delays)
+  whole = Rhythm { period: delays.sum() / delays.size, hitches: runs.flat_map(run => run.hitches) }
+  own = Rhythm { ..whole, hitches: whole.hitches.filter(hitch => is_among(free, hitch)) }
+  if own.shows_beat() { return own }
+  others = without(whole.hitches, free)
+  differs = Activity.all.any(activity => {
+    own.hitches.all(hitch => hitch.involves(activity))
+      and not others.any(hitch => hitch.involves(activity))
+  })
+
+  if differs { none } else { whole }
+}
+
+// ## Runs
+
+// Returns the runs of one timer, which follow each other, and begin and end with free hitches. Long
+// ones side by side are bursts, or a faster timer that misses beats in a pattern, and then it
+// returns none.
+fn runs_in_turn(free: [Hitch], period: Int, timing: Timing) -> List<Chain>? {
+  var followed = Set<Int>(), runs = List<Chain>()
+  for first in free {
+    if followed.has(first.first) { continue }
+    var run = timing.run_from(first, period)
+    followed.extend(run.hitches.map(hitch => Int(hitch.first)))
+    last = run.hitches.find_last_where(hitch => is_among(free, hitch)) else panic("its first is")
+    if last == 0 or run.delays.is_empty() { continue }
+    run.hitches.truncate(last + 1)
+    if edit runs.last() is some(latest) and latest.last_start() > first.start {
+      if run.is_timer_of(free) and latest.is_timer_of(free) { return none }
+      if run.hitches.size > latest.hitches.size { latest = run }
+    } else {
+      runs.push(run)
+    }
+  }
+
+  runs
+}
+
+// It goes through all the hitches, since two timers may share one.
+fn Timing.run_from(self, first: Hitch, period: Int, max_size: Int = Int.max_value()) -> Chain {
+  var run = Chain { hitches: [first] }, hidden = 0
+  while hidden <= max_missed_beats and run.hitches.size < max_size {
+    latest = run.last_start()
+    due = latest + (hidden + 1) * period
+    if hitch_near(@hitches, due, @slack(period)) is some(next) {
+      run.hitches.push(@hitches[next])
+      if hidden == 0 { run.delays.push(@hitches[next].start - latest) }
+      hidden = 0
+    } else if @hides(due) {
+      hidden += 1
+    } else {
+      break
+    }
+  }
+
+  run
+}
+
+fn Chain.last_start(self) -> Int { @hitches[@hitches.size - 1].start }
+
+// Whether it's long enough, and has enough of these hitches for a rhythm.
+fn Chain.is_timer_of(self, found: [Hitch]) -> Bool {
+  @hitches.size >= min_run and @hitches.count(hitch => is_among(found, hitch)) > min_echoes_in_chain
+}
+
+// How far a run's next hitch may be from its beat. The period it's given may be a frame out too.
+fn Timing.slack(self, period: Int) -> Int { min(max(2 * @frame_time, period / 1_000), period / 4) }
+
+// Whether a hitch's start could have gone unseen at this time, or been part of an earlier hitch.
+fn Timing.hides(self, time: Int) -> Bool {
+  earlier = @hitches[..@hitches.partition_point(hitch => hitch.start < time)]
+  margin = max_pause_in_hitch + @frame_time
+  @judged.between(time - margin, time + margin) < 2 * margin
+    or (earlier.last() is some(hitch) and time <= hitch.end + max_pause_in_hitch)
+}
+
+// Whether another of these hitches is exactly a period before or after this one.
+fn Timing.echoes(self, found: [Hitch], hitch: Hitch, period: Int) -> Bool {
+  [-period, period].any(delay => hitch_near(found, hitch.start + delay, @slack(period)) is not none)
+}
