@@ -1086,3 +1086,31 @@ test "markers tell a timer that's halfway between another's beats from one of ha
     and fast.ends_with(" about every 20.00 s.")
     and slow.starts_with("Rhythm: {shown}")
 }
+
+// ## Rare activities
+
+// Its 30 hitches take a quarter of the time.
+fn game_of_long_hitches(is_save: fn(Int) -> Bool) -> List<Frame> {
+  runs = List.filled_by(30, i => {
+    stretch(50 + 37 * i * i % 200, 20)
+      + stretch(1, 1_000, if is_save(i) { Activity.saving.bit } else { 0 })
+  })
+
+  with_draws(runs.flat_map(run => copy run) + stretch(100, 20))
+}
+
+test "two saves in hitches that take a quarter of the time could be coincidence" {
+  expect findings(explain(game_of_long_hitches(i => i == 7 or i == 19)))[1..] == [
+    "Unexplained: 30 hitches with no cause or rhythm.",
+    "Could be coincidence: saving, in 2 of 30 hitches (6.7%) and 0.0% of smooth play.",
+  ]
+}
+
+test "but 15 such saves are a cause, and so are two in brief hitches" {
+  expect explain(game_of_long_hitches(i => i % 2 == 0))[3]
+    == "Likely cause: saving, in 15 of 30 hitches (50.0%) and 0.0% of smooth play."
+  save = stretch(1, 100, Activity.saving.bit)
+  drawn = with_draws(stretch(4_000, 20) + save + stretch(6_000, 20) + save + stretch(4_000, 20))
+  expect explain(drawn)[3]
+    == "Likely cause: saving, in 2 of 2 hitches (100.0%) and 0.0% of smooth play."
+}
