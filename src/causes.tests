@@ -196,3 +196,39 @@ test "but one that's on every long frame itself is named, though most stretches 
 
   expect causes_in(game) == [:loading]
 }
+
+// ## A rare activity may miss all of the smooth play by luck
+
+// Marks this many saves, each at a random instant and for this long.
+fn with_random_saves(edit rng: random.Rng, game: [Frame], count: Int, length: Int) -> List<Frame> {
+  starts = List.filled_by(count, _ => rng.below(game[game.size - 1].end()))
+  game.map(frame => {
+    is_saving = starts.any(start => start < frame.end() and frame.start <= start + length)
+    Frame { ..frame, markers: if is_saving { Activity.saving.bit } else { 0 } }
+  })
+}
+
+// Luck may name it now and then, so the seed is fixed.
+test "a rare bystander is named under once in 1,000 games, however long the hitches" {
+  set_time_limit(120s)
+  var rng = random.new(1), named = 0
+  for _ in 0..3_000 {
+    var draws = stretch(20, 100)
+    (longest, max_calm) = (rng.between(300, 8_000), rng.between(20, 100))
+    for _ in 0..rng.between(2, 20) {
+      draws.append(stretch(1, rng.between(300, longest)) + stretch(rng.between(10, max_calm), 100))
+    }
+
+    length = [0, 0, rng.below(second)][rng.below(3)]
+    game = with_random_saves(edit rng, with_draws(draws), rng.between(2, 8), length)
+    named += causes_in(game).size
+  }
+
+  expect named < 3
+}
+
+test "saves that each have a brief hitch are named, though other hitches take much of the time" {
+  others = repeated(10, stretch(1, each(1_000, 5_000)) + stretch(150, 20))
+  save = stretch(1, 100, Activity.saving.bit) + stretch(150, 20)
+  expect causes_in(with_draws(stretch(150, 20) + repeated(3, save + others))) == [:saving]
+}
