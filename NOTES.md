@@ -81,6 +81,9 @@ None.
 - An activity is named if it's in two or more hitches, is twice as common or 25 points more common
   there than in smooth play, and would be so by luck less than once in 1,000 times. That's compared
   both with smooth play as a whole and with stretches of it as long as the hitches.
+- Luck may also have kept a rare activity out of smooth play. So the more of the time the hitches
+  take, the more of them it has to be in: about six, if they take a quarter. Longer hitches are
+  left out of that count if it's fifty times further beyond luck in the briefer ones.
 - Each of those stretches gets an approach too, of three frames or of the hitches' average approach
   time, whichever is longer. The activity has to be twice as common or 25 points more common in the
   hitches' approaches than in the stretches'. Or else it's named if it passes with no approaches at

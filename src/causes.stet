@@ -11,6 +11,11 @@ const min_hitches = 2
 // A coincidence passes this less than once in 1,000 sessions.
 const min_surprise = 7.0
 
+// That's a loose bound, but these are exact, so they share the 1 in 1,000. An activity has two
+// tries, with and without approaches, and each has more among the briefer hitches.
+const min_exact_surprise = 7.7
+const min_exact_surprise_of_briefer = 11.5
+
 // `in_smooth_play` is a share of its time.
 pub data Overlap { activity: Activity, in_hitches: Share, in_smooth_play: Share, is_cause: Bool }
 
@@ -114,6 +119,36 @@ fn stands_out(activity: Activity, found: [Hitch], smooth: [Frame]) -> Bool {
   luck = chance_of_overlap(activity, found, smooth)
   in_hitches.beats_chance(luck.by_frames, min_surprise)
     and in_hitches.beats_chance(luck.by_clock, min_surprise)
+    and (exact_surprise(in_hitches, luck, found, smooth) >= min_exact_surprise
+      or stands_out_in_briefer(activity, found, smooth))
+}
+
+// Smooth play is only a sample, which a rare activity may have missed by luck. It counts for as
+// many cases as there are average hitches that would fit in it.
+fn exact_surprise(in_hitches: Share, luck: SmoothShare, found: [Hitch], smooth: [Frame]) -> F64 {
+  frame_count =
+    found.sum(hitch => hitch.last - hitch.first + 1 + approach_size(hitch.approach.length))
+  time = found.sum(hitch => hitch.length + hitch.approach.length)
+  smooth_time = smooth.sum(frame => frame.duration)
+  min(
+    in_hitches.surprise_beside(luck.by_frames, F64(found.size * smooth.size) / F64(frame_count)),
+    in_hitches.surprise_beside(luck.by_clock, F64(found.size * smooth_time) / F64(time)),
+  )
+}
+
+// Long hitches leave much to luck, which mustn't hide a rare cause of brief ones.
+fn stands_out_in_briefer(activity: Activity, found: [Hitch], smooth: [Frame]) -> Bool {
+  longest = found.map(hitch => hitch.length).max() else return false
+  briefer = found.filter(hitch => 2 * hitch.length <= longest)
+  in_hitches = share_of_hitches(activity, briefer)
+  if in_hitches.part < min_hitches { return false }
+  luck = chance_of_overlap(activity, briefer, smooth)
+  exact_surprise(in_hitches, luck, briefer, smooth) >= min_exact_surprise_of_briefer
+    or stands_out_in_briefer(activity, briefer, smooth)
+}
+
+fn approach_size(length: Int) -> Int {
+  if length == 0 { 0 } else { max_approach }
 }
 
 // A hitch lasts longer than a smooth frame, so a brief and frequent activity lands in more of them
@@ -148,14 +183,14 @@ data Wait { time: Int, frame_duration: Int }
 // Returns each frame's wait, from least to most. Frames after its last appearance are left out.
 fn waits_for(activity: Activity, smooth: [Frame], approach_length: Int) -> List<Wait> {
   last = smooth.find_last_where(frame => frame.is_during(activity)) else return []
-  approach_size = if approach_length == 0 { 0 } else { max_approach }
+  frames_ahead = approach_size(approach_length)
   var waits = List<Wait>(), time = 0
   for at, frame in reverse smooth[..last + 1] {
     time = if frame.is_during(activity) { 0 } else { time + frame.duration }
 
     // The frame rate may differ here, and an activity may come either with frames or with time.
     approach =
-      max(approach_length, smooth[at..].first_items(approach_size).sum(next => next.duration))
+      max(approach_length, smooth[at..].first_items(frames_ahead).sum(next => next.duration))
     waits.push(Wait { time: time - approach, frame_duration: frame.duration })
   }
 
