@@ -3,14 +3,18 @@ import random
 import ./frames { Frame, Markers, millisecond, second, Target }
 
 // Returns frames that follow one another with no gap.
-pub fn with_durations(milliseconds: [Int]) -> List<Frame> {
+pub fn with_micros(durations: [Int]) -> List<Frame> {
   var drawn = List<Frame>(), start = 0
-  for number, duration in milliseconds {
-    drawn.push(Frame { number, start, duration: duration * 1_000 })
-    start += duration * 1_000
+  for number, duration in durations {
+    drawn.push(Frame { number, start, duration })
+    start += duration
   }
 
   drawn
+}
+
+pub fn with_durations(milliseconds: [Int]) -> List<Frame> {
+  with_micros(milliseconds.map(ms => ms * millisecond))
 }
 
 pub fn steady(count: Int, milliseconds: Int) -> List<Int> { List.filled(count, milliseconds) }
@@ -130,3 +134,10 @@ pub fn with_events(length: Int, events: [Event], usual: Int = 20 * millisecond) 
 
   drawn
 }
+
+// The durations of frames that grow evenly from one number of milliseconds toward another.
+pub fn rise(count: Int, from_ms: Int, to_ms: Int) -> List<Int> {
+  List.filled_by(count, i => from_ms * millisecond + ramp(i, 0, count, (to_ms - from_ms) * millisecond))
+}
+
+pub fn flat(count: Int, ms: Int) -> List<Int> { rise(count, ms, ms) }

@@ -1,8 +1,8 @@
 import random
 import ./frames { Target }
 import ./games {
-  aimed_at, Draw, Event, ramp, repeated, steady, stretch, timed, timer, with_draws, with_durations,
-  with_events,
+  aimed_at, Draw, Event, flat, ramp, repeated, rise, steady, stretch, timed, timer, with_draws,
+  with_durations, with_events, with_micros,
 }
 
 fn text_of(received: [Frame]) -> Text { explain(received).join("\n") }
@@ -1113,4 +1113,43 @@ test "but 15 such saves are a cause, and so are two in brief hitches" {
   drawn = with_draws(stretch(4_000, 20) + save + stretch(6_000, 20) + save + stretch(4_000, 20))
   expect explain(drawn)[3]
     == "Likely cause: saving, in 2 of 2 hitches (100.0%) and 0.0% of smooth play."
+}
+
+// ## Maps and menus
+
+// The two frame rates of its slowdown, if that's the only finding.
+fn slowdown_rates(durations: [Int]) -> List<F64> {
+  lines = explain(with_micros(durations))
+  if lines[0] != "Verdict: gradual slowdown, no hitches." { return [] }
+  lines[3].words().filter_map(word => word.to_float())
+}
+
+fn sunken_game(halfway: [Int]) -> List<Int> {
+  rise(10_000, 14, 21) + flat(15_000, 21) + halfway + flat(15_000, 21)
+}
+
+test "a map that's open for up to 5 s doesn't hide a slowdown, but a recovery does" {
+  expect slowdown_rates(sunken_game(flat(each(0, 143, 714), 7))) == [69.1, 47.8]
+  expect explain(with_micros(sunken_game(flat(2_000, 14))))[0] == "Verdict: smooth."
+}
+
+test "quitting through a menu doesn't hide a slowdown" {
+  expect slowdown_rates(rise(50_000, 14, 30) + flat(each(0, 1_000), 3)) == [67.1, 34.6]
+}
+
+test "a long menu is in neither a slowdown's figures nor its moments" {
+  played = rise(50_000, 14, 30)
+  lines = explain(with_micros(played[..25_000] + flat(10_000, 3) + played[25_000..]))
+  expect lines[0] == "Verdict: gradual slowdown, no hitches."
+  expect lines[3..].join("\n") == """
+    Gradual slowdown: from 67.1 fps to 34.6 fps.
+      at 0:00.0 (frame 0): frames take 14.9 ms
+      at 7:59.9 (frame 35000): frames take 22.9 ms
+      at 15:48.7 (frame 53750): frames take 28.9 ms
+    """
+}
+
+test "a menu at the start doesn't give a smooth game a slowdown" {
+  drawn = with_micros(flat(each(0, 1_000), 3) + rise(50_000, 14, 16))
+  expect explain(drawn)[0] == "Verdict: smooth."
 }
