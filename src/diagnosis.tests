@@ -409,3 +409,60 @@ test "a step and a heavier scene that passes are no slowdown, whatever is lost" 
   arrived = with_losses(drawn, 50, [0.0, 0.2][rng.below(2)], seed)
   expect diagnose(Play(arrived)).slowdown is none
 }
+
+// ## Quick play
+
+// Up to five minutes of durations, with a rise that lasts, a step, a heavier scene or a slight
+// drift.
+fn any_pace(edit rng: random.Rng, usual: Int) -> List<Int> {
+  from = rng.below(60 * second)
+  to = from + rng.between(70, 150) * second
+  (kind, height) = (rng.below(5), usual * rng.between(30, 120) / 100)
+  drawn = games.timed(
+    to + rng.between(30, 90) * second,
+    at => usual + match kind {
+      0 | 1 => ramp(at, from, to, height)
+      2 => if at < to { 0 } else { height }
+      3 => if at < to { ramp(at, from, to, height) } else { 0 }
+      else => ramp(at, from, to, usual / 7)
+    },
+  )
+
+  drawn.map(frame => Int(frame.duration))
+}
+
+// What each part says that frames take, and what the frame of its moment took.
+fn slowdown_figures(durations: [Int]) -> List<(Int, Int)> {
+  parts = diagnose(Play(games.with_micros(durations))).slowdown else return []
+  parts.map(each_part => (each_part.typical_duration, Int(each_part.first.duration)))
+}
+
+test "quick spells of up to 5 s change nothing about a slowdown, wherever they fall" (seed: u32) {
+  var rng = random.new(seed), durations = List<Int>()
+  usual = rng.between(16_000, 30_000)
+  played = any_pace(edit rng, usual)
+  var wait = [0, rng.between(20, 60) * second][rng.below(2)]
+  for at in 0..=played.size {
+    if wait <= 0 or (at == played.size and wait < 20 * second) {
+      quick = usual * rng.between(20, 75) / 100
+      durations.append(List.filled(rng.between(second / 2, 5 * second) / quick, quick))
+      wait = rng.between(50, 90) * second
+    }
+
+    duration = played.get(at) else break
+    durations.push(duration)
+    wait -= duration
+  }
+
+  expect slowdown_figures(durations) == slowdown_figures(played)
+}
+
+test "nor does a much quicker menu, however long it's open" (seed: u32) {
+  var rng = random.new(seed)
+  usual = rng.between(16_000, 30_000)
+  played = any_pace(edit rng, usual)
+  quick = usual * rng.between(20, 39) / 100
+  menu = List.filled(rng.between(5, 120) * second / quick, quick)
+  at = [0, rng.below(played.size), rng.below(played.size), played.size][rng.below(4)]
+  expect slowdown_figures(played[..at] + menu + played[at..]) == slowdown_figures(played)
+}
