@@ -127,6 +127,9 @@ None.
   have a target and aren't on time. Consecutive such blocks are a spell, which counts as slowness if
   its frames take a second or more. Play under 30 frames a second is slow whatever its target, so
   it may be reported both ways.
+- Quick spells are found in blocks of half a second, both in each level and across loading screens.
+  At an end of either, one side will do. They count toward none of a slowdown's times, but they're
+  still smooth play for slowness and causes.
 - A gradual slowdown of the whole session is looked for first, and needs a minute of smooth play.
   Over eight parts, equal either in frames or in time, frames have to get a fifth longer, never
   recover by more than a fifth of the rise, and make a quarter of the rise outside the two largest

@@ -33,6 +33,14 @@ takes under about a minute is a step, and one that the game comes back from for 
 scene. Missing frames don't end a level. **So if all of a loading screen is lost, the quick play
 after it looks like a recovery, and hides that level's slowdown.**
 
+A slowdown is measured without quick spells, such as a map or a menu. One of up to 5 s is left out
+if it's quicker than all the play for 10 s on each side: by a twentieth, or by up to a fifth if that
+play is uneven. **A longer one is a menu only if it's much quicker, which is 2.5 times,** than the
+play within about half a second on each side, and than over half of the session's other play, and at
+least 30 s of it. Any other is play, as is one that has a slowdown of its own. A menu is never in a
+slowdown's figures or moments. But it counts as coming back from a heavier scene, unless it's much
+quicker than all of the play.
+
 Hitches that keep to the same part of a cycle, cycle after cycle, are bursts on one timer, and are
 one rhythm. **That takes about ten bursts, 20 hitches and a period of a second or more.** With less,
 or with bursts that fill over half of the period, there may be no rhythm, or now and then a wrong
@@ -197,7 +205,7 @@ withdrawal is final; before each batch is stored and each report is made, that i
 order.
 
 **Also only tested:** the thresholds in NOTES.md, a stall's limit, that activities change no
-verdict, finding rhythms and bursts, gradual slowdown, the report's other lines, reading datagrams
+verdict, finding rhythms and bursts, gradual slowdown and menus, the report's other lines, reading datagrams
 correctly, that a key writes to its own session, checking a token, that secrets stay out of the log
 and the files are private, that confirmed frames survive a crash, and that erased ones leave a
 running server's files within a day.

@@ -2,6 +2,7 @@
 import ./causes { Overlap }
 import ./frames { Activity, Frame }
 import ./hitches { Hitch }
+import ./menus
 import ./onsets
 import ./pace { Part, Spell }
 import ./play { Play }
@@ -149,6 +150,6 @@ pub fn diagnose(play: Play) -> Diagnosis {
     unconfirmed: unconfirmed.find(play, found),
     slow_spells: pace.slow_spells(smooth),
     spells_below_target: pace.spells_below_target(smooth),
-    slowdown: pace.slowdown(smooth) else pace.level_slowdown(play.by_level(smooth)),
+    slowdown: menus.slowdown_outside(play, smooth),
   }
 }

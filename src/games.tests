@@ -137,7 +137,10 @@ pub fn with_events(length: Int, events: [Event], usual: Int = 20 * millisecond) 
 
 // The durations of frames that grow evenly from one number of milliseconds toward another.
 pub fn rise(count: Int, from_ms: Int, to_ms: Int) -> List<Int> {
-  List.filled_by(count, i => from_ms * millisecond + ramp(i, 0, count, (to_ms - from_ms) * millisecond))
+  List.filled_by(
+    count,
+    i => from_ms * millisecond + ramp(i, 0, count, (to_ms - from_ms) * millisecond),
+  )
 }
 
 pub fn flat(count: Int, ms: Int) -> List<Int> { rise(count, ms, ms) }

@@ -27,9 +27,12 @@ pub data Spell { first: Frame, frame_count: Int, time: Int }
 // A part of the play, and how long its frames typically took.
 pub data Part { first: Frame, typical_duration: Int }
 
+// The game got this quick again in the same level, after the frame with this number.
+pub data Recovery { after: Int, typical_duration: Int }
+
 // The mean without the longest tenth, so that a stray long frame doesn't sway it. A median would
 // hide the change when a game misses more and more screen refreshes.
-fn typical_duration(some_frames: [Frame]) -> Int {
+pub fn typical_duration(some_frames: [Frame]) -> Int {
   require some_frames.size > 0
   claim if every frame in some_frames { frame.duration > max_fine_duration } {
     result > max_fine_duration
@@ -168,9 +171,10 @@ expect rises_gradually([100, 100, 100, 100, 100, 125, 160, 200])
 expect not rises_gradually([100, 100, 100, 100, 100, 124, 160, 200])
 
 // Returns the parts of a stretch of one level, if it slowed down steadily there and stayed slow. Of
-// several, it's the one that slowed down the most.
-pub fn level_slowdown(levels: [[Frame]]) -> List<Part>? {
-  levels.flat_map(level => lasting_rises(samples_of(level))).max_by(parts => {
+// several, it's the one that slowed down the most. `recoveries` has any that were left out of the
+// levels' frames.
+pub fn level_slowdown(levels: [[Frame]], recoveries: [Recovery] = []) -> List<Part>? {
+  levels.flat_map(level => lasting_rises(level, recoveries)).max_by(parts => {
     F64(parts[part_count - 1].typical_duration) / F64(parts[0].typical_duration)
   })
 }
@@ -189,8 +193,16 @@ fn samples_of(level: [Frame]) -> List<Part> {
 }
 
 // Tries stretches of every length at every place, each to within a sixteenth of that length.
-fn lasting_rises(samples: [Part]) -> List<List<Part>> {
+fn lasting_rises(level: [Frame], recoveries: [Recovery]) -> List<List<Part>> {
+  samples = samples_of(level)
+  if samples.size < part_count { return [] }
   var quickest_from = samples.map(sample => sample.typical_duration)
+  for recovery in recoveries {
+    if not (level[0].number <= recovery.after <= level[level.size - 1].number) { continue }
+    at = samples.partition_point(sample => sample.first.number <= recovery.after) - 1
+    quickest_from[at] = min(quickest_from[at], recovery.typical_duration)
+  }
+
   for at in reverse 1..samples.size {
     quickest_from[at - 1] = min(quickest_from[at - 1], quickest_from[at])
   }

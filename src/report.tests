@@ -1153,3 +1153,32 @@ test "a menu at the start doesn't give a smooth game a slowdown" {
   drawn = with_micros(flat(each(0, 1_000), 3) + rise(50_000, 14, 16))
   expect explain(drawn)[0] == "Verdict: smooth."
 }
+
+test "nor does one that a loading screen sets apart from the game" {
+  var drawn = with_micros(flat(each(1_000, 10_000), 3))
+  games.add_loading_screen(edit drawn)
+  games.play_on(edit drawn, 750 * second, at => 14_000 + ramp(at, 0, 750 * second, 2_000))
+  expect explain(drawn)[0] == "Verdict: smooth."
+}
+
+test "quick play at the end of a level is no recovery, though the next level is as quick" {
+  var drawn = with_micros(rise(10_000, 14, 21) + flat(5_000, 21) + flat(357, 14))
+  games.add_loading_screen(edit drawn)
+  games.play_on(edit drawn, 300 * second, _ => 14_000)
+  expect only_sinks(drawn, 65.0, 50.0)
+}
+
+test "a menu at the game's first frame rate is in no figure, but is a recovery after the rise" {
+  played = rise(20_000, 10, 33) + flat(2_000, 33)
+  menu = flat(3_000, 10)
+  expect slowdown_rates(played[..17_000] + menu + played[17_000..]) is [from, to]
+    and 80.0 <= from <= 100.0
+    and 30.0 <= to <= 32.0
+  expect explain(with_micros(played + menu))[0] == "Verdict: smooth."
+}
+
+test "play isn't a menu because the game is much slower after it" {
+  (count, map) = (each(100, 3_000), flat(each(0, 1_000), 3))
+  lines = explain(with_micros(rise(10_000, 14, 21) + map + flat(5_000, 21) + flat(count, 100)))
+  expect lines[0] == "Verdict: slowness, gradual slowdown, no hitches."
+}

@@ -118,6 +118,25 @@ def check_full_session_of_bursts():
     assert "5000.0 ms among frames of 15.0 ms" in report, report
 
 
+def check_full_session_with_timers_and_menus():
+    """It sinks all along, with timers of 20 and 30 s, a map every minute and one long menu."""
+    frames, now, beat = [], 0, 1
+    while len(frames) < 2_000_000:
+        is_quick = 3_000_000 < now % 60_000_000 < 6_000_000 or 3_600 <= now // 1_000_000 < 3_900
+        frame = (3_000 if is_quick else 10_000 + len(frames) // 200, 0)
+        if now >= beat * 10_000_000:
+            markers = game.LOADING * (beat % 2 == 0) | game.SAVING * (beat % 3 == 0)
+            frame = (100_000, markers) if markers else frame
+            beat += 1
+        frames.append(frame)
+        now += frame[0]
+    causes = ("Likely cause: loading", "Likely cause: saving")
+    slowdown = "Gradual slowdown: from 94."
+    session, _ = check_full(frames, "Verdict: ", *causes, "Rhythm: ", "Rhythm: ", slowdown)
+    report = "\n".join(ask(f"REPORT {session}"))
+    assert "about every 20.00 s" in report and "about every 30.00 s" in report, report
+
+
 def check_full_session_with_target():
     """It misses refreshes at each save and at random, and then runs at half its rate to the end."""
     rng = random.Random(1)
@@ -194,6 +213,7 @@ def main():
         check_full_session_with_target()
         check_full_session_of_bursts()
         check_full_session_with_early_markers()
+        check_full_session_with_timers_and_menus()
         server.terminate()
         assert server.wait(20) == 0, "the server didn't stop cleanly"
         check_files_are_private()

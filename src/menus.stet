@@ -1,0 +1,210 @@
+// Finds quick spells, such as a map or a menu, and measures a slowdown without them.
+//
+// A spell is brief and quicker than all the play around it, or else it's a menu, which is much
+// quicker and may last any time.
+import ./frames { Frame, second }
+import ./pace { Part }
+import ./play { Play }
+
+// Play is compared in blocks of this long.
+const block_time = second / 2
+
+// This leaves a margin for a spell of 5 s.
+const max_brief_time = 6 * second
+
+// A brief spell has to be quicker than this many blocks on each side.
+const blocks_around = 20
+
+// Next to less slow play than this, the quick play is the game, and the slow play is a drop.
+const min_blocks_beside_menus = 60
+
+// Two and a half times, so that missing every other refresh doesn't make a menu of the rest.
+fn is_much_quicker(duration: Int, other: Int) -> Bool { 5 * duration <= 2 * other }
+
+fn is_brief(run: [Frame]) -> Bool { run[run.size - 1].end() - run[0].start <= max_brief_time }
+
+// The smooth frames from position `from` up to `to`, and how long they typically took.
+data Run { from: Size, to: Size, duration: Int }
+
+// Returns the parts of the play that slowed down gradually, if any did.
+pub fn slowdown_outside(play: Play, smooth: [Frame]) -> List<Part>? {
+  (asides, recoveries) = quick_spells(play, smooth)
+  if asides.is_empty() and recoveries.is_empty() { return plain_slowdown(play, smooth) }
+  measured = without(smooth, asides + recoveries)
+  var found = pace.slowdown(measured)
+  if found is none
+      or (not recoveries.is_empty() and pace.slowdown(without(smooth, asides)) is none) {
+    in_levels = recoveries.filter_map(spell => as_recovery(spell, play, smooth))
+    found = pace.level_slowdown(play.by_level(measured), in_levels)
+  }
+
+  // A moment needs its frame's real time.
+  (try found).map(each_part => Part {
+    ..each_part,
+    first: smooth[smooth.partition_point(frame => frame.number < each_part.first.number)],
+  })
+}
+
+fn plain_slowdown(play: Play, some_frames: [Frame]) -> List<Part>? {
+  pace.slowdown(some_frames) else pace.level_slowdown(play.by_level(some_frames))
+}
+
+// Returns none if the spell begins its level.
+fn as_recovery(spell: Run, play: Play, smooth: [Frame]) -> pace.Recovery? {
+  before = try smooth.get(spell.from - 1)
+  if play.by_level(smooth[spell.from - 1..spell.from + 1]).size > 1 { return none }
+  pace.Recovery { after: before.number, typical_duration: spell.duration }
+}
+
+// The frames after a spell are moved up in time, as if it had never been. Spells may overlap.
+fn without(smooth: [Frame], spells: [Run]) -> List<Frame> {
+  var kept = List<Frame>(), next = 0, skipped = 0
+  end = Run { from: smooth.size, to: smooth.size, duration: 0 }
+  for spell in spells.sorted_by(other => other.from) + [end] {
+    for at in next..spell.from {
+      kept.push(Frame { ..smooth[at], start: smooth[at].start - skipped })
+    }
+
+    for at in max(next, spell.from)..spell.to { skipped += smooth[at].duration }
+    next = max(next, spell.to)
+  }
+
+  kept
+}
+
+// ## Finding the spells
+
+// Returns those that count for nothing, and those that may be the game coming back from a heavier
+// scene, since they last and it has run nearly as fast elsewhere.
+fn quick_spells(play: Play, smooth: [Frame]) -> (List<Run>, List<Run>) {
+  var levels = List<List<Run>>(), from = 0
+  for level in play.by_level(smooth) {
+    levels.push(blocks_of(smooth, from, from + level.size))
+    from += level.size
+  }
+
+  // A menu may end a level that's much slower than the next, or it may be a level of its own.
+  blocks = levels.flat_map(level => copy level)
+  durations = sorted_durations(blocks)
+  var candidates = levels.flat_map(level => spells_among(level, smooth, durations))
+  if levels.size > 1 { candidates.append(spells_among(blocks, smooth, durations)) }
+
+  // One that has a slowdown of its own, apart from the spells inside it, is play.
+  var spells = List<Run>(), is_quick = List.filled(smooth.size, false)
+  for spell in candidates.sorted_by(other => other.to - other.from) {
+    var own = List<Frame>()
+    for at in spell.from..spell.to {
+      if not is_quick[at] { own.push(smooth[at]) }
+    }
+
+    if plain_slowdown(play, own) is not none { continue }
+    for at in spell.from..spell.to { is_quick[at] = true }
+    spells.push(spell)
+  }
+
+  others = blocks.filter(block => not is_quick[block.from..block.to].has(true))
+  quickest = others.min_by(block => block.duration) else return (spells, [])
+  var asides = List<Run>(), recoveries = List<Run>()
+  for spell in spells {
+    is_aside =
+      is_brief(smooth[spell.from..spell.to]) or is_much_quicker(spell.duration, quickest.duration)
+    edit group = if is_aside { asides } else { recoveries }
+    group.push(spell)
+  }
+
+  (asides, recoveries)
+}
+
+fn sorted_durations(blocks: [Run]) -> List<Int> { blocks.map(block => block.duration).sorted() }
+
+// The last block takes in what's left over.
+fn blocks_of(smooth: [Frame], from: Size, to: Size) -> List<Run> {
+  var blocks = List<Run>()
+  var first = from
+  var time = 0
+  var left = smooth[from..to].sum(frame => frame.duration)
+  for at in from..to {
+    time += smooth[at].duration
+    left -= smooth[at].duration
+    if left > 0 and min(time, left) < block_time { continue }
+    blocks.push(Run {
+      from: first,
+      to: at + 1,
+      duration: pace.typical_duration(smooth[first..at + 1]),
+    })
+
+    first = at + 1
+    time = 0
+  }
+
+  blocks
+}
+
+// Tries each run of blocks that lies between two slower ones, or reaches an end. `durations` has
+// those of all the session's blocks, in rising order.
+fn spells_among(blocks: [Run], smooth: [Frame], durations: [Int]) -> List<Run> {
+  // Each of the `peaks` is slower than all the blocks since.
+  var spells = List<Run>(), peaks = List<Int>()
+  for to in 0..=blocks.size {
+    while peaks.last() is some(peak)
+        and (to == blocks.size or blocks[peak].duration <= blocks[to].duration) {
+      slowest = blocks[peak].duration
+      _ = peaks.pop()
+      dip = Dip { blocks, from: (peaks.last() else -1) + 1, to, slowest }
+      if dip.as_spell(smooth, durations) is some(spell) { spells.push(spell) }
+    }
+
+    peaks.push(to)
+  }
+
+  spells
+}
+
+// The `blocks` from `from` up to `to`, and how long frames took in the slowest of them.
+data Dip { blocks: [Run], from: Size, to: Size, slowest: Int }
+
+fn Dip.as_spell(self, smooth: [Frame], durations: [Int]) -> Run? {
+  // The block next to it may be partly in it, so it's compared with those beyond.
+  (first, last) = (max(@from - 1, 0), min(@to, @blocks.size - 1))
+  (before, own, after) = (@blocks[..first], @blocks[@from..@to], @blocks[last + 1..])
+  beside = try sorted_durations(before.last_items(1) + after.first_items(1)).first()
+  if beside <= @slowest { return none }
+  is_brief_spell = is_brief(smooth[own[0].from..own[own.size - 1].to])
+    and stands_out(@slowest, before.last_items(blocks_around))
+    and stands_out(@slowest, after.first_items(blocks_around))
+
+  much_slower =
+    durations.size - durations.partition_point(other => not is_much_quicker(@slowest, other))
+  is_menu = is_much_quicker(@slowest, beside)
+    and 2 * much_slower > durations.size - own.size
+    and much_slower >= min_blocks_beside_menus
+  if not is_brief_spell and not is_menu { return none }
+
+  (from, to) = quick_core(smooth, @blocks[first].from, @blocks[last].to, (@slowest + beside) / 2)
+  Run { from, to, duration: sorted_durations(own)[own.size / 2] }
+}
+
+// It has to be a twentieth quicker than them all, or up to a fifth if they're uneven.
+fn stands_out(duration: Int, side: [Run]) -> Bool {
+  if side.any(block => 20 * duration > 19 * block.duration) { return false }
+  durations = side.map(block => block.duration).sorted()
+  quickest = durations.first() else return true
+  quickest - duration >= min(2 * (durations[durations.size / 2] - quickest), quickest / 5)
+}
+
+// Narrows these positions to where frames of up to `longest` outnumber the others by the most.
+fn quick_core(smooth: [Frame], from: Size, to: Size, longest: Int) -> (Size, Size) {
+  var best = (from, to), best_lead = 0, first = from, lead = 0
+  for at in from..to {
+    lead += if smooth[at].duration <= longest { 1 } else { -1 }
+    if lead > best_lead {
+      best = (first, at + 1)
+      best_lead = lead
+    } else if lead <= 0 {
+      first = at + 1
+      lead = 0
+    }
+  }
+
+  best
+}
