@@ -162,6 +162,10 @@ test "two timers that begin together each have their own period" (seed: u32) {
   expect has_periods(times, [fast * unit, slow * unit])
 }
 
+test "so do two that have thousands of hitches" {
+  expect has_periods(each_period(2_000, 1_500) + each_period(3_000, 1_000), [2_000, 3_000])
+}
+
 test "so do two of which one begins when the other stops" (seed: u32) {
   var rng = random.new(seed)
   fast = rng.between(2_000, 20_000)

@@ -62,8 +62,11 @@ data Lead { first: Hitch, period: Int }
 // Returns them from the fastest on.
 fn leads(rhythm: Rhythm, timing: Timing) -> List<Lead> {
   var found = List<Lead>()
-  for at in 0..rhythm.hitches.size by rhythm.hitches.size.ceil_div(max_origins) {
-    first = rhythm.hitches[at]
+
+  // They're taken in groups, since evenly spaced ones could all be on the same timer.
+  spacing = rhythm.hitches.size.ceil_div(max_origins)
+  for at, first in rhythm.hitches {
+    if at / max_hitches_in_period % spacing > 0 { continue }
 
     // A timer's next beat may be outside this rhythm, which may even have just every other one.
     delays = delays_from(first, rhythm.hitches) + delays_from(first, timing.hitches)
