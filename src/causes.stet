@@ -138,13 +138,17 @@ fn exact_surprise(in_hitches: Share, luck: SmoothShare, found: [Hitch], smooth: 
 
 // Long hitches leave much to luck, which mustn't hide a rare cause of brief ones.
 fn stands_out_in_briefer(activity: Activity, found: [Hitch], smooth: [Frame]) -> Bool {
-  longest = found.map(hitch => hitch.length).max() else return false
-  briefer = found.filter(hitch => 2 * hitch.length <= longest)
-  in_hitches = share_of_hitches(activity, briefer)
-  if in_hitches.part < min_hitches { return false }
-  luck = chance_of_overlap(activity, briefer, smooth)
-  exact_surprise(in_hitches, luck, briefer, smooth) >= min_exact_surprise_of_briefer
-    or stands_out_in_briefer(activity, briefer, smooth)
+  var briefer = copy found
+  loop {
+    longest = briefer.map(hitch => hitch.length).max() else return false
+    briefer.retain(hitch => 2 * hitch.length <= longest)
+    in_hitches = share_of_hitches(activity, briefer)
+    if in_hitches.part < min_hitches { return false }
+    luck = chance_of_overlap(activity, briefer, smooth)
+    if exact_surprise(in_hitches, luck, briefer, smooth) >= min_exact_surprise_of_briefer {
+      return true
+    }
+  }
 }
 
 fn approach_size(length: Int) -> Int {

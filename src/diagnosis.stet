@@ -129,8 +129,7 @@ pub fn diagnose(play: Play) -> Diagnosis {
     if not overlap.is_cause { continue }
     own = rest.filter(hitch => hitch.involves(overlap.activity))
 
-    // Bursts among one cause's hitches take none of another's, so their time is still judged for
-    // it.
+    // One cause's bursts take none of the next one's hitches, so they mustn't take its time.
     var own_timing = copy timing
     _ = rhythms.find(own, edit own_timing, edit all_rhythms)
     rest.retain(hitch => not hitch.involves(overlap.activity))

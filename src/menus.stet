@@ -15,7 +15,7 @@ const max_brief_time = 6 * second
 // A brief spell has to be quicker than this many blocks on each side.
 const blocks_around = 20
 
-// Next to less slow play than this, the quick play is the game, and the slow play is a drop.
+// If fewer blocks are much slower than a spell, then it's the game, and they're a drop.
 const min_blocks_beside_menus = 60
 
 // Two and a half times, so that missing every other refresh doesn't make a menu of the rest.

@@ -222,8 +222,7 @@ fn Rhythm.fills_in(self, faster: Rhythm, timing: Timing) -> Bool {
   if 50 * (@period - multiple * faster.period).abs() > @period { return false }
   tolerance = timing.beat(faster.period, :rough).tolerance()
 
-  // Far from the other's hitches, a steady beat is a timer of its own, unless losses hide the
-  // other.
+  // Far from the other's hitches, a steady beat is another timer, unless losses hid them.
   delays = @delays()
   is_steady = 4 * delays.count(delay => are_alike(@period, delay)) > 3 * delays.size
   on_missed_beats = @hitches.count(hitch => {
