@@ -38,8 +38,8 @@ if it's quicker than all the play for 10 s on each side: by a twentieth, or by u
 play is uneven. **A longer one is a menu only if it's much quicker, which is 2.5 times,** than the
 play within about half a second on each side, and than over half of the session's other play, and at
 least 30 s of it. Any other is play, as is one that has a slowdown of its own. A menu is never in a
-slowdown's figures or moments. But it counts as coming back from a heavier scene, unless it's much
-quicker than all of the play.
+slowdown's figures or moments. But it counts as coming back from a heavier scene if it isn't much
+quicker than all of the play, or if it and a similar one before it each last a minute.
 
 Hitches that keep to the same part of a cycle, cycle after cycle, are bursts on one timer, and are
 one rhythm. **That takes about ten bursts, 20 hitches and a period of a second or more.** With less,

@@ -12,6 +12,9 @@ const block_time = second / 2
 // This leaves a margin for a spell of 5 s.
 const max_brief_time = 6 * second
 
+// Two menus that last this long may really be the game, on each side of a heavier scene.
+const min_scene_time = 60 * second
+
 // A brief spell has to be quicker than this many blocks on each side.
 const blocks_around = 20
 
@@ -21,7 +24,7 @@ const min_blocks_beside_menus = 60
 // Two and a half times, so that missing every other refresh doesn't make a menu of the rest.
 fn is_much_quicker(duration: Int, other: Int) -> Bool { 5 * duration <= 2 * other }
 
-fn is_brief(run: [Frame]) -> Bool { run[run.size - 1].end() - run[0].start <= max_brief_time }
+fn length_of(run: [Frame]) -> Int { run[run.size - 1].end() - run[0].start }
 
 // The smooth frames from position `from` up to `to`, and how long they typically took.
 data Run { from: Size, to: Size, duration: Int }
@@ -104,11 +107,17 @@ fn quick_spells(play: Play, smooth: [Frame]) -> (List<Run>, List<Run>) {
 
   others = blocks.filter(block => not is_quick[block.from..block.to].has(true))
   quickest = others.min_by(block => block.duration) else return (spells, [])
+  scenes = spells.filter(spell => length_of(smooth[spell.from..spell.to]) >= min_scene_time)
   var asides = List<Run>(), recoveries = List<Run>()
   for spell in spells {
-    is_aside =
-      is_brief(smooth[spell.from..spell.to]) or is_much_quicker(spell.duration, quickest.duration)
-    edit group = if is_aside { asides } else { recoveries }
+    length = length_of(smooth[spell.from..spell.to])
+    is_like_play =
+      length > max_brief_time and not is_much_quicker(spell.duration, quickest.duration)
+    is_like_earlier_scene = length >= min_scene_time
+      and scenes.any(
+        scene => scene.to < spell.from and not is_much_quicker(spell.duration, scene.duration)
+      )
+    edit group = if is_like_play or is_like_earlier_scene { recoveries } else { asides }
     group.push(spell)
   }
 
@@ -169,7 +178,7 @@ fn Dip.as_spell(self, smooth: [Frame], durations: [Int]) -> Run? {
   (before, own, after) = (@blocks[..first], @blocks[@from..@to], @blocks[last + 1..])
   beside = try sorted_durations(before.last_items(1) + after.first_items(1)).first()
   if beside <= @slowest { return none }
-  is_brief_spell = is_brief(smooth[own[0].from..own[own.size - 1].to])
+  is_brief_spell = length_of(smooth[own[0].from..own[own.size - 1].to]) <= max_brief_time
     and stands_out(@slowest, before.last_items(blocks_around))
     and stands_out(@slowest, after.first_items(blocks_around))
 

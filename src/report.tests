@@ -1182,3 +1182,11 @@ test "play isn't a menu because the game is much slower after it" {
   lines = explain(with_micros(rise(10_000, 14, 21) + map + flat(5_000, 21) + flat(count, 100)))
   expect lines[0] == "Verdict: slowness, gradual slowdown, no hitches."
 }
+
+test "a much heavier scene that the game comes back from is no slowdown, but play between menus is" {
+  (light, scene) = (flat(12_000, 7), rise(12_000, 21, 32))
+  expect explain(with_micros(light + scene + light))[0] == "Verdict: smooth."
+  expect slowdown_rates(light[..4_000] + scene + light[..4_000]) is [from, to]
+    and from < 48.0
+    and to < 33.0
+}
