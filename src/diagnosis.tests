@@ -105,6 +105,10 @@ test "where most bursts are one hitch, their other hitches make no rhythm" {
   expect tells_timer_from_bursts(each(40, 957))
 }
 
+test "a timer's period isn't halved because the bursts have a hitch or two halfway between" {
+  expect tells_timer_from_bursts(813_132_993)
+}
+
 test "random hitches have no rhythm, however close together they come and however slow the game" {
   (usual, mean_pause) = (each(7, 16, 33, 60), each(200, 500))
   (long, seed) = (each(3, 6) * usual + 10, each(0..4))

@@ -116,7 +116,7 @@ fn commonest(delays: [Int], timing: Timing) -> [Int] {
 }
 
 // A hitch that's on two timers stays with the one that has it, unless the other would then have no
-// two on consecutive beats. Returns none if the markers show that it isn't on both.
+// two on consecutive beats. Returns none if those are few enough for luck, or have other markers.
 fn timer_of(runs: [Chain], free: [Hitch]) -> Rhythm? {
   delays = runs.flat_map(run => run.delays)
   whole = Rhythm { period: delays.sum() / delays.size, hitches: runs.flat_map(run => run.hitches) }
@@ -128,7 +128,7 @@ fn timer_of(runs: [Chain], free: [Hitch]) -> Rhythm? {
       and not others.any(hitch => hitch.involves(activity))
   })
 
-  if differs { none } else { whole }
+  if differs or 4 * delays.size < 3 * whole.hitches.size { none } else { whole }
 }
 
 // ## Runs
