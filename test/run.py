@@ -131,7 +131,7 @@ def check_full_session_with_timers_and_menus():
         frames.append(frame)
         now += frame[0]
     causes = ("Likely cause: loading", "Likely cause: saving")
-    slowdown = "Gradual slowdown: from 94."
+    slowdown = "Gradual slowdown: from 95.2 fps to 51.8 fps."
     session, _ = check_full(frames, "Verdict: ", *causes, "Rhythm: ", "Rhythm: ", slowdown)
     report = "\n".join(ask(f"REPORT {session}"))
     assert "about every 20.00 s" in report and "about every 30.00 s" in report, report
