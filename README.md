@@ -49,13 +49,15 @@ or more. If it has bursts too, every second or third cycle, the two may be read 
 if it falls near halfway between the bursts, and then with half of their period.
 
 Timers of 20 and 30 s that begin together have just the times of one of 10 s that misses two beats
-in six. **Hitches are read as separate timers if nearly all lie in runs of exact beats with none
-missed, and each timer's runs average six hitches or more.** Otherwise they're one timer that misses
-beats. So one of 10 s that misses just every fourth is read as two, of 20 and 40 s. A timer that's
-exactly halfway between another's beats is given half of its period, if that other has a hitch on
-each beat that this adds, unless their markers differ. A timer that starts again with each level has
-its own period, though with under four hitches in most levels there may be no rhythm, or that of the
-levels. Pairs of hitches at random times may be given the delay within a pair as a rhythm.
+in six. **Such hitches are read as separate timers if nearly all lie in runs of exact beats with
+none missed, and each timer's runs average six hitches or more,** with four that no faster timer
+has. Otherwise they're one timer that misses beats. So one of 10 s that misses just every fourth is
+read as two, of 20 and 40 s. Likewise, timers of 20 s from 0:20 and of 60 s from 0:30 are read as 20
+and 30 s, unless the second has a marker that the first lacks.
+
+A timer that starts again with each level has its own period. With under four hitches in most
+levels, though, there may be no rhythm, or that of the levels. Pairs of hitches at random times may
+be given the delay within a pair as a rhythm.
 
 **A connection that's regularly patchy, such as for 14 s in every 28, can give random long stalls,
 late frames or spells of judder a rhythm.** Only a rhythm of bursts is dropped when the losses have
