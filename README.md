@@ -207,7 +207,7 @@ withdrawal is final; before each batch is stored and each report is made, that i
 order.
 
 **Also only tested:** the thresholds in NOTES.md, a stall's limit, that activities change no
-verdict, finding rhythms and bursts, gradual slowdown and menus, the report's other lines, reading datagrams
-correctly, that a key writes to its own session, checking a token, that secrets stay out of the log
-and the files are private, that confirmed frames survive a crash, and that erased ones leave a
-running server's files within a day.
+verdict, finding rhythms and bursts, gradual slowdown and menus, the report's other lines, reading
+datagrams correctly, that a key writes to its own session, checking a token, that secrets stay out
+of the log and the files are private, that confirmed frames survive a crash, and that erased ones
+leave a running server's files within a day.
