@@ -12,8 +12,9 @@ const min_hitches = 2
 const min_surprise = 7.0
 
 // That's a loose bound, but these are exact, so they share the 1 in 1,000. An activity has two
-// tries, with and without approaches, and each has more among the briefer hitches.
-const min_exact_surprise = 7.7
+// tries, without and with approaches, and each has more among the briefer hitches.
+const min_exact_surprise = 7.3
+const min_exact_surprise_with_approaches = 8.2
 const min_exact_surprise_of_briefer = 11.5
 
 // `in_smooth_play` is a share of its time.
@@ -117,9 +118,11 @@ fn stands_out(activity: Activity, found: [Hitch], smooth: [Frame]) -> Bool {
   if smooth.is_empty() { return false }
   in_hitches = share_of_hitches(activity, found)
   luck = chance_of_overlap(activity, found, smooth)
+  has_approaches = found.any(hitch => hitch.approach.length > 0)
+  needed = if has_approaches { min_exact_surprise_with_approaches } else { min_exact_surprise }
   in_hitches.beats_chance(luck.by_frames, min_surprise)
     and in_hitches.beats_chance(luck.by_clock, min_surprise)
-    and (exact_surprise(in_hitches, luck, found, smooth) >= min_exact_surprise
+    and (exact_surprise(in_hitches, luck, found, smooth) >= needed
       or stands_out_in_briefer(activity, found, smooth))
 }
 

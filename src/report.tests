@@ -1106,10 +1106,10 @@ test "two saves in hitches that take a quarter of the time could be coincidence"
   ]
 }
 
-test "but 15 such saves are a cause, and so are two in brief hitches" {
+test "but 15 such saves are a cause, and so are two in hitches that take little of the time" {
   expect explain(game_of_long_hitches(i => i % 2 == 0))[3]
     == "Likely cause: saving, in 15 of 30 hitches (50.0%) and 0.0% of smooth play."
-  save = stretch(1, 100, Activity.saving.bit)
+  save = stretch(1, each(100, 5_000), Activity.saving.bit)
   drawn = with_draws(stretch(4_000, 20) + save + stretch(6_000, 20) + save + stretch(4_000, 20))
   expect explain(drawn)[3]
     == "Likely cause: saving, in 2 of 2 hitches (100.0%) and 0.0% of smooth play."
