@@ -3,7 +3,7 @@ import codec
 import tasks
 import server/scenarios {
   becomes_true, checkpoint, close, count_files_containing, count_writes_containing, day, power_loss,
-  send_sigterm, set_disk_fault, start, udp_connect_to, wait, write_bytes,
+  run_command, send_sigterm, set_disk_fault, start, udp_connect_to, wait, write_bytes,
 }
 
 with scenarios
@@ -39,31 +39,29 @@ fn consent(key: [u8]) -> List<u8> { concat(["GSE1", [1], key]) }
 
 fn withdrawal(key: [u8]) -> List<u8> { concat(["GSE1", [2], key]) }
 
-// Encodes frames of 20 ms each.
-fn steady_frames(key: [u8], first: Int, count: Int) -> List<u8> {
-  var bytes = concat(["GSE1", [3], key])
+// Encodes unmarked frames, as kind 4 if they have a target. Times are in microseconds.
+fn batch(
+  key: [u8],
+  first: Int,
+  start_time: Int,
+  durations: [Int],
+  target: u32? = none,
+) -> List<u8> {
+  var bytes = concat(["GSE1", [if target is none { 3 } else { 4 }], key])
   bytes.put_be32(u32(first))
-  bytes.put_be64(u64(first * 20_000))
-  for _ in 0..count {
-    bytes.put_be32(20_000)
+  bytes.put_be64(u64(start_time))
+  if target is some(allowed) { bytes.put_be32(allowed) }
+  for duration in durations {
+    bytes.put_be32(u32(duration))
     bytes.push(0)
   }
 
   bytes
 }
 
-// Encodes frames of 16 ms each, as kind 4 if they have a target.
-fn quick_frames(key: [u8], first: Int, count: Int, target: u32?) -> List<u8> {
-  var bytes = concat(["GSE1", [if target is none { 3 } else { 4 }], key])
-  bytes.put_be32(u32(first))
-  bytes.put_be64(u64(first * 16_000))
-  if target is some(allowed) { bytes.put_be32(allowed) }
-  for _ in 0..count {
-    bytes.put_be32(16_000)
-    bytes.push(0)
-  }
-
-  bytes
+// Encodes part of a game whose frames all take 20 ms.
+fn steady_frames(key: [u8], first: Int, count: Int, target: u32? = none) -> List<u8> {
+  batch(key, first, first * 20_000, List.filled(count, 20_000), target)
 }
 
 // Sends a datagram, and returns the status in its answer.
@@ -109,12 +107,43 @@ test "an agent's mistakes are named" {
   })
 }
 
+test "a label's limit is in bytes, and not in letters" {
+  with_server(() => {
+    longest = "é".repeat(100)
+    expect ask("OPEN {longest}").starts_with("OK 1 ") and ask("OPEN {longest}a") == "ERR bad_label"
+  })
+}
+
+test "a caller who sends nothing is disconnected after 30 s, and is sent nothing" {
+  with_server(() => {
+    early = write_bytes("silent", "", 29.5s)
+    expect early.bytes().is_empty() and not early.is_closed()
+    late = write_bytes("silent", "", 1s)
+    expect late.bytes().is_empty() and late.is_closed()
+  })
+}
+
 test "agents who open sessions at once get different numbers and keys" {
   with_server(() => {
     for i in 0..3 { sign_in("agent-{i}") }
     replies = simulate(only: [], () => tasks.map_index(3, i => ask("OPEN a", "agent-{i}")))
     expect replies.map(reply => reply.first_bytes(5)).sorted() == ["OK 1 ", "OK 2 ", "OK 3 "]
     expect Set.of(replies.map(reply => reply.last_bytes(32))).size == 3
+  })
+}
+
+test "a server that's given no tokens exits with 2" {
+  scenarios.run(main, autostart: false, () => {
+    ended = run_command("--games 127.0.0.1:8091 --agents 127.0.0.1:8090")
+    expect ended.exit_code == 2 and ended.stderr.contains("AGENT_TOKENS")
+  })
+}
+
+test "a second server on the same data exits with 3, and the first still answers" {
+  with_server(() => {
+    _ = open_session()
+    expect run_command("--games 127.0.0.1:8093 --agents 127.0.0.1:8092").exit_code == 3
+    expect ask("LIST").starts_with("OK 1\n1 awaited ")
   })
 }
 
@@ -174,12 +203,12 @@ test "frames are kept only between a consent and a withdrawal" {
 test "frames with a target are kept with it, and only between a consent and a withdrawal" {
   with_server(() => {
     key = open_session()
-    datagram = quick_frames(key, 0, 232, 16_667)
+    datagram = steady_frames(key, 0, 232, 16_667)
     expect send(datagram) == "no_consent" and send(consent(key)) == "saved"
     for _ in 0..2 {
       expect send(datagram) == "saved" and send(datagram) == "saved"
-      expect send(quick_frames(key, 0, 232, 16_666)) == "conflict"
-      expect send(quick_frames(key, 0, 232, none)) == "conflict"
+      expect send(steady_frames(key, 0, 232, 16_666)) == "conflict"
+      expect send(steady_frames(key, 0, 232, none)) == "conflict"
       expect ask("LIST").starts_with("OK 1\n1 given 232 ")
       power_loss()
       start([])
@@ -196,14 +225,14 @@ test "a target is from 1 ms to 1 s, for up to 232 frames, and a session may mix 
     key = open_session()
     expect send(consent(key)) == "saved"
     for target in [0, 999, 1_000_001] {
-      expect send(quick_frames(key, 0, 1, u32(target))) == "invalid"
+      expect send(steady_frames(key, 0, 1, u32(target))) == "invalid"
     }
 
     // Like any datagram of over 1,200 bytes, this is dropped.
-    expect send(quick_frames(key, 0, 233, 16_667)) == "silence"
-    expect send(quick_frames(key, 0, 1, 1_000)) == "saved"
-    expect send(quick_frames(key, 1, 1, 1_000_000)) == "saved"
-    expect send(quick_frames(key, 2, 1, none)) == "saved"
+    expect send(steady_frames(key, 0, 233, 16_667)) == "silence"
+    expect send(steady_frames(key, 0, 1, 1_000)) == "saved"
+    expect send(steady_frames(key, 1, 1, 1_000_000)) == "saved"
+    expect send(steady_frames(key, 2, 1, none)) == "saved"
     expect ask("LIST").starts_with("OK 1\n1 given 3 ")
   })
 }
@@ -215,7 +244,7 @@ test "of datagrams that arrive at once with different targets for a frame, just 
     for i in 0..3 { udp_connect_to("game-{i}", 8091) }
     targets: List<u32?> = [none, 16_666, 16_667]
     answers = simulate(only: [], () => {
-      tasks.map_index(3, i => send(quick_frames(key, 240 + i, 20, targets[i]), "game-{i}"))
+      tasks.map_index(3, i => send(steady_frames(key, 240 + i, 20, targets[i]), "game-{i}"))
     })
 
     expect answers.sorted() == ["conflict", "conflict", "saved"]
@@ -319,6 +348,31 @@ test "a report follows the player's consent, and lost datagrams aren't hitches i
       """
     expect send(withdrawal(key)) == "saved"
     expect ask("REPORT 1", "later").ends_with("withdrew consent, and the frames were erased.")
+  })
+}
+
+test "a session with consent and no frames has a report that says so" {
+  with_server(() => {
+    expect send(consent(open_session())) == "saved"
+    expect ask("REPORT 1")
+      == "OK 3\nSession 1: test\nVerdict: too little play to judge.\nNo frames have arrived."
+  })
+}
+
+test "a frame past the last number is invalid, and the report doesn't show it" {
+  with_server(() => {
+    key = open_session()
+    expect send(consent(key)) == "saved"
+    for sent in 0..1_000 by 200 {
+      durations = List.filled(200, 20_000)
+      expect send(batch(key, 1_999_000 + sent, sent * 20_000, durations)) == "saved"
+    }
+
+    report = ask("REPORT 1")
+    expect report.contains("\nVerdict: smooth.\n")
+    expect report.ends_with("\nLeft out: 1,999,000 frames missing, 0 frames on loading screens.")
+    expect send(batch(key, 2_000_000, 20_000_000, [5_000_000])) == "invalid"
+    expect ask("REPORT 1") == report
   })
 }
 
@@ -430,7 +484,7 @@ fn Kind.datagram(self, key: [u8], first: Int) -> List<u8> {
     :consent => consent(key)
     :withdraw => withdrawal(key)
     :frames => steady_frames(key, first, 3)
-    :aimed_frames => quick_frames(key, first, 3, 16_667)
+    :aimed_frames => steady_frames(key, first, 3, 16_667)
   }
 }
 

@@ -401,6 +401,19 @@ test "two timers are two rhythms, though one's period is a multiple of the other
     == ["Rhythm: 239 hitches, about every 2.50 s.", "Rhythm: 9 hitches, about every 60.00 s."]
 }
 
+test "a rhythm's moments are its first hitches, even if a later one is far worse" {
+  var draws = repeated(201, stretch(47, 20) + stretch(1, 60)) + stretch(100, 20)
+  draws[100 * 48 + 47] = Draw { ms: 5_000 }
+  lines = explain(with_draws(draws))
+  expect lines[0] == "Verdict: 201 hitches (17.00 s in all)."
+  expect lines[3..] == [
+    "Rhythm: 201 hitches, about every 1.00 s.",
+    "  at 0:00.9 (frame 47): 60.0 ms among frames of 20.0 ms",
+    "  at 0:01.9 (frame 95): 60.0 ms among frames of 20.0 ms",
+    "  at 0:02.9 (frame 143): 60.0 ms among frames of 20.0 ms",
+  ]
+}
+
 test "a slowdown is shown at its start, its middle and its end" {
   lines = explain(with_durations(List.filled_by(8_000, i => 10 + i / 1_000)))
   expect lines[0] == "Verdict: gradual slowdown, no hitches."
@@ -450,6 +463,12 @@ test "a recovery during missing frames is still a recovery, but a loading screen
   expect explain(drawn.filter(frame => not frame.is_loading_screen()))[0] == "Verdict: smooth."
 }
 
+test "steady levels that are each slower than the last are called a slowdown" {
+  levels = [14, 17, 20].map(ms => stretch(20_000, ms))
+  expect findings(explain(with_draws(levels.join(loading_screen()))))
+    == ["Verdict: gradual slowdown, no hitches.", "Gradual slowdown: from 71.4 fps to 50.0 fps."]
+}
+
 test "a sudden step is no slowdown, and nor is a heavier scene that the game recovers from" {
   stepped = timed(1_200 * second, at => if at < 240 * second { 10_000 } else { 30_000 })
   expect explain(stepped)[0] == "Verdict: smooth."
@@ -464,6 +483,10 @@ test "a game is only called smooth if enough of it could be checked" {
   too_little = "Verdict: too little play to judge."
   expect explain([])[0] == too_little and explain(drawn[..600])[0] == too_little
   expect explain(drawn.filter(frame => frame.number % 30 < 10))[0] == too_little
+}
+
+test "a session with no frames has nothing to judge" {
+  expect explain([]) == ["Verdict: too little play to judge.", "No frames have arrived."]
 }
 
 test "a session that's all loading screen has nothing to judge" {
@@ -1078,6 +1101,25 @@ test "a timer that misses six beats in a row is still one rhythm" {
     == ["Rhythm: 53 hitches, about every 10.00 s."]
 }
 
+// The times alone can't tell these two games from the timers that they're read as.
+test "a timer that misses just every fourth beat is read as two slower ones" {
+  events = timer(10_000, 10_000, 1_800_000).filter(event => event.time % (40 * second) > 0)
+  expect findings(explain(with_events(1_800 * second, events))) == [
+    "Verdict: 135 hitches (13.50 s in all).",
+    "Rhythm: 90 hitches, about every 20.00 s.",
+    "Rhythm: 45 hitches, about every 40.00 s.",
+  ]
+}
+
+test "an unmarked timer that's halfway between another's beats is read with half its period" {
+  events = timer(20_000, 20_000, 1_800_000) + timer(30_000, 60_000, 1_800_000)
+  expect findings(explain(with_events(1_800 * second, events))) == [
+    "Verdict: 119 hitches (11.90 s in all).",
+    "Rhythm: 60 hitches, about every 20.00 s.",
+    "Rhythm: 59 hitches, about every 30.00 s.",
+  ]
+}
+
 test "markers tell a timer that's halfway between another's beats from one of half its period" {
   (period, shown) =
     each((30_000, "59 hitches, about every 30.00 s"), (60_000, "30 hitches, about every 60.00 s"))
@@ -1131,6 +1173,11 @@ fn sunken_game(halfway: [Int]) -> List<Int> {
 test "a map that's open for up to 5 s doesn't hide a slowdown, but a recovery does" {
   expect slowdown_rates(sunken_game(flat(each(0, 143, 714), 7))) == [69.1, 47.8]
   expect explain(with_micros(sunken_game(flat(2_000, 14))))[0] == "Verdict: smooth."
+}
+
+test "a long menu is a recovery unless it's 2.5 times quicker than all of the play" {
+  expect slowdown_rates(sunken_game(List.filled(5_000, 5_600))) == [69.1, 47.8]
+  expect explain(with_micros(sunken_game(List.filled(5_000, 5_700))))[0] == "Verdict: smooth."
 }
 
 test "quitting through a menu doesn't hide a slowdown" {
