@@ -2,11 +2,11 @@
 import ./causes { Overlap }
 import ./frames { Activity, Frame }
 import ./hitches { Hitch }
-import ./menus
 import ./onsets
-import ./pace { Part, Spell }
+import ./pace { Spell }
 import ./play { Play }
 import ./rhythms { Rhythm, Timing }
+import ./slowdown { Part }
 import ./stalls
 import ./unconfirmed { UnconfirmedStall }
 
@@ -149,6 +149,6 @@ pub fn diagnose(play: Play) -> Diagnosis {
     unconfirmed: unconfirmed.find(play, found),
     slow_spells: pace.slow_spells(smooth),
     spells_below_target: pace.spells_below_target(smooth),
-    slowdown: menus.slowdown_outside(play, smooth),
+    slowdown: slowdown.find(play, smooth),
   }
 }

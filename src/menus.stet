@@ -1,9 +1,9 @@
-// Finds quick spells, such as a map or a menu, and measures a slowdown without them.
+// Finds quick spells, such as a map or a menu.
 //
 // A spell is brief and quicker than all the play around it, or else it's a menu, which is much
 // quicker and may last any time.
 import ./frames { Frame, second }
-import ./pace { Part }
+import ./pace
 import ./play { Play }
 
 // Play is compared in blocks of this long.
@@ -27,59 +27,15 @@ fn is_much_quicker(duration: Int, other: Int) -> Bool { 5 * duration <= 2 * othe
 fn length_of(run: [Frame]) -> Int { run[run.size - 1].end() - run[0].start }
 
 // The smooth frames from position `from` up to `to`, and how long they typically took.
-data Run { from: Size, to: Size, duration: Int }
-
-// Returns the parts of the play that slowed down gradually, if any did.
-pub fn slowdown_outside(play: Play, smooth: [Frame]) -> List<Part>? {
-  (asides, recoveries) = quick_spells(play, smooth)
-  if asides.is_empty() and recoveries.is_empty() { return plain_slowdown(play, smooth) }
-  measured = without(smooth, asides + recoveries)
-  var found = pace.slowdown(measured)
-  if found is none
-      or (not recoveries.is_empty() and pace.slowdown(without(smooth, asides)) is none) {
-    in_levels = recoveries.filter_map(spell => as_recovery(spell, play, smooth))
-    found = pace.level_slowdown(play.by_level(measured), in_levels)
-  }
-
-  // A moment needs its frame's real time.
-  (try found).map(each_part => Part {
-    ..each_part,
-    first: smooth[smooth.partition_point(frame => frame.number < each_part.first.number)],
-  })
-}
-
-fn plain_slowdown(play: Play, some_frames: [Frame]) -> List<Part>? {
-  pace.slowdown(some_frames) else pace.level_slowdown(play.by_level(some_frames))
-}
-
-// Returns none if the spell begins its level.
-fn as_recovery(spell: Run, play: Play, smooth: [Frame]) -> pace.Recovery? {
-  before = try smooth.get(spell.from - 1)
-  if play.by_level(smooth[spell.from - 1..spell.from + 1]).size > 1 { return none }
-  pace.Recovery { after: before.number, typical_duration: spell.duration }
-}
-
-// The frames after a spell are moved up in time, as if it had never been. Spells may overlap.
-fn without(smooth: [Frame], spells: [Run]) -> List<Frame> {
-  var kept = List<Frame>(), next = 0, skipped = 0
-  end = Run { from: smooth.size, to: smooth.size, duration: 0 }
-  for spell in spells.sorted_by(other => other.from) + [end] {
-    for at in next..spell.from {
-      kept.push(Frame { ..smooth[at], start: smooth[at].start - skipped })
-    }
-
-    for at in max(next, spell.from)..spell.to { skipped += smooth[at].duration }
-    next = max(next, spell.to)
-  }
-
-  kept
-}
-
-// ## Finding the spells
+pub data Run { from: Size, to: Size, duration: Int }
 
 // Returns those that count for nothing, and those that may be the game coming back from a heavier
 // scene, since they last and it has run nearly as fast elsewhere.
-fn quick_spells(play: Play, smooth: [Frame]) -> (List<Run>, List<Run>) {
+pub fn quick_spells(
+  play: Play,
+  smooth: [Frame],
+  has_slowdown: fn([Frame]) -> Bool,
+) -> (List<Run>, List<Run>) {
   var levels = List<List<Run>>(), from = 0
   for level in play.by_level(smooth) {
     levels.push(blocks_of(smooth, from, from + level.size))
@@ -100,7 +56,7 @@ fn quick_spells(play: Play, smooth: [Frame]) -> (List<Run>, List<Run>) {
       if not is_quick[at] { own.push(smooth[at]) }
     }
 
-    if plain_slowdown(play, own) is not none { continue }
+    if has_slowdown(own) { continue }
     for at in spell.from..spell.to { is_quick[at] = true }
     spells.push(spell)
   }

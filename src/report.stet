@@ -4,9 +4,10 @@ import ./chance { Share }
 import ./diagnosis { diagnose, Diagnosis }
 import ./frames { Activity, Frame, millisecond, second }
 import ./hitches { Hitch }
-import ./pace { Part, Spell }
+import ./pace { Spell }
 import ./play { Play }
 import ./rhythms { Rhythm }
+import ./slowdown { Part }
 import ./stalls
 import ./targets
 import ./unconfirmed { UnconfirmedStall }
