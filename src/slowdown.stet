@@ -3,9 +3,9 @@
 // It's measured in smooth play without the quick spells, such as a map or a menu. Their frames are
 // many for their time, so even a few seconds of them could hide a rise or make one.
 import ./frames { Frame, second }
-import ./menus { Run }
 import ./pace { typical_duration }
 import ./play { Play }
+import ./quick_spells { QuickSpell, QuickSpells }
 
 // A slowdown compares this many equal parts of the play.
 const part_count = 8
@@ -26,17 +26,17 @@ pub data Part { first: Frame, typical_duration: Int }
 
 // Returns the slowdown's parts in order, if there is one.
 pub fn find(play: Play, smooth: [Frame]) -> List<Part>? {
-  (asides, recoveries) =
-    menus.quick_spells(play, smooth, own => measure(play, own, [], []) is not none)
+  spells = quick_spells.find(play, smooth, own => measure(play, own, QuickSpells {}) is not none)
 
   // Leaving the spells out moved the later frames, and a moment needs its frame's real time.
-  (try measure(play, smooth, asides, recoveries)).map(each_part => Part {
+  (try measure(play, smooth, spells)).map(each_part => Part {
     ..each_part,
     first: smooth[smooth.partition_point(frame => frame.number < each_part.first.number)],
   })
 }
 
-fn measure(play: Play, smooth: [Frame], asides: [Run], recoveries: [Run]) -> List<Part>? {
+fn measure(play: Play, smooth: [Frame], spells: QuickSpells) -> List<Part>? {
+  QuickSpells { asides, recoveries } = spells
   left_out = asides + recoveries
   measured: [Frame] = if left_out.is_empty() { smooth } else { without(smooth, left_out) }
 
@@ -51,7 +51,7 @@ fn measure(play: Play, smooth: [Frame], asides: [Run], recoveries: [Run]) -> Lis
 }
 
 // The frames after a spell are moved up in time, as if it had never been. Spells may overlap.
-fn without(smooth: [Frame], spells: [Run]) -> List<Frame> {
+fn without(smooth: [Frame], spells: [QuickSpell]) -> List<Frame> {
   var kept = List<Frame>(), next = 0, skipped = 0
   bounds = spells.map(spell => (spell.from, spell.to)).sorted()
   for (from, to) in bounds + [(smooth.size, smooth.size)] {
@@ -120,11 +120,11 @@ data Sample { first: Frame, typical_duration: Int, quickest_ahead: Int }
 data Recovery { after: Int, typical_duration: Int }
 
 // Returns them in order. A spell that begins its level has nothing to come back from.
-fn within_levels(recoveries: [Run], play: Play, smooth: [Frame]) -> List<Recovery> {
+fn within_levels(recoveries: [QuickSpell], play: Play, smooth: [Frame]) -> List<Recovery> {
   recoveries.sorted_by(spell => spell.from).filter_map(spell => {
     before = try smooth.get(spell.from - 1)
     if play.by_level(smooth[spell.from - 1..spell.from + 1]).size > 1 { return none }
-    Recovery { after: before.number, typical_duration: spell.duration }
+    Recovery { after: before.number, typical_duration: spell.typical_duration }
   })
 }
 
