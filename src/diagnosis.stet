@@ -115,29 +115,16 @@ pub fn diagnose(play: Play) -> Diagnosis {
 
   // A hitch whose start wasn't seen is in no rhythm.
   with_start = onsets.with_seen_start(play, found)
-  var timing = Timing {
+  timing = Timing {
     judged,
     gaps: play.gap_times(),
     frame_time: onsets.frame_time(play, with_start),
     hitches: with_start,
   }
 
-  // A cause's rhythm may be drowned out among all the hitches, so its own are searched again.
-  var all_rhythms = List<Rhythm>()
-  var rest = rhythms.find(with_start, edit timing, edit all_rhythms)
-  for overlap in overlaps {
-    if not overlap.is_cause { continue }
-    own = rest.filter(hitch => hitch.involves(overlap.activity))
-
-    // One cause's bursts take none of the next one's hitches, so they mustn't take its time.
-    var own_timing = copy timing
-    _ = rhythms.find(own, edit own_timing, edit all_rhythms)
-    rest.retain(hitch => not hitch.involves(overlap.activity))
-  }
-
-  without_cause = found.filter(hitch => {
-    not overlaps.any(overlap => overlap.is_cause and hitch.involves(overlap.activity))
-  })
+  named = overlaps.filter(overlap => overlap.is_cause).map(overlap => overlap.activity)
+  all_rhythms = rhythms.find(timing, named)
+  without_cause = found.filter(hitch => not named.any(cause => hitch.involves(cause)))
 
   Diagnosis {
     judged_time: judged.total(),

@@ -14,7 +14,8 @@ import ./hitches { Hitch, max_pause_in_hitch }
 // These are the periods that are searched. A faster rhythm is found through a multiple of its own.
 const min_period = 200 * millisecond
 const max_period = 1_200 * second
-const max_searches = 6
+
+const max_rhythms_per_search = 6
 
 // Thousands of periods are tried, so this is much stricter than the test for a cause.
 const min_surprise = 13.0
@@ -86,25 +87,86 @@ data Evidence { beat: Beat, echoes: Share, by_chance: Share }
 
 fn Evidence.surprise(self) -> F64 { @echoes.surprise(@by_chance) }
 
-// Adds the rhythms of these hitches to those that are known, and returns the hitches that are in
-// none. No hitch is in two. Every hitch has to start in judged time, and those that are returned
-// still do, though the time of any bursts is taken out of it.
-pub fn find(found: [Hitch], edit timing: Timing, edit known: List<Rhythm>) -> List<Hitch> {
+// Returns the rhythms of all the hitches, and then any more that each cause's have. No hitch is in
+// two. Every hitch has to start in judged time.
+pub fn find(timing: Timing, causes: [Activity]) -> List<Rhythm> {
+  claim are_distinct(result)
+  claim are_no_fractions(result)
+
+  var known = List<Rhythm>(), among_all = Search(timing)
+  among_all.run(edit known)
+
+  // A cause's rhythm may be drowned out among all the hitches, so its own are searched again.
+  for cause in causes {
+    var among_own = among_all.split_off(cause)
+    among_own.run(edit known)
+  }
+
+  known
+}
+
+// `free` has the hitches that are searched and are in no rhythm yet. Each search has its own
+// `timing`, since bursts take their time out of it along with their hitches. That way the free
+// hitches always start in judged time, which `weigh` relies on.
+data Search { free: List<Hitch>, timing: Timing }
+
+fn Search.new(timing: Timing) -> Search { Search { free: timing.hitches, timing } }
+
+// Moves the cause's free hitches into a search of their own.
+fn Search.split_off(edit self, cause: Activity) -> Search {
+  own = @free.filter(hitch => hitch.involves(cause))
+  @free.retain(hitch => not hitch.involves(cause))
+  Search { free: own, timing: @timing }
+}
+
+fn Search.run(edit self, edit known: List<Rhythm>) {
   claim if are_distinct(old known) { are_distinct(known) }
   claim if are_no_fractions(old known) { are_no_fractions(known) }
 
-  var rest = copy found, count = 0
-  while count < max_searches {
-    next = next_rhythms(rest, edit timing)
+  var count = 0
+  while count < max_rhythms_per_search {
+    next = @next_rhythms()
     if next.is_empty() { break }
-    for rhythm in next.first_items(max_searches - count) {
-      rest = without(rest, rhythm.hitches)
-      add(rhythm, timing, edit known)
+    for rhythm in next.first_items(max_rhythms_per_search - count) {
+      @free = without(@free, rhythm.hitches)
+      add(rhythm, @timing, edit known)
       count += 1
     }
   }
+}
 
-  rest
+// Returns the first candidate that holds up, or the timers that it's made of.
+fn Search.next_rhythms(edit self) -> List<Rhythm> {
+  for candidate in next_candidates(@free, @timing) {
+    match reading_of(candidate.rhythm, @free, @timing) {
+      :no_rhythm => continue
+      :timers(timers) => return timers
+      :as_found => {
+        // The search can't see what bursts cover, and mustn't take it for a regular calm.
+        if candidate.burst_times is some(times) { @timing.judged = @timing.judged.without(times) }
+        return [candidate.rhythm]
+      }
+    }
+  }
+
+  []
+}
+
+// A rhythm that the hitches seem to have. If it has bursts, they take up the `burst_times`.
+data Candidate { rhythm: Rhythm, burst_times: Coverage? = none }
+
+// Returns up to one of bursts, and then up to one of echoes.
+fn next_candidates(free: [Hitch], timing: Timing) -> List<Candidate> {
+  var found = List<Candidate>()
+  by_echoes = strongest(free, timing)
+  if bursts_before(by_echoes, free, timing) is some(Bursts { period, spans, .. }) {
+    members = free.filter(hitch => spans.has(hitch.start))
+    rhythm = Rhythm { period, hitches: members, has_bursts: true }
+    found.push(Candidate { rhythm, burst_times: spans })
+  }
+
+  if by_echoes is some(rhythm) { found.push(Candidate { rhythm }) }
+  found
 }
 
 // Returns those of these hitches that are in none of the rhythms.
@@ -119,26 +181,6 @@ fn is_among(found: [Hitch], hitch: Hitch) -> Bool {
 
 fn without(found: [Hitch], taken: [Hitch]) -> List<Hitch> {
   found.filter(hitch => not is_among(taken, hitch))
-}
-
-// Returns the strongest rhythm, if there is one, or the timers that it's made of.
-fn next_rhythms(found: [Hitch], edit timing: Timing) -> List<Rhythm> {
-  by_echoes = strongest(found, timing)
-  if bursts_before(by_echoes, found, timing) is some(taken) {
-    members = found.filter(hitch => taken.spans.has(hitch.start))
-    rhythm = Rhythm { period: taken.period, hitches: members, has_bursts: true }
-    match timers_behind(rhythm, found, timing) {
-      some(timers) => if not timers.is_empty() { return timers }
-      none => if rhythm.shows_beat() {
-        // Later searches can't see what the bursts cover, and mustn't take it for a regular calm.
-        timing.judged = timing.judged.without(taken.spans)
-        return [rhythm]
-      }
-    }
-  }
-
-  rhythm = by_echoes else return []
-  timers_behind(rhythm, found, timing) else [rhythm]
 }
 
 // Hitches in bursts echo each other near any multiple of their period. So bursts come first, unless

@@ -42,9 +42,7 @@ fn all_the_time() -> Coverage {
 
 // Whether the rhythms have just these periods, to within 1%.
 fn has_periods(times: [Int], expected: [Int], judged: Coverage = all_the_time()) -> Bool {
-  found = at_times(times)
-  var rhythms = List<Rhythm>(), timing = Timing { judged, gaps: [], frame_time, hitches: found }
-  _ = find(found, edit timing, edit rhythms)
+  rhythms = find(Timing { judged, gaps: [], frame_time, hitches: at_times(times) }, [])
   periods = rhythms.map(rhythm => rhythm.period).sorted()
   periods.size == expected.size
     and every i, period in periods { (period - expected[i] * millisecond).abs() <= period / 100 }
@@ -141,13 +139,13 @@ test "a connection that drops out regularly doesn't give random hitches a rhythm
   expect has_periods(times.filter(time => time % 2_000 < arriving_ms), [], judged)
 }
 
-test "each hitch is in one rhythm or in the rest" (periods: [u8; 3], noise: u8) {
+test "each hitch is in one rhythm or is still free" (periods: [u8; 3], noise: u8) {
   times = periods.flat_map(period => each_period(200 + 20 * Int(period), 12))
   found = at_times(times + at_random(noise % 32, 60_000, noise))
   var rhythms = List<Rhythm>()
-  var timing = Timing { judged: all_the_time(), gaps: [], frame_time, hitches: found }
-  rest = find(found, edit timing, edit rhythms)
-  expect (rhythms.flat_map(rhythm => rhythm.hitches) + rest).sorted_by(hitch => hitch.start)
+  var search = Search(Timing { judged: all_the_time(), gaps: [], frame_time, hitches: found })
+  search.run(edit rhythms)
+  expect (rhythms.flat_map(rhythm => rhythm.hitches) + search.free).sorted_by(hitch => hitch.start)
     == found
 }
 

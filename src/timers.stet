@@ -13,10 +13,22 @@ const max_origins = 500
 const max_hitches_in_period = 16
 const max_periods_tried = 12
 
-// Returns none if the rhythm is right as it is. `free` has the hitches that are in no rhythm yet,
-// which include this one's.
-fn timers_behind(rhythm: Rhythm, free: [Hitch], timing: Timing) -> List<Rhythm>? {
-  unbroken_timers(rhythm, free, timing) else restarting_timer(rhythm, free, timing)
+// What a rhythm turns out to be. It's either right as it was found, or made of one or more other
+// timers, or there's none.
+type Reading = as_found | timers(List<Rhythm>) | no_rhythm
+
+// `free` has the hitches that are in no rhythm yet, which include this one's.
+fn reading_of(rhythm: Rhythm, free: [Hitch], timing: Timing) -> Reading {
+  if unbroken_timers(rhythm, free, timing) is some(timers) { return :timers(timers) }
+  if restarting_period(rhythm, timing) is some(period)
+      and runs_in_turn(free, period, timing) is some(runs) {
+    // Hitches that only come in pairs have no timer at all.
+    if runs.all(run => run.hitches.size < 3) { return :no_rhythm }
+    if timer_of(runs, free) is some(timer) { return :timers([timer]) }
+  }
+
+  // Bursts that would be dropped mustn't take the hitches of the candidate after them.
+  if rhythm.has_bursts and not rhythm.shows_beat() { :no_rhythm } else { :as_found }
 }
 
 // The fastest is taken first, since its hitches make runs at every multiple of its period too.
@@ -87,8 +99,8 @@ fn delays_from(first: Hitch, found: [Hitch]) -> List<Int> {
 }
 
 // A timer that starts again with each level has short runs, but its delay is far commoner than any
-// other. If no run has three hitches, they only come in pairs, and there's no timer at all.
-fn restarting_timer(rhythm: Rhythm, free: [Hitch], timing: Timing) -> List<Rhythm>? {
+// other. Returns that delay, if the rhythm has one.
+fn restarting_period(rhythm: Rhythm, timing: Timing) -> Int? {
   delays = rhythm.delays().sorted()
   usual = commonest(delays, timing)
   if usual.size < min_echoes_in_plain_rhythm { return none }
@@ -98,10 +110,7 @@ fn restarting_timer(rhythm: Rhythm, free: [Hitch], timing: Timing) -> List<Rhyth
 
   // A much shorter delay is the spacing of a burst's hitches.
   period = usual.sum() / usual.size
-  if 4 * period < 3 * rhythm.period { return none }
-  runs = try runs_in_turn(free, period, timing)
-  if runs.all(run => run.hitches.size < 3) { return some([]) }
-  some([try timer_of(runs, free)])
+  if 4 * period < 3 * rhythm.period { none } else { period }
 }
 
 // The most of these sorted delays that one exact timer could have.
