@@ -31,45 +31,72 @@ fn reading_of(rhythm: Rhythm, free: [Hitch], timing: Timing) -> Reading {
   if rhythm.has_bursts and not rhythm.shows_beat() { :no_rhythm } else { :as_found }
 }
 
-// The fastest is taken first, since its hitches make runs at every multiple of its period too.
+// ## Timers that share a beat
+
 fn unbroken_timers(rhythm: Rhythm, free: [Hitch], timing: Timing) -> List<Rhythm>? {
-  var timers = List<Rhythm>(), tried = List<Int>(), run_count = 0
-  var still_free = copy free, left = copy rhythm.hitches
+  split = try take_apart(rhythm, free, timing)
+  if split.is_better_than(rhythm, timing) { split.timers } else { none }
+}
+
+// The timers that were found in a rhythm, how many runs they have, and its hitches that are in
+// none.
+data Split { timers: List<Rhythm> = [], run_count: Int = 0, left: List<Hitch> }
+
+// The fastest is taken first, since its hitches make runs at every multiple of its period too.
+// Returns none if the runs don't fall into a few separate timers.
+fn take_apart(rhythm: Rhythm, free: [Hitch], timing: Timing) -> Split? {
+  var split = Split { left: rhythm.hitches }, still_free = copy free, tried = List<Int>()
   for lead in leads(rhythm, timing) {
     if tried.any(period => are_alike(period, lead.period)) { continue }
-    if not is_among(left, lead.first) { continue }
-
-    // A run that fits in one of the rhythm's cycles is a burst.
-    run = timing.run_from(lead.first, lead.period)
-    if not run.is_timer_of(left) or run.last_start() - lead.first.start <= rhythm.period {
-      continue
-    }
-
+    if not lead.is_promising(split.left, rhythm.period, timing) { continue }
     if tried.size == max_periods_tried { return none }
     tried.push(lead.period)
+
     runs = try runs_in_turn(still_free, lead.period, timing)
-    if runs.is_empty() or runs.sum(other => other.hitches.size) < min_run * runs.size { continue }
+    if not are_long_runs(runs.size, runs.sum(run => run.hitches.size)) { continue }
     timer = timer_of(runs, still_free) else continue
-    if timers.any(faster => shared_period(faster, timer, timing) is not none) { return none }
+    if split.timers.any(faster => shared_period(faster, timer, timing) is not none) { return none }
+
     still_free = without(still_free, timer.hitches)
-    left = without(left, timer.hitches)
-    run_count += runs.size
-    timers.push(timer)
+    split.left = without(split.left, timer.hitches)
+    split.run_count += runs.size
+    split.timers.push(timer)
   }
 
-  if timers.all(timer => are_alike(rhythm.period, timer.period)) { return none }
+  split
+}
 
-  // A blend of timers may have swept up some chance hitches, but those don't echo.
-  strays = left.count(hitch => {
-    timers.size == 1 or timers.any(timer => timing.echoes(rhythm.hitches, hitch, timer.period))
+// Whether there are runs, and on average they're too long for luck.
+fn are_long_runs(run_count: Int, hitch_count: Int) -> Bool {
+  run_count > 0 and hitch_count >= min_run * run_count
+}
+
+fn Split.is_better_than(self, rhythm: Rhythm, timing: Timing) -> Bool {
+  if @timers.all(timer => are_alike(rhythm.period, timer.period)) { return false }
+
+  // The rhythm accounts for all of its hitches, so what replaces it has to account for most.
+  if 2 * @left.size >= rhythm.hitches.size { return false }
+
+  // A hitch that's left over suggests that the runs were picked out of a timer that misses beats,
+  // so it counts as a run with nothing in it. A blend of timers may have swept up some chance
+  // hitches, though, and those don't echo.
+  strays = @left.count(hitch => {
+    @timers.size == 1 or @timers.any(timer => timing.echoes(rhythm.hitches, hitch, timer.period))
   })
 
-  are_few_runs = min_run * (run_count + strays) <= timers.sum(timer => timer.hitches.size)
-  if are_few_runs and 2 * left.size < rhythm.hitches.size { timers } else { none }
+  are_long_runs(@run_count + strays, @timers.sum(timer => timer.hitches.size))
 }
 
 // A hitch from which a long enough run goes on at this period.
 data Lead { first: Hitch, period: Int }
+
+// Whether its run could be a timer of the hitches that are `left`. One that fits in a single
+// `cycle` of the rhythm is a burst.
+fn Lead.is_promising(self, left: [Hitch], cycle: Int, timing: Timing) -> Bool {
+  if not is_among(left, @first) { return false }
+  run = timing.run_from(@first, @period)
+  run.is_timer_of(left) and run.last_start() - @first.start > cycle
+}
 
 // Returns them from the fastest on.
 fn leads(rhythm: Rhythm, timing: Timing) -> List<Lead> {
@@ -98,17 +125,26 @@ fn delays_from(first: Hitch, found: [Hitch]) -> List<Int> {
   later.first_items(max_hitches_in_period).map(hitch => hitch.start - first.start)
 }
 
+// ## A timer that starts again
+
 // A timer that starts again with each level has short runs, but its delay is far commoner than any
 // other. Returns that delay, if the rhythm has one.
 fn restarting_period(rhythm: Rhythm, timing: Timing) -> Int? {
   delays = rhythm.delays().sorted()
   usual = commonest(delays, timing)
   if usual.size < min_echoes_in_plain_rhythm { return none }
-  others = delays.filter(delay => delay < usual[0] or delay > usual[usual.size - 1])
-  on_own_beat = delays.count(delay => are_alike(rhythm.period, delay))
-  if usual.size <= max(2 * commonest(others, timing).size, 5 * on_own_beat) { return none }
 
-  // A much shorter delay is the spacing of a burst's hitches.
+  // A timer that misses beats has several common delays, and one may lead by luck. So this one has
+  // to be over twice as common as the next.
+  others = delays.filter(delay => delay < usual[0] or delay > usual[usual.size - 1])
+  if usual.size <= 2 * commonest(others, timing).size { return none }
+
+  // If the rhythm's period is false, two hitches are that far apart only by chance, across a
+  // restart. So it stands if there's even one such delay to every five of these.
+  on_own_beat = delays.count(delay => are_alike(rhythm.period, delay))
+  if usual.size <= 5 * on_own_beat { return none }
+
+  // A delay of under three quarters of the period is the spacing of a burst's hitches.
   period = usual.sum() / usual.size
   if 4 * period < 3 * rhythm.period { none } else { period }
 }
@@ -124,23 +160,29 @@ fn commonest(delays: [Int], timing: Timing) -> [Int] {
   best
 }
 
-// A hitch that's on two timers stays with the one that has it, unless the other would then have no
-// two on consecutive beats. Returns none if those are few enough for luck, or have other markers.
+// ## Runs
+
+// A hitch that's on two timers stays with the one that has it, unless this one would then have no
+// two on consecutive beats. In that case it takes them over, or else it's no timer.
 fn timer_of(runs: [Chain], free: [Hitch]) -> Rhythm? {
   delays = runs.flat_map(run => run.delays)
   whole = Rhythm { period: delays.sum() / delays.size, hitches: runs.flat_map(run => run.hitches) }
   own = Rhythm { ..whole, hitches: whole.hitches.filter(hitch => is_among(free, hitch)) }
   if own.shows_beat() { return own }
+
+  // A marker that only its own hitches have shows that they're a slower timer, between the beats of
+  // the other.
   others = without(whole.hitches, free)
-  differs = Activity.all.any(activity => {
+  has_own_marker = Activity.all.any(activity => {
     own.hitches.all(hitch => hitch.involves(activity))
       and not others.any(hitch => hitch.involves(activity))
   })
 
-  if differs or 4 * delays.size < 3 * whole.hitches.size { none } else { whole }
+  // Beats that fall in another rhythm's bursts count as hidden, so a lucky hitch or two there would
+  // halve a period. So three in four of its hitches have to follow one on the beat before.
+  fills_its_beats = 4 * delays.size >= 3 * whole.hitches.size
+  if fills_its_beats and not has_own_marker { whole } else { none }
 }
-
-// ## Runs
 
 // Returns the runs of one timer, which follow each other, and begin and end with free hitches. Long
 // ones side by side are bursts, or a faster timer that misses beats in a pattern, and then it
