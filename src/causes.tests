@@ -197,6 +197,23 @@ test "but one that's on every long frame itself is named, though most stretches 
   expect causes_in(game) == [:loading]
 }
 
+// Four hitches are marked themselves, but lose their approaches. The other 40 are marked just
+// before, but follow a gap that hides their start. Luck would mark those four about once in 2,300
+// games, which is rare enough for their own frames, though it wouldn't be with approaches.
+test "hitches that lost their approaches are held to the test for their own frames" {
+  bit = Activity.loading.bit
+  calm = stretch(400, 20) + stretch(140, 20, bit) + stretch(458, 20)
+  marked_itself = calm + stretch(1, 20) + stretch(1, 60, bit)
+  marked_before = calm + stretch(1, 20, bit) + stretch(1, 60)
+  sent = with_draws(repeated(4, marked_itself) + repeated(40, marked_before) + calm)
+  arrived = sent.filter(frame => {
+    to_hitch = 999 - frame.number % 1_000
+    not if frame.number < 4_000 { 1 <= to_hitch <= 3 } else { 2 <= to_hitch <= 7 }
+  })
+
+  expect causes_in(arrived) == [:loading]
+}
+
 // ## A rare activity may miss all of the smooth play by luck
 
 // Marks this many saves, each at a random instant and for this long.
