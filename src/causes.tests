@@ -143,7 +143,8 @@ fn is_named_without_approaches(received: [Frame]) -> Bool {
   play = Play(received)
   found = hitches.find(play)
   smooth = hitches.smooth_frames(play, found)
-  passes_on_own_frames(:loading, play, found, smooth, share_during(:loading, smooth))
+  suspect = Suspect { activity: :loading, play, found, smooth }
+  suspect.passes_on_own_frames(share_during(:loading, smooth))
 }
 
 // NOTES.md lets luck name one in 1,000. It does with seed 2681376005, on the hitches' own frames.

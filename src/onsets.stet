@@ -3,7 +3,7 @@
 // After missing frames, a hitch may be only the rest of one. It's then no new event, and its start
 // shows when frames came again. So only hitches whose start was seen are evidence of a cause or of
 // a rhythm.
-import ./frames { Activity, Frame }
+import ./frames { Frame }
 import ./hitches { Hitch, max_pause_in_hitch }
 import ./play { Play }
 import ./stalls { dwarfs, quorum, reach, stands_out_from }
@@ -36,12 +36,17 @@ pub fn with_seen_start(play: Play, found: [Hitch]) -> List<Hitch> {
   seen
 }
 
-// Returns the hitches that are separate evidence for or against the activity. Those of one lapse
+// Returns the hitches that are separate evidence for or against an activity. Those of one lapse
 // are found or hidden together, so they count once if a gap may have hidden another lapse.
-pub fn events(activity: Activity, play: Play, found: [Hitch], smooth: [Frame]) -> List<Hitch> {
+pub fn events(
+  play: Play,
+  found: [Hitch],
+  smooth: [Frame],
+  has_activity: fn(Hitch) -> Bool,
+) -> List<Hitch> {
   var seen = with_seen_start(play, found)
   if smooth.any(frame => frame.is_late()) and not play.gap_times().is_empty() {
-    seen.dedup_by(hitch => (shape_of(play, hitch).first, hitch.involves(activity)))
+    seen.dedup_by(hitch => (shape_of(play, hitch).first, has_activity(hitch)))
   }
 
   seen
