@@ -129,7 +129,7 @@ fn tuned(found: [Hitch], beat: Beat) -> Beat {
     found[try hitch_on_beat(found, beat, hitch.start + beat.period)].start - hitch.start
   })
 
-  Beat { ..beat, period: delays.sorted()[delays.size / 2] }
+  Beat { ..beat, period: median.upper(delays) }
 }
 
 // Hitches that come in pairs have echoes too. In a rhythm, chains account for most of the echoes
@@ -209,21 +209,10 @@ fn with_own_period(take rhythm: Rhythm, timing: Timing) -> Rhythm {
   longest = rhythm.period + timing.beat(rhythm.period, :rough).tolerance()
   delays = rhythm.delays().filter(delay => delay <= longest)
   if delays.is_empty() { return rhythm }
-  multiple = nearest_multiple(rhythm.period, median_by_time(delays))
+  multiple = nearest_multiple(rhythm.period, median.weighted(delays))
   if multiple < 2 { return rhythm }
   beat = timing.beat(rhythm.period / multiple, :rough)
   on_beat = delays.filter(delay => (delay - beat.period).abs() <= beat.tolerance())
   if 2 * on_beat.sum() <= delays.sum() { return rhythm }
   Rhythm { ..rhythm, period: on_beat.sum() / on_beat.size }
-}
-
-// Half of the time is spent in delays that are no longer than this one.
-fn median_by_time(delays: [Int]) -> Int {
-  var left = delays.sum() / 2
-  for delay in delays.sorted() {
-    if delay >= left { return delay }
-    left -= delay
-  }
-
-  panic("a rhythm has delays")
 }

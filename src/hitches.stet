@@ -2,9 +2,8 @@
 import ./coverage { Coverage }
 import ./frames { Activity, Frame, Markers, Micros, millisecond }
 import ./play { Play }
-import ./stalls {
-  is_long_among, is_spike_among, is_steady, long_frames, quorum, reach, stands_out_from,
-}
+import ./stalls { is_long_among, is_spike_among, is_steady, long_frames, quorum, reach }
+import ./surroundings { End }
 
 // Long frames that are this close together feel like one hitch.
 pub const max_pause_in_hitch = 100 * millisecond
@@ -262,24 +261,9 @@ fn Hitch.extend_to(edit self, play: Play, at: Size) {
   @long_frames += 1
 }
 
-// The median of the frames just before and after the hitch. Those can be stalled too, as when
-// losses hide the rest of its stall, and then it's the median of the nearest ones that its ends
-// stand out from.
 pub fn Hitch.usual_duration(self, play: Play) -> Int {
-  (first, last) = (play.frames[@first], play.frames[@last])
-  (before, after) = (play.frames[..@first], play.frames[@last + 1..])
-  usual = median(before, after)
-  if stands_out_from(first, usual) and stands_out_from(last, usual) { return usual.duration }
-  median(
-    before.filter(frame => stands_out_from(first, frame)),
-    after.filter(frame => stands_out_from(last, frame)),
-  ).duration
-}
-
-// Of the last few frames before, and the first few after.
-fn median(before: [Frame], after: [Frame]) -> Frame {
-  around = before[before.size - quorum..] + after[..quorum]
-  around.sorted_by(frame => frame.duration)[quorum - 1]
+  ends = [End { side: :before, at: @first }, End { side: :after, at: @last }]
+  surroundings.usual_duration(play, ends)
 }
 
 pub fn smooth_frames(play: Play, found: [Hitch]) -> List<Frame> {

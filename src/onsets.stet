@@ -5,6 +5,7 @@
 // a rhythm.
 import ./frames { Frame }
 import ./hitches { Hitch, max_pause_in_hitch }
+import ./median
 import ./play { Play }
 import ./stalls { dwarfs, quorum, reach, stands_out_from }
 
@@ -65,6 +66,8 @@ fn is_seen(play: Play, since: Int, hitch: Hitch) -> Bool {
   lead_up.is_enough()
 }
 
+// The longest of the `quorum` shortest frames before the hitch. That's not their median near the
+// session's start, where there are fewer.
 fn usual_before(play: Play, hitch: Hitch) -> Frame {
   play.frames[..hitch.first].last_items(reach).sorted_by(frame => frame.duration)[quorum - 1]
 }
@@ -72,7 +75,7 @@ fn usual_before(play: Play, hitch: Hitch) -> Frame {
 // How long frames usually take just before these hitches, or 0 if there are none.
 pub fn frame_time(play: Play, found: [Hitch]) -> Int {
   if found.is_empty() { return 0 }
-  median(found.map(hitch => Int(play.frames[hitch.first - 1].duration)))
+  median.upper(found.map(hitch => Int(play.frames[hitch.first - 1].duration)))
 }
 
 // Returns the smooth frames at which a hitch like those in `examples` would have been seen to
@@ -80,9 +83,10 @@ pub fn frame_time(play: Play, found: [Hitch]) -> Int {
 // examples did.
 pub fn watched_frames(play: Play, found: [Hitch], examples: [Hitch]) -> List<Frame> {
   shapes = examples.map(hitch => shape_of(play, hitch))
-  size = median(shapes.map(shape => shape.size))
-  margin = median(shapes.map(shape => shape.margin))
-  max_missing = median(shapes.map(shape => missing_near(play, shape.first, shape.first + size - 1)))
+  size = median.upper(shapes.map(shape => shape.size))
+  margin = median.upper(shapes.map(shape => shape.margin))
+  max_missing =
+    median.upper(shapes.map(shape => missing_near(play, shape.first, shape.first + size - 1)))
   var watched = List<Frame>(), lead_up = LeadUp {}, next_hitch = 0
   for at in 1..play.frames.size {
     lead_up.add(play.frames[at - 1], play.frames[at])
@@ -99,8 +103,6 @@ pub fn watched_frames(play: Play, found: [Hitch], examples: [Hitch]) -> List<Fra
 
   watched
 }
-
-fn median(counts: [Int]) -> Int { counts.sorted()[counts.size / 2] }
 
 // The stall or the lapse that a hitch begins in. It's only found if all of its frames arrive, and
 // `margin` more on each side.

@@ -3,6 +3,7 @@
 // A spell is brief and quicker than all the play around it, or else it's a menu, which is much
 // quicker and may last any time.
 import ./frames { Frame, second }
+import ./median
 import ./pace
 import ./play { Play }
 
@@ -138,15 +139,15 @@ fn Dip.as_spell(self, smooth: [Frame], durations: [Int]) -> QuickSpell? {
   if not is_brief_spell and not is_menu { return none }
 
   (from, to) = quick_core(smooth, @blocks[first].from, @blocks[last].to, (@slowest + beside) / 2)
-  QuickSpell { from, to, typical_duration: durations_of(own).sorted()[own.size / 2] }
+  QuickSpell { from, to, typical_duration: median.upper(durations_of(own)) }
 }
 
 // It has to be a twentieth quicker than them all, or up to a fifth if they're uneven.
 fn is_clearly_quicker(duration: Int, side: [Block]) -> Bool {
   if side.any(block => 20 * duration > 19 * block.typical_duration) { return false }
-  durations = durations_of(side).sorted()
-  quickest = durations.first() else return true
-  quickest - duration >= min(2 * (durations[durations.size / 2] - quickest), quickest / 5)
+  durations = durations_of(side)
+  quickest = durations.min() else return true
+  quickest - duration >= min(2 * (median.upper(durations) - quickest), quickest / 5)
 }
 
 // Narrows these positions to where frames of up to `longest` outnumber the others by the most.

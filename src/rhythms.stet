@@ -11,6 +11,7 @@ import ./chance { Share }
 import ./coverage { Coverage }
 import ./frames { Activity, millisecond, second }
 import ./hitches { Hitch, max_pause_in_hitch }
+import ./median
 
 const max_rhythms_per_search = 6
 

@@ -4,9 +4,8 @@
 import ./frames { Frame }
 import ./hitches { Hitch, is_hitching }
 import ./play { Play }
-import ./stalls {
-  has_cut_off_stall, is_cut_off, is_steady, play_beyond, quorum, reach, Side, stands_out_from,
-}
+import ./stalls { has_cut_off_stall, is_cut_off, is_steady, play_beyond, quorum, reach, Side }
+import ./surroundings { End }
 
 // `first` and `last` are positions in the Play, and `seen` is the side that passed.
 pub data Run { first: Size, last: Size, seen: Side }
@@ -20,23 +19,11 @@ pub fn UnconfirmedStall.worst(self, play: Play) -> Frame {
   @frames(play).max_by(frame => frame.duration) else panic("a stall has frames")
 }
 
-// The median of the frames just beyond the side that passed. If those are stalled too, it's the
-// median of the nearest ones that its end stands out from.
+// It's only compared with the side that passed.
 pub fn UnconfirmedStall.usual_duration(self, play: Play) -> Int {
   Run { first, last, seen } = @longest
-  (edge, beyond) = match seen {
-    :before => (play.frames[first], play.frames[..first])
-    :after => (play.frames[last], play.frames[last + 1..])
-  }
-
-  usual = median_of_nearest(beyond, seen)
-  if stands_out_from(edge, usual) { return usual.duration }
-  median_of_nearest(beyond.filter(frame => stands_out_from(edge, frame)), seen).duration
-}
-
-fn median_of_nearest(beyond: [Frame], side: Side) -> Frame {
-  nearest = if side is :before { beyond.last_items(quorum) } else { beyond.first_items(quorum) }
-  nearest.sorted_by(frame => frame.duration)[quorum / 2 - 1]
+  end = End { side: seen, at: if seen is :before { first } else { last } }
+  surroundings.usual_duration(play, [end])
 }
 
 // Returns them in order.
