@@ -301,7 +301,7 @@ pub fn has_room_for_stall(play: Play, first: Int, size: Int) -> Bool {
   last = first + size - 1
   quorum <= first
     and last + quorum < play.frames.size
-    and play.missing_before(last) == play.missing_before(first)
+    and play.is_unbroken(first, last)
     and play.frames[first].number - play.frames[first - quorum].number <= reach
     and play.frames[last + quorum].number - play.frames[last].number <= reach
 }

@@ -3,6 +3,10 @@
 // start to the second's end, so a loss can hide a lapse but never make one.
 part of stalls
 
+// This many on-time frames make a run. It mustn't be under `quorum`, since every hitch is taken to
+// have that many neighbors on each side.
+pub const on_time_run_size = 8
+
 // ## The rule, which doesn't depend on where frames are in the list
 
 // Whether a run ends at `play_before`, and another begins soon enough at `play_after`.
@@ -38,8 +42,8 @@ fn lapse_from(play: Play, first: Size) -> Size? {
   }
 
   broken = play.frames[first]
-  if broken.target is none or broken.is_on_time() or first < quorum { return none }
-  for at in reverse first - quorum..first {
+  if broken.target is none or broken.is_on_time() or first < on_time_run_size { return none }
+  for at in reverse first - on_time_run_size..first {
     invariant every done in at..first {
       play.frames[done].is_on_time() and keeps_target(play, first, done)
     }
@@ -54,7 +58,7 @@ fn lapse_from(play: Play, first: Size) -> Size? {
 
     if not keeps_target(play, first, at) { return none }
     if not play.frames[at].is_on_time() { last = at }
-    if at - last == quorum {
+    if at - last == on_time_run_size {
       if not is_brief(play.frames[first - 1], play.frames[last + 1]) { return none }
       proof all_in_lapse(play.frames, first, last)
       return last
@@ -77,8 +81,7 @@ pub fn lapse_behind(play: Play, at: Size) -> (Int, Int)? {
 
 // Whether the frames at these positions have the same target, and no gap between them.
 fn keeps_target(play: Play, from: Int, to: Int) -> Bool {
-  play.frames[to].target == play.frames[from].target
-    and play.missing_before(to) == play.missing_before(from)
+  play.frames[to].target == play.frames[from].target and play.is_unbroken(from, to)
 }
 
 // ## Proofs

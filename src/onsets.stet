@@ -7,7 +7,7 @@ import ./frames { Frame }
 import ./hitches { Hitch, max_pause_in_hitch }
 import ./median
 import ./play { Play }
-import ./stalls { dwarfs, quorum, reach, stands_out_from }
+import ./stalls { dwarfs, on_time_run_size, quorum, reach, stands_out_from }
 
 // How much calm play has arrived since the last gap, and since the last long gap.
 data LeadUp { unbroken: Int = 0, patchy: Int = 0 }
@@ -95,7 +95,7 @@ pub fn watched_frames(play: Play, found: [Hitch], examples: [Hitch]) -> List<Fra
       if at == hitch.last { next_hitch += 1 }
     } else if lead_up.is_enough()
         and hitches.has_room_for_stall(play, at, size)
-        and play.missing_before(at + size - 1 + margin) == play.missing_before(at - margin)
+        and play.is_unbroken(at - margin, at + size - 1 + margin)
         and missing_near(play, at, at + size - 1) <= max_missing {
       watched.push(play.frames[at])
     }
@@ -110,7 +110,7 @@ data Shape { first: Int, size: Int, margin: Int }
 
 fn shape_of(play: Play, hitch: Hitch) -> Shape {
   match stalls.lapse_behind(play, hitch.first) {
-    some((first, last)) => Shape { first, size: last - first + 1, margin: quorum }
+    some((first, last)) => Shape { first, size: last - first + 1, margin: on_time_run_size }
     none => Shape { first: hitch.first, size: first_stall_size(play, hitch), margin: 0 }
   }
 }

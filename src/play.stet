@@ -28,6 +28,13 @@ pub fn Play.new(received: [Frame]) -> Play {
 // How many frames are left out before the one at this position.
 pub fn Play.missing_before(self, at: Int) -> Int { @frames[at].number - at }
 
+// Whether there are frames at both of these positions, and no gap between them.
+pub fn Play.is_unbroken(self, from: Int, to: Int) -> Bool {
+  0 <= from < @frames.size
+    and 0 <= to < @frames.size
+    and @missing_before(from) == @missing_before(to)
+}
+
 // Splits some of its frames, which are in order, at each loading screen.
 pub fn Play.by_level(self, some_frames: [Frame]) -> List<[Frame]> {
   some_frames.chunks_by(frame => @screen_numbers.partition_point(number => number < frame.number))
@@ -37,7 +44,7 @@ pub fn Play.by_level(self, some_frames: [Frame]) -> List<[Frame]> {
 pub fn Play.gap_times(self) -> List<Int> {
   var times = List<Int>()
   for at in 1..@frames.size {
-    if @missing_before(at) > @missing_before(at - 1) { times.push(@frames[at - 1].end()) }
+    if not @is_unbroken(at - 1, at) { times.push(@frames[at - 1].end()) }
   }
 
   times

@@ -284,8 +284,8 @@ fn longest_from(play: Play, first: Size) -> Size? {
     }
 
     frame = play.frames[last]
-    is_consecutive = frame.number - play.frames[first].number == last - first
-    if not is_consecutive or frame.is_on_time() or not is_brief(play_before, frame) { break }
+    if not play.is_unbroken(first, last) { break }
+    if frame.is_on_time() or not is_brief(play_before, frame) { break }
     if frame.duration < shortest.duration {
       shortest = frame
       play_before = play_beyond(play, first, :before, shortest) else break

@@ -98,7 +98,7 @@ fn far_end(play: Play, found: [Hitch], edge: Size, seen: Side) -> Size? {
     }
 
     at = seen.opposite().moved(edge, steps)
-    if not is_unbroken(play, edge, at) or is_hitching(found, at) { break }
+    if not play.is_unbroken(edge, at) or is_hitching(found, at) { break }
     frame = play.frames[at]
     if frame.is_on_time() { break }
     if frame.duration < shortest.duration {
@@ -107,13 +107,8 @@ fn far_end(play: Play, found: [Hitch], edge: Size, seen: Side) -> Size? {
     }
 
     if not seen.is_brief_from(nearest, frame) { break }
-    if not is_unbroken(play, at, seen.opposite().moved(at, quorum)) { furthest = at }
+    if not play.is_unbroken(at, seen.opposite().moved(at, quorum)) { furthest = at }
   }
 
   furthest
-}
-
-// Whether there's a frame at `to`, and no gap on the way there.
-fn is_unbroken(play: Play, from: Int, to: Int) -> Bool {
-  0 <= to < play.frames.size and play.missing_before(to) == play.missing_before(from)
 }
