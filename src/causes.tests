@@ -13,11 +13,7 @@ test "the activity that comes with the hitches is named, and a busy bystander is
   var rng = random.new(each(0..5))
   game = simulated(120 * second, at => {
     loading = if at % (10 * second) < 6 * second { Activity.loading.bit } else { 0 }
-    if rng.below(200) == 0 {
-      Draw { ms: 120, markers: loading | Activity.graphics.bit }
-    } else {
-      Draw { markers: loading }
-    }
+    if rng.below(200) == 0 { Draw(120, loading | Activity.graphics.bit) } else { Draw(16, loading) }
   })
 
   expect causes_in(game) == [:graphics]
@@ -28,10 +24,7 @@ test "an activity that has nothing to do with the hitches isn't named, however c
   var rng = random.new(each(0..5))
   percent = each(1, 10, 50, 90, 100)
   game = simulated(60 * second, _ => {
-    Draw {
-      ms: if rng.below(50) == 0 { 90 } else { 16 },
-      markers: if rng.below(100) < percent { 1 } else { 0 },
-    }
+    Draw(if rng.below(50) == 0 { 90 } else { 16 }, if rng.below(100) < percent { 1 } else { 0 })
   })
 
   expect causes_in(game).is_empty()
@@ -42,7 +35,7 @@ test "an activity on a fast timer isn't named because every long frame spans a t
   var rng = random.new(1)
   game = simulated(120 * second, at => {
     ms = if rng.below(100) == 0 { 200 } else { 16 }
-    Draw { ms, markers: if (at + ms * millisecond) / tick > at / tick { 1 } else { 0 } }
+    Draw(ms, if (at + ms * millisecond) / tick > at / tick { 1 } else { 0 })
   })
 
   expect causes_in(game).is_empty()
@@ -70,7 +63,7 @@ test "a bystander isn't named, whatever the frame rate in its scene" (
     }
 
     has_tick = (at + ms * millisecond) / tick > at / tick
-    Draw { ms, markers: if is_in_scene and has_tick { Activity.loading.bit } else { 0 } }
+    Draw(ms, if is_in_scene and has_tick { Activity.loading.bit } else { 0 })
   })
 
   expect causes_in(game).is_empty()
@@ -89,19 +82,19 @@ test "a rare cause is named among many other hitches, but one coincidence isn't"
   game = simulated(300 * second, at => {
     if saved < saves and at > (saved + 1) * 60 * second {
       saved += 1
-      return Draw { ms: 200, markers: Activity.saving.bit }
+      return Draw(200, Activity.saving.bit)
     }
 
-    Draw { ms: if rng.below(200) == 0 { 60 } else { 16 } }
+    Draw(if rng.below(200) == 0 { 60 } else { 16 })
   })
 
   expect causes_in(game).has(:saving) == (saves == 4)
 }
 
 test "two hitches during an activity that fills a fifth of the play could be luck" {
-  var durations = games.steady(500, 16)
+  var durations = games.steady_ms(500, 16)
   for at in [30, 70] { durations[at] = 50 }
-  var drawn = games.with_durations(durations)
+  var drawn = games.with_ms(durations)
   for at in 0..100 { drawn[at].markers = 1 }
   expect causes_in(drawn).is_empty()
 }

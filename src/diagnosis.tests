@@ -1,6 +1,6 @@
 import random
 import ./frames { millisecond, second }
-import ./games { Draw, play_on, ramp, simulated, steady, with_durations, with_losses }
+import ./games { Draw, play_on, ramp, simulated, steady_ms, with_ms, with_losses }
 
 fn named(diagnosis: Diagnosis) -> List<Activity> {
   diagnosis.overlaps.filter(overlap => overlap.is_cause).map(overlap => overlap.activity)
@@ -12,10 +12,10 @@ fn saving_game(frames_per_other_hitch: Int) -> List<Frame> {
   simulated(600 * second, at => {
     if at >= next_save {
       next_save += 30 * second
-      return Draw { ms: 150, markers: Activity.saving.bit }
+      return Draw(150, Activity.saving.bit)
     }
 
-    Draw { ms: if rng.below(frames_per_other_hitch) == 0 { 60 } else { 16 } }
+    Draw(if rng.below(frames_per_other_hitch) == 0 { 60 } else { 16 })
   })
 }
 
@@ -113,22 +113,21 @@ test "random hitches have no rhythm, however close together they come and howeve
   (usual, mean_pause) = (each(7, 16, 33, 60), each(200, 500))
   (long, seed) = (each(3, 6) * usual + 10, each(0..4))
   var rng = random.new(seed)
-  drawn = simulated(300 * second, _ => Draw {
-    ms: if rng.below(mean_pause) < usual { long } else { usual },
-  })
+  drawn =
+    simulated(300 * second, _ => Draw(if rng.below(mean_pause) < usual { long } else { usual }))
 
   expect diagnose(Play(drawn)).rhythms.is_empty()
 }
 
 test "a smooth game has no findings, however many datagrams are lost" {
-  sent = simulated(90 * second, _ => Draw {})
+  sent = simulated(90 * second, _ => Draw(16))
   diagnosis = diagnose(Play(with_losses(sent, each(1, 10, 200), each(0.1, 0.5, 0.9, 1.0), 1)))
   expect diagnosis.hitches.is_empty() and diagnosis.slow_spells.is_empty()
   expect diagnosis.slowdown is none
 }
 
 test "a slow game can have hitches too" {
-  drawn = games.with_durations(games.steady(100, 50) + [400] + games.steady(100, 50))
+  drawn = games.with_ms(games.steady_ms(100, 50) + [400] + games.steady_ms(100, 50))
   diagnosis = diagnose(Play(drawn))
   expect diagnosis.hitches.size == 1 and diagnosis.unexplained == diagnosis.hitches
   expect diagnosis.slow_spells.map(spell => spell.time) == [10 * second]
@@ -153,12 +152,13 @@ fn juddering_game(edit rng: random.Rng) -> List<Frame> {
   (quick, spacing, is_on_timer) = (rng.between(5, 16), rng.between(1, 5), rng.chance(0.5))
   var durations = List<Int>()
   for _ in 0..60 {
-    spell = List.filled(rng.between(2, 15), steady(spacing, quick) + [50]).flat_map(run => copy run)
+    spell =
+      List.filled(rng.between(2, 15), steady_ms(spacing, quick) + [50]).flat_map(run => copy run)
     calm_ms = if is_on_timer { 3_000 - spell.sum() } else { rng.between(300, 3_000) }
-    durations.append(steady(calm_ms / quick, quick) + spell)
+    durations.append(steady_ms(calm_ms / quick, quick) + spell)
   }
 
-  with_durations(durations + steady(8, quick))
+  with_ms(durations + steady_ms(8, quick))
 }
 
 test "whatever dropouts hide, a rhythm's hitches start when the game's did" (seed: u32) {
@@ -188,7 +188,7 @@ test "a connection that's regularly patchy doesn't gather random hitches into bu
   hitch = any_hitch(edit rng, 16)
 
   // The calm is longer than the hitches, or their own length would space them evenly.
-  max_calm = 800 + hitch.sum(draw => draw.ms) / 2
+  max_calm = 800 + hitch.sum(draw => draw.duration / millisecond) / 2
   for _ in 0..200 {
     draws.append(games.stretch(20 + rng.below(rng.between(1, max_calm)), 16) + hitch)
   }
@@ -224,7 +224,7 @@ test "a bystander isn't named, whatever the connection is like in its scene" (se
   for _ in 0..6 {
     usual = rng.between(5, 20)
     hitch = any_hitch(edit rng, usual)
-    arrived = game_with_bystander(edit rng, Draw { ms: usual }, hitch)
+    arrived = game_with_bystander(edit rng, Draw(usual), hitch)
     expect named(diagnose(Play(arrived))).is_empty()
   }
 }
@@ -248,7 +248,8 @@ fn expect_no_cause_of_lapses(seed: Int) {
   for _ in 0..6 {
     target = rng.between(5, 20)
     lapse = any_lapse(edit rng, target)
-    arrived = game_with_bystander(edit rng, Draw { ..lapse[0], ms: target }, lapse)
+    arrived =
+      game_with_bystander(edit rng, Draw { ..lapse[0], duration: target * millisecond }, lapse)
     expect named(diagnose(Play(arrived))).is_empty()
   }
 }
@@ -281,7 +282,7 @@ test "a real cause is named, though a tenth of the datagrams are lost" (seed: u3
   save = any_hitch(edit rng, usual).map(draw => Draw { ..draw, markers: Activity.saving.bit })
 
   // Most stretches of smooth play that are as long as a save have no saving in them.
-  calm_size = 200 + 4 * save.sum(draw => draw.ms) / usual
+  calm_size = 200 + 4 * save.sum(draw => draw.duration / millisecond) / usual
   for _ in 0..30 {
     draws.append(games.stretch(calm_size + rng.below(200), usual) + save)
   }
@@ -311,7 +312,7 @@ test "any stall of up to 3 s or 20 frames is one whole hitch, and isn't smooth p
     var stall = uneven_drop(edit rng, before, after, rng.between(1, [20, 300][rng.below(2)]))
     while stall.size > 20 and stall.sum() > 3_000 { stall.truncate(stall.size - 1) }
     lead = rng.between(8, 60)
-    play = Play(with_durations(steady(lead, before) + stall + steady(rng.between(8, 60), after)))
+    play = Play(with_ms(steady_ms(lead, before) + stall + steady_ms(rng.between(8, 60), after)))
     diagnosis = diagnose(play)
     expect diagnosis.hitches.map(hitch => (hitch.first, hitch.last))
       == [(lead, lead + stall.size - 1)]
@@ -323,17 +324,17 @@ test "any stall of up to 3 s or 20 frames is one whole hitch, and isn't smooth p
 test "stalls that come close together are each found whole" (usual: PlayMs, seed: u32) {
   var rng = random.new(seed)
   for _ in 0..10 {
-    var durations = steady(8, usual), stalled = List<Int>()
+    var durations = steady_ms(8, usual), stalled = List<Int>()
     for _ in 0..rng.between(2, 3) {
       for duration in uneven_drop(edit rng, usual, usual, rng.between(1, 20)) {
         stalled.push(durations.size)
         durations.push(duration)
       }
 
-      durations.append(steady(rng.between(1, 10), usual))
+      durations.append(steady_ms(rng.between(1, 10), usual))
     }
 
-    play = Play(with_durations(durations + steady(7, usual)))
+    play = Play(with_ms(durations + steady_ms(7, usual)))
     found = diagnose(play).hitches
     expect stalled.all(at => found.any(hitch => hitch.first <= at <= hitch.last))
     expect found.sum(hitch => hitch.long_frames) == stalled.size
@@ -350,7 +351,7 @@ test "any drop of 10 s and 100 frames is no hitch, whichever of its frames are l
   shortest = uneven_drop(edit rng, before, after, 1)[0]
   count = max(10_000.ceil_div(shortest), 100)
   drop = List.filled_by(count, _ => shortest + rng.below(shortest / 5))
-  sent = with_durations(steady(30, before) + drop + steady(30, after))
+  sent = with_ms(steady_ms(30, before) + drop + steady_ms(30, after))
   expect diagnose(Play(sent)).hitches.is_empty()
   for _ in 0..10 {
     from = rng.below(sent.size)
@@ -416,9 +417,9 @@ test "a step and a heavier scene that passes are no slowdown, whatever is lost" 
 
 // ## Quick play
 
-// Up to five minutes of durations, with a rise that lasts, a step, a heavier scene or a slight
+// Up to five minutes of play, with a rise that lasts, a step, a heavier scene or a slight
 // drift.
-fn any_pace(edit rng: random.Rng, usual: Int) -> List<Int> {
+fn any_pace(edit rng: random.Rng, usual: Int) -> List<Draw> {
   from = rng.below(60 * second)
   to = from + rng.between(70, 150) * second
   (kind, height) = (rng.below(5), usual * rng.between(30, 120) / 100)
@@ -432,33 +433,36 @@ fn any_pace(edit rng: random.Rng, usual: Int) -> List<Int> {
     },
   )
 
-  drawn.map(frame => Int(frame.duration))
+  drawn.map(frame => Draw { duration: frame.duration })
 }
 
 // What each part says that frames take, and what the frame of its moment took.
-fn slowdown_figures(durations: [Int]) -> List<(Int, Int)> {
-  parts = diagnose(Play(games.with_micros(durations))).slowdown else return []
+fn slowdown_figures(draws: [Draw]) -> List<(Int, Int)> {
+  parts = diagnose(Play(games.with_draws(draws))).slowdown else return []
   parts.map(each_part => (each_part.typical_duration, Int(each_part.first.duration)))
 }
 
 test "quick spells of up to 5 s change nothing about a slowdown, wherever they fall" (seed: u32) {
-  var rng = random.new(seed), durations = List<Int>()
+  var rng = random.new(seed), draws = List<Draw>()
   usual = rng.between(16_000, 30_000)
   played = any_pace(edit rng, usual)
   var wait = [0, rng.between(20, 60) * second][rng.below(2)]
   for at in 0..=played.size {
     if wait <= 0 or (at == played.size and wait < 20 * second) {
       quick = usual * rng.between(20, 75) / 100
-      durations.append(List.filled(rng.between(second / 2, 5 * second) / quick, quick))
+      draws.append(List.filled(rng.between(second / 2, 5 * second) / quick, Draw {
+        duration: quick,
+      }))
+
       wait = rng.between(50, 90) * second
     }
 
-    duration = played.get(at) else break
-    durations.push(duration)
-    wait -= duration
+    draw = played.get(at) else break
+    draws.push(draw)
+    wait -= draw.duration
   }
 
-  expect slowdown_figures(durations) == slowdown_figures(played)
+  expect slowdown_figures(draws) == slowdown_figures(played)
 }
 
 test "nor does a much quicker menu, however long it's open" (seed: u32) {
@@ -466,7 +470,7 @@ test "nor does a much quicker menu, however long it's open" (seed: u32) {
   usual = rng.between(16_000, 30_000)
   played = any_pace(edit rng, usual)
   quick = usual * rng.between(20, 39) / 100
-  menu = List.filled(rng.between(5, 120) * second / quick, quick)
+  menu = List.filled(rng.between(5, 120) * second / quick, Draw { duration: quick })
   at = [0, rng.below(played.size), rng.below(played.size), played.size][rng.below(4)]
   expect slowdown_figures(played[..at] + menu + played[at..]) == slowdown_figures(played)
 }

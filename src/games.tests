@@ -1,32 +1,32 @@
-// Made-up games, for the tests.
+// Made-up games, for the tests. A time is in microseconds, as in the program, unless its name has
+// "ms" in it.
+//
+// Some tests fix a seed because it draws a game that once failed. Any change to what's drawn from
+// an Rng, or to the order, gives them another game.
 import random
 import ./frames { Frame, Markers, millisecond, second, Target }
 
-// Returns frames that follow one another with no gap.
-pub fn with_micros(durations: [Int]) -> List<Frame> {
-  var drawn = List<Frame>(), start = 0
-  for number, duration in durations {
-    drawn.push(Frame { number, start, duration })
-    start += duration
-  }
+// ## Frame by frame
 
-  drawn
+// A frame that has no number or start yet.
+pub data Draw { duration: Int, markers: Markers = 0, target: Target? = none }
+
+pub fn Draw.new(ms: Int, markers: Markers = 0) -> Draw {
+  Draw { duration: ms * millisecond, markers }
 }
-
-pub fn with_durations(milliseconds: [Int]) -> List<Frame> {
-  with_micros(milliseconds.map(ms => ms * millisecond))
-}
-
-pub fn steady(count: Int, milliseconds: Int) -> List<Int> { List.filled(count, milliseconds) }
-
-pub data Draw { ms: Int = 16, markers: Markers = 0, target: Target? = none }
 
 pub fn stretch(count: Int, ms: Int, markers: Markers = 0) -> List<Draw> {
-  List.filled(count, Draw { ms, markers })
+  List.filled(count, Draw(ms, markers))
+}
+
+// Frames that grow evenly from one duration toward another.
+pub fn rise(count: Int, from_ms: Int, to_ms: Int) -> List<Draw> {
+  (from, height) = (from_ms * millisecond, (to_ms - from_ms) * millisecond)
+  List.filled_by(count, i => Draw { duration: from + ramp(i, 0, count, height) })
 }
 
 pub fn aimed_at(target_ms: Int, draws: [Draw]) -> List<Draw> {
-  draws.map(draw => Draw { ..draw, target: u32(target_ms * 1_000) })
+  draws.map(draw => Draw { ..draw, target: u32(target_ms * millisecond) })
 }
 
 pub fn repeated(times: Int, draws: [Draw]) -> List<Draw> {
@@ -35,23 +35,33 @@ pub fn repeated(times: Int, draws: [Draw]) -> List<Draw> {
   all
 }
 
+// Returns frames that follow one another with no gap.
 pub fn with_draws(draws: [Draw]) -> List<Frame> {
-  var drawn = with_durations(draws.map(draw => draw.ms))
-  for at, draw in draws {
-    drawn[at].markers = draw.markers
-    drawn[at].target = draw.target
+  var drawn = List<Frame>(), start = 0
+  for number, draw in draws {
+    Draw { duration, markers, target } = draw
+    drawn.push(Frame { number, start, duration, markers, target })
+    start += duration
   }
 
   drawn
 }
+
+// A shorter way to write frames that have no markers or target:
+// `with_ms(steady_ms(20, 16) + [50])`.
+pub fn with_ms(durations_ms: [Int]) -> List<Frame> { with_draws(durations_ms.map(ms => Draw(ms))) }
+
+pub fn steady_ms(count: Int, ms: Int) -> List<Int> { List.filled(count, ms) }
+
+// ## By the clock
 
 // Plays for this long. `draw` is given each frame's start. Every frame takes up to half a
 // millisecond more than it says.
 pub fn simulated(length: Int, draw: fn(Int) -> Draw) -> List<Frame> {
   var rng = random.new(length), drawn = List<Frame>(), start = 0
   while start < length {
-    Draw { ms, markers, target } = draw(start)
-    duration = ms * 1_000 + rng.below(500)
+    Draw { duration: least, markers, target } = draw(start)
+    duration = least + rng.below(500)
     drawn.push(Frame { number: drawn.size, start, duration, markers, target })
     start += duration
   }
@@ -91,30 +101,20 @@ pub fn ramp(at: Int, from: Int, to: Int, height: Int) -> Int {
 pub fn with_timer(period: Int, count: Int, usual_ms: Int) -> List<Frame> {
   var ticks = 0
   simulated(4 * second + count * period, at => {
-    if ticks == count or at < 2 * second + ticks * period { return Draw { ms: usual_ms } }
+    if ticks == count or at < 2 * second + ticks * period { return Draw(usual_ms) }
     ticks += 1
-    Draw { ms: 3 * usual_ms + 10 }
+    Draw(3 * usual_ms + 10)
   })
 }
 
-// Loses datagrams at random.
-pub fn with_losses(sent: [Frame], batch_size: Int, chance: F64, seed: Int) -> List<Frame> {
-  var rng = random.new(seed), arrived = List<Frame>()
-  for batch in sent.chunks(batch_size) {
-    if not rng.chance(chance) { arrived.extend(batch) }
-  }
-
-  arrived
-}
+// ## Event by event
 
 // Something that makes a frame long.
 pub data Event { time: Int, markers: Markers = 0 }
 
-// The ticks of a timer, from `first` until just before `end`. These are in milliseconds.
+// The ticks of a timer, from `first` until just before `end`.
 pub fn timer(first: Int, period: Int, end: Int, markers: Markers = 0) -> List<Event> {
-  List.filled_by((end - first).ceil_div(period), i => {
-    Event { time: (first + i * period) * millisecond, markers }
-  })
+  List.filled_by((end - first).ceil_div(period), i => Event { time: first + i * period, markers })
 }
 
 // The first frame to start at or after an event takes five times as long, and has its markers.
@@ -135,12 +135,14 @@ pub fn with_events(length: Int, events: [Event], usual: Int = 20 * millisecond) 
   drawn
 }
 
-// The durations of frames that grow evenly from one number of milliseconds toward another.
-pub fn rise(count: Int, from_ms: Int, to_ms: Int) -> List<Int> {
-  List.filled_by(
-    count,
-    i => from_ms * millisecond + ramp(i, 0, count, (to_ms - from_ms) * millisecond),
-  )
-}
+// ## Losses
 
-pub fn flat(count: Int, ms: Int) -> List<Int> { rise(count, ms, ms) }
+// Loses datagrams at random.
+pub fn with_losses(sent: [Frame], batch_size: Int, chance: F64, seed: Int) -> List<Frame> {
+  var rng = random.new(seed), arrived = List<Frame>()
+  for batch in sent.chunks(batch_size) {
+    if not rng.chance(chance) { arrived.extend(batch) }
+  }
+
+  arrived
+}

@@ -1,5 +1,5 @@
 import random
-import ./games { steady, with_durations, with_losses }
+import ./games { steady_ms, with_ms, with_losses }
 
 fn spans(received: [Frame]) -> List<(Int, Int)> {
   play = Play(received)
@@ -7,7 +7,7 @@ fn spans(received: [Frame]) -> List<(Int, Int)> {
 }
 
 fn spans_amid(usual: Int, middle: [Int]) -> List<(Int, Int)> {
-  spans(with_durations(steady(20, usual) + middle + steady(20, usual)))
+  spans(with_ms(steady_ms(20, usual) + middle + steady_ms(20, usual)))
 }
 
 test "a long frame is two and a half times its neighbors, and 10 ms longer" {
@@ -17,13 +17,13 @@ test "a long frame is two and a half times its neighbors, and 10 ms longer" {
 }
 
 test "long frames within 100 ms of each other are one hitch" {
-  expect spans_amid(10, [50] + steady(10, 10) + [50]) == [(20, 31)]
-  expect spans_amid(10, [50] + steady(9, 10) + [11, 50]) == [(20, 20), (31, 31)]
-  expect spans_amid(10, steady(9, 50)) == [(20, 28)]
+  expect spans_amid(10, [50] + steady_ms(10, 10) + [50]) == [(20, 31)]
+  expect spans_amid(10, [50] + steady_ms(9, 10) + [11, 50]) == [(20, 20), (31, 31)]
+  expect spans_amid(10, steady_ms(9, 50)) == [(20, 28)]
 }
 
 test "a hitch knows its worst frame, and the markers of all its frames" {
-  var drawn = with_durations(steady(20, 10) + [50, 10, 90, 60] + steady(20, 10))
+  var drawn = with_ms(steady_ms(20, 10) + [50, 10, 90, 60] + steady_ms(20, 10))
   drawn[19].markers = 4
   drawn[20].markers = 1
   drawn[21].markers = 2
@@ -44,65 +44,69 @@ test "a hitch knows its worst frame, and the markers of all its frames" {
 }
 
 test "a change of frame rate isn't a hitch, even next to a gap" {
-  drawn = with_durations(steady(40, 10) + steady(170, 60) + steady(40, 10))
+  drawn = with_ms(steady_ms(40, 10) + steady_ms(170, 60) + steady_ms(40, 10))
   lost = each(0..210)
   expect spans(drawn[..lost] + drawn[lost + 36..]).is_empty()
 }
 
 test "a stall lasts for up to 8 s or 80 frames, and no part of a longer drop is one" {
-  expect spans_amid(16, steady(160, 50)) == [(20, 179)]
-  expect spans_amid(16, steady(80, 400)) == [(20, 99)]
+  expect spans_amid(16, steady_ms(160, 50)) == [(20, 179)]
+  expect spans_amid(16, steady_ms(80, 400)) == [(20, 99)]
   over = each(1..20)
-  expect spans_amid(16, steady(160 + over, 50)).is_empty()
-  expect spans_amid(16, steady(80 + over, 400)).is_empty()
+  expect spans_amid(16, steady_ms(160 + over, 50)).is_empty()
+  expect spans_amid(16, steady_ms(80 + over, 400)).is_empty()
 }
 
 test "a stall's every frame has to be much longer than the play on both sides" {
-  expect spans_amid(16, steady(30, 40)) == [(20, 49)] and spans_amid(16, steady(30, 39)).is_empty()
-  expect spans_amid(4, steady(30, 14)) == [(20, 49)] and spans_amid(4, steady(30, 13)).is_empty()
-  expect spans_amid(16, [25, 35] + steady(30, 80) + [35, 25]) == [(22, 51)]
-  expect spans_amid(16, steady(15, 30) + [45] + steady(15, 30)).is_empty()
+  expect spans_amid(16, steady_ms(30, 40)) == [(20, 49)]
+    and spans_amid(16, steady_ms(30, 39)).is_empty()
+  expect spans_amid(4, steady_ms(30, 14)) == [(20, 49)]
+    and spans_amid(4, steady_ms(30, 13)).is_empty()
+  expect spans_amid(16, [25, 35] + steady_ms(30, 80) + [35, 25]) == [(22, 51)]
+  expect spans_amid(16, steady_ms(15, 30) + [45] + steady_ms(15, 30)).is_empty()
   (before, after) = each((16, 33), (33, 16))
-  expect spans(with_durations(steady(20, before) + steady(30, 80) + steady(20, after))).is_empty()
+  expect spans(with_ms(steady_ms(20, before) + steady_ms(30, 80) + steady_ms(20, after))).is_empty()
 }
 
 test "a stall joins a hitch within 100 ms, and is found inside a longer drop" {
-  expect spans_amid(10, [50] + steady(10, 10) + steady(30, 80)) == [(20, 60)]
-  expect spans_amid(10, [50] + steady(11, 10) + steady(30, 80)) == [(20, 20), (32, 61)]
-  expect spans_amid(16, steady(100, 50) + steady(30, 125) + steady(100, 50)) == [(120, 149)]
+  expect spans_amid(10, [50] + steady_ms(10, 10) + steady_ms(30, 80)) == [(20, 60)]
+  expect spans_amid(10, [50] + steady_ms(11, 10) + steady_ms(30, 80)) == [(20, 20), (32, 61)]
+  expect spans_amid(16, steady_ms(100, 50) + steady_ms(30, 125) + steady_ms(100, 50))
+    == [(120, 149)]
 }
 
 test "a stall doesn't hide a long frame or another stall that's just beside it" {
-  between = steady(each(1..=6), 16)
+  between = steady_ms(each(1..=6), 16)
   (earlier, later) = each(
-    (steady(1, 50), steady(30, 80)),
-    (steady(30, 80), steady(1, 50)),
-    (steady(60, 50), steady(30, 80)),
-    (steady(20, 400), steady(20, 400)),
+    (steady_ms(1, 50), steady_ms(30, 80)),
+    (steady_ms(30, 80), steady_ms(1, 50)),
+    (steady_ms(60, 50), steady_ms(30, 80)),
+    (steady_ms(20, 400), steady_ms(20, 400)),
   )
   all = earlier + between + later
   expect spans_amid(16, all) == [(20, 19 + all.size)]
 }
 
 test "a few quick frames don't turn slow play into stalls" {
-  quick = steady(each(1..=7), 16)
-  slow = List.filled(10, steady(30, 50) + quick).flat_map(part => copy part)
+  quick = steady_ms(each(1..=7), 16)
+  slow = List.filled(10, steady_ms(30, 50) + quick).flat_map(part => copy part)
   expect spans_amid(50, slow).is_empty() and spans_amid(16, slow).is_empty()
 }
 
 test "a stall is one hitch, even if the game pauses in it" {
-  var drawn = with_durations(steady(20, 16) + steady(30, 80) + steady(20, 16))
+  var drawn = with_ms(steady_ms(20, 16) + steady_ms(30, 80) + steady_ms(20, 16))
   for edit frame in drawn[35..] { frame.start += 500 * millisecond }
   expect spans(drawn) == [(20, 49)]
 }
 
 test "a stall is found when a few frames next to it are lost" {
-  drawn = with_durations(steady(20, 16) + steady(30, 80) + steady(20, 16))
+  drawn = with_ms(steady_ms(20, 16) + steady_ms(30, 80) + steady_ms(20, 16))
   expect spans(drawn[..10] + drawn[18..50] + drawn[58..]) == [(20, 49)]
 }
 
 test "a loading screen has no hitches, and isn't compared with the play around it" {
-  var drawn = with_durations(steady(20, 1) + [900] + steady(20, 1) + steady(3, 30) + steady(20, 1))
+  var drawn =
+    with_ms(steady_ms(20, 1) + [900] + steady_ms(20, 1) + steady_ms(3, 30) + steady_ms(20, 1))
   for edit frame in drawn {
     if frame.duration != 30_000 { frame.markers = frames.loading_screen_bit }
   }
@@ -118,10 +122,10 @@ fn long_numbers(received: [Frame]) -> Set<Int> {
 test "losing datagrams makes no frame long" (seed: u32) {
   var rng = random.new(seed), durations = List<Int>()
   for _ in 0..60 {
-    durations.append(steady(rng.between(1, 20), [5, 16, 45, 200][rng.below(4)]))
+    durations.append(steady_ms(rng.between(1, 20), [5, 16, 45, 200][rng.below(4)]))
   }
 
-  sent = with_durations(durations)
+  sent = with_ms(durations)
   arrived = with_losses(sent, rng.between(1, 30), 0.3, seed)
   expect long_numbers(sent).has_all(long_numbers(arrived))
 }
@@ -129,10 +133,10 @@ test "losing datagrams makes no frame long" (seed: u32) {
 test "whatever is lost, each hitch is a part of one that's found when nothing is" (seed: u32) {
   var rng = random.new(seed), durations = List<Int>()
   for _ in 0..60 {
-    durations.append(steady(rng.between(1, 20), [5, 5, 16, 45, 200][rng.below(5)]))
+    durations.append(steady_ms(rng.between(1, 20), [5, 5, 16, 45, 200][rng.below(5)]))
   }
 
-  sent = with_durations(durations)
+  sent = with_ms(durations)
   whole = find(Play(sent))
   parts = find(Play(with_losses(sent, rng.between(1, 5), 0.1, seed)))
   expect parts.all(part => whole.any(hitch => hitch.start <= part.start and part.end <= hitch.end))
@@ -144,10 +148,10 @@ test "whatever is lost, a hitch starts in judged time and is compared with much 
 ) {
   var rng = random.new(seed), durations = List<Int>()
   for _ in 0..60 {
-    durations.append(steady(rng.between(1, 20), [5, 16, 45, 200][rng.below(4)]))
+    durations.append(steady_ms(rng.between(1, 20), [5, 16, 45, 200][rng.below(4)]))
   }
 
-  play = Play(with_losses(with_durations(durations), rng.between(1, 5), 0.1, seed))
+  play = Play(with_losses(with_ms(durations), rng.between(1, 5), 0.1, seed))
   judged = judged_time(play)
   for hitch in find(play) {
     expect judged.between(hitch.start, hitch.start + 1) == 1
@@ -170,10 +174,13 @@ test "a hitch involves what's marked on it, or on smooth play up to three frames
   // Among the slower frames, two hitches can be just a frame or two apart.
   var rng = random.new(seed)
   usual = [16, 60, 120][rng.below(3)]
-  draws = List.filled_by(600, _ => games.Draw {
-    ms: if rng.chance(0.15) { 4 * usual } else { usual },
-    markers: if rng.chance(0.2) { u8(rng.below(12)) } else { 0 },
-  })
+  draws = List.filled_by(
+    600,
+    _ => games.Draw(
+      if rng.chance(0.15) { 4 * usual } else { usual },
+      if rng.chance(0.2) { u8(rng.below(12)) } else { 0 },
+    ),
+  )
 
   received = with_losses(games.with_draws(draws), 1, 0.05, seed)
   hitch_spans = spans(received)
@@ -190,13 +197,14 @@ test "a hitch involves what's marked on it, or on smooth play up to three frames
 }
 
 test "smooth play is everything outside the hitches" {
-  play = Play(with_durations(steady(20, 10) + [50, 11, 50] + steady(20, 12) + [90] + steady(9, 13)))
+  play =
+    Play(with_ms(steady_ms(20, 10) + [50, 11, 50] + steady_ms(20, 12) + [90] + steady_ms(9, 13)))
   durations = smooth_frames(play, find(play)).map(frame => frame.duration / 1_000)
-  expect durations == steady(20, 10) + steady(20, 12) + steady(9, 13)
+  expect durations == steady_ms(20, 10) + steady_ms(20, 12) + steady_ms(9, 13)
 }
 
 test "the eight frames on each side of a wide gap can't be judged" {
-  drawn = with_durations(steady(100, 10))
+  drawn = with_ms(steady_ms(100, 10))
   expect judged_time(Play(drawn)).total() == 840_000
   expect judged_time(Play(drawn[..40] + drawn[60..])).total() == 480_000
   expect judged_time(Play(drawn[..40] + drawn[48..])).total() == 760_000

@@ -1,18 +1,19 @@
-import ./games { aimed_at, Draw, repeated, simulated, steady, stretch, with_draws, with_durations }
+import ./games { aimed_at, Draw, repeated, simulated, steady_ms, stretch, with_draws, with_ms }
 
 test "a game is slow below 30 frames a second, but not when it's locked to 30" {
-  expect slow_spells(simulated(10 * second, _ => Draw { ms: 33 })).is_empty()
-  drawn = with_durations(steady(200, 35))
+  expect slow_spells(simulated(10 * second, _ => Draw(33))).is_empty()
+  drawn = with_ms(steady_ms(200, 35))
   expect slow_spells(drawn) == [Spell { first: drawn[0], frame_count: 200, time: 7 * second }]
 }
 
 test "a game that misses every other refresh at 30 frames a second is slow" {
-  drawn = with_durations(List.filled_by(200, i => if i % 2 == 0 { 33 } else { 50 }))
+  drawn = with_ms(List.filled_by(200, i => if i % 2 == 0 { 33 } else { 50 }))
   expect slow_spells(drawn).map(spell => spell.frame_count) == [200]
 }
 
 test "each slow spell is found, and a stray long frame isn't one" {
-  drawn = with_durations(steady(40, 50) + [900] + steady(59, 16) + steady(20, 100) + steady(30, 16))
+  drawn =
+    with_ms(steady_ms(40, 50) + [900] + steady_ms(59, 16) + steady_ms(20, 100) + steady_ms(30, 16))
   expect slow_spells(drawn) == [
     Spell { first: drawn[0], frame_count: 40, time: 2 * second },
     Spell { first: drawn[100], frame_count: 20, time: 2 * second },
@@ -20,7 +21,7 @@ test "each slow spell is found, and a stray long frame isn't one" {
 }
 
 test "the frames after the last whole block are counted once" {
-  drawn = with_durations(steady(each(20..=60), 50))
+  drawn = with_ms(steady_ms(each(20..=60), 50))
   expect slow_spells(drawn)
     == [Spell { first: drawn[0], frame_count: drawn.size, time: drawn.size * 50 * millisecond }]
 }

@@ -1,18 +1,18 @@
 import random
 import ./frames { Target }
 import ./games {
-  aimed_at, Draw, Event, flat, ramp, repeated, rise, steady, stretch, timed, timer, with_draws,
-  with_durations, with_events, with_micros,
+  aimed_at, Draw, Event, ramp, repeated, rise, steady_ms, stretch, timed, timer, with_draws,
+  with_ms, with_events,
 }
 
 fn text_of(received: [Frame]) -> Text { explain(received).join("\n") }
 
 test "a report names the cause, the rhythm and the moments" {
-  var durations = steady(3_000, 20)
+  var durations = steady_ms(3_000, 20)
   for i in 1..=6 { durations[i * 400] = 100 + i }
   durations[2_750] = 60
   durations[2_752] = 70
-  var drawn = with_durations(durations)
+  var drawn = with_ms(durations)
   for edit frame in drawn {
     if frame.number < 100 { frame.markers |= frames.loading_screen_bit }
     if frame.number % 800 == 0 or frame.number % 4 == 1 { frame.markers |= Activity.loading.bit }
@@ -115,7 +115,7 @@ test "a save is reported at its whole length, and compared with the play around 
 }
 
 fn drop_of(count: Int, ms: Int) -> List<Frame> {
-  with_durations(steady(1_000, 16) + steady(count, ms) + steady(1_000, 16))
+  with_ms(steady_ms(1_000, 16) + steady_ms(count, ms) + steady_ms(1_000, 16))
 }
 
 test "a stall of 3 s, or of 20 frames, is one hitch" {
@@ -132,7 +132,7 @@ test "a drop of 10 s is slowness, and no hitch even if most of it is lost or a l
 }
 
 test "what's found of a stall that lost frames is compared with the play around it" {
-  drawn = with_durations(steady(20, 16) + steady(16, 80) + steady(20, 16))
+  drawn = with_ms(steady_ms(20, 16) + steady_ms(16, 80) + steady_ms(20, 16))
   lines = explain(drawn.filter(frame => frame.number != 26 and frame.number != 29))
   expect lines[4]
     == "  at 0:00.8 (frame 27): 80.0 ms among frames of 16.0 ms, the worst of 2 in 0.16 s"
@@ -178,7 +178,8 @@ test "a long frame after a loading screen is unconfirmed, until 8 frames lie bet
 }
 
 test "a freeze at either end of a session is unconfirmed" {
-  drawn = with_durations(each(steady(2_000, 16) + [30_000], steady(1, 30_000) + steady(2_000, 16)))
+  drawn =
+    with_ms(each(steady_ms(2_000, 16) + [30_000], steady_ms(1, 30_000) + steady_ms(2_000, 16)))
   expect findings(explain(drawn))
     == ["Verdict: no hitches, 1 unconfirmed stall.", unconfirmed_line("1 stall (30.00 s in all)")]
 }
@@ -228,21 +229,21 @@ test "unconfirmed stalls come after the unexplained hitches, worst first, and ch
   expect lines[3].starts_with("Unexplained: 1 hitch ") and lines[9].starts_with("Slowness: ")
   expect lines[5] == unconfirmed_line("4 stalls (1.40 s in all)")
   for i, ms in [500, 400, 300] { expect lines[6 + i].contains(": {ms}.0 ms among") }
-  expect findings(explain(with_durations(steady(100, 16) + [400])))
+  expect findings(explain(with_ms(steady_ms(100, 16) + [400])))
     == ["Verdict: too little play to judge.", unconfirmed_line("1 stall (0.40 s in all)")]
 }
 
 test "slow play is no stall, at the end of a session or beside missing frames" {
   drawn = each(
-    with_durations(steady(1_000, 16) + steady(200, 50)),
-    with_durations(steady(2_000, 50)).filter(frame => not (500 <= frame.number <= 529)),
+    with_ms(steady_ms(1_000, 16) + steady_ms(200, 50)),
+    with_ms(steady_ms(2_000, 50)).filter(frame => not (500 <= frame.number <= 529)),
   )
   expect explain(drawn)[0] == "Verdict: slowness, no hitches."
   expect not text_of(drawn).contains("Unconfirmed")
 }
 
 test "a steady low frame rate is slowness with no hitches" {
-  expect text_of(with_durations(steady(1_000, 50))) == """
+  expect text_of(with_ms(steady_ms(1_000, 50))) == """
     Verdict: slowness, no hitches.
     Play: 0:50.0 at 20.0 fps on average, 98.4% of it checked for hitches.
     Left out: 0 frames missing, 0 frames on loading screens.
@@ -252,12 +253,12 @@ test "a steady low frame rate is slowness with no hitches" {
 }
 
 test "a game that ends in a crawl isn't called smooth" {
-  drawn = with_durations(steady(4_000 + each(0..20), 16) + steady(19, 1_000))
+  drawn = with_ms(steady_ms(4_000 + each(0..20), 16) + steady_ms(19, 1_000))
   expect explain(drawn)[0] == "Verdict: slowness, no hitches."
 }
 
 test "nor is one that's too slow to have drawn 20 frames" {
-  expect explain(with_durations(steady(19, 4_000)))[0] == "Verdict: slowness, no hitches."
+  expect explain(with_ms(steady_ms(19, 4_000)))[0] == "Verdict: slowness, no hitches."
 }
 
 test "an hour's pause between two long frames isn't an hour of hitching" {
@@ -275,7 +276,7 @@ test "a loading screen between two long frames isn't part of their hitch's lengt
 }
 
 test "constant judder is reported with its length" {
-  drawn = with_durations(List.filled_by(2_000, i => if i % 2 == 0 { 8 } else { 42 }))
+  drawn = with_ms(List.filled_by(2_000, i => if i % 2 == 0 { 8 } else { 42 }))
   expect explain(drawn)[0] == "Verdict: 1 hitch (49.24 s in all)."
 }
 
@@ -284,7 +285,7 @@ fn has_rhythm(received: [Frame]) -> Bool {
 }
 
 test "a connection that drops out regularly doesn't give constant judder a rhythm" {
-  drawn = with_durations(List.filled_by(4_000, i => if i % 2 == 0 { 8 } else { 42 }))
+  drawn = with_ms(List.filled_by(4_000, i => if i % 2 == 0 { 8 } else { 42 }))
   (period, lost) = each((60, 20), (120, 60), (120, 5), (240, 1), (600, 10))
   expect not has_rhythm(drawn.filter(frame => frame.number % period >= lost))
 }
@@ -294,7 +295,7 @@ test "nor do regular losses or loading screens of any size, whatever the judder"
   (quick, spacing) = (rng.between(4, 16), rng.between(2, 6))
   (period, spread) = (rng.between(40, 300), [1, 100][rng.below(2)])
   left_out = rng.between(1, period - 20)
-  var drawn = with_durations(List.filled_by(3_000, i => if i % spacing == 0 {
+  var drawn = with_ms(List.filled_by(3_000, i => if i % spacing == 0 {
     3 * quick + 10 + rng.below(spread)
   } else {
     quick
@@ -340,11 +341,11 @@ test "one uneven timer among other hitches is one rhythm" {
   var rng = random.new(each(0..12)), next_save = second
   drawn = games.simulated(300 * second, at => {
     if at < next_save {
-      return Draw { ms: if rng.below(200) == 0 { 60 } else { 7 } }
+      return Draw(if rng.below(200) == 0 { 60 } else { 7 })
     }
 
     next_save += rng.between(2_040, 2_160) * millisecond
-    Draw { ms: 100, markers: Activity.saving.bit }
+    Draw(100, Activity.saving.bit)
   })
 
   expect explain(drawn).count(line => line.starts_with("Rhythm: ")) == 1
@@ -403,7 +404,7 @@ test "two timers are two rhythms, though one's period is a multiple of the other
 
 test "a rhythm's moments are its first hitches, even if a later one is far worse" {
   var draws = repeated(201, stretch(47, 20) + stretch(1, 60)) + stretch(100, 20)
-  draws[100 * 48 + 47] = Draw { ms: 5_000 }
+  draws[100 * 48 + 47] = Draw(5_000)
   lines = explain(with_draws(draws))
   expect lines[0] == "Verdict: 201 hitches (17.00 s in all)."
   expect lines[3..] == [
@@ -415,7 +416,7 @@ test "a rhythm's moments are its first hitches, even if a later one is far worse
 }
 
 test "a slowdown is shown at its start, its middle and its end" {
-  lines = explain(with_durations(List.filled_by(8_000, i => 10 + i / 1_000)))
+  lines = explain(with_ms(List.filled_by(8_000, i => 10 + i / 1_000)))
   expect lines[0] == "Verdict: gradual slowdown, no hitches."
   expect lines[3..].join("\n") == """
     Gradual slowdown: from 100.0 fps to 58.8 fps.
@@ -427,7 +428,7 @@ test "a slowdown is shown at its start, its middle and its end" {
 
 test "a game that sinks from 143 to 30 frames a second in its second half isn't called smooth" {
   half = 600 * second
-  drawn = games.simulated(2 * half, at => Draw { ms: 7 + 26 * max(at - half, 0) / half })
+  drawn = games.simulated(2 * half, at => Draw(7 + 26 * max(at - half, 0) / half))
   expect explain(drawn)[0] == "Verdict: gradual slowdown, no hitches."
 }
 
@@ -478,7 +479,7 @@ test "a sudden step is no slowdown, and nor is a heavier scene that the game rec
 }
 
 test "a game is only called smooth if enough of it could be checked" {
-  drawn = with_durations(steady(5_000, 16))
+  drawn = with_ms(steady_ms(5_000, 16))
   expect explain(drawn)[0] == "Verdict: smooth."
   too_little = "Verdict: too little play to judge."
   expect explain([])[0] == too_little and explain(drawn[..600])[0] == too_little
@@ -490,7 +491,7 @@ test "a session with no frames has nothing to judge" {
 }
 
 test "a session that's all loading screen has nothing to judge" {
-  drawn = with_durations(steady(50, 900)).map(frame => Frame { ..frame, markers: 8 })
+  drawn = with_ms(steady_ms(50, 900)).map(frame => Frame { ..frame, markers: 8 })
   expect explain(drawn) == [
     "Verdict: too little play to judge.",
     "Left out: 0 frames missing, 50 frames on loading screens.",
@@ -509,15 +510,15 @@ fn game_with_loading_screens(edit rng: random.Rng, max_screen: Int) -> List<Fram
 
     if screen_left > 0 {
       screen_left -= 1
-      return Draw { ms: 30, markers: frames.loading_screen_bit }
+      return Draw(30, frames.loading_screen_bit)
     }
 
     if at >= next_save {
       next_save += 7 * second
-      return Draw { ms: 200, markers: Activity.saving.bit }
+      return Draw(200, Activity.saving.bit)
     }
 
-    Draw { ms: if rng.below(300) == 0 { 150 } else { 24 + at / (4 * second) } }
+    Draw(if rng.below(300) == 0 { 150 } else { 24 + at / (4 * second) })
   })
 }
 
@@ -561,7 +562,7 @@ test "a smooth game is called smooth, however long its loading screens are" (see
   var rng = random.new(seed), draws = List<Draw>()
   for _ in 0..10 {
     for _ in 0..rng.between(1, 40) {
-      draws.push(Draw { ms: [1, 16, 90, 5_000][rng.below(4)], markers: u8(8 + rng.below(8)) })
+      draws.push(Draw([1, 16, 90, 5_000][rng.below(4)], u8(8 + rng.below(8))))
     }
 
     draws.append(stretch(100, 16))
@@ -679,7 +680,7 @@ test "late frames that last for up to a stall's limit are one hitch" {
 }
 
 test "an uneven save is one hitch, compared with the on-time frames around it" {
-  save = repeated(8, [40, 120, 30, 60].map(ms => Draw { ms, markers: Activity.saving.bit }))
+  save = repeated(8, [40, 120, 30, 60].map(ms => Draw(ms, Activity.saving.bit)))
   lines = explain(saving_game(10, aimed_at(20, stretch(1_400, 20)), aimed_at(20, save)))
   expect findings(lines) == [
     "Verdict: 10 hitches (20.00 s in all).",
@@ -974,7 +975,7 @@ test "so are missed refreshes" {
 
 test "whatever activities are marked, the verdict and the hitches are the same" (seed: u32) {
   var rng = random.new(seed)
-  plain = with_durations(List.filled_by(1_000, _ => if rng.chance(0.05) { 90 } else { 20 }))
+  plain = with_ms(List.filled_by(1_000, _ => if rng.chance(0.05) { 90 } else { 20 }))
   marked = plain.map(frame => Frame { ..frame, markers: u8(rng.below(8) & rng.below(8)) })
   expect explain(marked)[..3] == explain(plain)[..3]
   expect hitches.find(Play(marked)).map(hitch => (hitch.start, hitch.end, hitch.length))
@@ -985,19 +986,19 @@ test "whatever activities are marked, the verdict and the hitches are the same" 
 
 // It has loading hitches in the first 2 s of every 10, and shader hitches at random.
 fn game_with_two_causes(seed: Int) -> List<Frame> {
-  var x = seed, draws = List<Draw>(), ms = 0
-  while ms < 1_800_000 {
+  var x = seed, draws = List<Draw>(), at = 0
+  while at < 1_800 * second {
     x = x * 48_271 % 2_147_483_647
-    draw = if ms % 10_000 < 2_000 and x % 100 == 0 {
-      Draw { ms: 80, markers: Activity.loading.bit }
+    draw = if at % (10 * second) < 2 * second and x % 100 == 0 {
+      Draw(80, Activity.loading.bit)
     } else if x % 200 == 1 {
-      Draw { ms: 80, markers: Activity.graphics.bit }
+      Draw(80, Activity.graphics.bit)
     } else {
-      Draw { ms: 20 }
+      Draw(20)
     }
 
     draws.push(draw)
-    ms += draw.ms
+    at += draw.duration
   }
 
   with_draws(draws)
@@ -1014,12 +1015,12 @@ test "a cause in bursts and another at random are both reported, with the bursts
 
 // Four minutes of them, at random, in bursts or on a timer.
 fn any_events(edit rng: random.Rng, markers: frames.Markers) -> List<Event> {
-  period = rng.between(3_000, 8_000)
-  beats = timer(rng.below(period), period, 240_000, markers)
+  period_ms = rng.between(3_000, 8_000)
+  beats = timer(rng.below(period_ms) * millisecond, period_ms * millisecond, 240 * second, markers)
   match rng.below(3) {
     0 => List.filled_by(rng.between(30, 240), _ => Event { time: rng.below(240 * second), markers })
     1 => beats.flat_map(beat => List.filled_by(rng.below(4), _ => {
-      Event { ..beat, time: beat.time + rng.below(period * millisecond / 5) }
+      Event { ..beat, time: beat.time + rng.below(period_ms * millisecond / 5) }
     }))
     else => beats
   }
@@ -1037,7 +1038,7 @@ test "any mix of causes gets a report that names them all, whatever their rhythm
 test "a cause's timer keeps its hitches, even if they fall in another cause's bursts" {
   var rng = random.new(1)
   bits: [u8; 3] = each([1, 2, 4], [4, 2, 1])
-  in_bursts = timer(0, 10_000, 600_000, bits[0]).flat_map(beat => {
+  in_bursts = timer(0, 10 * second, 600 * second, bits[0]).flat_map(beat => {
     List.filled_by(2, _ => Event { ..beat, time: beat.time + rng.below(2 * second) })
   })
 
@@ -1048,7 +1049,9 @@ test "a cause's timer keeps its hitches, even if they fall in another cause's bu
     (event.time % (30 * second) - second).abs() > 300 * millisecond
   })
 
-  lines = explain(with_events(600 * second, others + timer(1_000, 30_000, 600_000, bits[2])))
+  lines = explain(
+    with_events(600 * second, others + timer(1 * second, 30 * second, 600 * second, bits[2]))
+  )
   expect lines.any(line => line.starts_with("Rhythm: 20 hitches, about every 30.00 s, 20 of them"))
 }
 
@@ -1073,8 +1076,8 @@ test "a timer that starts again with each level has its own period" {
 }
 
 test "two timers that begin together aren't one that's faster than both" {
-  events = timer(50_000, 50_000, 1_800_000, Activity.loading.bit)
-    + timer(60_000, 60_000, 1_800_000, Activity.saving.bit)
+  events = timer(50 * second, 50 * second, 1_800 * second, Activity.loading.bit)
+    + timer(60 * second, 60 * second, 1_800 * second, Activity.saving.bit)
   expect rhythm_lines(with_events(1_800 * second, events)) == [
     "Rhythm: 35 hitches, about every 50.00 s, 35 of them during loading.",
     "Rhythm: 24 hitches, about every 60.00 s, 24 of them during saving.",
@@ -1082,7 +1085,8 @@ test "two timers that begin together aren't one that's faster than both" {
 }
 
 test "a timer that has stopped doesn't take over a later one" {
-  events = timer(5_000, 5_000, 151_000) + timer(180_000, 30_000, 1_800_000, Activity.saving.bit)
+  events = timer(5 * second, 5 * second, 151 * second)
+    + timer(180 * second, 30 * second, 1_800 * second, Activity.saving.bit)
   expect rhythm_lines(with_events(1_800 * second, events)) == [
     "Rhythm: 30 hitches, about every 5.00 s.",
     "Rhythm: 54 hitches, about every 30.00 s, 54 of them during saving.",
@@ -1090,20 +1094,23 @@ test "a timer that has stopped doesn't take over a later one" {
 }
 
 test "a timer doesn't vanish into one with half its period" {
-  events = timer(10_000, 10_000, 600_000) + timer(each(16_800, 17_500), 20_000, 600_000)
+  events = timer(10 * second, 10 * second, 600 * second)
+    + timer(each(16_800, 17_500) * millisecond, 20 * second, 600 * second)
   expect rhythm_lines(with_events(600 * second, events))
     == ["Rhythm: 59 hitches, about every 10.00 s.", "Rhythm: 30 hitches, about every 20.00 s."]
 }
 
 test "a timer that misses six beats in a row is still one rhythm" {
-  events = timer(10_000, 10_000, 200_000) + timer(260_000, 10_000, 600_000)
+  events =
+    timer(10 * second, 10 * second, 200 * second) + timer(260 * second, 10 * second, 600 * second)
   expect rhythm_lines(with_events(600 * second, events))
     == ["Rhythm: 53 hitches, about every 10.00 s."]
 }
 
 // The times alone can't tell these two games from the timers that they're read as.
 test "a timer that misses just every fourth beat is read as two slower ones" {
-  events = timer(10_000, 10_000, 1_800_000).filter(event => event.time % (40 * second) > 0)
+  events =
+    timer(10 * second, 10 * second, 1_800 * second).filter(event => event.time % (40 * second) > 0)
   expect findings(explain(with_events(1_800 * second, events))) == [
     "Verdict: 135 hitches (13.50 s in all).",
     "Rhythm: 90 hitches, about every 20.00 s.",
@@ -1112,7 +1119,8 @@ test "a timer that misses just every fourth beat is read as two slower ones" {
 }
 
 test "an unmarked timer that's halfway between another's beats is read with half its period" {
-  events = timer(20_000, 20_000, 1_800_000) + timer(30_000, 60_000, 1_800_000)
+  events = timer(20 * second, 20 * second, 1_800 * second)
+    + timer(30 * second, 60 * second, 1_800 * second)
   expect findings(explain(with_events(1_800 * second, events))) == [
     "Verdict: 119 hitches (11.90 s in all).",
     "Rhythm: 60 hitches, about every 20.00 s.",
@@ -1121,9 +1129,12 @@ test "an unmarked timer that's halfway between another's beats is read with half
 }
 
 test "markers tell a timer that's halfway between another's beats from one of half its period" {
-  (period, shown) =
-    each((30_000, "59 hitches, about every 30.00 s"), (60_000, "30 hitches, about every 60.00 s"))
-  events = timer(20_000, 20_000, 1_800_000) + timer(30_000, period, 1_800_000, Activity.saving.bit)
+  (period, shown) = each(
+    (30 * second, "59 hitches, about every 30.00 s"),
+    (60 * second, "30 hitches, about every 60.00 s"),
+  )
+  events = timer(20 * second, 20 * second, 1_800 * second)
+    + timer(30 * second, period, 1_800 * second, Activity.saving.bit)
   expect rhythm_lines(with_events(1_800 * second, events)) is [fast, slow]
     and fast.ends_with(" about every 20.00 s.")
     and slow.starts_with("Rhythm: {shown}")
@@ -1160,33 +1171,34 @@ test "but 15 such saves are a cause, and so are two in hitches that take little 
 // ## Maps and menus
 
 // The two frame rates of its slowdown, if that's the only finding.
-fn slowdown_rates(durations: [Int]) -> List<F64> {
-  lines = explain(with_micros(durations))
+fn slowdown_rates(draws: [Draw]) -> List<F64> {
+  lines = explain(with_draws(draws))
   if lines[0] != "Verdict: gradual slowdown, no hitches." { return [] }
   lines[3].words().filter_map(word => word.to_float())
 }
 
-fn sunken_game(halfway: [Int]) -> List<Int> {
-  rise(10_000, 14, 21) + flat(15_000, 21) + halfway + flat(15_000, 21)
+fn sunken_game(halfway: [Draw]) -> List<Draw> {
+  rise(10_000, 14, 21) + stretch(15_000, 21) + halfway + stretch(15_000, 21)
 }
 
 test "a map that's open for up to 5 s doesn't hide a slowdown, but a recovery does" {
-  expect slowdown_rates(sunken_game(flat(each(0, 143, 714), 7))) == [69.1, 47.8]
-  expect explain(with_micros(sunken_game(flat(2_000, 14))))[0] == "Verdict: smooth."
+  expect slowdown_rates(sunken_game(stretch(each(0, 143, 714), 7))) == [69.1, 47.8]
+  expect explain(with_draws(sunken_game(stretch(2_000, 14))))[0] == "Verdict: smooth."
 }
 
 test "a long menu is a recovery unless it's 2.5 times quicker than all of the play" {
-  expect slowdown_rates(sunken_game(List.filled(5_000, 5_600))) == [69.1, 47.8]
-  expect explain(with_micros(sunken_game(List.filled(5_000, 5_700))))[0] == "Verdict: smooth."
+  expect slowdown_rates(sunken_game(List.filled(5_000, Draw { duration: 5_600 }))) == [69.1, 47.8]
+  expect explain(with_draws(sunken_game(List.filled(5_000, Draw { duration: 5_700 }))))[0]
+    == "Verdict: smooth."
 }
 
 test "quitting through a menu doesn't hide a slowdown" {
-  expect slowdown_rates(rise(50_000, 14, 30) + flat(each(0, 1_000), 3)) == [67.1, 34.6]
+  expect slowdown_rates(rise(50_000, 14, 30) + stretch(each(0, 1_000), 3)) == [67.1, 34.6]
 }
 
 test "a long menu is in neither a slowdown's figures nor its moments" {
   played = rise(50_000, 14, 30)
-  lines = explain(with_micros(played[..25_000] + flat(10_000, 3) + played[25_000..]))
+  lines = explain(with_draws(played[..25_000] + stretch(10_000, 3) + played[25_000..]))
   expect lines[0] == "Verdict: gradual slowdown, no hitches."
   expect lines[3..].join("\n") == """
     Gradual slowdown: from 67.1 fps to 34.6 fps.
@@ -1197,42 +1209,42 @@ test "a long menu is in neither a slowdown's figures nor its moments" {
 }
 
 test "a menu at the start doesn't give a smooth game a slowdown" {
-  drawn = with_micros(flat(each(0, 1_000), 3) + rise(50_000, 14, 16))
+  drawn = with_draws(stretch(each(0, 1_000), 3) + rise(50_000, 14, 16))
   expect explain(drawn)[0] == "Verdict: smooth."
 }
 
 test "nor does one that a loading screen sets apart from the game" {
-  var drawn = with_micros(flat(each(1_000, 10_000), 3))
+  var drawn = with_draws(stretch(each(1_000, 10_000), 3))
   games.add_loading_screen(edit drawn)
   games.play_on(edit drawn, 750 * second, at => 14_000 + ramp(at, 0, 750 * second, 2_000))
   expect explain(drawn)[0] == "Verdict: smooth."
 }
 
 test "quick play at the end of a level is no recovery, though the next level is as quick" {
-  var drawn = with_micros(rise(10_000, 14, 21) + flat(5_000, 21) + flat(357, 14))
+  var drawn = with_draws(rise(10_000, 14, 21) + stretch(5_000, 21) + stretch(357, 14))
   games.add_loading_screen(edit drawn)
   games.play_on(edit drawn, 300 * second, _ => 14_000)
   expect only_sinks(drawn, 65.0, 50.0)
 }
 
 test "a menu at the game's first frame rate is in no figure, but is a recovery after the rise" {
-  played = rise(20_000, 10, 33) + flat(2_000, 33)
-  menu = flat(3_000, 10)
+  played = rise(20_000, 10, 33) + stretch(2_000, 33)
+  menu = stretch(3_000, 10)
   expect slowdown_rates(played[..17_000] + menu + played[17_000..]) is [from, to]
     and 80.0 <= from <= 100.0
     and 30.0 <= to <= 32.0
-  expect explain(with_micros(played + menu))[0] == "Verdict: smooth."
+  expect explain(with_draws(played + menu))[0] == "Verdict: smooth."
 }
 
 test "play isn't a menu because the game is much slower after it" {
-  (count, map) = (each(100, 3_000), flat(each(0, 1_000), 3))
-  lines = explain(with_micros(rise(10_000, 14, 21) + map + flat(5_000, 21) + flat(count, 100)))
+  (count, map) = (each(100, 3_000), stretch(each(0, 1_000), 3))
+  lines = explain(with_draws(rise(10_000, 14, 21) + map + stretch(5_000, 21) + stretch(count, 100)))
   expect lines[0] == "Verdict: slowness, gradual slowdown, no hitches."
 }
 
 test "a much heavier scene that the game comes back from is no slowdown, but play between menus is" {
-  (light, scene) = (flat(12_000, 7), rise(12_000, 21, 32))
-  expect explain(with_micros(light + scene + light))[0] == "Verdict: smooth."
+  (light, scene) = (stretch(12_000, 7), rise(12_000, 21, 32))
+  expect explain(with_draws(light + scene + light))[0] == "Verdict: smooth."
   expect slowdown_rates(light[..4_000] + scene + light[..4_000]) is [from, to]
     and from < 48.0
     and to < 33.0

@@ -1,10 +1,10 @@
 import random
 import ./frames { millisecond }
-import ./games { Draw, simulated, with_durations }
+import ./games { Draw, simulated, with_ms }
 
 test "frames that keep getting longer are a slowdown, once there's a minute of them" {
   seconds = each(59, 61, 300)
-  drawn = simulated(seconds * second, at => Draw { ms: 16 + 12 * at / (seconds * second) })
+  drawn = simulated(seconds * second, at => Draw(16 + 12 * at / (seconds * second)))
   expect of_session(drawn)?.size == if seconds > 60 { 8 } else { none }
 }
 
@@ -14,21 +14,20 @@ test "a steady rise over half of the time or more is a slowdown, however steep" 
   rise_time = rng.between(length / 2, length)
   from = rng.between(0, length - rise_time)
   (usual, rise) = (rng.between(3, 33), rng.between(20, [40, 300][rng.below(2)]))
-  drawn =
-    simulated(length, at => Draw { ms: usual + rise * (at - from).clamp(0, rise_time) / rise_time })
+  drawn = simulated(length, at => Draw(usual + rise * (at - from).clamp(0, rise_time) / rise_time))
   expect of_session(drawn) is not none
 }
 
 test "missing more and more refreshes is a slowdown" {
-  drawn = with_durations(List.filled_by(8_000, i => if i % 100 < i / 180 { 33 } else { 16 }))
+  drawn = with_ms(List.filled_by(8_000, i => if i % 100 < i / 180 { 33 } else { 16 }))
   expect of_session(drawn) is not none
 }
 
 test "a steady rate, a sudden change and a recovery aren't slowdowns" {
   change_at = each(0..=16) * 5 * second
-  expect of_session(simulated(80 * second, at => Draw { ms: if at < change_at { 16 } else { 30 } }))
+  expect of_session(simulated(80 * second, at => Draw(if at < change_at { 16 } else { 30 })))
     is none
-  expect of_session(simulated(80 * second, at => Draw { ms: 40 - at / (4 * second) })) is none
+  expect of_session(simulated(80 * second, at => Draw(40 - at / (4 * second)))) is none
 }
 
 // A level of 10 minutes, in which frames of 30 ms grow from its second minute on.

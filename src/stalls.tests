@@ -1,5 +1,5 @@
 import random
-import ./games { aimed_at, Draw, steady, stretch, with_draws, with_durations, with_losses }
+import ./games { aimed_at, Draw, steady_ms, stretch, with_draws, with_ms, with_losses }
 import ./hitches
 import ./unconfirmed
 
@@ -84,10 +84,10 @@ fn uneven_game(edit rng: random.Rng) -> List<Frame> {
   var durations = List<Int>()
   while durations.size < 120 {
     count = rng.between(1, [3, 12, 50][rng.below(3)])
-    durations.append(steady(count, [16, 16, 16, 30, 45, 130, 130, 400][rng.below(8)]))
+    durations.append(steady_ms(count, [16, 16, 16, 30, 45, 130, 130, 400][rng.below(8)]))
   }
 
-  with_durations(durations)
+  with_ms(durations)
 }
 
 // Now and then it changes its target, or has none.
