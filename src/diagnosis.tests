@@ -7,7 +7,7 @@ fn named(diagnosis: Diagnosis) -> List<Activity> {
 }
 
 // It saves every 30 seconds, and has other hitches at random.
-fn saving_game(frames_per_other_hitch: Int) -> List<Frame> {
+fn autosaving_game(frames_per_other_hitch: Int) -> List<Frame> {
   var rng = random.new(1), next_save = 15 * second
   simulated(600 * second, at => {
     if at >= next_save {
@@ -21,7 +21,7 @@ fn saving_game(frames_per_other_hitch: Int) -> List<Frame> {
 
 test "an autosave and its rhythm are found, over a bad connection or among many other hitches" {
   (frames_per_other_hitch, loss) = each((2_000, 0.0), (2_000, 0.15), (20, 0.0))
-  diagnosis = diagnose(Play(with_losses(saving_game(frames_per_other_hitch), 120, loss, 1)))
+  diagnosis = diagnose(Play(with_losses(autosaving_game(frames_per_other_hitch), 120, loss, 1)))
   expect named(diagnosis) == [:saving]
   expect diagnosis.rhythms.map(rhythm => (rhythm.period + second / 2) / second) == [30]
   expect not diagnosis.unexplained.any(hitch => hitch.is_during(:saving))
@@ -59,7 +59,7 @@ fn Bursting.duration(self, edit rng: random.Rng, at: Int) -> Int {
 }
 
 // Whether the rhythms have just these periods, to within 5%.
-fn has_periods(diagnosis: Diagnosis, expected: [Int]) -> Bool {
+fn has_rough_periods(diagnosis: Diagnosis, expected: [Int]) -> Bool {
   periods = diagnosis.rhythms.map(rhythm => rhythm.period).sorted()
   periods.size == expected.size
     and every i, period in periods { 20 * (period - expected[i]).abs() <= expected[i] }
@@ -70,7 +70,7 @@ test "bursts that fill up to a third of their timer's period are one rhythm" (se
   game = any_bursting(edit rng, 5, 33)
   sent = games.timed(rng.between(20, 80) * game.period, at => game.duration(edit rng, at))
   diagnosis = diagnose(Play(with_losses(sent, 60, [0.0, 0.05][rng.below(2)], seed)))
-  expect has_periods(diagnosis, [game.period])
+  expect has_rough_periods(diagnosis, [game.period])
 }
 
 test "longer bursts are that rhythm or none" (seed: u32) {
@@ -78,7 +78,7 @@ test "longer bursts are that rhythm or none" (seed: u32) {
   game = any_bursting(edit rng, 34, 100)
   drawn = games.timed(rng.between(20, 80) * game.period, at => game.duration(edit rng, at))
   diagnosis = diagnose(Play(drawn))
-  expect diagnosis.rhythms.is_empty() or has_periods(diagnosis, [game.period])
+  expect diagnosis.rhythms.is_empty() or has_rough_periods(diagnosis, [game.period])
 }
 
 fn tells_timer_from_bursts(seed: Int) -> Bool {
@@ -92,7 +92,7 @@ fn tells_timer_from_bursts(seed: Int) -> Bool {
     200_000
   })
 
-  has_periods(diagnose(Play(drawn)), [game.period, other_period])
+  has_rough_periods(diagnose(Play(drawn)), [game.period, other_period])
 }
 
 test "a timer between the bursts is a rhythm of its own, at any multiple of their period" (

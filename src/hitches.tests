@@ -119,24 +119,26 @@ fn long_numbers(received: [Frame]) -> Set<Int> {
   Set.of(long_frames(play).map(at => Int(play.frames[at].number)))
 }
 
-test "losing datagrams makes no frame long" (seed: u32) {
-  var rng = random.new(seed), durations = List<Int>()
+// It has 60 runs of up to 20 frames, each with one of these durations.
+fn game_of_runs(edit rng: random.Rng, choices_ms: [Int]) -> List<Frame> {
+  var durations_ms = List<Int>()
   for _ in 0..60 {
-    durations.append(steady_ms(rng.between(1, 20), [5, 16, 45, 200][rng.below(4)]))
+    durations_ms.append(steady_ms(rng.between(1, 20), choices_ms[rng.below(choices_ms.size)]))
   }
 
-  sent = with_ms(durations)
+  with_ms(durations_ms)
+}
+
+test "losing datagrams makes no frame long" (seed: u32) {
+  var rng = random.new(seed)
+  sent = game_of_runs(edit rng, [5, 16, 45, 200])
   arrived = with_losses(sent, rng.between(1, 30), 0.3, seed)
   expect long_numbers(sent).has_all(long_numbers(arrived))
 }
 
 test "whatever is lost, each hitch is a part of one that's found when nothing is" (seed: u32) {
-  var rng = random.new(seed), durations = List<Int>()
-  for _ in 0..60 {
-    durations.append(steady_ms(rng.between(1, 20), [5, 5, 16, 45, 200][rng.below(5)]))
-  }
-
-  sent = with_ms(durations)
+  var rng = random.new(seed)
+  sent = game_of_runs(edit rng, [5, 5, 16, 45, 200])
   whole = find(Play(sent))
   parts = find(Play(with_losses(sent, rng.between(1, 5), 0.1, seed)))
   expect parts.all(part => whole.any(hitch => hitch.start <= part.start and part.end <= hitch.end))
@@ -146,12 +148,9 @@ test "whatever is lost, each hitch is a part of one that's found when nothing is
 test "whatever is lost, a hitch starts in judged time and is compared with much shorter frames" (
   seed: u32,
 ) {
-  var rng = random.new(seed), durations = List<Int>()
-  for _ in 0..60 {
-    durations.append(steady_ms(rng.between(1, 20), [5, 16, 45, 200][rng.below(4)]))
-  }
-
-  play = Play(with_losses(with_ms(durations), rng.between(1, 5), 0.1, seed))
+  var rng = random.new(seed)
+  sent = game_of_runs(edit rng, [5, 16, 45, 200])
+  play = Play(with_losses(sent, rng.between(1, 5), 0.1, seed))
   judged = judged_time(play)
   for hitch in find(play) {
     expect judged.between(hitch.start, hitch.start + 1) == 1

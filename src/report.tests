@@ -91,12 +91,13 @@ test "loading isn't blamed because losses hide the hitches of the other play" {
   expect not has_cause(sent.filter(frame => frame.markers != 0 or frame.number % period < kept))
 }
 
-fn saving_game(saves: Int, between: [Draw], save: [Draw]) -> List<Frame> {
-  with_draws(repeated(saves, between + save) + between)
+// Calm play, which is interrupted this many times.
+fn interrupted(times: Int, calm: [Draw], interruption: [Draw]) -> List<Frame> {
+  with_draws(repeated(times, calm + interruption) + calm)
 }
 
 test "a drop to 33 frames a second at every save is a hitch each time" {
-  lines = explain(saving_game(30, stretch(1_400, 7), stretch(20, 30, Activity.saving.bit)))
+  lines = explain(interrupted(30, stretch(1_400, 7), stretch(20, 30, Activity.saving.bit)))
   expect findings(lines) == [
     "Verdict: 30 hitches (18.00 s in all).",
     "Likely cause: saving, in 30 of 30 hitches (100.0%) and 0.0% of smooth play.",
@@ -106,7 +107,7 @@ test "a drop to 33 frames a second at every save is a hitch each time" {
 
 test "a save is reported at its whole length, and compared with the play around it" {
   (count, total) = each((12, "8.64"), (16, "11.52"), (30, "21.60"))
-  lines = explain(saving_game(9, stretch(1_800, 16), stretch(count, 80, Activity.saving.bit)))
+  lines = explain(interrupted(9, stretch(1_800, 16), stretch(count, 80, Activity.saving.bit)))
   expect lines[0] == "Verdict: 9 hitches ({total} s in all)."
   expect lines[3] == "Likely cause: saving, in 9 of 9 hitches (100.0%) and 0.0% of smooth play."
   moments = lines.filter(line => line.starts_with("  at "))
@@ -145,7 +146,7 @@ fn unconfirmed_line(figures: Str) -> Text {
 }
 
 fn freezing_game(markers: frames.Markers) -> List<Frame> {
-  saving_game(5, stretch(2_000, 16), stretch(1, 5_000, markers) + loading_screen())
+  interrupted(5, stretch(2_000, 16), stretch(1, 5_000, markers) + loading_screen())
 }
 
 test "a freeze just before each loading screen is unconfirmed, and has no cause or rhythm" {
@@ -167,7 +168,7 @@ test "a freeze that's part of a loading screen is nothing" {
 test "a long frame after a loading screen is unconfirmed, until 8 frames lie between them" {
   between = each(0, 3, 7, 8)
   lead_in = loading_screen() + stretch(between, 16) + stretch(1, 400, Activity.graphics.bit)
-  lines = findings(explain(saving_game(1, stretch(2_000, 16), lead_in)))
+  lines = findings(explain(interrupted(1, stretch(2_000, 16), lead_in)))
   if between < 8 {
     expect lines
       == ["Verdict: no hitches, 1 unconfirmed stall.", unconfirmed_line("1 stall (0.40 s in all)")]
@@ -185,7 +186,7 @@ test "a freeze at either end of a session is unconfirmed" {
 }
 
 test "a stall that lost a frame is two unconfirmed ones, until that frame arrives" {
-  drawn = saving_game(1, stretch(2_000, 7), stretch(100, 30, Activity.saving.bit))
+  drawn = interrupted(1, stretch(2_000, 7), stretch(100, 30, Activity.saving.bit))
   lines = explain(drawn.filter(frame => frame.number != 2_050))
   expect lines[0] == "Verdict: no hitches, 2 unconfirmed stalls."
   expect lines[3..] == [
@@ -432,18 +433,18 @@ test "a game that sinks from 143 to 30 frames a second in its second half isn't 
   expect explain(drawn)[0] == "Verdict: gradual slowdown, no hitches."
 }
 
-// Whether the only finding is a slowdown, from at least `from` frames a second to at most `to`.
-fn only_sinks(drawn: [Frame], from: F64, to: F64) -> Bool {
+// The two frame rates of its slowdown, if that's the only finding.
+fn slowdown_rates(drawn: [Frame]) -> (F64, F64)? {
   lines = explain(drawn)
-  if lines[0] != "Verdict: gradual slowdown, no hitches." { return false }
-  rates = lines[3].words().filter_map(word => word.to_float())
-  lines.size == 7 and rates[0] >= from and rates[1] <= to
+  if lines.size != 7 or lines[0] != "Verdict: gradual slowdown, no hitches." { return none }
+  [from, to] = lines[3].words().filter_map(word => word.to_float()) else return none
+  (from, to)
 }
 
 test "a game that sinks within a few minutes has a slowdown, wherever they fall" {
   (from, to) = each((0, 240), (500, 620), (1_080, 1_200))
   drawn = timed(1_200 * second, at => 10_000 + ramp(at, from * second, to * second, 20_000))
-  expect only_sinks(drawn, 75.0, 40.0)
+  expect slowdown_rates(drawn) is some((first, last)) and first >= 75.0 and last <= 40.0
 }
 
 test "so has one that sinks over again in each level" {
@@ -453,14 +454,14 @@ test "so has one that sinks over again in each level" {
     games.play_on(edit drawn, 300 * second, at => 14_000 + ramp(at, 0, 300 * second, 16_000))
   }
 
-  expect only_sinks(drawn, 60.0, 40.0)
+  expect slowdown_rates(drawn) is some((first, last)) and first >= 60.0 and last <= 40.0
 }
 
 test "a recovery during missing frames is still a recovery, but a loading screen ends the level" {
   var drawn = timed(200 * second, at => 14_000 + ramp(at, 0, 180 * second, 16_000))
   games.add_loading_screen(edit drawn)
   games.play_on(edit drawn, 200 * second, _ => 14_000)
-  expect only_sinks(drawn, 60.0, 40.0)
+  expect slowdown_rates(drawn) is some((first, last)) and first >= 60.0 and last <= 40.0
   expect explain(drawn.filter(frame => not frame.is_loading_screen()))[0] == "Verdict: smooth."
 }
 
@@ -681,7 +682,7 @@ test "late frames that last for up to a stall's limit are one hitch" {
 
 test "an uneven save is one hitch, compared with the on-time frames around it" {
   save = repeated(8, [40, 120, 30, 60].map(ms => Draw(ms, Activity.saving.bit)))
-  lines = explain(saving_game(10, aimed_at(20, stretch(1_400, 20)), aimed_at(20, save)))
+  lines = explain(interrupted(10, aimed_at(20, stretch(1_400, 20)), aimed_at(20, save)))
   expect findings(lines) == [
     "Verdict: 10 hitches (20.00 s in all).",
     "Likely cause: saving, in 10 of 10 hitches (100.0%) and 0.0% of smooth play.",
@@ -895,7 +896,7 @@ test "nor does a loading screen, whatever else it's marked with" {
 
 test "nor does a frame of another hitch" {
   pair = stretch(1, 300, Activity.saving.bit) + stretch(2, 60) + stretch(1, 300)
-  lines = explain(saving_game(1, stretch(200, 60), pair))
+  lines = explain(interrupted(1, stretch(200, 60), pair))
   expect lines.has(
     "Could be coincidence: saving, in 1 of 2 hitches (50.0%) and 0.0% of smooth play."
   )
@@ -1170,30 +1171,25 @@ test "but 15 such saves are a cause, and so are two in hitches that take little 
 
 // ## Maps and menus
 
-// The two frame rates of its slowdown, if that's the only finding.
-fn slowdown_rates(draws: [Draw]) -> List<F64> {
-  lines = explain(with_draws(draws))
-  if lines[0] != "Verdict: gradual slowdown, no hitches." { return [] }
-  lines[3].words().filter_map(word => word.to_float())
-}
-
 fn sunken_game(halfway: [Draw]) -> List<Draw> {
   rise(10_000, 14, 21) + stretch(15_000, 21) + halfway + stretch(15_000, 21)
 }
 
 test "a map that's open for up to 5 s doesn't hide a slowdown, but a recovery does" {
-  expect slowdown_rates(sunken_game(stretch(each(0, 143, 714), 7))) == [69.1, 47.8]
+  expect slowdown_rates(with_draws(sunken_game(stretch(each(0, 143, 714), 7)))) == (69.1, 47.8)
   expect explain(with_draws(sunken_game(stretch(2_000, 14))))[0] == "Verdict: smooth."
 }
 
 test "a long menu is a recovery unless it's 2.5 times quicker than all of the play" {
-  expect slowdown_rates(sunken_game(List.filled(5_000, Draw { duration: 5_600 }))) == [69.1, 47.8]
+  expect slowdown_rates(with_draws(sunken_game(List.filled(5_000, Draw { duration: 5_600 }))))
+    == (69.1, 47.8)
   expect explain(with_draws(sunken_game(List.filled(5_000, Draw { duration: 5_700 }))))[0]
     == "Verdict: smooth."
 }
 
 test "quitting through a menu doesn't hide a slowdown" {
-  expect slowdown_rates(rise(50_000, 14, 30) + stretch(each(0, 1_000), 3)) == [67.1, 34.6]
+  expect slowdown_rates(with_draws(rise(50_000, 14, 30) + stretch(each(0, 1_000), 3)))
+    == (67.1, 34.6)
 }
 
 test "a long menu is in neither a slowdown's figures nor its moments" {
@@ -1224,13 +1220,13 @@ test "quick play at the end of a level is no recovery, though the next level is 
   var drawn = with_draws(rise(10_000, 14, 21) + stretch(5_000, 21) + stretch(357, 14))
   games.add_loading_screen(edit drawn)
   games.play_on(edit drawn, 300 * second, _ => 14_000)
-  expect only_sinks(drawn, 65.0, 50.0)
+  expect slowdown_rates(drawn) is some((first, last)) and first >= 65.0 and last <= 50.0
 }
 
 test "a menu at the game's first frame rate is in no figure, but is a recovery after the rise" {
   played = rise(20_000, 10, 33) + stretch(2_000, 33)
   menu = stretch(3_000, 10)
-  expect slowdown_rates(played[..17_000] + menu + played[17_000..]) is [from, to]
+  expect slowdown_rates(with_draws(played[..17_000] + menu + played[17_000..])) is some((from, to))
     and 80.0 <= from <= 100.0
     and 30.0 <= to <= 32.0
   expect explain(with_draws(played + menu))[0] == "Verdict: smooth."
@@ -1245,7 +1241,7 @@ test "play isn't a menu because the game is much slower after it" {
 test "a much heavier scene that the game comes back from is no slowdown, but play between menus is" {
   (light, scene) = (stretch(12_000, 7), rise(12_000, 21, 32))
   expect explain(with_draws(light + scene + light))[0] == "Verdict: smooth."
-  expect slowdown_rates(light[..4_000] + scene + light[..4_000]) is [from, to]
+  expect slowdown_rates(with_draws(light[..4_000] + scene + light[..4_000])) is some((from, to))
     and from < 48.0
     and to < 33.0
 }
