@@ -1,13 +1,7 @@
 import random
 import ./frames { millisecond, second }
 import ./games { aimed_at, Draw, repeated, simulated, stretch, with_draws }
-
-fn causes_in(received: [Frame]) -> List<Activity> {
-  play = Play(received)
-  found = hitches.find(play)
-  smooth = hitches.smooth_frames(play, found)
-  Activity.all.filter(activity => compare(activity, play, found, smooth).is_cause)
-}
+import ./outcomes { causes_in }
 
 test "the activity that comes with the hitches is named, and a busy bystander isn't" {
   var rng = random.new(each(0..5))
@@ -140,7 +134,7 @@ fn is_named_without_approaches(received: [Frame]) -> Bool {
   suspect.passes_on_own_frames(share_during(:loading, smooth))
 }
 
-// NOTES.md lets luck name one in 1,000. It does with seed 2681376005, on the hitches' own frames.
+// README.md lets luck name one in 1,000. It does with seed 2681376005, on the hitches' own frames.
 test "a brief and frequent bystander isn't named, short of rare luck" (seed: u32) {
   named = games_with_brief_bystander(seed, [60]).filter(game => not causes_in(game).is_empty())
   expect named.size <= 1 and named.all(game => is_named_without_approaches(game))

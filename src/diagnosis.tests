@@ -1,10 +1,7 @@
 import random
 import ./frames { millisecond, second }
-import ./games { Draw, play_on, ramp, simulated, steady_ms, with_ms, with_losses }
-
-fn named(diagnosis: Diagnosis) -> List<Activity> {
-  diagnosis.overlaps.filter(overlap => overlap.is_cause).map(overlap => overlap.activity)
-}
+import ./games { Draw, play_on, ramp, simulated, steady_ms, with_losses, with_ms }
+import ./outcomes { named_causes }
 
 // It saves every 30 seconds, and has other hitches at random.
 fn autosaving_game(frames_per_other_hitch: Int) -> List<Frame> {
@@ -22,7 +19,7 @@ fn autosaving_game(frames_per_other_hitch: Int) -> List<Frame> {
 test "an autosave and its rhythm are found, over a bad connection or among many other hitches" {
   (frames_per_other_hitch, loss) = each((2_000, 0.0), (2_000, 0.15), (20, 0.0))
   diagnosis = diagnose(Play(with_losses(autosaving_game(frames_per_other_hitch), 120, loss, 1)))
-  expect named(diagnosis) == [:saving]
+  expect named_causes(diagnosis) == [:saving]
   expect diagnosis.rhythms.map(rhythm => (rhythm.period + second / 2) / second) == [30]
   expect not diagnosis.unexplained.any(hitch => hitch.is_during(:saving))
   expect diagnosis.slow_spells.is_empty() and diagnosis.slowdown is none
@@ -225,7 +222,7 @@ test "a bystander isn't named, whatever the connection is like in its scene" (se
     usual = rng.between(5, 20)
     hitch = any_hitch(edit rng, usual)
     arrived = game_with_bystander(edit rng, Draw(usual), hitch)
-    expect named(diagnose(Play(arrived))).is_empty()
+    expect named_causes(diagnose(Play(arrived))).is_empty()
   }
 }
 
@@ -250,7 +247,7 @@ fn expect_no_cause_of_lapses(seed: Int) {
     lapse = any_lapse(edit rng, target)
     arrived =
       game_with_bystander(edit rng, Draw { ..lapse[0], duration: target * millisecond }, lapse)
-    expect named(diagnose(Play(arrived))).is_empty()
+    expect named_causes(diagnose(Play(arrived))).is_empty()
   }
 }
 
@@ -273,7 +270,8 @@ test "a real cause of late frames is named, though a tenth of the datagrams are 
   }
 
   sent = games.with_draws(games.aimed_at(target, draws))
-  expect named(diagnose(Play(with_losses(sent, rng.between(20, 100), 0.1, seed)))) == [:saving]
+  expect named_causes(diagnose(Play(with_losses(sent, rng.between(20, 100), 0.1, seed))))
+    == [:saving]
 }
 
 test "a real cause is named, though a tenth of the datagrams are lost" (seed: u32) {
@@ -288,7 +286,7 @@ test "a real cause is named, though a tenth of the datagrams are lost" (seed: u3
   }
 
   arrived = with_losses(games.with_draws(draws), rng.between(20, 100), 0.1, seed)
-  expect named(diagnose(Play(arrived))) == [:saving]
+  expect named_causes(diagnose(Play(arrived))) == [:saving]
 }
 
 // The frame times that a game can keep up without being slow.

@@ -1,14 +1,6 @@
 import random
-import ./games { steady_ms, with_ms, with_losses }
-
-fn spans(received: [Frame]) -> List<(Int, Int)> {
-  play = Play(received)
-  find(play).map(hitch => (play.frames[hitch.first].number, play.frames[hitch.last].number))
-}
-
-fn spans_amid(usual: Int, middle: [Int]) -> List<(Int, Int)> {
-  spans(with_ms(steady_ms(20, usual) + middle + steady_ms(20, usual)))
-}
+import ./games { steady_ms, with_losses, with_ms }
+import ./outcomes { spans, spans_amid }
 
 test "a long frame is two and a half times its neighbors, and 10 ms longer" {
   expect spans_amid(16, [40]) == [(20, 20)] and spans_amid(16, [39]).is_empty()

@@ -2,10 +2,11 @@ import random
 import ./frames { Target }
 import ./games {
   aimed_at, Draw, Event, ramp, repeated, rise, steady_ms, stretch, timed, timer, with_draws,
-  with_ms, with_events,
+  with_events, with_ms,
 }
-
-fn text_of(received: [Frame]) -> Text { explain(received).join("\n") }
+import ./outcomes {
+  findings, periods, rhythm_lines, slowdown_rates, target_lines, text_of, unconfirmed_line,
+}
 
 test "a report names the cause, the rhythm and the moments" {
   var durations = steady_ms(3_000, 20)
@@ -35,13 +36,6 @@ test "a report names the cause, the rhythm and the moments" {
       at 0:55.5 (frame 2752): 70.0 ms among frames of 20.0 ms, the worst of 2 in 0.15 s, just after loading
     Could be coincidence: loading, in 7 of 7 hitches (100.0%) and 25.1% of smooth play.
     """
-}
-
-// The lines that state findings, without their moments.
-fn findings(lines: [Text]) -> List<Text> {
-  lines.filter(
-    line => not ["  ", "Play:", "Target:", "Left out:"].any(start => line.starts_with(start))
-  )
 }
 
 // It loads for a fifth of its smooth play, at a lower frame rate, and hitches every 2.5 s
@@ -140,10 +134,6 @@ test "what's found of a stall that lost frames is compared with the play around 
 }
 
 fn loading_screen() -> List<Draw> { stretch(50, 100, frames.loading_screen_bit) }
-
-fn unconfirmed_line(figures: Str) -> Text {
-  "Unconfirmed: {figures} beside missing frames, a loading screen or an end of the session."
-}
 
 fn freezing_game(markers: frames.Markers) -> List<Frame> {
   interrupted(5, stretch(2_000, 16), stretch(1, 5_000, markers) + loading_screen())
@@ -367,13 +357,6 @@ fn bursting_game(burst_seconds: Int, seed: Int) -> List<Frame> {
   })
 }
 
-// In seconds, as the Rhythm lines give them.
-fn periods(lines: [Text]) -> List<F64> {
-  lines.filter(line => line.starts_with("Rhythm: ")).map(line => {
-    line.words().get(5)?.to_float() else panic("a rhythm has a period")
-  })
-}
-
 test "bursts every 10 s are one rhythm, with that period" {
   (burst_seconds, seed, count) = each((3, 1, 343), (3, 4, 348), (2, 4, 236))
   lines = explain(bursting_game(burst_seconds, seed))
@@ -431,14 +414,6 @@ test "a game that sinks from 143 to 30 frames a second in its second half isn't 
   half = 600 * second
   drawn = games.simulated(2 * half, at => Draw(7 + 26 * max(at - half, 0) / half))
   expect explain(drawn)[0] == "Verdict: gradual slowdown, no hitches."
-}
-
-// The two frame rates of its slowdown, if that's the only finding.
-fn slowdown_rates(drawn: [Frame]) -> (F64, F64)? {
-  lines = explain(drawn)
-  if lines.size != 7 or lines[0] != "Verdict: gradual slowdown, no hitches." { return none }
-  [from, to] = lines[3].words().filter_map(word => word.to_float()) else return none
-  (from, to)
 }
 
 test "a game that sinks within a few minutes has a slowdown, wherever they fall" {
@@ -771,10 +746,6 @@ test "play under 30 frames a second is slow whatever its target, and may be belo
   expect lines.join("\n").ends_with(" on loading screens.\n{details}")
 }
 
-fn target_lines(received: [Frame]) -> List<Text> {
-  explain(received).filter(line => line.starts_with("Target: "))
-}
-
 test "a target's line comes after the Play line, and covers its hitches too" {
   lines = explain(with_draws(aimed_at(20, missed_refreshes())))
   expect lines[1].starts_with("Play: ") and lines[3].starts_with("Left out: ")
@@ -1057,10 +1028,6 @@ test "a cause's timer keeps its hitches, even if they fall in another cause's bu
 }
 
 // ## Exact timers
-
-fn rhythm_lines(received: [Frame]) -> List<Text> {
-  explain(received).filter(line => line.starts_with("Rhythm: "))
-}
 
 test "a timer that starts again with each level has its own period" {
   var draws = List<Draw>()

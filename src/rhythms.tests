@@ -1,75 +1,28 @@
 import random
-
-const frame_time = 16 * millisecond
-
-// Each hitch starts up to a frame late. Those that would be one hitch are left out.
-fn at_times(times_ms: [Int]) -> List<Hitch> {
-  var rng = random.new(times_ms.size), found = List<Hitch>()
-  for time in times_ms.sorted() {
-    start = time * millisecond + rng.below(frame_time)
-    if found.last() is some(latest) and start <= latest.end + 100 * millisecond { continue }
-    at = found.size
-    length = 50 * millisecond
-    found.push(Hitch {
-      first: at,
-      last: at,
-      worst: at,
-      long_frames: 1,
-      start,
-      end: start + length,
-      length,
-      markers: 0,
-    })
-  }
-
-  found
-}
-
-fn each_period(period: Int, count: Int) -> List<Int> {
-  List.filled_by(count, i => 777 + i * period)
-}
-
-fn at_random(count: Int, length: Int, seed: Int) -> List<Int> {
-  var rng = random.new(seed)
-  List.filled_by(count, _ => rng.below(length))
-}
-
-fn all_the_time() -> Coverage {
-  var judged = Coverage()
-  judged.add(0, frames.max_time)
-  judged
-}
-
-// Whether hitches at these times have rhythms with just these periods, to within 1%.
-fn finds_periods(times_ms: [Int], periods_ms: [Int], judged: Coverage = all_the_time()) -> Bool {
-  rhythms = find(Timing { judged, gaps: [], frame_time, hitches: at_times(times_ms) }, [])
-  periods = rhythms.map(rhythm => rhythm.period).sorted()
-  periods.size == periods_ms.size
-    and every i, period in periods { (period - periods_ms[i] * millisecond).abs() <= period / 100 }
-}
+import ./beats { all_the_time, at_times, beats_ms, finds_periods, frame_time, random_ms }
 
 test "a regular period is found, and not one of its multiples" {
   period = each(250, 333, 500, 1_000, 2_000, 7_300, 30_000, 300_000, 1_190_000)
-  expect finds_periods(each_period(period, 40), [period])
+  expect finds_periods(beats_ms(period, 40), [period])
 }
 
 test "four evenly spaced hitches can be a rhythm, and three aren't" {
-  expect finds_periods(each_period(30_000, 4), [30_000])
-  expect finds_periods(each_period(30_000, each(0..4)), [])
+  expect finds_periods(beats_ms(30_000, 4), [30_000])
+  expect finds_periods(beats_ms(30_000, each(0..4)), [])
 }
 
 test "a rhythm is found when a third of its beats are lost" {
   var rng = random.new(each(0..20))
-  expect finds_periods(each_period(2_000, 150).filter(_ => rng.below(3) > 0), [2_000])
+  expect finds_periods(beats_ms(2_000, 150).filter(_ => rng.below(3) > 0), [2_000])
 }
 
 test "a rhythm is found among twice as many other hitches" {
-  expect finds_periods(each_period(5_000, 60) + at_random(120, 300_000, each(0..20)), [5_000])
+  expect finds_periods(beats_ms(5_000, 60) + random_ms(120, 300_000, each(0..20)), [5_000])
 }
 
 test "two rhythms are told apart" {
   (fast, slow) = each((2_000, 30_000), (3_000, 5_000), (1_000, 7_500), (2_663, 24_879))
-  times = each_period(fast, 300_000 / fast) + each_period(slow, 300_000 / slow).map(t => t + 400)
+  times = beats_ms(fast, 300_000 / fast) + beats_ms(slow, 300_000 / slow).map(t => t + 400)
   expect finds_periods(times, [fast, slow])
 }
 
@@ -80,56 +33,55 @@ test "a period that varies by a few percent is still a rhythm" {
 }
 
 test "hitches in pairs have the period of the pairs" {
-  firsts = each_period(30_000, 30)
+  firsts = beats_ms(30_000, 30)
   expect finds_periods(firsts + firsts.map(time => time + 300), [30_000])
 }
 
 test "random hitches have no rhythm" {
-  expect finds_periods(at_random(each(6, 20, 100, 1_000), 300_000, each(0..25)), [])
+  expect finds_periods(random_ms(each(6, 20, 100, 1_000), 300_000, each(0..25)), [])
 }
 
 test "random bursts have no rhythm" {
   seed = each(0..25)
   times =
-    at_random(12, 600_000, seed).flat_map(time => at_random(15, 4_000, time).map(t => time + t))
+    random_ms(12, 600_000, seed).flat_map(time => random_ms(15, 4_000, time).map(t => time + t))
   expect finds_periods(times, [])
 }
 
 test "bursts that come regularly are a rhythm" {
   seed = each(0..20)
-  times =
-    each_period(60_000, 20).flat_map(time => at_random(8, 2_000, time + seed).map(t => time + t))
+  times = beats_ms(60_000, 20).flat_map(time => random_ms(8, 2_000, time + seed).map(t => time + t))
   expect finds_periods(times, [60_000])
 }
 
 fn in_bursts(beats: [Int], size: Int, length: Int, seed: Int) -> List<Int> {
-  beats.flat_map(time => at_random(size, length, time + seed).map(t => time + t))
+  beats.flat_map(time => random_ms(size, length, time + seed).map(t => time + t))
 }
 
 test "long bursts are one rhythm, among other hitches or when their timer starts again" {
-  (seed, beats) = (each(0..5), each_period(10_000, 60))
-  expect finds_periods(in_bursts(beats, 8, 3_000, seed) + at_random(200, 600_000, seed), [10_000])
+  (seed, beats) = (each(0..5), beats_ms(10_000, 60))
+  expect finds_periods(in_bursts(beats, 8, 3_000, seed) + random_ms(200, 600_000, seed), [10_000])
   restarted = beats[..30] + beats[30..].map(time => time + 24_000)
   expect finds_periods(in_bursts(restarted, 8, 3_000, seed), [10_000])
 }
 
 test "the even spacing of a burst's hitches isn't a rhythm" {
   spacing = each(300, 500, 1_000)
-  times = each_period(10_000, 60).flat_map(time => each_period(spacing, 4).map(t => time + t))
+  times = beats_ms(10_000, 60).flat_map(time => beats_ms(spacing, 4).map(t => time + t))
   expect finds_periods(times, [10_000])
 }
 
 test "bursts are told apart from a faster timer, and from another timer's bursts" {
   seed = each(0..5)
-  times = in_bursts(each_period(10_000, 60), 6, 2_000, seed)
-  expect finds_periods(times + each_period(2_500, 240), [2_500, 10_000])
+  times = in_bursts(beats_ms(10_000, 60), 6, 2_000, seed)
+  expect finds_periods(times + beats_ms(2_500, 240), [2_500, 10_000])
   slow = each(30_000, 37_000)
-  others = in_bursts(each_period(slow, 600_000 / slow).map(time => time + 5_000), 4, 1_500, seed)
+  others = in_bursts(beats_ms(slow, 600_000 / slow).map(time => time + 5_000), 4, 1_500, seed)
   expect finds_periods(times + others, [10_000, slow])
 }
 
 test "a connection that drops out regularly doesn't give random hitches a rhythm" {
-  times = at_random(600, 600_000, each(0..10))
+  times = random_ms(600, 600_000, each(0..10))
   arriving_ms = each(500, 1_000, 1_600)
   var judged = Coverage()
   for ms in 0..600_000 by 2_000 {
@@ -140,8 +92,8 @@ test "a connection that drops out regularly doesn't give random hitches a rhythm
 }
 
 test "each hitch is in one rhythm or is still free" (periods: [u8; 3], noise: u8) {
-  times = periods.flat_map(period => each_period(200 + 20 * Int(period), 12))
-  found = at_times(times + at_random(noise % 32, 60_000, noise))
+  times = periods.flat_map(period => beats_ms(200 + 20 * Int(period), 12))
+  found = at_times(times + random_ms(noise % 32, 60_000, noise))
   var rhythms = List<Rhythm>()
   var search = Search(Timing { judged: all_the_time(), gaps: [], frame_time, hitches: found })
   search.run(edit rhythms)
@@ -156,12 +108,12 @@ test "two timers that begin together each have their own period" (seed: u32) {
   (unit, fast) = (rng.between(1_000, 30_000), rng.between(2, 8))
   slow = fast * rng.between(1, 2) + rng.between(1, fast - 1)
   count = rng.between(12, 60)
-  times = each_period(fast * unit, count * slow / fast) + each_period(slow * unit, count)
+  times = beats_ms(fast * unit, count * slow / fast) + beats_ms(slow * unit, count)
   expect finds_periods(times, [fast * unit, slow * unit])
 }
 
 test "so do two that have thousands of hitches" {
-  expect finds_periods(each_period(2_000, 1_500) + each_period(3_000, 1_000), [2_000, 3_000])
+  expect finds_periods(beats_ms(2_000, 1_500) + beats_ms(3_000, 1_000), [2_000, 3_000])
 }
 
 test "so do two of which one begins when the other stops" (seed: u32) {
@@ -170,8 +122,8 @@ test "so do two of which one begins when the other stops" (seed: u32) {
   slow = fast * rng.between(2, 12)
   (first, then) = if rng.chance(0.5) { (fast, slow) } else { (slow, fast) }
   count = rng.between(20, 100)
-  later = each_period(then, rng.between(20, 100)).map(time => time + (count - 1) * first + then)
-  expect finds_periods(each_period(first, count) + later, [fast, slow])
+  later = beats_ms(then, rng.between(20, 100)).map(time => time + (count - 1) * first + then)
+  expect finds_periods(beats_ms(first, count) + later, [fast, slow])
 }
 
 test "so do two that are over a tenth of the faster one's period apart" (seed: u32) {
@@ -181,8 +133,8 @@ test "so do two that are over a tenth of the faster one's period apart" (seed: u
 
   // Exactly halfway, the times would be just those of a timer with half of an odd multiple.
   slow = if multiple == 3 and offset == fast / 2 { 3 * fast / 2 } else { multiple * fast }
-  others = each_period(multiple * fast, 60 / multiple).map(time => time + offset)
-  expect finds_periods(each_period(fast, 60) + others, [fast, slow])
+  others = beats_ms(multiple * fast, 60 / multiple).map(time => time + offset)
+  expect finds_periods(beats_ms(fast, 60) + others, [fast, slow])
 }
 
 test "a timer that keeps starting again has its own period, or none if its runs are short" (
@@ -192,7 +144,7 @@ test "a timer that keeps starting again has its own period, or none if its runs 
   (period, fewest) = (rng.between(10_000, 120_000), rng.between(3, 6))
   for _ in 0..rng.between(8, 20) {
     count = fewest + rng.below(3)
-    times.append(each_period(period, count).map(time => time + start))
+    times.append(beats_ms(period, count).map(time => time + start))
     start += count * period + rng.between(period / 5, period)
   }
 
@@ -204,7 +156,7 @@ test "a timer is one rhythm, however often it misses up to six beats" (seed: u32
   period = rng.between(1_000, 30_000)
   for _ in 0..20 {
     count = rng.between(1, 15)
-    times.append(each_period(period, count).map(time => time + beat * period))
+    times.append(beats_ms(period, count).map(time => time + beat * period))
     beat += count + rng.between(1, 6)
   }
 
