@@ -1,6 +1,6 @@
 import random
 import ./frames { millisecond, second }
-import ./games { Draw, play_on, ramp, simulated, steady_ms, with_losses, with_ms }
+import ./games { any_hitch, Draw, play_on, ramp, simulated, steady_ms, with_losses, with_ms }
 import ./outcomes { named_causes }
 
 // It saves every 30 seconds, and has other hitches at random.
@@ -167,15 +167,6 @@ test "whatever dropouts hide, a rhythm's hitches start when the game's did" (see
     dropout = rng.between(200 * millisecond, period * 2 / 3)
     diagnosis = diagnose(Play(sent.filter(frame => frame.start % period >= dropout)))
     expect diagnosis.rhythms.all(rhythm => rhythm.hitches.all(hitch => starts.has(hitch.start)))
-  }
-}
-
-// Returns a long frame, a stall or a spell of judder.
-fn any_hitch(edit rng: random.Rng, usual: Int) -> List<Draw> {
-  match rng.below(3) {
-    0 => games.stretch(1, 100)
-    1 => games.stretch(rng.between(2, 60), 60)
-    else => games.repeated(rng.between(2, 200), games.stretch(1, 60) + games.stretch(1, usual))
   }
 }
 

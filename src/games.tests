@@ -4,7 +4,7 @@
 // Some tests fix a seed because it draws a game that once failed. Any change to what's drawn from
 // an Rng, or to the order, gives them another game.
 import random
-import ./frames { Frame, Markers, millisecond, second, Target }
+import ./frames { Activity, Frame, Markers, millisecond, second, Target }
 
 // ## Frame by frame
 
@@ -25,6 +25,8 @@ pub fn rise(count: Int, from_ms: Int, to_ms: Int) -> List<Draw> {
   List.filled_by(count, i => Draw { duration: from + ramp(i, 0, count, height) })
 }
 
+pub fn loading_screen() -> List<Draw> { stretch(50, 100, frames.loading_screen_bit) }
+
 pub fn aimed_at(target_ms: Int, draws: [Draw]) -> List<Draw> {
   draws.map(draw => Draw { ..draw, target: u32(target_ms * millisecond) })
 }
@@ -33,6 +35,15 @@ pub fn repeated(times: Int, draws: [Draw]) -> List<Draw> {
   var all = List<Draw>()
   for _ in 0..times { all.extend(draws) }
   all
+}
+
+// Returns a long frame, a stall or a spell of judder.
+pub fn any_hitch(edit rng: random.Rng, usual_ms: Int) -> List<Draw> {
+  match rng.below(3) {
+    0 => stretch(1, 100)
+    1 => stretch(rng.between(2, 60), 60)
+    else => repeated(rng.between(2, 200), stretch(1, 60) + stretch(1, usual_ms))
+  }
 }
 
 // Returns frames that follow one another with no gap.
@@ -145,4 +156,59 @@ pub fn with_losses(sent: [Frame], batch_size: Int, chance: F64, seed: Int) -> Li
   }
 
   arrived
+}
+
+// ## Whole games that several modules are tested on
+
+// Calm play, which is interrupted this many times.
+pub fn interrupted(times: Int, calm: [Draw], interruption: [Draw]) -> List<Frame> {
+  with_draws(repeated(times, calm + interruption) + calm)
+}
+
+pub fn drop_of(count: Int, ms: Int) -> List<Frame> {
+  with_ms(steady_ms(1_000, 16) + steady_ms(count, ms) + steady_ms(1_000, 16))
+}
+
+pub fn freezing_game(markers: frames.Markers) -> List<Frame> {
+  interrupted(5, stretch(2_000, 16), stretch(1, 5_000, markers) + loading_screen())
+}
+
+pub fn long_frame_after_save() -> List<Draw> {
+  stretch(999, 20) + stretch(1, 20, Activity.saving.bit) + stretch(1, 100)
+}
+
+// It has 30 long frames, 10 s apart. Each mark is a distance from those, and the markers there.
+pub fn usual_game(marks: [(Int, u8)]) -> List<Frame> {
+  var drawn = with_draws(repeated(30, stretch(495, 20) + stretch(1, 100)) + stretch(500, 20))
+  for long in 495..30 * 496 by 496 {
+    for (distance, markers) in marks { drawn[long + distance].markers = markers }
+  }
+
+  drawn
+}
+
+pub const usual_moment = "  at 0:09.9 (frame 495): 100.0 ms among frames of 20.0 ms"
+
+// It misses a screen refresh each second.
+pub fn missed_refreshes() -> List<Draw> {
+  repeated(300, stretch(48, 20) + stretch(1, 40, Activity.graphics.bit)) + stretch(50, 20)
+}
+
+// Each run is a count and a duration.
+pub fn game_with_target(target: Target, runs: [(Int, Int)]) -> List<Frame> {
+  var drawn = List<Frame>()
+  for (count, duration) in runs { play_on(edit drawn, count * duration, _ => duration) }
+  drawn.map(frame => Frame { ..frame, target })
+}
+
+pub fn game_with_one_late_frame() -> List<Frame> {
+  game_with_target(20_000, [(1_000, 20_000), (1, 40_000), (1_000, 20_000)])
+}
+
+pub fn game_at_half_rate_for(count: Int) -> List<Frame> {
+  game_with_target(10_000, [(1_000, 10_000), (count, 20_000), (1_000, 10_000)])
+}
+
+pub fn game_that_falls() -> List<Frame> {
+  game_with_target(7_000, [(20_000, 7_000), (5_000, 28_000)])
 }

@@ -1,8 +1,10 @@
 import random
 import ./frames { Target }
 import ./games {
-  aimed_at, Draw, Event, ramp, repeated, rise, steady_ms, stretch, timed, timer, with_draws,
-  with_events, with_ms,
+  aimed_at, Draw, drop_of, Event, freezing_game, game_at_half_rate_for, game_that_falls,
+  game_with_one_late_frame, game_with_target, interrupted, loading_screen, long_frame_after_save,
+  missed_refreshes, ramp, repeated, rise, steady_ms, stretch, timed, timer, usual_game,
+  usual_moment, with_draws, with_events, with_ms,
 }
 import ./outcomes {
   findings, periods, rhythm_lines, slowdown_rates, target_lines, text_of, unconfirmed_line,
@@ -85,11 +87,6 @@ test "loading isn't blamed because losses hide the hitches of the other play" {
   expect not has_cause(sent.filter(frame => frame.markers != 0 or frame.number % period < kept))
 }
 
-// Calm play, which is interrupted this many times.
-fn interrupted(times: Int, calm: [Draw], interruption: [Draw]) -> List<Frame> {
-  with_draws(repeated(times, calm + interruption) + calm)
-}
-
 test "a drop to 33 frames a second at every save is a hitch each time" {
   lines = explain(interrupted(30, stretch(1_400, 7), stretch(20, 30, Activity.saving.bit)))
   expect findings(lines) == [
@@ -107,10 +104,6 @@ test "a save is reported at its whole length, and compared with the play around 
   moments = lines.filter(line => line.starts_with("  at "))
   expect moments.size == 6
   expect moments.all(line => line.contains(": 80.0 ms among frames of 16.0 ms"))
-}
-
-fn drop_of(count: Int, ms: Int) -> List<Frame> {
-  with_ms(steady_ms(1_000, 16) + steady_ms(count, ms) + steady_ms(1_000, 16))
 }
 
 test "a stall of 3 s, or of 20 frames, is one hitch" {
@@ -131,12 +124,6 @@ test "what's found of a stall that lost frames is compared with the play around 
   lines = explain(drawn.filter(frame => frame.number != 26 and frame.number != 29))
   expect lines[4]
     == "  at 0:00.8 (frame 27): 80.0 ms among frames of 16.0 ms, the worst of 2 in 0.16 s"
-}
-
-fn loading_screen() -> List<Draw> { stretch(50, 100, frames.loading_screen_bit) }
-
-fn freezing_game(markers: frames.Markers) -> List<Frame> {
-  interrupted(5, stretch(2_000, 16), stretch(1, 5_000, markers) + loading_screen())
 }
 
 test "a freeze just before each loading screen is unconfirmed, and has no cause or rhythm" {
@@ -596,11 +583,6 @@ test "nor is it an unconfirmed stall, at either end of a session" {
   expect findings(explain(with_draws(played + stretch(600, 3) + played))) == ["Verdict: smooth."]
 }
 
-// It misses a screen refresh each second.
-fn missed_refreshes() -> List<Draw> {
-  repeated(300, stretch(48, 20) + stretch(1, 40, Activity.graphics.bit)) + stretch(50, 20)
-}
-
 test "a missed refresh is a hitch with a cause and a rhythm, if the game has a target" {
   lines = explain(with_draws(aimed_at(20, missed_refreshes())))
   expect findings(lines) == [
@@ -615,13 +597,6 @@ test "a missed refresh is a hitch with a cause and a rhythm, if the game has a t
   expect findings(explain(with_draws(missed_refreshes()))) == ["Verdict: smooth."]
 }
 
-// Each run is a count and a duration. Times are in microseconds.
-fn game_with_target(target: Target, runs: [(Int, Int)]) -> List<Frame> {
-  var drawn = List<Frame>()
-  for (count, duration) in runs { games.play_on(edit drawn, count * duration, _ => duration) }
-  drawn.map(frame => Frame { ..frame, target })
-}
-
 test "a late frame takes 1.75 times its target and 5 ms more, among frames of up to 1.2 times" {
   (target, count, usual, odd, expected) = each(
     (20_000, 1_000, 20_000, 35_000, "1 hitch "),
@@ -634,18 +609,10 @@ test "a late frame takes 1.75 times its target and 5 ms more, among frames of up
   expect explain(drawn)[0].starts_with("Verdict: {expected}")
 }
 
-fn game_with_one_late_frame() -> List<Frame> {
-  game_with_target(20_000, [(1_000, 20_000), (1, 40_000), (1_000, 20_000)])
-}
-
 test "a late frame is a hitch if 8 frames lie between it and a gap" {
   lost = each(991, 1_009)
   arrived = game_with_one_late_frame().filter(frame => frame.number != lost)
   expect explain(arrived)[0] == "Verdict: 1 hitch (0.04 s in all)."
-}
-
-fn game_at_half_rate_for(count: Int) -> List<Frame> {
-  game_with_target(10_000, [(1_000, 10_000), (count, 20_000), (1_000, 10_000)])
 }
 
 test "late frames that last for up to a stall's limit are one hitch" {
@@ -719,8 +686,6 @@ test "so are late frames that go on past a stall's limit" {
     "  at 0:10.0 (frame 1000): 50.0 fps for 8.00 s",
   ]
 }
-
-fn game_that_falls() -> List<Frame> { game_with_target(7_000, [(20_000, 7_000), (5_000, 28_000)]) }
 
 test "a game that falls far below its target is slow, and so is one that misses every third frame" {
   expect findings(explain(game_that_falls())) == [
@@ -828,18 +793,6 @@ test "on-time frames count as much shorter than late ones in an unconfirmed stal
 
 // ## Markers just before a hitch
 
-// It has 30 long frames, 10 s apart. Each mark is a distance from those, and the markers there.
-fn usual_game(marks: [(Int, u8)]) -> List<Frame> {
-  var drawn = with_draws(repeated(30, stretch(495, 20) + stretch(1, 100)) + stretch(500, 20))
-  for long in 495..30 * 496 by 496 {
-    for (distance, markers) in marks { drawn[long + distance].markers = markers }
-  }
-
-  drawn
-}
-
-const usual_moment = "  at 0:09.9 (frame 495): 100.0 ms among frames of 20.0 ms"
-
 test "a moment is during what's marked on its hitch, and just after what's up to 3 frames before" {
   distance = each(-3..=0)
   lines = explain(usual_game([(distance, Activity.graphics.bit)]))
@@ -872,10 +825,6 @@ test "nor does a frame of another hitch" {
     "Could be coincidence: saving, in 1 of 2 hitches (50.0%) and 0.0% of smooth play."
   )
   expect lines.has("  at 0:12.4 (frame 203): 300.0 ms among frames of 60.0 ms")
-}
-
-fn long_frame_after_save() -> List<Draw> {
-  stretch(999, 20) + stretch(1, 20, Activity.saving.bit) + stretch(1, 100)
 }
 
 test "a marker just before an unconfirmed stall isn't mentioned" {
