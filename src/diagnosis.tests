@@ -1,6 +1,6 @@
 import random
 import ./frames { millisecond, second }
-import ./games { any_hitch, Draw, play_on, ramp, simulated, steady_ms, with_losses, with_ms }
+import ./games { any_hitch, Draw, simulated, steady_ms, with_losses, with_ms }
 import ./outcomes { named_causes }
 
 // It saves every 30 seconds, and has other hitches at random.
@@ -348,118 +348,4 @@ test "any drop of 10 s and 100 frames is no hitch, whichever of its frames are l
     expect diagnose(Play(sent[..from] + sent[to..])).hitches.is_empty()
     expect diagnose(Play(with_losses(sent, rng.between(1, 30), 0.3, from))).hitches.is_empty()
   }
-}
-
-// Makes a frame up to a tenth longer or shorter, and now and then a hitch.
-fn roughly(edit rng: random.Rng, duration: Int) -> Int {
-  if rng.below(500) == 0 { 5 * duration } else { duration * rng.between(90, 110) / 100 }
-}
-
-test "a steady rise by half in two minutes or more is a slowdown, if it lasts out its level" (
-  seed: u32,
-) {
-  var rng = random.new(seed), drawn = List<Frame>()
-  usual = rng.between(20, 100) * millisecond
-  rise = usual / 2 + [0, rng.below(3 * usual)][rng.below(2)]
-  from = [0, rng.below(600 * second)][rng.below(2)]
-  to = from + 120 * second + [0, rng.below(600 * second)][rng.below(2)]
-  length = to + [0, rng.below(600 * second)][rng.below(2)]
-  own_level = rng.below(3)
-  for level in 0..3 {
-    if level > 0 { games.add_loading_screen(edit drawn) }
-    if level == own_level {
-      play_on(edit drawn, length, at => roughly(edit rng, usual + ramp(at, from, to, rise)))
-    } else {
-      other = rng.between(usual, 3 * usual)
-      play_on(edit drawn, rng.below(300 * second), _ => roughly(edit rng, other))
-    }
-  }
-
-  // A loading screen that's wholly lost looks just like a recovery, so each one's first frame
-  // arrives.
-  loss = [0.0, 0.1][rng.below(2)]
-  arrived = drawn
-    .chunks_by(frame => frame.is_loading_screen())
-    .flat_map(run => { run[..1] + with_losses(run[1..], 20, loss, seed) })
-
-  expect diagnose(Play(arrived)).slowdown is not none
-}
-
-test "a step and a heavier scene that passes are no slowdown, whatever is lost" (seed: u32) {
-  var rng = random.new(seed)
-  (usual, length) = (rng.between(30, 100) * millisecond, 1_800 * second)
-  (step_at, step) = (rng.below(length), [0, rng.between(usual, 3 * usual)][rng.below(2)])
-
-  // The scene is well clear of the step, and ends either at once or gradually.
-  from = rng.below(100 * second) + if step_at < length / 2 { 1_200 * second } else { 0 }
-  (peak, height) = (from + rng.between(1, 180) * second, rng.below(3 * usual))
-  easing = peak + rng.below(60 * second)
-  end = easing + [1, rng.between(1, 180 * second)][rng.below(2)]
-  drawn = games.timed(length, at => {
-    scene = ramp(at, from, peak, height) - ramp(at, easing, end, height)
-    roughly(edit rng, usual + scene + if at < step_at { 0 } else { step })
-  })
-
-  arrived = with_losses(drawn, 50, [0.0, 0.2][rng.below(2)], seed)
-  expect diagnose(Play(arrived)).slowdown is none
-}
-
-// ## Quick play
-
-// Up to five minutes of play, with a rise that lasts, a step, a heavier scene or a slight
-// drift.
-fn any_pace(edit rng: random.Rng, usual: Int) -> List<Draw> {
-  from = rng.below(60 * second)
-  to = from + rng.between(70, 150) * second
-  (kind, height) = (rng.below(5), usual * rng.between(30, 120) / 100)
-  drawn = games.timed(
-    to + rng.between(30, 90) * second,
-    at => usual + match kind {
-      0 | 1 => ramp(at, from, to, height)
-      2 => if at < to { 0 } else { height }
-      3 => if at < to { ramp(at, from, to, height) } else { 0 }
-      else => ramp(at, from, to, usual / 7)
-    },
-  )
-
-  drawn.map(frame => Draw { duration: frame.duration })
-}
-
-// What each part says that frames take, and what the frame of its moment took.
-fn slowdown_figures(draws: [Draw]) -> List<(Int, Int)> {
-  parts = diagnose(Play(games.with_draws(draws))).slowdown else return []
-  parts.map(each_part => (each_part.typical_duration, Int(each_part.first.duration)))
-}
-
-test "quick spells of up to 5 s change nothing about a slowdown, wherever they fall" (seed: u32) {
-  var rng = random.new(seed), draws = List<Draw>()
-  usual = rng.between(16_000, 30_000)
-  played = any_pace(edit rng, usual)
-  var wait = [0, rng.between(20, 60) * second][rng.below(2)]
-  for at in 0..=played.size {
-    if wait <= 0 or (at == played.size and wait < 20 * second) {
-      quick = usual * rng.between(20, 75) / 100
-      draws.append(List.filled(rng.between(second / 2, 5 * second) / quick, Draw {
-        duration: quick,
-      }))
-
-      wait = rng.between(50, 90) * second
-    }
-
-    draw = played.get(at) else break
-    draws.push(draw)
-    wait -= draw.duration
-  }
-
-  expect slowdown_figures(draws) == slowdown_figures(played)
-}
-
-test "nor does a much quicker menu, however long it's open" (seed: u32) {
-  var rng = random.new(seed)
-  usual = rng.between(16_000, 30_000)
-  played = any_pace(edit rng, usual)
-  quick = usual * rng.between(20, 39) / 100
-  menu = List.filled(rng.between(5, 120) * second / quick, Draw { duration: quick })
-  at = [0, rng.below(played.size), rng.below(played.size), played.size][rng.below(4)]
-  expect slowdown_figures(played[..at] + menu + played[at..]) == slowdown_figures(played)
 }

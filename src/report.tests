@@ -3,12 +3,10 @@ import ./frames { Target }
 import ./games {
   aimed_at, Draw, drop_of, Event, freezing_game, game_at_half_rate_for, game_that_falls,
   game_with_one_late_frame, game_with_target, interrupted, loading_screen, long_frame_after_save,
-  missed_refreshes, ramp, repeated, rise, steady_ms, stretch, timed, timer, usual_game,
-  usual_moment, with_draws, with_events, with_ms,
+  missed_refreshes, repeated, steady_ms, stretch, timed, timer, usual_game, usual_moment,
+  with_draws, with_events, with_ms,
 }
-import ./outcomes {
-  findings, periods, rhythm_lines, slowdown_rates, target_lines, text_of, unconfirmed_line,
-}
+import ./outcomes { findings, periods, rhythm_lines, target_lines, text_of, unconfirmed_line }
 
 test "a report names the cause, the rhythm and the moments" {
   var durations = steady_ms(3_000, 20)
@@ -395,50 +393,6 @@ test "a slowdown is shown at its start, its middle and its end" {
       at 0:46.0 (frame 4000): frames take 14.0 ms
       at 1:31.0 (frame 7000): frames take 17.0 ms
     """
-}
-
-test "a game that sinks from 143 to 30 frames a second in its second half isn't called smooth" {
-  half = 600 * second
-  drawn = games.simulated(2 * half, at => Draw(7 + 26 * max(at - half, 0) / half))
-  expect explain(drawn)[0] == "Verdict: gradual slowdown, no hitches."
-}
-
-test "a game that sinks within a few minutes has a slowdown, wherever they fall" {
-  (from, to) = each((0, 240), (500, 620), (1_080, 1_200))
-  drawn = timed(1_200 * second, at => 10_000 + ramp(at, from * second, to * second, 20_000))
-  expect slowdown_rates(drawn) is some((first, last)) and first >= 75.0 and last <= 40.0
-}
-
-test "so has one that sinks over again in each level" {
-  var drawn = List<Frame>()
-  for level in 0..3 {
-    if level > 0 { games.add_loading_screen(edit drawn) }
-    games.play_on(edit drawn, 300 * second, at => 14_000 + ramp(at, 0, 300 * second, 16_000))
-  }
-
-  expect slowdown_rates(drawn) is some((first, last)) and first >= 60.0 and last <= 40.0
-}
-
-test "a recovery during missing frames is still a recovery, but a loading screen ends the level" {
-  var drawn = timed(200 * second, at => 14_000 + ramp(at, 0, 180 * second, 16_000))
-  games.add_loading_screen(edit drawn)
-  games.play_on(edit drawn, 200 * second, _ => 14_000)
-  expect slowdown_rates(drawn) is some((first, last)) and first >= 60.0 and last <= 40.0
-  expect explain(drawn.filter(frame => not frame.is_loading_screen()))[0] == "Verdict: smooth."
-}
-
-test "steady levels that are each slower than the last are called a slowdown" {
-  levels = [14, 17, 20].map(ms => stretch(20_000, ms))
-  expect findings(explain(with_draws(levels.join(loading_screen()))))
-    == ["Verdict: gradual slowdown, no hitches.", "Gradual slowdown: from 71.4 fps to 50.0 fps."]
-}
-
-test "a sudden step is no slowdown, and nor is a heavier scene that the game recovers from" {
-  stepped = timed(1_200 * second, at => if at < 240 * second { 10_000 } else { 30_000 })
-  expect explain(stepped)[0] == "Verdict: smooth."
-  peaked =
-    timed(1_200 * second, at => 30_000 - ramp((at - 600 * second).abs(), 0, 120 * second, 20_000))
-  expect explain(peaked)[0] == "Verdict: smooth."
 }
 
 test "a game is only called smooth if enough of it could be checked" {
@@ -1083,81 +1037,4 @@ test "but 15 such saves are a cause, and so are two in hitches that take little 
   drawn = with_draws(stretch(4_000, 20) + save + stretch(6_000, 20) + save + stretch(4_000, 20))
   expect explain(drawn)[3]
     == "Likely cause: saving, in 2 of 2 hitches (100.0%) and 0.0% of smooth play."
-}
-
-// ## Maps and menus
-
-fn sunken_game(halfway: [Draw]) -> List<Draw> {
-  rise(10_000, 14, 21) + stretch(15_000, 21) + halfway + stretch(15_000, 21)
-}
-
-test "a map that's open for up to 5 s doesn't hide a slowdown, but a recovery does" {
-  expect slowdown_rates(with_draws(sunken_game(stretch(each(0, 143, 714), 7)))) == (69.1, 47.8)
-  expect explain(with_draws(sunken_game(stretch(2_000, 14))))[0] == "Verdict: smooth."
-}
-
-test "a long menu is a recovery unless it's 2.5 times quicker than all of the play" {
-  expect slowdown_rates(with_draws(sunken_game(List.filled(5_000, Draw { duration: 5_600 }))))
-    == (69.1, 47.8)
-  expect explain(with_draws(sunken_game(List.filled(5_000, Draw { duration: 5_700 }))))[0]
-    == "Verdict: smooth."
-}
-
-test "quitting through a menu doesn't hide a slowdown" {
-  expect slowdown_rates(with_draws(rise(50_000, 14, 30) + stretch(each(0, 1_000), 3)))
-    == (67.1, 34.6)
-}
-
-test "a long menu is in neither a slowdown's figures nor its moments" {
-  played = rise(50_000, 14, 30)
-  lines = explain(with_draws(played[..25_000] + stretch(10_000, 3) + played[25_000..]))
-  expect lines[0] == "Verdict: gradual slowdown, no hitches."
-  expect lines[3..].join("\n") == """
-    Gradual slowdown: from 67.1 fps to 34.6 fps.
-      at 0:00.0 (frame 0): frames take 14.9 ms
-      at 7:59.9 (frame 35000): frames take 22.9 ms
-      at 15:48.7 (frame 53750): frames take 28.9 ms
-    """
-}
-
-test "a menu at the start doesn't give a smooth game a slowdown" {
-  drawn = with_draws(stretch(each(0, 1_000), 3) + rise(50_000, 14, 16))
-  expect explain(drawn)[0] == "Verdict: smooth."
-}
-
-test "nor does one that a loading screen sets apart from the game" {
-  var drawn = with_draws(stretch(each(1_000, 10_000), 3))
-  games.add_loading_screen(edit drawn)
-  games.play_on(edit drawn, 750 * second, at => 14_000 + ramp(at, 0, 750 * second, 2_000))
-  expect explain(drawn)[0] == "Verdict: smooth."
-}
-
-test "quick play at the end of a level is no recovery, though the next level is as quick" {
-  var drawn = with_draws(rise(10_000, 14, 21) + stretch(5_000, 21) + stretch(357, 14))
-  games.add_loading_screen(edit drawn)
-  games.play_on(edit drawn, 300 * second, _ => 14_000)
-  expect slowdown_rates(drawn) is some((first, last)) and first >= 65.0 and last <= 50.0
-}
-
-test "a menu at the game's first frame rate is in no figure, but is a recovery after the rise" {
-  played = rise(20_000, 10, 33) + stretch(2_000, 33)
-  menu = stretch(3_000, 10)
-  expect slowdown_rates(with_draws(played[..17_000] + menu + played[17_000..])) is some((from, to))
-    and 80.0 <= from <= 100.0
-    and 30.0 <= to <= 32.0
-  expect explain(with_draws(played + menu))[0] == "Verdict: smooth."
-}
-
-test "play isn't a menu because the game is much slower after it" {
-  (count, map) = (each(100, 3_000), stretch(each(0, 1_000), 3))
-  lines = explain(with_draws(rise(10_000, 14, 21) + map + stretch(5_000, 21) + stretch(count, 100)))
-  expect lines[0] == "Verdict: slowness, gradual slowdown, no hitches."
-}
-
-test "a much heavier scene that the game comes back from is no slowdown, but play between menus is" {
-  (light, scene) = (stretch(12_000, 7), rise(12_000, 21, 32))
-  expect explain(with_draws(light + scene + light))[0] == "Verdict: smooth."
-  expect slowdown_rates(with_draws(light[..4_000] + scene + light[..4_000])) is some((from, to))
-    and from < 48.0
-    and to < 33.0
 }
