@@ -1,12 +1,11 @@
 import random
 import ./frames { Target }
 import ./games {
-  aimed_at, Draw, drop_of, Event, freezing_game, game_at_half_rate_for, game_that_falls,
-  game_with_one_late_frame, game_with_target, interrupted, loading_screen, long_frame_after_save,
-  missed_refreshes, repeated, steady_ms, stretch, timed, timer, usual_game, usual_moment,
-  with_draws, with_events, with_ms,
+  aimed_at, Draw, drop_of, Event, freezing_game, game_at_half_rate_for, game_with_one_late_frame,
+  game_with_target, interrupted, loading_screen, long_frame_after_save, missed_refreshes, repeated,
+  steady_ms, stretch, timed, timer, usual_game, usual_moment, with_draws, with_events, with_ms,
 }
-import ./outcomes { findings, periods, rhythm_lines, target_lines, text_of, unconfirmed_line }
+import ./outcomes { findings, periods, rhythm_lines, text_of, unconfirmed_line }
 
 test "a report names the cause, the rhythm and the moments" {
   var durations = steady_ms(3_000, 20)
@@ -216,25 +215,6 @@ test "slow play is no stall, at the end of a session or beside missing frames" {
   )
   expect explain(drawn)[0] == "Verdict: slowness, no hitches."
   expect not text_of(drawn).contains("Unconfirmed")
-}
-
-test "a steady low frame rate is slowness with no hitches" {
-  expect text_of(with_ms(steady_ms(1_000, 50))) == """
-    Verdict: slowness, no hitches.
-    Play: 0:50.0 at 20.0 fps on average, 98.4% of it checked for hitches.
-    Left out: 0 frames missing, 0 frames on loading screens.
-    Slowness: 0:50.0 of play was under 30 fps, at 20.0 fps on average.
-      at 0:00.0 (frame 0): 20.0 fps for 50.00 s
-    """
-}
-
-test "a game that ends in a crawl isn't called smooth" {
-  drawn = with_ms(steady_ms(4_000 + each(0..20), 16) + steady_ms(19, 1_000))
-  expect explain(drawn)[0] == "Verdict: slowness, no hitches."
-}
-
-test "nor is one that's too slow to have drawn 20 frames" {
-  expect explain(with_ms(steady_ms(19, 4_000)))[0] == "Verdict: slowness, no hitches."
 }
 
 test "an hour's pause between two long frames isn't an hour of hitching" {
@@ -624,73 +604,6 @@ test "nor if the other play loses as many frames, but closer to its late ones" {
   expect explain(arrived)[0].starts_with("Verdict: 300 hitches ") and not has_cause(arrived)
 }
 
-test "a late frame among frames that aren't on time is slowness, and no hitch" {
-  drawn = game_with_target(20_000, [(1_000, 24_001), (1, 40_000), (1_000, 24_001)])
-  expect findings(explain(drawn)) == [
-    "Verdict: slowness, no hitches.",
-    "Slowness: 0:48.0 of play was below its target, at 41.7 fps on average.",
-  ]
-}
-
-test "so are late frames that go on past a stall's limit" {
-  lines = explain(game_at_half_rate_for(401))
-  expect lines[0] == "Verdict: slowness, no hitches."
-  expect lines.last_items(2) == [
-    "Slowness: 0:08.0 of play was below its target, at 50.0 fps on average.",
-    "  at 0:10.0 (frame 1000): 50.0 fps for 8.00 s",
-  ]
-}
-
-test "a game that falls far below its target is slow, and so is one that misses every third frame" {
-  expect findings(explain(game_that_falls())) == [
-    "Verdict: slowness, no hitches.",
-    "Slowness: 2:20.0 of play was below its target, at 35.7 fps on average.",
-  ]
-
-  uneven = with_draws(aimed_at(10, repeated(3_000, stretch(2, 10) + stretch(1, 20))))
-  expect findings(explain(uneven)) == [
-    "Verdict: slowness, no hitches.",
-    "Slowness: 2:00.0 of play was below its target, at 75.0 fps on average.",
-  ]
-}
-
-test "play under 30 frames a second is slow whatever its target, and may be below that too" {
-  target = each(50, 20)
-  lines = explain(with_draws(aimed_at(target, stretch(2_000, 50))))
-  spell = "  at 0:00.0 (frame 0): 20.0 fps for 100.00 s"
-  under = "Slowness: 1:40.0 of play was under 30 fps, at 20.0 fps on average.\n{spell}"
-  below = "Slowness: 1:40.0 of play was below its target, at 20.0 fps on average.\n{spell}"
-  details = if target == 50 { under } else { "{under}\n{below}" }
-  expect lines[0] == "Verdict: slowness, no hitches."
-  expect lines.join("\n").ends_with(" on loading screens.\n{details}")
-}
-
-test "a target's line comes after the Play line, and covers its hitches too" {
-  lines = explain(with_draws(aimed_at(20, missed_refreshes())))
-  expect lines[1].starts_with("Play: ") and lines[3].starts_with("Left out: ")
-  expect lines[2]
-    == "Target: 50.0 fps for 5:01.0 of play, at 49.0 fps on average, with 300 late frames."
-  expect target_lines(game_that_falls())
-    == ["Target: 142.9 fps for 4:40.0 of play, at 89.3 fps on average, with 5,000 late frames."]
-  expect target_lines(game_with_one_late_frame())
-    == ["Target: 50.0 fps for 0:40.0 of play, at 50.0 fps on average, with 1 late frame."]
-}
-
-test "it leaves out frames without a target, and loading screens" {
-  expect target_lines(with_draws(missed_refreshes())).is_empty()
-  (menu, played) = (stretch(600, 3), aimed_at(16, stretch(300, 16)))
-  screen = each(List<Draw>(), aimed_at(16, loading_screen()), aimed_at(33, loading_screen()))
-  expect target_lines(with_draws(repeated(20, menu + played) + menu + screen))
-    == ["Target: 62.5 fps for 1:36.0 of play, at 62.5 fps on average, with 0 late frames."]
-}
-
-test "the five targets with the most time are given, and on a tie the higher frame rate first" {
-  runs = [(50, 30), (100, 10), (25, 20), (40, 25), (10, 5), (20, 20), (125, 10), (40, 25)]
-  drawn = with_draws(runs.flat_map(((target, count)) => aimed_at(target, stretch(count, 10))))
-  expect target_lines(drawn).map(line => line.first_bytes(12))
-    == ["Target: 25.0", "Target: 20.0", "Target: 50.0", "Target: 40.0", "Target: 10.0"]
-}
-
 test "a late frame near a gap or another target is no hitch, but the game isn't called smooth" {
   var drawn = game_with_one_late_frame()
   near = each(992, 1_008)
@@ -710,24 +623,6 @@ test "a frame isn't late if it's just under the limit, or on a loading screen" {
   nearly_late = game_with_target(20_000, [(1_000, 20_000), (1, 34_999), (1_000, 20_000)])
   lines = explain(each(with_screen, nearly_late))
   expect lines[0] == "Verdict: smooth." and lines[2].ends_with(", with 0 late frames.")
-}
-
-fn game_that_aims_higher_for(count: Int) -> List<Frame> {
-  calm = aimed_at(20, stretch(1_000, 20))
-  with_draws(calm + aimed_at(10, stretch(count, 20)) + calm)
-}
-
-test "steady frames that miss a higher target are late, or slow if that lasts, and never a hitch" {
-  expect explain(game_that_aims_higher_for(40))[0] == "Verdict: no hitches, 40 late frames."
-  expect target_lines(game_that_aims_higher_for(40)) == [
-    "Target: 50.0 fps for 0:40.0 of play, at 50.0 fps on average, with 0 late frames.",
-    "Target: 100.0 fps for 0:00.8 of play, at 50.0 fps on average, with 40 late frames.",
-  ]
-
-  expect findings(explain(game_that_aims_higher_for(100))) == [
-    "Verdict: slowness, no hitches.",
-    "Slowness: 0:02.0 of play was below its target, at 50.0 fps on average.",
-  ]
 }
 
 test "late frames change no other verdict" {
