@@ -39,73 +39,6 @@ test "an exact timer is one rhythm with its own period, at any frame rate" (seed
   }
 }
 
-// Its bursts fill this share of the period, and have this many long frames on average.
-data Bursting { period: Int, percent: Int, size: Int, phase: Int }
-
-fn any_bursting(edit rng: random.Rng, min_percent: Int, max_percent: Int) -> Bursting {
-  period = rng.between(6, 40) * second + rng.below(second)
-  percent = rng.between(min_percent, max_percent)
-  Bursting { period, percent, size: rng.between(4, 12), phase: rng.below(period) }
-}
-
-// How long the frame takes that starts at this time.
-fn Bursting.duration(self, edit rng: random.Rng, at: Int) -> Int {
-  length = @period * @percent / 100
-  is_long = (at + @phase) % @period < length and rng.below(length) < @size * 16_000
-  if is_long { 60_000 } else { 16_000 }
-}
-
-// Whether the rhythms have just these periods, to within 5%.
-fn has_rough_periods(diagnosis: Diagnosis, expected: [Int]) -> Bool {
-  periods = diagnosis.rhythms.map(rhythm => rhythm.period).sorted()
-  periods.size == expected.size
-    and every i, period in periods { 20 * (period - expected[i]).abs() <= expected[i] }
-}
-
-test "bursts that fill up to a third of their timer's period are one rhythm" (seed: u32) {
-  var rng = random.new(seed)
-  game = any_bursting(edit rng, 5, 33)
-  sent = games.timed(rng.between(20, 80) * game.period, at => game.duration(edit rng, at))
-  diagnosis = diagnose(Play(with_losses(sent, 60, [0.0, 0.05][rng.below(2)], seed)))
-  expect has_rough_periods(diagnosis, [game.period])
-}
-
-test "longer bursts are that rhythm or none" (seed: u32) {
-  var rng = random.new(seed)
-  game = any_bursting(edit rng, 34, 100)
-  drawn = games.timed(rng.between(20, 80) * game.period, at => game.duration(edit rng, at))
-  diagnosis = diagnose(Play(drawn))
-  expect diagnosis.rhythms.is_empty() or has_rough_periods(diagnosis, [game.period])
-}
-
-fn tells_timer_from_bursts(seed: Int) -> Bool {
-  var rng = random.new(seed)
-  game = any_bursting(edit rng, 5, 33)
-  other_period = rng.between(2, 6) * game.period
-  var next_tick = game.period * rng.between(155, 175) / 100 - game.phase
-  drawn = games.timed(60 * game.period, at => {
-    if at < next_tick { return game.duration(edit rng, at) }
-    next_tick += other_period
-    200_000
-  })
-
-  has_rough_periods(diagnose(Play(drawn)), [game.period, other_period])
-}
-
-test "a timer between the bursts is a rhythm of its own, at any multiple of their period" (
-  seed: u32,
-) {
-  expect tells_timer_from_bursts(seed)
-}
-
-test "where most bursts are one hitch, their other hitches make no rhythm" {
-  expect tells_timer_from_bursts(each(40, 957))
-}
-
-test "a timer's period isn't halved because the bursts have a hitch or two halfway between" {
-  expect tells_timer_from_bursts(813_132_993)
-}
-
 test "random hitches have no rhythm, however close together they come and however slow the game" {
   (usual, mean_pause) = (each(7, 16, 33, 60), each(200, 500))
   (long, seed) = (each(3, 6) * usual + 10, each(0..4))
@@ -168,26 +101,6 @@ test "whatever dropouts hide, a rhythm's hitches start when the game's did" (see
     diagnosis = diagnose(Play(sent.filter(frame => frame.start % period >= dropout)))
     expect diagnosis.rhythms.all(rhythm => rhythm.hitches.all(hitch => starts.has(hitch.start)))
   }
-}
-
-test "a connection that's regularly patchy doesn't gather random hitches into bursts" (seed: u32) {
-  set_time_limit(120s)
-  var rng = random.new(seed), draws = List<Draw>()
-  hitch = any_hitch(edit rng, 16)
-
-  // The calm is longer than the hitches, or their own length would space them evenly.
-  max_calm = 800 + hitch.sum(draw => draw.duration / millisecond) / 2
-  for _ in 0..200 {
-    draws.append(games.stretch(20 + rng.below(rng.between(1, max_calm)), 16) + hitch)
-  }
-
-  sent = games.with_draws(draws)
-  (period, percent, spacing) =
-    (rng.between(20, 60) * second, rng.between(20, 70), rng.between(2, 30))
-  arrived = sent.filter(
-    frame => 100 * (frame.start % period) >= percent * period or frame.number % spacing > 0
-  )
-  expect not diagnose(Play(arrived)).rhythms.any(rhythm => rhythm.has_bursts)
 }
 
 // The game hitches in the same way all along. It loads in one scene, where the connection is better

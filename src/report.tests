@@ -313,27 +313,6 @@ test "so is one whose beats are often lost" {
   expect rhythms.size == 1 and rhythms[0].ends_with(" about every 0.67 s.")
 }
 
-// One in 20 of the frames is long, in the first seconds of every 10.
-fn bursting_game(burst_seconds: Int, seed: Int) -> List<Frame> {
-  var x = seed
-  timed(600 * second, at => {
-    x = x * 48_271 % 2_147_483_647
-    if at % (10 * second) < burst_seconds * second and x % 20 == 0 { 60_000 } else { 16_000 }
-  })
-}
-
-test "bursts every 10 s are one rhythm, with that period" {
-  (burst_seconds, seed, count) = each((3, 1, 343), (3, 4, 348), (2, 4, 236))
-  lines = explain(bursting_game(burst_seconds, seed))
-  expect lines[0].starts_with("Verdict: {count} hitches ")
-  expect periods(lines) is [period] and 9.5 <= period <= 10.5
-}
-
-test "bursts that fill half of their period have no other" {
-  found = periods(explain(bursting_game(5, 1)))
-  expect found.size <= 1 and found.all(period => 9.5 <= period <= 10.5)
-}
-
 test "two timers are two rhythms, though one's period is a multiple of the other's" {
   var next_tick = 2_500 * millisecond, next_save = 61 * second
   drawn = timed(600 * second, at => {

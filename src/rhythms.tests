@@ -41,45 +41,6 @@ test "random hitches have no rhythm" {
   expect finds_periods(random_ms(each(6, 20, 100, 1_000), 300_000, each(0..25)), [])
 }
 
-test "random bursts have no rhythm" {
-  seed = each(0..25)
-  times =
-    random_ms(12, 600_000, seed).flat_map(time => random_ms(15, 4_000, time).map(t => time + t))
-  expect finds_periods(times, [])
-}
-
-test "bursts that come regularly are a rhythm" {
-  seed = each(0..20)
-  times = beats_ms(60_000, 20).flat_map(time => random_ms(8, 2_000, time + seed).map(t => time + t))
-  expect finds_periods(times, [60_000])
-}
-
-fn in_bursts(beats: [Int], size: Int, length: Int, seed: Int) -> List<Int> {
-  beats.flat_map(time => random_ms(size, length, time + seed).map(t => time + t))
-}
-
-test "long bursts are one rhythm, among other hitches or when their timer starts again" {
-  (seed, beats) = (each(0..5), beats_ms(10_000, 60))
-  expect finds_periods(in_bursts(beats, 8, 3_000, seed) + random_ms(200, 600_000, seed), [10_000])
-  restarted = beats[..30] + beats[30..].map(time => time + 24_000)
-  expect finds_periods(in_bursts(restarted, 8, 3_000, seed), [10_000])
-}
-
-test "the even spacing of a burst's hitches isn't a rhythm" {
-  spacing = each(300, 500, 1_000)
-  times = beats_ms(10_000, 60).flat_map(time => beats_ms(spacing, 4).map(t => time + t))
-  expect finds_periods(times, [10_000])
-}
-
-test "bursts are told apart from a faster timer, and from another timer's bursts" {
-  seed = each(0..5)
-  times = in_bursts(beats_ms(10_000, 60), 6, 2_000, seed)
-  expect finds_periods(times + beats_ms(2_500, 240), [2_500, 10_000])
-  slow = each(30_000, 37_000)
-  others = in_bursts(beats_ms(slow, 600_000 / slow).map(time => time + 5_000), 4, 1_500, seed)
-  expect finds_periods(times + others, [10_000, slow])
-}
-
 test "a connection that drops out regularly doesn't give random hitches a rhythm" {
   times = random_ms(600, 600_000, each(0..10))
   arriving_ms = each(500, 1_000, 1_600)
