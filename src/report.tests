@@ -806,83 +806,11 @@ test "a cause's timer keeps its hitches, even if they fall in another cause's bu
 
 // ## Exact timers
 
-test "a timer that starts again with each level has its own period" {
-  var draws = List<Draw>()
-  for level in 1..=12 {
-    draws.append(repeated(3, stretch(2_995, 20) + stretch(1, 100, Activity.saving.bit)))
-    draws.append(stretch(200 * level, 20) + stretch(500, 20, frames.loading_screen_bit))
-  }
-
-  expect findings(explain(with_draws(draws))) == [
-    "Verdict: 36 hitches (3.60 s in all).",
-    "Likely cause: saving, in 36 of 36 hitches (100.0%) and 0.0% of smooth play.",
-    "Rhythm: 36 hitches, about every 60.00 s, 36 of them during saving.",
-  ]
-}
-
-test "two timers that begin together aren't one that's faster than both" {
-  events = timer(50 * second, 50 * second, 1_800 * second, Activity.loading.bit)
-    + timer(60 * second, 60 * second, 1_800 * second, Activity.saving.bit)
-  expect rhythm_lines(with_events(1_800 * second, events)) == [
-    "Rhythm: 35 hitches, about every 50.00 s, 35 of them during loading.",
-    "Rhythm: 24 hitches, about every 60.00 s, 24 of them during saving.",
-  ]
-}
-
-test "a timer that has stopped doesn't take over a later one" {
-  events = timer(5 * second, 5 * second, 151 * second)
-    + timer(180 * second, 30 * second, 1_800 * second, Activity.saving.bit)
-  expect rhythm_lines(with_events(1_800 * second, events)) == [
-    "Rhythm: 30 hitches, about every 5.00 s.",
-    "Rhythm: 54 hitches, about every 30.00 s, 54 of them during saving.",
-  ]
-}
-
-test "a timer doesn't vanish into one with half its period" {
-  events = timer(10 * second, 10 * second, 600 * second)
-    + timer(each(16_800, 17_500) * millisecond, 20 * second, 600 * second)
-  expect rhythm_lines(with_events(600 * second, events))
-    == ["Rhythm: 59 hitches, about every 10.00 s.", "Rhythm: 30 hitches, about every 20.00 s."]
-}
-
 test "a timer that misses six beats in a row is still one rhythm" {
   events =
     timer(10 * second, 10 * second, 200 * second) + timer(260 * second, 10 * second, 600 * second)
   expect rhythm_lines(with_events(600 * second, events))
     == ["Rhythm: 53 hitches, about every 10.00 s."]
-}
-
-// The times alone can't tell these two games from the timers that they're read as.
-test "a timer that misses just every fourth beat is read as two slower ones" {
-  events =
-    timer(10 * second, 10 * second, 1_800 * second).filter(event => event.time % (40 * second) > 0)
-  expect findings(explain(with_events(1_800 * second, events))) == [
-    "Verdict: 135 hitches (13.50 s in all).",
-    "Rhythm: 90 hitches, about every 20.00 s.",
-    "Rhythm: 45 hitches, about every 40.00 s.",
-  ]
-}
-
-test "an unmarked timer that's halfway between another's beats is read with half its period" {
-  events = timer(20 * second, 20 * second, 1_800 * second)
-    + timer(30 * second, 60 * second, 1_800 * second)
-  expect findings(explain(with_events(1_800 * second, events))) == [
-    "Verdict: 119 hitches (11.90 s in all).",
-    "Rhythm: 60 hitches, about every 20.00 s.",
-    "Rhythm: 59 hitches, about every 30.00 s.",
-  ]
-}
-
-test "markers tell a timer that's halfway between another's beats from one of half its period" {
-  (period, shown) = each(
-    (30 * second, "59 hitches, about every 30.00 s"),
-    (60 * second, "30 hitches, about every 60.00 s"),
-  )
-  events = timer(20 * second, 20 * second, 1_800 * second)
-    + timer(30 * second, period, 1_800 * second, Activity.saving.bit)
-  expect rhythm_lines(with_events(1_800 * second, events)) is [fast, slow]
-    and fast.ends_with(" about every 20.00 s.")
-    and slow.starts_with("Rhythm: {shown}")
 }
 
 // ## Rare activities

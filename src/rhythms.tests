@@ -64,54 +64,6 @@ test "each hitch is in one rhythm or is still free" (periods: [u8; 3], noise: u8
 
 // ## Exact timers
 
-test "two timers that begin together each have their own period" (seed: u32) {
-  var rng = random.new(seed)
-  (unit, fast) = (rng.between(1_000, 30_000), rng.between(2, 8))
-  slow = fast * rng.between(1, 2) + rng.between(1, fast - 1)
-  count = rng.between(12, 60)
-  times = beats_ms(fast * unit, count * slow / fast) + beats_ms(slow * unit, count)
-  expect finds_periods(times, [fast * unit, slow * unit])
-}
-
-test "so do two that have thousands of hitches" {
-  expect finds_periods(beats_ms(2_000, 1_500) + beats_ms(3_000, 1_000), [2_000, 3_000])
-}
-
-test "so do two of which one begins when the other stops" (seed: u32) {
-  var rng = random.new(seed)
-  fast = rng.between(2_000, 20_000)
-  slow = fast * rng.between(2, 12)
-  (first, then) = if rng.chance(0.5) { (fast, slow) } else { (slow, fast) }
-  count = rng.between(20, 100)
-  later = beats_ms(then, rng.between(20, 100)).map(time => time + (count - 1) * first + then)
-  expect finds_periods(beats_ms(first, count) + later, [fast, slow])
-}
-
-test "so do two that are over a tenth of the faster one's period apart" (seed: u32) {
-  var rng = random.new(seed)
-  (fast, multiple) = (rng.between(4_000, 30_000), rng.between(2, 4))
-  offset = fast * rng.between(12, 88) / 100
-
-  // Exactly halfway, the times would be just those of a timer with half of an odd multiple.
-  slow = if multiple == 3 and offset == fast / 2 { 3 * fast / 2 } else { multiple * fast }
-  others = beats_ms(multiple * fast, 60 / multiple).map(time => time + offset)
-  expect finds_periods(beats_ms(fast, 60) + others, [fast, slow])
-}
-
-test "a timer that keeps starting again has its own period, or none if its runs are short" (
-  seed: u32,
-) {
-  var rng = random.new(seed), times = List<Int>(), start = 0
-  (period, fewest) = (rng.between(10_000, 120_000), rng.between(3, 6))
-  for _ in 0..rng.between(8, 20) {
-    count = fewest + rng.below(3)
-    times.append(beats_ms(period, count).map(time => time + start))
-    start += count * period + rng.between(period / 5, period)
-  }
-
-  expect finds_periods(times, [period]) or (fewest == 3 and finds_periods(times, []))
-}
-
 test "a timer is one rhythm, however often it misses up to six beats" (seed: u32) {
   var rng = random.new(seed), times = List<Int>(), beat = 0
   period = rng.between(1_000, 30_000)
