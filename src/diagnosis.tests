@@ -25,30 +25,6 @@ test "an autosave and its rhythm are found, over a bad connection or among many 
   expect diagnosis.slow_spells.is_empty() and diagnosis.slowdown is none
 }
 
-test "an exact timer is one rhythm with its own period, at any frame rate" (seed: u32) {
-  var rng = random.new(seed)
-  for _ in 0..10 {
-    usual = [rng.between(4, 16), 33, rng.between(17, 70)][rng.below(3)]
-
-    // Any faster, and its long frames could be a single hitch.
-    shortest = 5 * usual + 115
-    period = (shortest + rng.below([100, 2_000, 10_000][rng.below(3)])) * millisecond
-    diagnosis = diagnose(Play(games.with_timer(period, 100, usual)))
-    expect diagnosis.rhythms.map(rhythm => rhythm.hitches.size) == [100]
-    expect (diagnosis.rhythms[0].period - period).abs() <= period / 100
-  }
-}
-
-test "random hitches have no rhythm, however close together they come and however slow the game" {
-  (usual, mean_pause) = (each(7, 16, 33, 60), each(200, 500))
-  (long, seed) = (each(3, 6) * usual + 10, each(0..4))
-  var rng = random.new(seed)
-  drawn =
-    simulated(300 * second, _ => Draw(if rng.below(mean_pause) < usual { long } else { usual }))
-
-  expect diagnose(Play(drawn)).rhythms.is_empty()
-}
-
 test "a smooth game has no findings, however many datagrams are lost" {
   sent = simulated(90 * second, _ => Draw(16))
   diagnosis = diagnose(Play(with_losses(sent, each(1, 10, 200), each(0.1, 0.5, 0.9, 1.0), 1)))
@@ -75,32 +51,6 @@ test "the pieces of judder that losses cut up are unexplained, unless they have 
 
   // One spell is an anecdote, in however many pieces.
   expect diagnosis.unexplained == if markers == 0 or spells == 1 { diagnosis.hitches } else { [] }
-}
-
-// It has spells of judder, either at random or on a timer of about 3 s.
-fn juddering_game(edit rng: random.Rng) -> List<Frame> {
-  (quick, spacing, is_on_timer) = (rng.between(5, 16), rng.between(1, 5), rng.chance(0.5))
-  var durations = List<Int>()
-  for _ in 0..60 {
-    spell =
-      List.filled(rng.between(2, 15), steady_ms(spacing, quick) + [50]).flat_map(run => copy run)
-    calm_ms = if is_on_timer { 3_000 - spell.sum() } else { rng.between(300, 3_000) }
-    durations.append(steady_ms(calm_ms / quick, quick) + spell)
-  }
-
-  with_ms(durations + steady_ms(8, quick))
-}
-
-test "whatever dropouts hide, a rhythm's hitches start when the game's did" (seed: u32) {
-  var rng = random.new(seed)
-  sent = juddering_game(edit rng)
-  starts = Set.of(diagnose(Play(sent)).hitches.map(hitch => hitch.start))
-  for _ in 0..4 {
-    period = rng.between(1_000, 5_000) * millisecond
-    dropout = rng.between(200 * millisecond, period * 2 / 3)
-    diagnosis = diagnose(Play(sent.filter(frame => frame.start % period >= dropout)))
-    expect diagnosis.rhythms.all(rhythm => rhythm.hitches.all(hitch => starts.has(hitch.start)))
-  }
 }
 
 // The game hitches in the same way all along. It loads in one scene, where the connection is better

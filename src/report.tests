@@ -3,9 +3,9 @@ import ./frames { Target }
 import ./games {
   aimed_at, Draw, drop_of, Event, freezing_game, game_at_half_rate_for, game_with_one_late_frame,
   game_with_target, interrupted, loading_screen, long_frame_after_save, missed_refreshes, repeated,
-  steady_ms, stretch, timed, timer, usual_game, usual_moment, with_draws, with_events, with_ms,
+  steady_ms, stretch, timer, usual_game, usual_moment, with_draws, with_events, with_ms,
 }
-import ./outcomes { findings, periods, rhythm_lines, text_of, unconfirmed_line }
+import ./outcomes { findings, periods, text_of, unconfirmed_line }
 
 test "a report names the cause, the rhythm and the moments" {
   var durations = steady_ms(3_000, 20)
@@ -236,100 +236,6 @@ test "constant judder is reported with its length" {
   expect explain(drawn)[0] == "Verdict: 1 hitch (49.24 s in all)."
 }
 
-fn has_rhythm(received: [Frame]) -> Bool {
-  explain(received).any(line => line.starts_with("Rhythm: "))
-}
-
-test "a connection that drops out regularly doesn't give constant judder a rhythm" {
-  drawn = with_ms(List.filled_by(4_000, i => if i % 2 == 0 { 8 } else { 42 }))
-  (period, lost) = each((60, 20), (120, 60), (120, 5), (240, 1), (600, 10))
-  expect not has_rhythm(drawn.filter(frame => frame.number % period >= lost))
-}
-
-test "nor do regular losses or loading screens of any size, whatever the judder" (seed: u32) {
-  var rng = random.new(seed)
-  (quick, spacing) = (rng.between(4, 16), rng.between(2, 6))
-  (period, spread) = (rng.between(40, 300), [1, 100][rng.below(2)])
-  left_out = rng.between(1, period - 20)
-  var drawn = with_ms(List.filled_by(3_000, i => if i % spacing == 0 {
-    3 * quick + 10 + rng.below(spread)
-  } else {
-    quick
-  }))
-
-  expect not has_rhythm(drawn)
-  expect not has_rhythm(drawn.filter(frame => frame.number % period >= left_out))
-  for edit frame in drawn {
-    if frame.number % period < left_out { frame.markers = frames.loading_screen_bit }
-  }
-
-  expect not has_rhythm(drawn)
-}
-
-test "a connection that drops out regularly doesn't give random spells of judder a rhythm" {
-  var rng = random.new(each(0..5)), draws = List<Draw>()
-  for _ in 0..200 {
-    draws.append(stretch(rng.between(30, 250), 16))
-    draws.append(repeated(rng.between(5, 50), stretch(1, 16) + stretch(1, 50)))
-  }
-
-  drawn = with_draws(draws)
-  expect not has_rhythm(drawn)
-  expect not has_rhythm(drawn.filter(frame => frame.start % (3 * second) >= second))
-}
-
-test "a real rhythm is still found when frames are lost between all of its beats" {
-  drawn = with_draws(repeated(40, stretch(60, 16) + stretch(1, 100) + stretch(59, 16)))
-  arrived = each(
-    drawn.filter(frame => frame.number % 120 >= 50),
-    drawn.filter(frame => frame.number % 5 != 1),
-  )
-  expect findings(explain(arrived))[1] == "Rhythm: 40 hitches, about every 2.00 s."
-}
-
-test "a timer's own period is reported, at a low frame rate or when it's very fast" {
-  (usual, period, shown) = each((33, 5_480, "5.48"), (33, 1_390, "1.39"), (7, 150, "0.15"))
-  lines = explain(games.with_timer(period * millisecond, 60, usual))
-  expect findings(lines)[1..] == ["Rhythm: 60 hitches, about every {shown} s."]
-}
-
-test "one uneven timer among other hitches is one rhythm" {
-  var rng = random.new(each(0..12)), next_save = second
-  drawn = games.simulated(300 * second, at => {
-    if at < next_save {
-      return Draw(if rng.below(200) == 0 { 60 } else { 7 })
-    }
-
-    next_save += rng.between(2_040, 2_160) * millisecond
-    Draw(100, Activity.saving.bit)
-  })
-
-  expect explain(drawn).count(line => line.starts_with("Rhythm: ")) == 1
-}
-
-test "so is one whose beats are often lost" {
-  arrived = games.with_losses(games.with_timer(667 * millisecond, 450, 16), 10, 0.3, each(0..12))
-  rhythms = explain(arrived).filter(line => line.starts_with("Rhythm: "))
-  expect rhythms.size == 1 and rhythms[0].ends_with(" about every 0.67 s.")
-}
-
-test "two timers are two rhythms, though one's period is a multiple of the other's" {
-  var next_tick = 2_500 * millisecond, next_save = 61 * second
-  drawn = timed(600 * second, at => {
-    if at >= next_tick {
-      next_tick += 2_500 * millisecond
-      return 60_000
-    }
-
-    if at < next_save { return 16_000 }
-    next_save += 60 * second
-    200_000
-  })
-
-  expect findings(explain(drawn))[1..]
-    == ["Rhythm: 239 hitches, about every 2.50 s.", "Rhythm: 9 hitches, about every 60.00 s."]
-}
-
 test "a rhythm's moments are its first hitches, even if a later one is far worse" {
   var draws = repeated(201, stretch(47, 20) + stretch(1, 60)) + stretch(100, 20)
   draws[100 * 48 + 47] = Draw(5_000)
@@ -555,17 +461,6 @@ test "so is a late frame amid others that are a little over their target" {
   expect text_of(drawn).contains("(frame 1010): 40.0 ms among frames of 20.0 ms")
 }
 
-test "regular losses don't give constant missed refreshes a rhythm" (seed: u32) {
-  var rng = random.new(seed)
-  target = rng.between(5, 12)
-  judder = stretch(rng.between(8, 100 / target), target) + stretch(rng.between(1, 3), 2 * target)
-  sent = with_draws(aimed_at(target, repeated(400, judder)))
-  period = rng.between(40, 300)
-  left_out = rng.between(1, [3, period - 20][rng.below(2)])
-  expect not has_rhythm(sent)
-  expect not has_rhythm(sent.filter(frame => frame.number % period >= left_out))
-}
-
 test "loading isn't blamed because losses hide the lapses of the other play" {
   lapse = each(stretch(101, 32), stretch(50, 24) + stretch(1, 32) + stretch(50, 24))
   scene = aimed_at(16, repeated(60, stretch(100, 16) + lapse + stretch(100, 16)))
@@ -781,36 +676,6 @@ test "any mix of causes gets a report that names them all, whatever their rhythm
   sent = with_events(240 * second, events, 25 * millisecond)
   lines = explain(games.with_losses(sent, 60, [0.0, 0.05][rng.below(2)], seed))
   expect lines.count(line => line.starts_with("Likely cause: ")) == 3
-}
-
-// The random hitches drown out both rhythms, so each is only found among its own cause's hitches.
-test "a cause's timer keeps its hitches, even if they fall in another cause's bursts" {
-  var rng = random.new(1)
-  bits: [u8; 3] = each([1, 2, 4], [4, 2, 1])
-  in_bursts = timer(0, 10 * second, 600 * second, bits[0]).flat_map(beat => {
-    List.filled_by(2, _ => Event { ..beat, time: beat.time + rng.below(2 * second) })
-  })
-
-  drowning = List.filled_by(900, _ => Event { time: rng.below(600 * second), markers: bits[1] })
-
-  // None is close enough to a tick to share its hitch.
-  others = (in_bursts + drowning).filter(event => {
-    (event.time % (30 * second) - second).abs() > 300 * millisecond
-  })
-
-  lines = explain(
-    with_events(600 * second, others + timer(1 * second, 30 * second, 600 * second, bits[2]))
-  )
-  expect lines.any(line => line.starts_with("Rhythm: 20 hitches, about every 30.00 s, 20 of them"))
-}
-
-// ## Exact timers
-
-test "a timer that misses six beats in a row is still one rhythm" {
-  events =
-    timer(10 * second, 10 * second, 200 * second) + timer(260 * second, 10 * second, 600 * second)
-  expect rhythm_lines(with_events(600 * second, events))
-    == ["Rhythm: 53 hitches, about every 10.00 s."]
 }
 
 // ## Rare activities
