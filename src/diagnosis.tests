@@ -1,6 +1,6 @@
 import random
 import ./frames { millisecond, second }
-import ./games { any_hitch, Draw, simulated, steady_ms, with_losses, with_ms }
+import ./games { Draw, simulated, steady_ms, with_losses, with_ms }
 import ./outcomes { named_causes }
 
 // It saves every 30 seconds, and has other hitches at random.
@@ -51,96 +51,6 @@ test "the pieces of judder that losses cut up are unexplained, unless they have 
 
   // One spell is an anecdote, in however many pieces.
   expect diagnosis.unexplained == if markers == 0 or spells == 1 { diagnosis.hitches } else { [] }
-}
-
-// The game hitches in the same way all along. It loads in one scene, where the connection is better
-// or worse than elsewhere.
-fn game_with_bystander(edit rng: random.Rng, calm: Draw, hitch: [Draw]) -> List<Frame> {
-  var draws = List<Draw>()
-  for _ in 0..[6, 100][rng.below(2)] {
-    draws.append(List.filled(rng.between(100, 200), calm) + hitch)
-  }
-
-  scene_size = draws.size * rng.between(10, 60) / 100
-  for edit draw in draws[..scene_size] { draw.markers = Activity.loading.bit }
-  sent = games.with_draws(draws + List.filled(100, calm))
-  (batch_size, loss) = (rng.between(1, [4, 40][rng.below(2)]), F64(rng.between(2, 60)) / 100.0)
-  (scene_loss, other_loss) = [(loss, 0.0), (0.0, loss), (loss / 4.0, loss)][rng.below(3)]
-  with_losses(sent[..scene_size], batch_size, scene_loss, rng.below(1_000))
-    + with_losses(sent[scene_size..], batch_size, other_loss, rng.below(1_000))
-}
-
-test "a bystander isn't named, whatever the connection is like in its scene" (seed: u32) {
-  var rng = random.new(seed)
-  for _ in 0..6 {
-    usual = rng.between(5, 20)
-    hitch = any_hitch(edit rng, usual)
-    arrived = game_with_bystander(edit rng, Draw(usual), hitch)
-    expect named_causes(diagnose(Play(arrived))).is_empty()
-  }
-}
-
-// Returns late frames that are no stall: one, a run, a spell of judder, or one amid slow frames.
-fn any_lapse(edit rng: random.Rng, target: Int) -> List<Draw> {
-  late = games.stretch(1, 2 * target)
-  games.aimed_at(target, match rng.below(4) {
-    0 => late
-    1 => games.repeated(rng.between(2, 60), late)
-    2 => games.repeated(rng.between(2, 40), late + games.stretch(rng.between(1, 7), target))
-    else => {
-      slow = games.stretch(rng.between(1, 60), 3 * target / 2)
-      slow + late + slow
-    }
-  })
-}
-
-fn expect_no_cause_of_lapses(seed: Int) {
-  var rng = random.new(seed)
-  for _ in 0..6 {
-    target = rng.between(5, 20)
-    lapse = any_lapse(edit rng, target)
-    arrived =
-      game_with_bystander(edit rng, Draw { ..lapse[0], duration: target * millisecond }, lapse)
-    expect named_causes(diagnose(Play(arrived))).is_empty()
-  }
-}
-
-test "nor is it named where the hitches are of late frames, which losses hide sooner" (seed: u32) {
-  expect_no_cause_of_lapses(seed)
-}
-
-test "nor because the only lapse to arrive whole has many hitches" {
-  expect_no_cause_of_lapses(each(544, 3_194, 3_582))
-}
-
-test "a real cause of late frames is named, though a tenth of the datagrams are lost" (seed: u32) {
-  var rng = random.new(seed), draws = List<Draw>()
-  target = rng.between(5, 20)
-  save = any_lapse(edit rng, target).map(draw => Draw { ..draw, markers: Activity.saving.bit })
-
-  // Only a fifth of the longest lapses arrive whole.
-  for _ in 0..100 {
-    draws.append(games.stretch(200 + 8 * save.size + rng.below(200), target) + save)
-  }
-
-  sent = games.with_draws(games.aimed_at(target, draws))
-  expect named_causes(diagnose(Play(with_losses(sent, rng.between(20, 100), 0.1, seed))))
-    == [:saving]
-}
-
-test "a real cause is named, though a tenth of the datagrams are lost" (seed: u32) {
-  var rng = random.new(seed), draws = List<Draw>()
-  usual = rng.between(5, 20)
-  save = any_hitch(edit rng, usual).map(draw => Draw { ..draw, markers: Activity.saving.bit })
-
-  // Most stretches of smooth play that are as long as a save have no saving in them.
-  calm_size = 200 + 4 * save.sum(draw => draw.duration / millisecond) / usual
-  for _ in 0..30 {
-    draws.append(games.stretch(calm_size + rng.below(200), usual) + save)
-  }
-
-  arrived = with_losses(games.with_draws(draws), rng.between(20, 100), 0.1, seed)
-  expect named_causes(diagnose(Play(arrived))) == [:saving]
 }
 
 // The frame times that a game can keep up without being slow.

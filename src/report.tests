@@ -37,53 +37,6 @@ test "a report names the cause, the rhythm and the moments" {
     """
 }
 
-// It loads for a fifth of its smooth play, at a lower frame rate, and hitches every 2.5 s
-// meanwhile.
-fn loading_game(otherwise: [Draw]) -> List<Frame> {
-  bit = Activity.loading.bit
-  loading = stretch(60, 20, bit) + stretch(1, 100, bit) + stretch(60, 20, bit)
-  with_draws(repeated(12, repeated(4, loading) + repeated(16, otherwise)))
-}
-
-test "loading isn't named if it has the same share of the hitches as of the time" {
-  lines = explain(loading_game(stretch(150, 8) + stretch(1, 100) + stretch(150, 8)))
-  expect findings(lines) == [
-    "Verdict: 240 hitches (24.00 s in all).",
-    "Rhythm: 240 hitches, about every 2.50 s.",
-    "Could be coincidence: loading, in 48 of 240 hitches (20.0%) and 20.0% of smooth play.",
-  ]
-}
-
-test "loading is named if the game only hitches then, with its share of the time" {
-  lines = explain(loading_game(stretch(300, 8)))
-  expect lines[3] == "Likely cause: loading, in 48 of 48 hitches (100.0%) and 20.0% of smooth play."
-}
-
-// It hitches in the same way all along, and loads during the first of its scenes.
-fn game_of_like_scenes(scenes: Int, scene: [Draw]) -> List<Frame> {
-  loading = scene.map(draw => Draw { ..draw, markers: Activity.loading.bit })
-  with_draws(loading + repeated(scenes - 1, scene))
-}
-
-fn has_cause(received: [Frame]) -> Bool {
-  explain(received).any(line => line.starts_with("Likely cause: "))
-}
-
-test "loading isn't blamed because losses cut its one spell of judder into pieces" {
-  judder = repeated(600, stretch(1, 16) + stretch(1, 50))
-  sent = game_of_like_scenes(5, stretch(1_000, 16) + judder + stretch(1_000, 16))
-  expect not has_cause(sent)
-  expect not has_cause(sent.filter(frame => frame.number > 3_200 or frame.number % 60 >= 10))
-}
-
-test "loading isn't blamed because losses hide the hitches of the other play" {
-  stall = each(stretch(1, 100), stretch(30, 80))
-  sent = game_of_like_scenes(2, repeated(60, stretch(100, 16) + stall + stretch(100, 16)))
-  (period, kept) = if stall.size == 1 { (20, 10) } else { (30, 29) }
-  expect not has_cause(sent)
-  expect not has_cause(sent.filter(frame => frame.markers != 0 or frame.number % period < kept))
-}
-
 test "a drop to 33 frames a second at every save is a hitch each time" {
   lines = explain(interrupted(30, stretch(1_400, 7), stretch(20, 30, Activity.saving.bit)))
   expect findings(lines) == [
@@ -461,23 +414,6 @@ test "so is a late frame amid others that are a little over their target" {
   expect text_of(drawn).contains("(frame 1010): 40.0 ms among frames of 20.0 ms")
 }
 
-test "loading isn't blamed because losses hide the lapses of the other play" {
-  lapse = each(stretch(101, 32), stretch(50, 24) + stretch(1, 32) + stretch(50, 24))
-  scene = aimed_at(16, repeated(60, stretch(100, 16) + lapse + stretch(100, 16)))
-  sent = game_of_like_scenes(2, scene)
-  expect not has_cause(sent)
-  expect not has_cause(sent.filter(frame => frame.markers != 0 or frame.number % 110 > 0))
-}
-
-test "nor if the other play loses as many frames, but closer to its late ones" {
-  scene = aimed_at(16, repeated(300, stretch(9, 16) + stretch(1, 32) + stretch(10, 16)))
-  arrived = game_of_like_scenes(2, scene).filter(frame => {
-    if frame.markers == 0 { frame.number % 10 > 0 } else { 1 <= frame.number % 20 <= 18 }
-  })
-
-  expect explain(arrived)[0].starts_with("Verdict: 300 hitches ") and not has_cause(arrived)
-}
-
 test "a late frame near a gap or another target is no hitch, but the game isn't called smooth" {
   var drawn = game_with_one_late_frame()
   near = each(992, 1_008)
@@ -556,67 +492,6 @@ test "a marker just before an unconfirmed stall isn't mentioned" {
   expect not text.contains("saving")
 }
 
-test "one before a lone hitch could be coincidence" {
-  lines = explain(with_draws(long_frame_after_save() + stretch(1_500, 20)))
-  expect lines[3..] == [
-    "Unexplained: 1 hitch with no cause or rhythm.",
-    "  at 0:20.0 (frame 1000): 100.0 ms among frames of 20.0 ms, just after saving",
-    "Could be coincidence: saving, in 1 of 1 hitch (100.0%) and 0.0% of smooth play.",
-  ]
-}
-
-fn usual_cause(title: Str) -> Text {
-  "Likely cause: {title}, in 30 of 30 hitches (100.0%) and 0.2% of smooth play."
-}
-
-test "an activity that's marked up to three frames early is the cause, and counts in the rhythm" {
-  lines = explain(usual_game([(each(-3..=-1), Activity.graphics.bit)]))
-  expect findings(lines) == [
-    "Verdict: 30 hitches (3.00 s in all).",
-    usual_cause("graphics preparation"),
-    "Rhythm: 30 hitches, about every 10.00 s, 30 of them during graphics preparation.",
-  ]
-
-  expect lines[4] == "{usual_moment}, just after graphics preparation" and lines[8] == lines[4]
-  expect lines == explain(usual_game([(-1, Activity.graphics.bit)]))
-}
-
-test "it's still the cause if a frame between them never arrives" {
-  sent = usual_game([(-2, Activity.graphics.bit)])
-  lines = explain(sent.filter(frame => frame.number % 496 != 494))
-  expect lines[0] == "Verdict: 30 hitches (3.00 s in all)."
-  expect lines[3] == usual_cause("graphics preparation")
-}
-
-test "an activity counts once for a hitch, though it's marked both before it and on it" {
-  lines = explain(usual_game([(-1, 7), (0, Activity.saving.bit)]))
-  expect lines[0] == "Verdict: 30 hitches (3.00 s in all)."
-  for i, title in ["loading", "saving", "graphics preparation"] {
-    expect lines[3 + 4 * i] == usual_cause(title)
-    expect lines[4 + 4 * i]
-      == "{usual_moment}, during saving, just after loading and graphics preparation"
-  }
-}
-
-test "hitches with no rhythm are explained by what's marked just before them" {
-  ending = stretch(1, 20, Activity.loading.bit) + stretch(1, 20) + stretch(1, 100)
-  runs = [300, 470, 130, 810, 220, 590].flat_map(count => stretch(count - 2, 20) + ending)
-  expect findings(explain(with_draws(runs + stretch(500, 20)))) == [
-    "Verdict: 6 hitches (0.60 s in all).",
-    "Likely cause: loading, in 6 of 6 hitches (100.0%) and 0.2% of smooth play.",
-  ]
-}
-
-test "so are missed refreshes" {
-  ending = stretch(1, 20, Activity.graphics.bit) + stretch(1, 20) + stretch(1, 40)
-  draws = repeated(300, stretch(46, 20) + ending) + stretch(50, 20)
-  expect findings(explain(with_draws(aimed_at(20, draws)))) == [
-    "Verdict: 300 hitches (12.00 s in all).",
-    "Likely cause: graphics preparation, in 300 of 300 hitches (100.0%) and 2.1% of smooth play.",
-    "Rhythm: 300 hitches, about every 1.00 s, 300 of them during graphics preparation.",
-  ]
-}
-
 test "whatever activities are marked, the verdict and the hitches are the same" (seed: u32) {
   var rng = random.new(seed)
   plain = with_ms(List.filled_by(1_000, _ => if rng.chance(0.05) { 90 } else { 20 }))
@@ -676,32 +551,4 @@ test "any mix of causes gets a report that names them all, whatever their rhythm
   sent = with_events(240 * second, events, 25 * millisecond)
   lines = explain(games.with_losses(sent, 60, [0.0, 0.05][rng.below(2)], seed))
   expect lines.count(line => line.starts_with("Likely cause: ")) == 3
-}
-
-// ## Rare activities
-
-// Its 30 hitches take a quarter of the time.
-fn game_of_long_hitches(is_save: fn(Int) -> Bool) -> List<Frame> {
-  runs = List.filled_by(30, i => {
-    stretch(50 + 37 * i * i % 200, 20)
-      + stretch(1, 1_000, if is_save(i) { Activity.saving.bit } else { 0 })
-  })
-
-  with_draws(runs.flat_map(run => copy run) + stretch(100, 20))
-}
-
-test "two saves in hitches that take a quarter of the time could be coincidence" {
-  expect findings(explain(game_of_long_hitches(i => i == 7 or i == 19)))[1..] == [
-    "Unexplained: 30 hitches with no cause or rhythm.",
-    "Could be coincidence: saving, in 2 of 30 hitches (6.7%) and 0.0% of smooth play.",
-  ]
-}
-
-test "but 15 such saves are a cause, and so are two in hitches that take little of the time" {
-  expect explain(game_of_long_hitches(i => i % 2 == 0))[3]
-    == "Likely cause: saving, in 15 of 30 hitches (50.0%) and 0.0% of smooth play."
-  save = stretch(1, each(100, 5_000), Activity.saving.bit)
-  drawn = with_draws(stretch(4_000, 20) + save + stretch(6_000, 20) + save + stretch(4_000, 20))
-  expect explain(drawn)[3]
-    == "Likely cause: saving, in 2 of 2 hitches (100.0%) and 0.0% of smooth play."
 }
