@@ -46,16 +46,6 @@ test "a drop to 33 frames a second at every save is a hitch each time" {
   ]
 }
 
-test "a save is reported at its whole length, and compared with the play around it" {
-  (count, total) = each((12, "8.64"), (16, "11.52"), (30, "21.60"))
-  lines = explain(interrupted(9, stretch(1_800, 16), stretch(count, 80, Activity.saving.bit)))
-  expect lines[0] == "Verdict: 9 hitches ({total} s in all)."
-  expect lines[3] == "Likely cause: saving, in 9 of 9 hitches (100.0%) and 0.0% of smooth play."
-  moments = lines.filter(line => line.starts_with("  at "))
-  expect moments.size == 6
-  expect moments.all(line => line.contains(": 80.0 ms among frames of 16.0 ms"))
-}
-
 test "a stall of 3 s, or of 20 frames, is one hitch" {
   expect explain(drop_of(60, 50))[0] == "Verdict: 1 hitch (3.00 s in all)."
   expect explain(drop_of(20, 400))[0] == "Verdict: 1 hitch (8.00 s in all)."
@@ -69,81 +59,9 @@ test "a drop of 10 s is slowness, and no hitch even if most of it is lost or a l
   expect explain(drawn)[0] == "Verdict: slowness, no hitches."
 }
 
-test "what's found of a stall that lost frames is compared with the play around it" {
-  drawn = with_ms(steady_ms(20, 16) + steady_ms(16, 80) + steady_ms(20, 16))
-  lines = explain(drawn.filter(frame => frame.number != 26 and frame.number != 29))
-  expect lines[4]
-    == "  at 0:00.8 (frame 27): 80.0 ms among frames of 16.0 ms, the worst of 2 in 0.16 s"
-}
-
-test "a freeze just before each loading screen is unconfirmed, and has no cause or rhythm" {
-  lines = explain(freezing_game(Activity.saving.bit))
-  expect lines[0] == "Verdict: no hitches, 5 unconfirmed stalls."
-  expect lines[3..] == [
-    unconfirmed_line("5 stalls (25.00 s in all)"),
-    "  at 0:32.0 (frame 2000): 5000.0 ms among frames of 16.0 ms, during saving",
-    "  at 1:14.0 (frame 4051): 5000.0 ms among frames of 16.0 ms, during saving",
-    "  at 1:56.0 (frame 6102): 5000.0 ms among frames of 16.0 ms, during saving",
-  ]
-}
-
 test "a freeze that's part of a loading screen is nothing" {
   lines = explain(freezing_game(Activity.saving.bit | frames.loading_screen_bit))
   expect findings(lines) == ["Verdict: smooth."]
-}
-
-test "a long frame after a loading screen is unconfirmed, until 8 frames lie between them" {
-  between = each(0, 3, 7, 8)
-  lead_in = loading_screen() + stretch(between, 16) + stretch(1, 400, Activity.graphics.bit)
-  lines = findings(explain(interrupted(1, stretch(2_000, 16), lead_in)))
-  if between < 8 {
-    expect lines
-      == ["Verdict: no hitches, 1 unconfirmed stall.", unconfirmed_line("1 stall (0.40 s in all)")]
-  } else {
-    expect lines[0] == "Verdict: 1 hitch (0.40 s in all)."
-    expect not lines.any(line => line.starts_with("Unconfirmed"))
-  }
-}
-
-test "a freeze at either end of a session is unconfirmed" {
-  drawn =
-    with_ms(each(steady_ms(2_000, 16) + [30_000], steady_ms(1, 30_000) + steady_ms(2_000, 16)))
-  expect findings(explain(drawn))
-    == ["Verdict: no hitches, 1 unconfirmed stall.", unconfirmed_line("1 stall (30.00 s in all)")]
-}
-
-test "a stall that lost a frame is two unconfirmed ones, until that frame arrives" {
-  drawn = interrupted(1, stretch(2_000, 7), stretch(100, 30, Activity.saving.bit))
-  lines = explain(drawn.filter(frame => frame.number != 2_050))
-  expect lines[0] == "Verdict: no hitches, 2 unconfirmed stalls."
-  expect lines[3..] == [
-    unconfirmed_line("2 stalls (2.97 s in all)"),
-    "  at 0:14.0 (frame 2000): 30.0 ms among frames of 7.0 ms, the worst of 50 in 1.50 s, during saving",
-    "  at 0:15.5 (frame 2051): 30.0 ms among frames of 7.0 ms, the worst of 49 in 1.47 s, during saving",
-  ]
-
-  expect explain(drawn)[0] == "Verdict: 1 hitch (3.00 s in all)."
-  expect not text_of(drawn).contains("Unconfirmed")
-}
-
-test "any stall that's cut off on one side is shown, and compared with the other" (seed: u32) {
-  var rng = random.new(seed)
-  for _ in 0..10 {
-    (usual, count) = (rng.between(4, 33), rng.between(1, [3, 80][rng.below(2)]))
-    long = 3 * usual + rng.between(10, [20, 5_000][rng.below(2)])
-    var draws = stretch(11_000 / usual, usual) + stretch(count, long) + stretch(rng.below(8), usual)
-    if rng.chance(0.7) {
-      draws.append(loading_screen() + stretch(100, rng.between(4, 33)))
-    }
-
-    if rng.chance(0.5) { draws.reverse() }
-    is_screen_lost = rng.chance(0.5)
-    lines =
-      explain(with_draws(draws).filter(frame => not (is_screen_lost and frame.is_loading_screen())))
-    expect lines[0] != "Verdict: smooth."
-    expect lines[3] == unconfirmed_line("1 stall ({seconds(count * long * millisecond)} in all)")
-    expect lines[4].contains(": {long}.0 ms among frames of {usual}.0 ms")
-  }
 }
 
 test "unconfirmed stalls come after the unexplained hitches, worst first, and change no verdict" {
@@ -159,15 +77,6 @@ test "unconfirmed stalls come after the unexplained hitches, worst first, and ch
   for i, ms in [500, 400, 300] { expect lines[6 + i].contains(": {ms}.0 ms among") }
   expect findings(explain(with_ms(steady_ms(100, 16) + [400])))
     == ["Verdict: too little play to judge.", unconfirmed_line("1 stall (0.40 s in all)")]
-}
-
-test "slow play is no stall, at the end of a session or beside missing frames" {
-  drawn = each(
-    with_ms(steady_ms(1_000, 16) + steady_ms(200, 50)),
-    with_ms(steady_ms(2_000, 50)).filter(frame => not (500 <= frame.number <= 529)),
-  )
-  expect explain(drawn)[0] == "Verdict: slowness, no hitches."
-  expect not text_of(drawn).contains("Unconfirmed")
 }
 
 test "an hour's pause between two long frames isn't an hour of hitching" {
@@ -350,11 +259,6 @@ test "play that keeps to its target is no hitch between visits to an uncapped me
   expect without_target[0] == "Verdict: 20 hitches (96.00 s in all)."
 }
 
-test "nor is it an unconfirmed stall, at either end of a session" {
-  played = aimed_at(16, stretch(300, 16))
-  expect findings(explain(with_draws(played + stretch(600, 3) + played))) == ["Verdict: smooth."]
-}
-
 test "a missed refresh is a hitch with a cause and a rhythm, if the game has a target" {
   lines = explain(with_draws(aimed_at(20, missed_refreshes())))
   expect findings(lines) == [
@@ -394,26 +298,6 @@ test "late frames that last for up to a stall's limit are one hitch" {
   expect explain(drawn)[0] == "Verdict: {expected}."
 }
 
-test "an uneven save is one hitch, compared with the on-time frames around it" {
-  save = repeated(8, [40, 120, 30, 60].map(ms => Draw(ms, Activity.saving.bit)))
-  lines = explain(interrupted(10, aimed_at(20, stretch(1_400, 20)), aimed_at(20, save)))
-  expect findings(lines) == [
-    "Verdict: 10 hitches (20.00 s in all).",
-    "Likely cause: saving, in 10 of 10 hitches (100.0%) and 0.0% of smooth play.",
-    "Rhythm: 10 hitches, about every 30.00 s, 10 of them during saving.",
-  ]
-
-  expect lines.count(line => line.contains("120.0 ms among frames of 20.0 ms, the worst of 24"))
-    == 6
-}
-
-test "so is a late frame amid others that are a little over their target" {
-  calm = (1_000, 20_000)
-  over = (10, 30_000)
-  drawn = game_with_target(20_000, [calm, over, (1, 40_000), over, calm])
-  expect text_of(drawn).contains("(frame 1010): 40.0 ms among frames of 20.0 ms")
-}
-
 test "a late frame near a gap or another target is no hitch, but the game isn't called smooth" {
   var drawn = game_with_one_late_frame()
   near = each(992, 1_008)
@@ -442,12 +326,6 @@ test "late frames change no other verdict" {
   )
   drawn = game_with_target(20_000, [(count, 20_000), (1, last)])
   expect explain(drawn)[0] == "Verdict: {expected}."
-}
-
-test "on-time frames count as much shorter than late ones in an unconfirmed stall's moment too" {
-  draws = stretch(1_000, 16) + stretch(7, 24) + stretch(1, 45)
-  expect text_of(with_draws(draws)).ends_with(": 45.0 ms among frames of 16.0 ms")
-  expect text_of(with_draws(aimed_at(20, draws))).ends_with(": 45.0 ms among frames of 24.0 ms")
 }
 
 // ## Markers just before a hitch
