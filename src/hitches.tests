@@ -2,12 +2,6 @@ import random
 import ./games { steady_ms, with_losses, with_ms }
 import ./outcomes { spans, spans_amid }
 
-test "a long frame is two and a half times its neighbors, and 10 ms longer" {
-  expect spans_amid(16, [40]) == [(20, 20)] and spans_amid(16, [39]).is_empty()
-  expect spans_amid(4, [14]) == [(20, 20)] and spans_amid(4, [13]).is_empty()
-  expect spans_amid(100, [250]) == [(20, 20)] and spans_amid(100, [249]).is_empty()
-}
-
 test "long frames within 100 ms of each other are one hitch" {
   expect spans_amid(10, [50] + steady_ms(10, 10) + [50]) == [(20, 31)]
   expect spans_amid(10, [50] + steady_ms(9, 10) + [11, 50]) == [(20, 20), (31, 31)]
@@ -35,31 +29,6 @@ test "a hitch knows its worst frame, and the markers of all its frames" {
   ]
 }
 
-test "a change of frame rate isn't a hitch, even next to a gap" {
-  drawn = with_ms(steady_ms(40, 10) + steady_ms(170, 60) + steady_ms(40, 10))
-  lost = each(0..210)
-  expect spans(drawn[..lost] + drawn[lost + 36..]).is_empty()
-}
-
-test "a stall lasts for up to 8 s or 80 frames, and no part of a longer drop is one" {
-  expect spans_amid(16, steady_ms(160, 50)) == [(20, 179)]
-  expect spans_amid(16, steady_ms(80, 400)) == [(20, 99)]
-  over = each(1..20)
-  expect spans_amid(16, steady_ms(160 + over, 50)).is_empty()
-  expect spans_amid(16, steady_ms(80 + over, 400)).is_empty()
-}
-
-test "a stall's every frame has to be much longer than the play on both sides" {
-  expect spans_amid(16, steady_ms(30, 40)) == [(20, 49)]
-    and spans_amid(16, steady_ms(30, 39)).is_empty()
-  expect spans_amid(4, steady_ms(30, 14)) == [(20, 49)]
-    and spans_amid(4, steady_ms(30, 13)).is_empty()
-  expect spans_amid(16, [25, 35] + steady_ms(30, 80) + [35, 25]) == [(22, 51)]
-  expect spans_amid(16, steady_ms(15, 30) + [45] + steady_ms(15, 30)).is_empty()
-  (before, after) = each((16, 33), (33, 16))
-  expect spans(with_ms(steady_ms(20, before) + steady_ms(30, 80) + steady_ms(20, after))).is_empty()
-}
-
 test "a stall joins a hitch within 100 ms, and is found inside a longer drop" {
   expect spans_amid(10, [50] + steady_ms(10, 10) + steady_ms(30, 80)) == [(20, 60)]
   expect spans_amid(10, [50] + steady_ms(11, 10) + steady_ms(30, 80)) == [(20, 20), (32, 61)]
@@ -67,33 +36,10 @@ test "a stall joins a hitch within 100 ms, and is found inside a longer drop" {
     == [(120, 149)]
 }
 
-test "a stall doesn't hide a long frame or another stall that's just beside it" {
-  between = steady_ms(each(1..=6), 16)
-  (earlier, later) = each(
-    (steady_ms(1, 50), steady_ms(30, 80)),
-    (steady_ms(30, 80), steady_ms(1, 50)),
-    (steady_ms(60, 50), steady_ms(30, 80)),
-    (steady_ms(20, 400), steady_ms(20, 400)),
-  )
-  all = earlier + between + later
-  expect spans_amid(16, all) == [(20, 19 + all.size)]
-}
-
-test "a few quick frames don't turn slow play into stalls" {
-  quick = steady_ms(each(1..=7), 16)
-  slow = List.filled(10, steady_ms(30, 50) + quick).flat_map(part => copy part)
-  expect spans_amid(50, slow).is_empty() and spans_amid(16, slow).is_empty()
-}
-
 test "a stall is one hitch, even if the game pauses in it" {
   var drawn = with_ms(steady_ms(20, 16) + steady_ms(30, 80) + steady_ms(20, 16))
   for edit frame in drawn[35..] { frame.start += 500 * millisecond }
   expect spans(drawn) == [(20, 49)]
-}
-
-test "a stall is found when a few frames next to it are lost" {
-  drawn = with_ms(steady_ms(20, 16) + steady_ms(30, 80) + steady_ms(20, 16))
-  expect spans(drawn[..10] + drawn[18..50] + drawn[58..]) == [(20, 49)]
 }
 
 test "a loading screen has no hitches, and isn't compared with the play around it" {

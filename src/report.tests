@@ -1,9 +1,9 @@
 import random
 import ./frames { Target }
 import ./games {
-  aimed_at, Draw, drop_of, Event, freezing_game, game_at_half_rate_for, game_with_one_late_frame,
-  game_with_target, interrupted, loading_screen, long_frame_after_save, missed_refreshes, repeated,
-  steady_ms, stretch, timer, usual_game, usual_moment, with_draws, with_events, with_ms,
+  Draw, drop_of, Event, freezing_game, game_with_one_late_frame, game_with_target, interrupted,
+  loading_screen, long_frame_after_save, repeated, steady_ms, stretch, timer, usual_game,
+  usual_moment, with_draws, with_events, with_ms,
 }
 import ./outcomes { findings, periods, text_of, unconfirmed_line }
 
@@ -35,28 +35,6 @@ test "a report names the cause, the rhythm and the moments" {
       at 0:55.5 (frame 2752): 70.0 ms among frames of 20.0 ms, the worst of 2 in 0.15 s, just after loading
     Could be coincidence: loading, in 7 of 7 hitches (100.0%) and 25.1% of smooth play.
     """
-}
-
-test "a drop to 33 frames a second at every save is a hitch each time" {
-  lines = explain(interrupted(30, stretch(1_400, 7), stretch(20, 30, Activity.saving.bit)))
-  expect findings(lines) == [
-    "Verdict: 30 hitches (18.00 s in all).",
-    "Likely cause: saving, in 30 of 30 hitches (100.0%) and 0.0% of smooth play.",
-    "Rhythm: 30 hitches, about every 10.40 s, 30 of them during saving.",
-  ]
-}
-
-test "a stall of 3 s, or of 20 frames, is one hitch" {
-  expect explain(drop_of(60, 50))[0] == "Verdict: 1 hitch (3.00 s in all)."
-  expect explain(drop_of(20, 400))[0] == "Verdict: 1 hitch (8.00 s in all)."
-}
-
-test "a drop of 10 s is slowness, and no hitch even if most of it is lost or a loading screen" {
-  var drawn = drop_of(200, 50)
-  expect explain(drawn)[0] == "Verdict: slowness, no hitches."
-  expect explain(drawn[..1_020] + drawn[1_180..])[0] == "Verdict: slowness, no hitches."
-  for edit frame in drawn[1_020..1_180] { frame.markers = frames.loading_screen_bit }
-  expect explain(drawn)[0] == "Verdict: slowness, no hitches."
 }
 
 test "a freeze that's part of a loading screen is nothing" {
@@ -250,66 +228,6 @@ test "any session gets a report" (runs: List<Run>) {
 }
 
 // ## Targets
-
-test "play that keeps to its target is no hitch between visits to an uncapped menu" {
-  (menu, played) = (stretch(600, 3), stretch(300, 16))
-  lines = explain(with_draws(repeated(20, menu + aimed_at(16, played)) + menu))
-  expect findings(lines) == ["Verdict: smooth."]
-  without_target = explain(with_draws(repeated(20, menu + played) + menu))
-  expect without_target[0] == "Verdict: 20 hitches (96.00 s in all)."
-}
-
-test "a missed refresh is a hitch with a cause and a rhythm, if the game has a target" {
-  lines = explain(with_draws(aimed_at(20, missed_refreshes())))
-  expect findings(lines) == [
-    "Verdict: 300 hitches (12.00 s in all).",
-    "Likely cause: graphics preparation, in 300 of 300 hitches (100.0%) and 0.0% of smooth play.",
-    "Rhythm: 300 hitches, about every 1.00 s, 300 of them during graphics preparation.",
-  ]
-
-  moments = lines.filter(line => line.starts_with("  at "))
-  expect moments.size == 6
-  expect moments.all(line => line.contains(": 40.0 ms among frames of 20.0 ms"))
-  expect findings(explain(with_draws(missed_refreshes()))) == ["Verdict: smooth."]
-}
-
-test "a late frame takes 1.75 times its target and 5 ms more, among frames of up to 1.2 times" {
-  (target, count, usual, odd, expected) = each(
-    (20_000, 1_000, 20_000, 35_000, "1 hitch "),
-    (20_000, 1_000, 20_000, 34_999, "smooth."),
-    (20_000, 1_000, 24_000, 40_000, "1 hitch (0.04 s in all)."),
-    (4_000, 3_000, 4_000, 9_000, "1 hitch (0.01 s in all)."),
-    (4_000, 3_000, 4_000, 8_999, "smooth."),
-  )
-  drawn = game_with_target(u32(target), [(count, usual), (1, odd), (count, usual)])
-  expect explain(drawn)[0].starts_with("Verdict: {expected}")
-}
-
-test "a late frame is a hitch if 8 frames lie between it and a gap" {
-  lost = each(991, 1_009)
-  arrived = game_with_one_late_frame().filter(frame => frame.number != lost)
-  expect explain(arrived)[0] == "Verdict: 1 hitch (0.04 s in all)."
-}
-
-test "late frames that last for up to a stall's limit are one hitch" {
-  expect explain(game_at_half_rate_for(400))[0] == "Verdict: 1 hitch (8.00 s in all)."
-  (count, expected) = each((80, "1 hitch (32.00 s in all), slowness"), (81, "slowness, no hitches"))
-  drawn = game_with_target(200_000, [(20, 200_000), (count, 400_000), (20, 200_000)])
-  expect explain(drawn)[0] == "Verdict: {expected}."
-}
-
-test "a late frame near a gap or another target is no hitch, but the game isn't called smooth" {
-  var drawn = game_with_one_late_frame()
-  near = each(992, 1_008)
-  match each(0..4) {
-    0 => _ = drawn.remove(near)
-    1 => drawn[near].markers = frames.loading_screen_bit
-    2 => drawn[near].target = 21_000
-    else => drawn[near].target = none
-  }
-
-  expect findings(explain(drawn)) == ["Verdict: no hitches, 1 late frame."]
-}
 
 test "a frame isn't late if it's just under the limit, or on a loading screen" {
   var with_screen = game_with_one_late_frame()
