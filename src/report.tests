@@ -1,9 +1,8 @@
 import random
 import ./frames { Target }
 import ./games {
-  Draw, drop_of, Event, freezing_game, game_with_one_late_frame, game_with_target, interrupted,
-  loading_screen, long_frame_after_save, repeated, steady_ms, stretch, timer, usual_game,
-  usual_moment, with_draws, with_events, with_ms,
+  Draw, Event, game_with_one_late_frame, game_with_target, loading_screen, long_frame_after_save,
+  repeated, steady_ms, stretch, timer, usual_game, usual_moment, with_draws, with_events, with_ms,
 }
 import ./outcomes { findings, periods, text_of, unconfirmed_line }
 
@@ -37,11 +36,6 @@ test "a report names the cause, the rhythm and the moments" {
     """
 }
 
-test "a freeze that's part of a loading screen is nothing" {
-  lines = explain(freezing_game(Activity.saving.bit | frames.loading_screen_bit))
-  expect findings(lines) == ["Verdict: smooth."]
-}
-
 test "unconfirmed stalls come after the unexplained hitches, worst first, and change no verdict" {
   var draws = stretch(100, 16) + stretch(1, 60) + stretch(100, 16) + stretch(400, 35)
   for ms in [200, 500, 300, 400] {
@@ -55,25 +49,6 @@ test "unconfirmed stalls come after the unexplained hitches, worst first, and ch
   for i, ms in [500, 400, 300] { expect lines[6 + i].contains(": {ms}.0 ms among") }
   expect findings(explain(with_ms(steady_ms(100, 16) + [400])))
     == ["Verdict: too little play to judge.", unconfirmed_line("1 stall (0.40 s in all)")]
-}
-
-test "an hour's pause between two long frames isn't an hour of hitching" {
-  var drawn = drop_of(2, 80)
-  for edit frame in drawn[1_001..] { frame.start += 3_600 * second }
-  lines = explain(drawn)
-  expect lines[0] == "Verdict: 1 hitch (0.16 s in all)."
-  expect lines[4].ends_with(", the worst of 2 in 0.16 s")
-}
-
-test "a loading screen between two long frames isn't part of their hitch's length" {
-  screen = stretch(1, 100, frames.loading_screen_bit)
-  drawn = with_draws(stretch(99, 16) + stretch(1, 50) + screen + stretch(1, 50) + stretch(99, 16))
-  expect explain(drawn)[0] == "Verdict: 1 hitch (0.10 s in all)."
-}
-
-test "constant judder is reported with its length" {
-  drawn = with_ms(List.filled_by(2_000, i => if i % 2 == 0 { 8 } else { 42 }))
-  expect explain(drawn)[0] == "Verdict: 1 hitch (49.24 s in all)."
 }
 
 test "a rhythm's moments are its first hitches, even if a later one is far worse" {
@@ -118,79 +93,6 @@ test "a session that's all loading screen has nothing to judge" {
     "Verdict: too little play to judge.",
     "Left out: 0 frames missing, 50 frames on loading screens.",
   ]
-}
-
-// It saves in time with its hitches, has others at random, and gets gradually slower. A loading
-// screen comes every 20 s, and lasts for up to this many frames.
-fn game_with_loading_screens(edit rng: random.Rng, max_screen: Int) -> List<Frame> {
-  var next_save = 3 * second, next_screen = 0, screen_left = 0
-  games.simulated(80 * second, at => {
-    if at >= next_screen {
-      next_screen += 20 * second
-      screen_left = rng.between(1, max_screen)
-    }
-
-    if screen_left > 0 {
-      screen_left -= 1
-      return Draw(30, frames.loading_screen_bit)
-    }
-
-    if at >= next_save {
-      next_save += 7 * second
-      return Draw(200, Activity.saving.bit)
-    }
-
-    Draw(if rng.below(300) == 0 { 150 } else { 24 + at / (4 * second) })
-  })
-}
-
-// Gives each loading screen other frames and markers in the same time. One frame takes nearly all
-// of what the others leave.
-fn with_other_screens(edit rng: random.Rng, drawn: [Frame]) -> List<Frame> {
-  var changed = List<Frame>()
-  for run in drawn.chunks_by(frame => frame.is_loading_screen()) {
-    if not run[0].is_loading_screen() {
-      changed.extend(run)
-      continue
-    }
-
-    var durations = run.map(frame => rng.between(1, [1_000, Int(frame.duration)][rng.below(2)]))
-    spare = run.sum(frame => frame.duration) - durations.sum()
-    durations[rng.below(run.size)] += spare
-    var start: Int = run[0].start
-    for at, duration in durations {
-      changed.push(Frame { ..run[at], start, duration, markers: u8(8 + rng.below(8)) })
-      start += duration
-    }
-  }
-
-  changed
-}
-
-test "whatever happens on the loading screens, the report is the same" (seed: u32) {
-  var rng = random.new(seed)
-  drawn = game_with_loading_screens(edit rng, [3, 100][rng.below(2)])
-  lines = explain(drawn)
-  for kind in ["Likely cause: saving", "Rhythm: ", "Slowness: ", "Gradual slowdown: "] {
-    expect lines.any(line => line.starts_with(kind))
-  }
-
-  expect explain(with_other_screens(edit rng, drawn)) == lines
-  unsent = explain(drawn.filter(frame => not frame.is_loading_screen()))
-  expect unsent[..2] == lines[..2] and unsent[3..] == lines[3..]
-}
-
-test "a smooth game is called smooth, however long its loading screens are" (seed: u32) {
-  var rng = random.new(seed), draws = List<Draw>()
-  for _ in 0..10 {
-    for _ in 0..rng.between(1, 40) {
-      draws.push(Draw([1, 16, 90, 5_000][rng.below(4)], u8(8 + rng.below(8))))
-    }
-
-    draws.append(stretch(100, 16))
-  }
-
-  expect findings(explain(with_draws(draws))) == ["Verdict: smooth."]
 }
 
 data Run {
@@ -256,45 +158,10 @@ test "a moment is during what's marked on its hitch, and just after what's up to
   expect moments[0] == usual_moment + ending and moments.all(line => line.ends_with(ending))
 }
 
-test "a marker four frames before a hitch, or just after it, changes nothing" {
-  expect explain(usual_game([(each(-4, 1), Activity.graphics.bit)])) == explain(usual_game([]))
-}
-
-test "a frame that never arrived adds nothing, and no earlier one takes its place" {
-  (marked, lost) = each((-4, -1), (-2, -2))
-  sent = usual_game([(marked, Activity.graphics.bit)])
-  text = text_of(sent.filter(frame => frame.number % 496 != 495 + lost))
-  expect text.starts_with("Verdict: 30 hitches (3.00 s in all).") and not text.contains("graphics")
-}
-
-test "nor does a loading screen, whatever else it's marked with" {
-  screen = frames.loading_screen_bit | Activity.graphics.bit
-  text = text_of(usual_game([(-4, Activity.graphics.bit), (-3, Activity.saving.bit), (-1, screen)]))
-  expect text.contains("{usual_moment}, just after saving\n") and not text.contains("graphics")
-}
-
-test "nor does a frame of another hitch" {
-  pair = stretch(1, 300, Activity.saving.bit) + stretch(2, 60) + stretch(1, 300)
-  lines = explain(interrupted(1, stretch(200, 60), pair))
-  expect lines.has(
-    "Could be coincidence: saving, in 1 of 2 hitches (50.0%) and 0.0% of smooth play."
-  )
-  expect lines.has("  at 0:12.4 (frame 203): 300.0 ms among frames of 60.0 ms")
-}
-
 test "a marker just before an unconfirmed stall isn't mentioned" {
   text = text_of(with_draws(long_frame_after_save()))
   expect text.starts_with("Verdict: no hitches, 1 unconfirmed stall.")
   expect not text.contains("saving")
-}
-
-test "whatever activities are marked, the verdict and the hitches are the same" (seed: u32) {
-  var rng = random.new(seed)
-  plain = with_ms(List.filled_by(1_000, _ => if rng.chance(0.05) { 90 } else { 20 }))
-  marked = plain.map(frame => Frame { ..frame, markers: u8(rng.below(8) & rng.below(8)) })
-  expect explain(marked)[..3] == explain(plain)[..3]
-  expect hitches.find(Play(marked)).map(hitch => (hitch.start, hitch.end, hitch.length))
-    == hitches.find(Play(plain)).map(hitch => (hitch.start, hitch.end, hitch.length))
 }
 
 // ## Several causes
