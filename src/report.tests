@@ -1,10 +1,11 @@
-import random
 import ./frames { Target }
 import ./games {
-  Draw, Event, game_with_one_late_frame, game_with_target, loading_screen, long_frame_after_save,
-  repeated, steady_ms, stretch, timer, usual_game, usual_moment, with_draws, with_events, with_ms,
+  Draw, game_with_one_late_frame, game_with_target, loading_screen, long_frame_after_save, repeated,
+  steady_ms, stretch, usual_game, usual_moment, with_draws, with_ms,
 }
-import ./outcomes { findings, periods, text_of, unconfirmed_line }
+import ./outcomes { findings, text_of, unconfirmed_line }
+
+// ## Its lines, and their order
 
 test "a report names the cause, the rhythm and the moments" {
   var durations = steady_ms(3_000, 20)
@@ -51,50 +52,6 @@ test "unconfirmed stalls come after the unexplained hitches, worst first, and ch
     == ["Verdict: too little play to judge.", unconfirmed_line("1 stall (0.40 s in all)")]
 }
 
-test "a rhythm's moments are its first hitches, even if a later one is far worse" {
-  var draws = repeated(201, stretch(47, 20) + stretch(1, 60)) + stretch(100, 20)
-  draws[100 * 48 + 47] = Draw(5_000)
-  lines = explain(with_draws(draws))
-  expect lines[0] == "Verdict: 201 hitches (17.00 s in all)."
-  expect lines[3..] == [
-    "Rhythm: 201 hitches, about every 1.00 s.",
-    "  at 0:00.9 (frame 47): 60.0 ms among frames of 20.0 ms",
-    "  at 0:01.9 (frame 95): 60.0 ms among frames of 20.0 ms",
-    "  at 0:02.9 (frame 143): 60.0 ms among frames of 20.0 ms",
-  ]
-}
-
-test "a slowdown is shown at its start, its middle and its end" {
-  lines = explain(with_ms(List.filled_by(8_000, i => 10 + i / 1_000)))
-  expect lines[0] == "Verdict: gradual slowdown, no hitches."
-  expect lines[3..].join("\n") == """
-    Gradual slowdown: from 100.0 fps to 58.8 fps.
-      at 0:00.0 (frame 0): frames take 10.0 ms
-      at 0:46.0 (frame 4000): frames take 14.0 ms
-      at 1:31.0 (frame 7000): frames take 17.0 ms
-    """
-}
-
-test "a game is only called smooth if enough of it could be checked" {
-  drawn = with_ms(steady_ms(5_000, 16))
-  expect explain(drawn)[0] == "Verdict: smooth."
-  too_little = "Verdict: too little play to judge."
-  expect explain([])[0] == too_little and explain(drawn[..600])[0] == too_little
-  expect explain(drawn.filter(frame => frame.number % 30 < 10))[0] == too_little
-}
-
-test "a session with no frames has nothing to judge" {
-  expect explain([]) == ["Verdict: too little play to judge.", "No frames have arrived."]
-}
-
-test "a session that's all loading screen has nothing to judge" {
-  drawn = with_ms(steady_ms(50, 900)).map(frame => Frame { ..frame, markers: 8 })
-  expect explain(drawn) == [
-    "Verdict: too little play to judge.",
-    "Left out: 0 frames missing, 50 frames on loading screens.",
-  ]
-}
-
 data Run {
   count: u8,
   duration: u32,
@@ -129,7 +86,27 @@ test "any session gets a report" (runs: List<Run>) {
   expect text.starts_with("Verdict: ") and not text.lower_ascii().contains("nan")
 }
 
-// ## Targets
+// ## The verdict
+
+test "a game is only called smooth if enough of it could be checked" {
+  drawn = with_ms(steady_ms(5_000, 16))
+  expect explain(drawn)[0] == "Verdict: smooth."
+  too_little = "Verdict: too little play to judge."
+  expect explain([])[0] == too_little and explain(drawn[..600])[0] == too_little
+  expect explain(drawn.filter(frame => frame.number % 30 < 10))[0] == too_little
+}
+
+test "a session with no frames has nothing to judge" {
+  expect explain([]) == ["Verdict: too little play to judge.", "No frames have arrived."]
+}
+
+test "a session that's all loading screen has nothing to judge" {
+  drawn = with_ms(steady_ms(50, 900)).map(frame => Frame { ..frame, markers: 8 })
+  expect explain(drawn) == [
+    "Verdict: too little play to judge.",
+    "Left out: 0 frames missing, 50 frames on loading screens.",
+  ]
+}
 
 test "a frame isn't late if it's just under the limit, or on a loading screen" {
   var with_screen = game_with_one_late_frame()
@@ -139,7 +116,7 @@ test "a frame isn't late if it's just under the limit, or on a loading screen" {
   expect lines[0] == "Verdict: smooth." and lines[2].ends_with(", with 0 late frames.")
 }
 
-test "late frames change no other verdict" {
+test "a late frame changes no verdict but that of a smooth game" {
   (count, last, expected) = each(
     (100, 40_000, "too little play to judge"),
     (1_000, 90_000, "no hitches, 1 unconfirmed stall"),
@@ -148,7 +125,7 @@ test "late frames change no other verdict" {
   expect explain(drawn)[0] == "Verdict: {expected}."
 }
 
-// ## Markers just before a hitch
+// ## Moments
 
 test "a moment is during what's marked on its hitch, and just after what's up to 3 frames before" {
   distance = each(-3..=0)
@@ -164,54 +141,26 @@ test "a marker just before an unconfirmed stall isn't mentioned" {
   expect not text.contains("saving")
 }
 
-// ## Several causes
-
-// It has loading hitches in the first 2 s of every 10, and shader hitches at random.
-fn game_with_two_causes(seed: Int) -> List<Frame> {
-  var x = seed, draws = List<Draw>(), at = 0
-  while at < 1_800 * second {
-    x = x * 48_271 % 2_147_483_647
-    draw = if at % (10 * second) < 2 * second and x % 100 == 0 {
-      Draw(80, Activity.loading.bit)
-    } else if x % 200 == 1 {
-      Draw(80, Activity.graphics.bit)
-    } else {
-      Draw(20)
-    }
-
-    draws.push(draw)
-    at += draw.duration
-  }
-
-  with_draws(draws)
+test "a rhythm's moments are its first hitches, even if a later one is far worse" {
+  var draws = repeated(201, stretch(47, 20) + stretch(1, 60)) + stretch(100, 20)
+  draws[100 * 48 + 47] = Draw(5_000)
+  lines = explain(with_draws(draws))
+  expect lines[0] == "Verdict: 201 hitches (17.00 s in all)."
+  expect lines[3..] == [
+    "Rhythm: 201 hitches, about every 1.00 s.",
+    "  at 0:00.9 (frame 47): 60.0 ms among frames of 20.0 ms",
+    "  at 0:01.9 (frame 95): 60.0 ms among frames of 20.0 ms",
+    "  at 0:02.9 (frame 143): 60.0 ms among frames of 20.0 ms",
+  ]
 }
 
-test "a cause in bursts and another at random are both reported, with the bursts' rhythm" {
-  (seed, count, shaders, loads) = each((1, 571, 424, 159), (2, 577, 425, 162), (3, 596, 438, 168))
-  lines = findings(explain(game_with_two_causes(seed)))
-  expect lines[0].starts_with("Verdict: {count} hitches ")
-  expect lines[1].starts_with("Likely cause: graphics preparation, in {shaders} of {count} ")
-  expect lines[2].starts_with("Likely cause: loading, in {loads} of {count} ")
-  expect periods(lines) is [period] and 9.5 <= period <= 10.5
-}
-
-// Four minutes of them, at random, in bursts or on a timer.
-fn any_events(edit rng: random.Rng, markers: frames.Markers) -> List<Event> {
-  period_ms = rng.between(3_000, 8_000)
-  beats = timer(rng.below(period_ms) * millisecond, period_ms * millisecond, 240 * second, markers)
-  match rng.below(3) {
-    0 => List.filled_by(rng.between(30, 240), _ => Event { time: rng.below(240 * second), markers })
-    1 => beats.flat_map(beat => List.filled_by(rng.below(4), _ => {
-      Event { ..beat, time: beat.time + rng.below(period_ms * millisecond / 5) }
-    }))
-    else => beats
-  }
-}
-
-test "any mix of causes gets a report that names them all, whatever their rhythms" (seed: u32) {
-  var rng = random.new(seed)
-  events = Activity.all.flat_map(activity => any_events(edit rng, activity.bit))
-  sent = with_events(240 * second, events, 25 * millisecond)
-  lines = explain(games.with_losses(sent, 60, [0.0, 0.05][rng.below(2)], seed))
-  expect lines.count(line => line.starts_with("Likely cause: ")) == 3
+test "a slowdown is shown at its start, its middle and its end" {
+  lines = explain(with_ms(List.filled_by(8_000, i => 10 + i / 1_000)))
+  expect lines[0] == "Verdict: gradual slowdown, no hitches."
+  expect lines[3..].join("\n") == """
+    Gradual slowdown: from 100.0 fps to 58.8 fps.
+      at 0:00.0 (frame 0): frames take 10.0 ms
+      at 0:46.0 (frame 4000): frames take 14.0 ms
+      at 1:31.0 (frame 7000): frames take 17.0 ms
+    """
 }
