@@ -72,29 +72,7 @@ fn send(datagram: [u8], game: Str = "game") -> Text {
   statuses[answer[5]]
 }
 
-test "a session outlasts a power failure" {
-  with_server(() => {
-    expect ask("OPEN ticket 4711").starts_with("OK 1 ")
-    power_loss()
-    start([])
-    sign_in("later")
-    listing = ask("LIST", "later")
-    expect listing.starts_with("OK 1\n1 ") and listing.ends_with(" ann ticket 4711")
-  })
-}
-
-test "a stranger is turned away, and their later lines aren't run" {
-  with_server(() => {
-    (line, answer) = each(
-      ("LIST", "ERR sign_in_first\n"),
-      ("AUTH ", "ERR bad_token\n"),
-      ("AUTH {token}0", "ERR bad_token\n"),
-    )
-    reply = write_bytes("stranger", "{line}\nOPEN mine\nLIST\n", 5s)
-    expect reply.bytes() == answer and reply.is_closed()
-    expect ask("LIST") == "OK 0"
-  })
-}
+// ## Agents
 
 test "an agent's mistakes are named" {
   with_server(() => {
@@ -132,6 +110,8 @@ test "agents who open sessions at once get different numbers and keys" {
   })
 }
 
+// ## Starting and stopping
+
 test "a server that's given no tokens exits with 2" {
   scenarios.run(main, autostart: false, () => {
     ended = run_command("--games 127.0.0.1:8091 --agents 127.0.0.1:8090")
@@ -154,6 +134,8 @@ test "a shutdown doesn't wait for an idle agent" {
     expect since.exit_codes() == [0] and checkpoint().at - since.at < 1000
   })
 }
+
+// ## Games' datagrams
 
 test "a player consents, and a late copy of that doesn't undo a withdrawal" {
   with_server(() => {
@@ -314,17 +296,7 @@ test "frames that race with a withdrawal aren't kept" {
   })
 }
 
-test "whatever fails, a batch is kept whole or not at all, and a confirmed one is kept" {
-  with_server(() => {
-    key = open_session()
-    expect send(consent(key)) == "saved"
-    answer = simulate(() => send(steady_frames(key, 250, 20)))
-    sign_in("later")
-    listing = ask("LIST", "later")
-    was_dropped = listing.starts_with("OK 1\n1 given 0 ") and answer != "saved"
-    expect listing.starts_with("OK 1\n1 given 20 ") or was_dropped
-  })
-}
+// ## Reports
 
 test "a report follows the player's consent, and lost datagrams aren't hitches in it" {
   with_server(() => {
@@ -376,13 +348,28 @@ test "a frame past the last number is invalid, and the report doesn't show it" {
   })
 }
 
-test "a deleted session is gone, and its key stops working" {
+// ## Crashes and failing disks
+
+test "a session outlasts a power failure" {
+  with_server(() => {
+    expect ask("OPEN ticket 4711").starts_with("OK 1 ")
+    power_loss()
+    start([])
+    sign_in("later")
+    listing = ask("LIST", "later")
+    expect listing.starts_with("OK 1\n1 ") and listing.ends_with(" ann ticket 4711")
+  })
+}
+
+test "whatever fails, a batch is kept whole or not at all, and a confirmed one is kept" {
   with_server(() => {
     key = open_session()
-    expect send(consent(key)) == "saved" and send(steady_frames(key, 0, 50)) == "saved"
-    expect ask("DELETE 1") == "OK" and ask("DELETE 1") == "ERR no_such_session"
-    expect send(steady_frames(key, 50, 50)) == "unknown_key"
-    expect ask("REPORT 1") == "ERR no_such_session" and ask("LIST") == "OK 0"
+    expect send(consent(key)) == "saved"
+    answer = simulate(() => send(steady_frames(key, 250, 20)))
+    sign_in("later")
+    listing = ask("LIST", "later")
+    was_dropped = listing.starts_with("OK 1\n1 given 0 ") and answer != "saved"
+    expect listing.starts_with("OK 1\n1 given 20 ") or was_dropped
   })
 }
 
@@ -395,6 +382,18 @@ test "while the disk is full, games and agents are told that nothing was saved" 
     set_disk_fault(:ok)
     expect becomes_true(60s, () => send(steady_frames(key, 0, 50)) == "saved")
     expect ask("LIST").starts_with("OK 1\n1 given 50 ")
+  })
+}
+
+// ## Erasing
+
+test "a deleted session is gone, and its key stops working" {
+  with_server(() => {
+    key = open_session()
+    expect send(consent(key)) == "saved" and send(steady_frames(key, 0, 50)) == "saved"
+    expect ask("DELETE 1") == "OK" and ask("DELETE 1") == "ERR no_such_session"
+    expect send(steady_frames(key, 50, 50)) == "unknown_key"
+    expect ask("REPORT 1") == "ERR no_such_session" and ask("LIST") == "OK 0"
   })
 }
 
@@ -441,6 +440,21 @@ test "erased frames leave the files within a day, however often the server resta
 
     if restarts == 0 { wait(day, jumps: 10) }
     expect count_files_containing("QXXQ") == 0 and count_files_containing("QYYQ") > 0
+  })
+}
+
+// ## Strangers and secrets
+
+test "a stranger is turned away, and their later lines aren't run" {
+  with_server(() => {
+    (line, answer) = each(
+      ("LIST", "ERR sign_in_first\n"),
+      ("AUTH ", "ERR bad_token\n"),
+      ("AUTH {token}0", "ERR bad_token\n"),
+    )
+    reply = write_bytes("stranger", "{line}\nOPEN mine\nLIST\n", 5s)
+    expect reply.bytes() == answer and reply.is_closed()
+    expect ask("LIST") == "OK 0"
   })
 }
 
