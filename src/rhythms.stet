@@ -69,7 +69,7 @@ pub data Timing { judged: Coverage, gaps: List<Int>, frame_time: Int, hitches: L
 
 // Returns the rhythms of all the hitches, and then any more that each cause's have. No hitch is in
 // two. Every hitch has to start in judged time.
-pub fn find(timing: Timing, causes: [Activity]) -> List<Rhythm> {
+pub fn find(take timing: Timing, causes: [Activity]) -> List<Rhythm> {
   claim are_distinct(result)
   claim are_no_fractions(result)
 
@@ -90,7 +90,7 @@ pub fn find(timing: Timing, causes: [Activity]) -> List<Rhythm> {
 // hitches always start in judged time, which `weigh` relies on.
 data Search { free: List<Hitch>, timing: Timing }
 
-fn Search.new(timing: Timing) -> Search { Search { free: timing.hitches, timing } }
+fn Search.new(take timing: Timing) -> Search { Search { free: timing.hitches, timing } }
 
 // Moves the cause's free hitches into a search of their own.
 fn Search.split_off(edit self, cause: Activity) -> Search {
