@@ -146,7 +146,7 @@ fn locate(guide: [Int], starts: [Int], period: Int) -> Bursts? {
     distances.push(offset.abs())
   }
 
-  // It reaches as far as the hitches stand out the most, and a quarter further for its stragglers.
+  // It reaches as far as the hitches beat luck the most, and a quarter further for its stragglers.
   // If most bursts are one hitch, that would leave out the rest, so it takes a tenth of a cycle or
   // more.
   distances.sort()
