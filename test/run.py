@@ -13,7 +13,8 @@ import time
 from concurrent.futures import ThreadPoolExecutor
 
 sys.dont_write_bytecode = True
-sys.path.insert(0, os.path.join(os.path.dirname(os.path.abspath(__file__)), "..", "demo"))
+PROJECT = os.path.join(os.path.dirname(os.path.abspath(__file__)), "..")
+sys.path.insert(0, os.path.join(PROJECT, "demo"))
 import game
 
 ADDRESS = ("127.0.0.1", int(os.environ["PORT"]))
@@ -70,6 +71,14 @@ def check_demos(sessions):
         "Likely cause: saving",
         "Rhythm: 9 hitches, about every 30.00 s, 9 of them during saving.",
     )
+
+
+def check_readme_example(session):
+    """The report that README.md shows, after its heading, is what the demo gets."""
+    with open(os.path.join(PROJECT, "README.md")) as readme:
+        shown = readme.read().split("    Session 1: ticket 4711\n")[1].split("\n\n")[0]
+    report = ask(f"REPORT {session}")
+    assert report[1:] == [line[4:] for line in shown.splitlines()], "\n".join(report)
 
 
 def check_demos_with_targets():
@@ -208,6 +217,7 @@ def main():
         server.wait()
         server = start_server()
         check_demos(sessions)
+        check_readme_example(sessions["hitches"])
         check_demos_with_targets()
         check_full_session()
         check_full_session_with_target()
